@@ -1,0 +1,34 @@
+// Short ways to write records in the tests of the rules.
+import time { Date }
+import ./ledger { Ledger }
+import ./records { Delivery, LotId, Output, Portion, Step }
+
+pub fn august(day: Int) -> Date { Date.of(2026, 8, day) else panic("August has 31 days") }
+
+pub fn delivery(grams: Int, is_organic: Bool = false) -> Delivery {
+  Delivery { date: august(10), grower: 0, grams, is_organic }
+}
+
+// Each input is a lot and the grams that are taken from it.
+pub fn blend(inputs: [(Int, Int)], outputs: [Int], loss: Int = 0) -> Step {
+  Step {
+    date: august(10),
+    kind: :blend,
+    inputs: inputs.map(((lot, grams)) => Portion { lot, grams }),
+    outputs: outputs.map(grams => Output { grade: :mixed, grams }),
+    loss,
+  }
+}
+
+pub fn boxing(lot: LotId, cartons: Int, carton_grams: Int) -> Step {
+  grams = cartons * carton_grams
+  outputs: List<Output> = [Output { grade: :mixed, grams, carton_grams }]
+  Step { ..blend([(lot, grams)], []), kind: :box, outputs }
+}
+
+pub fn ledger_of(deliveries: [Delivery], steps: [Step] = []) -> Ledger {
+  var ledger = Ledger()
+  for delivered in deliveries { ledger.receive(delivered) }
+  for step in steps { ledger.process(step) }
+  ledger
+}

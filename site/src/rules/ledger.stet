@@ -1,0 +1,137 @@
+// The account of all the fruit: each lot, how it was made, and how much of it is left.
+import time { Date }
+import ./lots { Lot }
+import ./records { Delivery, LotId, Output, Portion, Step }
+import ./refusals { Refusal }
+
+// `stock` has the grams that are left of each lot.
+pub type Ledger {
+  pub readonly lots: List<Lot> = [],
+  pub readonly stock: List<Int> = [],
+  pub readonly deliveries: List<Delivery> = [],
+  pub readonly steps: List<Step> = [],
+}
+  // Each step's inputs equal its outputs plus its recorded loss.
+  claim every step in @steps { is_balanced(step) }
+  // A lot is made from earlier lots, and is organic only if every one of them is.
+  claim every id, lot in @lots {
+    every input in lot.inputs {
+      input.lot < id and (not lot.is_organic or @lots[input.lot].is_organic)
+    }
+  }
+  // No lot gives more than it had.
+  claim @stock.size == @lots.size
+  claim every id, lot in @lots { 0 <= @stock[id] <= lot.grams }
+  // Every gram that was delivered is in stock or recorded as lost.
+  claim @deliveries.sum(delivery => delivery.grams) == @stock.sum() + @steps.sum(step => step.loss)
+
+pub spec fn is_balanced(step: Step) -> Bool {
+  step.inputs.sum(input => input.grams) == step.outputs.sum(output => output.grams) + step.loss
+}
+
+pub fn Ledger.new() -> Ledger { Ledger {} }
+
+pub fn Ledger.receive(edit self, delivery: Delivery) {
+  @lots.push(Lot {
+    date: delivery.date,
+    origin: :delivered(delivery.grower),
+    inputs: [],
+    grade: :unsorted,
+    is_organic: delivery.is_organic,
+    grams: delivery.grams,
+    carton_grams: none,
+  })
+
+  @stock.push(delivery.grams)
+  @deliveries.push(delivery)
+}
+
+pub fn Ledger.process(edit self, step: Step) {
+  claim if fails { identical(self, old self) } else { @steps == old @steps + [step] }
+
+  // Each output becomes a lot of that weight, which remembers every input. No other lot changes.
+  claim @lots[..old @lots.size] == old @lots
+  claim if succeeds {
+    @lots.size == old @lots.size + step.outputs.size and every i, output in step.outputs {
+      lot = @lots[old @lots.size + i]
+      lot.grams == output.grams and lot.inputs == step.inputs and lot.is_organic == step.is_organic
+    }
+  }
+
+  @check_available(step.inputs, step.date)
+  if not has_fitting_outputs(step) { fail Refusal.wrong_outputs }
+  accounted = step.grams_out() + step.loss
+  if step.grams_in() != accounted { fail Refusal.unbalanced(step.grams_in(), accounted) }
+  for input in step.inputs {
+    if step.is_organic and not @lots[input.lot].is_organic { fail Refusal.not_organic(input.lot) }
+  }
+
+  draw(edit @stock, step.inputs)
+  number = @steps.size
+  @lots.append(step.outputs.map(output => lot_from(step, number, output)))
+  @stock.append(step.outputs.map(output => Int(output.grams)))
+  @steps.push(step)
+}
+
+// Fails unless each portion could be taken from its lot on that day.
+fn Ledger.check_available(self, portions: [Portion], date: Date) {
+  claim if succeeds { are_in_stock(@stock, portions) }
+
+  if portions.is_empty() { fail Refusal.no_lots }
+  for at, portion in portions {
+    id = portion.lot
+    lot = @lots.get(id) else fail Refusal.unknown_lot
+    if portions[..at].any(earlier => earlier.lot == id) { fail Refusal.repeated_lot(id) }
+    if portion.grams > @stock[id] { fail Refusal.not_enough(id) }
+    if date < lot.date { fail Refusal.before_lot(id) }
+    if lot.carton_grams is some(each) and portion.grams % each != 0 {
+      fail Refusal.broken_carton(id)
+    }
+  }
+}
+
+spec fn are_in_stock(stock: [Int], portions: [Portion]) -> Bool {
+  every at, portion in portions {
+    portion.lot < stock.size
+      and portion.grams <= stock[portion.lot]
+      and every earlier in 0..at { portions[earlier].lot != portion.lot }
+  }
+}
+
+fn draw(edit stock: List<Int>, portions: [Portion]) {
+  proved require are_in_stock(stock, portions)
+  claim stock.size == old stock.size
+  claim stock.sum() == (old stock).sum() - portions.sum(portion => portion.grams)
+  claim every portion in portions {
+    stock[portion.lot] == (old stock)[portion.lot] - portion.grams
+  }
+
+  claim every id in 0..stock.size {
+    stock[id] == (old stock)[id] or portions.any(portion => portion.lot == id)
+  }
+
+  for portion in portions { stock[portion.lot] -= portion.grams }
+}
+
+// Only boxing fills cartons, and it fills whole ones. Only a write-off makes nothing.
+fn has_fitting_outputs(step: Step) -> Bool {
+  if step.outputs.is_empty() { return step.kind == :write_off }
+  match step.kind {
+    :sort | :blend | :tip_back => step.outputs.all(output => output.carton_grams is none)
+    :box =>
+      step.outputs.all(output => output.carton_grams is some(each) and output.grams % each == 0)
+    :write_off => false
+  }
+}
+
+fn lot_from(step: Step, number: Size, output: Output) -> Lot {
+  Lot {
+    date: step.date,
+    origin: :made(step.kind, number),
+    inputs: step.inputs,
+    grade: output.grade,
+    is_organic: step.is_organic,
+    grams: output.grams,
+    carton_grams: output.carton_grams,
+  }
+}

@@ -1,0 +1,27 @@
+import time { Date }
+import ./records { Grade, GrowerId, LotId, Portion, StepKind }
+import ./weights { Grams }
+
+pub type Origin = delivered(grower: GrowerId) | made(kind: StepKind, step: Size)
+
+// `inputs` is all that went into the step that made the lot, and is empty for a delivery. Nobody
+// can tell which apricot went where, so each output of a step descends from each of its inputs.
+pub data Lot {
+  date: Date,
+  origin: Origin,
+  inputs: List<Portion>,
+  grade: Grade,
+  is_organic: Bool,
+  grams: Grams,
+  carton_grams: Grams?,
+}
+
+// Returns the code that's written on the lot's crates or cartons, such as "B-017".
+pub fn code(lots: [Lot], id: LotId) -> Text {
+  letter = match lots[id].origin {
+    :delivered(_) => "D"
+    :made(kind, _) => kind.letter
+  }
+
+  "{letter}-{(id + 1).zero_pad(3)}"
+}

@@ -1,0 +1,54 @@
+// What the clerk writes down about fruit: a delivery, a step or a shipment.
+import time { Date }
+import ./weights { Grams, GramsOrZero }
+
+// Lots, growers and buyers are only ever added, so each is known by its place in its list.
+pub type LotId = Size
+pub type GrowerId = Size
+pub type BuyerId = Size
+
+// Size 1 is the largest fruit.
+pub table Grade | label: Str {
+  unsorted      | "Unsorted"
+  size_1        | "Size 1"
+  size_2        | "Size 2"
+  size_3        | "Size 3"
+  size_4        | "Size 4"
+  size_5        | "Size 5"
+  size_6        | "Size 6"
+  size_7        | "Size 7"
+  size_8        | "Size 8"
+  mixed         | "Mixed sizes"
+  industrial    | "Industrial"
+}
+
+// `letter` begins the code of each lot that the step makes.
+pub table StepKind | label: Str  | done: Str     | letter: Str {
+  sort             | "Sort"      | "Sorted"      | "S"
+  blend            | "Blend"     | "Blended"     | "B"
+  box              | "Box"       | "Boxed"       | "C"
+  tip_back         | "Tip back"  | "Tipped back" | "T"
+  write_off        | "Write off" | "Written off" | "W"
+}
+
+pub data Delivery { date: Date, grower: GrowerId, grams: Grams, is_organic: Bool, note: Text = "" }
+
+pub data Portion { lot: LotId, grams: Grams }
+
+// `carton_grams` is what each carton holds, and is none for loose fruit.
+pub data Output { grade: Grade, grams: Grams, carton_grams: Grams? = none }
+
+// `is_organic` is the label on all of the step's outputs.
+pub data Step {
+  date: Date,
+  kind: StepKind,
+  inputs: List<Portion>,
+  outputs: List<Output>,
+  loss: GramsOrZero,
+  is_organic: Bool = false,
+  note: Text = "",
+}
+
+pub fn Step.grams_in(self) -> Int { @inputs.sum(input => input.grams) }
+
+pub fn Step.grams_out(self) -> Int { @outputs.sum(output => output.grams) }

@@ -1,0 +1,13 @@
+import ./records { LotId }
+
+// Why the book won't take an entry.
+pub type Refusal =
+  | unknown_lot
+  | no_lots
+  | repeated_lot(LotId)
+  | not_enough(LotId)
+  | before_lot(LotId)
+  | broken_carton(LotId)
+  | not_organic(LotId)
+  | wrong_outputs
+  | unbalanced(grams_in: Int, grams_accounted: Int)
