@@ -1,7 +1,7 @@
 // Short ways to write records in the tests of the rules.
 import time { Date }
 import ./ledger { Ledger }
-import ./records { Delivery, LotId, Output, Portion, Step }
+import ./records { Delivery, LotId, Output, Portion, Shipment, Step }
 
 pub fn august(day: Int) -> Date { Date.of(2026, 8, day) else panic("August has 31 days") }
 
@@ -24,6 +24,10 @@ pub fn boxing(lot: LotId, cartons: Int, carton_grams: Int) -> Step {
   grams = cartons * carton_grams
   outputs: List<Output> = [Output { grade: :mixed, grams, carton_grams }]
   Step { ..blend([(lot, grams)], []), kind: :box, outputs }
+}
+
+pub fn shipment(lot: LotId, grams: Int, buyer: Int = 0) -> Shipment {
+  Shipment { date: august(10), buyer, portions: [Portion { lot, grams }] }
 }
 
 pub fn ledger_of(deliveries: [Delivery], steps: [Step] = []) -> Ledger {

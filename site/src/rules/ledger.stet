@@ -1,7 +1,7 @@
 // The account of all the fruit: each lot, how it was made, and how much of it is left.
 import time { Date }
-import ./lots { Lot }
-import ./records { Delivery, LotId, Output, Portion, Step }
+import ./lots { Consignment, Lot }
+import ./records { Delivery, LotId, Output, Portion, Shipment, Step }
 import ./refusals { Refusal }
 
 // `stock` has the grams that are left of each lot.
@@ -10,6 +10,7 @@ pub type Ledger {
   pub readonly stock: List<Int> = [],
   pub readonly deliveries: List<Delivery> = [],
   pub readonly steps: List<Step> = [],
+  pub readonly consignments: List<Consignment> = [],
 }
   // Each step's inputs equal its outputs plus its recorded loss.
   claim every step in @steps { is_balanced(step) }
@@ -22,8 +23,10 @@ pub type Ledger {
   // No lot gives more than it had.
   claim @stock.size == @lots.size
   claim every id, lot in @lots { 0 <= @stock[id] <= lot.grams }
-  // Every gram that was delivered is in stock or recorded as lost.
-  claim @deliveries.sum(delivery => delivery.grams) == @stock.sum() + @steps.sum(step => step.loss)
+  claim every sent in @consignments { sent.lot < @lots.size }
+  // Every gram that was delivered is in stock, shipped or recorded as lost.
+  claim @deliveries.sum(delivery => delivery.grams)
+    == @stock.sum() + @consignments.sum(sent => sent.grams) + @steps.sum(step => step.loss)
 
 pub spec fn is_balanced(step: Step) -> Bool {
   step.inputs.sum(input => input.grams) == step.outputs.sum(output => output.grams) + step.loss
@@ -71,6 +74,44 @@ pub fn Ledger.process(edit self, step: Step) {
   @lots.append(step.outputs.map(output => lot_from(step, number, output)))
   @stock.append(step.outputs.map(output => Int(output.grams)))
   @steps.push(step)
+}
+
+pub fn Ledger.ship(edit self, shipment: Shipment) {
+  claim if fails { identical(self, old self) }
+  claim @lots == old @lots
+
+  // Each portion is written down against its buyer, and no earlier consignment changes.
+  claim @consignments[..old @consignments.size] == old @consignments
+  claim if succeeds {
+    @consignments.size == old @consignments.size + shipment.portions.size
+      and every i, portion in shipment.portions {
+        sent = @consignments[old @consignments.size + i]
+        sent.buyer == shipment.buyer and sent.lot == portion.lot and sent.grams == portion.grams
+      }
+  }
+
+  @check_available(shipment.portions, shipment.date)
+  leaving = shipment.portions.map(portion => @consignment_of(shipment, portion))
+  draw(edit @stock, shipment.portions)
+  @consignments.append(leaving)
+}
+
+// Cartons leave a lot in order, whether they're shipped or tipped back. Returns the number of the
+// next to go, or none for loose fruit.
+pub fn Ledger.next_carton(self, id: LotId) -> Int? {
+  (@lots[id].grams - @stock[id]) / (try @lots[id].carton_grams) + 1
+}
+
+fn Ledger.consignment_of(self, shipment: Shipment, portion: Portion) -> Consignment {
+  Consignment {
+    date: shipment.date,
+    buyer: shipment.buyer,
+    reference: shipment.reference,
+    lot: portion.lot,
+    grams: portion.grams,
+    first_carton: @next_carton(portion.lot) else fail Refusal.not_boxed(portion.lot),
+    cartons: @lots[portion.lot].cartons_in(portion.grams) else fail Refusal.not_boxed(portion.lot),
+  }
 }
 
 // Fails unless each portion could be taken from its lot on that day.

@@ -1,5 +1,5 @@
 import time { Date }
-import ./records { Grade, GrowerId, LotId, Portion, StepKind }
+import ./records { BuyerId, Grade, GrowerId, LotId, Portion, StepKind }
 import ./weights { Grams }
 
 pub type Origin = delivered(grower: GrowerId) | made(kind: StepKind, step: Size)
@@ -15,6 +15,22 @@ pub data Lot {
   grams: Grams,
   carton_grams: Grams?,
 }
+
+// Returns how many of the lot's cartons this weight fills, or none for loose fruit.
+pub fn Lot.cartons_in(self, grams: Int) -> Int? { grams / (try @carton_grams) }
+
+// The cartons of one lot that left in one shipment. A lot's cartons are numbered from 1.
+pub data Consignment {
+  date: Date,
+  buyer: BuyerId,
+  reference: Text,
+  lot: LotId,
+  grams: Grams,
+  first_carton: Int,
+  cartons: Int,
+}
+
+pub fn Consignment.last_carton(self) -> Int { @first_carton + @cartons - 1 }
 
 // Returns the code that's written on the lot's crates or cartons, such as "B-017".
 pub fn code(lots: [Lot], id: LotId) -> Text {

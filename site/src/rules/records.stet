@@ -52,3 +52,6 @@ pub data Step {
 pub fn Step.grams_in(self) -> Int { @inputs.sum(input => input.grams) }
 
 pub fn Step.grams_out(self) -> Int { @outputs.sum(output => output.grams) }
+
+// Each portion is a whole number of cartons. `reference` is an invoice's or a container's number.
+pub data Shipment { date: Date, buyer: BuyerId, portions: List<Portion>, reference: Text = "" }

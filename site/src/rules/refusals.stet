@@ -8,6 +8,7 @@ pub type Refusal =
   | not_enough(LotId)
   | before_lot(LotId)
   | broken_carton(LotId)
+  | not_boxed(LotId)
   | not_organic(LotId)
   | wrong_outputs
   | unbalanced(grams_in: Int, grams_accounted: Int)
