@@ -36,3 +36,24 @@ pub fn ledger_of(deliveries: [Delivery], steps: [Step] = []) -> Ledger {
   for step in steps { ledger.process(step) }
   ledger
 }
+
+// Lot 0 is sorted into 3 and 4. One gram of 3 is blended with 1 to make 5, which is boxed as 6.
+// Lot 4 is boxed as 7, the rest of 1 as 8, and 2, which meets no other lot, as 9.
+pub fn family_steps() -> List<Step> {
+  [
+    blend([(0, 1000)], [600, 400]),
+    blend([(1, 999), (3, 1)], [1000]),
+    boxing(5, 10, 100),
+    boxing(4, 4, 100),
+    boxing(1, 4, 100),
+    boxing(2, 4, 100),
+  ]
+}
+
+pub fn family_deliveries() -> List<Delivery> { [delivery(1000), delivery(2000), delivery(1000)] }
+
+pub fn family() -> Ledger { ledger_of(family_deliveries(), family_steps()) }
+
+pub fn marked(marks: [Bool]) -> List<Int> {
+  List.filled_by(marks.size, id => Int(id)).filter(id => marks[id])
+}

@@ -1,0 +1,159 @@
+// Which lots went into which. Nothing here looks at a weight, so a gram counts as much as a tonne.
+import ./lots { Lot }
+import ./records { LotId }
+
+// Whether some of `ancestor` went into the lot, by any number of steps. A lot counts as its own
+// ancestor.
+pub spec fn descends(lots: [Lot], id: Int, ancestor: Int) -> Bool {
+  decreases max(id, 0)
+
+  if id == ancestor { return true }
+  0 <= id < lots.size
+    and any input in lots[id].inputs { input.lot < id and descends(lots, input.lot, ancestor) }
+}
+
+// Each lot comes after those that it was made from, so one pass over the lots follows every line.
+pub spec fn are_in_order(lots: [Lot]) -> Bool {
+  every id, lot in lots {
+    every input in lot.inputs { input.lot < id }
+  }
+}
+
+// Whether each lot on the path went straight into the next.
+pub spec fn is_path(lots: [Lot], path: [LotId], from: Int, to: Int) -> Bool {
+  path.size > 0 and path[0] == from and path[path.size - 1] == to and every i in 1..path.size {
+    path[i] < lots.size and any input in lots[path[i]].inputs { input.lot == path[i - 1] }
+  }
+}
+
+// Marks each lot that descends from one of the marked `roots`.
+pub fn descendants(lots: [Lot], roots: [Bool]) -> List<Bool> {
+  proved require are_in_order(lots)
+  require roots.size == lots.size
+  claim result.size == lots.size
+  claim every id in 0..lots.size {
+    result[id] == any root in 0..lots.size { roots[root] and descends(lots, id, root) }
+  }
+
+  var marks = List<Bool>()
+  for id, lot in lots {
+    invariant marks.size == id
+    invariant every done in 0..id {
+      marks[done] == any root in 0..lots.size { roots[root] and descends(lots, done, root) }
+    }
+
+    marks.push(roots[id] or lot.inputs.any(input => marks[input.lot]))
+  }
+
+  marks
+}
+
+pub fn descendants_of(lots: [Lot], root: LotId) -> List<Bool> {
+  proved require are_in_order(lots)
+  require root < lots.size
+  claim result.size == lots.size
+  claim every id in 0..lots.size { result[id] == descends(lots, id, root) }
+
+  descendants(lots, List.filled_by(lots.size, id => id == root))
+}
+
+// Marks each lot that `leaf` descends from.
+pub fn ancestors_of(lots: [Lot], leaf: LotId) -> List<Bool> {
+  proved require are_in_order(lots)
+  require leaf < lots.size
+  claim result.size == lots.size
+  claim every id in 0..lots.size { result[id] == descends(lots, leaf, id) }
+
+  var marks = List.filled_by(lots.size, id => id == leaf)
+  for id in reverse 0..lots.size {
+    invariant marks.size == lots.size and marks[leaf]
+    invariant every other in 0..lots.size {
+      if marks[other] { descends(lots, leaf, other) }
+    }
+
+    invariant has_parents_marked(lots, marks, id)
+
+    if not marks[id] { continue }
+    prove every input in lots[id].inputs { descends(lots, leaf, input.lot) } by {
+      descent_is_transitive(lots, leaf, id, input.lot)
+    }
+
+    mark_inputs(edit marks, lots[id])
+  }
+
+  prove every id in 0..lots.size {
+    if descends(lots, leaf, id) { marks[id] }
+  } by {
+    marks_reach_every_ancestor(lots, marks, leaf, id)
+  }
+
+  marks
+}
+
+fn mark_inputs(edit marks: List<Bool>, lot: Lot) {
+  claim marks.size == old marks.size
+  claim every id in 0..marks.size {
+    marks[id] == ((old marks)[id] or any input in lot.inputs { input.lot == id })
+  }
+
+  for input in lot.inputs { marks[input.lot] = true }
+}
+
+// Returns one way by which fruit went from a lot into its descendant, with both ends.
+pub fn path(lots: [Lot], from: LotId, to: LotId) -> List<LotId> {
+  proved require are_in_order(lots) and to < lots.size and descends(lots, to, from)
+  claim is_path(lots, result, from, to)
+
+  reached = descendants_of(lots, from)
+  var found: List<LotId> = [to]
+  while found[0] != from {
+    invariant found.size > 0 and found[0] < lots.size and reached[found[0]]
+    invariant is_path(lots, found, found[0], to)
+
+    parent = lots[found[0]].inputs.first_where(input => reached[input.lot])
+      else panic("a descendant has a parent on the way to its ancestor")
+    found.insert(0, parent.lot)
+  }
+
+  found
+}
+
+// The rest of this file is only for the proofs.
+
+spec fn has_parents_marked(lots: [Lot], marks: [Bool], from: Int) -> Bool {
+  marks.size == lots.size and every id in 0..lots.size {
+    if id >= from and marks[id] {
+      every input in lots[id].inputs { input.lot < id and marks[input.lot] }
+    }
+  }
+}
+
+pub proof fn descent_is_transitive(lots: [Lot], id: Int, middle: Int, ancestor: Int) {
+  require descends(lots, id, middle) and descends(lots, middle, ancestor)
+  claim descends(lots, id, ancestor)
+  decreases max(id, 0)
+
+  if id != middle {
+    descent_is_transitive(lots, parent_toward(lots, id, middle), middle, ancestor)
+  }
+}
+
+proof fn marks_reach_every_ancestor(lots: [Lot], marks: [Bool], id: Int, ancestor: Int) {
+  require has_parents_marked(lots, marks, 0) and 0 <= id < lots.size and marks[id]
+  require descends(lots, id, ancestor)
+  claim 0 <= ancestor <= id and marks[ancestor]
+  decreases id
+
+  if id != ancestor {
+    marks_reach_every_ancestor(lots, marks, parent_toward(lots, id, ancestor), ancestor)
+  }
+}
+
+spec fn parent_toward(lots: [Lot], id: Int, ancestor: Int) -> Int {
+  require id != ancestor and descends(lots, id, ancestor)
+  claim 0 <= result < id and descends(lots, result, ancestor)
+  claim any input in lots[id].inputs { input.lot == result }
+
+  lots[id].inputs.first_where(input => input.lot < id and descends(lots, input.lot, ancestor))?.lot
+    else 0
+}
