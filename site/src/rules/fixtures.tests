@@ -1,5 +1,6 @@
 // Short ways to write records in the tests of the rules.
 import time { Date }
+import ./lab { LabTest, Reason }
 import ./ledger { Ledger }
 import ./records { Delivery, LotId, Output, Portion, Shipment, Step }
 
@@ -56,4 +57,12 @@ pub fn family() -> Ledger { ledger_of(family_deliveries(), family_steps()) }
 
 pub fn marked(marks: [Bool]) -> List<Int> {
   List.filled_by(marks.size, id => Int(id)).filter(id => marks[id])
+}
+
+pub fn failed_test(lot: LotId) -> LabTest {
+  LabTest { date: august(20), lot, hazard: :aflatoxin, has_failed: true }
+}
+
+pub fn reason() -> Reason {
+  Reason { date: august(21), text: "The kept sample was clean." }
 }

@@ -1,0 +1,105 @@
+// What a failed test puts on hold. The fault may have come from any ancestor of the tested lot, so
+// each is a suspect until it's ruled out, and all that descends from a suspect is held.
+import ./lab { Inquiry }
+import ./lineage { ancestors_of, are_in_order, descendants, descendants_of, descends, is_path }
+import ./lots { Consignment, Lot }
+import ./records { LotId }
+
+pub spec fn is_suspect(lots: [Lot], inquiry: Inquiry, id: LotId) -> Bool {
+  inquiry.is_open() and descends(lots, inquiry.test.lot, id) and not inquiry.has_ruled_out(id)
+}
+
+pub spec fn is_held_by(lots: [Lot], inquiry: Inquiry, id: Int) -> Bool {
+  any source in 0..lots.size {
+    is_suspect(lots, inquiry, source) and descends(lots, id, source)
+  }
+}
+
+pub fn suspects(lots: [Lot], inquiry: Inquiry) -> List<Bool> {
+  proved require are_in_order(lots)
+  require inquiry.test.lot < lots.size
+  claim result.size == lots.size
+  claim every id in 0..lots.size { result[id] == is_suspect(lots, inquiry, id) }
+
+  ancestors = ancestors_of(lots, inquiry.test.lot)
+  List.filled_by(
+    lots.size,
+    id => inquiry.is_open() and ancestors[id] and not inquiry.has_ruled_out(id),
+  )
+}
+
+pub fn held_by(lots: [Lot], inquiry: Inquiry) -> List<Bool> {
+  proved require are_in_order(lots)
+  require inquiry.test.lot < lots.size
+  claim result.size == lots.size
+  claim every id in 0..lots.size { result[id] == is_held_by(lots, inquiry, id) }
+
+  // While a failed test stands, nothing that has any of its lot in it is free.
+  claim if inquiry.test.has_failed and inquiry.withdrawal is none {
+    every id in 0..lots.size {
+      if descends(lots, id, inquiry.test.lot) { result[id] }
+    }
+  }
+
+  // Held fruit can't be freed by blending it away.
+  claim every id, lot in lots {
+    every input in lot.inputs {
+      if result[input.lot] { result[id] }
+    }
+  }
+
+  descendants(lots, suspects(lots, inquiry))
+}
+
+// Why a lot is held. Both paths begin at the suspect `source`. One goes down to the tested lot, and
+// the other to the held one.
+pub data Trail { source: LotId, to_tested: List<LotId>, to_held: List<LotId> }
+
+pub spec fn explains(lots: [Lot], inquiry: Inquiry, trail: Trail, id: Int) -> Bool {
+  is_suspect(lots, inquiry, trail.source)
+    and is_path(lots, trail.to_tested, trail.source, inquiry.test.lot)
+    and is_path(lots, trail.to_held, trail.source, id)
+}
+
+// Of the suspects that a lot descends from, this takes the latest. That's the tested lot if it's
+// one of them, and the two paths then have only their first lot in common.
+pub fn trail(lots: [Lot], inquiry: Inquiry, id: LotId) -> Trail {
+  proved require are_in_order(lots) and is_held_by(lots, inquiry, id)
+  require inquiry.test.lot < lots.size and id < lots.size
+  claim explains(lots, inquiry, result, id)
+
+  (suspected, ancestors) = (suspects(lots, inquiry), ancestors_of(lots, id))
+  for source in reverse 0..lots.size {
+    if suspected[source] and ancestors[source] {
+      to_tested = lineage.path(lots, source, inquiry.test.lot)
+      return Trail { source, to_tested, to_held: lineage.path(lots, source, id) }
+    }
+  }
+
+  // A held lot descends from a suspect, so the loop has returned.
+  prove false
+  panic("a held lot descends from a suspect")
+}
+
+pub data RecallLine { sent: Consignment, trail: Trail }
+
+// Whether the cartons have fruit from the tested lot itself, and don't just share a source with it.
+pub fn RecallLine.is_direct(self) -> Bool { @trail.to_tested.size == 1 }
+
+pub fn recall(lots: [Lot], consignments: [Consignment], inquiry: Inquiry) -> List<RecallLine> {
+  proved require are_in_order(lots)
+  require inquiry.test.lot < lots.size
+  claim result.map(line => line.sent)
+    == consignments.filter(sent => is_held_by(lots, inquiry, sent.lot))
+  claim every line in result { explains(lots, inquiry, line.trail, line.sent.lot) }
+
+  held = held_by(lots, inquiry)
+  var lines = List<RecallLine>()
+  for sent in consignments {
+    if held[sent.lot] {
+      lines.push(RecallLine { sent, trail: trail(lots, inquiry, sent.lot) })
+    }
+  }
+
+  lines
+}

@@ -1,0 +1,33 @@
+// Lab tests, and what the clerk finds out after one fails.
+import time { Date }
+import ./records { LotId }
+
+pub table Hazard | label: Str {
+  aflatoxin      | "Aflatoxin"
+  ochratoxin     | "Ochratoxin A"
+  sulfur_dioxide | "Sulfur dioxide"
+  pesticide      | "Pesticide residue"
+  salmonella     | "Salmonella"
+  foreign_matter | "Foreign matter"
+  other          | "Another hazard"
+}
+
+pub data LabTest { date: Date, lot: LotId, hazard: Hazard, has_failed: Bool, finding: Text = "" }
+
+// Whatever releases stock has to say when and why.
+pub data Reason { date: Date, text: Text }
+
+pub data RuledOut { lot: LotId, reason: Reason }
+
+// A test, and all that has been decided about it since.
+pub data Inquiry { test: LabTest, ruled_out: List<RuledOut> = [], withdrawal: Reason? = none }
+
+pub type InquiryId = Size
+
+// An open inquiry is one that holds stock.
+pub fn Inquiry.is_open(self) -> Bool { @test.has_failed and @withdrawal is none }
+
+// The lot that failed stays under suspicion, whatever has been ruled out.
+pub fn Inquiry.has_ruled_out(self, id: LotId) -> Bool {
+  id != @test.lot and @ruled_out.any(ruled => ruled.lot == id)
+}
