@@ -1,7 +1,7 @@
 // What a failed test puts on hold. The fault may have come from any ancestor of the tested lot, so
 // each is a suspect until it's ruled out, and all that descends from a suspect is held.
 import ./lab { Inquiry }
-import ./lineage { ancestors_of, are_in_order, descendants, descendants_of, descends, is_path }
+import ./lineage { ancestors_of, are_in_order, descendants, descends, is_path }
 import ./lots { Consignment, Lot }
 import ./records { LotId }
 

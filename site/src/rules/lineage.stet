@@ -130,7 +130,10 @@ spec fn has_parents_marked(lots: [Lot], marks: [Bool], from: Int) -> Bool {
 
 pub proof fn descent_is_transitive(lots: [Lot], id: Int, middle: Int, ancestor: Int) {
   require descends(lots, id, middle) and descends(lots, middle, ancestor)
+
+  about descends(lots, id, middle), descends(lots, middle, ancestor)
   claim descends(lots, id, ancestor)
+
   decreases max(id, 0)
 
   if id != middle {

@@ -1,4 +1,4 @@
-// What the clerk writes down about fruit: a delivery, a step or a shipment.
+// What the clerk writes down about growers, buyers and fruit.
 import time { Date }
 import ./weights { Grams, GramsOrZero }
 
@@ -6,6 +6,13 @@ import ./weights { Grams, GramsOrZero }
 pub type LotId = Size
 pub type GrowerId = Size
 pub type BuyerId = Size
+
+// `certificate` is the number of the grower's organic certificate, or "" if they have none.
+pub data Grower { name: Text, village: Text = "", certificate: Text = "" }
+
+pub fn Grower.is_certified(self) -> Bool { not @certificate.is_empty() }
+
+pub data Buyer { name: Text, place: Text = "", contact: Text = "" }
 
 // Size 1 is the largest fruit.
 pub table Grade | label: Str {
@@ -38,7 +45,8 @@ pub data Portion { lot: LotId, grams: Grams }
 // `carton_grams` is what each carton holds, and is none for loose fruit.
 pub data Output { grade: Grade, grams: Grams, carton_grams: Grams? = none }
 
-// `is_organic` is the label on all of the step's outputs.
+// `is_organic` is the label on all of the step's outputs. `despite_hold` says that the step has
+// already used held fruit, and is being written down so that the hold can follow that fruit.
 pub data Step {
   date: Date,
   kind: StepKind,
@@ -47,6 +55,7 @@ pub data Step {
   loss: GramsOrZero,
   is_organic: Bool = false,
   note: Text = "",
+  despite_hold: Bool = false,
 }
 
 pub fn Step.grams_in(self) -> Int { @inputs.sum(input => input.grams) }
@@ -54,4 +63,11 @@ pub fn Step.grams_in(self) -> Int { @inputs.sum(input => input.grams) }
 pub fn Step.grams_out(self) -> Int { @outputs.sum(output => output.grams) }
 
 // Each portion is a whole number of cartons. `reference` is an invoice's or a container's number.
-pub data Shipment { date: Date, buyer: BuyerId, portions: List<Portion>, reference: Text = "" }
+// `despite_hold` is as for a step.
+pub data Shipment {
+  date: Date,
+  buyer: BuyerId,
+  portions: List<Portion>,
+  reference: Text = "",
+  despite_hold: Bool = false,
+}

@@ -12,3 +12,10 @@ pub type Refusal =
   | not_organic(LotId)
   | wrong_outputs
   | unbalanced(grams_in: Int, grams_accounted: Int)
+  | on_hold(LotId)
+  | unknown_party
+  | blank_name
+  | not_certified
+  | no_open_inquiry
+  | not_a_source
+  | blank_reason

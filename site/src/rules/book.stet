@@ -1,0 +1,156 @@
+// The whole book. It changes only by taking one more entry.
+import ./entries { Entry }
+import ./holds { is_held_by }
+import ./lab { Inquiry, InquiryId, LabTest, Reason, RuledOut }
+import ./ledger { Ledger }
+import ./lineage { descends }
+import ./records { Buyer, Delivery, Grower, LotId }
+import ./refusals { Refusal }
+
+pub type Book {
+  pub readonly entries: List<Entry> = [],
+  pub readonly growers: List<Grower> = [],
+  pub readonly buyers: List<Buyer> = [],
+  pub readonly ledger: Ledger = Ledger(),
+  pub readonly inquiries: List<Inquiry> = [],
+}
+  claim every inquiry in @inquiries { inquiry.test.lot < @ledger.lots.size }
+
+pub fn Book.new() -> Book { Book {} }
+
+// Reads saved entries back. Every rule is checked again, but for whether a lot was on hold at the
+// time, since what has been done stays in the book either way.
+pub fn Book.replay(saved: [Entry]) -> Book {
+  var book = Book()
+  for entry in saved { book.apply(entry) }
+  book
+}
+
+pub fn Book.record(edit self, entry: Entry) {
+  claim if fails { identical(self, old self) } else { @entries == old @entries + [entry] }
+
+  // Held fruit isn't used or shipped, unless the clerk says that it has been already.
+  claim if succeeds and entry is :step(step) and not step.despite_hold {
+    every input in step.inputs { not (old self).is_held(input.lot) }
+  }
+
+  claim if succeeds and entry is :shipment(shipment) and not shipment.despite_hold {
+    every portion in shipment.portions { not (old self).is_held(portion.lot) }
+  }
+
+  // Entering a failed test holds its lot, that lot's ancestors, and all of their descendants.
+  claim if succeeds and entry is :lab_test(lab_test) and lab_test.has_failed {
+    every source in 0..@ledger.lots.size {
+      every id in 0..@ledger.lots.size {
+        if descends(@ledger.lots, lab_test.lot, source) and descends(@ledger.lots, id, source) {
+          @is_held(id)
+        }
+      }
+    }
+  }
+
+  held = @held()
+  for portion in entry.needs_free() {
+    if (held.get(portion.lot) else fail Refusal.unknown_lot) { fail Refusal.on_hold(portion.lot) }
+  }
+
+  @apply(entry)
+}
+
+pub spec fn Book.is_held(self, id: Int) -> Bool {
+  any inquiry in @inquiries { is_held_by(@ledger.lots, inquiry, id) }
+}
+
+// Marks each lot that's on hold. Holds aren't stored, so they reach lots that are made later too.
+pub fn Book.held(self) -> List<Bool> {
+  claim result.size == @ledger.lots.size
+  claim every id in 0..result.size { result[id] == @is_held(id) }
+
+  // A hold reaches every descendant, however small the share that went into it.
+  claim every id in 0..result.size {
+    every ancestor in 0..result.size {
+      if result[ancestor] and descends(@ledger.lots, id, ancestor) { result[id] }
+    }
+  }
+
+  var held = List.filled(@ledger.lots.size, false)
+  for at, inquiry in @inquiries {
+    invariant held.size == @ledger.lots.size
+    invariant every id in 0..held.size {
+      held[id] == any done in 0..at { is_held_by(@ledger.lots, @inquiries[done], id) }
+    }
+
+    if not inquiry.is_open() { continue }
+    more = holds.held_by(@ledger.lots, inquiry)
+    held = List.filled_by(held.size, id => held[id] or more[id])
+  }
+
+  held
+}
+
+fn Book.apply(edit self, entry: Entry) {
+  claim if fails { identical(self, old self) } else { @entries == old @entries + [entry] }
+
+  match entry {
+    :grower(grower) => put(edit @growers, none, grower, grower.name)
+    :amend_grower(id, grower) => put(edit @growers, id, grower, grower.name)
+    :buyer(buyer) => put(edit @buyers, none, buyer, buyer.name)
+    :amend_buyer(id, buyer) => put(edit @buyers, id, buyer, buyer.name)
+    :delivery(delivery) => @receive(delivery)
+    :step(step) => @ledger.process(step)
+    :shipment(shipment) => {
+      if shipment.buyer >= @buyers.size { fail Refusal.unknown_party }
+      @ledger.ship(shipment)
+    }
+    :lab_test(lab_test) => @add_test(lab_test)
+    :rule_out(id, lots, reason) => @rule_out(id, lots, reason)
+    :suspect_again(id, lot) => {
+      @check_open(id)
+      if not @inquiries[id].has_ruled_out(lot) { fail Refusal.not_a_source }
+      @inquiries[id].ruled_out.retain(ruled => ruled.lot != lot)
+    }
+    :withdraw(id, reason) => {
+      @check_open(id)
+      if reason.text.is_blank() { fail Refusal.blank_reason }
+      @inquiries[id].withdrawal = reason
+    }
+  }
+
+  @entries.push(entry)
+}
+
+// Adds a grower or a buyer, or replaces the details of the one that has this id.
+fn put<T: Copy + Owned>(edit parties: List<T>, id: Size?, party: T, name: Str) {
+  if name.is_blank() { fail Refusal.blank_name }
+  place = id else return parties.push(party)
+  if place >= parties.size { fail Refusal.unknown_party }
+  parties[place] = party
+}
+
+fn Book.receive(edit self, delivery: Delivery) {
+  grower = @growers.get(delivery.grower) else fail Refusal.unknown_party
+  if delivery.is_organic and not grower.is_certified() { fail Refusal.not_certified }
+  @ledger.receive(delivery)
+}
+
+fn Book.add_test(edit self, lab_test: LabTest) {
+  lot = @ledger.lots.get(lab_test.lot) else fail Refusal.unknown_lot
+  if lab_test.date < lot.date { fail Refusal.before_lot(lab_test.lot) }
+  @inquiries.push(Inquiry { test: lab_test })
+}
+
+fn Book.rule_out(edit self, id: InquiryId, lots: [LotId], reason: Reason) {
+  @check_open(id)
+  if reason.text.is_blank() { fail Refusal.blank_reason }
+  if lots.is_empty() { fail Refusal.no_lots }
+  suspected = holds.suspects(@ledger.lots, @inquiries[id])
+  for lot in lots {
+    if suspected.get(lot) != true or lot == @inquiries[id].test.lot { fail Refusal.not_a_source }
+  }
+
+  @inquiries[id].ruled_out.append(lots.map(lot => RuledOut { lot, reason }))
+}
+
+fn Book.check_open(self, id: InquiryId) {
+  if id >= @inquiries.size or not @inquiries[id].is_open() { fail Refusal.no_open_inquiry }
+}

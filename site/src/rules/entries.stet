@@ -1,0 +1,25 @@
+import ./lab { InquiryId, LabTest, Reason }
+import ./records { Buyer, BuyerId, Delivery, Grower, GrowerId, LotId, Portion, Shipment, Step }
+
+// One line of the book. Only the entries are saved, and all else is worked out from them.
+pub type Entry =
+  | grower(Grower)
+  | amend_grower(id: GrowerId, grower: Grower)
+  | buyer(Buyer)
+  | amend_buyer(id: BuyerId, buyer: Buyer)
+  | delivery(Delivery)
+  | step(Step)
+  | shipment(Shipment)
+  | lab_test(LabTest)
+  | rule_out(inquiry: InquiryId, lots: List<LotId>, reason: Reason)
+  | suspect_again(inquiry: InquiryId, lot: LotId)
+  | withdraw(inquiry: InquiryId, reason: Reason)
+
+// Returns the portions that the entry may only take if they aren't on hold.
+pub fn Entry.needs_free(self) -> List<Portion> {
+  match self {
+    :step(step) if not step.despite_hold => step.inputs
+    :shipment(shipment) if not shipment.despite_hold => shipment.portions
+    else => []
+  }
+}
