@@ -1,12 +1,5 @@
-import ./fixtures { august, blend, delivery, failed_test, marked, reason, shipment }
+import ./fixtures { august, blend, delivery, failed_test, family_book, marked, reason, shipment }
 import ./records { Shipment, Step }
-
-fn family_book() -> Book {
-  var book = Book.replay([:grower(Grower { name: "Ayşe" }), :buyer(Buyer { name: "Nordfrucht" })])
-  for delivered in fixtures.family_deliveries() { book.record(:delivery(delivered)) }
-  for step in fixtures.family_steps() { book.record(:step(step)) }
-  book
-}
 
 test "held stock can't be shipped or blended, but other stock can" {
   var book = family_book()

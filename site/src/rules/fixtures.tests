@@ -1,8 +1,9 @@
 // Short ways to write records in the tests of the rules.
 import time { Date }
+import ./book { Book }
 import ./lab { LabTest, Reason }
 import ./ledger { Ledger }
-import ./records { Delivery, LotId, Output, Portion, Shipment, Step }
+import ./records { Buyer, Delivery, Grower, LotId, Output, Portion, Shipment, Step }
 
 pub fn august(day: Int) -> Date { Date.of(2026, 8, day) else panic("August has 31 days") }
 
@@ -40,7 +41,7 @@ pub fn ledger_of(deliveries: [Delivery], steps: [Step] = []) -> Ledger {
 
 // Lot 0 is sorted into 3 and 4. One gram of 3 is blended with 1 to make 5, which is boxed as 6.
 // Lot 4 is boxed as 7, the rest of 1 as 8, and 2, which meets no other lot, as 9.
-pub fn family_steps() -> List<Step> {
+fn family_steps() -> List<Step> {
   [
     blend([(0, 1000)], [600, 400]),
     blend([(1, 999), (3, 1)], [1000]),
@@ -51,9 +52,17 @@ pub fn family_steps() -> List<Step> {
   ]
 }
 
-pub fn family_deliveries() -> List<Delivery> { [delivery(1000), delivery(2000), delivery(1000)] }
+pub fn family_book() -> Book {
+  var book = Book.replay([:grower(Grower { name: "Ayşe" }), :buyer(Buyer { name: "Nordfrucht" })])
+  for delivered in [delivery(1000), delivery(2000), delivery(1000)] {
+    book.record(:delivery(delivered))
+  }
 
-pub fn family() -> Ledger { ledger_of(family_deliveries(), family_steps()) }
+  for step in family_steps() { book.record(:step(step)) }
+  book
+}
+
+pub fn family() -> Ledger { family_book().ledger }
 
 pub fn marked(marks: [Bool]) -> List<Int> {
   List.filled_by(marks.size, id => Int(id)).filter(id => marks[id])
