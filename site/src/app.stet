@@ -1,5 +1,6 @@
 import calls { CallError }
 import ./screens/lot_list
+import ./screens/overview
 import ./shell { Shell }
 
 view NotFound(error: CallError) at else in Shell {

@@ -11,6 +11,9 @@ pub view Shell(children: view()) {
         <img src="/apricot.svg" alt="" width="28" height="28"/>"Trace Book"
       </a>
       <nav>
+        <a href="/" aria-current={if @section == "" { "page" }}>
+          <Icon name={icons.workflow}/>"Overview"
+        </a>
         <a href="/lots" aria-current={if @section == "lots" { "page" }}>
           <Icon name={icons.boxes}/>"Lots"
         </a>

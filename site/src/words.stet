@@ -6,11 +6,11 @@ import ./rules/weights { kg }
 
 pub fn code(register: Book, id: LotId) -> Text { lots.code(register.ledger.lots, id) }
 
-// Says in a few words what a lot is, such as "Size 2, blended".
+// Says in a few words what a lot is, such as "Size 2, blended". A delivery goes by its grower.
 pub fn lot_title(register: Book, id: LotId) -> Text {
   lot = register.ledger.lots[id]
   match lot.origin {
-    :delivered(grower) => "From {register.growers[grower].name}"
+    :delivered(grower) => register.growers[grower].name
     :made(kind, _) => "{lot.grade.label}, {kind.done.lower_ascii()}"
   }
 }

@@ -96,6 +96,11 @@ pub fn Ledger.ship(edit self, shipment: Shipment) {
   @consignments.append(leaving)
 }
 
+// Returns the grams that are left of the marked lots.
+pub fn Ledger.stock_of(self, marks: [Bool]) -> Int {
+  List.filled_by(@stock.size, id => if marks[id] { @stock[id] } else { 0 }).sum()
+}
+
 // Cartons leave a lot in order, whether they're shipped or tipped back. Returns the number of the
 // next to go, or none for loose fruit.
 pub fn Ledger.next_carton(self, id: LotId) -> Int? {

@@ -1,0 +1,128 @@
+// The picture of how fruit went from growers, through the house, to buyers.
+import extra/zoomable { Zoomable }
+import ../rules/records { BuyerId, LotId }
+import ../rules/standing { Standing }
+import ../rules/weights { kg }
+import ../store
+import ../words
+import ./graph { Graph, Node, Ribbon }
+import ./layout { card_height, card_width }
+
+// While `lit` has any nodes, they and the ribbons between them stand out from the rest. `on.point`
+// has the node that the pointer or the focus is on.
+pub view FlowChart(
+  drawn: Graph,
+  standings: [Standing],
+  label: Str,
+  current: LotId? = none,
+  lit: Set<Node> = Set(),
+  on.point: Node?,
+) {
+  fn is_faded(node: Node) -> Bool { not lit.is_empty() and not lit.has(node) }
+
+  <figure class="chart">
+    <Zoomable label={label} most={max(4.0, F64(max(drawn.width, drawn.height)) / 250.0)}>
+      <svg
+        class="picture"
+        viewBox="0 0 {drawn.width} {drawn.height}"
+        width={drawn.width}
+        height={drawn.height}
+      >
+        for i, ribbon in drawn.ribbons key i {
+          <path
+            class="ribbon tone-{tone(ribbon, standings).name}"
+            class.faded={is_faded(ribbon.from) or is_faded(ribbon.to)}
+            d={ribbon.path()}
+            stroke-width={ribbon.width}
+          >
+            <title>"{name(ribbon.from)} to {name(ribbon.to)}"</title>
+          </path>
+        }
+        for card in drawn.cards key card.node {
+          <g
+            transform="translate({card.at.x} {card.at.y - card_height / 2})"
+            class.faded={is_faded(card.node)}
+            on.pointerenter={on.point(card.node)}
+            on.pointerleave={on.point(none)}
+            on.focusin={on.point(card.node)}
+            on.focusout={on.point(none)}
+          >
+            match card.node {
+              :lot(id) => <LotCard id={id} tone={standings[id]} is_current={current == id}/>
+              :buyer(id) => <BuyerCard id={id} cartons={card.cartons}/>
+            }
+          </g>
+        }
+      </svg>
+    </Zoomable>
+    <figcaption>
+      for key_tone in Standing.all.reversed() if has_tone(drawn, standings, key_tone) {
+        <span><i class="swatch tone-{key_tone.name}"></i>{key_tone.label}</span>
+      }
+      <span><svg viewBox="0 0 12 12" width="12" height="12"><Leaf/></svg>"Organic"</span>
+      <span>"A wider ribbon is more fruit"</span>
+    </figcaption>
+  </figure>
+}
+
+view LotCard(id: LotId, tone: Standing, is_current: Bool) {
+  lot = store.lots[id]
+
+  // Without the group round it, the link would be an HTML one, which a picture doesn't draw.
+  <g>
+    <a
+      class="node tone-{tone.name}"
+      href="/lots/{id + 1}"
+      aria-current={if is_current { "page" }}
+      aria-label="{name(:lot(id))}: {tone.label}"
+    >
+      <rect width={card_width} height={card_height} rx="7"/>
+      <text class="code" x="10" y="19">{name(:lot(id))}</text>
+      <text x="10" y="35">{shorten(words.lot_title(store.current, id))}</text>
+      <text class="figure" x="10" y="50">{kg(lot.grams)}</text>
+      if lot.is_organic { <g transform="translate({card_width - 21} 8)"><Leaf/></g> }
+    </a>
+  </g>
+}
+
+view BuyerCard(id: BuyerId, cartons: Int) {
+  buyer = store.current.buyers[id]
+
+  <g class="node buyer">
+    <rect width={card_width} height={card_height} rx="7"/>
+    <text class="name" x="10" y="19">{shorten(buyer.name, most: 16)}</text>
+    <text x="10" y="35">{shorten(buyer.place)}</text>
+    <text class="figure" x="10" y="50">{words.cartons(cartons)}</text>
+  </g>
+}
+
+view Leaf() { <path class="leaf" d="M0 12C0 4 4 0 12 0C12 8 8 12 0 12Z"/> }
+
+fn name(node: Node) -> Text {
+  match node {
+    :lot(id) => words.code(store.current, id)
+    :buyer(id) => store.current.buyers[id].name
+  }
+}
+
+// A ribbon takes its color from the lot whose fruit it carries.
+fn tone(ribbon: Ribbon, standings: [Standing]) -> Standing {
+  :lot(id) = ribbon.from else panic("nothing flows out of a buyer")
+  standings[id]
+}
+
+fn has_tone(drawn: Graph, standings: [Standing], wanted: Standing) -> Bool {
+  drawn.cards.any(card => card.node is :lot(id) and standings[id] == wanted)
+}
+
+// SVG's text neither wraps nor clips.
+fn shorten(text: Str, most: Int = 20) -> Text {
+  if text.char_count() <= most { return text }
+  var short = ""
+  for character in text.chars {
+    if short.char_count() == most - 1 { break }
+    short.push_char(character)
+  }
+
+  "{short}…"
+}

@@ -1,0 +1,60 @@
+import ../chart/flow_chart { FlowChart }
+import ../chart/graph { Node }
+import ../rules/weights { kg }
+import ../shell { Shell }
+import ../store
+
+// A whole season's lots would be too small to read.
+const most_lots_drawn = 40
+
+view Overview() at "/" in Shell {
+  <title>"Apricot Lot Trace Book"</title>
+  <header>
+    <hgroup>
+      <h1>"From orchard to buyer"</h1>
+      <p>"Point at a lot or a buyer to follow the fruit. Open a lot for its whole story."</p>
+    </hgroup>
+  </header>
+  <Totals/>
+  <HouseChart/>
+}
+
+view HouseChart() {
+  var pointed: Node? = none
+  live shown = List.filled_by(store.lots.size, id => id >= store.lots.size - most_lots_drawn)
+  live drawn = graph.draw(store.ledger, @shown, @shown)
+
+  // A card can go while the pointer is on it, when its entry is struck out.
+  live lit = match @drawn.cards.first_where(card => card.node == @pointed) {
+    some(card) => graph.line_through(store.ledger, card.node)
+    none => Set<Node>()
+  }
+
+  <FlowChart
+    drawn={@drawn}
+    standings={store.standings}
+    label="The flow of fruit"
+    lit={@lit}
+    on.point={@pointed = value}
+  />
+  if store.lots.size > most_lots_drawn {
+    <p class="muted">
+      "These are the latest {most_lots_drawn} of " <a href="/lots">"{store.lots.size} lots"</a> "."
+    </p>
+  }
+}
+
+view Totals() {
+  live in_stock = store.ledger.stock.sum()
+  live on_hold = store.ledger.stock_of(store.held)
+
+  <dl class="stats">
+    <div>
+      <dt>"Delivered"</dt><dd>{kg(store.ledger.deliveries.sum(delivery => delivery.grams))}</dd>
+    </div>
+    <div><dt>"Shipped"</dt><dd>{kg(store.ledger.consignments.sum(sent => sent.grams))}</dd></div>
+    <div><dt>"Free in stock"</dt><dd>{kg(@in_stock - @on_hold)}</dd></div>
+    <div><dt>"On hold"</dt><dd class.danger={@on_hold > 0}>{kg(@on_hold)}</dd></div>
+    <div><dt>"Waste"</dt><dd>{kg(store.ledger.steps.sum(step => step.loss))}</dd></div>
+  </dl>
+}

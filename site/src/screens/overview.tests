@@ -1,0 +1,34 @@
+import test_tabs { css, open_tab }
+
+with test_tabs
+
+test "the totals account for every gram that was delivered" {
+  tab = open_tab("/")
+  expect tab.texts(css(".stats dd")) == ["5,870 kg", "2,850 kg", "1,381 kg", "1,511 kg", "128 kg"]
+}
+
+test "the chart colors each lot by its tie to the failed test" {
+  tab = open_tab("/")
+  expect tab.texts(css(".tone-failed .code")) == ["B-015"]
+  expect tab.texts(css(".tone-direct .code")) == ["C-016", "T-022", "C-023"]
+  expect tab.texts(css(".tone-related .code"))
+    == ["D-002", "D-003", "S-007", "S-008", "S-009", "S-010", "B-017", "C-018"]
+  expect tab.texts(css(".node:has(.leaf) .code"))
+    == ["D-001", "D-004", "S-005", "S-006", "S-011", "S-012", "B-013", "C-014"]
+  expect tab.texts(css(".buyer .figure"))
+    == ["80 cartons", "100 cartons", "24 cartons", "40 cartons", "82 cartons"]
+}
+
+test "pointing at a lot or a buyer picks out its fruit" {
+  tab = open_tab("/")
+  lit = css(".picture > g:not(.faded) .node > text:first-of-type")
+  tab.hover("S-011: Not implicated")
+  expect tab.texts(lit) == ["D-004", "S-011", "B-013", "C-014", "Maison Soleil", "Harrow Foods"]
+  tab.hover(css(".name", text: "Kuzey Gıda"))
+  expect tab.texts(lit) == ["D-001", "D-003", "S-006", "S-010", "B-017", "C-018", "Kuzey Gıda"]
+}
+
+test "a real browser draws the lots' cards" {
+  tab = open_tab("/")
+  expect tab.bounding_box(css(".tone-failed rect")).width > 50.0
+}
