@@ -15,7 +15,7 @@
 }
 
 h1 { font-size: 2rem; }
-h2 { font-size: 1.35rem; }
+h2 { font-family: var(--font-heading); font-size: 1.4rem; }
 .brand { font-family: var(--font-heading); font-size: 1.25rem; }
 
 .lot-tag {
@@ -29,3 +29,9 @@ h2 { font-size: 1.35rem; }
   white-space: nowrap;
 }
 .lot-tag:hover { border-color: currentColor; }
+
+.list > li { align-items: center; }
+.list > li > div { flex: 1; }
+
+.share { flex: none; width: 4.5rem; height: 0.5rem; border-radius: 1rem; background: var(--border); overflow: hidden; }
+.share i { display: block; min-width: 3px; height: 100%; background: var(--fruit); }

@@ -1,5 +1,6 @@
 import calls { CallError }
 import ./screens/lot_list
+import ./screens/lot_page
 import ./screens/overview
 import ./shell { Shell }
 

@@ -22,3 +22,11 @@ pub view Shell(children: view()) {
     <main class="flow">children()</main>
   </div>
 }
+
+pub view Missing(what: Str) {
+  <title>"Not found · Trace Book"</title>
+  <div class="empty">
+    <h1>"The book has no such {what}"</h1>
+    <a href="/">"Go to the overview"</a>
+  </div>
+}

@@ -1,7 +1,7 @@
 // How the book's records are put into words.
 import ./rules/book { Book }
 import ./rules/lots { Lot }
-import ./rules/records { LotId }
+import ./rules/records { Grower, LotId, Portion }
 import ./rules/weights { kg }
 
 pub fn code(register: Book, id: LotId) -> Text { lots.code(register.ledger.lots, id) }
@@ -10,7 +10,7 @@ pub fn code(register: Book, id: LotId) -> Text { lots.code(register.ledger.lots,
 pub fn lot_title(register: Book, id: LotId) -> Text {
   lot = register.ledger.lots[id]
   match lot.origin {
-    :delivered(grower) => register.growers[grower].name
+    :delivered(from, _) => register.growers[from].name
     :made(kind, _) => "{lot.grade.label}, {kind.done.lower_ascii()}"
   }
 }
@@ -22,3 +22,37 @@ pub fn amount(lot: Lot, grams: Int) -> Text {
   count = lot.cartons_in(grams) else return kg(grams)
   "{cartons(count)}, {kg(grams)}"
 }
+
+pub fn carton_numbers(first: Int, count: Int) -> Text {
+  if count == 1 { "{first}" } else { "{first}–{first + count - 1}" }
+}
+
+pub fn grower(named: Grower) -> Text {
+  if named.village.is_empty() { named.name } else { "{named.name} of {named.village}" }
+}
+
+// Tells the step at this place in the ledger as a sentence.
+pub fn step(register: Book, number: Size) -> Text {
+  done = register.ledger.steps[number]
+  inputs = portions(register, done.inputs)
+  if done.kind == :write_off { return "Wrote off {inputs}." }
+  made = register.ledger.outputs_of(number)
+  outputs =
+    portions(register, made.map(lot => Portion { lot, grams: register.ledger.lots[lot].grams }))
+  waste = if done.loss == 0 { "no waste" } else { "{kg(done.loss)} of waste" }
+  "{done.kind.done} {inputs} into {outputs}, with {waste}."
+}
+
+pub fn portions(register: Book, listed: [Portion]) -> Text {
+  all_lots = register.ledger.lots
+  series(
+    listed.map(each => "{code(register, each.lot)} ({amount(all_lots[each.lot], each.grams)})")
+  )
+}
+
+pub fn series(items: [Text]) -> Text {
+  if items.size < 2 { return items.join("") }
+  "{items[..items.size - 1].join(", ")} and {items[items.size - 1]}"
+}
+
+expect series(["a", "b", "c"]) == "a, b and c"

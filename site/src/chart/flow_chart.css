@@ -7,7 +7,15 @@
   break-inside: avoid;
 }
 
-.picture { display: block; max-width: 100%; height: auto; max-height: 80vh; margin: 0 auto; }
+/* The padding keeps the cards clear of the zoom buttons. */
+.picture {
+  display: block;
+  max-width: 100%;
+  height: auto;
+  max-height: 85vh;
+  margin: 0 auto;
+  padding: 0.5rem 0 2.25rem;
+}
 
 .tone-clear { --line: var(--fruit); --wash: var(--card); }
 .tone-related { --line: var(--related); --wash: var(--related-wash); }

@@ -114,7 +114,5 @@ pub fn line_through(ledger: Ledger, node: Node) -> Set<Node> {
 }
 
 fn add_lots(edit nodes: Set<Node>, marks: [Bool]) {
-  for id, is_marked in marks {
-    if is_marked { nodes.add(:lot(id)) }
-  }
+  for id in lineage.marked(marks) { nodes.add(:lot(id)) }
 }

@@ -1,4 +1,5 @@
-import ./fixtures { august, blend, delivery, failed_test, family_book, marked, reason, shipment }
+import ./fixtures { august, blend, delivery, failed_test, family_book, reason, shipment }
+import ./lineage { marked }
 import ./records { Shipment, Step }
 
 test "held stock can't be shipped or blended, but other stock can" {

@@ -64,10 +64,6 @@ pub fn family_book() -> Book {
 
 pub fn family() -> Ledger { family_book().ledger }
 
-pub fn marked(marks: [Bool]) -> List<Int> {
-  List.filled_by(marks.size, id => Int(id)).filter(id => marks[id])
-}
-
 pub fn failed_test(lot: LotId) -> LabTest {
   LabTest { date: august(20), lot, hazard: :aflatoxin, has_failed: true }
 }

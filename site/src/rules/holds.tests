@@ -1,5 +1,6 @@
-import ./fixtures { failed_test, family, marked, reason, shipment }
+import ./fixtures { failed_test, family, reason, shipment }
 import ./lab { LabTest, RuledOut }
+import ./lineage { marked }
 
 fn inquiry_into(lot: LotId, ruled_out: [Int] = []) -> Inquiry {
   Inquiry {

@@ -1,5 +1,6 @@
 // The account of all the fruit: each lot, how it was made, and how much of it is left.
 import time { Date }
+import ./lineage
 import ./lots { Consignment, Lot }
 import ./records { Delivery, LotId, Output, Portion, Shipment, Step }
 import ./refusals { Refusal }
@@ -37,7 +38,7 @@ pub fn Ledger.new() -> Ledger { Ledger {} }
 pub fn Ledger.receive(edit self, delivery: Delivery) {
   @lots.push(Lot {
     date: delivery.date,
-    origin: :delivered(delivery.grower),
+    origin: :delivered(delivery.grower, delivery.note),
     inputs: [],
     grade: :unsorted,
     is_organic: delivery.is_organic,
@@ -96,10 +97,12 @@ pub fn Ledger.ship(edit self, shipment: Shipment) {
   @consignments.append(leaving)
 }
 
-// Returns the grams that are left of the marked lots.
-pub fn Ledger.stock_of(self, marks: [Bool]) -> Int {
-  List.filled_by(@stock.size, id => if marks[id] { @stock[id] } else { 0 }).sum()
+pub fn Ledger.outputs_of(self, step: Size) -> List<LotId> {
+  lineage.marked(@lots.map(lot => lot.origin is :made(_, made_by) and made_by == step))
 }
+
+// Returns the grams that are left of the marked lots.
+pub fn Ledger.stock_of(self, marks: [Bool]) -> Int { lineage.marked(marks).sum(id => @stock[id]) }
 
 // Cartons leave a lot in order, whether they're shipped or tipped back. Returns the number of the
 // next to go, or none for loose fruit.

@@ -59,8 +59,7 @@ test "carton numbers run on from one shipment to the next, and skip those that w
   ledger.ship(shipment(1, 300))
   ledger.process(blend([(1, 200)], [200]))
   ledger.ship(shipment(1, 500))
-  expect ledger.consignments.map(sent => (sent.first_carton, sent.last_carton()))
-    == [(1, 3), (6, 10)]
+  expect ledger.consignments.map(sent => (sent.first_carton, sent.cartons)) == [(1, 3), (6, 5)]
   expect ledger.stock == [0, 0, 200]
 }
 

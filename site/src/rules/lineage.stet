@@ -99,6 +99,15 @@ fn mark_inputs(edit marks: List<Bool>, lot: Lot) {
   for input in lot.inputs { marks[input.lot] = true }
 }
 
+pub fn marked(marks: [Bool]) -> List<LotId> {
+  var ids = List<LotId>()
+  for id, is_marked in marks {
+    if is_marked { ids.push(id) }
+  }
+
+  ids
+}
+
 // Returns one way by which fruit went from a lot into its descendant, with both ends.
 pub fn path(lots: [Lot], from: LotId, to: LotId) -> List<LotId> {
   proved require are_in_order(lots) and to < lots.size and descends(lots, to, from)

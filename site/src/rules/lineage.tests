@@ -1,4 +1,4 @@
-import ./fixtures { family, marked }
+import ./fixtures { family }
 
 test "descendants include a lot that got a single gram" {
   expect marked(descendants_of(family().lots, 0)) == [0, 3, 4, 5, 6, 7]

@@ -2,7 +2,7 @@ import time { Date }
 import ./records { BuyerId, Grade, GrowerId, LotId, Portion, StepKind }
 import ./weights { Grams }
 
-pub type Origin = delivered(grower: GrowerId) | made(kind: StepKind, step: Size)
+pub type Origin = delivered(grower: GrowerId, note: Text) | made(kind: StepKind, step: Size)
 
 // `inputs` is all that went into the step that made the lot, and is empty for a delivery. Nobody
 // can tell which apricot went where, so each output of a step descends from each of its inputs.
@@ -30,12 +30,10 @@ pub data Consignment {
   cartons: Int,
 }
 
-pub fn Consignment.last_carton(self) -> Int { @first_carton + @cartons - 1 }
-
 // Returns the code that's written on the lot's crates or cartons, such as "B-017".
 pub fn code(lots: [Lot], id: LotId) -> Text {
   letter = match lots[id].origin {
-    :delivered(_) => "D"
+    :delivered(_, _) => "D"
     :made(kind, _) => kind.letter
   }
 

@@ -1,0 +1,128 @@
+// One lot, with its ancestors and its descendants.
+import ../chart/flow_chart { FlowChart }
+import ../chart/graph
+import ../parts/consignments { ConsignmentTable }
+import ../parts/tags { HoldBadge, LotLink, OrganicBadge }
+import ../rules/lineage
+import ../rules/records { LotId }
+import ../rules/shares
+import ../rules/weights { kg }
+import ../shell { Missing, Shell }
+import ../store
+import ../words
+
+view LotScreen(number: Int) at "/lots/{number}" in Shell {
+  if 1 <= number <= store.lots.size { <LotPage id={number - 1}/> } else { <Missing what="lot"/> }
+}
+
+view LotPage(id: LotId) {
+  live ancestors = lineage.ancestors_of(store.ledger.lots, id)
+  live descendants = lineage.descendants_of(store.ledger.lots, id)
+  live family = List.filled_by(store.lots.size, other => @ancestors[other] or @descendants[other])
+
+  <LotHeader id={id}/>
+  <LotFigures id={id}/>
+  <FlowChart
+    drawn={graph.draw(store.ledger, @family, @descendants)}
+    standings={store.standings}
+    label="Ancestors and descendants"
+    current={id}
+  />
+  <div class="columns">
+    <section id="ancestors">
+      <h2>"Where it came from"</h2>
+      <Origin id={id}/>
+      <Relatives
+        ids={others(@ancestors, id)}
+        fractions={shares.within(store.lots, id)}
+        phrase="of this lot"
+      />
+    </section>
+    <section id="descendants">
+      <h2>"What it went into"</h2>
+      later = others(@descendants, id)
+      <p class="muted">
+        if later.is_empty() {
+          "No other lot has been made from this one."
+        } else {
+          "A hold on this lot reaches every one of these. The shares are estimates, which suppose even mixing."
+        }
+      </p>
+      <Relatives ids={later} fractions={shares.of_source(store.lots, id)} phrase="from this lot"/>
+    </section>
+  </div>
+  <section>
+    <h2>"Who received it"</h2>
+    <ConsignmentTable
+      consignments={store.ledger.consignments.filter(sent => @descendants[sent.lot])}
+      empty="None of this fruit has been shipped."
+    />
+  </section>
+}
+
+fn others(marks: [Bool], id: LotId) -> List<LotId> {
+  lineage.marked(marks).filter(other => other != id)
+}
+
+view LotHeader(id: LotId) {
+  live lot = store.lots[id]
+  live code = words.code(store.current, id)
+
+  <title>"{@code} · Trace Book"</title>
+  <header>
+    <hgroup>
+      <h1>"Lot {@code}"</h1>
+      <p class="row">
+        "{words.lot_title(store.current, id)} · {@lot.date}"
+        if @lot.is_organic { <OrganicBadge/> }
+        if store.held[id] { <HoldBadge/> }
+      </p>
+    </hgroup>
+  </header>
+}
+
+view LotFigures(id: LotId) {
+  live lot = store.lots[id]
+  live left = store.ledger.stock[id]
+  live shipped = store.ledger.consignments.filter(sent => sent.lot == id).sum(sent => sent.grams)
+
+  <dl class="stats">
+    for (term, grams) in [
+      ("Weight", Int(@lot.grams)),
+      ("Used in steps", @lot.grams - @shipped - @left),
+      ("Shipped", @shipped),
+      ("Left", @left),
+    ]
+        key term {
+      <div>
+        <dt>{term}</dt>
+        <dd>{kg(grams)}</dd>
+        if @lot.cartons_in(grams) is some(count) { <dd>{words.cartons(count)}</dd> }
+      </div>
+    }
+  </dl>
+}
+
+view Origin(id: LotId) {
+  <p class="muted">
+    match store.lots[id].origin {
+      :delivered(
+        grower, note,
+      ) => "Delivered by {words.grower(store.current.growers[grower])}. {note}"
+      :made(_, step) => "{words.step(store.current, step)} {store.ledger.steps[step].note}"
+    }
+  </p>
+}
+
+view Relatives(ids: [LotId], fractions: [F64], phrase: Str) {
+  <ul class="list">
+    for id in ids {
+      <li>
+        <LotLink id={id}/>
+        <div>{words.lot_title(store.current, id)}</div>
+        <span class="muted">"{shares.percent(fractions[id])} {phrase}"</span>
+        <span class="share wide-only"><i style.width="{fractions[id] * 100.0}%"></i></span>
+      </li>
+    }
+  </ul>
+}

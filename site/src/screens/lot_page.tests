@@ -1,0 +1,48 @@
+import test_tabs { css, open_tab }
+
+with test_tabs
+
+test "a lot shows its ancestors, even one that gave it a single carton" {
+  tab = open_tab("/")
+  tab.click("T-022: Contains the failed lot")
+  expect tab.address() == "/lots/22"
+  expect tab.texts(css("#ancestors p")) == [
+    "Tipped back S-020 (1,180 kg) and C-016 (1 carton, 12.5 kg) into T-022 (1,190 kg), with 2.5 kg of waste. One carton split on the pallet",
+  ]
+  expect tab.texts(css("#ancestors li")) == [
+    "D-002 Mehmet Kaya 0.6% of this lot",
+    "D-003 Hüseyin Aydın 0.5% of this lot",
+    "S-007 Size 2, sorted 0.6% of this lot",
+    "S-009 Size 2, sorted 0.5% of this lot",
+    "B-015 Size 2, blended 1% of this lot",
+    "C-016 Size 2, boxed 1% of this lot",
+    "D-019 Ali Yıldırım 99% of this lot",
+    "S-020 Size 2, sorted 99% of this lot",
+  ]
+
+  // The buyers of an ancestor's other cartons didn't get any of this lot.
+  expect tab.texts(css(".buyer .figure")) == ["32 cartons", "20 cartons"]
+}
+
+test "a lot shows its descendants and their buyers" {
+  tab = open_tab("/lots/6")
+  expect tab.texts(css(".node .code")) == ["D-001", "S-006", "B-017", "C-018"]
+  expect tab.texts(css("#descendants li"))
+    == ["B-017 Size 4, blended 43.7% from this lot", "C-018 Size 4, boxed 43.7% from this lot"]
+  expect tab.texts(css("tbody tr:has(a)")) == ["Kuzey Gıda C-018 1–40 40 400 kg 2026-09-08 INV-104"]
+}
+
+test "a boxed lot accounts for each carton" {
+  tab = open_tab("/lots/16")
+  expect tab.texts(css(".stats div")) == [
+    "Weight 1,250 kg 100 cartons",
+    "Used in steps 12.5 kg 1 carton",
+    "Shipped 1,050 kg 84 cartons",
+    "Left 187.5 kg 15 cartons",
+  ]
+}
+
+test "an address with no lot says so" {
+  tab = open_tab(each("/lots/0", "/lots/25"))
+  expect tab.is_visible("The book has no such lot")
+}
