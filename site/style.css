@@ -35,3 +35,5 @@ h2 { font-family: var(--font-heading); font-size: 1.4rem; }
 
 .share { flex: none; width: 4.5rem; height: 0.5rem; border-radius: 1rem; background: var(--border); overflow: hidden; }
 .share i { display: block; min-width: 3px; height: 100%; background: var(--fruit); }
+
+.tags { display: inline-flex; flex-wrap: wrap; align-items: center; gap: 0.3rem; }

@@ -1,4 +1,6 @@
 import calls { CallError }
+import ./screens/buyers
+import ./screens/growers
 import ./screens/lot_list
 import ./screens/lot_page
 import ./screens/overview

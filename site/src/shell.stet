@@ -3,24 +3,31 @@ import icons { Icon }
 import router
 
 pub view Shell(children: view()) {
-  live section = router.segments().first() else ""
-
   <div class="shell">
     <header>
       <a class="brand" href="/">
         <img src="/apricot.svg" alt="" width="28" height="28"/>"Trace Book"
       </a>
       <nav>
-        <a href="/" aria-current={if @section == "" { "page" }}>
-          <Icon name={icons.workflow}/>"Overview"
-        </a>
-        <a href="/lots" aria-current={if @section == "lots" { "page" }}>
-          <Icon name={icons.boxes}/>"Lots"
-        </a>
+        <NavLink section=""><Icon name={icons.workflow}/>"Overview"</NavLink>
+        <NavLink section="lots"><Icon name={icons.boxes}/>"Lots"</NavLink>
+        <NavLink section="growers"><Icon name={icons.trees}/>"Growers"</NavLink>
+        <NavLink section="buyers"><Icon name={icons.store}/>"Buyers"</NavLink>
       </nav>
     </header>
     <main class="flow">children()</main>
   </div>
+}
+
+view NavLink(section: Str, children: view()) {
+  live is_current = (router.segments().first() else "") == section
+
+  <a
+    href={if section.is_empty() { "/" } else { "/{section}" }}
+    aria-current={if @is_current { "page" }}
+  >
+    children()
+  </a>
 }
 
 pub view Missing(what: Str) {

@@ -1,6 +1,8 @@
 // The one book that every screen shows, and the only ways to change it.
 import storage
+import ./problems { Problem }
 import ./rules/book { Book }
+import ./rules/entries { Entry }
 import ./rules/standing
 import ./sample
 import ./saved { Saved }
@@ -12,6 +14,7 @@ live slot = storage.slot(
   area: :unsent,
 )
 
+pub live edition = @slot.value.edition
 pub live current = open(@slot.value)
 pub live ledger = @current.ledger
 pub live lots = @ledger.lots
@@ -20,4 +23,18 @@ pub live standings = standing.overall(@current)
 
 fn open(kept: Saved) -> Book {
   Book.replay(kept.entries) catch _ { panic("a saved book is checked as it's read") }
+}
+
+// Adds an entry to the newest saved book, which another tab may have just changed.
+pub fn record(entry: Entry) {
+  seen = @edition
+  @slot.change(kept => {
+    if kept.edition != seen {
+      fail Problem("The book has just been changed in another tab.")
+    }
+
+    var newest = open(kept)
+    newest.record(entry) catch refusal { fail Problem(problems.explain(newest, refusal)) }
+    kept.entries = newest.entries
+  })
 }

@@ -15,3 +15,9 @@ pub view OrganicBadge() {
 pub view HoldBadge() {
   <span class="badge danger"><Icon name={icons.lock}/>"On hold"</span>
 }
+
+pub view LotLinks(ids: [LotId]) {
+  <span class="tags">
+    for id in ids { <LotLink id={id}/> " " }
+  </span>
+}

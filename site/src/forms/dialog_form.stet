@@ -1,0 +1,29 @@
+import widgets/dialog
+import ../rules/entries { Entry }
+import ../store
+
+// A short form in a dialog, which records `entry` and closes, or else says why it can't.
+pub view DialogForm(title: Str, accept: Str, entry: Entry, on.close, children: view()) {
+  var problem = ""
+
+  fn save() {
+    store.record(entry) catch refused {
+      @problem = refused.message
+      return
+    }
+
+    on.close()
+  }
+
+  <dialog.AlertDialog aria-label={title} on.close={on.close()}>
+    <form on.submit={save()} on.input={@problem = ""}>
+      <h2>{title}</h2>
+      children()
+      if not @problem.is_empty() { <p class="alert danger" role="alert">{@problem}</p> }
+      <footer>
+        <button type="button" on.click={on.close()}>"Cancel"</button>
+        <button class="primary">{accept}</button>
+      </footer>
+    </form>
+  </dialog.AlertDialog>
+}
