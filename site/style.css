@@ -37,3 +37,10 @@ h2 { font-family: var(--font-heading); font-size: 1.4rem; }
 .share i { display: block; min-width: 3px; height: 100%; background: var(--fruit); }
 
 .tags { display: inline-flex; flex-wrap: wrap; align-items: center; gap: 0.3rem; }
+
+.entry { display: grid; gap: 1.25rem; max-width: 46rem; margin-inline: auto; width: 100%; }
+.entry > footer { justify-content: start; }
+
+.fields { display: flex; flex-wrap: wrap; align-items: end; gap: 0.5rem 0.75rem; }
+.fields > label { flex: 1 1 7.5rem; min-width: 0; }
+.fields > .grow { flex: 3 1 14rem; }

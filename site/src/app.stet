@@ -1,4 +1,5 @@
 import calls { CallError }
+import ./forms/delivery_form
 import ./screens/buyers
 import ./screens/growers
 import ./screens/lot_list

@@ -1,6 +1,8 @@
 // The frame round every screen.
 import icons { Icon }
 import router
+import widgets/menus { Menu, MenuLink }
+import widgets/toasts
 
 pub view Shell(children: view()) {
   <div class="shell">
@@ -14,9 +16,18 @@ pub view Shell(children: view()) {
         <NavLink section="growers"><Icon name={icons.trees}/>"Growers"</NavLink>
         <NavLink section="buyers"><Icon name={icons.store}/>"Buyers"</NavLink>
       </nav>
+      <RecordMenu/>
     </header>
     <main class="flow">children()</main>
+    <toasts.ToastList/>
   </div>
+}
+
+view RecordMenu() {
+  <Menu class="primary">
+    view label() { <Icon name={icons.plus}/>"Record" }
+    <MenuLink href="/record/delivery"><Icon name={icons.tractor}/>"A delivery"</MenuLink>
+  </Menu>
 }
 
 view NavLink(section: Str, children: view()) {

@@ -1,5 +1,7 @@
 // The one book that every screen shows, and the only ways to change it.
 import storage
+import widgets/toasts
+import ./journal
 import ./problems { Problem }
 import ./rules/book { Book }
 import ./rules/entries { Entry }
@@ -37,4 +39,6 @@ pub fn record(entry: Entry) {
     newest.record(entry) catch refusal { fail Problem(problems.explain(newest, refusal)) }
     kept.entries = newest.entries
   })
+
+  toasts.show(journal.latest(@current), kind: :success)
 }

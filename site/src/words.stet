@@ -1,5 +1,6 @@
 // How the book's records are put into words.
 import ./rules/book { Book }
+import ./rules/lab { LabTest }
 import ./rules/lots { Lot }
 import ./rules/records { Grower, LotId, Portion }
 import ./rules/weights { kg }
@@ -41,6 +42,11 @@ pub fn step(register: Book, number: Size) -> Text {
     portions(register, made.map(lot => Portion { lot, grams: register.ledger.lots[lot].grams }))
   waste = if done.loss == 0 { "no waste" } else { "{kg(done.loss)} of waste" }
   "{done.kind.done} {inputs} into {outputs}, with {waste}."
+}
+
+pub fn verdict(register: Book, tested: LabTest) -> Text {
+  outcome = if tested.has_failed { "failed" } else { "passed" }
+  "{code(register, tested.lot)} {outcome} a test for {tested.hazard.noun}"
 }
 
 pub fn portions(register: Book, listed: [Portion]) -> Text {

@@ -3,7 +3,7 @@ import ../rules/entries { Entry }
 import ../store
 
 // A short form in a dialog, which records `entry` and closes, or else says why it can't.
-pub view DialogForm(title: Str, accept: Str, entry: Entry, on.close, children: view()) {
+pub view DialogForm(title: Str, accept: Str, entry: Entry, on.save, on.close, children: view()) {
   var problem = ""
 
   fn save() {
@@ -12,6 +12,7 @@ pub view DialogForm(title: Str, accept: Str, entry: Entry, on.close, children: v
       return
     }
 
+    on.save()
     on.close()
   }
 

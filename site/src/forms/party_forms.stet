@@ -5,7 +5,7 @@ import ../rules/records { Buyer, BuyerId, Grower, GrowerId }
 import ../store
 import ./dialog_form { DialogForm }
 
-pub view GrowerDialog(id: GrowerId? = none, on.close) {
+pub view GrowerDialog(id: GrowerId? = none, on.save, on.close) {
   var typed = id.map(known => store.current.growers[known]) else Grower { name: "" }
   live grower = Grower {
     name: trim(@typed.name),
@@ -15,14 +15,20 @@ pub view GrowerDialog(id: GrowerId? = none, on.close) {
 
   live entry = id.map(known => Entry.amend_grower(known, @grower)) else Entry.grower(@grower)
 
-  <DialogForm title="Grower" accept="Save grower" entry={@entry} on.close={on.close()}>
+  <DialogForm
+    title="Grower"
+    accept="Save grower"
+    entry={@entry}
+    on.save={on.save()}
+    on.close={on.close()}
+  >
     <label>"Grower's name" <input value={edit @typed.name}/></label>
     <label>"Village or district" <input value={edit @typed.village}/></label>
     <label>"Organic certificate number, if any" <input value={edit @typed.certificate}/></label>
   </DialogForm>
 }
 
-pub view BuyerDialog(id: BuyerId? = none, on.close) {
+pub view BuyerDialog(id: BuyerId? = none, on.save, on.close) {
   var typed = id.map(known => store.current.buyers[known]) else Buyer { name: "" }
   live buyer = Buyer {
     name: trim(@typed.name),
@@ -32,7 +38,13 @@ pub view BuyerDialog(id: BuyerId? = none, on.close) {
 
   live entry = id.map(known => Entry.amend_buyer(known, @buyer)) else Entry.buyer(@buyer)
 
-  <DialogForm title="Buyer" accept="Save buyer" entry={@entry} on.close={on.close()}>
+  <DialogForm
+    title="Buyer"
+    accept="Save buyer"
+    entry={@entry}
+    on.save={on.save()}
+    on.close={on.close()}
+  >
     <label>"Buyer's name" <input value={edit @typed.name}/></label>
     <label>"City or country" <input value={edit @typed.place}/></label>
     <label>"Who to contact in a recall" <input value={edit @typed.contact}/></label>

@@ -2,14 +2,14 @@
 import time { Date }
 import ./records { LotId }
 
-pub table Hazard | label: Str {
-  aflatoxin      | "Aflatoxin"
-  ochratoxin     | "Ochratoxin A"
-  sulfur_dioxide | "Sulfur dioxide"
-  pesticide      | "Pesticide residue"
-  salmonella     | "Salmonella"
-  foreign_matter | "Foreign matter"
-  other          | "Another hazard"
+pub table Hazard | label: Str          | noun: Str {
+  aflatoxin      | "Aflatoxin"         | "aflatoxin"
+  ochratoxin     | "Ochratoxin A"      | "ochratoxin A"
+  sulfur_dioxide | "Sulfur dioxide"    | "sulfur dioxide"
+  pesticide      | "Pesticide residue" | "pesticide residue"
+  salmonella     | "Salmonella"        | "Salmonella"
+  foreign_matter | "Foreign matter"    | "foreign matter"
+  other          | "Another hazard"    | "an unlisted hazard"
 }
 
 pub data LabTest { date: Date, lot: LotId, hazard: Hazard, has_failed: Bool, finding: Text = "" }

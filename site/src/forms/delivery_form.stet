@@ -1,0 +1,81 @@
+import router
+import time { Date }
+import ../problems { Problem }
+import ../rules/records { Delivery, GrowerId }
+import ../rules/weights { Kilograms }
+import ../shell { Shell }
+import ../store
+import ../words
+import ./entry_form { EntryForm, today }
+import ./party_forms { GrowerDialog }
+import ./typed
+
+view DeliveryForm() at "/record/delivery" in Shell {
+  var grower: GrowerId? = none
+  var date: Date? = today()
+  var weight: Kilograms? = none
+  var wants_organic = false
+  var note = ""
+  var problem = ""
+  var is_adding_grower = false
+  live is_certified = @grower is some(id) and store.current.growers[id].is_certified()
+  live is_organic = @wants_organic and @is_certified
+
+  fn save() {
+    store.record(:delivery(Delivery {
+      grower: @grower else fail Problem("Choose the grower."),
+      date: typed.date(@date, today()),
+      grams: typed.weight(@weight, "the net weight"),
+      is_organic: @is_organic,
+      note: @note.trim(),
+    }))
+
+    router.replace("/lots/{store.lots.size}")
+  }
+
+  <EntryForm
+    title="Record a delivery"
+    hint="Each delivery becomes a lot with a code of its own."
+    accept="Record the delivery"
+    problem={edit @problem}
+    on.save={save() catch refused { @problem = refused.message }}
+  >
+    <div class="fields">
+      <label class="grow">
+        "Grower"
+        <select value={edit @grower}>
+          <option value="">"Choose a grower"</option>
+          for id, known in store.current.growers key id {
+            <option value="{id}">{words.grower(known)}</option>
+          }
+        </select>
+      </label>
+      <button type="button" on.click={@is_adding_grower = true}>"New grower"</button>
+    </div>
+    <div class="fields">
+      <label>"Net weight in kg" <input inputmode="decimal" value={edit @weight}/></label>
+      <label>"Date" <input type="date" value={edit @date}/></label>
+    </div>
+    <div>
+      <label>
+        <input
+          type="checkbox"
+          disabled={not @is_certified}
+          checked={@is_organic}
+          on.change={@wants_organic = checked}
+        />
+        "This fruit is organic"
+      </label>
+      if @grower is not none and not @is_certified {
+        <small class="muted">"This grower has no organic certificate in the book."</small>
+      }
+    </div>
+    <label>"Note, if any" <input value={edit @note}/></label>
+  </EntryForm>
+  if @is_adding_grower {
+    <GrowerDialog
+      on.save={@grower = store.current.growers.size - 1}
+      on.close={@is_adding_grower = false}
+    />
+  }
+}

@@ -1,0 +1,19 @@
+// Checks what was typed into a field. `what` names the field, for the clerk.
+import time { Date }
+import ../problems { Problem }
+import ../rules/weights { Grams, Kilograms, kg, max_grams }
+
+pub fn weight(kilograms: Kilograms?, what: Str) -> Grams {
+  given = kilograms else fail Problem("Give {what}.")
+  Grams.of(given.units) else fail Problem("Give {what}, from {kg(1)} to {kg(max_grams)}.")
+}
+
+// A mistyped year would otherwise make a lot that can't be used until then.
+pub fn date(day: Date?, today: Date) -> Date {
+  given = day else fail Problem("Give the date.")
+  if given > today { fail Problem("{given} hasn't come yet.") }
+  given
+}
+
+expect weight(12.345, "it") == 12_345
+expect weight(-1, "it") fails Problem { message: "Give it, from 0.001 kg to 1,000,000 kg." }

@@ -1,0 +1,53 @@
+// Tells the book's entries as sentences.
+import ./rules/book { Book }
+import ./rules/entries { Entry }
+import ./rules/lab { InquiryId }
+import ./rules/weights { kg }
+import ./words { code }
+
+// How many lots and steps the book had before an entry, which gives the numbers of those it made.
+type Counts { lots: Size = 0, steps: Size = 0 }
+
+fn Counts.add(edit self, entry: Entry) {
+  if entry is :delivery(_) { @lots += 1 }
+  if entry is :step(step) {
+    @lots += step.outputs.size
+    @steps += 1
+  }
+}
+
+pub fn latest(register: Book) -> Text {
+  last = register.entries.last() else return ""
+  var before = Counts {}
+  for entry in register.entries[..register.entries.size - 1] { before.add(entry) }
+  tell(register, last, before)
+}
+
+fn tell(register: Book, entry: Entry, before: Counts) -> Text {
+  match entry {
+    :grower(grower) => "Added the grower {grower.name}."
+    :amend_grower(_, grower) => "Amended the grower {grower.name}."
+    :buyer(buyer) => "Added the buyer {buyer.name}."
+    :amend_buyer(_, buyer) => "Amended the buyer {buyer.name}."
+    :delivery(delivery) => {
+      grower = register.growers[delivery.grower].name
+      "Received {kg(delivery.grams)} from {grower} as {code(register, before.lots)}."
+    }
+    :step(_) => words.step(register, before.steps)
+    :shipment(shipment) => {
+      buyer = register.buyers[shipment.buyer].name
+      "Shipped {words.portions(register, shipment.portions)} to {buyer}."
+    }
+    :lab_test(lab_test) => "{words.verdict(register, lab_test)}."
+    :rule_out(inquiry, lots, _) => {
+      codes = words.series(lots.map(lot => code(register, lot)))
+      "Ruled out {codes} as the source of the fault in {tested(register, inquiry)}."
+    }
+    :suspect_again(inquiry, lot) => "{code(register, lot)} is again a possible source of the fault in {tested(register, inquiry)}."
+    :withdraw(inquiry, _) => "Withdrew the failed test on {tested(register, inquiry)}."
+  }
+}
+
+fn tested(register: Book, inquiry: InquiryId) -> Text {
+  code(register, register.inquiries[inquiry].test.lot)
+}
