@@ -44,3 +44,15 @@ h2 { font-family: var(--font-heading); font-size: 1.4rem; }
 .fields { display: flex; flex-wrap: wrap; align-items: end; gap: 0.5rem 0.75rem; }
 .fields > label { flex: 1 1 7.5rem; min-width: 0; }
 .fields > .grow { flex: 3 1 14rem; }
+
+.panel {
+  display: grid;
+  gap: 0.75rem;
+  padding: 0.75rem 1rem 1rem;
+  border: 1px solid var(--border);
+  border-radius: 12px;
+  background: var(--paper);
+}
+.panel > legend { margin: 0; padding: 0 0.4rem; font: 700 1.15rem var(--font-heading); }
+.panel > .link { justify-self: start; }
+.hold-warning { display: grid; gap: 0.5rem; }

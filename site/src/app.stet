@@ -1,5 +1,6 @@
 import calls { CallError }
 import ./forms/delivery_form
+import ./forms/shipment_form
 import ./screens/buyers
 import ./screens/growers
 import ./screens/lot_list

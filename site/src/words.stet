@@ -2,7 +2,7 @@
 import ./rules/book { Book }
 import ./rules/lab { LabTest }
 import ./rules/lots { Lot }
-import ./rules/records { Grower, LotId, Portion }
+import ./rules/records { Buyer, Grower, LotId, Portion }
 import ./rules/weights { kg }
 
 pub fn code(register: Book, id: LotId) -> Text { lots.code(register.ledger.lots, id) }
@@ -30,6 +30,10 @@ pub fn carton_numbers(first: Int, count: Int) -> Text {
 
 pub fn grower(named: Grower) -> Text {
   if named.village.is_empty() { named.name } else { "{named.name} of {named.village}" }
+}
+
+pub fn buyer(named: Buyer) -> Text {
+  if named.place.is_empty() { named.name } else { "{named.name}, {named.place}" }
 }
 
 // Tells the step at this place in the ledger as a sentence.

@@ -8,6 +8,13 @@ pub fn weight(kilograms: Kilograms?, what: Str) -> Grams {
   Grams.of(given.units) else fail Problem("Give {what}, from {kg(1)} to {kg(max_grams)}.")
 }
 
+pub fn cartons_weight(count: Int?, carton_grams: Grams, what: Str) -> Grams {
+  given = count else fail Problem("Give {what}.")
+  most = max_grams / carton_grams
+  if not 1 <= given <= most { fail Problem("Give {what}, from 1 to {most.with_commas()}.") }
+  given * carton_grams
+}
+
 // A mistyped year would otherwise make a lot that can't be used until then.
 pub fn date(day: Date?, today: Date) -> Date {
   given = day else fail Problem("Give the date.")

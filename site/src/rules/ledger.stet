@@ -97,6 +97,8 @@ pub fn Ledger.ship(edit self, shipment: Shipment) {
   @consignments.append(leaving)
 }
 
+pub fn Ledger.in_stock(self) -> List<LotId> { lineage.marked(@stock.map(grams => grams > 0)) }
+
 pub fn Ledger.outputs_of(self, step: Size) -> List<LotId> {
   lineage.marked(@lots.map(lot => lot.origin is :made(_, made_by) and made_by == step))
 }

@@ -1,0 +1,38 @@
+import ../problems { Problem }
+import ../rules/ledger { Ledger }
+import ../rules/lots
+import ../rules/records { LotId, Portion }
+import ../rules/weights { Kilograms }
+import ./typed
+
+// A line of a form that takes part of a lot. Loose fruit is taken by weight, and boxed by the
+// carton.
+pub data PortionLine {
+  key id: Int,
+  lot: LotId? = none,
+  kilograms: Kilograms? = none,
+  cartons: Int? = none,
+}
+
+// Returns a line that takes all that's left of the lot.
+pub fn PortionLine.whole(id: Int, account: Ledger, lot: LotId?) -> PortionLine {
+  chosen = lot else return PortionLine { id }
+  left = account.stock[chosen]
+  PortionLine {
+    id,
+    lot,
+    kilograms: Kilograms.units(left),
+    cartons: account.lots[chosen].cartons_in(left),
+  }
+}
+
+pub fn PortionLine.read(self, account: Ledger) -> Portion {
+  lot = @lot else fail Problem("Choose a lot from the list on each line.")
+  code = lots.code(account.lots, lot)
+  grams = match account.lots[lot].carton_grams {
+    some(each) => typed.cartons_weight(@cartons, each, "the number of cartons of {code}")
+    none => typed.weight(@kilograms, "the weight taken from {code}")
+  }
+
+  Portion { lot, grams }
+}

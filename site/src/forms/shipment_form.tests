@@ -1,0 +1,45 @@
+import test_tabs { css, open_tab }
+
+with test_tabs
+
+test "a shipment takes the carton numbers that the form showed" {
+  tab = open_tab("/record/shipment")
+  tab.type("Buyer", "Anzu Trading, Kobe")
+  tab.type("Lot 1", "014")
+  tab.press("enter")
+  tab.type("Cartons of lot 1", "12")
+  expect tab.is_visible("30 cartons, 150 kg in stock. This takes no. 151–162.")
+  tab.click("Record the shipment")
+  expect tab.texts(css("tbody tr:has(a)")).last()
+    == "Anzu Trading C-014 151–162 12 60 kg 2027-03-01"
+}
+
+test "too many cartons, a half-typed code and a repeated lot are all refused" {
+  tab = open_tab("/record/shipment?lot=14")
+  tab.type("Buyer", "Anzu Trading, Kobe")
+  tab.type("Cartons of lot 1", "31")
+  tab.click("Record the shipment")
+  expect tab.is_visible("C-014 has only 30 cartons, 150 kg left.")
+  tab.type("Cartons of lot 1", "20")
+  tab.click("Add a lot")
+  tab.type("Lot 2", "c-014")
+  tab.press("tab")
+  tab.click("Record the shipment")
+  expect tab.is_visible("C-014 is listed twice.")
+  tab.type("Lot 2", "C-01")
+  tab.press("tab")
+  tab.click("Record the shipment")
+  expect tab.is_visible("Choose a lot from the list on each line.")
+}
+
+test "held cartons are only recorded if they've already gone, and are then under recall" {
+  tab = open_tab("/record/shipment?lot=23")
+  tab.type("Buyer", "Maison Soleil, Lyon")
+  tab.click("Record the shipment")
+  expect tab.is_visible("C-023 is on hold, so it can't be used or shipped.")
+  tab.click("This has already happened")
+  tab.click("Record the shipment")
+  tab.click("Buyers")
+  expect tab.texts(css("tbody tr")).last()
+    == "Maison Soleil Lyon qualite@soleil.example C-014 C-023 128 28"
+}
