@@ -29,8 +29,8 @@ pub fn Book.replay(saved: [Entry]) -> Book {
 pub fn Book.record(edit self, entry: Entry) {
   claim if fails { identical(self, old self) } else { @entries == old @entries + [entry] }
 
-  // Held fruit isn't used or shipped, unless the clerk says that it has been already.
-  claim if succeeds and entry is :step(step) and not step.despite_hold {
+  // Held fruit can only be written off, unless the clerk says that it has already moved.
+  claim if succeeds and entry is :step(step) and not step.despite_hold and step.kind != :write_off {
     every input in step.inputs { not (old self).is_held(input.lot) }
   }
 

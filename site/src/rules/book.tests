@@ -12,6 +12,13 @@ test "held stock can't be shipped or blended, but other stock can" {
   expect book.ledger.consignments.size == 2
 }
 
+test "held stock can be written off" {
+  var book = family_book()
+  book.record(:lab_test(failed_test(0)))
+  book.record(:step(Step { ..blend([(6, 1000)], [], loss: 1000), kind: :write_off }))
+  expect book.ledger.stock[6] == 0
+}
+
 test "a step that's written down after the test carries the hold to its outputs" {
   var book = family_book()
   book.record(:lab_test(failed_test(0)))

@@ -15,10 +15,11 @@ pub type Entry =
   | suspect_again(inquiry: InquiryId, lot: LotId)
   | withdraw(inquiry: InquiryId, reason: Reason)
 
-// Returns the portions that the entry may only take if they aren't on hold.
+// Returns the portions that the entry may only take if they aren't on hold. Held fruit can always
+// be written off, since nothing is made from it.
 pub fn Entry.needs_free(self) -> List<Portion> {
   match self {
-    :step(step) if not step.despite_hold => step.inputs
+    :step(step) if not step.despite_hold and step.kind != :write_off => step.inputs
     :shipment(shipment) if not shipment.despite_hold => shipment.portions
     else => []
   }
