@@ -1,0 +1,91 @@
+// A step as it stands in its form, where anything may still be missing.
+import time { Date }
+import ../rules/ledger { Ledger }
+import ../rules/records { Grade, LotId, Output, Step, StepKind }
+import ../rules/weights { GramsOrZero, Kilograms }
+import ./portion_line { PortionLine }
+import ./typed
+
+// Boxing uses the two carton fields, and other steps use `kilograms`.
+pub data OutputLine {
+  key id: Int,
+  grade: Grade? = none,
+  kilograms: Kilograms? = none,
+  cartons: Int? = none,
+  carton_kilograms: Kilograms? = 12.5,
+}
+
+pub data StepDraft {
+  kind: StepKind,
+  inputs: List<PortionLine>,
+  outputs: List<OutputLine> = [OutputLine { id: 0 }],
+  waste: Kilograms? = none,
+  wants_organic: Bool = true,
+}
+
+pub data Balance { grams_in: Int, grams_out: Int, waste: Int }
+
+// This is negative if more has come out than went in.
+pub fn Balance.missing(self) -> Int { @grams_in - @grams_out - @waste }
+
+pub fn StepDraft.read(self, account: Ledger, date: Date) -> Step {
+  Step {
+    date,
+    kind: @kind,
+    inputs: @inputs.map(line => line.read(account)),
+    outputs: @output_lines().map(line => @read_output(account, line)),
+    loss: @read_waste(account),
+    is_organic: @is_organic(account),
+  }
+}
+
+// Adds up the lines that are complete so far. `read` is what reports the others.
+pub fn StepDraft.balance(self, account: Ledger) -> Balance {
+  Balance {
+    grams_in: @inputs.sum(line => Int(line.read(account).grams) catch _ { 0 }),
+    grams_out: @output_lines().sum(line => Int(@read_output(account, line).grams) catch _ { 0 }),
+    waste: Int(@read_waste(account)) catch _ { 0 },
+  }
+}
+
+pub fn StepDraft.input_lots(self) -> List<LotId> { @inputs.filter_map(line => line.lot) }
+
+pub fn StepDraft.can_be_organic(self, account: Ledger) -> Bool {
+  not @input_lots().is_empty() and @input_lots().all(lot => account.lots[lot].is_organic)
+}
+
+pub fn StepDraft.is_organic(self, account: Ledger) -> Bool {
+  @wants_organic and @can_be_organic(account)
+}
+
+// Until the clerk chooses a size, an output has the one that all the inputs share.
+pub fn StepDraft.grade_of(self, account: Ledger, line: OutputLine) -> Grade {
+  if line.grade is some(chosen) { return chosen }
+  grades = @input_lots().map(lot => account.lots[lot].grade)
+  first = grades.first() else return :mixed
+  if grades.all(grade => grade == first) and first != :unsorted { first } else { :mixed }
+}
+
+fn StepDraft.output_lines(self) -> List<OutputLine> {
+  if @kind == :write_off { [] } else { @outputs }
+}
+
+fn StepDraft.read_output(self, account: Ledger, line: OutputLine) -> Output {
+  grade = @grade_of(account, line)
+  if @kind != :box {
+    return Output { grade, grams: typed.weight(line.kilograms, "each output's weight") }
+  }
+
+  carton_grams = typed.weight(line.carton_kilograms, "the weight of a carton")
+  grams = typed.cartons_weight(line.cartons, carton_grams, "the number of cartons filled")
+  Output { grade, grams, carton_grams }
+}
+
+fn StepDraft.read_waste(self, account: Ledger) -> GramsOrZero {
+  if @kind == :write_off {
+    everything = @inputs.sum(line => line.read(account).grams)
+    return typed.weight(Kilograms.units(everything), "the weight that's written off")
+  }
+
+  if (@waste else 0) == 0 { 0 } else { typed.weight(@waste, "the waste") }
+}

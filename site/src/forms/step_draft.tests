@@ -1,0 +1,33 @@
+import ../problems { Problem }
+import ../rules/fixtures { august, family }
+
+// Lot 2 is loose, and lot 6 is in cartons of 100 g. Each line also has a field that it doesn't use.
+fn two_lots(kind: StepKind) -> StepDraft {
+  StepDraft {
+    kind,
+    inputs: [
+      PortionLine { id: 0, lot: 2, kilograms: 0.25, cartons: 9 },
+      PortionLine { id: 1, lot: 6, kilograms: 9, cartons: 2 },
+    ],
+    outputs: [OutputLine { id: 0, kilograms: 0.44, cartons: 3, carton_kilograms: 0.1 }],
+    waste: 0.01,
+  }
+}
+
+test "each kind of step counts only the fields that it shows" {
+  expect two_lots(:blend).balance(family()) == Balance { grams_in: 450, grams_out: 440, waste: 10 }
+  expect two_lots(:box).balance(family()) == Balance { grams_in: 450, grams_out: 300, waste: 10 }
+  expect two_lots(:write_off).balance(family())
+    == Balance { grams_in: 450, grams_out: 0, waste: 450 }
+}
+
+test "an empty line weighs nothing, but isn't passed over" {
+  var draft = two_lots(:blend)
+  draft.outputs.push(OutputLine { id: 1 })
+  expect draft.balance(family()).missing() == 0
+  expect draft.read(family(), august(20)) fails Problem { message: "Give each output's weight." }
+}
+
+test "waste can't be negative" {
+  expect StepDraft { ..two_lots(:blend), waste: -1 }.read(family(), august(20)) fails Problem { .. }
+}
