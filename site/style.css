@@ -42,7 +42,8 @@ h2 { font-family: var(--font-heading); font-size: 1.4rem; }
 .entry > footer { justify-content: start; }
 
 .fields { display: flex; flex-wrap: wrap; align-items: end; gap: 0.5rem 0.75rem; }
-.fields > label { flex: 1 1 7.5rem; min-width: 0; }
+.fields > label { flex: 1 1 7.5rem; gap: 0; min-width: 0; }
+.fields > label > :is(input, select) { margin-top: 0.35rem; }
 .fields > .grow { flex: 3 1 14rem; }
 
 .panel {

@@ -40,7 +40,7 @@ fn tell(register: Book, entry: Entry, before: Counts) -> Text {
     }
     :lab_test(lab_test) => "{words.verdict(register, lab_test)}."
     :rule_out(inquiry, lots, _) => {
-      codes = words.series(lots.map(lot => code(register, lot)))
+      codes = words.codes(register, lots)
       "Ruled out {codes} as the source of the fault in {tested(register, inquiry)}."
     }
     :suspect_again(inquiry, lot) => "{code(register, lot)} is again a possible source of the fault in {tested(register, inquiry)}."

@@ -27,6 +27,7 @@ view RecordMenu() {
   <Menu class="primary">
     view label() { <Icon name={icons.plus}/>"Record" }
     <MenuLink href="/record/delivery"><Icon name={icons.tractor}/>"A delivery"</MenuLink>
+    <MenuLink href="/record/step"><Icon name={icons.combine}/>"A sort, blend or boxing"</MenuLink>
     <MenuLink href="/record/shipment"><Icon name={icons.truck}/>"A shipment"</MenuLink>
   </Menu>
 }

@@ -7,6 +7,8 @@ import ./rules/weights { kg }
 
 pub fn code(register: Book, id: LotId) -> Text { lots.code(register.ledger.lots, id) }
 
+pub fn codes(register: Book, ids: [LotId]) -> Text { series(ids.map(id => code(register, id))) }
+
 // Says in a few words what a lot is, such as "Size 2, blended". A delivery goes by its grower.
 pub fn lot_title(register: Book, id: LotId) -> Text {
   lot = register.ledger.lots[id]

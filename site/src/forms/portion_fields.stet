@@ -12,6 +12,13 @@ pub fn first_lines(number: Int?, among: [LotId]) -> List<PortionLine> {
 }
 
 pub view PortionFields(edit lines: List<PortionLine>, among: [LotId]) {
+  fn choose(id: Int, lot: LotId?) {
+    whole = PortionLine.whole(id, store.ledger, lot)
+    for edit line in @lines {
+      if line.id == id and line.lot != lot { line = whole }
+    }
+  }
+
   for i, line in @lines {
     <div class="line">
       <div class="fields">
@@ -19,7 +26,7 @@ pub view PortionFields(edit lines: List<PortionLine>, among: [LotId]) {
           label="Lot {i + 1}"
           first={line.lot}
           among={among}
-          on.choose={@lines[i] = PortionLine.whole(line.id, store.ledger, value)}
+          on.choose={choose(line.id, value)}
         />
         if line.lot is some(lot) and store.lots[lot].carton_grams is not none {
           <label>
@@ -81,7 +88,7 @@ pub view HoldWarning(held: [LotId], edit has_happened: Bool) {
   if held.is_empty() { return }
   <div class="alert warning hold-warning">
     <p>
-      <strong>"On hold: {words.series(held.map(lot => words.code(store.current, lot)))}. "</strong>
+      <strong>"On hold: {words.codes(store.current, held)}. "</strong>
       "Held fruit must stay where it is. But if it has already moved, record that, so that the recall can follow it."
     </p>
     <label><input type="checkbox" checked={edit @has_happened}/>"This has already happened"</label>

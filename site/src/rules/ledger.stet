@@ -54,6 +54,7 @@ pub fn Ledger.process(edit self, step: Step) {
   claim if fails { identical(self, old self) } else { @steps == old @steps + [step] }
 
   claim if succeeds and step.kind == :write_off { step.outputs.is_empty() }
+
   // Each output becomes a lot of that weight, which remembers every input. No other lot changes.
   claim @lots[..old @lots.size] == old @lots
   claim if succeeds {

@@ -1,0 +1,48 @@
+import icons { Icon }
+import ../rules/weights { Kilograms, kg }
+import ./step_draft { Balance }
+
+// Sets what went in against what came out. `on.settle` says that the rest was counted as waste.
+pub view BalanceBar(balance: Balance, edit waste: Kilograms?, on.settle) {
+  live missing = balance.missing()
+  live longest = max(max(balance.grams_in, balance.grams_out + balance.waste), 1)
+
+  fn percent(grams: Int) -> F64 { 100.0 * F64(grams) / F64(@longest) }
+
+  fn count_as_waste() {
+    @waste = Kilograms.units(balance.grams_in - balance.grams_out)
+    on.settle()
+  }
+
+  <fieldset class="panel">
+    <legend>"The balance"</legend>
+    <div class="fields">
+      <div class="beams grow">
+        <small>"{kg(balance.grams_in)} in"</small>
+        <span><i class="went-in" style.width="{percent(balance.grams_in)}%"></i></span>
+        <span>
+          <i class="came-out" style.width="{percent(balance.grams_out)}%"></i>
+          <i class="wasted" style.width="{percent(balance.waste)}%"></i>
+        </span>
+        <small>"{kg(balance.grams_out)} out + {kg(balance.waste)} waste"</small>
+      </div>
+      <label>"Waste in kg" <input inputmode="decimal" value={edit @waste}/></label>
+    </div>
+    <div class="row verdict" aria-live="polite">
+      if @missing > 0 {
+        <strong class="warning">"{kg(@missing)} isn't accounted for."</strong>
+        if balance.grams_out > 0 {
+          <button type="button" class="small" on.click={count_as_waste()}>
+            "Count it as waste"
+          </button>
+        }
+      } else if @missing < 0 {
+        <strong class="danger">"That's {kg(-@missing)} more than went in."</strong>
+      } else if balance.grams_in > 0 {
+        <strong class="row success"><Icon name={icons.scale}/>"It balances to the gram."</strong>
+      } else {
+        <span class="muted">"The outputs and the waste have to add up to what went in."</span>
+      }
+    </div>
+  </fieldset>
+}

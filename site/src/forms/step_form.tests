@@ -1,0 +1,74 @@
+import test_tabs { css, open_tab }
+
+with test_tabs
+
+test "a sort is refused until it balances to the gram" {
+  tab = open_tab("/record/step?lot=24")
+  tab.type("Size of output 1", "Size 1")
+  tab.type("kg of output 1", "400")
+  tab.click("Add an output")
+  tab.type("Size of output 2", "Size 5")
+  tab.type("kg of output 2", "310.001")
+  expect tab.is_visible("That's 0.001 kg more than went in.")
+  tab.type("kg of output 2", "300")
+  tab.type("Waste in kg", "9.999")
+  expect tab.is_visible("0.001 kg isn't accounted for.")
+  tab.click("Record the step")
+  expect tab.is_visible("710 kg went in, but the outputs and the waste come to 709.999 kg.")
+  tab.click("Count it as waste")
+  expect tab.texts(css(".beams small")) == ["710 kg in", "700 kg out + 10 kg waste"]
+  tab.click("Record the step")
+  expect tab.texts(css("#descendants li div")) == ["Size 1, sorted", "Size 5, sorted"]
+  expect tab.texts(css(".node .figure")) == ["710 kg", "400 kg", "300 kg"]
+}
+
+test "a blend loses its organic label when a conventional lot is added" {
+  tab = open_tab("/record/step?lot=12&kind=blend")
+  expect tab.is_checked("Label as organic")
+  tab.click("Add a lot")
+  tab.type("Lot 2", "S-021")
+  tab.press("enter")
+  tab.type("kg of lot 2", "0.001")
+  expect tab.is_disabled("Label as organic") and not tab.is_checked("Label as organic")
+  expect tab.is_visible("It can't be organic with S-021 in it.")
+  tab.type("kg of output 1", "231.001")
+  tab.click("Record the step")
+  expect tab.texts(css("hgroup")) == ["Lot B-025 Size 4, blended · 2027-03-01"]
+  expect tab.texts(css("#ancestors li")).last() == "S-021 Size 4, sorted under 0.1% of this lot"
+}
+
+test "removing a line leaves the other as it was, and organic fruit is boxed as organic" {
+  tab = open_tab("/record/step?lot=21")
+  tab.click("Add a lot")
+  tab.type("Lot 2", "S-012")
+  tab.press("enter")
+  tab.type("kg of lot 2", "200")
+  tab.click("Remove lot 1")
+  expect tab.value("Lot 1") == "S-012 · Size 4, sorted"
+  tab.click("Box")
+  tab.type("Cartons of output 1", "16")
+  tab.click("Record the step")
+  expect tab.texts(css("hgroup")) == ["Lot C-025 Size 4, boxed · 2027-03-01 Organic"]
+  expect tab.texts(css(".stats div"))[0] == "Weight 200 kg 16 cartons"
+}
+
+test "a held carton that was tipped back puts its new batch on hold" {
+  tab = open_tab("/record/step?lot=21&kind=tip_back")
+  tab.click("Add a lot")
+  tab.type("Lot 2", "C-023")
+  tab.press("enter")
+  tab.type("Cartons of lot 2", "1")
+  tab.type("kg of output 1", "302.5")
+  tab.click("Record the step")
+  expect tab.is_visible("C-023 is on hold, so it can't be used or shipped.")
+  tab.click("This has already happened")
+  tab.click("Record the step")
+  expect tab.texts(css("hgroup")) == ["Lot T-025 Mixed sizes, tipped back · 2027-03-01 On hold"]
+}
+
+test "held stock can be written off, and then counts as waste" {
+  tab = open_tab("/record/step?lot=16&kind=write_off")
+  tab.click("Record the step")
+  tab.click("Overview")
+  expect tab.texts(css(".stats dd"))[3..] == ["1,323.5 kg", "315.5 kg"]
+}
