@@ -27,8 +27,12 @@ h2 { font-family: var(--font-heading); font-size: 1.4rem; }
   font: 600 0.85rem var(--font-code);
   text-decoration: none;
   white-space: nowrap;
+  print-color-adjust: exact;
 }
-.lot-tag:hover { border-color: currentColor; }
+.lot-tag[data-standing="related"] { border: 1px dashed var(--related); background: var(--related-wash); }
+.lot-tag[data-standing="direct"] { border-color: var(--failed); background: var(--failed-wash); }
+.lot-tag[data-standing="failed"] { background: var(--failed); color: var(--background); }
+.lot-tag:hover { text-decoration: underline; }
 
 .list > li { align-items: center; }
 .list > li > div { flex: 1; }
@@ -57,3 +61,5 @@ h2 { font-family: var(--font-heading); font-size: 1.4rem; }
 .panel > legend { margin: 0; padding: 0 0.4rem; font: 700 1.15rem var(--font-heading); }
 .panel > .link { justify-self: start; }
 .hold-warning { display: grid; gap: 0.5rem; }
+
+.list > li > .amount { flex: none; text-align: end; }

@@ -2,6 +2,7 @@ import calls { CallError }
 import ./forms/delivery_form
 import ./forms/shipment_form
 import ./forms/step_form
+import ./recall/recall_page
 import ./screens/buyers
 import ./screens/growers
 import ./screens/lot_list

@@ -1,0 +1,43 @@
+import ../rules/holds { RecallLine }
+import ../rules/records { BuyerId }
+import ../store
+import ../words
+import ./report { Report }
+import ./trail_view { TrailView }
+import ./wording
+
+pub view BuyerCards(found: Report) {
+  if found.lines.is_empty() {
+    <p class="muted">"None of the held fruit has been shipped."</p>
+  }
+  for buyer, lines in found.by_buyer() key buyer {
+    <BuyerCard found={found} id={buyer} lines={lines}/>
+  }
+}
+
+view BuyerCard(found: Report, id: BuyerId, lines: [RecallLine]) {
+  live buyer = store.current.buyers[id]
+
+  <article class="recalled">
+    <div class="who">
+      <h3>{words.buyer(@buyer)}</h3>
+      <p class="muted">
+        if @buyer.contact.is_empty() { "The book has no contact." } else { "{@buyer.contact}" }
+      </p>
+    </div>
+    <ul class="list">
+      for i, line in lines key i {
+        <li>
+          <div>
+            <strong>{wording.which_cartons(store.current, line)}</strong>
+            <small>{wording.when_shipped(line)}</small>
+          </div>
+          <div class="why">
+            <TrailView trail={line.trail} standings={found.standings}/>
+            <small>{wording.why(store.current, found, line)}</small>
+          </div>
+        </li>
+      }
+    </ul>
+  </article>
+}
