@@ -63,3 +63,16 @@ h2 { font-family: var(--font-heading); font-size: 1.4rem; }
 .hold-warning { display: grid; gap: 0.5rem; }
 
 .list > li > .amount { flex: none; text-align: end; }
+
+.recall-alert {
+  display: flex;
+  flex-wrap: wrap;
+  align-items: center;
+  gap: 0.5rem 0.75rem;
+  margin-bottom: 1.25rem;
+  padding: 0.6rem 1rem;
+  border-radius: 12px;
+  background: var(--failed-wash);
+}
+.recall-alert > svg { color: var(--failed); }
+.recall-alert > p { flex: 1 1 16rem; max-width: none; margin: 0; }

@@ -2,7 +2,9 @@ import calls { CallError }
 import ./forms/delivery_form
 import ./forms/shipment_form
 import ./forms/step_form
+import ./forms/test_form
 import ./recall/recall_page
+import ./recall/test_list
 import ./screens/buyers
 import ./screens/growers
 import ./screens/lot_list

@@ -13,6 +13,7 @@ pub view Shell(children: view()) {
       <nav>
         <NavLink section=""><Icon name={icons.workflow}/>"Overview"</NavLink>
         <NavLink section="lots"><Icon name={icons.boxes}/>"Lots"</NavLink>
+        <NavLink section="tests"><Icon name={icons.flask_conical}/>"Tests"</NavLink>
         <NavLink section="growers"><Icon name={icons.trees}/>"Growers"</NavLink>
         <NavLink section="buyers"><Icon name={icons.store}/>"Buyers"</NavLink>
       </nav>
@@ -29,6 +30,7 @@ view RecordMenu() {
     <MenuLink href="/record/delivery"><Icon name={icons.tractor}/>"A delivery"</MenuLink>
     <MenuLink href="/record/step"><Icon name={icons.combine}/>"A sort, blend or boxing"</MenuLink>
     <MenuLink href="/record/shipment"><Icon name={icons.truck}/>"A shipment"</MenuLink>
+    <MenuLink href="/record/test"><Icon name={icons.flask_conical}/>"A lab test"</MenuLink>
   </Menu>
 }
 

@@ -1,7 +1,8 @@
 // All that the page says about one lab test, worked out in one place.
 import ../rules/book { Book }
-import ../rules/holds { RecallLine }
+import ../rules/holds { RecallLine, Trail }
 import ../rules/lab { Inquiry, InquiryId }
+import ../rules/ledger { Ledger }
 import ../rules/lineage { marked }
 import ../rules/records { BuyerId, LotId }
 import ../rules/shares
@@ -20,8 +21,15 @@ pub data Report {
 }
 
 pub fn Report.new(register: Book, id: InquiryId) -> Report {
-  (inquiry, lots) = (register.inquiries[id], register.ledger.lots)
-  tested = inquiry.test.lot
+  Report.of(register.ledger, id, register.inquiries[id])
+}
+
+pub fn all_open(register: Book) -> List<Report> {
+  marked(register.inquiries.map(inquiry => inquiry.is_open())).map(id => Report(register, id))
+}
+
+pub fn Report.of(account: Ledger, id: InquiryId, inquiry: Inquiry) -> Report {
+  (lots, tested) = (account.lots, inquiry.test.lot)
   Report {
     id,
     inquiry,
@@ -29,7 +37,7 @@ pub fn Report.new(register: Book, id: InquiryId) -> Report {
     standings: standing.in_inquiry(lots, inquiry),
     shares: shares.of_source(lots, tested),
     sources: marked(lineage.ancestors_of(lots, tested)).filter(lot => lot != tested),
-    lines: holds.recall(lots, register.ledger.consignments, inquiry),
+    lines: holds.recall(lots, account.consignments, inquiry),
   }
 }
 
@@ -44,3 +52,9 @@ pub fn Report.by_buyer(self) -> Map<BuyerId, List<RecallLine>> {
 }
 
 pub fn Report.cartons(self) -> Int { @lines.sum(line => line.sent.cartons) }
+
+// Returns none if this test doesn't hold the lot.
+pub fn Report.trail_to(self, account: Ledger, lot: LotId) -> Trail? {
+  if not holds.held_by(account.lots, @inquiry)[lot] { return none }
+  holds.trail(account.lots, @inquiry, lot)
+}

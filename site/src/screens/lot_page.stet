@@ -1,8 +1,10 @@
 // One lot, with its ancestors and its descendants.
+import icons { Icon }
 import ../chart/flow_chart { FlowChart }
 import ../chart/graph
 import ../parts/consignments { ConsignmentTable }
 import ../parts/tags { HoldBadge, LotLink, OrganicBadge }
+import ../recall/alerts { WhyHeld }
 import ../rules/lineage
 import ../rules/records { LotId }
 import ../rules/shares
@@ -21,6 +23,7 @@ view LotPage(id: LotId) {
   live family = List.filled_by(store.lots.size, other => @ancestors[other] or @descendants[other])
 
   <LotHeader id={id}/>
+  <WhyHeld lot={id}/>
   <LotFigures id={id}/>
   <FlowChart
     drawn={graph.draw(store.ledger, @family, @descendants)}
@@ -78,7 +81,30 @@ view LotHeader(id: LotId) {
         if store.held[id] { <HoldBadge/> }
       </p>
     </hgroup>
+    <LotActions id={id}/>
   </header>
+}
+
+view LotActions(id: LotId) {
+  live number = id + 1
+
+  <div class="row actions">
+    if store.ledger.stock[id] > 0 {
+      if store.held[id] {
+        <a class="button" href="/record/step?lot={@number}&kind=write_off">"Write off"</a>
+      } else if store.lots[id].carton_grams is none {
+        <a class="button" href="/record/step?lot={@number}">"Sort"</a>
+        <a class="button" href="/record/step?lot={@number}&kind=blend">"Blend"</a>
+        <a class="button" href="/record/step?lot={@number}&kind=box">"Box"</a>
+      } else {
+        <a class="button" href="/record/shipment?lot={@number}">"Ship"</a>
+        <a class="button" href="/record/step?lot={@number}&kind=tip_back">"Tip back"</a>
+      }
+    }
+    <a class="button" href="/record/test?lot={@number}">
+      <Icon name={icons.flask_conical}/>"Record a test"
+    </a>
+  </div>
 }
 
 view LotFigures(id: LotId) {

@@ -1,5 +1,6 @@
 import ../chart/flow_chart { FlowChart }
 import ../chart/graph { Node }
+import ../recall/alerts { OpenRecalls }
 import ../rules/weights { kg }
 import ../shell { Shell }
 import ../store
@@ -15,6 +16,7 @@ view Overview() at "/" in Shell {
       <p>"Point at a lot or a buyer to follow the fruit. Open a lot for its whole story."</p>
     </hgroup>
   </header>
+  <OpenRecalls/>
   <Totals/>
   <HouseChart/>
 }

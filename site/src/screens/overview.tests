@@ -32,3 +32,12 @@ test "a real browser draws the lots' cards" {
   tab = open_tab("/")
   expect tab.bounding_box(css(".tone-failed rect")).width > 50.0
 }
+
+test "an open recall is announced, with what it reaches" {
+  tab = open_tab("/")
+  expect tab.texts(css(".recall-alert p")) == [
+    "B-015 failed a test for aflatoxin. It reaches 1,511 kg of stock and 176 cartons with 4 buyers.",
+  ]
+  tab.click("Open the recall")
+  expect tab.address() == "/tests/2"
+}

@@ -1,0 +1,98 @@
+import router
+import time { Date }
+import ../problems { Problem }
+import ../recall/report { Report }
+import ../recall/wording
+import ../rules/lab { Hazard, Inquiry, LabTest }
+import ../rules/records { LotId }
+import ../shell { Shell }
+import ../store
+import ./entry_form { EntryForm, today }
+import ./lot_picker { LotPicker }
+import ./typed
+
+// A result often comes back after its lot has been used up, so every lot is offered.
+fn every_lot() -> List<LotId> { List.filled_by(store.lots.size, id => id) }
+
+view TestForm(lot: Int? = none) at "/record/test" in Shell {
+  var tested: LotId? = every_lot().first_where(id => lot == id + 1)
+  var hazard = Hazard.aflatoxin
+  var has_failed: Bool? = none
+  var date: Date? = today()
+  var finding = ""
+  var problem = ""
+
+  fn save() {
+    store.record(:lab_test(LabTest {
+      lot: @tested else fail Problem("Choose the tested lot from the list."),
+      hazard: @hazard,
+      has_failed: @has_failed else fail Problem("Say whether it passed or failed."),
+      date: typed.date(@date, today()),
+      finding: @finding.trim(),
+    }))
+
+    router.replace("/tests/{store.current.inquiries.size}")
+  }
+
+  <EntryForm
+    title="Record a lab test"
+    hint="A failed test holds its lot, that lot's sources, and all that was made from any of them."
+    accept="Record the test"
+    problem={edit @problem}
+    on.save={save() catch refused { @problem = refused.message }}
+  >
+    <div class="fields">
+      <LotPicker
+        label="Tested lot"
+        first={@tested}
+        among={every_lot()}
+        on.choose={@tested = value}
+      />
+      <label>
+        "Tested for"
+        <select value={edit @hazard}>
+          for choice in Hazard.all { <option value={choice.name}>{choice.label}</option> }
+        </select>
+      </label>
+    </div>
+    <fieldset class="panel">
+      <legend>"The result"</legend>
+      <label>
+        <input
+          type="radio"
+          name="result"
+          checked={@has_failed == false}
+          on.change={@has_failed = false}
+        />
+        "Passed"
+      </label>
+      <label>
+        <input
+          type="radio"
+          name="result"
+          checked={@has_failed == true}
+          on.change={@has_failed = true}
+        />
+        "Failed"
+      </label>
+      if @has_failed == true and @tested is some(id) { <Preview lot={id} hazard={@hazard}/> }
+    </fieldset>
+    <div class="fields">
+      <label>"Date of the result" <input type="date" value={edit @date}/></label>
+      <label class="grow">
+        "What the lab found, or its report's number" <input value={edit @finding}/>
+      </label>
+    </div>
+  </EntryForm>
+}
+
+// Says what a failure would reach, before it's recorded.
+view Preview(lot: LotId, hazard: Hazard) {
+  live inquiry = Inquiry {
+    test: LabTest { date: store.lots[lot].date, lot, hazard, has_failed: true },
+  }
+
+  live found = Report.of(store.ledger, store.current.inquiries.size, @inquiry)
+
+  <p class="alert warning">"This would reach {wording.reach(store.current, @found)}."</p>
+}

@@ -1,0 +1,44 @@
+import test_tabs { css, open_tab }
+
+with test_tabs
+
+test "a failed delivery holds what was made from it, as the form said it would" {
+  tab = open_tab("/lots/4")
+  tab.click("Record a test")
+  tab.click("Record the test")
+  expect tab.is_visible("Say whether it passed or failed.")
+  tab.type("Tested for", "Salmonella")
+  tab.click("Failed")
+  expect tab.is_visible("This would reach 381 kg of stock and 150 cartons with 2 buyers.")
+  tab.click("Record the test")
+  expect tab.texts(css("h1")) == ["D-004 failed a test for Salmonella"]
+  expect tab.texts(css(".stats dd")) == ["2", "150", "381 kg", "0"]
+  tab.click("Tests")
+  expect tab.texts(css("tbody tr")) == [
+    "Test 3, on D-004 Salmonella Failed 2027-03-01",
+    "Test 2, on B-015 Aflatoxin Failed 2026-10-02 B1 at 9.4 µg/kg in the kept sample",
+    "Test 1, on C-014 Pesticide residue Passed 2026-09-30 None detected",
+  ]
+}
+
+test "cartons that were tipped into a failed batch are recalled as its source" {
+  tab = open_tab("/record/test?lot=23")
+  tab.click("Failed")
+  tab.click("Record the test")
+  expect tab.texts(css(".why")) == [
+    "C-023 This is the lot that failed",
+    "C-023 This is the lot that failed",
+    "C-023 ← T-022 ← C-016 Some of this lot went into C-023",
+    "C-023 ← T-022 ← C-016 Some of this lot went into C-023",
+    "C-023 ← T-022 ← C-016 ← B-015 ← S-009 ← D-003 → S-010 → B-017 → C-018 Shares the possible source D-003 with C-023",
+  ]
+}
+
+test "a test that fails in another tab stops a shipment that's half written" {
+  (shipping, testing) = (open_tab("/record/shipment?lot=14"), open_tab("/record/test?lot=1"))
+  shipping.type("Buyer", "Anzu Trading, Kobe")
+  testing.click("Failed")
+  testing.click("Record the test")
+  shipping.click("Record the shipment")
+  expect shipping.is_visible("C-014 is on hold, so it can't be used or shipped.")
+}
