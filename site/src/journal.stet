@@ -39,10 +39,8 @@ fn tell(register: Book, entry: Entry, before: Counts) -> Text {
       "Shipped {words.portions(register, shipment.portions)} to {buyer}."
     }
     :lab_test(lab_test) => "{words.verdict(register, lab_test)}."
-    :rule_out(inquiry, lots, _) => {
-      codes = words.codes(register, lots)
-      "Ruled out {codes} as the source of the fault in {tested(register, inquiry)}."
-    }
+    :rule_out(inquiry, lot, _) =>
+      "Ruled out {code(register, lot)} as the source of the fault in {tested(register, inquiry)}."
     :suspect_again(inquiry, lot) => "{code(register, lot)} is again a possible source of the fault in {tested(register, inquiry)}."
     :withdraw(inquiry, _) => "Withdrew the failed test on {tested(register, inquiry)}."
   }

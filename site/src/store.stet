@@ -42,3 +42,8 @@ pub fn record(entry: Entry) {
 
   toasts.show(journal.latest(@current), kind: :success)
 }
+
+// This is for a button that has no form in which to show a refusal.
+pub fn record_or_warn(entry: Entry) {
+  record(entry) catch refused { toasts.show(refused.message, kind: :error) }
+}

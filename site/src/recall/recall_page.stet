@@ -7,6 +7,7 @@ import ../shell { Missing, Shell }
 import ../store
 import ../words
 import ./buyer_cards { BuyerCards }
+import ./reason_dialogs { WithdrawDialog }
 import ./report { Report }
 import ./sources { Sources }
 
@@ -31,6 +32,7 @@ view TestPage(found: Report) {
         if not @tested.finding.is_empty() { " · {@tested.finding}" }
       </p>
     </hgroup>
+    if found.inquiry.is_open() { <RecallActions found={found}/> }
   </header>
   if found.inquiry.withdrawal is some(reason) {
     <p class="alert">
@@ -40,6 +42,17 @@ view TestPage(found: Report) {
     <Recall found={found}/>
   } else {
     <p class="alert success">"A pass holds nothing. Nor does it lift a hold from another test."</p>
+  }
+}
+
+view RecallActions(found: Report) {
+  var is_withdrawing = false
+
+  <div class="row actions">
+    <button class="ghost" on.click={@is_withdrawing = true}>"Withdraw the result"</button>
+  </div>
+  if @is_withdrawing {
+    <WithdrawDialog found={found} on.close={@is_withdrawing = false}/>
   }
 }
 

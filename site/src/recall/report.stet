@@ -1,7 +1,7 @@
 // All that the page says about one lab test, worked out in one place.
 import ../rules/book { Book }
 import ../rules/holds { RecallLine, Trail }
-import ../rules/lab { Inquiry, InquiryId }
+import ../rules/lab { Inquiry, InquiryId, Reason, RuledOut }
 import ../rules/ledger { Ledger }
 import ../rules/lineage { marked }
 import ../rules/records { BuyerId, LotId }
@@ -57,4 +57,15 @@ pub fn Report.cartons(self) -> Int { @lines.sum(line => line.sent.cartons) }
 pub fn Report.trail_to(self, account: Ledger, lot: LotId) -> Trail? {
   if not holds.held_by(account.lots, @inquiry)[lot] { return none }
   holds.trail(account.lots, @inquiry, lot)
+}
+
+// Returns the lots that this test would stop holding if `source` were ruled out.
+pub fn Report.freed_by(self, account: Ledger, source: LotId, reason: Reason) -> List<LotId> {
+  narrowed = Inquiry {
+    ..@inquiry,
+    ruled_out: @inquiry.ruled_out + [RuledOut { lot: source, reason }],
+  }
+
+  still_held = holds.held_by(account.lots, narrowed)
+  marked(@held).filter(lot => not still_held[lot])
 }

@@ -103,7 +103,7 @@ fn Book.apply(edit self, entry: Entry) {
       @ledger.ship(shipment)
     }
     :lab_test(lab_test) => @add_test(lab_test)
-    :rule_out(id, lots, reason) => @rule_out(id, lots, reason)
+    :rule_out(id, lot, reason) => @rule_out(id, lot, reason)
     :suspect_again(id, lot) => {
       @check_open(id)
       if not @inquiries[id].has_ruled_out(lot) { fail Refusal.not_a_source }
@@ -139,16 +139,12 @@ fn Book.add_test(edit self, lab_test: LabTest) {
   @inquiries.push(Inquiry { test: lab_test })
 }
 
-fn Book.rule_out(edit self, id: InquiryId, lots: [LotId], reason: Reason) {
+fn Book.rule_out(edit self, id: InquiryId, lot: LotId, reason: Reason) {
   @check_open(id)
   if reason.text.is_blank() { fail Refusal.blank_reason }
-  if lots.is_empty() { fail Refusal.no_lots }
   suspected = holds.suspects(@ledger.lots, @inquiries[id])
-  for lot in lots {
-    if suspected.get(lot) != true or lot == @inquiries[id].test.lot { fail Refusal.not_a_source }
-  }
-
-  @inquiries[id].ruled_out.append(lots.map(lot => RuledOut { lot, reason }))
+  if suspected.get(lot) != true or lot == @inquiries[id].test.lot { fail Refusal.not_a_source }
+  @inquiries[id].ruled_out.push(RuledOut { lot, reason })
 }
 
 fn Book.check_open(self, id: InquiryId) {

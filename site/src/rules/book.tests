@@ -45,10 +45,10 @@ test "a later pass doesn't lift a hold" {
 test "only a possible source can be ruled out, for a reason, and it can be suspected again" {
   var book = family_book()
   book.record(:lab_test(failed_test(9)))
-  expect book.record(:rule_out(0, [9], reason())) fails Refusal.not_a_source
-  expect book.record(:rule_out(0, [2, 1], reason())) fails Refusal.not_a_source
-  expect book.record(:rule_out(0, [2], Reason { ..reason(), text: " " })) fails Refusal.blank_reason
-  book.record(:rule_out(0, [2], reason()))
+  expect book.record(:rule_out(0, 9, reason())) fails Refusal.not_a_source
+  expect book.record(:rule_out(0, 1, reason())) fails Refusal.not_a_source
+  expect book.record(:rule_out(0, 2, Reason { ..reason(), text: " " })) fails Refusal.blank_reason
+  book.record(:rule_out(0, 2, reason()))
   expect marked(book.held()) == [9]
   book.record(:suspect_again(0, 2))
   expect marked(book.held()) == [2, 9]

@@ -11,7 +11,7 @@ pub type Entry =
   | step(Step)
   | shipment(Shipment)
   | lab_test(LabTest)
-  | rule_out(inquiry: InquiryId, lots: List<LotId>, reason: Reason)
+  | rule_out(inquiry: InquiryId, lot: LotId, reason: Reason)
   | suspect_again(inquiry: InquiryId, lot: LotId)
   | withdraw(inquiry: InquiryId, reason: Reason)
 
