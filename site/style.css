@@ -76,3 +76,7 @@ h2 { font-family: var(--font-heading); font-size: 1.4rem; }
 }
 .recall-alert > svg { color: var(--failed); }
 .recall-alert > p { flex: 1 1 16rem; max-width: none; margin: 0; }
+
+@media print {
+  .actions, .button, .recalled button, .list button { display: none; }
+}

@@ -1,7 +1,10 @@
+import icons { Icon }
+import widgets/toasts
 import ../rules/holds { RecallLine }
 import ../rules/records { BuyerId }
 import ../store
 import ../words
+import ./papers
 import ./report { Report }
 import ./trail_view { TrailView }
 import ./wording
@@ -15,6 +18,16 @@ pub view BuyerCards(found: Report) {
   }
 }
 
+action copy_notice(text: Text) {
+  queue if running
+
+  if await Clipboard.write(text) {
+    toasts.show("The notice is copied, ready to paste into a message.")
+  } else {
+    toasts.show("This browser wouldn't copy it. Download the list instead.", kind: :error)
+  }
+}
+
 view BuyerCard(found: Report, id: BuyerId, lines: [RecallLine]) {
   live buyer = store.current.buyers[id]
 
@@ -24,6 +37,15 @@ view BuyerCard(found: Report, id: BuyerId, lines: [RecallLine]) {
       <p class="muted">
         if @buyer.contact.is_empty() { "The book has no contact." } else { "{@buyer.contact}" }
       </p>
+      <div class="row">
+        <button
+          class="small"
+          aria-label="Copy a notice for {@buyer.name}"
+          on.click={copy_notice(papers.notice(store.current, found, id))}
+        >
+          <Icon name={icons.clipboard}/>"Copy a notice"
+        </button>
+      </div>
     </div>
     <ul class="list">
       for i, line in lines key i {

@@ -1,4 +1,6 @@
 // One lab test. If it failed, this follows it back to its sources and forward to the buyers.
+import browser
+import icons { Icon }
 import ../chart/flow_chart { FlowChart }
 import ../chart/graph
 import ../parts/tags { LotLink }
@@ -7,6 +9,7 @@ import ../shell { Missing, Shell }
 import ../store
 import ../words
 import ./buyer_cards { BuyerCards }
+import ./papers
 import ./reason_dialogs { WithdrawDialog }
 import ./report { Report }
 import ./sources { Sources }
@@ -48,7 +51,14 @@ view TestPage(found: Report) {
 view RecallActions(found: Report) {
   var is_withdrawing = false
 
+  fn download() {
+    name = "recall-{words.code(store.current, found.inquiry.test.lot)}.csv"
+    Files.download(File([papers.spreadsheet(store.current, found)], name))
+  }
+
   <div class="row actions">
+    <button on.click={download()}><Icon name={icons.download}/>"Download the list"</button>
+    <button on.click={Window.print()}><Icon name={icons.printer}/>"Print"</button>
     <button class="ghost" on.click={@is_withdrawing = true}>"Withdraw the result"</button>
   </div>
   if @is_withdrawing {

@@ -1,0 +1,67 @@
+// What leaves the house in a recall: the list for a spreadsheet, and a notice for each buyer.
+import csv
+import ../rules/book { Book }
+import ../rules/holds { RecallLine, Trail }
+import ../rules/records { BuyerId }
+import ../words { code }
+import ./report { Report }
+import ./wording
+
+const headings: List<Text> = [
+  "Buyer", "Contact", "Lot", "First carton", "Last carton", "Cartons", "Grams", "Shipped",
+  "Reference", "Why", "Path",
+]
+
+pub fn spreadsheet(register: Book, found: Report) -> Text {
+  var sheet = csv.Writer.for_people(',')
+  sheet.write_row(headings)
+  for _, lines in found.by_buyer() {
+    for line in lines { sheet.write_row(row_for(register, found, line)) }
+  }
+
+  // Without this mark, Excel garbles Turkish letters.
+  "\u{feff}{sheet.take_text()}"
+}
+
+fn row_for(register: Book, found: Report, line: RecallLine) -> List<Text> {
+  sent = line.sent
+  buyer = register.buyers[sent.buyer]
+  [
+    buyer.name,
+    buyer.contact,
+    code(register, sent.lot),
+    "{sent.first_carton}",
+    "{sent.first_carton + sent.cartons - 1}",
+    "{sent.cartons}",
+    "{sent.grams}",
+    "{sent.date}",
+    sent.reference,
+    wording.why(register, found, line),
+    path_text(register, line.trail),
+  ]
+}
+
+fn path_text(register: Book, trail: Trail) -> Text {
+  back = trail.to_tested.reversed().map(id => code(register, id)).join(" ← ")
+  back + trail.to_held[1..].map(id => " → {code(register, id)}").join("")
+}
+
+// A notice names no grower and no other buyer.
+pub fn notice(register: Book, found: Report, buyer: BuyerId) -> Text {
+  tested = found.inquiry.test
+  items = found.lines
+    .filter(line => line.sent.buyer == buyer)
+    .map(line => notice_item(register, found, line))
+  """
+    To {register.buyers[buyer].name}:
+
+    On {tested.date}, our dried apricot lot {words.verdict(register, tested)}. Please stop selling these cartons, set them aside, and tell us how many you still have.
+
+    {items.join("\n")}
+    """
+}
+
+fn notice_item(register: Book, found: Report, line: RecallLine) -> Text {
+  cartons = wording.which_cartons(register, line)
+  "- {cartons}, {wording.when_shipped(line)}. {wording.why(register, found, line)}."
+}

@@ -1,0 +1,29 @@
+import test_tabs { open_tab }
+
+with test_tabs
+
+test "the downloaded list has a row for each consignment" {
+  tab = open_tab("/tests/2")
+  tab.click("Download the list")
+  file = tab.downloads()[0]
+  expect file.name == "recall-B-015.csv"
+  expect csv.rows(file.text(), ',')[1..].map(cells => cells.join(",")) == [
+    "Elbkai Früchte,qs@elbkai.example,C-016,1,60,60,750000,2026-08-26,INV-101,Contains B-015: 100% of its fruit,B-015 → C-016",
+    "Elbkai Früchte,qs@elbkai.example,C-023,33,52,20,250000,2026-09-25,INV-107,Contains B-015: 1% of its fruit,B-015 → C-016 → T-022 → C-023",
+    "Anzu Trading,import@anzu.example,C-016,61,84,24,300000,2026-09-01,INV-103,Contains B-015: 100% of its fruit,B-015 → C-016",
+    "Harrow Foods,technical@harrow.example,C-023,1,32,32,400000,2026-09-23,INV-106,Contains B-015: 1% of its fruit,B-015 → C-016 → T-022 → C-023",
+    "Kuzey Gıda,kalite@kuzey.example,C-018,1,40,40,400000,2026-09-08,INV-104,Shares the possible source D-003 with B-015,B-015 ← S-009 ← D-003 → S-010 → B-017 → C-018",
+  ]
+}
+
+test "a buyer's notice has only their own recalled cartons" {
+  tab = open_tab("/tests/2")
+  tab.click("Copy a notice for Harrow Foods")
+  expect tab.copied() == """
+    To Harrow Foods:
+
+    On 2026-10-02, our dried apricot lot B-015 failed a test for aflatoxin. Please stop selling these cartons, set them aside, and tell us how many you still have.
+
+    - 32 cartons of C-023, no. 1–32, shipped 2026-09-23, INV-106. Contains B-015: 1% of its fruit.
+    """
+}
