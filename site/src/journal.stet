@@ -42,6 +42,8 @@ fn tell(register: Book, entry: Entry, before: Counts) -> Text {
     :rule_out(inquiry, lot, _) =>
       "Ruled out {code(register, lot)} as the source of the fault in {tested(register, inquiry)}."
     :suspect_again(inquiry, lot) => "{code(register, lot)} is again a possible source of the fault in {tested(register, inquiry)}."
+    :tell(inquiry, buyer, _) =>
+      "Told {register.buyers[buyer].name} about the recall of {tested(register, inquiry)}."
     :withdraw(inquiry, _) => "Withdrew the failed test on {tested(register, inquiry)}."
   }
 }

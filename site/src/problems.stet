@@ -28,6 +28,7 @@ pub fn explain(register: Book, refusal: Refusal) -> Text {
     :not_certified => "That grower has no organic certificate in the book."
     :no_open_inquiry => "That test no longer holds anything."
     :not_a_source => "The possible sources have changed. Close this, and look at them again."
+    :nothing_to_tell => "That buyer has no more cartons to be told about."
     :blank_reason => "Give the reason. It stays in the book."
   }
 }

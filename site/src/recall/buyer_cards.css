@@ -10,7 +10,7 @@
   break-inside: avoid;
 }
 
-.who { flex: 1 1 13rem; display: grid; gap: 0.25rem; place-content: start; justify-items: start; padding-block: 0.6rem; overflow-wrap: anywhere; }
+.who { flex: 1 1 15rem; display: grid; gap: 0.25rem; place-content: start; justify-items: start; padding-block: 0.6rem; overflow-wrap: anywhere; }
 .list { flex: 4 1 32rem; min-width: 0; }
 .list > li { flex-wrap: wrap; align-items: start; }
 .list > li > div { flex: 1 1 14rem; }

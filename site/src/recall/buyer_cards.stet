@@ -1,5 +1,6 @@
 import icons { Icon }
 import widgets/toasts
+import ../forms/entry_form { today }
 import ../rules/holds { RecallLine }
 import ../rules/records { BuyerId }
 import ../store
@@ -45,6 +46,17 @@ view BuyerCard(found: Report, id: BuyerId, lines: [RecallLine]) {
         >
           <Icon name={icons.clipboard}/>"Copy a notice"
         </button>
+        if found.has_told(lines) {
+          <span class="badge success"><Icon name={icons.check}/>"Told"</span>
+        } else {
+          <button
+            class="small"
+            aria-label="Mark {@buyer.name} as told"
+            on.click={store.record_or_warn(:tell(found.id, id, today()))}
+          >
+            "Mark as told"
+          </button>
+        }
       </div>
     </div>
     <ul class="list">

@@ -70,7 +70,10 @@ view Recall(found: Report) {
   live shown = List.filled_by(found.held.size, id => found.held[id] or found.sources.has(id))
 
   <dl class="stats">
-    <div><dt>"Buyers to tell"</dt><dd>"{found.by_buyer().size}"</dd></div>
+    <div>
+      <dt>"Buyers still to tell"</dt>
+      <dd>"{found.by_buyer().count((_, lines) => not found.has_told(lines))}"</dd>
+    </div>
     <div><dt>"Cartons to recall"</dt><dd>{found.cartons().with_commas()}</dd></div>
     <div><dt>"Stock on hold"</dt><dd>{kg(store.ledger.stock_of(found.held))}</dd></div>
     <div>

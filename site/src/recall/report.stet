@@ -69,3 +69,13 @@ pub fn Report.freed_by(self, account: Ledger, source: LotId, reason: Reason) -> 
   still_held = holds.held_by(account.lots, narrowed)
   marked(@held).filter(lot => not still_held[lot])
 }
+
+pub fn Report.has_told(self, lines: [RecallLine]) -> Bool {
+  lines.all(line => @inquiry.told.has(line.sent))
+}
+
+// The hold stands for good, but there's nothing more to do once its stock is gone and its buyers
+// have been told.
+pub fn Report.needs_attention(self, account: Ledger) -> Bool {
+  account.stock_of(@held) > 0 or not @has_told(@lines)
+}

@@ -4,7 +4,7 @@ import ./holds { is_held_by }
 import ./lab { Inquiry, InquiryId, LabTest, Reason, RuledOut }
 import ./ledger { Ledger }
 import ./lineage { descends }
-import ./records { Buyer, Delivery, Grower, LotId }
+import ./records { Buyer, BuyerId, Delivery, Grower, LotId }
 import ./refusals { Refusal }
 
 pub type Book {
@@ -104,16 +104,9 @@ fn Book.apply(edit self, entry: Entry) {
     }
     :lab_test(lab_test) => @add_test(lab_test)
     :rule_out(id, lot, reason) => @rule_out(id, lot, reason)
-    :suspect_again(id, lot) => {
-      @check_open(id)
-      if not @inquiries[id].has_ruled_out(lot) { fail Refusal.not_a_source }
-      @inquiries[id].ruled_out.retain(ruled => ruled.lot != lot)
-    }
-    :withdraw(id, reason) => {
-      @check_open(id)
-      if reason.text.is_blank() { fail Refusal.blank_reason }
-      @inquiries[id].withdrawal = reason
-    }
+    :suspect_again(id, lot) => @suspect_again(id, lot)
+    :tell(id, buyer, _) => @tell(id, buyer)
+    :withdraw(id, reason) => @withdraw(id, reason)
   }
 
   @entries.push(entry)
@@ -145,6 +138,27 @@ fn Book.rule_out(edit self, id: InquiryId, lot: LotId, reason: Reason) {
   suspected = holds.suspects(@ledger.lots, @inquiries[id])
   if suspected.get(lot) != true or lot == @inquiries[id].test.lot { fail Refusal.not_a_source }
   @inquiries[id].ruled_out.push(RuledOut { lot, reason })
+}
+
+fn Book.suspect_again(edit self, id: InquiryId, lot: LotId) {
+  @check_open(id)
+  if not @inquiries[id].has_ruled_out(lot) { fail Refusal.not_a_source }
+  @inquiries[id].ruled_out.retain(ruled => ruled.lot != lot)
+}
+
+fn Book.tell(edit self, id: InquiryId, buyer: BuyerId) {
+  @check_open(id)
+  held = holds.held_by(@ledger.lots, @inquiries[id])
+  recalled = @ledger.consignments.filter(sent => sent.buyer == buyer and held[sent.lot])
+  news = recalled.filter(sent => not @inquiries[id].told.has(sent))
+  if news.is_empty() { fail Refusal.nothing_to_tell }
+  @inquiries[id].told.append(news)
+}
+
+fn Book.withdraw(edit self, id: InquiryId, reason: Reason) {
+  @check_open(id)
+  if reason.text.is_blank() { fail Refusal.blank_reason }
+  @inquiries[id].withdrawal = reason
 }
 
 fn Book.check_open(self, id: InquiryId) {

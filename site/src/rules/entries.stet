@@ -1,3 +1,4 @@
+import time { Date }
 import ./lab { InquiryId, LabTest, Reason }
 import ./records { Buyer, BuyerId, Delivery, Grower, GrowerId, LotId, Portion, Shipment, Step }
 
@@ -13,6 +14,7 @@ pub type Entry =
   | lab_test(LabTest)
   | rule_out(inquiry: InquiryId, lot: LotId, reason: Reason)
   | suspect_again(inquiry: InquiryId, lot: LotId)
+  | tell(inquiry: InquiryId, buyer: BuyerId, date: Date)
   | withdraw(inquiry: InquiryId, reason: Reason)
 
 // Returns the portions that the entry may only take if they aren't on hold. Held fruit can always

@@ -1,5 +1,6 @@
 // Lab tests, and what the clerk finds out after one fails.
 import time { Date }
+import ./lots { Consignment }
 import ./records { LotId }
 
 pub table Hazard | label: Str          | noun: Str {
@@ -19,8 +20,14 @@ pub data Reason { date: Date, text: Text }
 
 pub data RuledOut { lot: LotId, reason: Reason }
 
-// A test, and all that has been decided about it since.
-pub data Inquiry { test: LabTest, ruled_out: List<RuledOut> = [], withdrawal: Reason? = none }
+// A test, and all that has been done about it since. `told` has the consignments whose buyers have
+// been told. It isn't a list of buyers, since more of their cartons may come to light later.
+pub data Inquiry {
+  test: LabTest,
+  ruled_out: List<RuledOut> = [],
+  told: List<Consignment> = [],
+  withdrawal: Reason? = none,
+}
 
 pub type InquiryId = Size
 

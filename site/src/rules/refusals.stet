@@ -19,3 +19,4 @@ pub type Refusal =
   | no_open_inquiry
   | not_a_source
   | blank_reason
+  | nothing_to_tell
