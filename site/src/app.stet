@@ -7,6 +7,7 @@ import ./recall/recall_page
 import ./recall/test_list
 import ./screens/buyers
 import ./screens/growers
+import ./screens/journal_page
 import ./screens/lot_list
 import ./screens/lot_page
 import ./screens/overview

@@ -1,9 +1,15 @@
 // Tells the book's entries as sentences.
+import fields
+import time { Date }
 import ./rules/book { Book }
 import ./rules/entries { Entry }
 import ./rules/lab { InquiryId }
 import ./rules/weights { kg }
 import ./words { code }
+
+// Entries about growers and buyers have no date.
+pub data Line { number: Int, date: Date?, text: Text, remark: Text, despite_hold: Bool }
+pub Line is fields.Fields
 
 // How many lots and steps the book had before an entry, which gives the numbers of those it made.
 type Counts { lots: Size = 0, steps: Size = 0 }
@@ -14,6 +20,18 @@ fn Counts.add(edit self, entry: Entry) {
     @lots += step.outputs.size
     @steps += 1
   }
+}
+
+pub fn lines(register: Book) -> List<Line> {
+  var told = List<Line>(), before = Counts {}
+  for at, entry in register.entries {
+    (date, remark) = date_and_remark(entry)
+    text = tell(register, entry, before)
+    told.push(Line { number: at + 1, date, text, remark, despite_hold: entry.is_despite_hold() })
+    before.add(entry)
+  }
+
+  told
 }
 
 pub fn latest(register: Book) -> Text {
@@ -41,7 +59,7 @@ fn tell(register: Book, entry: Entry, before: Counts) -> Text {
     :lab_test(lab_test) => "{words.verdict(register, lab_test)}."
     :rule_out(inquiry, lot, _) =>
       "Ruled out {code(register, lot)} as the source of the fault in {tested(register, inquiry)}."
-    :suspect_again(inquiry, lot) => "{code(register, lot)} is again a possible source of the fault in {tested(register, inquiry)}."
+    :suspect_again(inquiry, lot, _) => "{code(register, lot)} is again a possible source of the fault in {tested(register, inquiry)}."
     :tell(inquiry, buyer, _) =>
       "Told {register.buyers[buyer].name} about the recall of {tested(register, inquiry)}."
     :withdraw(inquiry, _) => "Withdrew the failed test on {tested(register, inquiry)}."
@@ -50,4 +68,17 @@ fn tell(register: Book, entry: Entry, before: Counts) -> Text {
 
 fn tested(register: Book, inquiry: InquiryId) -> Text {
   code(register, register.inquiries[inquiry].test.lot)
+}
+
+fn date_and_remark(entry: Entry) -> (Date?, Text) {
+  match entry {
+    :grower(grower) | :amend_grower(_, grower) => (none, grower.certificate)
+    :buyer(buyer) | :amend_buyer(_, buyer) => (none, buyer.contact)
+    :delivery(delivery) => (delivery.date, delivery.note)
+    :step(step) => (step.date, step.note)
+    :shipment(shipment) => (shipment.date, shipment.reference)
+    :lab_test(lab_test) => (lab_test.date, lab_test.finding)
+    :rule_out(_, _, reason) | :withdraw(_, reason) => (reason.date, reason.text)
+    :suspect_again(_, _, date) | :tell(_, _, date) => (date, "")
+  }
 }

@@ -1,8 +1,10 @@
 // The frame round every screen.
 import icons { Icon }
 import router
+import widgets/dialog
 import widgets/menus { Menu, MenuLink }
 import widgets/toasts
+import ./store
 
 pub view Shell(children: view()) {
   <div class="shell">
@@ -16,11 +18,14 @@ pub view Shell(children: view()) {
         <NavLink section="tests"><Icon name={icons.flask_conical}/>"Tests"</NavLink>
         <NavLink section="growers"><Icon name={icons.trees}/>"Growers"</NavLink>
         <NavLink section="buyers"><Icon name={icons.store}/>"Buyers"</NavLink>
+        <NavLink section="journal"><Icon name={icons.book_open}/>"Journal"</NavLink>
       </nav>
       <RecordMenu/>
     </header>
-    <main class="flow">children()</main>
+    // A screen may be holding the number of a lot that a new edition no longer has.
+    <main class="flow" key={store.edition}>children()</main>
     <toasts.ToastList/>
+    <dialog.ConfirmDialog/>
   </div>
 }
 

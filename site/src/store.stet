@@ -47,3 +47,17 @@ pub fn record(entry: Entry) {
 pub fn record_or_warn(entry: Entry) {
   record(entry) catch refused { toasts.show(refused.message, kind: :error) }
 }
+
+// `seen` is the entries that the clerk was looking at, so that no other tab's entry is struck out.
+pub fn strike_last(seen: [Entry]) {
+  is_struck = @slot.change(kept => {
+    if kept.entries != seen { return false }
+    _ = kept.entries.pop()
+    kept.edition += 1
+    true
+  })
+
+  if not is_struck {
+    toasts.show("The book has changed, so nothing was struck out.", kind: :warning)
+  }
+}

@@ -1,3 +1,4 @@
+import ../forms/entry_form { today }
 import ../parts/tags { LotLink }
 import ../rules/records { LotId }
 import ../rules/shares
@@ -39,7 +40,7 @@ pub view Sources(found: Report) {
           <button
             class="small"
             aria-label="Suspect {code} again"
-            on.click={store.record_or_warn(:suspect_again(found.id, id))}
+            on.click={store.record_or_warn(:suspect_again(found.id, id, today()))}
           >
             "Suspect again"
           </button>

@@ -104,7 +104,7 @@ fn Book.apply(edit self, entry: Entry) {
     }
     :lab_test(lab_test) => @add_test(lab_test)
     :rule_out(id, lot, reason) => @rule_out(id, lot, reason)
-    :suspect_again(id, lot) => @suspect_again(id, lot)
+    :suspect_again(id, lot, _) => @suspect_again(id, lot)
     :tell(id, buyer, _) => @tell(id, buyer)
     :withdraw(id, reason) => @withdraw(id, reason)
   }

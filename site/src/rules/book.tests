@@ -50,7 +50,7 @@ test "only a possible source can be ruled out, for a reason, and it can be suspe
   expect book.record(:rule_out(0, 2, Reason { ..reason(), text: " " })) fails Refusal.blank_reason
   book.record(:rule_out(0, 2, reason()))
   expect marked(book.held()) == [9]
-  book.record(:suspect_again(0, 2))
+  book.record(:suspect_again(0, 2, august(22)))
   expect marked(book.held()) == [2, 9]
 }
 

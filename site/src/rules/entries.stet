@@ -13,7 +13,7 @@ pub type Entry =
   | shipment(Shipment)
   | lab_test(LabTest)
   | rule_out(inquiry: InquiryId, lot: LotId, reason: Reason)
-  | suspect_again(inquiry: InquiryId, lot: LotId)
+  | suspect_again(inquiry: InquiryId, lot: LotId, date: Date)
   | tell(inquiry: InquiryId, buyer: BuyerId, date: Date)
   | withdraw(inquiry: InquiryId, reason: Reason)
 
@@ -24,5 +24,13 @@ pub fn Entry.needs_free(self) -> List<Portion> {
     :step(step) if not step.despite_hold and step.kind != :write_off => step.inputs
     :shipment(shipment) if not shipment.despite_hold => shipment.portions
     else => []
+  }
+}
+
+pub fn Entry.is_despite_hold(self) -> Bool {
+  match self {
+    :step(step) => step.despite_hold
+    :shipment(shipment) => shipment.despite_hold
+    else => false
   }
 }

@@ -26,11 +26,7 @@ view HouseChart() {
   live shown = List.filled_by(store.lots.size, id => id >= store.lots.size - most_lots_drawn)
   live drawn = graph.draw(store.ledger, @shown, @shown)
 
-  // A card can go while the pointer is on it, when its entry is struck out.
-  live lit = match @drawn.cards.first_where(card => card.node == @pointed) {
-    some(card) => graph.line_through(store.ledger, card.node)
-    none => Set<Node>()
-  }
+  live lit = @pointed.map(node => graph.line_through(store.ledger, node)) else Set<Node>()
 
   <FlowChart
     drawn={@drawn}
