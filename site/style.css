@@ -80,3 +80,5 @@ h2 { font-family: var(--font-heading); font-size: 1.4rem; }
 @media print {
   .actions, .button, .recalled button, .list button { display: none; }
 }
+
+.sample-notice { max-width: none; margin: -1rem 0 0.75rem; color: var(--muted-foreground); font-size: 0.85rem; }

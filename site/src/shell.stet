@@ -4,6 +4,7 @@ import router
 import widgets/dialog
 import widgets/menus { Menu, MenuLink }
 import widgets/toasts
+import ./parts/backups { BookNotice, DamagedBook }
 import ./store
 
 pub view Shell(children: view()) {
@@ -23,7 +24,14 @@ pub view Shell(children: view()) {
       <RecordMenu/>
     </header>
     // A screen may be holding the number of a lot that a new edition no longer has.
-    <main class="flow" key={store.edition}>children()</main>
+    <main class="flow" key={store.edition}>
+      if store.is_damaged {
+        <DamagedBook/>
+      } else {
+        <BookNotice/>
+        children()
+      }
+    </main>
     <toasts.ToastList/>
     <dialog.ConfirmDialog/>
   </div>

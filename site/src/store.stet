@@ -9,35 +9,44 @@ import ./rules/standing
 import ./sample
 import ./saved { Saved }
 
+pub const storage_key = "trace-book"
+
+// The area `:unsent` is the one that outlasts a crash of the browser.
 live slot = storage.slot(
-  "trace-book",
-  Saved { entries: sample.season(), is_sample: true },
+  storage_key,
+  sample_book(),
   from_text: saved.read,
   area: :unsent,
+  shows_notice: false,
 )
 
-pub live edition = @slot.value.edition
-pub live current = open(@slot.value)
+pub live kept = @slot.value
+pub live is_damaged = @slot.is_unreadable
+pub live has_save_failed = @slot.has_failed
+pub live edition = @kept.edition
+pub live current = open(@kept)
 pub live ledger = @current.ledger
 pub live lots = @ledger.lots
 pub live held = @current.held()
 pub live standings = standing.overall(@current)
 
-fn open(kept: Saved) -> Book {
-  Book.replay(kept.entries) catch _ { panic("a saved book is checked as it's read") }
+pub fn sample_book() -> Saved { Saved { entries: sample.season(), is_sample: true } }
+
+fn open(stored: Saved) -> Book {
+  Book.replay(stored.entries) catch _ { panic("a saved book is checked as it's read") }
 }
 
 // Adds an entry to the newest saved book, which another tab may have just changed.
 pub fn record(entry: Entry) {
   seen = @edition
-  @slot.change(kept => {
-    if kept.edition != seen {
+  @slot.change(stored => {
+    if stored.edition != seen {
       fail Problem("The book has just been changed in another tab.")
     }
 
-    var newest = open(kept)
+    var newest = open(stored)
     newest.record(entry) catch refusal { fail Problem(problems.explain(newest, refusal)) }
-    kept.entries = newest.entries
+    stored.entries = newest.entries
   })
 
   toasts.show(journal.latest(@current), kind: :success)
@@ -50,14 +59,18 @@ pub fn record_or_warn(entry: Entry) {
 
 // `seen` is the entries that the clerk was looking at, so that no other tab's entry is struck out.
 pub fn strike_last(seen: [Entry]) {
-  is_struck = @slot.change(kept => {
-    if kept.entries != seen { return false }
-    _ = kept.entries.pop()
-    kept.edition += 1
+  is_struck = @slot.change(stored => {
+    if stored.entries != seen { return false }
+    _ = stored.entries.pop()
+    stored.edition += 1
     true
   })
 
   if not is_struck {
     toasts.show("The book has changed, so nothing was struck out.", kind: :warning)
   }
+}
+
+pub fn replace_book(replacement: Saved) {
+  @slot.change(stored => stored = Saved { ..replacement, edition: stored.edition + 1 })
 }

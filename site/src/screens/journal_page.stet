@@ -2,6 +2,7 @@ import icons { Icon }
 import extra/data_table { DataTable, column }
 import widgets/dialog
 import ../journal
+import ../parts/backups { BackupButtons }
 import ../shell { Shell }
 import ../store
 
@@ -35,11 +36,15 @@ view JournalPage() at "/journal" in Shell {
 
   <title>"Journal · Trace Book"</title>
   <header>
-    <hgroup><h1>"Journal"</h1><p>"Every entry, in the order that it was written."</p></hgroup>
+    <hgroup>
+      <h1>"Journal"</h1>
+      <p>"Every entry. The book is kept only in this browser, so back it up often."</p>
+    </hgroup>
     <div class="row actions">
       <button disabled={store.current.entries.is_empty()} on.click={strike_out()}>
         <Icon name={icons.eraser}/>"Strike out the last entry"
       </button>
+      <BackupButtons/>
     </div>
   </header>
   <DataTable table={@table} label="Journal" empty="Nothing has been written yet.">

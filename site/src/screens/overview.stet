@@ -10,6 +10,26 @@ const most_lots_drawn = 40
 
 view Overview() at "/" in Shell {
   <title>"Apricot Lot Trace Book"</title>
+  if store.lots.is_empty() { <FirstSteps/> } else { <Season/> }
+}
+
+view FirstSteps() {
+  <div class="empty">
+    <img src="/apricot.svg" alt="" width="88" height="88"/>
+    <h1>"The book is open"</h1>
+    <p>
+      "Begin with a grower's delivery. As you sort, blend, box and ship it, its path is drawn here."
+    </p>
+    <div class="row">
+      <a class="button primary" href="/record/delivery">"Record the first delivery"</a>
+      if store.current.entries.is_empty() {
+        <button on.click={store.replace_book(store.sample_book())}>"Show the sample season"</button>
+      }
+    </div>
+  </div>
+}
+
+view Season() {
   <header>
     <hgroup>
       <h1>"From orchard to buyer"</h1>

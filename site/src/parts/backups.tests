@@ -1,0 +1,43 @@
+import test_tabs { css, open_tab }
+
+with test_tabs
+
+test "a backup brings the book back after it's been emptied" {
+  tab = open_tab("/journal")
+  tab.click("Download a backup")
+  tab.add_file("backup.json", "application/json", tab.downloads()[0].body)
+  tab.click("Start your own book")
+  tab.click("Replace the book")
+  expect tab.is_visible("The book is open") and not tab.is_visible("Start your own book")
+  tab.click("Journal")
+  tab.type(css("input[type=file]"), "backup.json")
+  tab.click("Replace the book")
+  expect tab.texts(css(".stats dd"))[0] == "5,870 kg"
+}
+
+test "a file that isn't a book changes nothing" {
+  tab = open_tab("/journal")
+  tab.add_file("other.json", "application/json", `{"name": "jam"}`.bytes)
+  tab.type(css("input[type=file]"), "other.json")
+  expect tab.is_visible("That isn't a trace book that keeps the rules. Nothing has changed.")
+  expect tab.texts(css("tbody tr"))[0].starts_with("39 ")
+}
+
+test "a damaged book is offered for download, and isn't passed off as the sample" {
+  tab = open_tab("/lots")
+  tab.store(:unsent, "trace-book", `{"entries": [`)
+  tab.reload()
+  expect tab.count(css("tbody tr")) == 0
+  tab.click("Download what's there")
+  expect tab.downloads()[0].text() == `{"entries": [`
+}
+
+test "an entry that couldn't be saved is still in a backup" {
+  tab = open_tab("/growers")
+  tab.set_storage_full(true)
+  tab.click("Add a grower")
+  tab.type("Grower's name", "Elif Su")
+  tab.click("Save grower")
+  tab.click("Download a backup")
+  expect tab.downloads()[0].text().contains("Elif Su")
+}
