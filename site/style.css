@@ -81,4 +81,11 @@ h2 { font-family: var(--font-heading); font-size: 1.4rem; }
   .actions, .button, .recalled button, .list button { display: none; }
 }
 
-.sample-notice { max-width: none; margin: -1rem 0 0.75rem; color: var(--muted-foreground); font-size: 0.85rem; }
+.sample-notice {
+  max-width: none;
+  margin: -0.5rem 0 0.75rem;
+  color: var(--muted-foreground);
+  font-size: 0.85rem;
+}
+
+.empty { gap: 1rem; }

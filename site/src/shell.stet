@@ -21,7 +21,7 @@ pub view Shell(children: view()) {
         <NavLink section="buyers"><Icon name={icons.store}/>"Buyers"</NavLink>
         <NavLink section="journal"><Icon name={icons.book_open}/>"Journal"</NavLink>
       </nav>
-      <RecordMenu/>
+      <div><RecordMenu/></div>
     </header>
     // A screen may be holding the number of a lot that a new edition no longer has.
     <main class="flow" key={store.edition}>

@@ -15,5 +15,5 @@
 .list > li { flex-wrap: wrap; align-items: start; }
 .list > li > div { flex: 1 1 14rem; }
 .list > li > .why { flex: 2 1 22rem; }
-.who > * { margin: 0; }
+.recalled > *, .who > * { margin: 0; }
 .why small { margin-top: 0.25rem; }
