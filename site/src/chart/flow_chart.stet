@@ -5,20 +5,19 @@ import ../rules/standing { Standing }
 import ../rules/weights { kg }
 import ../store
 import ../words
-import ./graph { Graph, Node, Ribbon }
+import ./graph { Graph, Node, Ribbon, Spotlight }
 import ./layout { card_height, card_width }
 
-// While `lit` has any nodes, they and the ribbons between them stand out from the rest. `on.point`
-// has the node that the pointer or the focus is on.
+// `on.point` has the node that the pointer or the focus is on.
 pub view FlowChart(
   drawn: Graph,
   standings: [Standing],
   label: Str,
   current: LotId? = none,
-  lit: Set<Node> = Set(),
+  spotlight: Spotlight? = none,
   on.point: Node?,
 ) {
-  fn is_faded(node: Node) -> Bool { not lit.is_empty() and not lit.has(node) }
+  fn is_faded(ends: [Node]) -> Bool { spotlight is some(light) and not light.lights(ends) }
 
   <figure class="chart">
     <Zoomable label={label} most={max(4.0, F64(max(drawn.width, drawn.height)) / 250.0)}>
@@ -31,7 +30,7 @@ pub view FlowChart(
         for i, ribbon in drawn.ribbons key i {
           <path
             class="ribbon tone-{tone(ribbon, standings).name}"
-            class.faded={is_faded(ribbon.from) or is_faded(ribbon.to)}
+            class.faded={is_faded([ribbon.from, ribbon.to])}
             d={ribbon.path()}
             stroke-width={ribbon.width}
           >
@@ -41,7 +40,7 @@ pub view FlowChart(
         for card in drawn.cards key card.node {
           <g
             transform="translate({card.at.x} {card.at.y - card_height / 2})"
-            class.faded={is_faded(card.node)}
+            class.faded={is_faded([card.node])}
             on.pointerenter={on.point(card.node)}
             on.pointerleave={on.point(none)}
             on.focusin={on.point(card.node)}

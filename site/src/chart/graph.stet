@@ -91,26 +91,33 @@ pub fn Ribbon.path(self) -> Text {
   drawn
 }
 
-// Returns a node with all that flowed into it, and all that it flowed into.
-pub fn line_through(ledger: Ledger, node: Node) -> Set<Node> {
-  var line = Set.of([node])
+// A node with all that flowed into it, and the same node with all that it flowed into.
+pub type Spotlight { upstream: Set<Node>, downstream: Set<Node> }
+
+pub fn Spotlight.new(ledger: Ledger, node: Node) -> Spotlight {
+  var upstream = Set.of([node]), downstream = Set.of([node])
   match node {
     :lot(id) => {
       below = lineage.descendants_of(ledger.lots, id)
-      add_lots(edit line, below)
-      add_lots(edit line, lineage.ancestors_of(ledger.lots, id))
+      add_lots(edit downstream, below)
+      add_lots(edit upstream, lineage.ancestors_of(ledger.lots, id))
       for sent in ledger.consignments {
-        if below[sent.lot] { line.add(:buyer(sent.buyer)) }
+        if below[sent.lot] { downstream.add(:buyer(sent.buyer)) }
       }
     }
     :buyer(id) => for sent in ledger.consignments {
       if sent.buyer == id {
-        add_lots(edit line, lineage.ancestors_of(ledger.lots, sent.lot))
+        add_lots(edit upstream, lineage.ancestors_of(ledger.lots, sent.lot))
       }
     }
   }
 
-  line
+  Spotlight { upstream, downstream }
+}
+
+// A ribbon that goes from upstream straight to downstream has passed the node by, so it isn't lit.
+pub fn Spotlight.lights(self, ends: [Node]) -> Bool {
+  ends.all(end => @upstream.has(end)) or ends.all(end => @downstream.has(end))
 }
 
 fn add_lots(edit nodes: Set<Node>, marks: [Bool]) {

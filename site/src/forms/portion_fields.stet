@@ -85,6 +85,13 @@ pub fn held_among(lines: [PortionLine]) -> List<LotId> {
 
 // If the book refused what has really happened, a recall would miss that fruit.
 pub view HoldWarning(held: [LotId], edit has_happened: Bool) {
+  // The tick is about these lots, and mustn't carry over to others.
+  task ask_afresh {
+    restart on held
+
+    @has_happened = false
+  }
+
   if held.is_empty() { return }
   <div class="alert warning hold-warning">
     <p>

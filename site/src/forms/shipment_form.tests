@@ -43,3 +43,12 @@ test "held cartons are only recorded if they've already gone, and are then under
   expect tab.texts(css("tbody tr")).last()
     == "Maison Soleil Lyon qualite@soleil.example C-014 C-023 128 28"
 }
+
+test "saying that one held lot has gone doesn't let another go" {
+  tab = open_tab("/record/shipment?lot=23")
+  tab.click("This has already happened")
+  tab.type("Cartons of lot 1", "3")
+  expect tab.is_checked("This has already happened")
+  tab.type("Lot 1", "C-016")
+  expect not tab.is_checked("This has already happened")
+}

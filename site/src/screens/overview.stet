@@ -1,5 +1,5 @@
 import ../chart/flow_chart { FlowChart }
-import ../chart/graph { Node }
+import ../chart/graph { Node, Spotlight }
 import ../recall/alerts { OpenRecalls }
 import ../rules/weights { kg }
 import ../shell { Shell }
@@ -46,13 +46,11 @@ view HouseChart() {
   live shown = List.filled_by(store.lots.size, id => id >= store.lots.size - most_lots_drawn)
   live drawn = graph.draw(store.ledger, @shown, @shown)
 
-  live lit = @pointed.map(node => graph.line_through(store.ledger, node)) else Set<Node>()
-
   <FlowChart
     drawn={@drawn}
     standings={store.standings}
     label="The flow of fruit"
-    lit={@lit}
+    spotlight={@pointed.map(node => Spotlight(store.ledger, node))}
     on.point={@pointed = value}
   />
   if store.lots.size > most_lots_drawn {

@@ -28,6 +28,14 @@ test "pointing at a lot or a buyer picks out its fruit" {
   expect tab.texts(lit) == ["D-001", "D-003", "S-006", "S-010", "B-017", "C-018", "Kuzey Gıda"]
 }
 
+test "a ribbon that goes round the pointed lot isn't lit" {
+  tab = open_tab("/")
+  tab.hover("T-022: Contains the failed lot")
+
+  // Eight lead into it, and three lead on. The one from C-016 straight to Elbkai is neither.
+  expect tab.count(css(".ribbon:not(.faded)")) == 11
+}
+
 test "a real browser draws the lots' cards" {
   tab = open_tab("/")
   expect tab.bounding_box(css(".tone-failed rect")).width > 50.0
