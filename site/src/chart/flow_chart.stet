@@ -8,6 +8,33 @@ import ../words
 import ./graph { Graph, Node, Ribbon, Spotlight }
 import ./layout { card_height, card_width }
 
+// Past this, the picture is too fine to follow, and slow to lay out.
+const most_lots_drawn = 400
+
+// The chart for a screen that also lists its lots. The marks are as for `graph.draw`.
+pub view TraceChart(
+  shown: [Bool],
+  shipped: [Bool],
+  standings: [Standing],
+  label: Str,
+  current: LotId? = none,
+) {
+  live count = shown.count(is_shown => is_shown)
+
+  if @count > most_lots_drawn {
+    <p class="alert">
+      "This reaches {@count.with_commas()} lots, which is too many to draw. The lists below are complete."
+    </p>
+  } else {
+    <FlowChart
+      drawn={graph.draw(store.ledger, shown, shipped)}
+      standings={standings}
+      label={label}
+      current={current}
+    />
+  }
+}
+
 // `on.point` has the node that the pointer or the focus is on.
 pub view FlowChart(
   drawn: Graph,

@@ -1,8 +1,7 @@
 // One lab test. If it failed, this follows it back to its sources and forward to the buyers.
 import browser
 import icons { Icon }
-import ../chart/flow_chart { FlowChart }
-import ../chart/graph
+import ../chart/flow_chart { TraceChart }
 import ../parts/tags { LotLink }
 import ../rules/weights { kg }
 import ../shell { Missing, Shell }
@@ -81,8 +80,9 @@ view Recall(found: Report) {
       <dd>"{found.sources.count(id => not found.inquiry.has_ruled_out(id))}"</dd>
     </div>
   </dl>
-  <FlowChart
-    drawn={graph.draw(store.ledger, @shown, found.held)}
+  <TraceChart
+    shown={@shown}
+    shipped={found.held}
     standings={found.standings}
     label="What this test reaches"
   />

@@ -1,7 +1,6 @@
 // One lot, with its ancestors and its descendants.
 import icons { Icon }
-import ../chart/flow_chart { FlowChart }
-import ../chart/graph
+import ../chart/flow_chart { TraceChart }
 import ../parts/consignments { ConsignmentTable }
 import ../parts/tags { HoldBadge, LotLink, OrganicBadge }
 import ../recall/alerts { WhyHeld }
@@ -25,8 +24,9 @@ view LotPage(id: LotId) {
   <LotHeader id={id}/>
   <WhyHeld lot={id}/>
   <LotFigures id={id}/>
-  <FlowChart
-    drawn={graph.draw(store.ledger, @family, @descendants)}
+  <TraceChart
+    shown={@family}
+    shipped={@descendants}
     standings={store.standings}
     label="Ancestors and descendants"
     current={id}
