@@ -33,7 +33,27 @@ pub spec fn is_balanced(step: Step) -> Bool {
   step.inputs.sum(input => input.grams) == step.outputs.sum(output => output.grams) + step.loss
 }
 
+// Whether each portion has come out of its own lot's stock.
+pub spec fn is_drawn(before: [Int], after: [Int], portions: [Portion]) -> Bool {
+  every portion in portions {
+    portion.lot < min(before.size, after.size)
+      and after[portion.lot] == before[portion.lot] - portion.grams
+  }
+}
+
 pub fn Ledger.new() -> Ledger { Ledger {} }
+
+// No organic lot has any conventional fruit in it, however many steps back that went in.
+pub proof fn organic_all_the_way_back(ledger: Ledger, id: Int, ancestor: Int) {
+  require 0 <= id < ledger.lots.size and ledger.lots[id].is_organic
+  require lineage.descends(ledger.lots, id, ancestor)
+  claim 0 <= ancestor <= id and ledger.lots[ancestor].is_organic
+  decreases id
+
+  if id != ancestor {
+    organic_all_the_way_back(ledger, lineage.parent_toward(ledger.lots, id, ancestor), ancestor)
+  }
+}
 
 pub fn Ledger.receive(edit self, delivery: Delivery) {
   @lots.push(Lot {
@@ -54,6 +74,8 @@ pub fn Ledger.process(edit self, step: Step) {
   claim if fails { identical(self, old self) } else { @steps == old @steps + [step] }
 
   claim if succeeds and step.kind == :write_off { step.outputs.is_empty() }
+
+  claim if succeeds { is_drawn(old @stock, @stock, step.inputs) }
 
   // Each output becomes a lot of that weight, which remembers every input. No other lot changes.
   claim @lots[..old @lots.size] == old @lots
@@ -82,6 +104,8 @@ pub fn Ledger.process(edit self, step: Step) {
 pub fn Ledger.ship(edit self, shipment: Shipment) {
   claim if fails { identical(self, old self) }
   claim @lots == old @lots
+
+  claim if succeeds { is_drawn(old @stock, @stock, shipment.portions) }
 
   // Each portion is written down against its buyer, and no earlier consignment changes.
   claim @consignments[..old @consignments.size] == old @consignments

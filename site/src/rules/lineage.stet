@@ -161,7 +161,7 @@ proof fn marks_reach_every_ancestor(lots: [Lot], marks: [Bool], id: Int, ancesto
   }
 }
 
-spec fn parent_toward(lots: [Lot], id: Int, ancestor: Int) -> Int {
+pub spec fn parent_toward(lots: [Lot], id: Int, ancestor: Int) -> Int {
   require id != ancestor and descends(lots, id, ancestor)
   claim 0 <= result < id and descends(lots, result, ancestor)
   claim any input in lots[id].inputs { input.lot == result }
