@@ -57,7 +57,17 @@ test "a hold reaches the end of a long season of tipping back" {
   expect tab.has_text(css(".alert"), "This reaches 502 lots, which is too many to draw.")
 }
 
-test "clicking and typing at random breaks nothing" {
+test "random clicks and typing from a form break nothing" {
   set_time_limit(120s)
-  open_tab(each("/record/step?lot=23", "/tests/2", "/journal")).run_random_steps(60)
+  open_tab("/record/step?lot=23").run_random_steps(60)
+}
+
+test "random clicks and typing from a recall break nothing" {
+  set_time_limit(120s)
+  open_tab("/tests/2").run_random_steps(60)
+}
+
+test "random clicks and typing from the journal break nothing" {
+  set_time_limit(120s)
+  open_tab("/journal").run_random_steps(60)
 }
