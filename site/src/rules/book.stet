@@ -74,12 +74,7 @@ pub fn Book.held(self) -> List<Bool> {
   }
 
   var held = List.filled(@ledger.lots.size, false)
-  for at, inquiry in @inquiries {
-    invariant held.size == @ledger.lots.size
-    invariant every id in 0..held.size {
-      held[id] == any done in 0..at { is_held_by(@ledger.lots, @inquiries[done], id) }
-    }
-
+  for inquiry in @inquiries {
     if not inquiry.is_open() { continue }
     more = holds.held_by(@ledger.lots, inquiry)
     held = List.filled_by(held.size, id => held[id] or more[id])

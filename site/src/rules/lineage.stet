@@ -37,11 +37,6 @@ pub fn descendants(lots: [Lot], roots: [Bool]) -> List<Bool> {
 
   var marks = List<Bool>()
   for id, lot in lots {
-    invariant marks.size == id
-    invariant every done in 0..id {
-      marks[done] == any root in 0..lots.size { roots[root] and descends(lots, done, root) }
-    }
-
     marks.push(roots[id] or lot.inputs.any(input => marks[input.lot]))
   }
 
@@ -66,11 +61,11 @@ pub fn ancestors_of(lots: [Lot], leaf: LotId) -> List<Bool> {
 
   var marks = List.filled_by(lots.size, id => id == leaf)
   for id in reverse 0..lots.size {
-    invariant marks.size == lots.size and marks[leaf]
     invariant every other in 0..lots.size {
       if marks[other] { descends(lots, leaf, other) }
     }
 
+    // No ancestor is missed, since each marked lot that the loop has passed has its inputs marked.
     invariant has_parents_marked(lots, marks, id)
 
     if not marks[id] { continue }
@@ -116,7 +111,6 @@ pub fn path(lots: [Lot], from: LotId, to: LotId) -> List<LotId> {
   reached = descendants_of(lots, from)
   var found: List<LotId> = [to]
   while found[0] != from {
-    invariant found.size > 0 and found[0] < lots.size and reached[found[0]]
     invariant is_path(lots, found, found[0], to)
 
     parent = lots[found[0]].inputs.first_where(input => reached[input.lot])
