@@ -64,6 +64,8 @@ test "a held carton that was tipped back puts its new batch on hold" {
   tab.click("This has already happened")
   tab.click("Record the step")
   expect tab.texts(css("hgroup")) == ["Lot T-025 Mixed sizes, tipped back · 2027-03-01 On hold"]
+  tab.click("Journal")
+  expect tab.texts(css("tbody .badge")) == ["Recorded under a hold"]
 }
 
 test "held stock can be written off, and then counts as waste" {
@@ -71,4 +73,27 @@ test "held stock can be written off, and then counts as waste" {
   tab.click("Record the step")
   tab.click("Overview")
   expect tab.texts(css(".stats dd"))[3..] == ["1,323.5 kg", "315.5 kg"]
+}
+
+test "the balance is drawn to scale, and the organic label can be declined" {
+  tab = open_tab("/record/step?lot=12")
+  tab.type("kg of lot 1", "200")
+  tab.type("kg of output 1", "150")
+  tab.type("Waste in kg", "50")
+  for (bar, width) in [(".went-in", "100%"), (".came-out", "75%"), (".wasted", "25%")] {
+    expect (tab.attribute(css(bar), "style") else "").contains(width)
+  }
+
+  tab.click("Label as organic")
+  tab.click("Record the step")
+  expect tab.texts(css("hgroup")) == ["Lot S-025 Size 4, sorted · 2027-03-01"]
+}
+
+test "going back after a step doesn't offer to record it again" {
+  tab = open_tab("/lots/21")
+  tab.click("Sort")
+  tab.type("kg of output 1", "290")
+  tab.click("Record the step")
+  tab.back()
+  expect tab.address() == "/lots/21"
 }

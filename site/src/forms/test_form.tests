@@ -13,6 +13,7 @@ test "a failed delivery holds what was made from it, as the form said it would" 
   tab.click("Record the test")
   expect tab.texts(css("h1")) == ["D-004 failed a test for Salmonella"]
   expect tab.texts(css(".stats dd")) == ["2", "150", "381 kg", "0"]
+  expect tab.texts(css("#held-stock .lot-tag")) == ["S-012", "C-014"]
   tab.click("Tests")
   expect tab.texts(css("tbody tr")) == [
     "Test 3, on D-004 Salmonella Failed 2027-03-01",

@@ -32,3 +32,17 @@ test "a withdrawn result frees its stock" {
   expect tab.texts(css(".stats dd"))[2..4] == ["2,892 kg", "0 kg"]
   expect tab.count(css(".recall-alert")) == 0
 }
+
+test "a boxed source that's been cleared stays on the chart, without its buyers" {
+  tab = open_tab("/record/test?lot=22")
+  tab.click("Failed")
+  tab.click("Record the test")
+  for code in ["D-002", "D-003", "S-007", "S-009", "B-015", "C-016"] {
+    tab.click("Rule out {code}")
+    tab.type("Why it can't be the source", "It tested clean")
+    tab.press("enter")
+  }
+
+  expect tab.is_visible("C-016: Not implicated")
+  expect tab.texts(css(".buyer .figure")) == ["32 cartons", "20 cartons"]
+}
