@@ -1,0 +1,17 @@
+// Opens the page in browsers that are set to different languages.
+import json
+import test_tabs { BrowserTab, open_blank_tab }
+import ./rules/entries { Entry }
+import ./saved { Saved }
+
+// Each language has a browser of its own, which has the sample season unless it's given `entries`.
+pub fn open_in(language: Str, address: Str, entries: List<Entry>? = none) -> BrowserTab {
+  tab = open_blank_tab(browser: language)
+  tab.set_language(language)
+  if entries is some(given) {
+    tab.store(:unsent, "trace-book", json.encode(Saved { entries: given }))
+  }
+
+  tab.visit(address)
+  tab
+}
