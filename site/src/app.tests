@@ -1,16 +1,12 @@
 import json
 import test_tabs { css, open_tab }
+import ./browsers { screens }
 import ./rules/entries { Entry }
 import ./rules/fixtures { blend, boxing, delivery, failed_test, shipment }
 import ./rules/records { Buyer, Grower }
 import ./saved { Saved }
 
 with test_tabs
-
-const screens: List<Text> = [
-  "/", "/lots", "/lots/23", "/tests", "/tests/2", "/growers", "/buyers", "/journal",
-  "/record/delivery", "/record/step?lot=23&kind=box", "/record/shipment", "/record/test",
-]
 
 test "every screen fits a phone" {
   set_time_limit(120s)

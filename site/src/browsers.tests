@@ -4,11 +4,17 @@ import test_tabs { BrowserTab, open_blank_tab }
 import ./rules/entries { Entry }
 import ./saved { Saved }
 
+pub const screens: List<Text> = [
+  "/", "/lots", "/lots/23", "/tests", "/tests/2", "/growers", "/buyers", "/journal",
+  "/record/delivery", "/record/step?lot=23&kind=box", "/record/shipment", "/record/test",
+]
+
 // Each language has a browser of its own, which has the sample season unless it's given `entries`.
 pub fn open_in(language: Str, address: Str, entries: List<Entry>? = none) -> BrowserTab {
   tab = open_blank_tab(browser: language)
   tab.set_language(language)
   if entries is some(given) {
+    tab.visit("/lots")
     tab.store(:unsent, "trace-book", json.encode(Saved { entries: given }))
   }
 
