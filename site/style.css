@@ -37,6 +37,10 @@ h2 { font-family: var(--font-heading); font-size: 1.4rem; }
 .list > li { align-items: center; }
 .list > li > div { flex: 1; }
 
+/* With a decimal comma a weight can't wrap, so a long one needs a wider column. */
+.decimal-comma .stats { display: flex; flex-wrap: wrap; }
+.decimal-comma .stats > div { flex: 1 1 8rem; min-width: min-content; }
+
 .share { flex: none; width: 4.5rem; height: 0.5rem; border-radius: 1rem; background: var(--border); overflow: hidden; }
 .share i { display: block; min-width: 3px; height: 100%; background: var(--fruit); }
 

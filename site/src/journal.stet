@@ -4,7 +4,7 @@ import time { Date }
 import ./rules/book { Book }
 import ./rules/entries { Entry }
 import ./rules/lab { InquiryId }
-import ./rules/weights { kg }
+import ./rules/weights { DecimalMark }
 import ./words { code }
 
 // Entries about growers and buyers have no date.
@@ -22,11 +22,11 @@ fn Counts.add(edit self, entry: Entry) {
   }
 }
 
-pub fn lines(register: Book) -> List<Line> {
+pub fn lines(register: Book, mark: DecimalMark) -> List<Line> {
   var told = List<Line>(), before = Counts {}
   for at, entry in register.entries {
     (date, remark) = date_and_remark(entry)
-    text = tell(register, entry, before)
+    text = tell(register, entry, before, mark)
     told.push(Line { number: at + 1, date, text, remark, despite_hold: entry.is_despite_hold() })
     before.add(entry)
   }
@@ -34,14 +34,14 @@ pub fn lines(register: Book) -> List<Line> {
   told
 }
 
-pub fn latest(register: Book) -> Text {
+pub fn latest(register: Book, mark: DecimalMark) -> Text {
   last = register.entries.last() else return ""
   var before = Counts {}
   for entry in register.entries[..register.entries.size - 1] { before.add(entry) }
-  tell(register, last, before)
+  tell(register, last, before, mark)
 }
 
-fn tell(register: Book, entry: Entry, before: Counts) -> Text {
+fn tell(register: Book, entry: Entry, before: Counts, mark: DecimalMark) -> Text {
   match entry {
     :grower(grower) => "Added the grower {grower.name}."
     :amend_grower(_, grower) => "Amended the grower {grower.name}."
@@ -49,12 +49,12 @@ fn tell(register: Book, entry: Entry, before: Counts) -> Text {
     :amend_buyer(_, buyer) => "Amended the buyer {buyer.name}."
     :delivery(delivery) => {
       grower = register.growers[delivery.grower].name
-      "Received {kg(delivery.grams)} from {grower} as {code(register, before.lots)}."
+      "Received {mark.kg(delivery.grams)} from {grower} as {code(register, before.lots)}."
     }
-    :step(_) => words.step(register, before.steps)
+    :step(_) => words.step(register, before.steps, mark)
     :shipment(shipment) => {
       buyer = register.buyers[shipment.buyer].name
-      "Shipped {words.portions(register, shipment.portions)} to {buyer}."
+      "Shipped {words.portions(register, shipment.portions, mark)} to {buyer}."
     }
     :lab_test(lab_test) => "{words.verdict(register, lab_test)}."
     :rule_out(inquiry, lot, _) =>

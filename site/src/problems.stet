@@ -1,27 +1,27 @@
 // What to tell the clerk when an entry can't be made.
 import ./rules/book { Book }
 import ./rules/refusals { Refusal }
-import ./rules/weights { kg }
+import ./rules/weights { DecimalMark }
 import ./words { amount, code }
 
 pub data Problem { message: Text }
 
 pub fn Problem.new(message: Str) -> Problem { Problem { message } }
 
-pub fn explain(register: Book, refusal: Refusal) -> Text {
+pub fn explain(register: Book, refusal: Refusal, mark: DecimalMark) -> Text {
   (lots, stock) = (register.ledger.lots, register.ledger.stock)
   match refusal {
     :unknown_lot => "That lot isn't in the book."
     :no_lots => "Choose at least one lot."
     :repeated_lot(id) => "{code(register, id)} is listed twice."
-    :not_enough(id) => "{code(register, id)} has only {amount(lots[id], stock[id])} left."
+    :not_enough(id) => "{code(register, id)} has only {amount(lots[id], stock[id], mark)} left."
     :before_lot(id) => "{code(register, id)} didn't exist until {lots[id].date}."
     :broken_carton(id) => "{code(register, id)} can only be taken in whole cartons."
     :not_boxed(id) => "{code(register, id)} has to be boxed before it's shipped."
     :not_organic(id) => "{code(register, id)} isn't organic, so nothing made from it can be."
     :wrong_outputs => "Those outputs don't fit this kind of step."
     :unbalanced(grams_in, accounted) =>
-      "{kg(grams_in)} went in, but the outputs and the waste come to {kg(accounted)}."
+      "{mark.kg(grams_in)} went in, but the outputs and the waste come to {mark.kg(accounted)}."
     :on_hold(id) => "{code(register, id)} is on hold, so it can't be used or shipped."
     :unknown_party => "That grower or buyer isn't in the book."
     :blank_name => "Give a name."

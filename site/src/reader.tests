@@ -12,10 +12,8 @@ test "a Turkish browser shows weights with a decimal comma" {
   expect tab.texts(css(".stats dd")) == ["5 870 kg", "2 850 kg", "1 381 kg", "1 511 kg", "128 kg"]
   expect tab.texts(css(".tone-failed .figure")) == ["1 257,5 kg"]
   tab.click("Lots")
-  expect tab.has_text(
-    css("tbody tr"),
-    "B-015 Size 2, blended Conventional 2026-08-20 1\u{a0}257,5\u{a0}kg",
-  )
+  expect tab.texts(css("tbody tr")).filter(row => row.starts_with("B-015"))
+    == ["B-015 Size 2, blended Conventional 2026-08-20 1 257,5 kg 0 kg None left"]
   tab.click("Journal")
   tab.type("Search", "1 257,5 kg")
   expect tab.texts(css("tbody tr")) == [
@@ -96,5 +94,18 @@ test "the decimal mark goes by the browser's language and region" {
 
   for language in ["en", "en-GB", "en-IN", "de-CH", "ja", "ar-EG"] {
     expect open_in(language, "/lots").is_visible("1,257.5 kg")
+  }
+}
+
+test "a weight that can't be split neither widens a phone's page nor runs into the next figure" {
+  set_time_limit(240s)
+  tab = open_in("tr-TR", "/", entries: heavy_season())
+  tab.resize(375, 800)
+  for screen in screens + heavy_screens {
+    tab.visit(screen)
+    expect not tab.overflows_horizontally(css("html"))
+    for figure in 1..=tab.count(css(".stats > div")) {
+      expect not tab.overflows_horizontally(css(".stats > div:nth-child({figure})"))
+    }
   }
 }

@@ -5,6 +5,7 @@ import widgets/dialog
 import widgets/menus { Menu, MenuLink }
 import widgets/toasts
 import ./parts/backups { BookNotice, DamagedBook }
+import ./reader
 import ./store
 
 pub view Shell(children: view()) {
@@ -24,7 +25,7 @@ pub view Shell(children: view()) {
       <div><RecordMenu/></div>
     </header>
     // A screen may be holding the number of a lot that a new edition no longer has.
-    <main class="flow" key={store.edition}>
+    <main class="flow" class.decimal-comma={reader.decimal_mark == :comma} key={store.edition}>
       if store.is_damaged {
         <DamagedBook/>
       } else {

@@ -3,6 +3,7 @@ import storage
 import widgets/toasts
 import ./journal
 import ./problems { Problem }
+import ./reader
 import ./rules/book { Book }
 import ./rules/entries { Entry }
 import ./rules/standing
@@ -38,18 +39,18 @@ fn open(stored: Saved) -> Book {
 
 // Adds an entry to the newest saved book, which another tab may have just changed.
 pub fn record(entry: Entry) {
-  seen = @edition
+  (seen, mark) = (@edition, reader.decimal_mark)
   @slot.change(stored => {
     if stored.edition != seen {
       fail Problem("The book has just been changed in another tab.")
     }
 
     var newest = open(stored)
-    newest.record(entry) catch refusal { fail Problem(problems.explain(newest, refusal)) }
+    newest.record(entry) catch refusal { fail Problem(problems.explain(newest, refusal, mark)) }
     stored.entries = newest.entries
   })
 
-  toasts.show(journal.latest(@current), kind: :success)
+  toasts.show(journal.latest(@current, mark), kind: :success)
 }
 
 // This is for a button that has no form in which to show a refusal.

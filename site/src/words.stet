@@ -3,7 +3,7 @@ import ./rules/book { Book }
 import ./rules/lab { LabTest }
 import ./rules/lots { Lot }
 import ./rules/records { Buyer, Grower, LotId, Portion }
-import ./rules/weights { kg }
+import ./rules/weights { DecimalMark }
 
 pub fn code(register: Book, id: LotId) -> Text { lots.code(register.ledger.lots, id) }
 
@@ -21,9 +21,9 @@ pub fn lot_title(register: Book, id: LotId) -> Text {
 pub fn cartons(count: Int) -> Text { count.with_noun("carton", "cartons") }
 
 // Gives part of a lot by weight, and in cartons too if it's boxed.
-pub fn amount(lot: Lot, grams: Int) -> Text {
-  count = lot.cartons_in(grams) else return kg(grams)
-  "{cartons(count)}, {kg(grams)}"
+pub fn amount(lot: Lot, grams: Int, mark: DecimalMark) -> Text {
+  count = lot.cartons_in(grams) else return mark.kg(grams)
+  "{cartons(count)}, {mark.kg(grams)}"
 }
 
 pub fn carton_numbers(first: Int, count: Int) -> Text {
@@ -39,14 +39,14 @@ pub fn buyer(named: Buyer) -> Text {
 }
 
 // Tells the step at this place in the ledger as a sentence.
-pub fn step(register: Book, number: Size) -> Text {
+pub fn step(register: Book, number: Size, mark: DecimalMark) -> Text {
   done = register.ledger.steps[number]
-  inputs = portions(register, done.inputs)
+  inputs = portions(register, done.inputs, mark)
   if done.kind == :write_off { return "Wrote off {inputs}." }
   made = register.ledger.outputs_of(number)
   outputs =
-    portions(register, made.map(lot => Portion { lot, grams: register.ledger.lots[lot].grams }))
-  waste = if done.loss == 0 { "no waste" } else { "{kg(done.loss)} of waste" }
+    portions(register, made.map(lot => Portion { lot, grams: register.ledger.lots[lot].grams }), mark)
+  waste = if done.loss == 0 { "no waste" } else { "{mark.kg(done.loss)} of waste" }
   "{done.kind.done} {inputs} into {outputs}, with {waste}."
 }
 
@@ -55,10 +55,10 @@ pub fn verdict(register: Book, tested: LabTest) -> Text {
   "{code(register, tested.lot)} {outcome} a test for {tested.hazard.noun}"
 }
 
-pub fn portions(register: Book, listed: [Portion]) -> Text {
+pub fn portions(register: Book, listed: [Portion], mark: DecimalMark) -> Text {
   all_lots = register.ledger.lots
   series(
-    listed.map(each => "{code(register, each.lot)} ({amount(all_lots[each.lot], each.grams)})")
+    listed.map(each => "{code(register, each.lot)} ({amount(all_lots[each.lot], each.grams, mark)})")
   )
 }
 

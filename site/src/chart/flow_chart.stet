@@ -1,8 +1,8 @@
 // The picture of how fruit went from growers, through the house, to buyers.
 import extra/zoomable { Zoomable }
+import ../reader { kg }
 import ../rules/records { BuyerId, LotId }
 import ../rules/standing { Standing }
-import ../rules/weights { kg }
 import ../store
 import ../words
 import ./graph { Graph, Node, Ribbon, Spotlight }

@@ -1,5 +1,6 @@
 import icons { Icon }
-import ../rules/weights { Kilograms, kg }
+import ../reader { kg }
+import ../rules/weights { Kilograms }
 import ./step_draft { Balance }
 
 // Sets what went in against what came out. `on.settle` says that the rest was counted as waste.

@@ -1,6 +1,7 @@
 import router
 import time { Date }
 import ../problems { Problem }
+import ../reader
 import ../rules/records { Delivery, GrowerId }
 import ../rules/weights { Kilograms }
 import ../shell { Shell }
@@ -25,7 +26,7 @@ view DeliveryForm() at "/record/delivery" in Shell {
     store.record(:delivery(Delivery {
       grower: @grower else fail Problem("Choose the grower."),
       date: typed.date(@date, today()),
-      grams: typed.weight(@weight, "the net weight"),
+      grams: typed.weight(@weight, reader.decimal_mark, "the net weight"),
       is_organic: @is_organic,
       note: @note.trim(),
     }))

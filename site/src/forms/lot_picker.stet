@@ -1,6 +1,7 @@
 import text_search
 import widgets/combobox { Combobox }
 import ../parts/tags { HoldBadge, OrganicBadge }
+import ../reader
 import ../rules/records { LotId }
 import ../store
 import ../words
@@ -37,7 +38,7 @@ pub view LotPicker(label: Str, first: LotId?, among: [LotId], on.choose: LotId?)
       view row(id) {
         <span class="row">
           {caption(id)}
-          <small class="muted">"{words.amount(store.lots[id], store.ledger.stock[id])} left"</small>
+          <small class="muted">"{words.amount(store.lots[id], store.ledger.stock[id], reader.decimal_mark)} left"</small>
           if store.lots[id].is_organic { <OrganicBadge/> }
           if store.held[id] { <HoldBadge/> }
         </span>

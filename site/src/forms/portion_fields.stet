@@ -1,5 +1,6 @@
 // The fields for taking fruit out of stock, which steps and shipments share.
 import icons { Icon }
+import ../reader
 import ../rules/records { LotId }
 import ../store
 import ../words
@@ -73,7 +74,7 @@ pub view RemoveButton(label: Str, ...button) {
 
 fn stock_note(id: LotId, cartons: Int) -> Text {
   (lot, stock) = (store.lots[id], store.ledger.stock[id])
-  left = "{words.amount(lot, stock)} in stock."
+  left = "{words.amount(lot, stock, reader.decimal_mark)} in stock."
   first = store.ledger.next_carton(id) else return left
   if not 1 <= cartons <= (lot.cartons_in(stock) else 0) { return left }
   "{left} This takes no. {words.carton_numbers(first, cartons)}."

@@ -2,7 +2,7 @@ import ../problems { Problem }
 import ../rules/ledger { Ledger }
 import ../rules/lots
 import ../rules/records { LotId, Portion }
-import ../rules/weights { Kilograms }
+import ../rules/weights { DecimalMark, Kilograms }
 import ./typed
 
 // A line of a form that takes part of a lot. Loose fruit is taken by weight, and boxed by the
@@ -26,12 +26,12 @@ pub fn PortionLine.whole(id: Int, account: Ledger, lot: LotId?) -> PortionLine {
   }
 }
 
-pub fn PortionLine.read(self, account: Ledger) -> Portion {
+pub fn PortionLine.read(self, account: Ledger, mark: DecimalMark) -> Portion {
   lot = @lot else fail Problem("Choose a lot from the list on each line.")
   code = lots.code(account.lots, lot)
   grams = match account.lots[lot].carton_grams {
     some(each) => typed.cartons_weight(@cartons, each, "the number of cartons of {code}")
-    none => typed.weight(@kilograms, "the weight taken from {code}")
+    none => typed.weight(@kilograms, mark, "the weight taken from {code}")
   }
 
   Portion { lot, grams }

@@ -1,6 +1,7 @@
 import router
 import time { Date }
 import ../problems { Problem }
+import ../reader
 import ../rules/records { BuyerId, LotId, Shipment }
 import ../shell { Shell }
 import ../store
@@ -27,7 +28,7 @@ view ShipmentForm(lot: Int? = none) at "/record/shipment" in Shell {
   fn save() {
     shipment = Shipment {
       buyer: @buyer else fail Problem("Choose the buyer."),
-      portions: @lines.map(line => line.read(store.ledger)),
+      portions: @lines.map(line => line.read(store.ledger, reader.decimal_mark)),
       date: typed.date(@date, today()),
       reference: @reference.trim(),
       despite_hold: @has_happened and not @held.is_empty(),

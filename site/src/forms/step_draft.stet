@@ -2,7 +2,7 @@
 import time { Date }
 import ../rules/ledger { Ledger }
 import ../rules/records { Grade, LotId, Output, Step, StepKind }
-import ../rules/weights { GramsOrZero, Kilograms }
+import ../rules/weights { DecimalMark, GramsOrZero, Kilograms }
 import ./portion_line { PortionLine }
 import ./typed
 
@@ -28,23 +28,24 @@ pub data Balance { grams_in: Int, grams_out: Int, waste: Int }
 // This is negative if more has come out than went in.
 pub fn Balance.missing(self) -> Int { @grams_in - @grams_out - @waste }
 
-pub fn StepDraft.read(self, account: Ledger, date: Date) -> Step {
+pub fn StepDraft.read(self, account: Ledger, mark: DecimalMark, date: Date) -> Step {
   Step {
     date,
     kind: @kind,
-    inputs: @inputs.map(line => line.read(account)),
-    outputs: @output_lines().map(line => @read_output(account, line)),
-    loss: @read_waste(account),
+    inputs: @inputs.map(line => line.read(account, mark)),
+    outputs: @output_lines().map(line => @read_output(account, mark, line)),
+    loss: @read_waste(account, mark),
     is_organic: @is_organic(account),
   }
 }
 
 // Adds up the lines that are complete so far. `read` is what reports the others.
-pub fn StepDraft.balance(self, account: Ledger) -> Balance {
+pub fn StepDraft.balance(self, account: Ledger, mark: DecimalMark) -> Balance {
   Balance {
-    grams_in: @inputs.sum(line => Int(line.read(account).grams) catch _ { 0 }),
-    grams_out: @output_lines().sum(line => Int(@read_output(account, line).grams) catch _ { 0 }),
-    waste: Int(@read_waste(account)) catch _ { 0 },
+    grams_in: @inputs.sum(line => Int(line.read(account, mark).grams) catch _ { 0 }),
+    grams_out: @output_lines()
+      .sum(line => Int(@read_output(account, mark, line).grams) catch _ { 0 }),
+    waste: Int(@read_waste(account, mark)) catch _ { 0 },
   }
 }
 
@@ -70,22 +71,22 @@ fn StepDraft.output_lines(self) -> List<OutputLine> {
   if @kind == :write_off { [] } else { @outputs }
 }
 
-fn StepDraft.read_output(self, account: Ledger, line: OutputLine) -> Output {
+fn StepDraft.read_output(self, account: Ledger, mark: DecimalMark, line: OutputLine) -> Output {
   grade = @grade_of(account, line)
   if @kind != :box {
-    return Output { grade, grams: typed.weight(line.kilograms, "each output's weight") }
+    return Output { grade, grams: typed.weight(line.kilograms, mark, "each output's weight") }
   }
 
-  carton_grams = typed.weight(line.carton_kilograms, "the weight of a carton")
+  carton_grams = typed.weight(line.carton_kilograms, mark, "the weight of a carton")
   grams = typed.cartons_weight(line.cartons, carton_grams, "the number of cartons filled")
   Output { grade, grams, carton_grams }
 }
 
-fn StepDraft.read_waste(self, account: Ledger) -> GramsOrZero {
+fn StepDraft.read_waste(self, account: Ledger, mark: DecimalMark) -> GramsOrZero {
   if @kind == :write_off {
-    everything = @inputs.sum(line => line.read(account).grams)
-    return typed.weight(Kilograms.units(everything), "the weight that's written off")
+    everything = @inputs.sum(line => line.read(account, mark).grams)
+    return typed.weight(Kilograms.units(everything), mark, "the weight that's written off")
   }
 
-  if (@waste else 0) == 0 { 0 } else { typed.weight(@waste, "the waste") }
+  if (@waste else 0) == 0 { 0 } else { typed.weight(@waste, mark, "the waste") }
 }

@@ -15,19 +15,27 @@ fn two_lots(kind: StepKind) -> StepDraft {
 }
 
 test "each kind of step counts only the fields that it shows" {
-  expect two_lots(:blend).balance(family()) == Balance { grams_in: 450, grams_out: 440, waste: 10 }
-  expect two_lots(:box).balance(family()) == Balance { grams_in: 450, grams_out: 300, waste: 10 }
-  expect two_lots(:write_off).balance(family())
+  expect two_lots(:blend).balance(family(), :point)
+    == Balance { grams_in: 450, grams_out: 440, waste: 10 }
+  expect two_lots(:box).balance(family(), :point)
+    == Balance { grams_in: 450, grams_out: 300, waste: 10 }
+  expect two_lots(:write_off).balance(family(), :point)
     == Balance { grams_in: 450, grams_out: 0, waste: 450 }
 }
 
 test "an empty line weighs nothing, but isn't passed over" {
   var draft = two_lots(:blend)
   draft.outputs.push(OutputLine { id: 1 })
-  expect draft.balance(family()).missing() == 0
-  expect draft.read(family(), august(20)) fails Problem { message: "Give each output's weight." }
+  expect draft.balance(family(), :point).missing() == 0
+  expect draft.read(family(), :point, august(20)) fails Problem {
+    message: "Give each output's weight.",
+  }
 }
 
 test "waste can't be negative" {
-  expect StepDraft { ..two_lots(:blend), waste: -1 }.read(family(), august(20)) fails Problem { .. }
+  expect StepDraft { ..two_lots(:blend), waste: -1 }.read(
+    family(),
+    :point,
+    august(20),
+  ) fails Problem { .. }
 }

@@ -1,5 +1,6 @@
 import router
 import time { Date }
+import ../reader
 import ../rules/records { Step, StepKind }
 import ../shell { Shell }
 import ../store
@@ -28,7 +29,7 @@ view StepForm(lot: Int? = none, kind: StepKind = :sort) at "/record/step" in She
 
   fn save() {
     step = Step {
-      ..@draft.read(store.ledger, typed.date(@date, today())),
+      ..@draft.read(store.ledger, reader.decimal_mark, typed.date(@date, today())),
       note: @note.trim(),
       despite_hold: @has_happened and not @held.is_empty(),
     }
@@ -69,7 +70,7 @@ view StepForm(lot: Int? = none, kind: StepKind = :sort) at "/record/step" in She
     if @draft.kind != :write_off {
       <OutputFields draft={edit @draft}/>
       <BalanceBar
-        balance={@draft.balance(store.ledger)}
+        balance={@draft.balance(store.ledger, reader.decimal_mark)}
         waste={edit @draft.waste}
         on.settle={@problem = ""}
       />

@@ -1,6 +1,7 @@
 import router
 import time { Date }
 import ../problems { Problem }
+import ../reader
 import ../recall/report { Report }
 import ../recall/wording
 import ../rules/lab { Hazard, Inquiry, LabTest }
@@ -94,5 +95,5 @@ view Preview(lot: LotId, hazard: Hazard) {
 
   live found = Report.of(store.ledger, store.current.inquiries.size, @inquiry)
 
-  <p class="alert warning">"This would reach {wording.reach(store.current, @found)}."</p>
+  <p class="alert warning">"This would reach {wording.reach(store.current, @found, reader.decimal_mark)}."</p>
 }

@@ -1,11 +1,11 @@
 // Checks what was typed into a field. `what` names the field, for the clerk.
 import time { Date }
 import ../problems { Problem }
-import ../rules/weights { Grams, Kilograms, kg, max_grams }
+import ../rules/weights { DecimalMark, Grams, Kilograms, max_grams }
 
-pub fn weight(kilograms: Kilograms?, what: Str) -> Grams {
+pub fn weight(kilograms: Kilograms?, mark: DecimalMark, what: Str) -> Grams {
   given = kilograms else fail Problem("Give {what}.")
-  Grams.of(given.units) else fail Problem("Give {what}, from {kg(1)} to {kg(max_grams)}.")
+  Grams.of(given.units) else fail Problem("Give {what}, from {mark.kg(1)} to {mark.kg(max_grams)}.")
 }
 
 pub fn cartons_weight(count: Int?, carton_grams: Grams, what: Str) -> Grams {
@@ -22,5 +22,5 @@ pub fn date(day: Date?, today: Date) -> Date {
   given
 }
 
-expect weight(12.345, "it") == 12_345
-expect weight(-1, "it") fails Problem { message: "Give it, from 0.001 kg to 1,000,000 kg." }
+expect weight(12.345, :point, "it") == 12_345
+expect weight(-1, :point, "it") fails Problem { message: "Give it, from 0.001 kg to 1,000,000 kg." }

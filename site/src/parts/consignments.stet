@@ -1,9 +1,9 @@
 import fields
 import time { Date }
 import extra/data_table { column }
+import ../reader { kg }
 import ../rules/lots { Consignment }
 import ../rules/records { LotId }
-import ../rules/weights { kg }
 import ../store
 import ../words
 import ./tags { LotLink }

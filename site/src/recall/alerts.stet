@@ -1,5 +1,6 @@
 // The notices of failed tests that other screens show.
 import icons { Icon }
+import ../reader
 import ../rules/records { LotId }
 import ../store
 import ../words
@@ -12,7 +13,7 @@ live open_reports = report.all_open(store.current)
 pub view OpenRecalls() {
   for found in @open_reports key found.id {
     if not found.needs_attention(store.ledger) { continue }
-    <Alert found={found}>"It reaches {wording.reach(store.current, found)}."</Alert>
+    <Alert found={found}>"It reaches {wording.reach(store.current, found, reader.decimal_mark)}."</Alert>
   }
 }
 

@@ -1,6 +1,7 @@
 // The two decisions that free held fruit. Each says what it would free, and needs a reason.
 import ../forms/dialog_form { DialogForm }
 import ../forms/entry_form { today }
+import ../reader
 import ../rules/lab { Reason }
 import ../rules/records { LotId }
 import ../store
@@ -39,7 +40,7 @@ pub view WithdrawDialog(found: Report, on.close) {
     on.close={on.close()}
   >
     <p>
-      "Do this only if the result was wrong. The test will no longer reach {wording.reach(store.current, found)}."
+      "Do this only if the result was wrong. The test will no longer reach {wording.reach(store.current, found, reader.decimal_mark)}."
     </p>
     <label>"Why the result doesn't stand" <input value={edit @reason.text}/></label>
   </DialogForm>

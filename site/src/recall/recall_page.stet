@@ -3,7 +3,7 @@ import browser
 import icons { Icon }
 import ../chart/flow_chart { TraceChart }
 import ../parts/tags { LotLink }
-import ../rules/weights { kg }
+import ../reader { kg }
 import ../shell { Missing, Shell }
 import ../store
 import ../words
@@ -112,7 +112,7 @@ view HeldStock(found: Report) {
         <LotLink id={id} tone={found.standings[id]}/>
         <div>{words.lot_title(store.current, id)}<small>{found.standings[id].label}</small></div>
         <div class="amount">
-          <strong>{words.amount(lot, left)}</strong>
+          <strong>{words.amount(lot, left, reader.decimal_mark)}</strong>
           if store.ledger.next_carton(id) is some(first) and lot.cartons_in(left) is some(count) {
             <small>"no. {words.carton_numbers(first, count)}"</small>
           }

@@ -2,12 +2,12 @@
 import ../rules/book { Book }
 import ../rules/holds { RecallLine }
 import ../rules/shares { percent }
-import ../rules/weights { kg }
+import ../rules/weights { DecimalMark }
 import ../words { code }
 import ./report { Report }
 
-pub fn reach(register: Book, found: Report) -> Text {
-  stock = "{kg(register.ledger.stock_of(found.held))} of stock"
+pub fn reach(register: Book, found: Report, mark: DecimalMark) -> Text {
+  stock = "{mark.kg(register.ledger.stock_of(found.held))} of stock"
   if found.lines.is_empty() { return "{stock} and no buyers" }
   "{stock} and {words.cartons(found.cartons())} with {found.by_buyer().size.with_noun("buyer", "buyers")}"
 }

@@ -3,9 +3,9 @@ import icons { Icon }
 import extra/data_table { DataTable, column }
 import ../forms/party_forms { GrowerDialog }
 import ../parts/tags { LotLinks }
+import ../reader { kg }
 import ../rules/lineage
 import ../rules/records { GrowerId, LotId }
-import ../rules/weights { kg }
 import ../shell { Shell }
 import ../store
 

@@ -3,6 +3,7 @@ import extra/data_table { DataTable, column }
 import widgets/dialog
 import ../journal
 import ../parts/backups { BackupButtons }
+import ../reader
 import ../shell { Shell }
 import ../store
 
@@ -10,7 +11,7 @@ action strike_out() {
   skip if running
 
   seen = copy store.current.entries
-  detail = journal.latest(store.current)
+  detail = journal.latest(store.current, reader.decimal_mark)
   if await dialog.confirm(
     "Strike out the last entry?",
     detail: detail,
@@ -28,7 +29,7 @@ view JournalPage() at "/journal" in Shell {
     column("text", "Entry", cell_class: "wrap", also_shows: ["remark"]),
   ]
   live table = data_table.table(
-    journal.lines(store.current),
+    journal.lines(store.current, reader.decimal_mark),
     line => "{line.number}",
     @columns,
     default_sort: "-number",

@@ -2,8 +2,8 @@ import fields
 import time { Date }
 import extra/data_table { DataTable, FilterOption, column }
 import ../parts/tags { HoldBadge, LotLink, OrganicBadge }
+import ../reader { kg }
 import ../rules/records { LotId }
-import ../rules/weights { kg }
 import ../shell { Shell }
 import ../store
 import ../words

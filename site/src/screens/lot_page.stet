@@ -3,11 +3,11 @@ import icons { Icon }
 import ../chart/flow_chart { TraceChart }
 import ../parts/consignments { ConsignmentTable }
 import ../parts/tags { HoldBadge, LotLink, OrganicBadge }
+import ../reader { kg }
 import ../recall/alerts { WhyHeld }
 import ../rules/lineage
 import ../rules/records { LotId }
 import ../rules/shares
-import ../rules/weights { kg }
 import ../shell { Missing, Shell }
 import ../store
 import ../words
@@ -135,7 +135,7 @@ view Origin(id: LotId) {
       :delivered(
         grower, note,
       ) => "Delivered by {words.grower(store.current.growers[grower])}. {note}"
-      :made(_, step) => "{words.step(store.current, step)} {store.ledger.steps[step].note}"
+      :made(_, step) => "{words.step(store.current, step, reader.decimal_mark)} {store.ledger.steps[step].note}"
     }
   </p>
 }

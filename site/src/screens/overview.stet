@@ -1,7 +1,7 @@
 import ../chart/flow_chart { FlowChart }
 import ../chart/graph { Node, Spotlight }
+import ../reader { kg }
 import ../recall/alerts { OpenRecalls }
-import ../rules/weights { kg }
 import ../shell { Shell }
 import ../store
 
