@@ -1,0 +1,101 @@
+import test_tabs { BrowserTab, css }
+import ../browsers { open_in }
+
+with test_tabs
+
+fn deliver(tab: BrowserTab, weight: Str) {
+  tab.visit("/record/delivery")
+  tab.type("Grower", "Mehmet Kaya of Darende")
+  tab.type("Net weight in kg", weight)
+  tab.click("Record the delivery")
+}
+
+// A lot's weight, what was used, what was shipped and what's left.
+fn figures(tab: BrowserTab) -> List<Text> { tab.texts(css(".stats dd:first-of-type")) }
+
+fn refusals(tab: BrowserTab) -> List<Text> { tab.texts(css("form [role=alert]")) }
+
+const how_to_write = "Write kilograms as in 1 240 or 412,345, with no point between the thousands, and a comma before at most three decimals."
+
+test "a Turkish delivery is recorded to the gram, and weighs the same in English" {
+  tab = open_in("tr-TR", "/lots")
+  deliver(tab, "412,345")
+  expect tab.texts(css("h1")) == ["Lot D-025"] and figures(tab)[0] == "412,345 kg"
+  tab.click("Journal")
+  tab.click("Download a backup")
+  backup = tab.downloads()[0]
+  expect backup.text().contains(`"grams":412345,`)
+
+  english = open_in("en-US", "/journal")
+  english.add_file("backup.json", "application/json", backup.body)
+  english.type(css("input[type=file]"), "backup.json")
+  english.click("Replace the book")
+  english.visit("/lots/25")
+  expect figures(english)[0] == "412.345 kg"
+}
+
+test "a Turkish weight may have a comma, spaces between thousands, or a point near its end" {
+  set_time_limit(120s)
+  tab = open_in("tr-TR", "/lots")
+  for (weight, shown) in [
+    ("1 240,5", "1 240,5 kg"),
+    ("1240,5", "1 240,5 kg"),
+    ("12.5", "12,5 kg"),
+    ("1,240", "1,24 kg"),
+    ("0,001", "0,001 kg"),
+    ("1 000 000", "1 000 000 kg"),
+  ] {
+    deliver(tab, weight)
+    expect figures(tab).first() == shown
+  }
+}
+
+test "any other point, part of a gram and too much are refused in Turkish, with a reason" {
+  set_time_limit(120s)
+  tab = open_in("tr-TR", "/lots")
+  for weight in ["1.240", "412.345", "1,240.5", "0,0005"] {
+    deliver(tab, weight)
+    expect refusals(tab) == ["“{weight}” can't be read as the net weight. {how_to_write}"]
+  }
+
+  deliver(tab, "1000000,001")
+  expect refusals(tab) == ["Give the net weight, from 0,001 kg to 1 000 000 kg."]
+  tab.visit("/lots")
+  expect tab.count(css("tbody tr")) == 24
+}
+
+test "a Turkish sort can change the weight that's filled in, and balances to the gram" {
+  tab = open_in("tr-TR", "/record/step?lot=21")
+  tab.type("kg of lot 1", "1{tab.value("kg of lot 1").strip_prefix("2") else panic("it's 290 kg")}")
+  tab.type("kg of output 1", "187,655")
+  tab.type("Waste in kg", "2,344")
+  expect tab.texts(css(".verdict strong")) == ["0,001 kg isn't accounted for."]
+  tab.type("Waste in kg", "2,345")
+  tab.click("Record the step")
+  tab.visit("/lots/21")
+  expect figures(tab) == ["290 kg", "190 kg", "0 kg", "100 kg"]
+}
+
+test "a Turkish boxing fills in its weights with a comma, or with no mark" {
+  tab = open_in("tr-TR", "/record/step?lot=21&kind=box")
+  expect tab.value("kg of lot 1") == "290" and tab.value("kg in each of output 1") == "12,5"
+  tab.type("Cartons of output 1", "22")
+  tab.type("kg in each of output 1", "12,701")
+  tab.click("Count it as waste")
+  expect tab.value("Waste in kg") == "10,578"
+  tab.click("Record the step")
+  expect tab.texts(css("h1")) == ["Lot C-025"] and figures(tab)[0] == "279,422 kg"
+}
+
+test "an English weight has a point, and is refused if its comma could be read in two ways" {
+  set_time_limit(120s)
+  tab = open_in("en-US", "/record/step?lot=21&kind=box")
+  expect tab.value("kg of lot 1") == "290.000" and tab.value("kg in each of output 1") == "12.500"
+  for weight in ["412.345", "1,240.5"] {
+    deliver(tab, weight)
+    expect figures(tab).first() == "{weight} kg"
+  }
+
+  deliver(tab, "1,240")
+  expect tab.address() == "/record/delivery" and tab.count(css("input:invalid")) == 1
+}
