@@ -1,5 +1,10 @@
 import test_tabs { BrowserTab, css }
 import ../browsers { open_in }
+import ../rules/entries { Entry }
+import ../rules/fixtures { delivery }
+import ../rules/records { Grower }
+import ../rules/weights { Grams }
+import ../saved
 
 with test_tabs
 
@@ -98,4 +103,54 @@ test "an English weight has a point, and is refused if its comma could be read i
 
   deliver(tab, "1,240")
   expect tab.address() == "/record/delivery" and tab.count(css("input:invalid")) == 1
+}
+
+const languages: List<(Text, Text)> = [("en-US", "."), ("tr-TR", ",")]
+
+fn to_the_gram(grams: Grams, mark: Str) -> Text {
+  "{grams / 1000}{mark}{(grams % 1000).zero_pad(3)}"
+}
+
+fn one_lot(grams: Grams) -> List<Entry> {
+  [:grower(Grower { name: "Mehmet Kaya", village: "Darende" }), :delivery(delivery(grams))]
+}
+
+test "any weight can be delivered to the gram, in either language" (grams: Grams) {
+  set_time_limit(120s)
+  for (language, mark) in languages {
+    tab = open_in(language, "/lots", entries: one_lot(1))
+    deliver(tab, to_the_gram(grams, mark))
+    kept = saved.read(tab.stored(:unsent, "trace-book") else "")
+    expect kept?.entries.get(2) is some(:delivery(recorded)) and recorded.grams == grams
+  }
+}
+
+// Types the weight in each of a step's four fields, and returns what each one is taken for.
+fn readings(tab: BrowserTab, weight: Str) -> List<Text> {
+  tab.click("Sort")
+  for field in ["kg of lot 1", "kg of output 1", "Waste in kg"] { tab.type(field, weight) }
+  sorted = tab.texts(css(".beams small"))
+  tab.click("Box")
+  tab.type("Cartons of output 1", "1")
+  tab.type("kg in each of output 1", weight)
+  sorted + tab.texts(css(".beams small"))[1..]
+}
+
+fn all_read_as(kg: Str) -> List<Text> {
+  ["{kg} kg in", "{kg} kg out + {kg} kg waste", "{kg} kg out + {kg} kg waste"]
+}
+
+test "a step reads any weight as itself, as it's typed, filled in or shown" (grams: Grams) {
+  set_time_limit(120s)
+  for (language, mark) in languages {
+    tab = open_in(language, "/record/step?lot=1", entries: one_lot(grams))
+    shown = tab.texts(css(".line > small"))[0].replace(" kg in stock.", "")
+    filled_in = tab.value("kg of lot 1")
+    expect readings(tab, to_the_gram(grams, mark)) == all_read_as(shown)
+    expect readings(tab, filled_in) == all_read_as(shown)
+
+    // English refuses a weight such as 1,240, and a refused weight counts for nothing.
+    is_refused = mark == "." and grams % 1000 == 0 and 1_000_000 <= grams < 1_000_000_000
+    expect readings(tab, shown) == all_read_as(if is_refused { "0" } else { shown })
+  }
 }
