@@ -1,17 +1,18 @@
 import icons { Icon }
 import ../reader { kg }
-import ../rules/weights { Kilograms }
 import ./step_draft { Balance }
+import ./typed { TypedWeight }
+import ./weight_field { WeightField }
 
 // Sets what went in against what came out. `on.settle` says that the rest was counted as waste.
-pub view BalanceBar(balance: Balance, edit waste: Kilograms?, on.settle) {
+pub view BalanceBar(balance: Balance, edit waste: TypedWeight, on.settle) {
   live missing = balance.missing()
   live longest = max(max(balance.grams_in, balance.grams_out + balance.waste), 1)
 
   fn percent(grams: Int) -> F64 { 100.0 * F64(grams) / F64(@longest) }
 
   fn count_as_waste() {
-    @waste = Kilograms.units(balance.grams_in - balance.grams_out)
+    @waste = TypedWeight.filled_in(balance.grams_in - balance.grams_out)
     on.settle()
   }
 
@@ -27,7 +28,7 @@ pub view BalanceBar(balance: Balance, edit waste: Kilograms?, on.settle) {
         </span>
         <small>"{kg(balance.grams_out)} out + {kg(balance.waste)} waste"</small>
       </div>
-      <label>"Waste in kg" <input inputmode="decimal" value={edit @waste}/></label>
+      <label>"Waste in kg" <WeightField weight={edit @waste}/></label>
     </div>
     <div class="row verdict" aria-live="polite">
       if @missing > 0 {

@@ -3,18 +3,18 @@ import time { Date }
 import ../problems { Problem }
 import ../reader
 import ../rules/records { Delivery, GrowerId }
-import ../rules/weights { Kilograms }
 import ../shell { Shell }
 import ../store
 import ../words
 import ./entry_form { EntryForm, today }
 import ./party_forms { GrowerDialog }
-import ./typed
+import ./typed { TypedWeight }
+import ./weight_field { WeightField }
 
 view DeliveryForm() at "/record/delivery" in Shell {
   var grower: GrowerId? = none
   var date: Date? = today()
-  var weight: Kilograms? = none
+  var weight = TypedWeight {}
   var wants_organic = false
   var note = ""
   var problem = ""
@@ -54,7 +54,7 @@ view DeliveryForm() at "/record/delivery" in Shell {
       <button type="button" on.click={@is_adding_grower = true}>"New grower"</button>
     </div>
     <div class="fields">
-      <label>"Net weight in kg" <input inputmode="decimal" value={edit @weight}/></label>
+      <label>"Net weight in kg" <WeightField weight={edit @weight}/></label>
       <label>"Date" <input type="date" value={edit @date}/></label>
     </div>
     <div>

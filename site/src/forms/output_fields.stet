@@ -3,6 +3,7 @@ import ../store
 import ../words
 import ./portion_fields { RemoveButton }
 import ./step_draft { OutputLine, StepDraft }
+import ./weight_field { WeightField }
 
 pub view OutputFields(edit draft: StepDraft) {
   fn add_line() {
@@ -48,16 +49,12 @@ view Amount(edit line: OutputLine, number: Int, is_boxed: Bool) {
     </label>
     <label>
       "kg in each"
-      <input
-        aria-label="kg in each of output {number}"
-        inputmode="decimal"
-        value={edit @line.carton_kilograms}
-      />
+      <WeightField label="kg in each of output {number}" weight={edit @line.carton_kilograms}/>
     </label>
   } else {
     <label>
       "kg"
-      <input aria-label="kg of output {number}" inputmode="decimal" value={edit @line.kilograms}/>
+      <WeightField label="kg of output {number}" weight={edit @line.kilograms}/>
     </label>
   }
 }

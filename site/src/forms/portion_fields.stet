@@ -6,6 +6,7 @@ import ../store
 import ../words
 import ./lot_picker { LotPicker }
 import ./portion_line { PortionLine }
+import ./weight_field { WeightField }
 
 // `number` is the lot that a link asked for, which may since have run out.
 pub fn first_lines(number: Int?, among: [LotId]) -> List<PortionLine> {
@@ -41,11 +42,7 @@ pub view PortionFields(edit lines: List<PortionLine>, among: [LotId]) {
         } else if line.lot is not none {
           <label>
             "kg"
-            <input
-              aria-label="kg of lot {i + 1}"
-              inputmode="decimal"
-              value={edit @lines[i].kilograms}
-            />
+            <WeightField label="kg of lot {i + 1}" weight={edit @lines[i].kilograms}/>
           </label>
         }
         <RemoveButton

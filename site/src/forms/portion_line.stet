@@ -2,15 +2,15 @@ import ../problems { Problem }
 import ../rules/ledger { Ledger }
 import ../rules/lots
 import ../rules/records { LotId, Portion }
-import ../rules/weights { DecimalMark, Kilograms }
-import ./typed
+import ../rules/weights { DecimalMark }
+import ./typed { TypedWeight }
 
 // A line of a form that takes part of a lot. Loose fruit is taken by weight, and boxed by the
 // carton.
 pub data PortionLine {
   key id: Int,
   lot: LotId? = none,
-  kilograms: Kilograms? = none,
+  kilograms: TypedWeight = TypedWeight {},
   cartons: Int? = none,
 }
 
@@ -21,7 +21,7 @@ pub fn PortionLine.whole(id: Int, account: Ledger, lot: LotId?) -> PortionLine {
   PortionLine {
     id,
     lot,
-    kilograms: Kilograms.units(left),
+    kilograms: TypedWeight.filled_in(left),
     cartons: account.lots[chosen].cartons_in(left),
   }
 }

@@ -2,24 +2,24 @@
 import time { Date }
 import ../rules/ledger { Ledger }
 import ../rules/records { Grade, LotId, Output, Step, StepKind }
-import ../rules/weights { DecimalMark, GramsOrZero, Kilograms }
+import ../rules/weights { DecimalMark, GramsOrZero }
 import ./portion_line { PortionLine }
-import ./typed
+import ./typed { TypedWeight }
 
 // Boxing uses the two carton fields, and other steps use `kilograms`.
 pub data OutputLine {
   key id: Int,
   grade: Grade? = none,
-  kilograms: Kilograms? = none,
+  kilograms: TypedWeight = TypedWeight {},
   cartons: Int? = none,
-  carton_kilograms: Kilograms? = 12.5,
+  carton_kilograms: TypedWeight = TypedWeight.filled_in(12_500),
 }
 
 pub data StepDraft {
   kind: StepKind,
   inputs: List<PortionLine>,
   outputs: List<OutputLine> = [OutputLine { id: 0 }],
-  waste: Kilograms? = none,
+  waste: TypedWeight = TypedWeight {},
   wants_organic: Bool = true,
 }
 
@@ -85,8 +85,8 @@ fn StepDraft.read_output(self, account: Ledger, mark: DecimalMark, line: OutputL
 fn StepDraft.read_waste(self, account: Ledger, mark: DecimalMark) -> GramsOrZero {
   if @kind == :write_off {
     everything = @inputs.sum(line => line.read(account, mark).grams)
-    return typed.weight(Kilograms.units(everything), mark, "the weight that's written off")
+    return typed.allowed_weight(everything, mark, "the weight that's written off")
   }
 
-  if (@waste else 0) == 0 { 0 } else { typed.weight(@waste, mark, "the waste") }
+  typed.weight_or_zero(@waste, mark, "the waste")
 }

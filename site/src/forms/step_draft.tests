@@ -6,11 +6,18 @@ fn two_lots(kind: StepKind) -> StepDraft {
   StepDraft {
     kind,
     inputs: [
-      PortionLine { id: 0, lot: 2, kilograms: 0.25, cartons: 9 },
-      PortionLine { id: 1, lot: 6, kilograms: 9, cartons: 2 },
+      PortionLine { id: 0, lot: 2, kilograms: TypedWeight.filled_in(250), cartons: 9 },
+      PortionLine { id: 1, lot: 6, kilograms: TypedWeight.filled_in(9000), cartons: 2 },
     ],
-    outputs: [OutputLine { id: 0, kilograms: 0.44, cartons: 3, carton_kilograms: 0.1 }],
-    waste: 0.01,
+    outputs: [
+      OutputLine {
+        id: 0,
+        kilograms: TypedWeight.filled_in(440),
+        cartons: 3,
+        carton_kilograms: TypedWeight.filled_in(100),
+      },
+    ],
+    waste: TypedWeight.filled_in(10),
   }
 }
 
@@ -33,9 +40,6 @@ test "an empty line weighs nothing, but isn't passed over" {
 }
 
 test "waste can't be negative" {
-  expect StepDraft { ..two_lots(:blend), waste: -1 }.read(
-    family(),
-    :point,
-    august(20),
-  ) fails Problem { .. }
+  draft = StepDraft { ..two_lots(:blend), waste: TypedWeight { with_point: -1, with_comma: "-1" } }
+  expect draft.read(family(), each(:point, :comma), august(20)) fails Problem { .. }
 }

@@ -1,11 +1,40 @@
 // Checks what was typed into a field. `what` names the field, for the clerk.
 import time { Date }
+import unicode
 import ../problems { Problem }
-import ../rules/weights { DecimalMark, Grams, Kilograms, max_grams }
+import ../rules/weights { DecimalMark, Grams, GramsOrZero, Kilograms, max_grams }
 
-pub fn weight(kilograms: Kilograms?, mark: DecimalMark, what: Str) -> Grams {
-  given = kilograms else fail Problem("Give {what}.")
-  Grams.of(given.units) else fail Problem("Give {what}, from {mark.kg(1)} to {mark.kg(max_grams)}.")
+const how_to_write = "Write kilograms as in 1\u{a0}240 or 412,345, with no point between the thousands, and a comma before at most three decimals."
+
+// What a WeightField holds. A browser uses only the part for its own decimal mark.
+pub data TypedWeight { with_point: Kilograms? = none, with_comma: Text = "" }
+
+pub fn TypedWeight.filled_in(grams: Int) -> TypedWeight {
+  TypedWeight { with_point: Kilograms.units(grams), with_comma: weights.write_with_comma(grams) }
+}
+
+pub fn weight(given: TypedWeight, mark: DecimalMark, what: Str) -> Grams {
+  grams = grams_in(given, mark, what) else fail Problem("Give {what}.")
+  allowed_weight(grams, mark, what)
+}
+
+pub fn weight_or_zero(given: TypedWeight, mark: DecimalMark, what: Str) -> GramsOrZero {
+  grams = grams_in(given, mark, what) else 0
+  if grams == 0 { 0 } else { allowed_weight(grams, mark, what) }
+}
+
+pub fn allowed_weight(grams: Int, mark: DecimalMark, what: Str) -> Grams {
+  Grams.of(grams) else fail Problem("Give {what}, from {mark.kg(1)} to {mark.kg(max_grams)}.")
+}
+
+// Returns none for a blank field.
+fn grams_in(given: TypedWeight, mark: DecimalMark, what: Str) -> Int? {
+  if mark == :point { return given.with_point?.units }
+  text = unicode.trim(given.with_comma)
+  if text.is_empty() { return none }
+  kilograms = weights.read_with_comma(text)
+    else fail Problem("“{text}” can't be read as {what}. {how_to_write}")
+  kilograms.units
 }
 
 pub fn cartons_weight(count: Int?, carton_grams: Grams, what: Str) -> Grams {
@@ -22,5 +51,10 @@ pub fn date(day: Date?, today: Date) -> Date {
   given
 }
 
-expect weight(12.345, :point, "it") == 12_345
-expect weight(-1, :point, "it") fails Problem { message: "Give it, from 0.001 kg to 1,000,000 kg." }
+expect weight(TypedWeight { with_point: 12.345 }, :point, "it") == 12_345
+
+expect weight(TypedWeight { with_point: -1 }, :point, "it") fails Problem {
+  message: "Give it, from 0.001 kg to 1,000,000 kg.",
+}
+
+expect weight(TypedWeight { with_comma: " " }, :comma, "it") fails Problem { message: "Give it." }

@@ -1,9 +1,10 @@
+import random
 import test_tabs { BrowserTab, css }
 import ../browsers { open_in }
 import ../rules/entries { Entry }
 import ../rules/fixtures { delivery }
 import ../rules/records { Grower }
-import ../rules/weights { Grams }
+import ../rules/weights { Grams, max_grams }
 import ../saved
 
 with test_tabs
@@ -23,6 +24,7 @@ fn refusals(tab: BrowserTab) -> List<Text> { tab.texts(css("form [role=alert]"))
 const how_to_write = "Write kilograms as in 1 240 or 412,345, with no point between the thousands, and a comma before at most three decimals."
 
 test "a Turkish delivery is recorded to the gram, and weighs the same in English" {
+  set_time_limit(120s)
   tab = open_in("tr-TR", "/lots")
   deliver(tab, "412,345")
   expect tab.texts(css("h1")) == ["Lot D-025"] and figures(tab)[0] == "412,345 kg"
@@ -33,6 +35,7 @@ test "a Turkish delivery is recorded to the gram, and weighs the same in English
 
   english = open_in("en-US", "/journal")
   english.add_file("backup.json", "application/json", backup.body)
+  english.click("Restore a backup")
   english.type(css("input[type=file]"), "backup.json")
   english.click("Replace the book")
   english.visit("/lots/25")
@@ -92,6 +95,24 @@ test "a Turkish boxing fills in its weights with a comma, or with no mark" {
   expect tab.texts(css("h1")) == ["Lot C-025"] and figures(tab)[0] == "279,422 kg"
 }
 
+test "waste that can't be read isn't taken for none" {
+  tab = open_in("tr-TR", "/record/step?lot=21")
+  tab.type("kg of output 1", "290")
+  tab.type("Waste in kg", "1.240")
+  tab.click("Record the step")
+  expect refusals(tab) == ["“1.240” can't be read as the waste. {how_to_write}"]
+  tab.type("kg of output 1", "288,76")
+  tab.click("Count it as waste")
+  expect tab.value("Waste in kg") == "1,24" and tab.is_visible("It balances to the gram.")
+}
+
+test "choosing another lot fills in its weight over what was typed" {
+  tab = open_in("tr-TR", "/record/step?lot=21")
+  tab.type("kg of lot 1", "1.240")
+  tab.type("Lot 1", "S-008")
+  expect tab.value("kg of lot 1") == "515,5"
+}
+
 test "an English weight has a point, and is refused if its comma could be read in two ways" {
   set_time_limit(120s)
   tab = open_in("en-US", "/record/step?lot=21&kind=box")
@@ -105,23 +126,33 @@ test "an English weight has a point, and is refused if its comma could be read i
   expect tab.address() == "/record/delivery" and tab.count(css("input:invalid")) == 1
 }
 
-const languages: List<(Text, Text)> = [("en-US", "."), ("tr-TR", ",")]
-
 fn to_the_gram(grams: Grams, mark: Str) -> Text {
   "{grams / 1000}{mark}{(grams % 1000).zero_pad(3)}"
 }
 
-fn one_lot(grams: Grams) -> List<Entry> {
-  [:grower(Grower { name: "Mehmet Kaya", village: "Darende" }), :delivery(delivery(grams))]
+fn deliveries(delivered: [Grams]) -> List<Entry> {
+  var entries: List<Entry> = [:grower(Grower { name: "Mehmet Kaya", village: "Darende" })]
+  for grams in delivered { entries.push(:delivery(delivery(grams))) }
+  entries
 }
 
-test "any weight can be delivered to the gram, in either language" (grams: Grams) {
-  set_time_limit(120s)
-  for (language, mark) in languages {
-    tab = open_in(language, "/lots", entries: one_lot(1))
+// The edges, and a random weight of each length. A test's generated inputs would each open a
+// browser, which takes too long.
+fn some_weights() -> List<Grams> {
+  var rng = random.new(1)
+  var drawn: List<Grams> = [1, 1001, 1_240_000, 31_250_000, max_grams - 1, max_grams]
+  for zeros in 0..9 { drawn.push(10.pow(zeros) + rng.below(9 * 10.pow(zeros))) }
+  drawn
+}
+
+test "any weight can be delivered to the gram, in either language" {
+  set_time_limit(240s)
+  (language, mark) = each(("en-US", "."), ("tr-TR", ","))
+  tab = open_in(language, "/lots", entries: deliveries([]))
+  for grams in some_weights() {
     deliver(tab, to_the_gram(grams, mark))
-    kept = saved.read(tab.stored(:unsent, "trace-book") else "")
-    expect kept?.entries.get(2) is some(:delivery(recorded)) and recorded.grams == grams
+    kept = saved.read(tab.stored(:unsent, "trace-book") else "") else panic("the book is saved")
+    expect kept.entries.last() is some(:delivery(recorded)) and recorded.grams == grams
   }
 }
 
@@ -140,10 +171,13 @@ fn all_read_as(kg: Str) -> List<Text> {
   ["{kg} kg in", "{kg} kg out + {kg} kg waste", "{kg} kg out + {kg} kg waste"]
 }
 
-test "a step reads any weight as itself, as it's typed, filled in or shown" (grams: Grams) {
-  set_time_limit(120s)
-  for (language, mark) in languages {
-    tab = open_in(language, "/record/step?lot=1", entries: one_lot(grams))
+test "a step reads any weight as itself, as it's typed, filled in or shown" {
+  set_time_limit(240s)
+  (language, mark) = each(("en-US", "."), ("tr-TR", ","))
+  tab = open_in(language, "/record/step", entries: deliveries(some_weights()))
+  for id, grams in some_weights() {
+    tab.type("Lot 1", "D-{(id + 1).zero_pad(3)}")
+    tab.press("enter")
     shown = tab.texts(css(".line > small"))[0].replace(" kg in stock.", "")
     filled_in = tab.value("kg of lot 1")
     expect readings(tab, to_the_gram(grams, mark)) == all_read_as(shown)
