@@ -44,8 +44,11 @@ pub fn step(register: Book, number: Size, mark: DecimalMark) -> Text {
   inputs = portions(register, done.inputs, mark)
   if done.kind == :write_off { return "Wrote off {inputs}." }
   made = register.ledger.outputs_of(number)
-  outputs =
-    portions(register, made.map(lot => Portion { lot, grams: register.ledger.lots[lot].grams }), mark)
+  outputs = portions(
+    register,
+    made.map(lot => Portion { lot, grams: register.ledger.lots[lot].grams }),
+    mark,
+  )
   waste = if done.loss == 0 { "no waste" } else { "{mark.kg(done.loss)} of waste" }
   "{done.kind.done} {inputs} into {outputs}, with {waste}."
 }
@@ -58,7 +61,9 @@ pub fn verdict(register: Book, tested: LabTest) -> Text {
 pub fn portions(register: Book, listed: [Portion], mark: DecimalMark) -> Text {
   all_lots = register.ledger.lots
   series(
-    listed.map(each => "{code(register, each.lot)} ({amount(all_lots[each.lot], each.grams, mark)})")
+    listed.map(
+      each => "{code(register, each.lot)} ({amount(all_lots[each.lot], each.grams, mark)})"
+    )
   )
 }
 

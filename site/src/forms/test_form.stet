@@ -95,5 +95,7 @@ view Preview(lot: LotId, hazard: Hazard) {
 
   live found = Report.of(store.ledger, store.current.inquiries.size, @inquiry)
 
-  <p class="alert warning">"This would reach {wording.reach(store.current, @found, reader.decimal_mark)}."</p>
+  <p class="alert warning">
+    "This would reach {wording.reach(store.current, @found, reader.decimal_mark)}."
+  </p>
 }

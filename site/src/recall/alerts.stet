@@ -13,7 +13,9 @@ live open_reports = report.all_open(store.current)
 pub view OpenRecalls() {
   for found in @open_reports key found.id {
     if not found.needs_attention(store.ledger) { continue }
-    <Alert found={found}>"It reaches {wording.reach(store.current, found, reader.decimal_mark)}."</Alert>
+    <Alert found={found}>
+      "It reaches {wording.reach(store.current, found, reader.decimal_mark)}."
+    </Alert>
   }
 }
 

@@ -135,7 +135,9 @@ view Origin(id: LotId) {
       :delivered(
         grower, note,
       ) => "Delivered by {words.grower(store.current.growers[grower])}. {note}"
-      :made(_, step) => "{words.step(store.current, step, reader.decimal_mark)} {store.ledger.steps[step].note}"
+      :made(
+        _, step,
+      ) => "{words.step(store.current, step, reader.decimal_mark)} {store.ledger.steps[step].note}"
     }
   </p>
 }
