@@ -1,9 +1,9 @@
 // All that the page says about one lab test, worked out in one place.
 import ../rules/book { Book }
-import ../rules/holds { RecallLine, Trail }
+import ../rules/holds { RecallLine, Trail, explains, is_held_by }
 import ../rules/lab { Inquiry, InquiryId, Reason, RuledOut }
 import ../rules/ledger { Ledger }
-import ../rules/lineage { marked }
+import ../rules/lineage { descends, marked }
 import ../rules/records { BuyerId, LotId }
 import ../rules/shares
 import ../rules/standing { Standing }
@@ -20,15 +20,41 @@ pub data Report {
   lines: List<RecallLine>,
 }
 
+// Whether the report has all that the test holds, each possible source and each carton to recall.
+pub spec fn is_report_of(found: Report, account: Ledger, inquiry: Inquiry) -> Bool {
+  (lots, tested) = (account.lots, inquiry.test.lot)
+  found.inquiry == inquiry
+    and found.held.size == lots.size
+    and (every id in 0..lots.size { found.held[id] == is_held_by(lots, inquiry, id) })
+    and (every id in 0..lots.size {
+      found.sources.has(id) == (id != tested and descends(lots, tested, id))
+    })
+    and found.lines.map(line => line.sent)
+      == account.consignments.filter(sent => is_held_by(lots, inquiry, sent.lot))
+    and every line in found.lines { explains(lots, inquiry, line.trail, line.sent.lot) }
+}
+
 pub fn Report.new(register: Book, id: InquiryId) -> Report {
+  claim id < register.inquiries.size and result.id == id
+  claim is_report_of(result, register.ledger, register.inquiries[id])
+
   Report.of(register.ledger, id, register.inquiries[id])
 }
 
 pub fn all_open(register: Book) -> List<Report> {
+  // No failed test that still stands is left out.
+  claim every id, inquiry in register.inquiries {
+    inquiry.is_open() == any found in result {
+      found.id == id and is_report_of(found, register.ledger, inquiry)
+    }
+  }
+
   marked(register.inquiries.map(inquiry => inquiry.is_open())).map(id => Report(register, id))
 }
 
 pub fn Report.of(account: Ledger, id: InquiryId, inquiry: Inquiry) -> Report {
+  claim result.id == id and is_report_of(result, account, inquiry)
+
   (lots, tested) = (account.lots, inquiry.test.lot)
   Report {
     id,
@@ -43,18 +69,22 @@ pub fn Report.of(account: Ledger, id: InquiryId, inquiry: Inquiry) -> Report {
 
 // Those who have the failed lot's own fruit come first, since they're the first to ring.
 pub fn Report.by_buyer(self) -> Map<BuyerId, List<RecallLine>> {
-  var groups = Map<BuyerId, List<RecallLine>>()
-  for line in @lines.sorted_by(line => not line.is_direct()) {
-    groups.get_or_insert(line.sent.buyer, []).push(line)
+  // Each buyer with cartons to recall has a group, of all their own lines and nobody else's.
+  claim every line in @lines { result.has(line.sent.buyer) }
+  claim every buyer, group in result {
+    not group.is_empty() and is_permutation(group, @lines.filter(line => line.sent.buyer == buyer))
   }
 
-  groups
+  @lines.sorted_by(line => not line.is_direct()).group_by(line => line.sent.buyer)
 }
 
 pub fn Report.cartons(self) -> Int { @lines.sum(line => line.sent.cartons) }
 
 // Returns none if this test doesn't hold the lot.
 pub fn Report.trail_to(self, account: Ledger, lot: LotId) -> Trail? {
+  claim (result is not none) == is_held_by(account.lots, @inquiry, lot)
+  claim if result is some(trail) { explains(account.lots, @inquiry, trail, lot) }
+
   if not holds.held_by(account.lots, @inquiry)[lot] { return none }
   holds.trail(account.lots, @inquiry, lot)
 }

@@ -123,14 +123,24 @@ pub fn Ledger.ship(edit self, shipment: Shipment) {
   @consignments.append(leaving)
 }
 
-pub fn Ledger.in_stock(self) -> List<LotId> { lineage.marked(@stock.map(grams => grams > 0)) }
+pub fn Ledger.in_stock(self) -> List<LotId> {
+  claim every id: LotId { result.has(id) == (id < @stock.size and @stock[id] > 0) }
+
+  lineage.marked(@stock.map(grams => grams > 0))
+}
 
 pub fn Ledger.outputs_of(self, step: Size) -> List<LotId> {
   lineage.marked(@lots.map(lot => lot.origin is :made(_, made_by) and made_by == step))
 }
 
 // Returns the grams that are left of the marked lots.
-pub fn Ledger.stock_of(self, marks: [Bool]) -> Int { lineage.marked(marks).sum(id => @stock[id]) }
+pub fn Ledger.stock_of(self, marks: [Bool]) -> Int {
+  claim if marks.size == @stock.size {
+    result == range_list(0, marks.size).filter(id => marks[id]).sum(id => @stock[id])
+  }
+
+  lineage.marked(marks).sum(id => @stock[id])
+}
 
 // Cartons leave a lot in order, whether they're shipped or tipped back. Returns the number of the
 // next to go, or none for loose fruit.

@@ -95,6 +95,10 @@ fn mark_inputs(edit marks: List<Bool>, lot: Lot) {
 }
 
 pub fn marked(marks: [Bool]) -> List<LotId> {
+  // It has each marked lot, once and in order, and no other.
+  claim every id: LotId { result.has(id) == (id < marks.size and marks[id]) }
+  claim result == range_list(0, marks.size).filter(id => marks[id])
+
   var ids = List<LotId>()
   for id, is_marked in marks {
     if is_marked { ids.push(id) }

@@ -33,6 +33,10 @@ table standing_of(is_held: Bool, contains_tested: Bool, is_tested: Bool) -> Stan
 
 // Gives each lot its most serious standing in any inquiry.
 pub fn overall(book: Book) -> List<Standing> {
+  // No lot that's on hold is given as clear, and no free one as held.
+  claim result.size == book.ledger.lots.size
+  claim every id in 0..result.size { (result[id] != :clear) == book.is_held(id) }
+
   var worst = List.filled(book.ledger.lots.size, Standing.clear)
   for inquiry in book.inquiries {
     if not inquiry.is_open() { continue }
