@@ -4,6 +4,7 @@ import ./holds { is_held_by }
 import ./lab { Inquiry, InquiryId, LabTest, Reason, RuledOut }
 import ./ledger { Ledger }
 import ./lineage { descends }
+import ./postings { as_made, as_shipped, deliveries_in, made_by, shipped_by, steps_in, tests_in }
 import ./records { Buyer, BuyerId, Delivery, Grower, LotId }
 import ./refusals { Refusal }
 
@@ -15,6 +16,16 @@ pub type Book {
   pub readonly inquiries: List<Inquiry> = [],
 }
   claim every inquiry in @inquiries { inquiry.test.lot < @ledger.lots.size }
+  // The book has every delivery, step, lot, shipment and test of its journal, as it was written and
+  // in that order, and has no others.
+  claim @ledger.deliveries == @entries.flat_map(deliveries_in)
+  claim @ledger.steps == @entries.flat_map(steps_in)
+  claim @ledger.lots.map(as_made) == @entries.flat_map(made_by)
+  claim @ledger.consignments.map(as_shipped) == @entries.flat_map(shipped_by)
+  claim @inquiries.map(inquiry => inquiry.test) == @entries.flat_map(tests_in)
+  // A trace always ends at someone who's in the book.
+  claim every delivery in @ledger.deliveries { delivery.grower < @growers.size }
+  claim every sent in @ledger.consignments { sent.buyer < @buyers.size }
 
 pub fn Book.new() -> Book { Book {} }
 
@@ -28,6 +39,11 @@ pub fn Book.replay(saved: [Entry]) -> Book {
 
 pub fn Book.record(edit self, entry: Entry) {
   claim if fails { identical(self, old self) } else { @entries == old @entries + [entry] }
+
+  // A delivery is organic only if its grower has a certificate.
+  claim if succeeds and entry is :delivery(delivery) and delivery.is_organic {
+    @growers.get(delivery.grower) is some(grower) and grower.certificate != ""
+  }
 
   // Held fruit can only be written off, unless the clerk says that it has already moved.
   claim if succeeds and entry is :step(step) and not step.despite_hold and step.kind != :write_off {
@@ -91,13 +107,19 @@ fn Book.apply(edit self, entry: Entry) {
     :amend_grower(id, grower) => put(edit @growers, id, grower, grower.name)
     :buyer(buyer) => put(edit @buyers, none, buyer, buyer.name)
     :amend_buyer(id, buyer) => put(edit @buyers, id, buyer, buyer.name)
-    :delivery(delivery) => @receive(delivery)
+    :delivery(delivery) => {
+      @check_grower(delivery)
+      @ledger.receive(delivery)
+    }
     :step(step) => @ledger.process(step)
     :shipment(shipment) => {
       if shipment.buyer >= @buyers.size { fail Refusal.unknown_party }
       @ledger.ship(shipment)
     }
-    :lab_test(lab_test) => @add_test(lab_test)
+    :lab_test(lab_test) => {
+      @check_tested_lot(lab_test)
+      @inquiries.push(Inquiry { test: lab_test })
+    }
     :rule_out(id, lot, reason) => @rule_out(id, lot, reason)
     :suspect_again(id, lot, _) => @suspect_again(id, lot)
     :tell(id, buyer, _) => @tell(id, buyer)
@@ -115,16 +137,14 @@ fn put<T: Copy + Owned>(edit parties: List<T>, id: Size?, party: T, name: Str) {
   parties[place] = party
 }
 
-fn Book.receive(edit self, delivery: Delivery) {
+fn Book.check_grower(self, delivery: Delivery) {
   grower = @growers.get(delivery.grower) else fail Refusal.unknown_party
   if delivery.is_organic and not grower.is_certified() { fail Refusal.not_certified }
-  @ledger.receive(delivery)
 }
 
-fn Book.add_test(edit self, lab_test: LabTest) {
+fn Book.check_tested_lot(self, lab_test: LabTest) {
   lot = @ledger.lots.get(lab_test.lot) else fail Refusal.unknown_lot
   if lab_test.date < lot.date { fail Refusal.before_lot(lab_test.lot) }
-  @inquiries.push(Inquiry { test: lab_test })
 }
 
 fn Book.rule_out(edit self, id: InquiryId, lot: LotId, reason: Reason) {

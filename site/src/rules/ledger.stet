@@ -2,6 +2,7 @@
 import time { Date }
 import ./lineage
 import ./lots { Consignment, Lot }
+import ./postings { as_made, as_shipped, made_by, shipped_by }
 import ./records { Delivery, LotId, Output, Portion, Shipment, Step }
 import ./refusals { Refusal }
 
@@ -25,12 +26,30 @@ pub type Ledger {
   claim @stock.size == @lots.size
   claim every id, lot in @lots { 0 <= @stock[id] <= lot.grams }
   claim every sent in @consignments { sent.lot < @lots.size }
+  claim every step in @steps {
+    every input in step.inputs { input.lot < @lots.size }
+  }
+  // Every gram of each lot is still in stock, or was shipped, or went into a step.
+  claim every id, lot in @lots {
+    lot.grams
+      == @stock[id]
+        + shipped_from(@consignments, id)
+        + @steps.sum(step => taken_from(step.inputs, id))
+  }
   // Every gram that was delivered is in stock, shipped or recorded as lost.
   claim @deliveries.sum(delivery => delivery.grams)
     == @stock.sum() + @consignments.sum(sent => sent.grams) + @steps.sum(step => step.loss)
 
 pub spec fn is_balanced(step: Step) -> Bool {
   step.inputs.sum(input => input.grams) == step.outputs.sum(output => output.grams) + step.loss
+}
+
+pub spec fn shipped_from(consignments: [Consignment], id: Int) -> Int {
+  consignments.sum(sent => if sent.lot == id { sent.grams } else { 0 })
+}
+
+pub spec fn taken_from(portions: [Portion], id: Int) -> Int {
+  portions.sum(portion => if portion.lot == id { portion.grams } else { 0 })
 }
 
 // Whether each portion has come out of its own lot's stock.
@@ -56,6 +75,17 @@ pub proof fn organic_all_the_way_back(ledger: Ledger, id: Int, ancestor: Int) {
 }
 
 pub fn Ledger.receive(edit self, delivery: Delivery) {
+  // It makes one lot, which has its grower, its label and its weight, and is all in stock.
+  claim @lots.size == old @lots.size + 1 and @lots[..old @lots.size] == old @lots
+  claim @lots.last() is some(lot)
+    and lot.origin == :delivered(delivery.grower, delivery.note)
+    and lot.is_organic == delivery.is_organic
+    and lot.grams == delivery.grams
+  claim @stock == old @stock + [delivery.grams]
+  claim @lots.map(as_made) == (old @lots).map(as_made) + made_by(:delivery(delivery))
+  claim @deliveries == old @deliveries + [delivery]
+  claim @steps == old @steps and @consignments == old @consignments
+
   @lots.push(Lot {
     date: delivery.date,
     origin: :delivered(delivery.grower, delivery.note),
@@ -86,6 +116,12 @@ pub fn Ledger.process(edit self, step: Step) {
     }
   }
 
+  claim if succeeds {
+    @lots.map(as_made) == (old @lots).map(as_made) + made_by(:step(step))
+  }
+
+  claim @deliveries == old @deliveries and @consignments == old @consignments
+
   @check_available(step.inputs, step.date)
   if not has_fitting_outputs(step) { fail Refusal.wrong_outputs }
   accounted = step.grams_out() + step.loss
@@ -103,7 +139,7 @@ pub fn Ledger.process(edit self, step: Step) {
 
 pub fn Ledger.ship(edit self, shipment: Shipment) {
   claim if fails { identical(self, old self) }
-  claim @lots == old @lots
+  claim @lots == old @lots and @deliveries == old @deliveries and @steps == old @steps
 
   claim if succeeds { is_drawn(old @stock, @stock, shipment.portions) }
 
@@ -115,6 +151,11 @@ pub fn Ledger.ship(edit self, shipment: Shipment) {
         sent = @consignments[old @consignments.size + i]
         sent.buyer == shipment.buyer and sent.lot == portion.lot and sent.grams == portion.grams
       }
+  }
+
+  claim if succeeds {
+    @consignments.map(as_shipped)
+      == (old @consignments).map(as_shipped) + shipped_by(:shipment(shipment))
   }
 
   @check_available(shipment.portions, shipment.date)
@@ -196,6 +237,8 @@ fn draw(edit stock: List<Int>, portions: [Portion]) {
   claim every id in 0..stock.size {
     stock[id] == (old stock)[id] or portions.any(portion => portion.lot == id)
   }
+
+  claim every id in 0..stock.size { stock[id] == (old stock)[id] - taken_from(portions, id) }
 
   for portion in portions { stock[portion.lot] -= portion.grams }
 }

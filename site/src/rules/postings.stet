@@ -1,0 +1,63 @@
+// What each entry of the journal has to put in the book. This is only for the claims, and shares
+// nothing with the code that they check.
+import time { Date }
+import ./entries { Entry }
+import ./lab { LabTest }
+import ./lots { Consignment, Lot }
+import ./records { BuyerId, Delivery, GrowerId, Output, Portion, Step }
+
+// A lot as the journal has it. Only a delivery has a `grower`.
+pub spec data Made {
+  date: Date,
+  grower: GrowerId?,
+  inputs: List<Portion>,
+  is_organic: Bool,
+  output: Output,
+}
+
+// A consignment as the journal has it, which is without its carton numbers.
+pub spec data Shipped { date: Date, buyer: BuyerId, reference: Text, portion: Portion }
+
+pub spec fn as_made(lot: Lot) -> Made {
+  Made {
+    date: lot.date,
+    grower: if lot.origin is :delivered(grower, _) { grower } else { none },
+    inputs: lot.inputs,
+    is_organic: lot.is_organic,
+    output: Output { grade: lot.grade, grams: lot.grams, carton_grams: lot.carton_grams },
+  }
+}
+
+pub spec fn as_shipped(sent: Consignment) -> Shipped {
+  portion = Portion { lot: sent.lot, grams: sent.grams }
+  Shipped { date: sent.date, buyer: sent.buyer, reference: sent.reference, portion }
+}
+
+pub spec fn made_by(entry: Entry) -> [Made] {
+  match entry {
+    :delivery(Delivery { date, grower, grams, is_organic, .. }) => [
+      Made { date, grower, inputs: [], is_organic, output: Output { grade: :unsorted, grams } },
+    ]
+    :step(Step { date, inputs, outputs, is_organic, .. }) =>
+      outputs.map(output => Made { date, grower: none, inputs, is_organic, output })
+    else => []
+  }
+}
+
+pub spec fn shipped_by(entry: Entry) -> [Shipped] {
+  :shipment(shipment) = entry else return []
+  (date, buyer, reference) = (shipment.date, shipment.buyer, shipment.reference)
+  shipment.portions.map(portion => Shipped { date, buyer, reference, portion })
+}
+
+pub spec fn deliveries_in(entry: Entry) -> [Delivery] {
+  if entry is :delivery(delivery) { [delivery] } else { [] }
+}
+
+pub spec fn steps_in(entry: Entry) -> [Step] {
+  if entry is :step(step) { [step] } else { [] }
+}
+
+pub spec fn tests_in(entry: Entry) -> [LabTest] {
+  if entry is :lab_test(lab_test) { [lab_test] } else { [] }
+}
