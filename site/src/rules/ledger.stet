@@ -1,5 +1,6 @@
 // The account of all the fruit: each lot, how it was made, and how much of it is left.
 import time { Date }
+import ./cartons { comes_before, has_left, is_next, is_whole }
 import ./lineage
 import ./lots { Consignment, Lot }
 import ./postings { as_made, as_shipped, made_by, shipped_by }
@@ -39,6 +40,13 @@ pub type Ledger {
   // Every gram that was delivered is in stock, shipped or recorded as lost.
   claim @deliveries.sum(delivery => delivery.grams)
     == @stock.sum() + @consignments.sum(sent => sent.grams) + @steps.sum(step => step.loss)
+  // A boxed lot only ever has whole cartons.
+  claim every id, lot in @lots { is_whole(lot, lot.grams) and is_whole(lot, @stock[id]) }
+  claim every sent in @consignments { has_left(sent, @lots[sent.lot], @stock[sent.lot]) }
+  // No carton number of a lot is ever shipped twice.
+  claim every later, sent in @consignments {
+    every earlier in 0..later { comes_before(@consignments[earlier], sent) }
+  }
 
 pub spec fn is_balanced(step: Step) -> Bool {
   step.inputs.sum(input => input.grams) == step.outputs.sum(output => output.grams) + step.loss
@@ -158,6 +166,11 @@ pub fn Ledger.ship(edit self, shipment: Shipment) {
       == (old @consignments).map(as_shipped) + shipped_by(:shipment(shipment))
   }
 
+  // Its carton numbers run on from the last that left the lot, whether to a buyer or into a step.
+  claim every sent in @consignments[old @consignments.size..] {
+    is_next(sent, @lots[sent.lot], (old @stock)[sent.lot])
+  }
+
   @check_available(shipment.portions, shipment.date)
   leaving = shipment.portions.map(portion => @consignment_of(shipment, portion))
   draw(edit @stock, shipment.portions)
@@ -190,6 +203,10 @@ pub fn Ledger.next_carton(self, id: LotId) -> Int? {
 }
 
 fn Ledger.consignment_of(self, shipment: Shipment, portion: Portion) -> Consignment {
+  claim if succeeds and is_whole(@lots[portion.lot], portion.grams) {
+    is_next(result, @lots[portion.lot], @stock[portion.lot])
+  }
+
   Consignment {
     date: shipment.date,
     buyer: shipment.buyer,
@@ -204,6 +221,12 @@ fn Ledger.consignment_of(self, shipment: Shipment, portion: Portion) -> Consignm
 // Fails unless each portion could be taken from its lot on that day.
 fn Ledger.check_available(self, portions: [Portion], date: Date) {
   claim if succeeds { are_in_stock(@stock, portions) }
+  claim if succeeds {
+    every portion in portions {
+      is_whole(@lots[portion.lot], portion.grams)
+        and is_whole(@lots[portion.lot], @stock[portion.lot] - portion.grams)
+    }
+  }
 
   if portions.is_empty() { fail Refusal.no_lots }
   for at, portion in portions {
@@ -215,6 +238,8 @@ fn Ledger.check_available(self, portions: [Portion], date: Date) {
     if lot.carton_grams is some(each) and portion.grams % each != 0 {
       fail Refusal.broken_carton(id)
     }
+
+    proof cartons.rest_is_whole(lot, @stock[id], portion.grams)
   }
 }
 
