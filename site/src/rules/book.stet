@@ -1,12 +1,16 @@
 // The whole book. It changes only by taking one more entry.
 import ./entries { Entry }
-import ./holds { is_held_by }
+import ./holds { is_held_by, is_suspect }
 import ./lab { Inquiry, InquiryId, LabTest, Reason, RuledOut }
 import ./ledger { Ledger }
 import ./lineage { descends }
-import ./postings { as_made, as_shipped, deliveries_in, made_by, shipped_by, steps_in, tests_in }
+import ./postings {
+  as_made, as_shipped, deliveries_in, is_posted_to, made_by, narrows, shipped_by, steps_in,
+  tests_in,
+}
 import ./records { Buyer, BuyerId, Delivery, Grower, LotId }
 import ./refusals { Refusal }
+import ./lots
 
 pub type Book {
   pub readonly entries: List<Entry> = [],
@@ -65,6 +69,17 @@ pub fn Book.record(edit self, entry: Entry) {
     }
   }
 
+  // What a test holds stays held, unless the entry rules out a source of that test or withdraws it.
+  claim every number, inquiry in old @inquiries {
+    every id in 0..old @ledger.lots.size {
+      if is_held_by(old @ledger.lots, inquiry, id) and not narrows(entry, number) {
+        is_held_by(@ledger.lots, @inquiries[number], id) and @is_held(id)
+      }
+    }
+  } by {
+    holds.stays_held(old @ledger.lots, @ledger.lots, inquiry, @inquiries[number], id)
+  }
+
   held = @held()
   for portion in entry.needs_free() {
     if (held.get(portion.lot) else fail Refusal.unknown_lot) { fail Refusal.on_hold(portion.lot) }
@@ -101,6 +116,42 @@ pub fn Book.held(self) -> List<Bool> {
 
 fn Book.apply(edit self, entry: Entry) {
   claim if fails { identical(self, old self) } else { @entries == old @entries + [entry] }
+
+  claim (old @ledger.lots).is_prefix_of(@ledger.lots)
+
+  // An entry touches no test but the one that it names.
+  claim @inquiries.size >= old @inquiries.size
+  claim if succeeds {
+    every id, before in old @inquiries { is_posted_to(id, entry, before, @inquiries[id]) }
+  }
+
+  // A new test starts with nothing ruled out, and nobody told.
+  claim if succeeds and entry is :lab_test(lab_test) {
+    @inquiries.last() == Inquiry { test: lab_test, ruled_out: [], told: [], withdrawal: none }
+  }
+
+  // Ruling out clears just the one suspect, which is never the lot that failed.
+  claim if succeeds and entry is :rule_out(id, lot, _) {
+    lot != @inquiries[id].test.lot and every source in 0..@ledger.lots.size {
+      is_suspect(@ledger.lots, @inquiries[id], source)
+        == (source != lot and is_suspect(@ledger.lots, (old @inquiries)[id], source))
+    }
+  }
+
+  // Nothing is freed without a reason.
+  claim if succeeds and entry is :rule_out(_, _, reason) | :withdraw(_, reason) {
+    not reason.text.is_blank()
+  }
+
+  // Telling a buyer marks all of their recalled cartons as told, and no others.
+  claim if succeeds and entry is :tell(id, buyer, _) {
+    before = (old @inquiries)[id]
+    every sent: lots.Consignment {
+      is_recalled = @ledger.consignments.has(sent) and is_held_by(@ledger.lots, before, sent.lot)
+      @inquiries[id].told.has(sent)
+        == (before.told.has(sent) or (is_recalled and sent.buyer == buyer))
+    }
+  }
 
   match entry {
     :grower(grower) => put(edit @growers, none, grower, grower.name)

@@ -15,6 +15,28 @@ pub spec fn is_held_by(lots: [Lot], inquiry: Inquiry, id: Int) -> Bool {
   }
 }
 
+// A held lot stays held as more lots are made, so long as no suspect is cleared.
+pub proof fn stays_held(earlier: [Lot], later: [Lot], before: Inquiry, after: Inquiry, id: Int) {
+  require earlier.is_prefix_of(later) and before.test.lot < earlier.size and id < earlier.size
+  require clears_nothing(before, after) and is_held_by(earlier, before, id)
+  claim is_held_by(later, after, id)
+
+  prove every source in 0..earlier.size {
+    if is_suspect(earlier, before, source) and descends(earlier, id, source) {
+      is_suspect(later, after, source) and descends(later, id, source)
+    }
+  } by {
+    lineage.descent_is_settled(earlier, later, before.test.lot, source)
+    lineage.descent_is_settled(earlier, later, id, source)
+  }
+}
+
+pub spec fn clears_nothing(before: Inquiry, after: Inquiry) -> Bool {
+  after.test == before.test
+    and after.withdrawal == before.withdrawal
+    and every ruled in after.ruled_out { before.ruled_out.has(ruled) }
+}
+
 pub fn suspects(lots: [Lot], inquiry: Inquiry) -> List<Bool> {
   proved require are_in_order(lots)
   require inquiry.test.lot < lots.size
@@ -40,6 +62,9 @@ pub fn held_by(lots: [Lot], inquiry: Inquiry) -> List<Bool> {
       if descends(lots, id, inquiry.test.lot) { result[id] }
     }
   }
+
+  // A pass holds nothing, and nor does a result that's been withdrawn.
+  claim if not inquiry.test.has_failed or inquiry.withdrawal is not none { not result.has(true) }
 
   // Held fruit can't be freed by blending it away.
   claim every id, lot in lots {

@@ -148,6 +148,21 @@ pub proof fn descent_is_transitive(lots: [Lot], id: Int, middle: Int, ancestor: 
   }
 }
 
+// Making more lots doesn't change where an earlier one came from.
+pub proof fn descent_is_settled(earlier: [Lot], later: [Lot], id: Int, ancestor: Int) {
+  require earlier.is_prefix_of(later) and id < earlier.size
+  claim descends(later, id, ancestor) == descends(earlier, id, ancestor)
+  decreases max(id, 0)
+
+  if id != ancestor and descends(earlier, id, ancestor) {
+    descent_is_settled(earlier, later, parent_toward(earlier, id, ancestor), ancestor)
+  }
+
+  if id != ancestor and descends(later, id, ancestor) {
+    descent_is_settled(earlier, later, parent_toward(later, id, ancestor), ancestor)
+  }
+}
+
 proof fn marks_reach_every_ancestor(lots: [Lot], marks: [Bool], id: Int, ancestor: Int) {
   require has_parents_marked(lots, marks, 0) and 0 <= id < lots.size and marks[id]
   require descends(lots, id, ancestor)

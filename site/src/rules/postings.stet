@@ -2,7 +2,7 @@
 // nothing with the code that they check.
 import time { Date }
 import ./entries { Entry }
-import ./lab { LabTest }
+import ./lab { Inquiry, LabTest, RuledOut }
 import ./lots { Consignment, Lot }
 import ./records { BuyerId, Delivery, GrowerId, Output, Portion, Step }
 
@@ -60,4 +60,30 @@ pub spec fn steps_in(entry: Entry) -> [Step] {
 
 pub spec fn tests_in(entry: Entry) -> [LabTest] {
   if entry is :lab_test(lab_test) { [lab_test] } else { [] }
+}
+
+// Whether the entry has done just what it says to the inquiry with this id. That's nothing, unless
+// it names that one.
+pub spec fn is_posted_to(id: Int, entry: Entry, before: Inquiry, after: Inquiry) -> Bool {
+  match entry {
+    :rule_out(named, lot, reason) if named == id => {
+      is_added = after.ruled_out == before.ruled_out + [RuledOut { lot, reason }]
+      is_added and after == Inquiry { ..before, ruled_out: after.ruled_out }
+    }
+    :suspect_again(named, lot, _) if named == id => {
+      others = before.ruled_out.filter(ruled => ruled.lot != lot)
+      after == Inquiry { ..before, ruled_out: others }
+    }
+    :tell(named, _, _) if named == id => after == Inquiry { ..before, told: after.told }
+    :withdraw(named, reason) if named == id => after == Inquiry { ..before, withdrawal: reason }
+    else => after == before
+  }
+}
+
+// Whether the entry rules out a source of the test with this id, or withdraws its result.
+pub spec fn narrows(entry: Entry, id: Int) -> Bool {
+  match entry {
+    :rule_out(named, _, _) | :withdraw(named, _) => named == id
+    else => false
+  }
 }
