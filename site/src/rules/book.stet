@@ -30,19 +30,68 @@ pub type Book {
   // A trace always ends at someone who's in the book.
   claim every delivery in @ledger.deliveries { delivery.grower < @growers.size }
   claim every sent in @ledger.consignments { sent.buyer < @buyers.size }
+  // Whatever is done to a book, its entries still read back as that very book, with the same holds.
+  claim every pub method {
+    if (old self).reads_back() { @reads_back() }
+  }
 
-pub fn Book.new() -> Book { Book {} }
+pub fn Book.new() -> Book {
+  claim result.entries.is_empty() and result.reads_back()
+
+  Book {}
+}
 
 // Reads saved entries back. Every rule is checked again, but for whether a lot was on hold at the
 // time, since what has been done stays in the book either way.
 pub fn Book.replay(saved: [Entry]) -> Book {
+  claim succeeds == (replayed(saved) is not none)
+  claim if succeeds { result.entries == saved and result.reads_back() }
+
+  // The entries of a book that was recorded are never refused, and give that very book.
+  claim every recorded: Book {
+    if recorded.reads_back() and recorded.entries == saved { succeeds and result == recorded }
+  }
+
   var book = Book()
-  for entry in saved { book.apply(entry) }
+  for at, entry in saved {
+    invariant book.entries == saved[..at] and book.reads_back()
+
+    proof reads_after_striking(saved, at + 1)
+    book.apply(entry)
+  }
+
   book
+}
+
+pub spec fn Book.reads_back(self) -> Bool { replayed(@entries) == self }
+
+// The book that these entries make, or none if one of them is refused.
+pub spec fn replayed(saved: [Entry]) -> Book? {
+  last = saved.last() else return Book {}
+  applied(try replayed(saved[..saved.size - 1]), last)
+}
+
+// This is only for claims, which can't call a method that edits.
+fn applied(book: Book, entry: Entry) -> Book? {
+  var next = copy book
+  next.apply(entry) catch _ { return none }
+  next
+}
+
+// Striking out any number of last entries leaves a book that can be read.
+pub proof fn reads_after_striking(saved: [Entry], kept: Int) {
+  require 0 <= kept <= saved.size
+  claim if replayed(saved) is not none { replayed(saved[..kept]) is not none }
+  decreases saved.size
+
+  if kept < saved.size { reads_after_striking(saved[..saved.size - 1], kept) }
 }
 
 pub fn Book.record(edit self, entry: Entry) {
   claim if fails { identical(self, old self) } else { @entries == old @entries + [entry] }
+
+  // It does all that `apply` claims, and no more.
+  claim if succeeds { applied(old self, entry) == self }
 
   // A delivery is organic only if its grower has a certificate.
   claim if succeeds and entry is :delivery(delivery) and delivery.is_organic {
