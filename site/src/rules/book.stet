@@ -1,4 +1,5 @@
 // The whole book. It changes only by taking one more entry.
+import ./acceptance { breaks_a_hold, fits }
 import ./entries { Entry }
 import ./holds { is_held_by, is_suspect }
 import ./lab { Inquiry, InquiryId, LabTest, Reason, RuledOut }
@@ -88,6 +89,7 @@ pub proof fn reads_after_striking(saved: [Entry], kept: Int) {
 }
 
 pub fn Book.record(edit self, entry: Entry) {
+  claim succeeds == (fits(old self, entry) and not breaks_a_hold(old self, entry))
   claim if fails { identical(self, old self) } else { @entries == old @entries + [entry] }
 
   // It does all that `apply` claims, and no more.
@@ -164,6 +166,7 @@ pub fn Book.held(self) -> List<Bool> {
 }
 
 fn Book.apply(edit self, entry: Entry) {
+  claim succeeds == fits(old self, entry)
   claim if fails { identical(self, old self) } else { @entries == old @entries + [entry] }
 
   claim (old @ledger.lots).is_prefix_of(@ledger.lots)

@@ -1,5 +1,6 @@
 // The account of all the fruit: each lot, how it was made, and how much of it is left.
 import time { Date }
+import ./acceptance { can_process, can_ship, can_take }
 import ./cartons { comes_before, has_left, is_next, is_whole }
 import ./lineage
 import ./lots { Consignment, Lot }
@@ -109,6 +110,7 @@ pub fn Ledger.receive(edit self, delivery: Delivery) {
 }
 
 pub fn Ledger.process(edit self, step: Step) {
+  claim succeeds == can_process(old self, step)
   claim if fails { identical(self, old self) } else { @steps == old @steps + [step] }
 
   claim if succeeds and step.kind == :write_off { step.outputs.is_empty() }
@@ -146,6 +148,7 @@ pub fn Ledger.process(edit self, step: Step) {
 }
 
 pub fn Ledger.ship(edit self, shipment: Shipment) {
+  claim succeeds == can_ship(old self, shipment)
   claim if fails { identical(self, old self) }
   claim @lots == old @lots and @deliveries == old @deliveries and @steps == old @steps
 
@@ -220,6 +223,7 @@ fn Ledger.consignment_of(self, shipment: Shipment, portion: Portion) -> Consignm
 
 // Fails unless each portion could be taken from its lot on that day.
 fn Ledger.check_available(self, portions: [Portion], date: Date) {
+  claim succeeds == can_take(self, portions, date)
   claim if succeeds { are_in_stock(@stock, portions) }
   claim if succeeds {
     every portion in portions {

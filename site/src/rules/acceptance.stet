@@ -1,0 +1,88 @@
+// Which entries the book has to take. A book that refused everything would keep all the other
+// rules, and miss every recall. This is only for the claims.
+import time { Date }
+import ./book { Book }
+import ./cartons { is_whole }
+import ./entries { Entry }
+import ./holds { is_held_by, is_suspect }
+import ./ledger { Ledger, is_balanced }
+import ./records { Output, Portion, Shipment, Step, StepKind }
+
+// Whether the entry keeps every rule, leaving holds aside.
+pub spec fn fits(register: Book, entry: Entry) -> Bool {
+  (account, inquiries) = (register.ledger, register.inquiries)
+  match entry {
+    :grower(grower) => not grower.name.is_blank()
+    :amend_grower(id, grower) => id < register.growers.size and not grower.name.is_blank()
+    :buyer(buyer) => not buyer.name.is_blank()
+    :amend_buyer(id, buyer) => id < register.buyers.size and not buyer.name.is_blank()
+    :delivery(delivery) => {
+      grower = register.growers.get(delivery.grower) else return false
+      grower.certificate != "" or not delivery.is_organic
+    }
+    :step(step) => can_process(account, step)
+    :shipment(shipment) => shipment.buyer < register.buyers.size and can_ship(account, shipment)
+    :lab_test(lab_test) => account.lots.get(lab_test.lot) is some(lot) and lot.date <= lab_test.date
+    :rule_out(id, lot, reason) => {
+      inquiry = inquiries.get(id) else return false
+      is_source = lot < account.lots.size and is_suspect(account.lots, inquiry, lot)
+      is_source and lot != inquiry.test.lot and not reason.text.is_blank()
+    }
+    :suspect_again(id, lot, _) => stands(register, id) and inquiries[id].has_ruled_out(lot)
+    :tell(id, buyer, _) => stands(register, id) and any sent in account.consignments {
+      sent.buyer == buyer
+        and is_held_by(account.lots, inquiries[id], sent.lot)
+        and not inquiries[id].told.has(sent)
+    }
+    :withdraw(id, reason) => stands(register, id) and not reason.text.is_blank()
+  }
+}
+
+// Whether the entry would move held fruit, without saying that it has already moved.
+pub spec fn breaks_a_hold(register: Book, entry: Entry) -> Bool {
+  match entry {
+    :step(step) =>
+      not step.despite_hold and step.kind != :write_off and has_held(register, step.inputs)
+    :shipment(shipment) => not shipment.despite_hold and has_held(register, shipment.portions)
+    else => false
+  }
+}
+
+pub spec fn can_process(account: Ledger, step: Step) -> Bool {
+  can_take(account, step.inputs, step.date)
+    and is_balanced(step)
+    and step.outputs.is_empty() == (step.kind == :write_off)
+    and (every output in step.outputs { can_make(step.kind, output) })
+    and every input in step.inputs { account.lots[input.lot].is_organic or not step.is_organic }
+}
+
+pub spec fn can_ship(account: Ledger, shipment: Shipment) -> Bool {
+  can_take(account, shipment.portions, shipment.date)
+    and every portion in shipment.portions { account.lots[portion.lot].carton_grams is not none }
+}
+
+// Whether each portion is of a different lot, which was made by then and has that much left.
+pub spec fn can_take(account: Ledger, portions: [Portion], date: Date) -> Bool {
+  portions.size > 0 and every at, portion in portions {
+    account.lots.get(portion.lot) is some(lot)
+      and lot.date <= date
+      and portion.grams <= account.stock[portion.lot]
+      and is_whole(lot, portion.grams)
+      and every earlier in 0..at { portions[earlier].lot != portion.lot }
+  }
+}
+
+spec fn can_make(kind: StepKind, output: Output) -> Bool {
+  each = output.carton_grams else return kind != :box
+  kind == :box and output.grams % each == 0
+}
+
+spec fn stands(register: Book, id: Int) -> Bool {
+  register.inquiries.get(id) is some(inquiry)
+    and inquiry.test.has_failed
+    and inquiry.withdrawal is none
+}
+
+spec fn has_held(register: Book, portions: [Portion]) -> Bool {
+  any portion in portions { register.is_held(portion.lot) }
+}
