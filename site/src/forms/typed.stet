@@ -9,16 +9,34 @@ const how_to_write = "Write kilograms as in 1\u{a0}240 or 412,345, with no point
 // What a WeightField holds. A browser uses only the part for its own decimal mark.
 pub data TypedWeight { with_point: Kilograms? = none, with_comma: Text = "" }
 
+// Whether the field has this weight in it, in a browser with that decimal mark.
+pub spec fn TypedWeight.says(self, mark: DecimalMark, grams: GramsOrZero) -> Bool {
+  match mark {
+    :point => @with_point?.units == grams
+    :comma => weights.spells(@with_comma, grams)
+  }
+}
+
 pub fn TypedWeight.filled_in(grams: Int) -> TypedWeight {
+  claim if 0 <= grams <= max_grams { result.says(:point, grams) and result.says(:comma, grams) }
+
   TypedWeight { with_point: Kilograms.units(grams), with_comma: weights.write_with_comma(grams) }
 }
 
 pub fn weight(given: TypedWeight, mark: DecimalMark, what: Str) -> Grams {
+  claim every grams: Grams {
+    if given.says(mark, grams) { succeeds and result == grams }
+  }
+
   grams = grams_in(given, mark, what) else fail Problem("Give {what}.")
   allowed_weight(grams, mark, what)
 }
 
 pub fn weight_or_zero(given: TypedWeight, mark: DecimalMark, what: Str) -> GramsOrZero {
+  claim every grams: GramsOrZero {
+    if given.says(mark, grams) { succeeds and result == grams }
+  }
+
   grams = grams_in(given, mark, what) else 0
   if grams == 0 { 0 } else { allowed_weight(grams, mark, what) }
 }
@@ -29,6 +47,12 @@ pub fn allowed_weight(grams: Int, mark: DecimalMark, what: Str) -> Grams {
 
 // Returns none for a blank field.
 fn grams_in(given: TypedWeight, mark: DecimalMark, what: Str) -> Int? {
+  claim every grams: GramsOrZero {
+    if given.says(mark, grams) { succeeds and result == grams }
+  } by {
+    weights.needs_no_trim(given.with_comma, grams)
+  }
+
   if mark == :point { return given.with_point?.units }
   text = unicode.trim(given.with_comma)
   if text.is_empty() { return none }
