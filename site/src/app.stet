@@ -1,4 +1,5 @@
 import calls { CallError }
+import widgets/dialog
 import ./forms/delivery_form
 import ./forms/shipment_form
 import ./forms/step_form
@@ -12,6 +13,19 @@ import ./screens/lot_list
 import ./screens/lot_page
 import ./screens/overview
 import ./shell { Shell }
+import ./store
+
+// No handler, on any screen, strikes out an entry or replaces the book until the clerk says yes.
+claim before store.strike_last(_) { dialog.confirm returned true }
+claim before store.replace_book(_) { dialog.confirm returned true }
+
+// Nor does any save the book in another way.
+claim never uses Storage.set except [
+  store.record,
+  store.show_sample,
+  store.strike_last,
+  store.replace_book,
+]
 
 view NotFound(error: CallError) at else in Shell {
   <title>"Not found · Trace Book"</title>

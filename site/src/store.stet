@@ -31,7 +31,7 @@ pub live lots = @ledger.lots
 pub live held = @current.held()
 pub live standings = standing.overall(@current)
 
-pub fn sample_book() -> Saved { Saved { entries: sample.season(), is_sample: true } }
+fn sample_book() -> Saved { Saved { entries: sample.season(), is_sample: true } }
 
 fn open(stored: Saved) -> Book {
   Book.replay(stored.entries) catch _ { panic("a saved book is checked as it's read") }
@@ -74,4 +74,11 @@ pub fn strike_last(seen: [Entry]) {
 
 pub fn replace_book(replacement: Saved) {
   @slot.change(stored => stored = Saved { ..replacement, edition: stored.edition + 1 })
+}
+
+// Nobody is asked first, so this leaves alone a book that another tab has just written in.
+pub fn show_sample() {
+  @slot.change(stored => if stored.entries.is_empty() {
+    stored = Saved { ..sample_book(), edition: stored.edition + 1 }
+  })
 }

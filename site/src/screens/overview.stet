@@ -23,7 +23,7 @@ view FirstSteps() {
     <div class="row">
       <a class="button primary" href="/record/delivery">"Record the first delivery"</a>
       if store.current.entries.is_empty() {
-        <button on.click={store.replace_book(store.sample_book())}>"Show the sample season"</button>
+        <button on.click={store.show_sample()}>"Show the sample season"</button>
       }
     </div>
   </div>

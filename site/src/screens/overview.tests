@@ -1,4 +1,7 @@
+import json
 import test_tabs { css, open_tab }
+import ../rules/fixtures { family_book }
+import ../saved { Saved }
 
 with test_tabs
 
@@ -48,4 +51,19 @@ test "an open recall is announced, with what it reaches" {
   ]
   tab.click("Open the recall")
   expect tab.address() == "/tests/2"
+}
+
+test "the sample season fills an empty book, but not one that another tab has just written in" {
+  tab = open_tab("/lots")
+  tab.store(:unsent, store.storage_key, json.encode(Saved { entries: [] }))
+  tab.visit("/")
+  is_written_in = each(false, true)
+  if is_written_in {
+    written = json.encode(Saved { entries: family_book().entries })
+    tab.store(:unsent, store.storage_key, written, is_heard: false)
+  }
+
+  tab.click("Show the sample season")
+  tab.reload()
+  expect tab.texts(css(".stats dd"))[0] == if is_written_in { "4 kg" } else { "5,870 kg" }
 }
