@@ -1,5 +1,6 @@
 // The book as it's kept in the browser, and in a backup file.
 import json { Json }
+import ./rules/acceptance { breaks_a_hold, fits }
 import ./rules/book { Book, replayed }
 import ./rules/entries { Entry }
 
@@ -7,6 +8,40 @@ import ./rules/entries { Entry }
 // another lot, so anything that was begun in an earlier edition has to start over.
 pub data Saved { entries: List<Entry>, is_sample: Bool = false, edition: Int = 0 }
 pub Saved is Json
+
+pub fn Saved.open(self) -> Book {
+  claim result.entries == @entries and result.reads_back()
+
+  Book.replay(@entries) catch _ { panic("a saved book is checked as it's read") }
+}
+
+pub fn Saved.record(edit self, entry: Entry) {
+  // It's judged by the saved book and that book's holds, and is added after all that's there.
+  claim replayed(old @entries) is some(before)
+    and succeeds == (fits(before, entry) and not breaks_a_hold(before, entry))
+  claim if fails { identical(self, old self) } else { @entries == old @entries + [entry] }
+  claim replayed(@entries) is not none
+
+  var newest = @open()
+  newest.record(entry)
+  @entries = newest.entries
+}
+
+// Returns false, and changes nothing, unless the entries are still the ones that were `seen`.
+pub fn Saved.strike_last(edit self, seen: [Entry]) -> Bool {
+  claim result == (old @entries == seen)
+  claim if not result { identical(self, old self) }
+  claim if result {
+    @entries == seen[..max(seen.size - 1, 0)] and @edition > old @edition
+  }
+
+  claim if replayed(old @entries) is not none { replayed(@entries) is not none }
+
+  if @entries != seen { return false }
+  _ = @entries.pop()
+  @edition += 1
+  true
+}
 
 // Returns none unless the text is a book whose entries keep the rules.
 pub fn read(text: Str) -> Saved? {

@@ -4,7 +4,6 @@ import widgets/toasts
 import ./journal
 import ./problems { Problem }
 import ./reader
-import ./rules/book { Book }
 import ./rules/entries { Entry }
 import ./rules/standing
 import ./sample
@@ -25,17 +24,13 @@ pub live kept = @slot.value
 pub live is_damaged = @slot.is_unreadable
 pub live has_save_failed = @slot.has_failed
 pub live edition = @kept.edition
-pub live current = open(@kept)
+pub live current = @kept.open()
 pub live ledger = @current.ledger
 pub live lots = @ledger.lots
 pub live held = @current.held()
 pub live standings = standing.overall(@current)
 
 fn sample_book() -> Saved { Saved { entries: sample.season(), is_sample: true } }
-
-fn open(stored: Saved) -> Book {
-  Book.replay(stored.entries) catch _ { panic("a saved book is checked as it's read") }
-}
 
 // Adds an entry to the newest saved book, which another tab may have just changed.
 pub fn record(entry: Entry) {
@@ -45,9 +40,9 @@ pub fn record(entry: Entry) {
       fail Problem("The book has just been changed in another tab.")
     }
 
-    var newest = open(stored)
-    newest.record(entry) catch refusal { fail Problem(problems.explain(newest, refusal, mark)) }
-    stored.entries = newest.entries
+    stored.record(entry) catch refusal {
+      fail Problem(problems.explain(stored.open(), refusal, mark))
+    }
   })
 
   toasts.show(journal.latest(@current, mark), kind: :success)
@@ -60,13 +55,7 @@ pub fn record_or_warn(entry: Entry) {
 
 // `seen` is the entries that the clerk was looking at, so that no other tab's entry is struck out.
 pub fn strike_last(seen: [Entry]) {
-  is_struck = @slot.change(stored => {
-    if stored.entries != seen { return false }
-    _ = stored.entries.pop()
-    stored.edition += 1
-    true
-  })
-
+  is_struck = @slot.change(stored => stored.strike_last(seen))
   if not is_struck {
     toasts.show("The book has changed, so nothing was struck out.", kind: :warning)
   }
