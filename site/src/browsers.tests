@@ -21,3 +21,9 @@ pub fn open_in(language: Str, address: Str, entries: List<Entry>? = none) -> Bro
   tab.visit(address)
   tab
 }
+
+// Returns the last entry of the book that the tab has saved.
+pub fn last_saved(tab: BrowserTab) -> Entry? {
+  stored = try saved.read(try tab.stored(:unsent, "trace-book"))
+  stored.entries.last()
+}

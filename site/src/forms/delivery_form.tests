@@ -1,4 +1,6 @@
 import test_tabs { css, open_tab }
+import ../browsers { last_saved }
+import ../rules/fixtures { august }
 
 with test_tabs
 
@@ -46,4 +48,17 @@ test "a form that has been begun asks before it's left" {
   tab.click("Lots")
   tab.click("Discard it")
   expect tab.count(css("tbody tr")) == 24
+}
+
+test "a delivery is saved as it was typed, and is organic only if that was ticked" {
+  tab = open_tab("/record/delivery")
+  tab.type("Grower", "Zeynep Şahin of Battalgazi")
+  tab.type("Net weight in kg", "7.5")
+  tab.type("Date", "2026-08-12")
+  tab.type("Note, if any", "Wet")
+  is_organic = each(false, true)
+  if is_organic { tab.click("This fruit is organic") }
+  tab.click("Record the delivery")
+  expected = Delivery { date: august(12), grower: 3, grams: 7500, is_organic, note: "Wet" }
+  expect last_saved(tab) == some(:delivery(expected))
 }

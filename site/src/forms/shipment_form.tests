@@ -1,4 +1,7 @@
 import test_tabs { css, open_tab }
+import ../browsers { last_saved, open_in }
+import ../rules/fixtures { august, family_book }
+import ../rules/records { Portion }
 
 with test_tabs
 
@@ -51,4 +54,20 @@ test "saying that one held lot has gone doesn't let another go" {
   expect tab.is_checked("This has already happened")
   tab.type("Lot 1", "C-016")
   expect not tab.is_checked("This has already happened")
+}
+
+test "a shipment of two lots is saved as it was typed" {
+  tab = open_in("en", "/record/shipment?lot=7", entries: family_book().entries)
+  tab.type("Buyer", "Nordfrucht")
+  tab.type("Cartons of lot 1", "3")
+  tab.click("Add a lot")
+  tab.type("Lot 2", "C-010")
+  tab.press("tab")
+  tab.type("Cartons of lot 2", "1")
+  tab.type("Date", "2026-08-12")
+  tab.type("Invoice or container number, if any", "INV-1")
+  tab.click("Record the shipment")
+  portions: List<Portion> = [Portion { lot: 6, grams: 300 }, Portion { lot: 9, grams: 100 }]
+  expected = Shipment { date: august(12), buyer: 0, portions, reference: "INV-1" }
+  expect last_saved(tab) == some(:shipment(expected))
 }

@@ -1,4 +1,6 @@
 import test_tabs { css, open_tab }
+import ../browsers { last_saved, open_in }
+import ../rules/fixtures { august, blend, family_book }
 
 with test_tabs
 
@@ -96,4 +98,20 @@ test "going back after a step doesn't offer to record it again" {
   tab.click("Record the step")
   tab.back()
   expect tab.address() == "/lots/21"
+}
+
+test "a blend is saved as it was typed, with a lot that gave it one gram" {
+  tab = open_in("en", "/record/step?lot=2&kind=blend", entries: family_book().entries)
+  tab.type("kg of lot 1", "0.5")
+  tab.click("Add a lot")
+  tab.type("Lot 2", "D-003")
+  tab.press("tab")
+  tab.type("kg of lot 2", "0.001")
+  tab.type("kg of output 1", "0.499")
+  tab.type("Waste in kg", "0.002")
+  tab.type("Date", "2026-08-12")
+  tab.type("Note, if any", "Line 2")
+  tab.click("Record the step")
+  blended = blend([(1, 500), (2, 1)], [499], loss: 2)
+  expect last_saved(tab) == some(:step(Step { ..blended, date: august(12), note: "Line 2" }))
 }

@@ -1,4 +1,6 @@
 import test_tabs { css, open_tab }
+import ../browsers { last_saved, open_in }
+import ../rules/fixtures { august, family_book }
 
 with test_tabs
 
@@ -42,4 +44,16 @@ test "a test that fails in another tab stops a shipment that's half written" {
   testing.click("Record the test")
   shipping.click("Record the shipment")
   expect shipping.is_visible("C-014 is on hold, so it can't be used or shipped.")
+}
+
+test "a pass or a failure is saved as it was typed" {
+  tab = open_in("en", "/record/test?lot=6", entries: family_book().entries)
+  has_failed = each(false, true)
+  tab.type("Tested for", "Pesticide residue")
+  tab.click(if has_failed { "Failed" } else { "Passed" })
+  tab.type("Date of the result", "2026-08-12")
+  tab.type("What the lab found, or its report's number", "R-7")
+  tab.click("Record the test")
+  expected = LabTest { date: august(12), lot: 5, hazard: :pesticide, has_failed, finding: "R-7" }
+  expect last_saved(tab) == some(:lab_test(expected))
 }

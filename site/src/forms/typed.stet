@@ -62,6 +62,9 @@ fn grams_in(given: TypedWeight, mark: DecimalMark, what: Str) -> Int? {
 }
 
 pub fn cartons_weight(count: Int?, carton_grams: Grams, what: Str) -> Grams {
+  claim succeeds == (count is some(cartons) and 1 <= cartons * carton_grams <= max_grams)
+  claim if succeeds { count is some(cartons) and result == cartons * carton_grams }
+
   given = count else fail Problem("Give {what}.")
   most = max_grams / carton_grams
   if not 1 <= given <= most { fail Problem("Give {what}, from 1 to {most.with_commas()}.") }
@@ -70,6 +73,9 @@ pub fn cartons_weight(count: Int?, carton_grams: Grams, what: Str) -> Grams {
 
 // A mistyped year would otherwise make a lot that can't be used until then.
 pub fn date(day: Date?, today: Date) -> Date {
+  claim succeeds == (day is some(chosen) and chosen <= today)
+  claim if succeeds { day == result }
+
   given = day else fail Problem("Give the date.")
   if given > today { fail Problem("{given} hasn't come yet.") }
   given
