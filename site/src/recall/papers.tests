@@ -27,3 +27,12 @@ test "a buyer's notice has only their own recalled cartons" {
     - 32 cartons of C-023, no. 1–32, shipped 2026-09-23, INV-106. Contains B-015: 1% of its fruit.
     """
 }
+
+test "a notice has every consignment of a buyer who has several" {
+  tab = open_tab("/tests/2")
+  tab.click("Copy a notice for Elbkai Früchte")
+  expect (tab.copied() else "").lines()[4..] == [
+    "- 60 cartons of C-016, no. 1–60, shipped 2026-08-26, INV-101. Contains B-015: 100% of its fruit.",
+    "- 20 cartons of C-023, no. 33–52, shipped 2026-09-25, INV-107. Contains B-015: 1% of its fruit.",
+  ]
+}

@@ -57,3 +57,12 @@ test "a test that passed has no recall" {
   expect tab.is_visible("C-014 passed a test for pesticide residue")
   expect tab.count(css(".stats dd")) == 0
 }
+
+test "a printed recall has every buyer, carton and path, and no buttons" {
+  tab = open_tab("/tests/2")
+  listed = tab.texts(css(".recalled :is(h3, p, strong, small, .lot-tag)"))
+  tab.set_printing(true)
+  printed = tab.screen().cut_text("Forward: buyers to tell").1 else ""
+  expect listed.size > 20 and listed.all(text => printed.contains(text))
+  expect not printed.contains("Mark as told") and not printed.contains("Rule out")
+}

@@ -1,6 +1,6 @@
 // All that the page says about one lab test, worked out in one place.
 import ../rules/book { Book }
-import ../rules/holds { RecallLine, Trail, explains, is_held_by }
+import ../rules/holds { RecallLine, Trail, explains, is_held_by, is_suspect }
 import ../rules/lab { Inquiry, InquiryId, Reason, RuledOut }
 import ../rules/ledger { Ledger }
 import ../rules/lineage { descends, marked }
@@ -91,6 +91,18 @@ pub fn Report.trail_to(self, account: Ledger, lot: LotId) -> Trail? {
 
 // Returns the lots that this test would stop holding if `source` were ruled out.
 pub fn Report.freed_by(self, account: Ledger, source: LotId, reason: Reason) -> List<LotId> {
+  // Those are the held lots that no other suspect reaches.
+  claim if is_report_of(self, account, @inquiry) and source != @inquiry.test.lot {
+    lots = account.lots
+    every id in 0..lots.size {
+      is_reached = any other in 0..lots.size {
+        other != source and is_suspect(lots, @inquiry, other) and descends(lots, id, other)
+      }
+
+      result.has(id) == (@held[id] and not is_reached)
+    }
+  }
+
   narrowed = Inquiry {
     ..@inquiry,
     ruled_out: @inquiry.ruled_out + [RuledOut { lot: source, reason }],
@@ -107,5 +119,11 @@ pub fn Report.has_told(self, lines: [RecallLine]) -> Bool {
 // The hold stands for good, but there's nothing more to do once its stock is gone and its buyers
 // have been told.
 pub fn Report.needs_attention(self, account: Ledger) -> Bool {
+  claim if is_report_of(self, account, @inquiry) {
+    has_stock = any id in 0..account.lots.size { @held[id] and account.stock[id] > 0 }
+    has_untold = any line in @lines { not @inquiry.told.has(line.sent) }
+    result == (has_stock or has_untold)
+  }
+
   account.stock_of(@held) > 0 or not @has_told(@lines)
 }

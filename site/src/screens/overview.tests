@@ -67,3 +67,15 @@ test "the sample season fills an empty book, but not one that another tab has ju
   tab.reload()
   expect tab.texts(css(".stats dd"))[0] == if is_written_in { "4 kg" } else { "5,870 kg" }
 }
+
+test "a second recall is announced beside the first, and both say why a lot is held" {
+  tab = open_tab("/record/test?lot=23")
+  tab.type("Tested for", "Salmonella")
+  tab.click("Failed")
+  tab.click("Record the test")
+  for screen in ["/", "/lots/23"] {
+    tab.visit(screen)
+    expect tab.texts(css(".recall-alert strong"))
+      == ["B-015 failed a test for aflatoxin.", "C-023 failed a test for Salmonella."]
+  }
+}
