@@ -171,6 +171,10 @@ fn Book.apply(edit self, entry: Entry) {
 
   claim (old @ledger.lots).is_prefix_of(@ledger.lots)
 
+  // A grower or a buyer keeps their place, and changes only by an amendment of their own.
+  claim if succeeds { @growers == postings.growers_after(entry, old @growers) }
+  claim if succeeds { @buyers == postings.buyers_after(entry, old @buyers) }
+
   // An entry touches no test but the one that it names.
   claim @inquiries.size >= old @inquiries.size
   claim if succeeds {

@@ -24,6 +24,15 @@ pub type Ledger {
       input.lot < id and (not lot.is_organic or @lots[input.lot].is_organic)
     }
   }
+  // A lot that wasn't delivered names a step that has its inputs, of which there's at least one.
+  claim every lot in @lots {
+    if lot.origin is :made(kind, number) {
+      @steps.get(number) is some(step)
+        and step.kind == kind
+        and step.inputs == lot.inputs
+        and lot.inputs.size > 0
+    }
+  }
   // No lot gives more than it had.
   claim @stock.size == @lots.size
   claim every id, lot in @lots { 0 <= @stock[id] <= lot.grams }

@@ -4,7 +4,7 @@ import time { Date }
 import ./entries { Entry }
 import ./lab { Inquiry, LabTest, RuledOut }
 import ./lots { Consignment, Lot }
-import ./records { BuyerId, Delivery, GrowerId, Output, Portion, Step }
+import ./records { Buyer, BuyerId, Delivery, Grower, GrowerId, Output, Portion, Step }
 
 // A lot as the journal has it. Only a delivery has a `grower`.
 pub spec data Made {
@@ -85,5 +85,21 @@ pub spec fn narrows(entry: Entry, id: Int) -> Bool {
   match entry {
     :rule_out(named, _, _) | :withdraw(named, _) => named == id
     else => false
+  }
+}
+
+pub spec fn growers_after(entry: Entry, growers: [Grower]) -> [Grower] {
+  match entry {
+    :grower(grower) => growers + [grower]
+    :amend_grower(id, grower) if id < growers.size => growers.with_item_at(id, grower)
+    else => growers
+  }
+}
+
+pub spec fn buyers_after(entry: Entry, buyers: [Buyer]) -> [Buyer] {
+  match entry {
+    :buyer(buyer) => buyers + [buyer]
+    :amend_buyer(id, buyer) if id < buyers.size => buyers.with_item_at(id, buyer)
+    else => buyers
   }
 }
