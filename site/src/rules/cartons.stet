@@ -29,11 +29,6 @@ pub spec fn comes_before(earlier: Consignment, later: Consignment) -> Bool {
   earlier.lot != later.lot or earlier.first_carton + earlier.cartons <= later.first_carton
 }
 
-pub proof fn rest_is_whole(lot: Lot, stock: Int, taken: Int) {
-  require is_whole(lot, stock) and is_whole(lot, taken)
-  claim is_whole(lot, stock - taken)
-}
-
 pub proof fn none_comes_back(sent: Consignment, lot: Lot, stock: Int, less: Int) {
   require has_left(sent, lot, stock) and less <= stock
 

@@ -26,7 +26,10 @@ pub proof fn stays_held(earlier: [Lot], later: [Lot], before: Inquiry, after: In
       is_suspect(later, after, source) and descends(later, id, source)
     }
   } by {
+    // The suspect is still an ancestor of the tested lot.
     lineage.descent_is_settled(earlier, later, before.test.lot, source)
+
+    // It's still an ancestor of the held one too.
     lineage.descent_is_settled(earlier, later, id, source)
   }
 }

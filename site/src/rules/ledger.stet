@@ -251,8 +251,6 @@ fn Ledger.check_available(self, portions: [Portion], date: Date) {
     if lot.carton_grams is some(each) and portion.grams % each != 0 {
       fail Refusal.broken_carton(id)
     }
-
-    proof cartons.rest_is_whole(lot, @stock[id], portion.grams)
   }
 }
 

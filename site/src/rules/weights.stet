@@ -81,7 +81,6 @@ fn decimals(mark: Str, grams: Int) -> Text {
   claim if mark == "," and grams >= 0 { spells_decimals(result, grams % 1000) }
 
   var fraction = (grams % 1000).zero_pad(3)
-  proof if grams >= 0 { three_places_spell(grams % 1000) }
   while fraction.ends_with("0") {
     invariant if grams >= 0 { spells_grams(fraction, grams % 1000) }
 

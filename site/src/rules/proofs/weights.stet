@@ -14,11 +14,6 @@ spec fn spells_decimals(text: [u8], grams: Int) -> Bool {
   }
 }
 
-proof fn three_places_spell(grams: Int) {
-  require 0 <= grams < 1000
-  claim spells_grams(zero_padded(grams, 3), grams)
-}
-
 // Making it plain, and cutting it.
 
 // A no-break space is the bytes 0xc2 and 0xa0.
@@ -38,8 +33,6 @@ proof fn plain_character(character: Char) {
       none => if character.is_space() { utf8_of(32) } else { bytes }
     }
   }
-
-  prove if is_spaced_number(bytes) { character is '0'..='9' | ',' | ' ' | '\u{a0}' }
 }
 
 proof fn stays_plain(text: [u8]) {
@@ -59,15 +52,12 @@ proof fn plain_parts(typed: [u8], grams: Int) {
 
   before = typed.cut(',').0
   rest = typed[before.size..]
-  prove typed == before + rest
   prove every byte in rest { byte is '0'..='9' | ',' }
   plain_kilograms(before, grams / 1000)
   stays_plain(rest)
   plain = with_plain_spaces(before)
   prove text == plain + rest
   prove '0' <= text[0] <= '9' and '0' <= text[text.size - 1] <= '9'
-  prove text.find(',') == if rest.is_empty() { none } else { some(plain.size) }
-  prove whole == plain
 }
 
 proof fn plain_kilograms(typed: [u8], kilograms: Int) {
@@ -81,7 +71,6 @@ proof fn plain_kilograms(typed: [u8], kilograms: Int) {
   commas = decimal_with_commas(kilograms)
   stays_plain(decimal(kilograms))
   respaced(commas)
-  prove commas[commas.size - 1] != ','
 }
 
 pub proof fn needs_no_trim(text: Str, grams: GramsOrZero) {
@@ -90,7 +79,6 @@ pub proof fn needs_no_trim(text: Str, grams: GramsOrZero) {
   if not spells(text, grams) { return }
   whole = text.bytes.cut(',').0
   ends_are_digits(whole, grams / 1000)
-  prove '0' <= text[0] <= '9' and '0' <= text[text.size - 1] <= '9'
 }
 
 proof fn ends_are_digits(text: [u8], kilograms: Int) {
@@ -98,9 +86,7 @@ proof fn ends_are_digits(text: [u8], kilograms: Int) {
   claim text.size > 0 and '0' <= text[0] <= '9' and '0' <= text[text.size - 1] <= '9'
 
   commas = decimal_with_commas(kilograms)
-  prove commas[commas.size - 1] != ','
   keeps_its_ends(commas, " ")
-  keeps_its_ends(commas, no_break_space)
 }
 
 // The spaces between thousands.
@@ -113,7 +99,6 @@ proof fn groups_come_apart(number: Int) {
   claim spaced.has(' ') or spaced == decimal(number)
 
   decimal_without_commas(number)
-  int_reads_back(number, 0)
   respaced(decimal_with_commas(number))
 }
 
@@ -144,7 +129,6 @@ proof fn keeps_its_ends(text: [u8], by: [u8]) {
   replaced = text.replace(",", by)
   claim replaced.first() == text.first() and replaced.last() == text.last()
 
-  prove text == text[..text.size - 1] + [text[text.size - 1]]
   replaces_last(text[..text.size - 1], text[text.size - 1], ',', by)
 }
 
@@ -153,7 +137,6 @@ proof fn replaces_last(start: [u8], last: u8, part: u8, by: [u8]) {
     == start.replace([part], by) + if last == part { by } else { [last] }
 
   replaces_each(start, part, by)
-  replaces_each(start + [last], part, by)
 }
 
 proof fn replaces_each(text: [u8], part: u8, by: [u8]) {
@@ -162,10 +145,7 @@ proof fn replaces_each(text: [u8], part: u8, by: [u8]) {
 
   if text.find_bytes([part]) is some(at) {
     replaces_each(text[at + 1..], part, by)
-    prove text == text[..at] + [part] + text[at + 1..]
     replaces_none(text[..at], part, by)
-  } else {
-    replaces_none(text, part, by)
   }
 }
 
@@ -188,7 +168,6 @@ proof fn point_number_reads(text: Str, grams: GramsOrZero) {
   claim Kilograms.read(text)?.units == grams
 
   whole = decimal(grams / 1000)
-  number_reads_back(grams / 1000, 0)
   if text.size <= whole.size + 1 {
     whole_number_reads(text)
   } else {
@@ -205,7 +184,6 @@ proof fn digits_scale(kilograms: Int, places: [u8], grams: Int) {
   claim value_of_digits(places, 10) * pow10(3 - places.size) == grams
 
   decimal_back(kilograms)
-  cases places.size
 }
 
 proof fn whole_number_reads(text: Str) {
