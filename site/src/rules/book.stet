@@ -5,13 +5,13 @@ import ./holds { is_held_by, is_suspect }
 import ./lab { Inquiry, InquiryId, LabTest, Reason, RuledOut }
 import ./ledger { Ledger }
 import ./lineage { descends }
+import ./lots { Consignment }
 import ./postings {
   as_made, as_shipped, deliveries_in, is_posted_to, made_by, narrows, shipped_by, steps_in,
   tests_in,
 }
 import ./records { Buyer, BuyerId, Delivery, Grower, LotId }
 import ./refusals { Refusal }
-import ./lots
 
 pub type Book {
   pub readonly entries: List<Entry> = [],
@@ -202,7 +202,7 @@ fn Book.apply(edit self, entry: Entry) {
   // Telling a buyer marks all of their recalled cartons as told, and no others.
   claim if succeeds and entry is :tell(id, buyer, _) {
     before = (old @inquiries)[id]
-    every sent: lots.Consignment {
+    every sent: Consignment {
       is_recalled = @ledger.consignments.has(sent) and is_held_by(@ledger.lots, before, sent.lot)
       @inquiries[id].told.has(sent)
         == (before.told.has(sent) or (is_recalled and sent.buyer == buyer))
