@@ -1,26 +1,26 @@
-import text_search
 import widgets/combobox { Combobox }
 import ../parts/tags { HoldBadge, OrganicBadge }
 import ../reader
 import ../rules/records { LotId }
 import ../store
 import ../words
+import ./lot_search { caption, is_named }
 
 const most_offered = 60
 
 // Picks a lot from `among`, by its code or by what it is. Words that are neither picked from the
 // list nor a whole code choose no lot, so a half-typed one is never guessed at.
 pub view LotPicker(label: Str, first: LotId?, among: [LotId], on.choose: LotId?) {
-  var text = first.map(id => caption(id)) else ""
-  live matches = among.reversed().filter(id => text_search.contains(caption(id), @text.trim()))
+  var text = first.map(id => caption(store.current, id)) else ""
+  live matches = lot_search.matches(store.current, among, @text.trim())
 
   fn search(typed: Str) {
     @text = typed
-    on.choose(among.first_where(id => is_named(id, typed.trim())))
+    on.choose(among.first_where(id => is_named(store.current, id, typed.trim())))
   }
 
   fn pick(id: LotId) {
-    @text = caption(id)
+    @text = caption(store.current, id)
     on.choose(id)
   }
 
@@ -37,7 +37,7 @@ pub view LotPicker(label: Str, first: LotId?, among: [LotId], on.choose: LotId?)
     >
       view row(id) {
         <span class="row">
-          {caption(id)}
+          {caption(store.current, id)}
           <small class="muted">
             "{words.amount(store.lots[id], store.ledger.stock[id], reader.decimal_mark)} left"
           </small>
@@ -47,12 +47,4 @@ pub view LotPicker(label: Str, first: LotId?, among: [LotId], on.choose: LotId?)
       }
     </Combobox>
   </label>
-}
-
-fn caption(id: LotId) -> Text {
-  "{words.code(store.current, id)} · {words.lot_title(store.current, id)}"
-}
-
-fn is_named(id: LotId, typed: Str) -> Bool {
-  typed.equals_no_case_ascii(words.code(store.current, id)) or typed == caption(id)
 }
