@@ -23,5 +23,10 @@ pub fn matches(register: Book, among: [LotId], typed: Str) -> List<LotId> {
     }
   }
 
+  // D-100 is also the start of D-1009.
+  for known in 0..register.ledger.lots.size {
+    if is_named(register, known, typed) { return among.filter(id => is_named(register, id, typed)) }
+  }
+
   among.reversed().filter(id => text_search.contains(caption(register, id), typed))
 }
