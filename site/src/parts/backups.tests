@@ -41,3 +41,20 @@ test "an entry that couldn't be saved is still in a backup" {
   tab.click("Download a backup")
   expect tab.downloads()[0].text().contains("Elif Su")
 }
+
+test "replacing the book doesn't erase what another tab added while the question was open" {
+  (tab, other) = (open_tab("/journal"), open_tab("/record/test?lot=14"))
+  if each(false, true) {
+    tab.click("Start an empty book")
+  } else {
+    tab.add_file("backup.json", "application/json", `{"entries": []}`.bytes)
+    tab.click("Restore a backup")
+    tab.type(css("input[type=file]"), "backup.json")
+  }
+
+  other.click("Failed")
+  other.click("Record the test")
+  tab.click("Replace the book")
+  expect other.texts(css("h1")) == ["C-014 failed a test for aflatoxin"]
+  expect tab.is_visible("The book has changed, so it wasn't replaced.")
+}
