@@ -17,7 +17,7 @@ import ./store
 
 // No handler, on any screen, strikes out an entry or replaces the book until the clerk says yes.
 claim before store.strike_last(_) { dialog.confirm returned true }
-claim before store.replace_book(_) { dialog.confirm returned true }
+claim before store.replace_book(_, _) { dialog.confirm returned true }
 
 // Nor does any save the book in another way.
 claim never uses Storage.set except [

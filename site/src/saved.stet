@@ -43,6 +43,20 @@ pub fn Saved.strike_last(edit self, seen: [Entry]) -> Bool {
   true
 }
 
+// Returns false, and changes nothing, unless the entries are still the ones that were `seen`.
+pub fn Saved.replace(edit self, seen: [Entry], replacement: Saved) -> Bool {
+  // No entry is erased that the clerk wasn't asked about.
+  claim result == (old @entries == seen)
+  claim if not result { identical(self, old self) }
+  claim if result {
+    self == Saved { ..replacement, edition: @edition } and @edition > old @edition
+  }
+
+  _ = seen
+  self = Saved { ..replacement, edition: @edition + 1 }
+  true
+}
+
 // Returns none unless the text is a book whose entries keep the rules.
 pub fn read(text: Str) -> Saved? {
   claim if result is some(found) {

@@ -61,8 +61,8 @@ pub fn strike_last(seen: [Entry]) {
   }
 }
 
-pub fn replace_book(replacement: Saved) {
-  @slot.change(stored => stored = Saved { ..replacement, edition: stored.edition + 1 })
+pub fn replace_book(seen: [Entry], replacement: Saved) -> Bool {
+  @slot.change(stored => stored.replace(seen, replacement))
 }
 
 // Nobody is asked first, so this leaves alone a book that another tab has just written in.

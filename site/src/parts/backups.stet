@@ -87,7 +87,8 @@ action start_empty() {
 }
 
 fn replace_if_sure(question: Str, replacement: Saved) {
-  size = store.current.entries.size.with_noun("entry", "entries")
+  seen = copy store.current.entries
+  size = seen.size.with_noun("entry", "entries")
   detail =
     "This erases the book that's here now, with its {size}. The journal has a button to back it up."
   if await dialog.confirm(
@@ -96,7 +97,6 @@ fn replace_if_sure(question: Str, replacement: Saved) {
     accept: "Replace the book",
     is_destructive: true,
   ) {
-    store.replace_book(replacement)
-    router.push("/")
+    if store.replace_book(seen, replacement) { router.push("/") }
   }
 }
