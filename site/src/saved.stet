@@ -52,7 +52,7 @@ pub fn Saved.replace(edit self, seen: [Entry], replacement: Saved) -> Bool {
     self == Saved { ..replacement, edition: @edition } and @edition > old @edition
   }
 
-  _ = seen
+  if @entries != seen { return false }
   self = Saved { ..replacement, edition: @edition + 1 }
   true
 }

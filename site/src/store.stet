@@ -61,13 +61,12 @@ pub fn strike_last(seen: [Entry]) {
   }
 }
 
+// Returns false, and changes nothing, if the entries are no longer those that were `seen`.
 pub fn replace_book(seen: [Entry], replacement: Saved) -> Bool {
   @slot.change(stored => stored.replace(seen, replacement))
 }
 
 // Nobody is asked first, so this leaves alone a book that another tab has just written in.
 pub fn show_sample() {
-  @slot.change(stored => if stored.entries.is_empty() {
-    stored = Saved { ..sample_book(), edition: stored.edition + 1 }
-  })
+  _ = @slot.change(stored => stored.replace([], sample_book()))
 }

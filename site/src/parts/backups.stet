@@ -97,6 +97,10 @@ fn replace_if_sure(question: Str, replacement: Saved) {
     accept: "Replace the book",
     is_destructive: true,
   ) {
-    if store.replace_book(seen, replacement) { router.push("/") }
+    if store.replace_book(seen, replacement) {
+      router.push("/")
+    } else {
+      toasts.show("The book has changed, so it wasn't replaced.", kind: :warning)
+    }
   }
 }
