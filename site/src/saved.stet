@@ -15,16 +15,24 @@ pub fn Saved.open(self) -> Book {
   Book.replay(@entries) catch _ { panic("a saved book is checked as it's read") }
 }
 
-pub fn Saved.record(edit self, entry: Entry) {
+// Returns false, and changes nothing, unless the entries are still the ones that were `seen`.
+pub fn Saved.record(edit self, seen: [Entry], entry: Entry) -> Bool {
+  // Which cartons an entry ships, or marks as told, depends on the entries before it.
+  claim (succeeds and not result) == (old @entries != seen)
+
   // It's judged by the saved book and that book's holds, and is added after all that's there.
   claim replayed(old @entries) is some(before)
-    and succeeds == (fits(before, entry) and not breaks_a_hold(before, entry))
-  claim if fails { identical(self, old self) } else { @entries == old @entries + [entry] }
+    and if old @entries == seen {
+      succeeds == (fits(before, entry) and not breaks_a_hold(before, entry))
+    }
+
+  claim if succeeds and result { @entries == seen + [entry] } else { identical(self, old self) }
   claim replayed(@entries) is not none
 
   var newest = @open()
   newest.record(entry)
   @entries = newest.entries
+  true
 }
 
 // Returns false, and changes nothing, unless the entries are still the ones that were `seen`.

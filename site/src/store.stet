@@ -34,13 +34,13 @@ fn sample_book() -> Saved { Saved { entries: sample.season(), is_sample: true } 
 
 // Adds an entry to the newest saved book, which another tab may have just changed.
 pub fn record(entry: Entry) {
-  (seen, mark) = (@edition, reader.decimal_mark)
+  (seen, mark) = (copy @kept, reader.decimal_mark)
   @slot.change(stored => {
-    if stored.edition != seen {
+    if stored.edition != seen.edition {
       fail Problem("The book has just been changed in another tab.")
     }
 
-    stored.record(entry) catch refusal {
+    _ = stored.record(seen.entries, entry) catch refusal {
       fail Problem(problems.explain(stored.open(), refusal, mark))
     }
   })

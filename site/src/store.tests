@@ -13,7 +13,7 @@ test "a result isn't put on another lot that took its number before this tab hea
   tab.click("Failed")
   var changed = Saved { entries: seen }
   expect changed.strike_last(seen)
-  changed.record(:delivery(delivery(5)))
+  expect changed.record(copy changed.entries, :delivery(delivery(5)))
   tab.store(:unsent, storage_key, json.encode(changed), is_heard: false)
   tab.click("Record the test")
   expect last_saved(tab) == changed.entries.last()
