@@ -30,6 +30,7 @@ pub fn Saved.record(edit self, seen: [Entry], entry: Entry) -> Bool {
   claim replayed(@entries) is not none
 
   var newest = @open()
+  if @entries != seen { return false }
   newest.record(entry)
   @entries = newest.entries
   true

@@ -32,18 +32,16 @@ pub live standings = standing.overall(@current)
 
 fn sample_book() -> Saved { Saved { entries: sample.season(), is_sample: true } }
 
-// Adds an entry to the newest saved book, which another tab may have just changed.
+// Adds an entry to the book that this tab is showing, unless another tab has just changed it.
 pub fn record(entry: Entry) {
-  (seen, mark) = (copy @kept, reader.decimal_mark)
-  @slot.change(stored => {
-    if stored.edition != seen.edition {
-      fail Problem("The book has just been changed in another tab.")
-    }
-
-    _ = stored.record(seen.entries, entry) catch refusal {
-      fail Problem(problems.explain(stored.open(), refusal, mark))
-    }
+  (seen, mark) = (copy @kept.entries, reader.decimal_mark)
+  is_recorded = @slot.change(stored => stored.record(seen, entry) catch refusal {
+    fail Problem(problems.explain(stored.open(), refusal, mark))
   })
+
+  if not is_recorded {
+    fail Problem("The book has just been changed in another tab. Check this, and try again.")
+  }
 
   toasts.show(journal.latest(@current, mark), kind: :success)
 }
