@@ -6,11 +6,14 @@ import ../store
 import ./dialog_form { DialogForm }
 
 pub view GrowerDialog(id: GrowerId? = none, on.save, on.close) {
-  var typed = id.map(known => store.current.growers[known]) else Grower { name: "" }
+  var name: Text? = none
+  var village: Text? = none
+  var certificate: Text? = none
+  live kept = id.map(known => store.current.growers[known]) else Grower { name: "" }
   live grower = Grower {
-    name: trim(@typed.name),
-    village: trim(@typed.village),
-    certificate: trim(@typed.certificate),
+    name: trim(@name else @kept.name),
+    village: trim(@village else @kept.village),
+    certificate: trim(@certificate else @kept.certificate),
   }
 
   live entry = id.map(known => Entry.amend_grower(known, @grower)) else Entry.grower(@grower)
@@ -22,18 +25,25 @@ pub view GrowerDialog(id: GrowerId? = none, on.save, on.close) {
     on.save={on.save()}
     on.close={on.close()}
   >
-    <label>"Grower's name" <input value={edit @typed.name}/></label>
-    <label>"Village or district" <input value={edit @typed.village}/></label>
-    <label>"Organic certificate number, if any" <input value={edit @typed.certificate}/></label>
+    <Detail label="Grower's name" kept={@kept.name} typed={edit @name}/>
+    <Detail label="Village or district" kept={@kept.village} typed={edit @village}/>
+    <Detail
+      label="Organic certificate number, if any"
+      kept={@kept.certificate}
+      typed={edit @certificate}
+    />
   </DialogForm>
 }
 
 pub view BuyerDialog(id: BuyerId? = none, on.save, on.close) {
-  var typed = id.map(known => store.current.buyers[known]) else Buyer { name: "" }
+  var name: Text? = none
+  var place: Text? = none
+  var contact: Text? = none
+  live kept = id.map(known => store.current.buyers[known]) else Buyer { name: "" }
   live buyer = Buyer {
-    name: trim(@typed.name),
-    place: trim(@typed.place),
-    contact: trim(@typed.contact),
+    name: trim(@name else @kept.name),
+    place: trim(@place else @kept.place),
+    contact: trim(@contact else @kept.contact),
   }
 
   live entry = id.map(known => Entry.amend_buyer(known, @buyer)) else Entry.buyer(@buyer)
@@ -45,8 +55,13 @@ pub view BuyerDialog(id: BuyerId? = none, on.save, on.close) {
     on.save={on.save()}
     on.close={on.close()}
   >
-    <label>"Buyer's name" <input value={edit @typed.name}/></label>
-    <label>"City or country" <input value={edit @typed.place}/></label>
-    <label>"Who to contact in a recall" <input value={edit @typed.contact}/></label>
+    <Detail label="Buyer's name" kept={@kept.name} typed={edit @name}/>
+    <Detail label="City or country" kept={@kept.place} typed={edit @place}/>
+    <Detail label="Who to contact in a recall" kept={@kept.contact} typed={edit @contact}/>
   </DialogForm>
+}
+
+// Until the clerk types in it, a detail follows the book, which another tab may amend meanwhile.
+view Detail(label: Str, kept: Str, edit typed: Text?) {
+  <label>{label} <input value={@typed else kept} on.input={@typed = value}/></label>
 }

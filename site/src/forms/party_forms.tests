@@ -54,3 +54,15 @@ fn details_in(entry: Entry?) -> List<Text> {
     else => []
   }
 }
+
+test "a dialog closes if its grower is struck out in another tab" {
+  (tab, other) = (open_tab("/growers"), open_tab("/journal"))
+  tab.click("Add a grower")
+  tab.type("Grower's name", "Elif Su")
+  tab.click("Save grower")
+  tab.click("Edit Elif Su")
+  expect tab.is_visible("Save grower")
+  other.click("Strike out the last entry")
+  other.click("Strike it out")
+  expect not tab.is_visible("Save grower") and tab.count(css("tbody tr")) == 6
+}
