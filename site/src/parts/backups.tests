@@ -58,3 +58,13 @@ test "replacing the book doesn't erase what another tab added while the question
   expect other.texts(css("h1")) == ["C-014 failed a test for aflatoxin"]
   expect tab.is_visible("The book has changed, so it wasn't replaced.")
 }
+
+test "the browser asks before it drops an entry that couldn't be saved" {
+  tab = open_tab("/growers")
+  tab.set_storage_full(true)
+  tab.click("Add a grower")
+  tab.type("Grower's name", "Elif Su")
+  tab.click("Save grower")
+  tab.reload()
+  expect tab.browser_messages() == ["Leave site?"]
+}
