@@ -68,3 +68,32 @@ test "the browser asks before it drops an entry that couldn't be saved" {
   tab.reload()
   expect tab.browser_messages() == ["Leave site?"]
 }
+
+test "after any change, the browser asks before a reload just if that would lose it" {
+  set_time_limit(120s)
+  tab = open_tab("/tests/2")
+  is_full = each(true, false)
+  tab.set_storage_full(is_full)
+  for button in each<List<Text>>(
+    ["Mark Anzu Trading as told"],
+    ["Journal", "Strike out the last entry", "Strike it out"],
+    ["Start your own book", "Replace the book"],
+  ) {
+    tab.click(button)
+  }
+
+  // A later save that works has the earlier changes too.
+  if is_full and each(false, true) {
+    tab.set_storage_full(false)
+    tab.click("Growers")
+    tab.click("Add a grower")
+    tab.type("Grower's name", "Elif Su")
+    tab.click("Save grower")
+  }
+
+  tab.click("Journal")
+  shown = tab.texts(css("tbody tr"))
+  tab.reload()
+  is_lost = tab.texts(css("tbody tr")) != shown
+  expect tab.browser_messages() == if is_lost { ["Leave site?"] } else { [] }
+}
