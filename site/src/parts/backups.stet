@@ -18,6 +18,14 @@ pub view BackupButtons() {
 
 // Says so if what's on the screen isn't the clerk's own saved book.
 pub view BookNotice() {
+  // `router.ask_before_leaving` would ask at the page's own links too, which lose nothing.
+  task ask_before_closing {
+    run while store.has_save_failed
+
+    window.on_beforeunload(leaving => leaving.prevent_default())
+    await until false
+  }
+
   if store.has_save_failed {
     <div class="alert danger row">
       "This browser couldn't save the book. Download a backup before you close it."
