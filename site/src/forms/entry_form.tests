@@ -1,4 +1,4 @@
-import test_tabs { css, open_tab }
+import test_tabs { BrowserTab, css, open_tab }
 
 with test_tabs
 
@@ -13,4 +13,49 @@ test "a blend whose lots were picked from the list, with no typing, asks before 
   expect tab.address() == "/record/step?kind=blend"
   tab.click("Keep writing")
   expect tab.value("Lot 2") == "S-012 · Size 4, sorted"
+}
+
+type Change = type_in(field: Text, text: Text) | tick(field: Text) | pick_in(field: Text)
+
+// Each kind of field that each form has.
+const changes: List<(Text, Change)> = [
+  ("/record/delivery", :type_in("Grower", "Mehmet Kaya of Darende")),
+  ("/record/delivery", :type_in("Net weight in kg", "5")),
+  ("/record/delivery", :type_in("Date", "2026-08-12")),
+  ("/record/step", :pick_in("Lot 1")),
+  ("/record/step", :type_in("Size of output 1", "Size 1")),
+  ("/record/step?lot=12", :tick("Label as organic")),
+  ("/record/shipment", :pick_in("Lot 1")),
+  ("/record/shipment?lot=14", :type_in("Cartons of lot 1", "2")),
+  ("/record/test", :pick_in("Tested lot")),
+  ("/record/test", :tick("Failed")),
+]
+
+fn make(tab: BrowserTab, change: Change) {
+  match change {
+    :type_in(field, text) => tab.type(field, text)
+    :tick(field) => tab.click(field)
+    :pick_in(field) => {
+      tab.press_in(field, "down")
+      tab.press("enter")
+    }
+  }
+}
+
+test "once any field is changed, a form drops its refusal and asks before it's left" {
+  set_time_limit(240s)
+  tab = open_tab("/lots")
+  for (form, change) in changes {
+    tab.visit(form)
+    tab.click("Cancel")
+    expect tab.address() == "/"
+    tab.visit(form)
+    tab.click(css(".entry > footer > button"))
+    expect tab.count(css("form [role=alert]")) == 1
+    make(tab, change)
+    expect tab.count(css("form [role=alert]")) == 0
+    tab.click("Cancel")
+    expect tab.address() == form
+    tab.click("Discard it")
+  }
 }
