@@ -19,8 +19,10 @@ pub view EntryForm(
   var is_begun = false
   live leaving = router.hold_before_leaving(@is_begun, "Leave without recording this?")
 
+  fn note_change() { (@is_begun, @problem) = (true, "") }
+
   <title>"{title} · Trace Book"</title>
-  <form class="entry" on.submit={on.save()} on.input={(@is_begun, @problem) = (true, "")}>
+  <form class="entry" on.submit={on.save()} on.input={note_change()} on.change={note_change()}>
     <hgroup><h1>{title}</h1><p>{hint}</p></hgroup>
     children()
     if not @problem.is_empty() { <p class="alert danger" role="alert">{@problem}</p> }

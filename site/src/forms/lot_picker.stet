@@ -1,3 +1,4 @@
+import page
 import widgets/combobox { Combobox }
 import ../parts/tags { HoldBadge, OrganicBadge }
 import ../reader
@@ -12,6 +13,7 @@ const most_offered = 60
 // list nor a whole code choose no lot, so a half-typed one is never guessed at.
 pub view LotPicker(label: Str, first: LotId?, among: [LotId], on.choose: LotId?) {
   var text = first.map(id => caption(store.current, id)) else ""
+  var field = page.uuid()
   live matches = lot_search.matches(store.current, among, @text.trim())
 
   fn search(typed: Str) {
@@ -22,11 +24,15 @@ pub view LotPicker(label: Str, first: LotId?, among: [LotId], on.choose: LotId?)
   fn pick(id: LotId) {
     @text = caption(store.current, id)
     on.choose(id)
+
+    // The browser tells a form only of what's typed.
+    Window.report_change("lot-{@field}")
   }
 
   <label class="grow">
     "Lot"
     <Combobox
+      id="lot-{@field}"
       aria-label={label}
       placeholder="Its code, size or grower"
       mode={:auto_highlight}
