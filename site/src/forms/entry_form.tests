@@ -59,3 +59,12 @@ test "once any field is changed, a form drops its refusal and asks before it's l
     tab.click("Discard it")
   }
 }
+
+test "a write-off that's discarded for a new step is gone" {
+  tab = open_tab("/record/step?lot=21&kind=write_off")
+  tab.type("kg of lot 1", "5")
+  tab.click("Record")
+  tab.click("A sort, blend or boxing")
+  tab.click("Discard it")
+  expect tab.value("Lot 1") == "" and tab.texts(css("[aria-pressed=true]")) == ["Sort"]
+}
