@@ -68,3 +68,21 @@ test "a write-off that's discarded for a new step is gone" {
   tab.click("Discard it")
   expect tab.value("Lot 1") == "" and tab.texts(css("[aria-pressed=true]")) == ["Sort"]
 }
+
+test "any form that's discarded for another of its kind is as good as a new one" {
+  set_time_limit(240s)
+  tab = open_tab("/lots")
+  for (form, change) in changes {
+    path = form.cut('?').0
+    tab.visit(path)
+    fresh = tab.screen()
+    tab.visit(form)
+    make(tab, change)
+    tab.click("Record")
+    tab.click(css("[role=menuitem][href='{path}']"))
+    tab.click("Discard it")
+    expect tab.screen() == fresh
+    tab.click("Cancel")
+    expect tab.address() == "/"
+  }
+}
