@@ -4,11 +4,16 @@ import router
 import widgets/dialog
 import widgets/menus { Menu, MenuLink }
 import widgets/toasts
+import ./forms/entry_form
 import ./parts/backups { BookNotice, DamagedBook }
 import ./reader
 import ./store
 
 pub view Shell(children: view()) {
+  // A screen starts over when this changes. It may be holding the number of a lot that a new
+  // edition no longer has, and a form takes its first lot and kind from the query.
+  live start = (store.edition, entry_form.discards, router.query("lot"), router.query("kind"))
+
   <div class="shell">
     <header>
       <a class="brand" href="/">
@@ -24,8 +29,7 @@ pub view Shell(children: view()) {
       </nav>
       <div><RecordMenu/></div>
     </header>
-    // A screen may be holding the number of a lot that a new edition no longer has.
-    <main class="flow" class.decimal-comma={reader.decimal_mark == :comma} key={store.edition}>
+    <main class="flow" class.decimal-comma={reader.decimal_mark == :comma} key={@start}>
       if store.is_damaged {
         <DamagedBook/>
       } else {

@@ -3,6 +3,10 @@ import router
 import time { Date }
 import widgets/dialog
 
+// How many forms have been discarded. A screen doesn't start over by itself if its path stays the
+// same.
+pub var discards = 0
+
 pub fn today() -> Date {
   locale.local_date(Clock.now()) else panic("the clock is on the calendar")
 }
@@ -21,6 +25,11 @@ pub view EntryForm(
 
   fn note_change() { (@is_begun, @problem) = (true, "") }
 
+  fn discard() {
+    @leaving.go_on()
+    @discards += 1
+  }
+
   <title>"{title} · Trace Book"</title>
   <form class="entry" on.submit={on.save()} on.input={note_change()} on.change={note_change()}>
     <hgroup><h1>{title}</h1><p>{hint}</p></hgroup>
@@ -35,7 +44,7 @@ pub view EntryForm(
     <dialog.AlertDialog aria-label="Not recorded yet" on.close={@leaving.cancel()}>
       <h2>"This isn't recorded yet"</h2>
       <div class="confirm-buttons">
-        <button on.click={@leaving.go_on()}>"Discard it"</button>
+        <button on.click={discard()}>"Discard it"</button>
         <button class="primary" autofocus on.click={@leaving.cancel()}>"Keep writing"</button>
       </div>
     </dialog.AlertDialog>

@@ -86,3 +86,15 @@ test "any form that's discarded for another of its kind is as good as a new one"
     expect tab.address() == "/"
   }
 }
+
+test "at the browser's Back, a form is kept or discarded as the clerk says" {
+  tab = open_tab("/lots/21")
+  tab.click("Sort")
+  tab.type("Note, if any", "Line 2")
+  tab.back()
+  tab.click("Keep writing")
+  expect tab.value("Note, if any") == "Line 2"
+  tab.back()
+  tab.click("Discard it")
+  expect tab.address() == "/lots/21" and tab.texts(css("h1")) == ["Lot S-021"]
+}
