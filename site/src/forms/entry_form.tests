@@ -1,4 +1,4 @@
-import test_tabs { BrowserTab, css, open_tab }
+import test_tabs { BrowserTab, css, open_tab, wait }
 
 with test_tabs
 
@@ -97,4 +97,16 @@ test "at the browser's Back, a form is kept or discarded as the clerk says" {
   tab.back()
   tab.click("Discard it")
   expect tab.address() == "/lots/21" and tab.texts(css("h1")) == ["Lot S-021"]
+}
+
+const started_over = "Entries were taken away in another tab, so the form has started over."
+
+test "a write-off that goes back to the whole lot says so, however long the clerk is away" {
+  (form, other) = (open_tab("/record/step?lot=21&kind=write_off"), open_tab("/journal"))
+  form.type("kg of lot 1", "5")
+  other.click("Strike out the last entry")
+  other.click("Strike it out")
+  wait(10m)
+  expect form.value("kg of lot 1") == "290.000"
+  expect form.is_visible(started_over)
 }
