@@ -110,3 +110,22 @@ test "a write-off that goes back to the whole lot says so, however long the cler
   expect form.value("kg of lot 1") == "290.000"
   expect form.is_visible(started_over)
 }
+
+test "every form says so just when another tab makes it start over" {
+  set_time_limit(120s)
+  (buttons, is_lost) = each<(List<Text>, Bool)>(
+    (["Journal", "Strike out the last entry", "Strike it out"], true),
+    (["Start your own book", "Replace the book"], true),
+    (["Tests", "Test 2, on B-015", "Mark Anzu Trading as told"], false),
+  )
+  forms = ["delivery", "step", "shipment", "test"].map(kind => open_tab("/record/{kind}"))
+  for form in forms { form.type(css("input[type=date]"), "2026-08-12") }
+  other = open_tab("/record/delivery")
+  for button in buttons { other.click(button) }
+  for form in forms {
+    expect (form.value(css("input[type=date]")) != "2026-08-12") == is_lost
+    expect form.is_visible(started_over) == is_lost
+  }
+
+  expect not other.is_visible(started_over)
+}
