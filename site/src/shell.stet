@@ -14,6 +14,18 @@ pub view Shell(children: view()) {
   // edition no longer has, and a form takes its first lot and kind from the query.
   live start = (store.edition, entry_form.discards, router.query("lot"), router.query("kind"))
 
+  // The clerk is in the other tab, so this stays until it's dismissed.
+  task warn_of_lost_form {
+    loop {
+      before = store.edition
+      await until store.edition != before
+      if router.segments().first() == "record" {
+        warning = "Entries were taken away in another tab, so the form has started over."
+        toasts.show(warning, kind: :warning, duration: 0s)
+      }
+    }
+  }
+
   <div class="shell">
     <header>
       <a class="brand" href="/">
