@@ -97,3 +97,12 @@ test "after any change, the browser asks before a reload just if that would lose
   is_lost = tab.texts(css("tbody tr")) != shown
   expect tab.browser_messages() == if is_lost { ["Leave site?"] } else { [] }
 }
+
+const erases_damaged = "This erases the book that can't be read. Download what's there first."
+
+test "emptying a damaged book doesn't give the sample's size as its own" {
+  tab = open_tab("/lots")
+  tab.store(:unsent, "trace-book", `{"entries": [`)
+  tab.click("Start an empty book")
+  expect tab.texts(css("dialog p")) == [erases_damaged]
+}
