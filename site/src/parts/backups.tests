@@ -1,4 +1,5 @@
 import test_tabs { css, open_tab }
+import ../browsers { screens }
 
 with test_tabs
 
@@ -105,4 +106,25 @@ test "emptying a damaged book doesn't give the sample's size as its own" {
   tab.store(:unsent, "trace-book", `{"entries": [`)
   tab.click("Start an empty book")
   expect tab.texts(css("dialog p")) == [erases_damaged]
+}
+
+test "nothing of the sample shows in place of a damaged book, on any screen or in any question" {
+  set_time_limit(240s)
+  tab = open_tab("/lots")
+  tab.store(:unsent, "trace-book", `{"entries": [`)
+  damaged = tab.texts(css("main"))
+  for screen in screens {
+    tab.visit(screen)
+    expect tab.texts(css("main")) == damaged
+  }
+
+  tab.add_file("backup.json", "application/json", `{"entries": []}`.bytes)
+  for button in ["Start an empty book", "Restore a backup"] {
+    tab.store(:unsent, "trace-book", `{"entries": [`)
+    tab.click(button)
+    if button == "Restore a backup" { tab.type(css("input[type=file]"), "backup.json") }
+    expect tab.texts(css("dialog p")) == [erases_damaged]
+    tab.click("Replace the book")
+    expect tab.is_visible("The book is open")
+  }
 }
