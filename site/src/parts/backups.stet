@@ -97,8 +97,12 @@ action start_empty() {
 fn replace_if_sure(question: Str, replacement: Saved) {
   seen = copy store.current.entries
   size = seen.size.with_noun("entry", "entries")
-  detail =
+  detail = if store.is_damaged {
+    "This erases the book that can't be read. Download what's there first."
+  } else {
     "This erases the book that's here now, with its {size}. The journal has a button to back it up."
+  }
+
   if await dialog.confirm(
     question,
     detail: detail,
