@@ -1,4 +1,6 @@
 import test_tabs { open_tab }
+import ../rules/fixtures { failed_test, family_book, shipment }
+import ../rules/records { Buyer, Shipment }
 
 with test_tabs
 
@@ -35,4 +37,21 @@ test "a notice has every consignment of a buyer who has several" {
     "- 60 cartons of C-016, no. 1–60, shipped 2026-08-26, INV-101. Contains B-015: 100% of its fruit.",
     "- 20 cartons of C-023, no. 33–52, shipped 2026-09-25, INV-107. Contains B-015: 1% of its fruit.",
   ]
+}
+
+// A spreadsheet leaves a cell as it is if it starts with an apostrophe.
+test "a phone number or a reference that's all digits isn't left to be read as a number" {
+  (written, cell) = each(
+    ("04223211234", "'04223211234"),
+    ("+904223211234", "'+904223211234"),
+    ("2026000000012345678", "'2026000000012345678"),
+    ("12/2026", "'12/2026"),
+    ("INV-101", "INV-101"),
+  )
+  var register = family_book()
+  register.record(:amend_buyer(0, Buyer { name: written, contact: written }))
+  register.record(:shipment(Shipment { ..shipment(9, 400), reference: written }))
+  register.record(:lab_test(failed_test(9)))
+  expect csv.rows(spreadsheet(register, Report(register, 0)), ',')[1][..9]
+    == [cell, cell, "C-010", "1", "4", "4", "400", "2026-08-10", cell]
 }
