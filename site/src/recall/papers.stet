@@ -7,14 +7,16 @@ import ../words { code }
 import ./report { Report }
 import ./wording
 
-const headings: List<Text> = [
-  "Buyer", "Contact", "Lot", "First carton", "Last carton", "Cartons", "Grams", "Shipped",
-  "Reference", "Why", "Path",
+// What the clerk typed is `:words`, or a spreadsheet would take a phone number for an amount.
+const columns: List<(Text, csv.ColumnFormat)> = [
+  ("Buyer", :words), ("Contact", :words), ("Lot", :general), ("First carton", :general),
+  ("Last carton", :general), ("Cartons", :general), ("Grams", :general), ("Shipped", :general),
+  ("Reference", :words), ("Why", :general), ("Path", :general),
 ]
 
 pub fn spreadsheet(register: Book, found: Report) -> Text {
-  var sheet = csv.Writer.for_people(',')
-  sheet.write_row(headings)
+  var sheet = csv.Writer.for_people(',', columns.map(column => column.1))
+  sheet.write_row(columns.map(column => column.0))
   for _, lines in found.by_buyer() {
     for line in lines { sheet.write_row(row_for(register, found, line)) }
   }
