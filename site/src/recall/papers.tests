@@ -1,6 +1,6 @@
 import test_tabs { open_tab }
-import ../rules/fixtures { failed_test, family_book, shipment }
-import ../rules/records { Buyer, Shipment }
+import ../rules/fixtures { blend, boxing, delivery, failed_test, family_book, shipment }
+import ../rules/records { Buyer, Grower, Shipment }
 
 with test_tabs
 
@@ -54,4 +54,82 @@ test "a phone number or a reference that's all digits isn't left to be read as a
   register.record(:lab_test(failed_test(9)))
   expect csv.rows(spreadsheet(register, Report(register, 0)), ',')[1][..9]
     == [cell, cell, "C-010", "1", "4", "4", "400", "2026-08-10", cell]
+}
+
+// Each number picks a lot or a buyer, by wrapping round.
+type Move = mix(first: u8, second: u8) | box(lot: u8) | ship(lot: u8, buyer: u8)
+
+// The model follows each carton by hand. `within` has every lot that went into this one, and
+// itself.
+data Crate { within: List<Int>, cartons_gone: Int = 0 }
+data Carton { buyer: Int, lot: Int, number: Int }
+
+test "the downloaded list matches a model that follows each carton" (moves: List<Move>, pick: u8) {
+  var register = Book.replay([:grower(Grower { name: "Ayşe" })])
+  var crates = List<Crate>(), shipped = List<Carton>(), boxed = List<Int>()
+  for id in 0..3 {
+    register.record(:buyer(Buyer { name: "Buyer {id}" }))
+    register.record(:delivery(delivery(10_000)))
+    crates.push(Crate { within: [id] })
+  }
+
+  // A carton holds 10 g. Mixing a boxed lot tips two of its cartons back.
+  for move in moves {
+    ready = register.ledger.in_stock().filter(id => register.ledger.stock[id] >= 20)
+    next = Int(crates.size)
+    match move {
+      :mix(first, second) => {
+        (a, b) = (ready[first % ready.size], ready[second % ready.size])
+        if a == b { continue }
+        register.record(:step(blend([(a, 20), (b, 20)], [40])))
+        for used in [a, b] { crates[used].cartons_gone += 2 }
+        crates.push(Crate { within: Set.of(crates[a].within + crates[b].within + [next]).keys() })
+      }
+      :box(lot) => {
+        from = ready[lot % ready.size]
+        grams = min(register.ledger.stock[from], 60)
+        register.record(:step(boxing(from, grams / 10, 10)))
+        crates[from].cartons_gone += grams / 10
+        crates.push(Crate { within: crates[from].within + [next] })
+        boxed.push(next)
+      }
+      :ship(lot, buyer) => {
+        left = boxed.filter(id => ready.has(id))
+        if left.is_empty() { continue }
+        from = left[lot % left.size]
+        register.record(:shipment(shipment(from, 20, buyer: buyer % 3)))
+        for _ in 0..2 {
+          crates[from].cartons_gone += 1
+          shipped.push(Carton { buyer: buyer % 3, lot: from, number: crates[from].cartons_gone })
+        }
+      }
+    }
+  }
+
+  tested = pick % crates.size
+  register.record(:lab_test(failed_test(tested)))
+  expected = shipped
+    .filter(carton => crates[carton.lot].within.any(id => crates[tested].within.has(id)))
+    .map(
+      carton => (
+        "Buyer {carton.buyer}",
+        "C-{(carton.lot + 1).zero_pad(3)}",
+        carton.number,
+        crates[carton.lot].within.has(tested),
+      )
+    )
+  expect cartons_in(spreadsheet(register, Report(register, 0))).sorted() == expected.sorted()
+}
+
+// Gives each carton's buyer, lot and number, and whether it's said to have the failed lot in it.
+fn cartons_in(sheet: Str) -> List<(Text, Text, Int, Bool)> {
+  var listed = List<(Text, Text, Int, Bool)>()
+  for cells in csv.rows(sheet, ',')[1..] {
+    has_failed_lot = cells[9].starts_with("Contains") or cells[9] == "This is the lot that failed"
+    (first, last) =
+      (cells[3].to_int() else panic("a number"), cells[4].to_int() else panic("a number"))
+    for number in first..=last { listed.push((cells[0], cells[2], number, has_failed_lot)) }
+  }
+
+  listed
 }
