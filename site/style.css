@@ -83,6 +83,8 @@ h2 { font-family: var(--font-heading); font-size: 1.4rem; }
 
 @media print {
   .actions, .button, .recalled button, .list button { display: none; }
+  .list > li { break-inside: avoid; }
+  h2 { break-after: avoid; }
 }
 
 .sample-notice {
