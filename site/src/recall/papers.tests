@@ -1,4 +1,5 @@
-import test_tabs { open_tab }
+import test_tabs { BrowserTab, open_tab }
+import ../browsers { open_in }
 import ../rules/fixtures { blend, boxing, delivery, failed_test, family_book, shipment }
 import ../rules/records { Buyer, Grower, Shipment }
 
@@ -16,6 +17,19 @@ test "the downloaded list has a row for each consignment" {
     "Harrow Foods,technical@harrow.example,C-023,1,32,32,400000,2026-09-23,INV-106,Contains B-015: 1% of its fruit,B-015 → C-016 → T-022 → C-023",
     "Kuzey Gıda,kalite@kuzey.example,C-018,1,40,40,400000,2026-09-08,INV-104,Shares the possible source D-003 with B-015,B-015 ← S-009 ← D-003 → S-010 → B-017 → C-018",
   ]
+}
+
+fn download_list(tab: BrowserTab) -> Text {
+  tab.click("Download the list")
+  tab.downloads()[0].text()
+}
+
+test "a Turkish browser's list has the same cells, with semicolons between them" {
+  (english, turkish) = (open_in("en-US", "/tests/2"), open_in("tr-TR", "/tests/2"))
+  sheet = download_list(turkish)
+  expect sheet.starts_with("\u{feff}Buyer;Contact;Lot;First carton;")
+  expect csv.rows(sheet, ';')[1..].map(cells => cells.size) == [11, 11, 11, 11, 11]
+  expect csv.rows(sheet, ';') == csv.rows(download_list(english), ',')
 }
 
 test "a buyer's notice has only their own recalled cartons" {
