@@ -32,6 +32,30 @@ test "a Turkish browser's list has the same cells, with semicolons between them"
   expect csv.rows(sheet, ';') == csv.rows(download_list(english), ',')
 }
 
+test "in any language, a spreadsheet that's set to it finds each cell as it was typed" {
+  set_time_limit(120s)
+  (language, separator) = each<(Text, csv.Separator)>(
+    ("en-US", ','),
+    ("de-CH", ','),
+    ("ja", ','),
+    ("tr-TR", ';'),
+    ("fr-FR", ';'),
+    ("en-ZA", ';'),
+  )
+  names: List<Text> = ["Kaya; Oğulları, Ltd", "Kaya; Ltd", "Kaya, Ltd", `"Kaya";"Ltd"`, "Kaya\nLtd"]
+  var register = family_book()
+  for id, name in names {
+    register.record(:buyer(Buyer { name, contact: name }))
+    register.record(:shipment(Shipment { ..shipment(6, 100, buyer: id + 1), reference: name }))
+  }
+
+  register.record(:lab_test(failed_test(6)))
+  sheet = download_list(open_in(language, "/tests/1", entries: register.entries))
+  rows = csv.rows(sheet, separator)
+  expect rows.all(cells => cells.size == 11)
+  for column in [0, 1, 8] { expect rows[1..].map(cells => cells[column]) == names }
+}
+
 test "a buyer's notice has only their own recalled cartons" {
   tab = open_tab("/tests/2")
   tab.click("Copy a notice for Harrow Foods")
