@@ -3,6 +3,7 @@ import csv
 import ../rules/book { Book }
 import ../rules/holds { RecallLine, Trail }
 import ../rules/records { BuyerId }
+import ../rules/weights { DecimalMark }
 import ../words { code }
 import ./report { Report }
 import ./wording
@@ -14,8 +15,10 @@ const columns: List<(Text, csv.ColumnFormat)> = [
   ("Reference", :words), ("Why", :general), ("Path", :general),
 ]
 
-pub fn spreadsheet(register: Book, found: Report) -> Text {
-  var sheet = csv.Writer.for_people(',', columns.map(column => column.1))
+// Where a comma is the decimal mark, a spreadsheet expects semicolons between the cells.
+pub fn spreadsheet(register: Book, found: Report, mark: DecimalMark) -> Text {
+  separator: csv.Separator = if mark == :comma { ';' } else { ',' }
+  var sheet = csv.Writer.for_people(separator, columns.map(column => column.1))
   sheet.write_row(columns.map(column => column.0))
   for _, lines in found.by_buyer() {
     for line in lines { sheet.write_row(row_for(register, found, line)) }

@@ -90,8 +90,18 @@ test "a phone number or a reference that's all digits isn't left to be read as a
   register.record(:amend_buyer(0, Buyer { name: written, contact: written }))
   register.record(:shipment(Shipment { ..shipment(9, 400), reference: written }))
   register.record(:lab_test(failed_test(9)))
-  expect csv.rows(spreadsheet(register, Report(register, 0)), ',')[1][..9]
+  expect csv.rows(spreadsheet(register, Report(register, 0), :point), ',')[1][..9]
     == [cell, cell, "C-010", "1", "4", "4", "400", "2026-08-10", cell]
+}
+
+test "whatever the clerk typed, the decimal mark changes no cell" (typed: Text) {
+  var register = family_book()
+  register.record(:amend_buyer(0, Buyer { name: "{typed}.", contact: typed }))
+  register.record(:shipment(Shipment { ..shipment(9, 400), reference: typed }))
+  register.record(:lab_test(failed_test(9)))
+  found = Report(register, 0)
+  expect csv.rows(spreadsheet(register, found, :comma), ';')
+    == csv.rows(spreadsheet(register, found, :point), ',')
 }
 
 // Each number picks a lot or a buyer, by wrapping round.
@@ -156,7 +166,8 @@ test "the downloaded list matches a model that follows each carton" (moves: List
         crates[carton.lot].within.has(tested),
       )
     )
-  expect cartons_in(spreadsheet(register, Report(register, 0))).sorted() == expected.sorted()
+  expect cartons_in(spreadsheet(register, Report(register, 0), :point)).sorted()
+    == expected.sorted()
 }
 
 // Gives each carton's buyer, lot and number, and whether it's said to have the failed lot in it.

@@ -52,7 +52,7 @@ view RecallActions(found: Report) {
 
   fn download() {
     name = "recall-{words.code(store.current, found.inquiry.test.lot)}.csv"
-    Files.download(File([papers.spreadsheet(store.current, found)], name))
+    Files.download(File([papers.spreadsheet(store.current, found, reader.decimal_mark)], name))
   }
 
   <div class="row actions">
