@@ -1,6 +1,8 @@
 import test_tabs { css, open_tab }
 import ../browsers { last_saved, open_in }
-import ../rules/fixtures { august, family_book }
+import ../rules/entries { Entry }
+import ../rules/fixtures { august, delivery, family_book }
+import ../rules/records { Delivery, Grower }
 
 with test_tabs
 
@@ -56,4 +58,38 @@ test "a pass or a failure is saved as it was typed" {
   tab.click("Record the test")
   expected = LabTest { date: august(12), lot: 5, hazard: :pesticide, has_failed, finding: "R-7" }
   expect last_saved(tab) == some(:lab_test(expected))
+}
+
+// Only a wrong clock or a backup that was edited gives a lot a date that hasn't come.
+fn delivered_on(dates: [Text]) -> List<Entry> {
+  var entries: List<Entry> = [:grower(Grower { name: "Ayşe" })]
+  for text in dates {
+    date = Date.parse(text) else panic("{text} is a date")
+    entries.push(:delivery(Delivery { ..delivery(50_000), date }))
+  }
+
+  entries
+}
+
+test "a lot that's dated in the future can fail a test on its own date" {
+  tab = open_in("en", "/record/test?lot=1", entries: delivered_on(["2099-08-01"]))
+  tab.click("Failed")
+  for date in ["2027-03-01", "2099-08-02", ""] {
+    tab.type("Date of the result", date)
+    tab.click("Record the test")
+    expect tab.texts(css("form [role=alert]")) == [
+      "This lot is dated in the future. Give 2099-08-01, its own date, as the date of the result.",
+    ]
+  }
+
+  tab.type("Date of the result", "2099-08-01")
+  tab.click("Record the test")
+  expect tab.texts(css(".stats div"))[2] == "Stock on hold 50 kg"
+
+  tab.visit("/record/delivery")
+  tab.type("Grower", "Ayşe")
+  tab.type("Net weight in kg", "5")
+  tab.type("Date", "2099-08-01")
+  tab.click("Record the delivery")
+  expect tab.texts(css("form [role=alert]")) == ["2099-08-01 hasn't come yet."]
 }
