@@ -93,3 +93,25 @@ test "a lot that's dated in the future can fail a test on its own date" {
   tab.click("Record the delivery")
   expect tab.texts(css("form [role=alert]")) == ["2099-08-01 hasn't come yet."]
 }
+
+// The clock says 2027-03-01. These are the days around it, and the ends of a date field.
+const edge_dates: List<Text> = [
+  "1000-01-01", "2027-02-28", "2027-03-01", "2027-03-02", "9999-12-31",
+]
+
+test "any lot can fail a test, on just the days from its own until today" {
+  set_time_limit(240s)
+  tab = open_in("en", "/lots", entries: delivered_on(edge_dates))
+  for id, made in edge_dates {
+    var taken = List<Text>()
+    for date in edge_dates {
+      tab.visit("/record/test?lot={id + 1}")
+      tab.click("Failed")
+      tab.type("Date of the result", date)
+      tab.click("Record the test")
+      if tab.address().starts_with("/tests/") { taken.push(date) }
+    }
+
+    expect taken == [made] + edge_dates.filter(date => made < date <= "2027-03-01")
+  }
+}
