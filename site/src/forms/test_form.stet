@@ -24,11 +24,12 @@ view TestForm(lot: Int? = none) at "/record/test" in Shell {
   var problem = ""
 
   fn save() {
+    id = @tested else fail Problem("Choose the tested lot from the list.")
     store.record(:lab_test(LabTest {
-      lot: @tested else fail Problem("Choose the tested lot from the list."),
+      lot: id,
       hazard: @hazard,
       has_failed: @has_failed else fail Problem("Say whether it passed or failed."),
-      date: typed.date(@date, today()),
+      date: typed.test_date(@date, today(), store.lots[id].date),
       finding: @finding.trim(),
     }))
 

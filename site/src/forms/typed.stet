@@ -81,6 +81,24 @@ pub fn date(day: Date?, today: Date) -> Date {
   given
 }
 
+// A wrong clock or an edited backup can date a lot in the future, and it still has to be testable.
+pub fn test_date(day: Date?, today: Date, lot_date: Date) -> Date {
+  claim succeeds
+    == (day == lot_date or (day is some(chosen) and lot_date <= today and chosen <= today))
+  claim if succeeds { day == result }
+
+  // For any lot, a date is taken that the book won't refuse as before it.
+  claim if day == (if lot_date > today { lot_date } else { today }) {
+    succeeds and result >= lot_date
+  }
+
+  if lot_date <= today { return date(day, today) }
+  if day == lot_date { return lot_date }
+  fail Problem(
+    "This lot is dated in the future. Give {lot_date}, its own date, as the date of the result."
+  )
+}
+
 expect weight(TypedWeight { with_point: 12.345 }, :point, "it") == 12_345
 
 expect weight(TypedWeight { with_point: -1 }, :point, "it") fails Problem {
