@@ -1,5 +1,9 @@
-import test_tabs { css, open_tab }
+import test_tabs { BrowserTab, css, open_tab }
+import time { Date }
 import ../browsers { screens }
+import ../rules/entries { Entry }
+import ../rules/fixtures { boxing, delivery, failed_test, shipment }
+import ../rules/records { Buyer, Delivery, Grower }
 
 with test_tabs
 
@@ -127,4 +131,52 @@ test "nothing of the sample shows in place of a damaged book, on any screen or i
     tab.click("Replace the book")
     expect tab.is_visible("The book is open")
   }
+}
+
+// Chooses a backup of these entries in the journal, and leaves the question open.
+fn offer(entries: List<Entry>) -> BrowserTab {
+  tab = open_tab("/journal")
+  tab.add_file("backup.json", "application/json", json.encode(Saved { entries }).bytes)
+  tab.click("Restore a backup")
+  tab.type(css("input[type=file]"), "backup.json")
+  tab
+}
+
+const erases_sample = "This erases the book that's here now, with its 39 entries. The journal has a button to back it up."
+
+fn boxed_delivery() -> List<Entry> {
+  [
+    :grower(Grower { name: "Ayşe" }),
+    :buyer(Buyer { name: "Anzu" }),
+    :delivery(delivery(100_000)),
+    :step(boxing(0, 8, 12_500)),
+  ]
+}
+
+test "a backup that moved held fruit says so before it's restored, and in the journal after" {
+  tab = offer(boxed_delivery() + [:lab_test(failed_test(0)), :shipment(shipment(1, 25_000))])
+  expect tab.texts(css("dialog p"))
+    == ["1 entry moved held fruit without saying so. {erases_sample}"]
+  tab.click("Replace the book")
+  tab.click("Journal")
+  expect tab.texts(css("tbody tr:has(.badge)"))
+    == ["6 2026-08-10 Shipped C-002 (2 cartons, 25 kg) to Anzu. Recorded under a hold"]
+  tab.visit("/tests/1")
+  expect tab.texts(css(".recalled strong")) == ["2 cartons of C-002, no. 1–2"]
+}
+
+test "fruit that was shipped before its test failed gets no warning and no mark" {
+  tab = offer(boxed_delivery() + [:shipment(shipment(1, 25_000)), :lab_test(failed_test(0))])
+  expect tab.texts(css("dialog p")) == [erases_sample]
+  tab.click("Replace the book")
+  tab.click("Journal")
+  expect tab.count(css("tbody tr")) == 6 and tab.count(css("tbody .badge")) == 0
+}
+
+test "a backup with a date in the future says so, and is still restored" {
+  date = Date.of(2099, 8, 1) else panic("August has a first")
+  tab = offer([:grower(Grower { name: "Ayşe" }), :delivery(Delivery { ..delivery(50_000), date })])
+  expect tab.texts(css("dialog p")) == ["1 entry is dated after today. {erases_sample}"]
+  tab.click("Replace the book")
+  expect tab.texts(css(".stats dd"))[0] == "50 kg"
 }
