@@ -1,0 +1,88 @@
+// Generated books, with every kind of entry. Like a backup that was edited, they may move held
+// fruit without saying so.
+import ./book { Book }
+import ./entries { Entry }
+import ./fixtures { august, blend, boxing, delivery, failed_test, family_book, reason, shipment }
+import ./holds
+import ./lab { LabTest }
+import ./lineage
+import ./records { Buyer, Grower, Shipment, Step }
+
+// Each number picks a lot or a test, by wrapping round.
+pub type Move =
+  | add_grower
+  | rename_grower(name: u8)
+  | add_buyer
+  | rename_buyer(name: u8)
+  | deliver
+  | mix(first: u8, second: u8, despite_hold: Bool)
+  | box(lot: u8, despite_hold: Bool)
+  | write_off(lot: u8)
+  | ship(lot: u8, despite_hold: Bool)
+  | test_lot(lot: u8, has_failed: Bool)
+  | rule_out(inquiry: u8, lot: u8)
+  | suspect_again(inquiry: u8, lot: u8)
+  | tell(inquiry: u8)
+  | withdraw(inquiry: u8)
+
+// Begins with a failed test that has one of its sources ruled out, so that most moves matter.
+pub fn opening() -> List<Entry> {
+  var register = family_book()
+  register.record(:lab_test(failed_test(5)))
+  register.record(:rule_out(0, 0, reason()))
+  register.entries
+}
+
+pub fn generated(moves: [Move]) -> Book {
+  var register = Book.replay(opening())
+  for move in moves {
+    entry = entry_for(register, move) else continue
+    register = Book.replay(register.entries + [entry]) catch _ { continue }
+  }
+
+  register
+}
+
+// The book may refuse what this returns.
+pub fn entry_for(register: Book, move: Move) -> Entry? {
+  (lots, stocked) = (register.ledger.lots, register.ledger.in_stock())
+  boxed = stocked.filter(id => lots[id].carton_grams is not none)
+  inquiries: List<Size> = List.filled_by(register.inquiries.size, id => id)
+  match move {
+    :add_grower => :grower(Grower { name: "Mehmet" })
+    :rename_grower(name) => :amend_grower(0, Grower { name: "Grower {name}" })
+    :add_buyer => :buyer(Buyer { name: "Anzu" })
+    :rename_buyer(name) => :amend_buyer(0, Buyer { name: "Buyer {name}" })
+    :deliver => :delivery(delivery(1500))
+    :mix(first, second, despite_hold) => {
+      inputs: List<(Int, Int)> = [(try pick(stocked, first), 100), (try pick(stocked, second), 100)]
+      :step(Step { ..blend(inputs, [100, 100]), despite_hold })
+    }
+    :box(lot, despite_hold) =>
+      :step(Step { ..boxing(try pick(stocked, lot), 1, 100), despite_hold })
+    :write_off(lot) =>
+      :step(Step { ..blend([(try pick(stocked, lot), 100)], [], loss: 100), kind: :write_off })
+    :ship(lot, despite_hold) =>
+      :shipment(Shipment { ..shipment(try pick(boxed, lot), 100), despite_hold })
+    :test_lot(lot, has_failed) => {
+      if lots.is_empty() { return none }
+      :lab_test(LabTest { ..failed_test(lot % lots.size), has_failed })
+    }
+    :rule_out(inquiry, lot) => {
+      id = try pick(inquiries, inquiry)
+      sources = lineage.marked(holds.suspects(lots, register.inquiries[id]))
+      :rule_out(id, try pick(sources, lot), reason())
+    }
+    :suspect_again(inquiry, lot) => {
+      id = try pick(inquiries, inquiry)
+      cleared = register.inquiries[id].ruled_out.map(ruled => ruled.lot)
+      :suspect_again(id, try pick(cleared, lot), august(22))
+    }
+    :tell(inquiry) => :tell(try pick(inquiries, inquiry), 0, august(23))
+    :withdraw(inquiry) => :withdraw(try pick(inquiries, inquiry), reason())
+  }
+}
+
+fn pick(among: [Size], number: u8) -> Size? {
+  if among.is_empty() { none } else { among[number % among.size] }
+}
