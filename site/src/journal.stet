@@ -23,11 +23,13 @@ fn Counts.add(edit self, entry: Entry) {
 }
 
 pub fn lines(register: Book, mark: DecimalMark) -> List<Line> {
+  breaches = register.breaches()
   var told = List<Line>(), before = Counts {}
   for at, entry in register.entries {
     (date, remark) = date_and_remark(entry)
     text = tell(register, entry, before, mark)
-    told.push(Line { number: at + 1, date, text, remark, despite_hold: entry.is_despite_hold() })
+    despite_hold = entry.is_despite_hold() or breaches[at]
+    told.push(Line { number: at + 1, date, text, remark, despite_hold })
     before.add(entry)
   }
 
@@ -39,6 +41,22 @@ pub fn latest(register: Book, mark: DecimalMark) -> Text {
   var before = Counts {}
   for entry in register.entries[..register.entries.size - 1] { before.add(entry) }
   tell(register, last, before, mark)
+}
+
+// Warns of the entries that only an edit by hand or a wrong clock could have put in a book.
+pub fn doubts(register: Book, today: Date) -> List<Text> {
+  unmarked = register.breaches().count(is_breach => is_breach)
+  to_come = register.entries.count(entry => date_and_remark(entry).0 is some(date) and date > today)
+  var warnings = List<Text>()
+  if unmarked > 0 {
+    warnings.push("{unmarked.with_noun("entry", "entries")} moved held fruit without saying so.")
+  }
+
+  if to_come > 0 {
+    warnings.push("{to_come.with_noun("entry is", "entries are")} dated after today.")
+  }
+
+  warnings
 }
 
 fn tell(register: Book, entry: Entry, before: Counts, mark: DecimalMark) -> Text {

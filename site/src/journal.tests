@@ -1,3 +1,4 @@
+import ./rules/fixtures { august }
 import ./rules/seasons { Move, generated }
 
 // The model reads the book afresh as it stood before each entry.
@@ -13,4 +14,15 @@ test "an entry is marked just if it says that it moved held fruit, or did" (move
       else => false
     }
   }
+}
+
+test "the doubts count each entry that lacked its mark, and each that's dated after today" {
+  register = generated([
+    :ship(0, false), :ship(0, true), :box(0, false), :write_off(0), :suspect_again(0, 0), :tell(0),
+  ])
+  unmarked = "2 entries moved held fruit without saying so."
+  expect doubts(register, august(23)) == [unmarked]
+  expect doubts(register, august(22)) == [unmarked, "1 entry is dated after today."]
+  expect doubts(register, august(19)) == [unmarked, "4 entries are dated after today."]
+  expect doubts(register, august(9)) == [unmarked, "17 entries are dated after today."]
 }

@@ -7,6 +7,7 @@ import uploads
 import widgets/dialog
 import widgets/toasts
 import ../forms/entry_form { today }
+import ../journal
 import ../saved { Saved }
 import ../store
 
@@ -97,15 +98,16 @@ action start_empty() {
 fn replace_if_sure(question: Str, replacement: Saved) {
   seen = copy store.current.entries
   size = seen.size.with_noun("entry", "entries")
-  detail = if store.is_damaged {
+  erased = if store.is_damaged {
     "This erases the book that can't be read. Download what's there first."
   } else {
     "This erases the book that's here now, with its {size}. The journal has a button to back it up."
   }
 
+  doubts = journal.doubts(replacement.open(), today())
   if await dialog.confirm(
     question,
-    detail: detail,
+    detail: (doubts + [erased]).join(" "),
     accept: "Replace the book",
     is_destructive: true,
   ) {

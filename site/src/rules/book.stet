@@ -5,7 +5,7 @@ import ./holds { is_held_by, is_suspect }
 import ./lab { Inquiry, InquiryId, LabTest, Reason, RuledOut }
 import ./ledger { Ledger }
 import ./lineage { descends }
-import ./lots { Consignment }
+import ./lots { Consignment, Lot }
 import ./postings {
   as_made, as_shipped, deliveries_in, is_posted_to, made_by, narrows, shipped_by, steps_in,
   tests_in,
@@ -88,6 +88,18 @@ pub proof fn reads_after_striking(saved: [Entry], kept: Int) {
   if kept < saved.size { reads_after_striking(saved[..saved.size - 1], kept) }
 }
 
+// Later entries only add to the lots.
+proof fn lots_only_grow(saved: [Entry], kept: Int) {
+  require 0 <= kept <= saved.size
+  claim if replayed(saved) is some(later) {
+    replayed(saved[..kept]) is some(earlier) and earlier.ledger.lots.is_prefix_of(later.ledger.lots)
+  }
+
+  decreases saved.size
+
+  if kept < saved.size { lots_only_grow(saved[..saved.size - 1], kept) }
+}
+
 pub fn Book.record(edit self, entry: Entry) {
   claim succeeds == (fits(old self, entry) and not breaks_a_hold(old self, entry))
   claim if fails { identical(self, old self) } else { @entries == old @entries + [entry] }
@@ -163,6 +175,70 @@ pub fn Book.held(self) -> List<Bool> {
   }
 
   held
+}
+
+// Marks each entry that moved held fruit without saying so. `record` refuses those, but a backup
+// may have them.
+pub fn Book.breaches(self) -> List<Bool> {
+  claim result.size == @entries.size
+  claim if @reads_back() {
+    every at in 0..@entries.size { result[at] == is_breach(@entries, at) }
+  }
+
+  // `held` has what each test held at the time. It covers the lots that were made later too, so it
+  // only changes when that test does.
+  var before = Book(), held = List<List<Bool>>(), found = List<Bool>()
+  for at, entry in @entries {
+    invariant before.entries == @entries[..at] and before.reads_back()
+    invariant held.size == before.inquiries.size and every number, marks in held {
+      marks.size == @ledger.lots.size and every id in 0..marks.size {
+        marks[id] == is_held_by(@ledger.lots, before.inquiries[number], id)
+      }
+    }
+
+    invariant found.size == at
+    invariant if @reads_back() {
+      every done in 0..at { found[done] == is_breach(@entries, done) }
+    }
+
+    proof lots_only_grow(@entries, at)
+    prove every id in 0..before.ledger.lots.size {
+      if @reads_back() { held.any(marks => marks[id]) == before.is_held(id) }
+    } by {
+      if @reads_back() { before.holds_are_settled(@ledger.lots, id) }
+    }
+
+    found.push(entry.needs_free().any(portion => held.any(marks => marks[portion.lot])))
+    spec earlier = before
+    before.apply(entry) catch _ { panic("a book's own entries read back") }
+    prove if @reads_back() { found[at] == breaks_a_hold(earlier, entry) }
+    prove if @reads_back() { found[at] == is_breach(@entries, at) }
+
+    match entry {
+      :lab_test(lab_test) => held.push(holds.held_by(@ledger.lots, Inquiry { test: lab_test }))
+      :rule_out(id, _, _) | :suspect_again(id, _, _) | :withdraw(id, _) =>
+        held[id] = holds.held_by(@ledger.lots, before.inquiries[id])
+      else => {}
+    }
+  }
+
+  found
+}
+
+proof fn Book.holds_are_settled(self, later: [Lot], id: Int) {
+  require @ledger.lots.is_prefix_of(later) and 0 <= id < @ledger.lots.size
+  claim every inquiry in @inquiries {
+    is_held_by(later, inquiry, id) == is_held_by(@ledger.lots, inquiry, id)
+  } by {
+    holds.is_settled(@ledger.lots, later, inquiry, id)
+  }
+}
+
+// Whether this entry would have been refused for a hold, by the book as it then stood.
+pub spec fn is_breach(saved: [Entry], at: Int) -> Bool {
+  require 0 <= at < saved.size
+
+  replayed(saved[..at]) is some(before) and breaks_a_hold(before, saved[at])
 }
 
 fn Book.apply(edit self, entry: Entry) {

@@ -34,6 +34,23 @@ pub proof fn stays_held(earlier: [Lot], later: [Lot], before: Inquiry, after: In
   }
 }
 
+// Making more lots doesn't change whether a test holds an earlier one.
+pub proof fn is_settled(earlier: [Lot], later: [Lot], inquiry: Inquiry, id: Int) {
+  require earlier.is_prefix_of(later) and inquiry.test.lot < earlier.size and 0 <= id < earlier.size
+  claim is_held_by(later, inquiry, id) == is_held_by(earlier, inquiry, id)
+
+  prove every source in 0..later.size {
+    (is_suspect(later, inquiry, source) and descends(later, id, source))
+      == (source < earlier.size
+        and is_suspect(earlier, inquiry, source)
+        and descends(earlier, id, source))
+  } by {
+    lineage.descent_is_settled(earlier, later, inquiry.test.lot, source)
+    lineage.descent_is_settled(earlier, later, id, source)
+    lineage.ancestor_comes_first(earlier, id, source)
+  }
+}
+
 pub spec fn clears_nothing(before: Inquiry, after: Inquiry) -> Bool {
   after.test == before.test
     and after.withdrawal == before.withdrawal

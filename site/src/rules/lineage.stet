@@ -163,6 +163,15 @@ pub proof fn descent_is_settled(earlier: [Lot], later: [Lot], id: Int, ancestor:
   }
 }
 
+pub proof fn ancestor_comes_first(lots: [Lot], id: Int, ancestor: Int) {
+  claim if descends(lots, id, ancestor) { ancestor <= id }
+  decreases max(id, 0)
+
+  if id != ancestor and descends(lots, id, ancestor) {
+    ancestor_comes_first(lots, parent_toward(lots, id, ancestor), ancestor)
+  }
+}
+
 proof fn marks_reach_every_ancestor(lots: [Lot], marks: [Bool], id: Int, ancestor: Int) {
   require has_parents_marked(lots, marks, 0) and 0 <= id < lots.size and marks[id]
   require descends(lots, id, ancestor)
