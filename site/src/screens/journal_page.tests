@@ -1,4 +1,6 @@
-import test_tabs { css, open_tab }
+import test_tabs { BrowserTab, css, open_tab }
+import ../browsers { open_in }
+import ../rules/fixtures { failed_test, family_book, shipment }
 
 with test_tabs
 
@@ -32,4 +34,102 @@ test "a form starts over if its lot is struck out in another tab" {
   }
 
   expect form.value("Lot 1") == ""
+}
+
+fn strike(tab: BrowserTab, reason: Str? = none) {
+  tab.click("Journal")
+  tab.click("Strike out the last entry")
+  if reason is some(given) { tab.type(css("dialog input"), given) }
+  tab.click("Strike it out")
+}
+
+// Tries with no reason, and then with one of only spaces.
+fn expect_reason_needed(tab: BrowserTab) {
+  stored = tab.stored(:unsent, "trace-book")
+  strike(tab)
+  expect tab.texts(css("dialog [role=alert]")) == ["Give the reason. It stays in the book."]
+  tab.type(css("dialog input"), " \u{a0} ")
+  tab.click("Strike it out")
+  expect tab.texts(css("dialog [role=alert]")) == ["Give the reason. It stays in the book."]
+  tab.click("Cancel")
+  expect tab.stored(:unsent, "trace-book") == stored
+}
+
+fn figures(tab: BrowserTab, address: Str) -> List<Text> {
+  tab.visit(address)
+  tab.texts(css(".stats dd"))
+}
+
+fn latest_rows(tab: BrowserTab, count: Size) -> List<Text> {
+  tab.visit("/journal")
+  tab.texts(css("tbody tr"))[..count]
+}
+
+test "a failed test is struck out only for a reason, and struck lines stay in the journal" {
+  set_time_limit(120s)
+  tab = open_tab("/journal")
+  expect_reason_needed(tab)
+  expect figures(tab, "/")[2..4] == ["1,381 kg", "1,511 kg"]
+  strike(tab, reason: "Entered on the wrong lot")
+  expect figures(tab, "/")[2..4] == ["2,892 kg", "0 kg"]
+  for _ in 0..2 { strike(tab) }
+  expect figures(tab, "/")[0] == "5,160 kg"
+
+  tab.visit("/record/delivery")
+  tab.type("Grower", "Mehmet Kaya of Darende")
+  tab.type("Net weight in kg", "100")
+  tab.click("Record the delivery")
+  rows: List<Text> = [
+    "40 2027-03-01 Received 100 kg from Mehmet Kaya as D-024.",
+    "39 2026-10-02 B-015 failed a test for aflatoxin. B1 at 9.4 µg/kg in the kept sample Struck out on 2027-03-01: Entered on the wrong lot",
+    "38 2026-09-30 C-014 passed a test for pesticide residue. None detected Struck out on 2027-03-01",
+    "37 2026-09-28 Received 710 kg from Fatma Çelik as D-024. Struck out on 2027-03-01",
+    "36 2026-09-25 Shipped C-023 (20 cartons, 250 kg) to Elbkai Früchte. INV-107",
+  ]
+  expect latest_rows(tab, 5) == rows
+  tab.reload()
+  expect tab.texts(css("tbody tr"))[..5] == rows
+
+  tab.click("Download a backup")
+  tab.add_file("backup.json", "application/json", tab.downloads()[0].body)
+  tab.click("Start an empty book")
+  tab.click("Replace the book")
+  tab.click("Journal")
+  expect tab.is_visible("Nothing has been written yet.")
+  tab.type(css("input[type=file]"), "backup.json")
+  tab.click("Replace the book")
+  expect latest_rows(tab, 5) == rows
+}
+
+test "striking out that a source is suspected again needs a reason" {
+  set_time_limit(120s)
+  tab = open_tab("/tests/2")
+  tab.click("Rule out D-003")
+  tab.type("Why it can't be the source", "It tested clean")
+  tab.click("Rule it out")
+  tab.click("Suspect D-003 again")
+  expect_reason_needed(tab)
+  strike(tab, reason: "Pressed by mistake")
+  expect figures(tab, "/tests/2")[1..3] == ["136", "1,241 kg"]
+}
+
+test "striking out a shipment that was recorded under a hold needs a reason" {
+  set_time_limit(120s)
+  tab = open_tab("/record/shipment?lot=16")
+  tab.type("Buyer", "Anzu Trading, Kobe")
+  tab.type("Cartons of lot 1", "1")
+  tab.click("This has already happened")
+  tab.click("Record the shipment")
+  expect figures(tab, "/tests/2")[1] == "177"
+  expect_reason_needed(tab)
+  strike(tab, reason: "It never left")
+  expect figures(tab, "/tests/2")[1] == "176"
+}
+
+test "so does striking out one that a backup didn't mark, which keeps its mark" {
+  entries = family_book().entries + [:lab_test(failed_test(6)), :shipment(shipment(6, 100))]
+  tab = open_in("en", "/journal", entries: entries)
+  expect_reason_needed(tab)
+  strike(tab, reason: "It never left")
+  expect tab.texts(css("tbody .badge")) == ["Recorded under a hold", "Struck out"]
 }
