@@ -1,6 +1,6 @@
 // The book as it's kept in the browser, and in a backup file.
 import json { Json }
-import ./rules/acceptance { breaks_a_hold, fits }
+import ./rules/acceptance { breaks_a_hold, fits, frees_nothing }
 import ./rules/book { Book, replayed }
 import ./rules/entries { Entry }
 
@@ -45,6 +45,11 @@ pub fn Saved.strike_last(edit self, seen: [Entry]) -> Bool {
   }
 
   claim if replayed(old @entries) is not none { replayed(@entries) is not none }
+
+  // With no reason given, no stock is freed and no carton leaves a recall.
+  claim if replayed(old @entries) is some(before) and replayed(@entries) is some(after) {
+    frees_nothing(before, after)
+  }
 
   if @entries != seen { return false }
   _ = @entries.pop()

@@ -48,6 +48,22 @@ pub spec fn breaks_a_hold(register: Book, entry: Entry) -> Bool {
   }
 }
 
+// Whether each test still holds every lot that it held, and so recalls every carton that it did.
+pub spec fn frees_nothing(before: Book, after: Book) -> Bool {
+  every number, inquiry in before.inquiries {
+    (every id in 0..before.ledger.lots.size {
+      if is_held_by(before.ledger.lots, inquiry, id) {
+        id < after.ledger.lots.size
+          and after.inquiries.get(number) is some(still)
+          and is_held_by(after.ledger.lots, still, id)
+      }
+    })
+      and every sent in before.ledger.consignments {
+        if is_held_by(before.ledger.lots, inquiry, sent.lot) { after.ledger.consignments.has(sent) }
+      }
+  }
+}
+
 pub spec fn can_process(account: Ledger, step: Step) -> Bool {
   can_take(account, step.inputs, step.date)
     and is_balanced(step)
