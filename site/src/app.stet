@@ -4,6 +4,7 @@ import ./forms/delivery_form
 import ./forms/shipment_form
 import ./forms/step_form
 import ./forms/test_form
+import ./parts/strike_dialog
 import ./recall/recall_page
 import ./recall/test_list
 import ./screens/buyers
@@ -16,7 +17,7 @@ import ./shell { Shell }
 import ./store
 
 // No handler, on any screen, strikes out an entry or replaces the book until the clerk says yes.
-claim before store.strike_last(_) { dialog.confirm returned true }
+claim before store.strike_last(_, _) { strike_dialog.confirm returned true }
 claim before store.replace_book(_, _) { dialog.confirm returned true }
 
 // Nor does any save the book in another way.

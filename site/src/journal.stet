@@ -3,13 +3,34 @@ import fields
 import time { Date }
 import ./rules/book { Book }
 import ./rules/entries { Entry }
-import ./rules/lab { InquiryId }
+import ./rules/lab { InquiryId, Reason }
 import ./rules/weights { DecimalMark }
 import ./words { code }
 
-// Entries about growers and buyers have no date.
-pub data Line { number: Int, date: Date?, text: Text, remark: Text, despite_hold: Bool }
+// Entries about growers and buyers have no date. `status` and `striking` are empty unless the line
+// was struck out, and then `striking` says when and why.
+pub data Line {
+  number: Int = 0,
+  date: Date?,
+  text: Text,
+  remark: Text,
+  despite_hold: Bool,
+  status: Text = "",
+  striking: Text = "",
+}
+
 pub Line is fields.Fields
+
+// An entry that was struck out. Its lots' numbers may since have gone to other lots, so its words
+// are kept as they read then, with each decimal mark. `place` is how many lines come before it.
+pub data StruckLine {
+  place: Size,
+  entry: Entry,
+  with_point: Text,
+  with_comma: Text,
+  despite_hold: Bool,
+  reason: Reason,
+}
 
 // How many lots and steps the book had before an entry, which gives the numbers of those it made.
 type Counts { lots: Size = 0, steps: Size = 0 }
@@ -22,18 +43,61 @@ fn Counts.add(edit self, entry: Entry) {
   }
 }
 
-pub fn lines(register: Book, mark: DecimalMark) -> List<Line> {
-  breaches = register.breaches()
+// Gives every line in the order that it was written, so a line's number never changes.
+pub fn lines(register: Book, struck: [StruckLine], mark: DecimalMark) -> List<Line> {
+  var told = standing_lines(register, mark)
+
+  // A backup that was edited may have any places, and its lines still have to be shown.
+  for line in struck.sorted_by(line => line.place) {
+    told.insert(min(line.place, told.size), line.shown(mark))
+  }
+
+  List.filled_by(told.size, at => Line { ..told[at], number: at + 1 })
+}
+
+fn standing_lines(register: Book, mark: DecimalMark) -> List<Line> {
+  under_hold = register.under_hold()
   var told = List<Line>(), before = Counts {}
   for at, entry in register.entries {
     (date, remark) = date_and_remark(entry)
     text = tell(register, entry, before, mark)
-    despite_hold = entry.is_despite_hold() or breaches[at]
-    told.push(Line { number: at + 1, date, text, remark, despite_hold })
+    told.push(Line { date, text, remark, despite_hold: under_hold[at] })
     before.add(entry)
   }
 
   told
+}
+
+// Returns the line that the book's last entry leaves if it's struck out. `struck` has the others.
+pub fn StruckLine.of_last(register: Book, struck: [StruckLine], reason: Reason) -> StruckLine {
+  require not register.entries.is_empty()
+  claim result.entry == register.entries.last() and result.reason == reason
+
+  var place = register.entries.size - 1
+  for line in struck.sorted_by(line => line.place) {
+    if line.place <= place { place += 1 }
+  }
+
+  StruckLine {
+    place,
+    entry: register.entries[register.entries.size - 1],
+    with_point: latest(register, :point),
+    with_comma: latest(register, :comma),
+    despite_hold: register.under_hold().last() == true,
+    reason,
+  }
+}
+
+fn StruckLine.shown(self, mark: DecimalMark) -> Line {
+  (date, remark) = date_and_remark(@entry)
+  Line {
+    date,
+    text: if mark == :comma { @with_comma } else { @with_point },
+    remark,
+    despite_hold: @despite_hold,
+    status: "Struck out",
+    striking: "on {@reason.date}" + if @reason.text.is_blank() { "" } else { ": {@reason.text}" },
+  }
 }
 
 pub fn latest(register: Book, mark: DecimalMark) -> Text {

@@ -4,7 +4,7 @@ import ./rules/seasons { Move, generated }
 // The model reads the book afresh as it stood before each entry.
 test "an entry is marked just if it says that it moved held fruit, or did" (moves: List<Move>) {
   register = generated(moves)
-  told = lines(register, :point)
+  told = lines(register, [], :point)
   for at, entry in register.entries {
     held = Book.replay(register.entries[..at]).held()
     expect told[at].despite_hold == match entry {

@@ -6,6 +6,7 @@ import widgets/menus { Menu, MenuLink }
 import widgets/toasts
 import ./forms/entry_form
 import ./parts/backups { BookNotice, DamagedBook }
+import ./parts/strike_dialog { StrikeDialog }
 import ./reader
 import ./store
 
@@ -51,6 +52,7 @@ pub view Shell(children: view()) {
     </main>
     <toasts.ToastList/>
     <dialog.ConfirmDialog/>
+    <StrikeDialog/>
   </div>
 }
 

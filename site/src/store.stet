@@ -5,6 +5,7 @@ import ./journal
 import ./problems { Problem }
 import ./reader
 import ./rules/entries { Entry }
+import ./rules/lab { Reason }
 import ./rules/standing
 import ./sample
 import ./saved { Saved }
@@ -52,19 +53,23 @@ pub fn record_or_warn(entry: Entry) {
 }
 
 // `seen` is the entries that the clerk was looking at, so that no other tab's entry is struck out.
-pub fn strike_last(seen: [Entry]) {
-  is_struck = @slot.change(stored => stored.strike_last(seen))
+pub fn strike_last(seen: [Entry], reason: Reason) {
+  mark = reader.decimal_mark
+  is_struck = @slot.change(stored => stored.strike_last(seen, reason) catch refusal {
+    fail Problem(problems.explain(stored.open(), refusal, mark))
+  })
+
   if not is_struck {
     toasts.show("The book has changed, so nothing was struck out.", kind: :warning)
   }
 }
 
-// Returns false, and changes nothing, if the entries are no longer those that were `seen`.
-pub fn replace_book(seen: [Entry], replacement: Saved) -> Bool {
+// Returns false, and changes nothing, if the journal is no longer the one that was `seen`.
+pub fn replace_book(seen: Saved, replacement: Saved) -> Bool {
   @slot.change(stored => stored.replace(seen, replacement))
 }
 
-// Nobody is asked first, so this leaves alone a book that another tab has just written in.
+// Nobody is asked first, so this leaves alone a book that has any line, even a struck one.
 pub fn show_sample() {
-  _ = @slot.change(stored => stored.replace([], sample_book()))
+  _ = @slot.change(stored => stored.replace(Saved { entries: [] }, sample_book()))
 }

@@ -2,7 +2,7 @@ import json
 import test_tabs { BrowserTab, css, open_tab }
 import time { Date }
 import ./browsers { last_saved, open_in }
-import ./rules/fixtures { delivery, family_book, shipment }
+import ./rules/fixtures { delivery, family_book, reason, shipment }
 import ./rules/records { LotId, Shipment }
 
 with test_tabs
@@ -12,7 +12,7 @@ test "a result isn't put on another lot that took its number before this tab hea
   tab = open_in("en", "/record/test?lot=10", entries: seen)
   tab.click("Failed")
   var changed = Saved { entries: seen }
-  expect changed.strike_last(seen)
+  expect changed.strike_last(seen, reason())
   expect changed.record(copy changed.entries, :delivery(delivery(5)))
   tab.store(:unsent, storage_key, json.encode(changed), is_heard: false)
   tab.click("Record the test")

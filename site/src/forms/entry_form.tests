@@ -105,6 +105,7 @@ test "a write-off that goes back to the whole lot says so, however long the cler
   (form, other) = (open_tab("/record/step?lot=21&kind=write_off"), open_tab("/journal"))
   form.type("kg of lot 1", "5")
   other.click("Strike out the last entry")
+  other.type("Reason", "Entered on the wrong lot")
   other.click("Strike it out")
   wait(10m)
   expect form.value("kg of lot 1") == "290.000"
@@ -121,7 +122,11 @@ test "every form says so just when another tab makes it start over" {
   forms = ["delivery", "step", "shipment", "test"].map(kind => open_tab("/record/{kind}"))
   for form in forms { form.type(css("input[type=date]"), "2026-08-12") }
   other = open_tab("/record/delivery")
-  for button in buttons { other.click(button) }
+  for button in buttons {
+    if button == "Strike it out" { other.type("Reason", "Entered on the wrong lot") }
+    other.click(button)
+  }
+
   for form in forms {
     expect (form.value(css("input[type=date]")) != "2026-08-12") == is_lost
     expect form.is_visible(started_over) == is_lost

@@ -96,8 +96,14 @@ action start_empty() {
 }
 
 fn replace_if_sure(question: Str, replacement: Saved) {
-  seen = copy store.current.entries
-  size = seen.size.with_noun("entry", "entries")
+  seen = copy store.kept
+  struck = if seen.struck.is_empty() {
+    ""
+  } else {
+    " and {seen.struck.size.with_commas()} struck out"
+  }
+
+  size = seen.entries.size.with_noun("entry", "entries") + struck
   erased = if store.is_damaged {
     "This erases the book that can't be read. Download what's there first."
   } else {

@@ -84,6 +84,7 @@ test "after any change, the browser asks before a reload just if that would lose
     ["Journal", "Strike out the last entry", "Strike it out"],
     ["Start your own book", "Replace the book"],
   ) {
+    if button == "Strike it out" { tab.type("Reason", "Entered on the wrong lot") }
     tab.click(button)
   }
 

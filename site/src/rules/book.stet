@@ -225,6 +225,22 @@ pub fn Book.breaches(self) -> List<Bool> {
   found
 }
 
+// Whether striking out the last entry could free stock, or take cartons out of a recall.
+pub fn Book.needs_reason_to_strike(self) -> Bool {
+  last = @entries.last() else return false
+  match last {
+    :lab_test(lab_test) => lab_test.has_failed
+    :suspect_again(_, _, _) => true
+    else => @under_hold().last() == true
+  }
+}
+
+// Marks each entry that was recorded under a hold, whether or not it says so.
+pub fn Book.under_hold(self) -> List<Bool> {
+  breaches = @breaches()
+  List.filled_by(@entries.size, at => @entries[at].is_despite_hold() or breaches[at])
+}
+
 proof fn Book.holds_are_settled(self, later: [Lot], id: Int) {
   require @ledger.lots.is_prefix_of(later) and 0 <= id < @ledger.lots.size
   claim every inquiry in @inquiries {

@@ -1,35 +1,20 @@
 import icons { Icon }
 import extra/data_table { DataTable, column }
-import widgets/dialog
 import ../journal
 import ../parts/backups { BackupButtons }
+import ../parts/strike_dialog
 import ../reader
 import ../shell { Shell }
 import ../store
-
-action strike_out() {
-  skip if running
-
-  seen = copy store.current.entries
-  detail = journal.latest(store.current, reader.decimal_mark)
-  if await dialog.confirm(
-    "Strike out the last entry?",
-    detail: detail,
-    accept: "Strike it out",
-    is_destructive: true,
-  ) {
-    store.strike_last(seen)
-  }
-}
 
 view JournalPage() at "/journal" in Shell {
   live columns = [
     column("number", "No."),
     column("date", "Date"),
-    column("text", "Entry", cell_class: "wrap", also_shows: ["remark"]),
+    column("text", "Entry", cell_class: "wrap", also_shows: ["remark", "status", "striking"]),
   ]
   live table = data_table.table(
-    journal.lines(store.current, reader.decimal_mark),
+    journal.lines(store.current, store.kept.struck, reader.decimal_mark),
     line => "{line.number}",
     @columns,
     default_sort: "-number",
@@ -42,7 +27,7 @@ view JournalPage() at "/journal" in Shell {
       <p>"Every entry. The book is kept only in this browser, so back it up often."</p>
     </hgroup>
     <div class="row actions">
-      <button disabled={store.current.entries.is_empty()} on.click={strike_out()}>
+      <button disabled={store.current.entries.is_empty()} on.click={strike_dialog.strike_out()}>
         <Icon name={icons.eraser}/>"Strike out the last entry"
       </button>
       <BackupButtons/>
@@ -52,11 +37,14 @@ view JournalPage() at "/journal" in Shell {
     view cell(line, field) {
       if field == "text" {
         <div>
-          {line.text}
+          if line.status.is_empty() { "{line.text}" } else { <s>{line.text}</s> }
           if line.despite_hold {
             " " <span class="badge warning">"Recorded under a hold"</span>
           }
           if not line.remark.is_empty() { <div class="muted">{line.remark}</div> }
+          if not line.status.is_empty() {
+            <div><span class="badge danger">{line.status}</span>" {line.striking}"</div>
+          }
         </div>
       } else {
         "{@table.cell_text(line, field)}"

@@ -1,6 +1,9 @@
+import json
 import test_tabs { BrowserTab, css, open_tab }
 import ../browsers { open_in }
-import ../rules/fixtures { failed_test, family_book, shipment }
+import ../rules/fixtures { failed_test, family_book, reason, shipment }
+import ../rules/records { Grower }
+import ../saved { Saved }
 
 with test_tabs
 
@@ -19,20 +22,19 @@ test "two tabs that strike out the same entry remove just that one" {
   (first, second) = (open_tab("/journal"), open_tab("/journal"))
   first.click("Strike out the last entry")
   second.click("Strike out the last entry")
+  first.type("Reason", "Entered on the wrong lot")
+  second.type("Reason", "Entered twice")
   first.click("Strike it out")
   second.click("Strike it out")
   expect second.is_visible("The book has changed, so nothing was struck out.")
-  expect first.texts(css("tbody tr"))[0].starts_with("38 ")
+  expect first.texts(css("tbody s")) == ["B-015 failed a test for aflatoxin."]
+  expect first.texts(css("tbody tr:not(:has(s))"))[0].starts_with("38 ")
 }
 
 test "a form starts over if its lot is struck out in another tab" {
   (form, other) = (open_tab("/record/step?lot=24"), open_tab("/journal"))
   expect form.value("Lot 1") == "D-024 · Fatma Çelik"
-  for _ in 0..3 {
-    other.click("Strike out the last entry")
-    other.click("Strike it out")
-  }
-
+  for _ in 0..3 { strike(other, reason: "Entered by mistake") }
   expect form.value("Lot 1") == ""
 }
 
@@ -132,4 +134,63 @@ test "so does striking out one that a backup didn't mark, which keeps its mark" 
   expect_reason_needed(tab)
   strike(tab, reason: "It never left")
   expect tab.texts(css("tbody .badge")) == ["Recorded under a hold", "Struck out"]
+}
+
+test "nothing is struck out if the question is dismissed or left" {
+  tab = open_tab("/lots")
+  tab.click("Journal")
+  tab.click("Strike out the last entry")
+  tab.type("Reason", "Entered on the wrong lot")
+  match each("Cancel", "escape", "back") {
+    "Cancel" => tab.click("Cancel")
+    "escape" => tab.press("escape")
+    else => tab.back()
+  }
+
+  expect tab.count(css("dialog")) == 0 and tab.stored(:unsent, "trace-book") is none
+  tab.click("Journal")
+  tab.click("Strike out the last entry")
+  expect tab.value("Reason") == ""
+}
+
+test "a stray Enter strikes nothing out" {
+  tab = open_in("en", "/journal", entries: family_book().entries)
+  tab.click("Strike out the last entry")
+  tab.press("enter")
+  expect tab.count(css("dialog")) == 0 and tab.count(css("tbody s")) == 0
+  strike(tab)
+  expect tab.count(css("tbody s")) == 1
+}
+
+test "a book of only struck lines isn't replaced without a yes that counts them" {
+  set_time_limit(120s)
+  tab = open_in("en", "/", entries: [])
+  expect tab.is_visible("Show the sample season")
+
+  // Another tab writes a line and strikes it out, and this one hasn't heard yet.
+  var changed = Saved { entries: [:grower(Grower { name: "Ayşe" })] }
+  expect changed.strike_last(copy changed.entries, reason())
+  tab.store(:unsent, "trace-book", json.encode(changed), is_heard: false)
+  tab.click("Show the sample season")
+  expect tab.is_visible("The book is open") and not tab.is_visible("Show the sample season")
+  tab.click("Journal")
+  expect tab.texts(css("tbody s")) == ["Added the grower Ayşe."]
+  expect tab.is_disabled("Strike out the last entry")
+  tab.click("Start an empty book")
+  expect tab.has_text(css("dialog p"), "with its 0 entries and 1 struck out.")
+}
+
+test "a struck line has the weights of the browser that shows it, and can be searched for" {
+  tab = open_in("tr-TR", "/journal", entries: family_book().entries)
+  strike(tab, reason: "Entered twice")
+  english = open_in("en-US", "/journal")
+  english.store(:unsent, "trace-book", tab.stored(:unsent, "trace-book"))
+  expect tab.texts(css("tbody s"))
+    == ["Boxed D-003 (0,4 kg) into C-010 (4 cartons, 0,4 kg), with no waste."]
+  expect english.texts(css("tbody s"))
+    == ["Boxed D-003 (0.4 kg) into C-010 (4 cartons, 0.4 kg), with no waste."]
+  for words in ["struck", "twice"] {
+    english.type("Search", words)
+    expect english.count(css("tbody tr")) == 1 and english.count(css("tbody s")) == 1
+  }
 }

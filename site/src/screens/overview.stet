@@ -22,7 +22,7 @@ view FirstSteps() {
     </p>
     <div class="row">
       <a class="button primary" href="/record/delivery">"Record the first delivery"</a>
-      if store.current.entries.is_empty() {
+      if store.kept.entries.is_empty() and store.kept.struck.is_empty() {
         <button on.click={store.show_sample()}>"Show the sample season"</button>
       }
     </div>
