@@ -76,6 +76,14 @@ pub fn Saved.strike_last(edit self, seen: [Entry], reason: Reason) -> Bool {
   // With no reason given, no stock is freed and no carton leaves a recall.
   claim if replayed(old @entries) is some(before) and replayed(@entries) is some(after) {
     frees_nothing(before, after) or not reason.text.is_blank()
+  } by {
+    if succeeds
+        and result
+        and reason.text.is_blank()
+        and replayed(old @entries) is some(later)
+        and replayed(@entries) is some(earlier) {
+      book.striking_is_safe(old @entries, earlier, later)
+    }
   }
 
   if @entries != seen or seen.is_empty() { return false }

@@ -1,5 +1,5 @@
 // The whole book. It changes only by taking one more entry.
-import ./acceptance { breaks_a_hold, fits }
+import ./acceptance { breaks_a_hold, fits, frees_nothing }
 import ./entries { Entry }
 import ./holds { is_held_by, is_suspect }
 import ./lab { Inquiry, InquiryId, LabTest, Reason, RuledOut }
@@ -12,6 +12,8 @@ import ./postings {
 }
 import ./records { Buyer, BuyerId, Delivery, Grower, LotId }
 import ./refusals { Refusal }
+
+part proofs/book
 
 pub type Book {
   pub readonly entries: List<Entry> = [],
@@ -86,18 +88,6 @@ pub proof fn reads_after_striking(saved: [Entry], kept: Int) {
   decreases saved.size
 
   if kept < saved.size { reads_after_striking(saved[..saved.size - 1], kept) }
-}
-
-// Later entries only add to the lots.
-proof fn lots_only_grow(saved: [Entry], kept: Int) {
-  require 0 <= kept <= saved.size
-  claim if replayed(saved) is some(later) {
-    replayed(saved[..kept]) is some(earlier) and earlier.ledger.lots.is_prefix_of(later.ledger.lots)
-  }
-
-  decreases saved.size
-
-  if kept < saved.size { lots_only_grow(saved[..saved.size - 1], kept) }
 }
 
 pub fn Book.record(edit self, entry: Entry) {
@@ -239,15 +229,6 @@ pub fn Book.needs_reason_to_strike(self) -> Bool {
 pub fn Book.under_hold(self) -> List<Bool> {
   breaches = @breaches()
   List.filled_by(@entries.size, at => @entries[at].is_despite_hold() or breaches[at])
-}
-
-proof fn Book.holds_are_settled(self, later: [Lot], id: Int) {
-  require @ledger.lots.is_prefix_of(later) and 0 <= id < @ledger.lots.size
-  claim every inquiry in @inquiries {
-    is_held_by(later, inquiry, id) == is_held_by(@ledger.lots, inquiry, id)
-  } by {
-    holds.is_settled(@ledger.lots, later, inquiry, id)
-  }
 }
 
 // Whether this entry would have been refused for a hold, by the book as it then stood.

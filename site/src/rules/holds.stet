@@ -51,6 +51,14 @@ pub proof fn is_settled(earlier: [Lot], later: [Lot], inquiry: Inquiry, id: Int)
   }
 }
 
+// A lot that's made after the tested one is held only through one of its inputs.
+pub proof fn comes_by_an_input(lots: [Lot], inquiry: Inquiry, id: Int) {
+  require inquiry.test.lot < id < lots.size and is_held_by(lots, inquiry, id)
+  claim any input in lots[id].inputs { is_held_by(lots, inquiry, input.lot) }
+
+  lineage.ancestor_comes_first(lots, inquiry.test.lot, id)
+}
+
 pub spec fn clears_nothing(before: Inquiry, after: Inquiry) -> Bool {
   after.test == before.test
     and after.withdrawal == before.withdrawal
