@@ -36,3 +36,16 @@ pub fn PortionLine.read(self, account: Ledger, mark: DecimalMark) -> Portion {
 
   Portion { lot, grams }
 }
+
+// Whether what's typed on the line couldn't be taken from its lot. A blank is only missing.
+pub fn PortionLine.is_refused(self, account: Ledger, mark: DecimalMark) -> Bool {
+  lot = @lot else return false
+  is_blank = if account.lots[lot].carton_grams is none {
+    @kilograms.is_blank(mark)
+  } else {
+    @cartons is none
+  }
+
+  portion = @read(account, mark) catch _ { return not is_blank }
+  portion.grams > account.stock[lot]
+}

@@ -23,7 +23,14 @@ pub data StepDraft {
   wants_organic: Bool = true,
 }
 
-pub data Balance { grams_in: Int, grams_out: Int, waste: Int }
+// What's refused is left out of the sums, so they don't say whether the step balances.
+pub data Balance {
+  grams_in: Int,
+  grams_out: Int,
+  waste: Int,
+  is_line_refused: Bool = false,
+  is_waste_refused: Bool = false,
+}
 
 // This is negative if more has come out than went in.
 pub fn Balance.missing(self) -> Int { @grams_in - @grams_out - @waste }
@@ -41,11 +48,15 @@ pub fn StepDraft.read(self, account: Ledger, mark: DecimalMark, date: Date) -> S
 
 // Adds up the lines that are complete so far. `read` is what reports the others.
 pub fn StepDraft.balance(self, account: Ledger, mark: DecimalMark) -> Balance {
+  waste: Int? = some(Int(@read_waste(account, mark))) catch _ { none }
   Balance {
     grams_in: @inputs.sum(line => Int(line.read(account, mark).grams) catch _ { 0 }),
     grams_out: @output_lines()
       .sum(line => Int(@read_output(account, mark, line).grams) catch _ { 0 }),
-    waste: Int(@read_waste(account, mark)) catch _ { 0 },
+    waste: waste else 0,
+    is_line_refused: @inputs.any(line => line.is_refused(account, mark))
+      or @output_lines().any(line => @is_output_refused(account, mark, line)),
+    is_waste_refused: waste is none,
   }
 }
 
@@ -80,6 +91,13 @@ fn StepDraft.read_output(self, account: Ledger, mark: DecimalMark, line: OutputL
   carton_grams = typed.weight(line.carton_kilograms, mark, "the weight of a carton")
   grams = typed.cartons_weight(line.cartons, carton_grams, "the number of cartons filled")
   Output { grade, grams, carton_grams }
+}
+
+fn StepDraft.is_output_refused(self, account: Ledger, mark: DecimalMark, line: OutputLine) -> Bool {
+  if @kind != :box { return line.kilograms.is_refused(mark) }
+  if line.cartons is none { return line.carton_kilograms.is_refused(mark) }
+  _ = @read_output(account, mark, line) catch _ { return not line.carton_kilograms.is_blank(mark) }
+  false
 }
 
 fn StepDraft.read_waste(self, account: Ledger, mark: DecimalMark) -> GramsOrZero {

@@ -23,6 +23,16 @@ pub fn TypedWeight.filled_in(grams: Int) -> TypedWeight {
   TypedWeight { with_point: Kilograms.units(grams), with_comma: weights.write_with_comma(grams) }
 }
 
+// With a decimal point, text that isn't a number seems blank too. See `unread_text`.
+pub fn TypedWeight.is_blank(self, mark: DecimalMark) -> Bool {
+  if mark == :point { @with_point is none } else { unicode.trim(@with_comma).is_empty() }
+}
+
+pub fn TypedWeight.is_refused(self, mark: DecimalMark) -> Bool {
+  _ = weight(self, mark, "it") catch _ { return not @is_blank(mark) }
+  false
+}
+
 pub fn weight(given: TypedWeight, mark: DecimalMark, what: Str) -> Grams {
   claim every grams: Grams {
     if given.says(mark, grams) { succeeds and result == grams }
