@@ -1,4 +1,10 @@
-import test_tabs { css, open_tab }
+import test_tabs { BrowserTab, css, open_tab }
+import time { Date }
+import ../browsers { last_saved, open_in }
+import ../rules/entries { Entry }
+import ../rules/fixtures { failed_test, family_book, shipment }
+import ../rules/lab { Reason }
+import ../rules/records { Buyer }
 
 with test_tabs
 
@@ -65,4 +71,70 @@ test "a printed recall has every buyer, carton and path, and no buttons" {
   printed = tab.screen().cut_text("Forward: buyers to tell").1 else ""
   expect listed.size > 20 and listed.all(text => printed.contains(text))
   expect not printed.contains("Mark as told") and not printed.contains("Rule out")
+}
+
+fn rule_out(tab: BrowserTab, code: Str) {
+  tab.click("Rule out {code}")
+  tab.type("Why it can't be the source", "It tested clean")
+  tab.click("Rule it out")
+}
+
+fn withdraw(tab: BrowserTab) {
+  tab.click("Withdraw the result")
+  tab.type("Why the result doesn't stand", "It tested clean")
+  tab.click("Withdraw it")
+}
+
+// The buyers to tell, the cartons to recall and the stock on hold.
+fn figures(tab: BrowserTab) -> List<Text> { tab.texts(css(".stats dd"))[..3] }
+
+test "with two recalls open, working on the earlier one leaves the later alone" {
+  set_time_limit(120s)
+  later = open_tab("/record/test?lot=4")
+  later.click("Failed")
+  later.click("Record the test")
+  untouched: List<Text> = ["2", "150", "381 kg"]
+  tab = open_tab("/tests/2")
+  tab.click("Mark Harrow Foods as told")
+  expect figures(tab)[0] == "3" and figures(later) == untouched
+  for code in ["D-003", "D-002"] { rule_out(tab, code) }
+  expect figures(tab)[2] == "725.5 kg" and figures(later) == untouched
+  tab.click("Suspect D-002 again")
+  expect figures(tab)[1..] == ["136", "1,241 kg"] and figures(later) == untouched
+  withdraw(tab)
+  tab.click("Overview")
+  expect tab.texts(css(".stats div"))[3] == "On hold 381 kg" and figures(later) == untouched
+}
+
+// The three recalls are alike, so the book would take a wrong test, lot or buyer without a word.
+test "each button of each recall records its own test, and its own lot or buyer" {
+  set_time_limit(240s)
+  var entries =
+    family_book().entries + [:buyer(Buyer { name: "Anzu" }), :buyer(Buyer { name: "Kuzey" })]
+  for buyer in 0..3 { entries.push(:shipment(shipment(6, 100, buyer: buyer))) }
+  for _ in 0..3 { entries.push(:lab_test(failed_test(6))) }
+  sources: List<(Size, Text)> = [(0, "D-001"), (1, "D-002"), (3, "B-004")]
+  tab = open_in("en", "/lots", entries: entries)
+  today = Date.of(2027, 3, 1) else panic("March has a first")
+  given = Reason { date: today, text: "It tested clean" }
+  for id in [1, 0, 2] {
+    tab.visit("/tests/{id + 1}")
+    for (buyer, name) in [(1, "Anzu"), (2, "Kuzey"), (0, "Nordfrucht")] {
+      tab.click("Mark {name} as told")
+      expect last_saved(tab) == Entry.tell(id, buyer, today)
+    }
+
+    for (lot, code) in sources {
+      rule_out(tab, code)
+      expect last_saved(tab) == Entry.rule_out(id, lot, given)
+    }
+
+    for (lot, code) in [sources[1], sources[2], sources[0]] {
+      tab.click("Suspect {code} again")
+      expect last_saved(tab) == Entry.suspect_again(id, lot, today)
+    }
+
+    withdraw(tab)
+    expect last_saved(tab) == Entry.withdraw(id, given)
+  }
 }
