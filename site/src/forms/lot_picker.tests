@@ -1,4 +1,4 @@
-import test_tabs { css }
+import test_tabs { css, open_tab }
 import ../browsers { last_saved, open_in }
 import ../rules/entries { Entry }
 import ../rules/fixtures { blend, delivery }
@@ -30,4 +30,20 @@ test "the code of a lot that has run out doesn't choose another" {
   tab.press("enter")
   expect tab.value("Lot 1") == "d-100"
   expect tab.texts(css("form [role=alert]")) == ["Choose a lot from the list on each line."]
+}
+
+test "words that only describe a lot put a failed test on none" {
+  set_time_limit(120s)
+  tab = open_tab("/record/test")
+  tab.click("Failed")
+  for typed in ["Size 2, boxed", "Fatma Çelik", "C-01", "014"] {
+    tab.type("Tested lot", typed)
+    tab.click("Record the test")
+    expect tab.texts(css("form [role=alert]")) == ["Choose the tested lot from the list."]
+    expect last_saved(tab) is none
+  }
+
+  tab.type("Tested lot", "c-014")
+  tab.click("Record the test")
+  expect last_saved(tab) is some(:lab_test(recorded)) and recorded.lot == 13
 }

@@ -9,6 +9,14 @@ pub fn caption(register: Book, id: LotId) -> Text {
 }
 
 pub fn is_named(register: Book, id: LotId, typed: Str) -> Bool {
+  // No words name a lot unless they begin with its whole code, and that alone is enough.
+  spec code = words.code(register, id)
+  claim if result {
+    typed.size >= code.size and typed.bytes[..code.size].equals_no_case_ascii(code)
+  }
+
+  claim if typed == code { result }
+
   typed.equals_no_case_ascii(words.code(register, id)) or typed == caption(register, id)
 }
 
