@@ -227,6 +227,13 @@ pub fn Book.needs_reason_to_strike(self) -> Bool {
 
 // Marks each entry that was recorded under a hold, whether or not it says so.
 pub fn Book.under_hold(self) -> List<Bool> {
+  claim result.size == @entries.size
+  claim if @reads_back() {
+    every at, entry in @entries {
+      result[at] == (entry.is_despite_hold() or is_breach(@entries, at))
+    }
+  }
+
   breaches = @breaches()
   List.filled_by(@entries.size, at => @entries[at].is_despite_hold() or breaches[at])
 }
