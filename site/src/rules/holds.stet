@@ -45,7 +45,10 @@ pub proof fn is_settled(earlier: [Lot], later: [Lot], inquiry: Inquiry, id: Int)
         and is_suspect(earlier, inquiry, source)
         and descends(earlier, id, source))
   } by {
+    // The tested lot has the same ancestors as before.
     lineage.descent_is_settled(earlier, later, inquiry.test.lot, source)
+
+    // So has this one, and none of them is new.
     lineage.descent_is_settled(earlier, later, id, source)
     lineage.ancestor_comes_first(earlier, id, source)
   }
