@@ -176,13 +176,13 @@ pub fn Book.breaches(self) -> List<Bool> {
   }
 
   // `held` has what each test held at the time. It covers the lots that were made later too, so it
-  // only changes when that test does.
+  // only changes when that test does. Most tests pass, and get an empty list.
   var before = Book(), held = List<List<Bool>>(), found = List<Bool>()
   for at, entry in @entries {
     invariant before.entries == @entries[..at] and before.reads_back()
     invariant held.size == before.inquiries.size and every number, marks in held {
-      marks.size == @ledger.lots.size and every id in 0..marks.size {
-        marks[id] == is_held_by(@ledger.lots, before.inquiries[number], id)
+      every id in 0..@ledger.lots.size {
+        (marks.get(id) == true) == is_held_by(@ledger.lots, before.inquiries[number], id)
       }
     }
 
@@ -193,18 +193,21 @@ pub fn Book.breaches(self) -> List<Bool> {
 
     proof lots_only_grow(@entries, at)
     prove every id in 0..before.ledger.lots.size {
-      if @reads_back() { held.any(marks => marks[id]) == before.is_held(id) }
+      if @reads_back() {
+        held.any(marks => marks.get(id) == true) == before.is_held(id)
+      }
     } by {
       if @reads_back() { before.holds_are_settled(@ledger.lots, id) }
     }
 
-    found.push(entry.needs_free().any(portion => held.any(marks => marks[portion.lot])))
+    found.push(entry.needs_free().any(portion => held.any(marks => marks.get(portion.lot) == true)))
     spec earlier = before
     before.apply(entry) catch _ { panic("a book's own entries read back") }
     prove if @reads_back() { found[at] == breaks_a_hold(earlier, entry) }
     prove if @reads_back() { found[at] == is_breach(@entries, at) }
 
     match entry {
+      :lab_test(lab_test) if not lab_test.has_failed => held.push([])
       :lab_test(lab_test) => held.push(holds.held_by(@ledger.lots, Inquiry { test: lab_test }))
       :rule_out(id, _, _) | :suspect_again(id, _, _) | :withdraw(id, _) =>
         held[id] = holds.held_by(@ledger.lots, before.inquiries[id])
