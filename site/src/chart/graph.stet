@@ -19,8 +19,9 @@ const thickest = 20.0
 // Draws the lots that are `shown`, and the buyers of those that are also marked in `shipped`.
 pub fn draw(ledger: Ledger, shown: [Bool], shipped: [Bool]) -> Graph {
   var places = Map<Node, Size>(), flows = Map<(Node, Node), Int>(), cartons = Map<Node, Int>()
-  for id, lot in ledger.lots {
+  for id in lineage.in_order(ledger.lots) {
     if not shown[id] { continue }
+    lot = ledger.lots[id]
     add_card(edit places, :lot(id))
     for input in lot.inputs {
       if shown[input.lot] {

@@ -10,7 +10,7 @@ import ./report { Report }
 pub view Sources(found: Report) {
   var ruling_out: LotId? = none
   live tested = words.code(store.current, found.inquiry.test.lot)
-  live fractions = shares.within(store.lots, found.inquiry.test.lot)
+  live fractions = shares.within(store.ledger.lots, found.inquiry.test.lot)
 
   <p class="muted">
     if found.sources.is_empty() {

@@ -117,15 +117,18 @@ pub spec fn explains(lots: [Lot], inquiry: Inquiry, trail: Trail, id: Int) -> Bo
     and is_path(lots, trail.to_held, trail.source, id)
 }
 
-// Of the suspects that a lot descends from, this takes the latest. That's the tested lot if it's
-// one of them, and the two paths then have only their first lot in common.
+// Of the suspects that a lot descends from, this takes the last by rank. That's the tested lot if
+// it's one of them, and the two paths then have only their first lot in common.
 pub fn trail(lots: [Lot], inquiry: Inquiry, id: LotId) -> Trail {
   proved require are_in_order(lots) and is_held_by(lots, inquiry, id)
   require inquiry.test.lot < lots.size and id < lots.size
   claim explains(lots, inquiry, result, id)
 
+  // A lot that has the tested one in it is never passed off as only sharing a source with it.
+  claim (result.source == inquiry.test.lot) == descends(lots, id, inquiry.test.lot)
+
   (suspected, ancestors) = (suspects(lots, inquiry), ancestors_of(lots, id))
-  for source in reverse 0..lots.size {
+  for _, source in reverse lineage.in_order(lots) {
     if suspected[source] and ancestors[source] {
       to_tested = lineage.path(lots, source, inquiry.test.lot)
       return Trail { source, to_tested, to_held: lineage.path(lots, source, id) }

@@ -18,10 +18,11 @@ pub type Ledger {
 }
   // Each step's inputs equal its outputs plus its recorded loss.
   claim every step in @steps { is_balanced(step) }
-  // A lot is made from earlier lots, and is organic only if every one of them is.
-  claim every id, lot in @lots {
+  claim lineage.are_in_order(@lots)
+  // A lot is organic only if every one that it was made from is.
+  claim every lot in @lots {
     every input in lot.inputs {
-      input.lot < id and (not lot.is_organic or @lots[input.lot].is_organic)
+      input.lot < @lots.size and (not lot.is_organic or @lots[input.lot].is_organic)
     }
   }
   // A lot that wasn't delivered names a step that has its inputs, of which there's at least one.
@@ -84,8 +85,8 @@ pub fn Ledger.new() -> Ledger { Ledger {} }
 pub proof fn organic_all_the_way_back(ledger: Ledger, id: Int, ancestor: Int) {
   require 0 <= id < ledger.lots.size and ledger.lots[id].is_organic
   require lineage.descends(ledger.lots, id, ancestor)
-  claim 0 <= ancestor <= id and ledger.lots[ancestor].is_organic
-  decreases id
+  claim 0 <= ancestor < ledger.lots.size and ledger.lots[ancestor].is_organic
+  decreases ledger.lots[id].rank
 
   if id != ancestor {
     organic_all_the_way_back(ledger, lineage.parent_toward(ledger.lots, id, ancestor), ancestor)
@@ -105,6 +106,7 @@ pub fn Ledger.receive(edit self, delivery: Delivery) {
   claim @steps == old @steps and @consignments == old @consignments
 
   @lots.push(Lot {
+    rank: @lots.size,
     date: delivery.date,
     origin: :delivered(delivery.grower, delivery.note),
     inputs: [],
@@ -150,8 +152,10 @@ pub fn Ledger.process(edit self, step: Step) {
   }
 
   draw(edit @stock, step.inputs)
-  number = @steps.size
-  @lots.append(step.outputs.map(output => lot_from(step, number, output)))
+  (number, first) = (@steps.size, @lots.size)
+  @lots.append(
+    List.filled_by(step.outputs.size, i => lot_from(step, number, step.outputs[i], first + i))
+  )
   @stock.append(step.outputs.map(output => Int(output.grams)))
   @steps.push(step)
 }
@@ -290,8 +294,9 @@ fn has_fitting_outputs(step: Step) -> Bool {
   }
 }
 
-fn lot_from(step: Step, number: Size, output: Output) -> Lot {
+fn lot_from(step: Step, number: Size, output: Output, rank: Size) -> Lot {
   Lot {
+    rank,
     date: step.date,
     origin: :made(step.kind, number),
     inputs: step.inputs,

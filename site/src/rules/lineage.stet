@@ -3,20 +3,48 @@ import ./lots { Lot }
 import ./records { LotId }
 
 // Whether some of `ancestor` went into the lot, by any number of steps. A lot counts as its own
-// ancestor.
+// ancestor. The ranks are only here to end the recursion, and `are_in_order` lets every input by.
 pub spec fn descends(lots: [Lot], id: Int, ancestor: Int) -> Bool {
-  decreases max(id, 0)
+  decreases rank_of(lots, id)
 
   if id == ancestor { return true }
-  0 <= id < lots.size
-    and any input in lots[id].inputs { input.lot < id and descends(lots, input.lot, ancestor) }
+  0 <= id < lots.size and any input in lots[id].inputs {
+    is_ranked_below(lots, input.lot, id) and descends(lots, input.lot, ancestor)
+  }
 }
 
-// Each lot comes after those that it was made from, so one pass over the lots follows every line.
+pub spec fn rank_of(lots: [Lot], id: Int) -> Int {
+  if 0 <= id < lots.size { lots[id].rank } else { 0 }
+}
+
+pub spec fn is_ranked_below(lots: [Lot], lower: Int, higher: Int) -> Bool {
+  0 <= lower < lots.size and 0 <= higher < lots.size and lots[lower].rank < lots[higher].rank
+}
+
+// Each lot has a rank of its own, above those that it was made from. So one pass over the lots, by
+// rank, follows every line.
 pub spec fn are_in_order(lots: [Lot]) -> Bool {
-  every id, lot in lots {
-    every input in lot.inputs { input.lot < id }
+  have_own_ranks(lots) and every id, lot in lots {
+    every input in lot.inputs { is_ranked_below(lots, input.lot, id) }
   }
+}
+
+pub spec fn have_own_ranks(lots: [Lot]) -> Bool {
+  every id, lot in lots {
+    lot.rank < lots.size and every other in 0..id { lots[other].rank != lot.rank }
+  }
+}
+
+// Lists the lots by rank.
+pub fn in_order(lots: [Lot]) -> List<LotId> {
+  proved require have_own_ranks(lots)
+  claim result.size == lots.size
+  claim every id, lot in lots { result[lot.rank] == id }
+  claim every id in result { id < lots.size }
+
+  var order = List<LotId>.filled(lots.size, 0)
+  for id, lot in lots { order[lot.rank] = id }
+  order
 }
 
 // Whether each lot on the path went straight into the next.
@@ -35,9 +63,9 @@ pub fn descendants(lots: [Lot], roots: [Bool]) -> List<Bool> {
     result[id] == any root in 0..lots.size { roots[root] and descends(lots, id, root) }
   }
 
-  var marks = List<Bool>()
-  for id, lot in lots {
-    marks.push(roots[id] or lot.inputs.any(input => marks[input.lot]))
+  var marks: List<Bool> = copy roots
+  for id in in_order(lots) {
+    if lots[id].inputs.any(input => marks[input.lot]) { marks[id] = true }
   }
 
   marks
@@ -60,14 +88,16 @@ pub fn ancestors_of(lots: [Lot], leaf: LotId) -> List<Bool> {
   claim every id in 0..lots.size { result[id] == descends(lots, leaf, id) }
 
   var marks = List.filled_by(lots.size, id => id == leaf)
-  for id in reverse 0..lots.size {
+  order = in_order(lots)
+  for rank in reverse 0..lots.size {
     invariant every other in 0..lots.size {
       if marks[other] { descends(lots, leaf, other) }
     }
 
     // No ancestor is missed, since each marked lot that the loop has passed has its inputs marked.
-    invariant has_parents_marked(lots, marks, id)
+    invariant has_parents_marked(lots, marks, rank)
 
+    id = order[rank]
     if not marks[id] { continue }
     prove every input in lots[id].inputs { descends(lots, leaf, input.lot) } by {
       descent_is_transitive(lots, leaf, id, input.lot)
@@ -129,8 +159,8 @@ pub fn path(lots: [Lot], from: LotId, to: LotId) -> List<LotId> {
 
 spec fn has_parents_marked(lots: [Lot], marks: [Bool], from: Int) -> Bool {
   marks.size == lots.size and every id in 0..lots.size {
-    if id >= from and marks[id] {
-      every input in lots[id].inputs { input.lot < id and marks[input.lot] }
+    if lots[id].rank >= from and marks[id] {
+      every input in lots[id].inputs { input.lot < lots.size and marks[input.lot] }
     }
   }
 }

@@ -6,7 +6,9 @@ pub type Origin = delivered(grower: GrowerId, note: Text) | made(kind: StepKind,
 
 // `inputs` is all that went into the step that made the lot, and is empty for a delivery. Nobody
 // can tell which apricot went where, so each output of a step descends from each of its inputs.
+// `rank` is the lot's place in an order that has each lot after all that went into it.
 pub data Lot {
+  rank: Size,
   date: Date,
   origin: Origin,
   inputs: List<Portion>,

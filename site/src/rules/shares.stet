@@ -1,13 +1,16 @@
 // Estimates of how much of one lot is in another, supposing that each step mixed its inputs evenly.
 // They're only ever shown. No hold depends on them.
+import ./lineage { are_in_order, in_order }
 import ./lots { Lot }
 import ./records { LotId, Portion }
 
 // Returns the fraction of each lot that came from `source`.
 pub fn of_source(lots: [Lot], source: LotId) -> List<F64> {
+  proved require are_in_order(lots)
+
   var shares = List.filled(lots.size, 0.0)
   shares[source] = 1.0
-  for id in source + 1..lots.size {
+  for id in in_order(lots)[lots[source].rank + 1..] {
     for input in lots[id].inputs { shares[id] += shares[input.lot] * fraction(lots[id], input) }
   }
 
@@ -16,9 +19,11 @@ pub fn of_source(lots: [Lot], source: LotId) -> List<F64> {
 
 // Returns the fraction of `whole` that came from each lot.
 pub fn within(lots: [Lot], whole: LotId) -> List<F64> {
+  proved require are_in_order(lots)
+
   var shares = List.filled(lots.size, 0.0)
   shares[whole] = 1.0
-  for id in reverse 0..=whole {
+  for id in in_order(lots)[..=lots[whole].rank].reversed() {
     for input in lots[id].inputs { shares[input.lot] += shares[id] * fraction(lots[id], input) }
   }
 

@@ -37,7 +37,7 @@ view LotPage(id: LotId) {
       <Origin id={id}/>
       <Relatives
         ids={others(@ancestors, id)}
-        fractions={shares.within(store.lots, id)}
+        fractions={shares.within(store.ledger.lots, id)}
         phrase="of this lot"
       />
     </section>
@@ -51,7 +51,7 @@ view LotPage(id: LotId) {
           "A hold on this lot reaches every one of these. The shares are estimates, which suppose even mixing."
         }
       </p>
-      <Relatives ids={later} fractions={shares.of_source(store.lots, id)} phrase="from this lot"/>
+      <Relatives ids={later} fractions={shares.of_source(store.ledger.lots, id)} phrase="from this lot"/>
     </section>
   </div>
   <section>
