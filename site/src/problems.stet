@@ -20,6 +20,12 @@ pub fn explain(register: Book, refusal: Refusal, mark: DecimalMark) -> Text {
     :not_boxed(id) => "{code(register, id)} has to be boxed before it's shipped."
     :not_organic(id) => "{code(register, id)} isn't organic, so nothing made from it can be."
     :wrong_outputs => "Those outputs don't fit this kind of step."
+    :not_made(id) =>
+      "{code(register, id)} is a delivery, so no step made it that fruit could have gone into."
+    :after_batch(source, batch) => "{code(register, source)} didn't exist until {lots[source].date}, and {code(register, batch)} was made on {lots[batch].date}."
+    :own_ancestor(source, batch) if source == batch =>
+      "{code(register, source)} can't have gone into itself."
+    :own_ancestor(source, batch) => "{code(register, source)} has fruit from the step that made {code(register, batch)}, so it can't have gone into that step."
     :unbalanced(grams_in, accounted) =>
       "{mark.kg(grams_in)} went in, but the outputs and the waste come to {mark.kg(accounted)}."
     :on_hold(id) => "{code(register, id)} is on hold, so it can't be used or shipped."

@@ -6,7 +6,9 @@ import ./cartons { is_whole }
 import ./entries { Entry }
 import ./holds { is_held_by, is_suspect }
 import ./ledger { Ledger, is_balanced }
-import ./records { Output, Portion, Shipment, Step, StepKind }
+import ./lineage { descends }
+import ./lots { Lot }
+import ./records { LateTipBack, Output, Portion, Shipment, Step, StepKind }
 
 // Whether the entry keeps every rule, leaving holds aside.
 pub spec fn fits(register: Book, entry: Entry) -> Bool {
@@ -70,6 +72,30 @@ pub spec fn can_process(account: Ledger, step: Step) -> Bool {
     and step.outputs.is_empty() == (step.kind == :write_off)
     and (every output in step.outputs { can_make(step.kind, output) })
     and every input in step.inputs { account.lots[input.lot].is_organic or not step.is_organic }
+}
+
+pub spec fn can_tip_back(account: Ledger, tip: LateTipBack) -> Bool {
+  batch = account.lots.get(tip.batch) else return false
+  source = account.lots.get(tip.source) else return false
+  batch.origin is not :delivered(_, _)
+    and source.date <= batch.date
+    and not is_downstream(account.lots, tip.source, tip.batch)
+    and if tip.grams is some(grams) {
+      grams <= account.stock[tip.source] and is_whole(source, grams)
+    }
+}
+
+// Whether the lot came out of the step that made the batch, or descends from one that did.
+pub spec fn is_downstream(lots: [Lot], id: Int, batch: Int) -> Bool {
+  any output in 0..lots.size {
+    is_made_with(lots, output, batch) and descends(lots, id, output)
+  }
+}
+
+pub spec fn is_made_with(lots: [Lot], id: Int, batch: Int) -> Bool {
+  lots.get(id)?.origin is some(:made(_, step))
+    and lots.get(batch)?.origin is some(:made(_, batch_step))
+    and step == batch_step
 }
 
 pub spec fn can_ship(account: Ledger, shipment: Shipment) -> Bool {

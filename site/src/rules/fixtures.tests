@@ -3,7 +3,8 @@ import time { Date }
 import ./book { Book }
 import ./lab { LabTest, Reason }
 import ./ledger { Ledger }
-import ./records { Buyer, Delivery, Grower, LotId, Output, Portion, Shipment, Step }
+import ./records { Buyer, Delivery, Grower, LateTipBack, LotId, Output, Portion, Shipment, Step }
+import ./weights { Grams }
 
 pub fn august(day: Int) -> Date { Date.of(2026, 8, day) else panic("August has 31 days") }
 
@@ -30,6 +31,11 @@ pub fn boxing(lot: LotId, cartons: Int, carton_grams: Int) -> Step {
 
 pub fn shipment(lot: LotId, grams: Int, buyer: Int = 0) -> Shipment {
   Shipment { date: august(10), buyer, portions: [Portion { lot, grams }] }
+}
+
+// With no `grams`, it wasn't weighed.
+pub fn late(source: LotId, batch: LotId, grams: Grams? = none) -> LateTipBack {
+  LateTipBack { batch, source, grams, reason: Reason { date: august(25), text: "Ali remembered" } }
 }
 
 pub fn ledger_of(deliveries: [Delivery], steps: [Step] = []) -> Ledger {

@@ -1,19 +1,22 @@
 // The account of all the fruit: each lot, how it was made, and how much of it is left.
 import time { Date }
-import ./acceptance { can_process, can_ship, can_take }
+import ./acceptance { can_process, can_ship, can_take, can_tip_back, is_downstream, is_made_with }
 import ./cartons { comes_before, has_left, is_next, is_whole }
 import ./lineage
-import ./lots { Consignment, Lot }
-import ./postings { as_made, as_shipped, made_by, shipped_by }
-import ./records { Delivery, LotId, Output, Portion, Shipment, Step }
+import ./lots { Consignment, Ingredient, Lot }
+import ./postings { as_ingredients, as_made, as_shipped, made_by, on_time, shipped_by }
+import ./records { Delivery, LateTipBack, LotId, Output, Portion, Shipment, Step }
 import ./refusals { Refusal }
 
-// `stock` has the grams that are left of each lot.
+// `stock` has the grams that are left of each lot. `steps` are as they were written, and `waste`
+// has the grams that each one lost, with its late tip backs counted.
 pub type Ledger {
   pub readonly lots: List<Lot> = [],
   pub readonly stock: List<Int> = [],
   pub readonly deliveries: List<Delivery> = [],
   pub readonly steps: List<Step> = [],
+  pub readonly waste: List<Int> = [],
+  pub readonly late_tip_backs: List<LateTipBack> = [],
   pub readonly consignments: List<Consignment> = [],
 }
   // Each step's inputs equal its outputs plus its recorded loss.
@@ -26,12 +29,16 @@ pub type Ledger {
     }
   }
   // A lot that wasn't delivered names a step that has its inputs, of which there's at least one.
+  // That step still balances with the late ones counted.
+  claim @waste.size == @steps.size
   claim every lot in @lots {
     if lot.origin is :made(kind, number) {
       @steps.get(number) is some(step)
         and step.kind == kind
-        and step.inputs == lot.inputs
-        and lot.inputs.size > 0
+        and as_ingredients(step.inputs) == on_time(lot.inputs)
+        and step.inputs.size > 0
+        and lot.inputs.sum(input => input.grams)
+          == step.outputs.sum(output => output.grams) + @waste[number]
     }
   }
   // No lot gives more than it had.
@@ -41,16 +48,18 @@ pub type Ledger {
   claim every step in @steps {
     every input in step.inputs { input.lot < @lots.size }
   }
+  claim every tip in @late_tip_backs { tip.source < @lots.size }
   // Every gram of each lot is still in stock, or was shipped, or went into a step.
   claim every id, lot in @lots {
     lot.grams
       == @stock[id]
         + shipped_from(@consignments, id)
         + @steps.sum(step => taken_from(step.inputs, id))
+        + tipped_from(@late_tip_backs, id)
   }
   // Every gram that was delivered is in stock, shipped or recorded as lost.
   claim @deliveries.sum(delivery => delivery.grams)
-    == @stock.sum() + @consignments.sum(sent => sent.grams) + @steps.sum(step => step.loss)
+    == @stock.sum() + @consignments.sum(sent => sent.grams) + @waste.sum()
   // A boxed lot only ever has whole cartons.
   claim every id, lot in @lots { is_whole(lot, lot.grams) and is_whole(lot, @stock[id]) }
   claim every sent in @consignments { has_left(sent, @lots[sent.lot], @stock[sent.lot]) }
@@ -69,6 +78,10 @@ pub spec fn shipped_from(consignments: [Consignment], id: Int) -> Int {
 
 pub spec fn taken_from(portions: [Portion], id: Int) -> Int {
   portions.sum(portion => if portion.lot == id { portion.grams } else { 0 })
+}
+
+pub spec fn tipped_from(tips: [LateTipBack], id: Int) -> Int {
+  tips.sum(tip => if tip.source == id { tip.grams else 0 } else { 0 })
 }
 
 // Whether each portion has come out of its own lot's stock.
@@ -104,6 +117,7 @@ pub fn Ledger.receive(edit self, delivery: Delivery) {
   claim @lots.map(as_made) == (old @lots).map(as_made) + made_by(:delivery(delivery))
   claim @deliveries == old @deliveries + [delivery]
   claim @steps == old @steps and @consignments == old @consignments
+  claim @waste == old @waste and @late_tip_backs == old @late_tip_backs
 
   @lots.push(Lot {
     rank: @lots.size,
@@ -133,7 +147,9 @@ pub fn Ledger.process(edit self, step: Step) {
   claim if succeeds {
     @lots.size == old @lots.size + step.outputs.size and every i, output in step.outputs {
       lot = @lots[old @lots.size + i]
-      lot.grams == output.grams and lot.inputs == step.inputs and lot.is_organic == step.is_organic
+      lot.grams == output.grams
+        and lot.inputs == as_ingredients(step.inputs)
+        and lot.is_organic == step.is_organic
     }
   }
 
@@ -141,7 +157,9 @@ pub fn Ledger.process(edit self, step: Step) {
     @lots.map(as_made) == (old @lots).map(as_made) + made_by(:step(step))
   }
 
+  claim if succeeds { @waste == old @waste + [step.loss] }
   claim @deliveries == old @deliveries and @consignments == old @consignments
+  claim @late_tip_backs == old @late_tip_backs
 
   @check_available(step.inputs, step.date)
   if not has_fitting_outputs(step) { fail Refusal.wrong_outputs }
@@ -157,13 +175,93 @@ pub fn Ledger.process(edit self, step: Step) {
     List.filled_by(step.outputs.size, i => lot_from(step, number, step.outputs[i], first + i))
   )
   @stock.append(step.outputs.map(output => Int(output.grams)))
+  @waste.push(step.loss)
   @steps.push(step)
+}
+
+pub fn Ledger.tip_back_late(edit self, tip: LateTipBack) {
+  claim succeeds == can_tip_back(old self, tip)
+  claim if fails {
+    identical(self, old self)
+  } else {
+    @late_tip_backs == old @late_tip_backs + [tip]
+  }
+
+  // The source becomes an ingredient of each of the step's outputs, and of no other lot.
+  claim @lots.size == old @lots.size
+  claim if succeeds {
+    added = Ingredient { lot: tip.source, grams: tip.grams else 0, is_late: true }
+    every id, before in old @lots {
+      @lots[id].inputs
+        == if is_made_with(old @lots, id, tip.batch) {
+          before.inputs + [added]
+        } else {
+          before.inputs
+        }
+    }
+  }
+
+  // A source that isn't organic takes the label from all that it reaches, and from nothing else.
+  claim if succeeds {
+    every id, before in old @lots {
+      is_lost = before.is_organic
+        and not (old @lots)[tip.source].is_organic
+        and is_downstream(old @lots, id, tip.batch)
+      @lots[id].is_organic == (before.is_organic and not is_lost)
+        and @lots[id].label_lost_to == if is_lost { some(tip) } else { before.label_lost_to }
+    }
+  }
+
+  // What was weighed goes from the source's stock to that step's waste.
+  claim if succeeds {
+    grams = tip.grams else 0
+    @stock == (old @stock).with_item_at(tip.source, (old @stock)[tip.source] - grams)
+      and @lots[tip.batch].origin is :made(_, step)
+      and @waste == (old @waste).with_item_at(step, (old @waste)[step] + grams)
+  }
+
+  // No lot's code or weight changes, and nor does any shipped carton's number.
+  claim every id, before in old @lots { @lots[id].origin == before.origin }
+  claim @lots.map(as_made) == (old @lots).map(as_made)
+  claim @deliveries == old @deliveries and @steps == old @steps
+  claim @consignments == old @consignments
+
+  if max(tip.batch, tip.source) >= @lots.size { fail Refusal.unknown_lot }
+  :made(_, step) = @lots[tip.batch].origin else fail Refusal.not_made(tip.batch)
+  date = @lots[tip.batch].date
+  if @lots[tip.source].date > date { fail Refusal.after_batch(tip.source, tip.batch) }
+  reached = lineage.descendants(@lots, @lots.map(lot => lot.is_output_of(step)))
+  if reached[tip.source] { fail Refusal.own_ancestor(tip.source, tip.batch) }
+  if tip.grams is some(grams) { @check_available([Portion { lot: tip.source, grams }], date) }
+
+  mix_in(edit @lots, tip, step, reached)
+  @stock[tip.source] -= tip.weighed_grams()
+  @waste[step] += tip.weighed_grams()
+  @late_tip_backs.push(tip)
+}
+
+// `reached` marks the step's outputs and their descendants, which now have to follow the source.
+fn mix_in(edit lots: List<Lot>, tip: LateTipBack, step: Size, reached: [Bool]) {
+  ranks = lineage.ranks_with_last(lots, reached)
+  is_conventional = not lots[tip.source].is_organic
+  for id in 0..lots.size {
+    edit lot = lots[id]
+    lot.rank = ranks[id]
+    if lot.is_output_of(step) {
+      lot.inputs.push(Ingredient { lot: tip.source, grams: tip.weighed_grams(), is_late: true })
+    }
+
+    if reached[id] and is_conventional and lot.is_organic {
+      (lot.is_organic, lot.label_lost_to) = (false, tip)
+    }
+  }
 }
 
 pub fn Ledger.ship(edit self, shipment: Shipment) {
   claim succeeds == can_ship(old self, shipment)
   claim if fails { identical(self, old self) }
   claim @lots == old @lots and @deliveries == old @deliveries and @steps == old @steps
+  claim @waste == old @waste and @late_tip_backs == old @late_tip_backs
 
   claim if succeeds { is_drawn(old @stock, @stock, shipment.portions) }
 
@@ -180,6 +278,11 @@ pub fn Ledger.ship(edit self, shipment: Shipment) {
   claim if succeeds {
     @consignments.map(as_shipped)
       == (old @consignments).map(as_shipped) + shipped_by(:shipment(shipment))
+  }
+
+  // It leaves with the label that its lot has now.
+  claim every sent in @consignments[old @consignments.size..] {
+    sent.is_organic == @lots[sent.lot].is_organic
   }
 
   // Its carton numbers run on from the last that left the lot, whether to a buyer or into a step.
@@ -200,7 +303,7 @@ pub fn Ledger.in_stock(self) -> List<LotId> {
 }
 
 pub fn Ledger.outputs_of(self, step: Size) -> List<LotId> {
-  lineage.marked(@lots.map(lot => lot.origin is :made(_, made_by) and made_by == step))
+  lineage.marked(@lots.map(lot => lot.is_output_of(step)))
 }
 
 // Returns the grams that are left of the marked lots.
@@ -231,6 +334,7 @@ fn Ledger.consignment_of(self, shipment: Shipment, portion: Portion) -> Consignm
     grams: portion.grams,
     first_carton: @next_carton(portion.lot) else fail Refusal.not_boxed(portion.lot),
     cartons: @lots[portion.lot].cartons_in(portion.grams) else fail Refusal.not_boxed(portion.lot),
+    is_organic: @lots[portion.lot].is_organic,
   }
 }
 
@@ -299,7 +403,7 @@ fn lot_from(step: Step, number: Size, output: Output, rank: Size) -> Lot {
     rank,
     date: step.date,
     origin: :made(step.kind, number),
-    inputs: step.inputs,
+    inputs: step.inputs.map(input => Ingredient { lot: input.lot, grams: input.grams }),
     grade: output.grade,
     is_organic: step.is_organic,
     grams: output.grams,

@@ -47,6 +47,28 @@ pub fn in_order(lots: [Lot]) -> List<LotId> {
   order
 }
 
+// Returns new ranks, which put the marked lots after all the others and keep the order otherwise.
+pub fn ranks_with_last(lots: [Lot], marks: [Bool]) -> List<Size> {
+  require marks.size == lots.size
+  claim result.size == lots.size
+  claim every id, rank in result {
+    rank < lots.size and every other in 0..id { result[other] != rank }
+  }
+
+  claim every lower in 0..lots.size {
+    every higher in 0..lots.size {
+      is_kept_below = marks[lower] == marks[higher] and lots[lower].rank < lots[higher].rank
+      if is_kept_below or (marks[higher] and not marks[lower]) { result[lower] < result[higher] }
+    }
+  }
+
+  var order: List<LotId> = List.filled_by(lots.size, id => id)
+  order.sort_by(id => lots[id].rank + if marks[id] { lots.size } else { 0 })
+  var ranks = List<Size>.filled(lots.size, 0)
+  for rank, id in order { ranks[id] = rank }
+  ranks
+}
+
 // Whether each lot on the path went straight into the next.
 pub spec fn is_path(lots: [Lot], path: [LotId], from: Int, to: Int) -> Bool {
   path.size > 0 and path[0] == from and path[path.size - 1] == to and every i in 1..path.size {

@@ -1,5 +1,5 @@
 import ./fixtures { family }
-import ./records { Portion }
+import ./lots { Ingredient }
 
 test "descendants include a lot that got a single gram" {
   expect marked(descendants_of(family().lots, 0)) == [0, 3, 4, 5, 6, 7]
@@ -21,7 +21,7 @@ test "a path follows the input that leads to the ancestor" {
 test "lines are followed by rank, even where that's against the order of the codes" {
   lots = family().lots.reversed().map(lot => Lot {
     ..lot,
-    inputs: lot.inputs.map(input => Portion { ..input, lot: 9 - input.lot }),
+    inputs: lot.inputs.map(input => Ingredient { ..input, lot: 9 - input.lot }),
   })
 
   expect in_order(lots) == [9, 8, 7, 6, 5, 4, 3, 2, 1, 0]

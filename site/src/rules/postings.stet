@@ -3,14 +3,15 @@
 import time { Date }
 import ./entries { Entry }
 import ./lab { Inquiry, LabTest, RuledOut }
-import ./lots { Consignment, Lot }
+import ./lots { Consignment, Ingredient, Lot }
 import ./records { Buyer, BuyerId, Delivery, Grower, GrowerId, Output, Portion, Step }
 
-// A lot as the journal has it. Only a delivery has a `grower`.
+// A lot as its own entry has it, which is without any late tip back. Only a delivery has a
+// `grower`.
 pub spec data Made {
   date: Date,
   grower: GrowerId?,
-  inputs: List<Portion>,
+  inputs: List<Ingredient>,
   is_organic: Bool,
   output: Output,
 }
@@ -22,10 +23,18 @@ pub spec fn as_made(lot: Lot) -> Made {
   Made {
     date: lot.date,
     grower: if lot.origin is :delivered(grower, _) { grower } else { none },
-    inputs: lot.inputs,
-    is_organic: lot.is_organic,
+    inputs: on_time(lot.inputs),
+    is_organic: lot.is_organic or lot.label_lost_to is not none,
     output: Output { grade: lot.grade, grams: lot.grams, carton_grams: lot.carton_grams },
   }
+}
+
+pub spec fn on_time(inputs: [Ingredient]) -> [Ingredient] {
+  inputs.filter(input => not input.is_late)
+}
+
+pub spec fn as_ingredients(portions: [Portion]) -> [Ingredient] {
+  portions.map(portion => Ingredient { lot: portion.lot, grams: portion.grams, is_late: false })
 }
 
 pub spec fn as_shipped(sent: Consignment) -> Shipped {
@@ -38,8 +47,13 @@ pub spec fn made_by(entry: Entry) -> [Made] {
     :delivery(Delivery { date, grower, grams, is_organic, .. }) => [
       Made { date, grower, inputs: [], is_organic, output: Output { grade: :unsorted, grams } },
     ]
-    :step(Step { date, inputs, outputs, is_organic, .. }) =>
-      outputs.map(output => Made { date, grower: none, inputs, is_organic, output })
+    :step(Step { date, inputs, outputs, is_organic, .. }) => outputs.map(output => Made {
+      date,
+      grower: none,
+      inputs: as_ingredients(inputs),
+      is_organic,
+      output,
+    })
     else => []
   }
 }

@@ -1,5 +1,6 @@
 // What the clerk writes down about growers, buyers and fruit.
 import time { Date }
+import ./lab { Reason }
 import ./weights { Grams, GramsOrZero }
 
 // Lots, growers and buyers are only ever added, so each is known by its place in its list.
@@ -61,6 +62,12 @@ pub data Step {
 pub fn Step.grams_in(self) -> Int { @inputs.sum(input => input.grams) }
 
 pub fn Step.grams_out(self) -> Int { @outputs.sum(output => output.grams) }
+
+// Some of `source` went into the step that made `batch`, and wasn't written down with that step.
+// `grams` is none if it wasn't weighed.
+pub data LateTipBack { batch: LotId, source: LotId, grams: Grams?, reason: Reason }
+
+pub fn LateTipBack.weighed_grams(self) -> GramsOrZero { @grams else 0 }
 
 // Each portion is a whole number of cartons. `reference` is an invoice's or a container's number.
 // `despite_hold` is as for a step.

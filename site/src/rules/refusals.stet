@@ -11,6 +11,9 @@ pub type Refusal =
   | not_boxed(LotId)
   | not_organic(LotId)
   | wrong_outputs
+  | not_made(LotId)
+  | after_batch(source: LotId, batch: LotId)
+  | own_ancestor(source: LotId, batch: LotId)
   | unbalanced(grams_in: Int, grams_accounted: Int)
   | on_hold(LotId)
   | unknown_party

@@ -1,8 +1,8 @@
 // Estimates of how much of one lot is in another, supposing that each step mixed its inputs evenly.
 // They're only ever shown. No hold depends on them.
 import ./lineage { are_in_order, in_order }
-import ./lots { Lot }
-import ./records { LotId, Portion }
+import ./lots { Ingredient, Lot }
+import ./records { LotId }
 
 // Returns the fraction of each lot that came from `source`.
 pub fn of_source(lots: [Lot], source: LotId) -> List<F64> {
@@ -30,7 +30,7 @@ pub fn within(lots: [Lot], whole: LotId) -> List<F64> {
   shares
 }
 
-fn fraction(lot: Lot, input: Portion) -> F64 {
+fn fraction(lot: Lot, input: Ingredient) -> F64 {
   F64(input.grams) / F64(lot.inputs.sum(each => each.grams))
 }
 

@@ -51,7 +51,11 @@ view LotPage(id: LotId) {
           "A hold on this lot reaches every one of these. The shares are estimates, which suppose even mixing."
         }
       </p>
-      <Relatives ids={later} fractions={shares.of_source(store.ledger.lots, id)} phrase="from this lot"/>
+      <Relatives
+        ids={later}
+        fractions={shares.of_source(store.ledger.lots, id)}
+        phrase="from this lot"
+      />
     </section>
   </div>
   <section>

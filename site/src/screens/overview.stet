@@ -71,6 +71,6 @@ view Totals() {
     <div><dt>"Shipped"</dt><dd>{kg(store.ledger.consignments.sum(sent => sent.grams))}</dd></div>
     <div><dt>"Free in stock"</dt><dd>{kg(@in_stock - @on_hold)}</dd></div>
     <div><dt>"On hold"</dt><dd class.danger={@on_hold > 0}>{kg(@on_hold)}</dd></div>
-    <div><dt>"Waste"</dt><dd>{kg(store.ledger.steps.sum(step => step.loss))}</dd></div>
+    <div><dt>"Waste"</dt><dd>{kg(store.ledger.waste.sum())}</dd></div>
   </dl>
 }
