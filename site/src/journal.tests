@@ -11,6 +11,7 @@ test "an entry is marked just if it says that it moved held fruit, or did" (move
       :step(step) if step.kind != :write_off =>
         step.despite_hold or step.inputs.any(input => held[input.lot])
       :shipment(sent) => sent.despite_hold or sent.portions.any(portion => held[portion.lot])
+      :late_tip_back(tip) => held[tip.source]
       else => false
     }
   }
@@ -25,4 +26,24 @@ test "the doubts count each entry that lacked its mark, and each that's dated af
   expect doubts(register, august(22)) == [unmarked, "1 entry is dated after today."]
   expect doubts(register, august(19)) == [unmarked, "4 entries are dated after today."]
   expect doubts(register, august(9)) == [unmarked, "17 entries are dated after today."]
+}
+
+test "a late tip back changes no earlier line, and adds no doubt" (moves: List<Move>) {
+  register = generated(moves)
+  for at, entry in register.entries {
+    if entry is not :late_tip_back(_) { continue }
+    (before, after) = (Book.replay(register.entries[..at]), Book.replay(register.entries[..=at]))
+    expect lines(after, [], :point)[..at] == lines(before, [], :point)
+    expect doubts(after, august(31)) == doubts(before, august(31))
+  }
+}
+
+// Lot 9 is free until lot 6, which is held, turns out to have gone into it.
+test "a late tip back marks what takes its batch afterwards, and not what took it before" {
+  register = generated([:ship(3, false), :tip_back_late(6, 6, false), :ship(3, false)])
+  told = lines(register, [], :point)[register.entries.size - 3..]
+  expect told.map(line => line.despite_hold) == [false, true, true]
+  expect told[1].text == "Tipped back C-007 (not weighed) into C-010, recorded late."
+  expect told[1].date == august(25) and told[1].remark == "Ali remembered"
+  expect doubts(register, august(31)) == ["1 entry moved held fruit without saying so."]
 }

@@ -54,7 +54,8 @@ pub fn Saved.strike_last(edit self, seen: [Entry], reason: Reason) -> Bool {
 
   // These entries need a reason, and no others do.
   claim if old @entries == seen and seen.last() is some(last) {
-    frees = (last is :lab_test(lab_test) and lab_test.has_failed) or last is :suspect_again(_, _, _)
+    frees = (last is :lab_test(lab_test) and lab_test.has_failed)
+      or last is :suspect_again(_, _, _) | :late_tip_back(_)
     is_under_hold = last.is_despite_hold() or is_breach(seen, seen.size - 1)
     fails == (reason.text.is_blank() and (frees or is_under_hold))
   }

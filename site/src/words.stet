@@ -2,7 +2,7 @@
 import ./rules/book { Book }
 import ./rules/lab { LabTest }
 import ./rules/lots { Lot }
-import ./rules/records { Buyer, Grower, LotId, Portion }
+import ./rules/records { Buyer, Grower, LateTipBack, LotId, Portion }
 import ./rules/weights { DecimalMark }
 
 pub fn code(register: Book, id: LotId) -> Text { lots.code(register.ledger.lots, id) }
@@ -65,6 +65,12 @@ pub fn portions(register: Book, listed: [Portion], mark: DecimalMark) -> Text {
       each => "{code(register, each.lot)} ({amount(all_lots[each.lot], each.grams, mark)})"
     )
   )
+}
+
+// Gives a late tip back's source, and how much of it went in.
+pub fn tipped(register: Book, tip: LateTipBack, mark: DecimalMark) -> Text {
+  grams = tip.grams else return "{code(register, tip.source)} (not weighed)"
+  portions(register, [Portion { lot: tip.source, grams }], mark)
 }
 
 pub fn series(items: [Text]) -> Text {

@@ -37,6 +37,7 @@ pub spec fn fits(register: Book, entry: Entry) -> Bool {
         and not inquiries[id].told.has(sent)
     }
     :withdraw(id, reason) => stands(register, id) and not reason.text.is_blank()
+    :late_tip_back(tip) => can_tip_back(account, tip) and not tip.reason.text.is_blank()
   }
 }
 
@@ -48,6 +49,11 @@ pub spec fn breaks_a_hold(register: Book, entry: Entry) -> Bool {
     :shipment(shipment) => not shipment.despite_hold and has_held(register, shipment.portions)
     else => false
   }
+}
+
+// Whether the entry is a late tip back from a held lot. That has happened, so it breaks no hold.
+pub spec fn tips_back_held(register: Book, entry: Entry) -> Bool {
+  entry is :late_tip_back(tip) and register.is_held(tip.source)
 }
 
 // Whether each test still holds every lot that it held, and so recalls every carton that it did.

@@ -1,5 +1,5 @@
 // The whole book. It changes only by taking one more entry.
-import ./acceptance { breaks_a_hold, fits, frees_nothing }
+import ./acceptance { breaks_a_hold, fits, frees_nothing, tips_back_held }
 import ./entries { Entry }
 import ./holds { is_held_by, is_suspect }
 import ./lab { Inquiry, InquiryId, LabTest, Reason, RuledOut }
@@ -7,8 +7,8 @@ import ./ledger { Ledger }
 import ./lineage { descends }
 import ./lots { Consignment, Lot }
 import ./postings {
-  as_made, as_shipped, deliveries_in, is_posted_to, made_by, narrows, shipped_by, steps_in,
-  tests_in,
+  as_made, as_shipped, deliveries_in, is_posted_to, late_tip_backs_in, made_by, narrows, shipped_by,
+  steps_in, tests_in,
 }
 import ./records { Buyer, BuyerId, Delivery, Grower, LotId }
 import ./refusals { Refusal }
@@ -23,10 +23,11 @@ pub type Book {
   pub readonly inquiries: List<Inquiry> = [],
 }
   claim every inquiry in @inquiries { inquiry.test.lot < @ledger.lots.size }
-  // The book has every delivery, step, lot, shipment and test of its journal, as it was written and
-  // in that order, and has no others.
+  // The book has every delivery, step, lot, shipment, test and late tip back of its journal, as it
+  // was written and in that order, and has no others.
   claim @ledger.deliveries == @entries.flat_map(deliveries_in)
   claim @ledger.steps == @entries.flat_map(steps_in)
+  claim @ledger.late_tip_backs == @entries.flat_map(late_tip_backs_in)
   claim @ledger.lots.map(as_made) == @entries.flat_map(made_by)
   claim @ledger.consignments.map(as_shipped) == @entries.flat_map(shipped_by)
   claim @inquiries.map(inquiry => inquiry.test) == @entries.flat_map(tests_in)
@@ -133,6 +134,11 @@ pub fn Book.record(edit self, entry: Entry) {
     holds.stays_held(old @ledger.lots, @ledger.lots, inquiry, @inquiries[number], id)
   }
 
+  // A late tip back frees no lot, takes no carton out of a recall and renumbers none.
+  claim if entry is :late_tip_back(_) {
+    frees_nothing(old self, self) and @ledger.consignments == old @ledger.consignments
+  }
+
   held = @held()
   for portion in entry.needs_free() {
     if (held.get(portion.lot) else fail Refusal.unknown_lot) { fail Refusal.on_hold(portion.lot) }
@@ -175,47 +181,48 @@ pub fn Book.breaches(self) -> List<Bool> {
     every at in 0..@entries.size { result[at] == is_breach(@entries, at) }
   }
 
-  // `held` has what each test held at the time. It covers the lots that were made later too, so it
-  // only changes when that test does. Most tests pass, and get an empty list.
-  var before = Book(), held = List<List<Bool>>(), found = List<Bool>()
-  for at, entry in @entries {
-    invariant before.entries == @entries[..at] and before.reads_back()
-    invariant held.size == before.inquiries.size and every number, marks in held {
-      every id in 0..@ledger.lots.size {
-        (marks.get(id) == true) == is_held_by(@ledger.lots, before.inquiries[number], id)
-      }
-    }
+  took_held = @took_held()
+  List.filled_by(@entries.size, at => took_held[at] and @entries[at] is not :late_tip_back(_))
+}
 
-    invariant found.size == at
-    invariant if @reads_back() {
-      every done in 0..at { found[done] == is_breach(@entries, done) }
-    }
-
-    proof lots_only_grow(@entries, at)
-    prove every id in 0..before.ledger.lots.size {
-      if @reads_back() {
-        held.any(marks => marks.get(id) == true) == before.is_held(id)
-      }
-    } by {
-      if @reads_back() { before.holds_are_settled(@ledger.lots, id) }
-    }
-
-    found.push(entry.needs_free().any(portion => held.any(marks => marks.get(portion.lot) == true)))
-    spec earlier = before
-    before.apply(entry) catch _ { panic("a book's own entries read back") }
-    prove if @reads_back() { found[at] == breaks_a_hold(earlier, entry) }
-    prove if @reads_back() { found[at] == is_breach(@entries, at) }
-
-    match entry {
-      :lab_test(lab_test) if not lab_test.has_failed => held.push([])
-      :lab_test(lab_test) => held.push(holds.held_by(@ledger.lots, Inquiry { test: lab_test }))
-      :rule_out(id, _, _) | :suspect_again(id, _, _) | :withdraw(id, _) =>
-        held[id] = holds.held_by(@ledger.lots, before.inquiries[id])
-      else => {}
+// Marks each breach, and each late tip back from a lot that was held at the time.
+fn Book.took_held(self) -> List<Bool> {
+  claim result.size == @entries.size
+  claim if @reads_back() {
+    every at in 0..@entries.size {
+      result[at] == (is_breach(@entries, at) or is_late_from_held(@entries, at))
     }
   }
 
+  // `held` has what each failed test held at the time. Most tests pass, and aren't in it.
+  var before = Book(), held = Map<InquiryId, List<Bool>>(), found = List<Bool>()
+  for at, entry in @entries {
+    taken = if entry is :late_tip_back(tip) {
+      [tip.source]
+    } else {
+      entry.needs_free().map(portion => portion.lot)
+    }
+
+    found.push(taken.any(lot => held.any((_, marks) => marks[lot])))
+    before.apply(entry) catch _ { panic("a book's own entries read back") }
+    before.follow(entry, edit held)
+  }
+
   found
+}
+
+// Brings what each test holds up to date with the entry that the book has just taken.
+fn Book.follow(self, entry: Entry, edit held: Map<InquiryId, List<Bool>>) {
+  match entry {
+    :lab_test(lab_test) if lab_test.has_failed =>
+      held[@inquiries.size - 1] = holds.held_by(@ledger.lots, @inquiries[@inquiries.size - 1])
+    :rule_out(id, _, _) | :suspect_again(id, _, _) | :withdraw(id, _) =>
+      held[id] = holds.held_by(@ledger.lots, @inquiries[id])
+    :late_tip_back(_) => for id, edit marks in held {
+      marks = holds.held_by(@ledger.lots, @inquiries[id])
+    }
+    else => for _, edit marks in held { holds.mark_new_lots(@ledger.lots, edit marks) }
+  }
 }
 
 // Whether striking out the last entry could free stock, or take cartons out of a recall.
@@ -223,7 +230,7 @@ pub fn Book.needs_reason_to_strike(self) -> Bool {
   last = @entries.last() else return false
   match last {
     :lab_test(lab_test) => lab_test.has_failed
-    :suspect_again(_, _, _) => true
+    :suspect_again(_, _, _) | :late_tip_back(_) => true
     else => @under_hold().last() == true
   }
 }
@@ -233,12 +240,13 @@ pub fn Book.under_hold(self) -> List<Bool> {
   claim result.size == @entries.size
   claim if @reads_back() {
     every at, entry in @entries {
-      result[at] == (entry.is_despite_hold() or is_breach(@entries, at))
+      result[at]
+        == (entry.is_despite_hold() or is_breach(@entries, at) or is_late_from_held(@entries, at))
     }
   }
 
-  breaches = @breaches()
-  List.filled_by(@entries.size, at => @entries[at].is_despite_hold() or breaches[at])
+  took_held = @took_held()
+  List.filled_by(@entries.size, at => @entries[at].is_despite_hold() or took_held[at])
 }
 
 // Whether this entry would have been refused for a hold, by the book as it then stood.
@@ -248,11 +256,20 @@ pub spec fn is_breach(saved: [Entry], at: Int) -> Bool {
   replayed(saved[..at]) is some(before) and breaks_a_hold(before, saved[at])
 }
 
+// Whether this entry is a late tip back whose source was held, by the book as it then stood.
+pub spec fn is_late_from_held(saved: [Entry], at: Int) -> Bool {
+  require 0 <= at < saved.size
+
+  replayed(saved[..at]) is some(before) and tips_back_held(before, saved[at])
+}
+
 fn Book.apply(edit self, entry: Entry) {
   claim succeeds == fits(old self, entry)
   claim if fails { identical(self, old self) } else { @entries == old @entries + [entry] }
 
-  claim (old @ledger.lots).is_prefix_of(@ledger.lots)
+  // Only a late tip back changes a lot that's been made, and it takes no ingredient away.
+  claim if entry is not :late_tip_back(_) { (old @ledger.lots).is_prefix_of(@ledger.lots) }
+  claim lineage.keeps_inputs(old @ledger.lots, @ledger.lots)
 
   // A grower or a buyer keeps their place, and changes only by an amendment of their own.
   claim if succeeds { @growers == postings.growers_after(entry, old @growers) }
@@ -314,6 +331,10 @@ fn Book.apply(edit self, entry: Entry) {
     :suspect_again(id, lot, _) => @suspect_again(id, lot)
     :tell(id, buyer, _) => @tell(id, buyer)
     :withdraw(id, reason) => @withdraw(id, reason)
+    :late_tip_back(tip) => {
+      if tip.reason.text.is_blank() { fail Refusal.blank_reason }
+      @ledger.tip_back_late(tip)
+    }
   }
 
   @entries.push(entry)

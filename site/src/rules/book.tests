@@ -1,6 +1,7 @@
-import ./fixtures { august, blend, delivery, failed_test, family_book, reason, shipment }
+import ./fixtures { august, blend, delivery, failed_test, family_book, late, reason, shipment }
 import ./lineage { marked }
-import ./records { Shipment, Step }
+import ./records { LateTipBack, Shipment, Step }
+import ./seasons { Move, entry_for, opening }
 
 test "held stock can't be shipped or blended, but other stock can" {
   var book = family_book()
@@ -88,4 +89,91 @@ test "holds match a plain model, however lots are blended" (pairs: List<(u8, u8)
   book.record(:lab_test(failed_test(tested)))
   expect book.held() == contents.map(within => within.any(id => contents[tested].has(id)))
   expect Book.replay(book.entries) == book
+}
+
+test "a late tip back widens a hold forward and back, and leaves what was ruled out" {
+  var book = family_book()
+  book.record(:lab_test(failed_test(7)))
+  book.record(:rule_out(0, 0, reason()))
+  expect marked(book.held()) == [4, 7]
+  book.record(:late_tip_back(late(7, 8, grams: 100)))
+  expect marked(book.held()) == [4, 7, 8]
+  book.record(:late_tip_back(late(9, 7)))
+  expect marked(book.held()) == [2, 4, 7, 8, 9]
+}
+
+test "a late tip back needs a reason, and so does striking it out" {
+  var book = family_book()
+  unexplained = LateTipBack { ..late(2, 8), reason: Reason { ..reason(), text: "  " } }
+  expect book.record(:late_tip_back(unexplained)) fails Refusal.blank_reason
+  book.record(:late_tip_back(late(2, 8)))
+  expect book.needs_reason_to_strike()
+}
+
+// The model has each lot's parents and siblings, and finds its ancestors by searching afresh.
+data Kin { parents: List<Int>, siblings: List<Int> }
+
+fn ancestry(family: [Kin], id: Int) -> Set<Int> {
+  var found = Set.of([id]), waiting: List<Int> = [id]
+  while waiting.pop() is some(next) {
+    for parent in family[next].parents {
+      if not found.has(parent) { waiting.push(parent) }
+      found.add(parent)
+    }
+  }
+
+  found
+}
+
+fn add_kin(edit family: List<Kin>, entry: Entry) {
+  match entry {
+    :delivery(_) => family.push(Kin { parents: [], siblings: [] })
+    :step(step) => {
+      siblings = List.filled_by(step.outputs.size, i => Int(family.size + i))
+      for _ in siblings {
+        family.push(Kin { parents: step.inputs.map(input => Int(input.lot)), siblings })
+      }
+    }
+    :late_tip_back(tip) => for id in copy family[tip.batch].siblings {
+      family[id].parents.push(tip.source)
+    }
+    else => {}
+  }
+}
+
+test "holds and refused loops match a plain model, however much is tipped back late" (
+  rounds: List<(Move, u8, u8)>,
+) {
+  var book = Book.replay(opening()), family = List<Kin>()
+  for entry in book.entries { add_kin(edit family, entry) }
+  for (move, source, batch) in rounds {
+    if entry_for(book, move) is some(entry)
+        and (Book.replay(book.entries + [entry]) catch _ { none }) is some(next) {
+      book = next
+      add_kin(edit family, entry)
+    }
+
+    tip = late(source % family.size, batch % family.size)
+    (outputs, above) = (family[tip.batch].siblings, ancestry(family, tip.source))
+    if outputs.is_empty() or outputs.any(output => above.has(output)) {
+      expect book.record(:late_tip_back(tip)) fails _
+    } else {
+      book.record(:late_tip_back(tip))
+      add_kin(edit family, :late_tip_back(tip))
+    }
+  }
+
+  var suspects = List<Int>()
+  for inquiry in book.inquiries.filter(inquiry => inquiry.is_open()) {
+    suspects.append(
+      ancestry(family, inquiry.test.lot)
+        .keys()
+        .filter(id => not inquiry.ruled_out.any(ruled => ruled.lot == id))
+    )
+  }
+
+  expect book.held() == List.filled_by(
+    family.size,
+    id => ancestry(family, id).keys().any(source => suspects.has(source)),
+  )
 }

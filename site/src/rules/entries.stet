@@ -1,6 +1,8 @@
 import time { Date }
 import ./lab { InquiryId, LabTest, Reason }
-import ./records { Buyer, BuyerId, Delivery, Grower, GrowerId, LotId, Portion, Shipment, Step }
+import ./records {
+  Buyer, BuyerId, Delivery, Grower, GrowerId, LateTipBack, LotId, Portion, Shipment, Step,
+}
 
 // One line of the book. Only the entries are saved, and all else is worked out from them.
 pub type Entry =
@@ -16,6 +18,7 @@ pub type Entry =
   | suspect_again(inquiry: InquiryId, lot: LotId, date: Date)
   | tell(inquiry: InquiryId, buyer: BuyerId, date: Date)
   | withdraw(inquiry: InquiryId, reason: Reason)
+  | late_tip_back(LateTipBack)
 
 // Returns the portions that the entry may only take if they aren't on hold. Held fruit can always
 // be written off, since nothing is made from it.

@@ -107,6 +107,11 @@ pub fn held_by(lots: [Lot], inquiry: Inquiry) -> List<Bool> {
   descendants(lots, suspects(lots, inquiry))
 }
 
+// Carries what a test held on to the lots that have been made since.
+pub fn mark_new_lots(lots: [Lot], edit held: List<Bool>) {
+  for lot in lots[held.size..] { held.push(lot.inputs.any(input => held[input.lot])) }
+}
+
 // Why a lot is held. Both paths begin at the suspect `source`. One goes down to the tested lot, and
 // the other to the held one.
 pub data Trail { source: LotId, to_tested: List<LotId>, to_held: List<LotId> }

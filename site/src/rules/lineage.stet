@@ -35,6 +35,13 @@ pub spec fn have_own_ranks(lots: [Lot]) -> Bool {
   }
 }
 
+// Whether each lot is still there, with all that went into it.
+pub spec fn keeps_inputs(earlier: [Lot], later: [Lot]) -> Bool {
+  earlier.size <= later.size and every id, lot in earlier {
+    every input in lot.inputs { later[id].inputs.has(input) }
+  }
+}
+
 // Lists the lots by rank.
 pub fn in_order(lots: [Lot]) -> List<LotId> {
   proved require have_own_ranks(lots)

@@ -4,7 +4,7 @@ import time { Date }
 import ./entries { Entry }
 import ./lab { Inquiry, LabTest, RuledOut }
 import ./lots { Consignment, Ingredient, Lot }
-import ./records { Buyer, BuyerId, Delivery, Grower, GrowerId, Output, Portion, Step }
+import ./records { Buyer, BuyerId, Delivery, Grower, GrowerId, LateTipBack, Output, Portion, Step }
 
 // A lot as its own entry has it, which is without any late tip back. Only a delivery has a
 // `grower`.
@@ -70,6 +70,10 @@ pub spec fn deliveries_in(entry: Entry) -> [Delivery] {
 
 pub spec fn steps_in(entry: Entry) -> [Step] {
   if entry is :step(step) { [step] } else { [] }
+}
+
+pub spec fn late_tip_backs_in(entry: Entry) -> [LateTipBack] {
+  if entry is :late_tip_back(tip) { [tip] } else { [] }
 }
 
 pub spec fn tests_in(entry: Entry) -> [LabTest] {

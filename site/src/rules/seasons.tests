@@ -2,7 +2,9 @@
 // fruit without saying so.
 import ./book { Book }
 import ./entries { Entry }
-import ./fixtures { august, blend, boxing, delivery, failed_test, family_book, reason, shipment }
+import ./fixtures {
+  august, blend, boxing, delivery, failed_test, family_book, late, reason, shipment,
+}
 import ./holds
 import ./lab { LabTest }
 import ./lineage
@@ -24,6 +26,7 @@ pub type Move =
   | suspect_again(inquiry: u8, lot: u8)
   | tell(inquiry: u8)
   | withdraw(inquiry: u8)
+  | tip_back_late(source: u8, batch: u8, is_weighed: Bool)
 
 // Begins with a failed test that has one of its sources ruled out, so that most moves matter.
 pub fn opening() -> List<Entry> {
@@ -80,6 +83,11 @@ pub fn entry_for(register: Book, move: Move) -> Entry? {
     }
     :tell(inquiry) => :tell(try pick(inquiries, inquiry), 0, august(23))
     :withdraw(inquiry) => :withdraw(try pick(inquiries, inquiry), reason())
+    :tip_back_late(source, batch, is_weighed) => {
+      made = lineage.marked(lots.map(lot => lot.origin is :made(_, _)))
+      into = try pick(made, batch)
+      :late_tip_back(late(source % lots.size, into, grams: if is_weighed { 100 } else { none }))
+    }
   }
 }
 

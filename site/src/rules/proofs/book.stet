@@ -1,31 +1,11 @@
 // The steps that compare a book's holds with those that it had before some of its entries.
 part of book
 
-// Later entries only add to the lots.
-proof fn lots_only_grow(saved: [Entry], kept: Int) {
-  require 0 <= kept <= saved.size
-  claim if replayed(saved) is some(later) {
-    replayed(saved[..kept]) is some(earlier) and earlier.ledger.lots.is_prefix_of(later.ledger.lots)
-  }
-
-  decreases saved.size
-
-  if kept < saved.size { lots_only_grow(saved[..saved.size - 1], kept) }
-}
-
-proof fn Book.holds_are_settled(self, later: [Lot], id: Int) {
-  require @ledger.lots.is_prefix_of(later) and 0 <= id < @ledger.lots.size
-  claim every inquiry in @inquiries {
-    is_held_by(later, inquiry, id) == is_held_by(@ledger.lots, inquiry, id)
-  } by {
-    holds.is_settled(@ledger.lots, later, inquiry, id)
-  }
-}
-
 // Whether the entry leaves every hold as it was, or narrows one.
 spec fn adds_no_hold(before: Book, entry: Entry) -> Bool {
   not (entry is :lab_test(lab_test) and lab_test.has_failed)
     and entry is not :suspect_again(_, _, _)
+    and entry is not :late_tip_back(_)
     and not entry.is_despite_hold()
     and not breaks_a_hold(before, entry)
 }
