@@ -1,7 +1,7 @@
 // How the book's records are put into words.
 import ./rules/book { Book }
 import ./rules/lab { LabTest }
-import ./rules/lots { Lot }
+import ./rules/lots { Ingredient, Lot }
 import ./rules/records { Buyer, Grower, LateTipBack, LotId, Portion }
 import ./rules/weights { DecimalMark }
 
@@ -38,19 +38,44 @@ pub fn buyer(named: Buyer) -> Text {
   if named.place.is_empty() { named.name } else { "{named.name}, {named.place}" }
 }
 
-// Tells the step at this place in the ledger as a sentence.
+// Tells the step at this place in the ledger as a sentence, as it was written.
 pub fn step(register: Book, number: Size, mark: DecimalMark) -> Text {
   done = register.ledger.steps[number]
   inputs = portions(register, done.inputs, mark)
   if done.kind == :write_off { return "Wrote off {inputs}." }
+  making(register, number, inputs, done.loss, mark)
+}
+
+// Tells the step that made a lot as it now stands, with its late ingredients marked.
+pub fn step_now(register: Book, number: Size, inputs: [Ingredient], mark: DecimalMark) -> Text {
+  listed =
+    inputs.group_by(input => input.lot).map((id, parts) => ingredient(register, id, parts, mark))
+  making(register, number, series(listed), register.ledger.waste[number], mark)
+}
+
+// `parts` is each time that this lot went into the step.
+fn ingredient(register: Book, id: LotId, parts: [Ingredient], mark: DecimalMark) -> Text {
+  grams = parts.sum(part => part.grams)
+  weight = if grams == 0 { "not weighed" } else { amount(register.ledger.lots[id], grams, mark) }
+  more = if grams > 0 and parts.any(part => part.grams == 0) { " and a trace" } else { "" }
+  lateness = match parts.count(part => part.is_late) {
+    0 => ""
+    late if late == parts.size => ", recorded late"
+    else => ", partly recorded late"
+  }
+
+  "{code(register, id)} ({weight}{more}{lateness})"
+}
+
+fn making(register: Book, number: Size, inputs: Str, loss: Int, mark: DecimalMark) -> Text {
   made = register.ledger.outputs_of(number)
   outputs = portions(
     register,
     made.map(lot => Portion { lot, grams: register.ledger.lots[lot].grams }),
     mark,
   )
-  waste = if done.loss == 0 { "no waste" } else { "{mark.kg(done.loss)} of waste" }
-  "{done.kind.done} {inputs} into {outputs}, with {waste}."
+  waste = if loss == 0 { "no waste" } else { "{mark.kg(loss)} of waste" }
+  "{register.ledger.steps[number].kind.done} {inputs} into {outputs}, with {waste}."
 }
 
 pub fn verdict(register: Book, tested: LabTest) -> Text {

@@ -25,7 +25,7 @@ pub fn draw(ledger: Ledger, shown: [Bool], shipped: [Bool]) -> Graph {
     add_card(edit places, :lot(id))
     for input in lot.inputs {
       if shown[input.lot] {
-        flows[(:lot(input.lot), :lot(id))] = part_for(ledger, lot, input.grams)
+        flows.get_or_insert((:lot(input.lot), :lot(id)), 0) += part_for(ledger, lot, input.grams)
       }
     }
   }

@@ -5,7 +5,7 @@ import ../rules/lab { Inquiry, InquiryId, Reason, RuledOut }
 import ../rules/ledger { Ledger }
 import ../rules/lineage { descends, marked }
 import ../rules/records { BuyerId, LotId }
-import ../rules/shares
+import ../rules/shares { Share }
 import ../rules/standing { Standing }
 
 // `sources` has the tested lot's ancestors, even those that have been ruled out. `shares` has the
@@ -15,7 +15,7 @@ pub data Report {
   inquiry: Inquiry,
   held: List<Bool>,
   standings: List<Standing>,
-  shares: List<F64>,
+  shares: List<Share>,
   sources: List<LotId>,
   lines: List<RecallLine>,
 }

@@ -7,7 +7,7 @@ import ../reader { kg }
 import ../recall/alerts { WhyHeld }
 import ../rules/lineage
 import ../rules/records { LotId }
-import ../rules/shares
+import ../rules/shares { Share }
 import ../shell { Missing, Shell }
 import ../store
 import ../words
@@ -141,19 +141,31 @@ view Origin(id: LotId) {
       ) => "Delivered by {words.grower(store.current.growers[grower])}. {note}"
       :made(
         _, step,
-      ) => "{words.step(store.current, step, reader.decimal_mark)} {store.ledger.steps[step].note}"
+      ) => "{words.step_now(store.current, step, store.lots[id].inputs, reader.decimal_mark)} {store.ledger.steps[step].note}"
     }
   </p>
+
+  :made(_, step) = store.lots[id].origin else return
+  tips = store.ledger.late_tip_backs.filter(tip => store.lots[tip.batch].is_output_of(step))
+
+  for i, tip in tips key i {
+    <p>
+      <span class="badge warning">"Late tip back"</span>
+      " {words.tipped(store.current, tip, reader.decimal_mark)}, recorded on {tip.reason.date}: {tip.reason.text}"
+    </p>
+  }
 }
 
-view Relatives(ids: [LotId], fractions: [F64], phrase: Str) {
+view Relatives(ids: [LotId], fractions: [Share], phrase: Str) {
   <ul class="list">
     for id in ids {
       <li>
         <LotLink id={id}/>
         <div>{words.lot_title(store.current, id)}</div>
         <span class="muted">"{shares.percent(fractions[id])} {phrase}"</span>
-        <span class="share wide-only"><i style.width="{fractions[id] * 100.0}%"></i></span>
+        <span class="share wide-only">
+          <i style.width="{(fractions[id] else 0.0) * 100.0}%"></i>
+        </span>
       </li>
     }
   </ul>

@@ -1,4 +1,7 @@
 import test_tabs { css, open_tab }
+import ../browsers { open_in }
+import ../rules/fixtures { late }
+import ../sample
 
 with test_tabs
 
@@ -54,4 +57,26 @@ test "a held lot says why, and offers a write-off where a free one offers to shi
   tab.visit("/lots/14")
   expect tab.count(css(".recall-alert")) == 0
   expect tab.texts(css(".actions a")) == ["Ship", "Tip back", "Record a test"]
+}
+
+test "a batch shows its step as it now stands, and a source's weights add up" {
+  set_time_limit(120s)
+  tips = [
+    late(18, 19),
+    late(15, 20, grams: 12_500),
+    late(7, 19, grams: 500),
+    late(15, 19, grams: 25_000),
+    late(14, 19),
+  ]
+  tab = open_in("en", "/lots/21", entries: sample.season() + tips.map(tip => :late_tip_back(tip)))
+  expect tab.texts(css("#ancestors p")) == [
+    "Sorted D-019 (1,500 kg and a trace, partly recorded late), C-016 (3 cartons, 37.5 kg, recorded late), S-008 (0.5 kg, recorded late) and B-015 (not weighed, recorded late) into S-020 (1,180 kg) and S-021 (290 kg), with 68 kg of waste.",
+    "Late tip back D-019 (not weighed), recorded on 2026-08-25: Ali remembered",
+    "Late tip back C-016 (1 carton, 12.5 kg), recorded on 2026-08-25: Ali remembered",
+    "Late tip back S-008 (0.5 kg), recorded on 2026-08-25: Ali remembered",
+    "Late tip back C-016 (2 cartons, 25 kg), recorded on 2026-08-25: Ali remembered",
+    "Late tip back B-015 (not weighed), recorded on 2026-08-25: Ali remembered",
+  ]
+  tab.visit("/lots/22")
+  expect tab.count(css("#ancestors p")) == 1
 }
