@@ -1,6 +1,7 @@
 import calls { CallError }
 import widgets/dialog
 import ./forms/delivery_form
+import ./forms/late_form
 import ./forms/shipment_form
 import ./forms/step_form
 import ./forms/test_form

@@ -7,6 +7,7 @@ import ./saved { Saved }
 pub const screens: List<Text> = [
   "/", "/lots", "/lots/23", "/tests", "/tests/2", "/growers", "/buyers", "/journal",
   "/record/delivery", "/record/step?lot=23&kind=box", "/record/shipment", "/record/test",
+  "/record/late?lot=17",
 ]
 
 // Each language has a browser of its own, which has the sample season unless it's given `entries`.

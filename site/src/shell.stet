@@ -61,6 +61,7 @@ view RecordMenu() {
     view label() { <Icon name={icons.plus}/>"Record" }
     <MenuLink href="/record/delivery"><Icon name={icons.tractor}/>"A delivery"</MenuLink>
     <MenuLink href="/record/step"><Icon name={icons.combine}/>"A sort, blend or boxing"</MenuLink>
+    <MenuLink href="/record/late"><Icon name={icons.history}/>"A late tip back"</MenuLink>
     <MenuLink href="/record/shipment"><Icon name={icons.truck}/>"A shipment"</MenuLink>
     <MenuLink href="/record/test"><Icon name={icons.flask_conical}/>"A lab test"</MenuLink>
   </Menu>

@@ -29,6 +29,8 @@ const changes: List<(Text, Change)> = [
   ("/record/shipment?lot=14", :type_in("Cartons of lot 1", "2")),
   ("/record/test", :pick_in("Tested lot")),
   ("/record/test", :tick("Failed")),
+  ("/record/late", :pick_in("Source lot")),
+  ("/record/late?lot=17", :tick("Not weighed")),
 ]
 
 fn make(tab: BrowserTab, change: Change) {

@@ -9,6 +9,8 @@ import ./lot_search { caption, is_named }
 
 const most_offered = 60
 
+pub fn every_lot() -> List<LotId> { List.filled_by(store.lots.size, id => id) }
+
 // Picks a lot from `among`, by its code or by what it is. Words that are neither picked from the
 // list nor a whole code choose no lot, so a half-typed one is never guessed at.
 pub view LotPicker(label: Str, first: LotId?, among: [LotId], on.choose: LotId?) {

@@ -69,7 +69,7 @@ pub view RemoveButton(label: Str, ...button) {
   <button type="button" class="ghost icon" aria-label={label} ...><Icon name={icons.x}/></button>
 }
 
-fn stock_note(id: LotId, cartons: Int) -> Text {
+pub fn stock_note(id: LotId, cartons: Int) -> Text {
   (lot, stock) = (store.lots[id], store.ledger.stock[id])
   left = "{words.amount(lot, stock, reader.decimal_mark)} in stock."
   first = store.ledger.next_carton(id) else return left

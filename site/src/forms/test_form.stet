@@ -9,12 +9,10 @@ import ../rules/records { LotId }
 import ../shell { Shell }
 import ../store
 import ./entry_form { EntryForm, today }
-import ./lot_picker { LotPicker }
+import ./lot_picker { LotPicker, every_lot }
 import ./typed
 
 // A result often comes back after its lot has been used up, so every lot is offered.
-fn every_lot() -> List<LotId> { List.filled_by(store.lots.size, id => id) }
-
 view TestForm(lot: Int? = none) at "/record/test" in Shell {
   var tested: LotId? = every_lot().first_where(id => lot == id + 1)
   var hazard = Hazard.aflatoxin

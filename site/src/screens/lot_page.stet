@@ -105,6 +105,9 @@ view LotActions(id: LotId) {
         <a class="button" href="/record/step?lot={@number}&kind=tip_back">"Tip back"</a>
       }
     }
+    if store.lots[id].origin is :made(_, _) {
+      <a class="button" href="/record/late?lot={@number}">"A late tip back"</a>
+    }
     <a class="button" href="/record/test?lot={@number}">
       <Icon name={icons.flask_conical}/>"Record a test"
     </a>

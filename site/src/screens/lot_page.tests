@@ -53,10 +53,10 @@ test "an address with no lot says so" {
 test "a held lot says why, and offers a write-off where a free one offers to ship" {
   tab = open_tab("/lots/18")
   expect tab.texts(css(".recall-alert .trail")) == ["B-015 ← S-009 ← D-003 → S-010 → B-017 → C-018"]
-  expect tab.texts(css(".actions a")) == ["Write off", "Record a test"]
+  expect tab.texts(css(".actions a")) == ["Write off", "A late tip back", "Record a test"]
   tab.visit("/lots/14")
   expect tab.count(css(".recall-alert")) == 0
-  expect tab.texts(css(".actions a")) == ["Ship", "Tip back", "Record a test"]
+  expect tab.texts(css(".actions a")) == ["Ship", "Tip back", "A late tip back", "Record a test"]
 }
 
 test "a batch shows its step as it now stands, and a source's weights add up" {
