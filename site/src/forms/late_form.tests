@@ -187,3 +187,84 @@ test "a weight with a decimal comma is read, and is dropped if it's then said no
   expect last_saved(tab) is some(:late_tip_back(tip))
     and tip.grams == if is_unweighed { none } else { 15_500 }
 }
+
+const left_as_organic: List<Text> = [
+  "Maison Soleil C-014 1–100 100 500 kg 2026-08-28 INV-102",
+  "Harrow Foods C-014 101–150 50 250 kg 2026-09-09 INV-105",
+]
+
+fn expect_labels_lost(tab: BrowserTab) {
+  for lot in ["/lots/13", "/lots/14"] {
+    expect shown(tab, lot, "hgroup .badge") == ["No longer organic", "On hold"]
+    expect tab.texts(css("#lost-label tbody tr:has(a)")) == left_as_organic
+  }
+
+  expect tab.texts(css("#lost-label p"))[0]
+    == "S-008 isn't organic, and went into the step that made B-013. This lot has fruit from that step. It was recorded on 2027-03-01: Ali remembered"
+  for lot in ["/lots/5", "/lots/11"] { expect shown(tab, lot, "hgroup .badge") == ["Organic"] }
+  expect recall(tab)[..3] == ["5", "326", "1,645.5 kg"]
+    and tab.is_visible("Mark Harrow Foods as told")
+  expect totals(tab) == ["5,870", "2,850", "1,231", "1,645.5", "143.5"]
+}
+
+test "a conventional source costs the label, through a reload and a backup, until it's struck out" {
+  set_time_limit(360s)
+  tab = open_tab("/tests/2")
+  tab.click("Mark Harrow Foods as told")
+  expect enter(tab, :in_kg("15.5"), "S-008", "B-013") == will("150 kg", "150 cartons", "2 lots")
+  expect_labels_lost(tab)
+
+  tab.reload()
+  tab.click("Journal")
+  tab.click("Download a backup")
+  tab.add_file("backup.json", "application/json", tab.downloads()[0].body)
+  tab.click("Start an empty book")
+  tab.click("Replace the book")
+  tab.click("Journal")
+  tab.type(css("input[type=file]"), "backup.json")
+  expect tab.texts(css("dialog p")) == [
+    "This erases the book that's here now, with its 0 entries. The journal has a button to back it up.",
+  ]
+  tab.click("Replace the book")
+  expect_labels_lost(tab)
+
+  tab.click("Journal")
+  tab.click("Strike out the last entry")
+  tab.click("Strike it out")
+  expect tab.texts(css("dialog [role=alert]")) == ["Give the reason. It stays in the book."]
+  tab.type("Reason", "It was another batch")
+  tab.click("Strike it out")
+  expect tab.texts(css("tbody s")) == ["Tipped back S-008 (15.5 kg) into B-013, recorded late."]
+  for lot in ["/lots/13", "/lots/14"] {
+    expect shown(tab, lot, "hgroup .badge, #lost-label") == ["Organic"]
+  }
+
+  expect shown(tab, "/lots/8", ".stats dd").last() == "515.5 kg"
+  expect recall(tab)[..3] == ["3", "176", "1,511 kg"]
+}
+
+test "a delivery that was entered later is traced forward, and later cartons don't leave as organic" {
+  set_time_limit(240s)
+  tab = open_tab("/record/delivery")
+  tab.type("Grower", "Fatma Çelik of Kale")
+  tab.type("Net weight in kg", "20")
+  tab.type("Date", "2026-08-15")
+  tab.click("Record the delivery")
+  expect enter(tab, :in_kg("20"), "D-025", "B-013") == will("0 kg", "0 cartons", "2 lots")
+  tab.visit("/record/test?lot=25")
+  tab.click("Failed")
+  tab.click("Record the test")
+  expect tab.texts(css(".stats dd"))[..3] == ["2", "150", "150 kg"]
+  expect tab.texts(css(".recalled :is(.trail, .why small)"))
+      .chunks(2)
+      .all(line => line == ["D-025 → B-013 → C-014", "Contains D-025: 2.2% of its fruit"])
+    and tab.count(css(".trail")) == 2
+
+  tab.visit("/record/shipment?lot=14")
+  tab.type("Buyer", "Anzu Trading, Kobe")
+  tab.type("Cartons of lot 1", "1")
+  tab.click("This has already happened")
+  tab.click("Record the shipment")
+  expect tab.texts(css("tbody tr:has(a)")).last() == "Anzu Trading C-014 151 1 5 kg 2027-03-01"
+  expect tab.texts(css("#lost-label tbody tr:has(a)")) == left_as_organic
+}

@@ -32,7 +32,7 @@ fn row_for(sent: Consignment) -> Row {
   }
 }
 
-pub view ConsignmentTable(consignments: [Consignment], empty: Str) {
+pub view ConsignmentTable(consignments: [Consignment], label: Str, empty: Str = "") {
   live columns = [
     column("buyer", "Buyer"),
     column("lot", "Lot", has_data: false),
@@ -49,7 +49,7 @@ pub view ConsignmentTable(consignments: [Consignment], empty: Str) {
     is_paged: false,
   )
 
-  <data_table.Table table={@table} label="Shipped cartons" empty={empty} style.max-height="30rem">
+  <data_table.Table table={@table} label={label} empty={empty} style.max-height="30rem">
     view cell(row, field) {
       match field {
         "lot" => <LotLink id={row.lot}/>

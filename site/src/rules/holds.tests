@@ -1,4 +1,4 @@
-import ./fixtures { failed_test, family, reason, shipment }
+import ./fixtures { failed_test, family, late, reason, shipment }
 import ./lab { LabTest, RuledOut }
 import ./lineage { marked }
 
@@ -37,4 +37,12 @@ test "a recall lists each held consignment, by way of the nearest suspect" {
     Trail { source: 1, to_tested: [1, 5], to_held: [1, 8] },
   ]
   expect lines.map(line => line.is_direct()) == [true, false, false]
+}
+
+test "fruit of the tested lot is said to be that, even if one of its sources has a later code" {
+  var ledger = family()
+  ledger.ship(shipment(6, 200))
+  ledger.tip_back_late(late(9, 5))
+  lines = recall(ledger.lots, ledger.consignments, inquiry_into(5))
+  expect lines.map(line => line.trail) == [Trail { source: 5, to_tested: [5], to_held: [5, 6] }]
 }

@@ -306,6 +306,16 @@ pub fn Ledger.outputs_of(self, step: Size) -> List<LotId> {
   lineage.marked(@lots.map(lot => lot.is_output_of(step)))
 }
 
+// Returns the cartons of a lot and of its descendants that were labeled organic when they left.
+pub fn Ledger.left_as_organic(self, id: LotId) -> List<Consignment> {
+  require id < @lots.size
+  claim result
+    == @consignments.filter(sent => sent.is_organic and lineage.descends(@lots, sent.lot, id))
+
+  below = lineage.descendants_of(@lots, id)
+  @consignments.filter(sent => sent.is_organic and below[sent.lot])
+}
+
 // Returns the grams that are left of the marked lots.
 pub fn Ledger.stock_of(self, marks: [Bool]) -> Int {
   claim if marks.size == @stock.size {

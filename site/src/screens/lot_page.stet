@@ -2,6 +2,7 @@
 import icons { Icon }
 import ../chart/flow_chart { TraceChart }
 import ../parts/consignments { ConsignmentTable }
+import ../parts/lost_label { LostLabel }
 import ../parts/tags { HoldBadge, LotLink, OrganicBadge }
 import ../reader { kg }
 import ../recall/alerts { WhyHeld }
@@ -24,6 +25,7 @@ view LotPage(id: LotId) {
   <LotHeader id={id}/>
   <WhyHeld lot={id}/>
   <LotFigures id={id}/>
+  <LostLabel id={id}/>
   <TraceChart
     shown={@family}
     shipped={@descendants}
@@ -62,6 +64,7 @@ view LotPage(id: LotId) {
     <h2>"Who received it"</h2>
     <ConsignmentTable
       consignments={store.ledger.consignments.filter(sent => @descendants[sent.lot])}
+      label="Shipped cartons"
       empty="None of this fruit has been shipped."
     />
   </section>
@@ -82,6 +85,7 @@ view LotHeader(id: LotId) {
       <p class="row">
         "{words.lot_title(store.current, id)} · {@lot.date}"
         if @lot.is_organic { <OrganicBadge/> }
+        if @lot.label_lost_to is not none { <span class="badge warning">"No longer organic"</span> }
         if store.held[id] { <HoldBadge/> }
       </p>
     </hgroup>

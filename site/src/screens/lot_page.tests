@@ -80,3 +80,17 @@ test "a batch shows its step as it now stands, and a source's weights add up" {
   tab.visit("/lots/22")
   expect tab.count(css("#ancestors p")) == 1
 }
+
+test "a lot that never had the label doesn't say that it lost it, and one that did can't pass it on" {
+  set_time_limit(120s)
+  tab = open_in("en", "/lots/6", entries: sample.season() + [:late_tip_back(late(1, 4))])
+  expect tab.texts(css("#lost-label :is(h2, .muted)"))
+    == ["No longer organic", "None of this fruit left as organic."]
+  tab.visit("/lots/17")
+  expect tab.count(css("#lost-label")) == 0
+  tab.visit("/lots")
+  expect tab.texts(css("tbody tr:has(.success) .lot-tag")).sorted()
+    == ["D-001", "D-004", "S-011", "S-012"]
+  tab.visit("/record/step?lot=14&kind=tip_back")
+  expect not tab.is_checked(css("input[type=checkbox]:disabled"))
+}

@@ -1,0 +1,26 @@
+import ../rules/records { LotId }
+import ../store
+import ../words
+import ./consignments { ConsignmentTable }
+
+// Says why a lot that was made organic no longer is, and who was sent it as organic.
+pub view LostLabel(id: LotId) {
+  tip = store.lots[id].label_lost_to else return
+  (source, batch) = (words.code(store.current, tip.source), words.code(store.current, tip.batch))
+
+  <section id="lost-label">
+    <h2>"No longer organic"</h2>
+    <p>
+      "{source} isn't organic, and went into the step that made {batch}. "
+      if id != tip.batch { "This lot has fruit from that step. " }
+      "It was recorded on {tip.reason.date}: {tip.reason.text}"
+    </p>
+    left = store.ledger.left_as_organic(id)
+    if left.is_empty() {
+      <p class="muted">"None of this fruit left as organic."</p>
+    } else {
+      <p class="alert warning">"These cartons left as organic, so their buyers must be told."</p>
+      <ConsignmentTable consignments={left} label="Cartons that left as organic"/>
+    }
+  </section>
+}
