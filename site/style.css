@@ -37,6 +37,9 @@ h2 { font-family: var(--font-heading); font-size: 1.4rem; }
 .list > li { align-items: center; }
 .list > li > div { flex: 1; }
 
+/* The look would cut these lines short, and they say why a lot is held. */
+.list > li small { white-space: normal; }
+
 /* With a decimal comma a weight can't wrap, so a long one needs a wider column. */
 .decimal-comma .stats { display: flex; flex-wrap: wrap; }
 .decimal-comma .stats > div { flex: 1 1 8rem; min-width: min-content; }
@@ -82,7 +85,11 @@ h2 { font-family: var(--font-heading); font-size: 1.4rem; }
 .recall-alert > p { flex: 1 1 16rem; max-width: none; margin: 0; }
 
 @media print {
-  .actions, .button, .recalled button, .list button { display: none; }
+  .actions, .button, .recalled button, .list button, .record-menu, .chart button { display: none; }
+  .chart .zoomable > :has(button) { display: none; }
+
+  /* However it's zoomed on the screen, the whole chart is printed. */
+  .chart .zoomable-picture { scale: none !important; translate: none !important; transition: none !important; }
   .list > li { break-inside: avoid; }
   h2 { break-after: avoid; }
 }

@@ -40,7 +40,7 @@ pub view Shell(children: view()) {
         <NavLink section="buyers"><Icon name={icons.store}/>"Buyers"</NavLink>
         <NavLink section="journal"><Icon name={icons.book_open}/>"Journal"</NavLink>
       </nav>
-      <div><RecordMenu/></div>
+      <div class="record-menu"><RecordMenu/></div>
     </header>
     <main class="flow" class.decimal-comma={reader.decimal_mark == :comma} key={@start}>
       if store.is_damaged {

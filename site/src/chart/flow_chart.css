@@ -53,7 +53,7 @@ figcaption span { display: flex; align-items: center; gap: 0.4rem; }
 .swatch { width: 1.1rem; height: 0.75rem; border: 1px solid var(--line); border-radius: 3px; background: var(--wash); print-color-adjust: exact; }
 .swatch.tone-related { border-style: dashed; }
 
-/* A phone shrinks the picture, and needs room to zoom in on it. */
-@media screen and (max-width: 40rem) {
+/* A phone shrinks the picture, whichever way it's held, and needs room to zoom in on it. */
+@media screen and (max-width: 40rem), screen and (max-height: 30rem) {
   .picture { min-height: 15rem; }
 }

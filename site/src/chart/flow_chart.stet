@@ -1,5 +1,7 @@
 // The picture of how fruit went from growers, through the house, to buyers.
-import extra/zoomable { Zoomable }
+import page
+import viewport
+import extra/zoomable { Zoom, Zoomable }
 import ../reader { kg }
 import ../rules/records { BuyerId, LotId }
 import ../rules/standing { Standing }
@@ -11,12 +13,16 @@ import ./layout { card_height, card_width }
 // Past this, the picture is too fine to follow, and slow to lay out.
 const most_lots_drawn = 400
 
+// A card that's drawn this many pixels wide can be read.
+const readable_width = 120.0
+
 // The chart for a screen that also lists its lots. The marks are as for `graph.draw`.
 pub view TraceChart(
   shown: [Bool],
   shipped: [Bool],
   standings: [Standing],
   label: Str,
+  subject: LotId,
   current: LotId? = none,
 ) {
   live count = shown.count(is_shown => is_shown)
@@ -30,24 +36,53 @@ pub view TraceChart(
       drawn={graph.draw(store.ledger, shown, shipped)}
       standings={standings}
       label={label}
+      subject={subject}
       current={current}
     />
   }
 }
 
-// `on.point` has the node that the pointer or the focus is on.
+// `on.point` has the node that the pointer or the focus is on. A phone starts close up on the lot
+// that's the `subject`.
 pub view FlowChart(
   drawn: Graph,
   standings: [Standing],
   label: Str,
+  subject: LotId? = none,
   current: LotId? = none,
   spotlight: Spotlight? = none,
   on.point: Node?,
 ) {
+  var zoom = Zoom()
+  live is_phone = viewport.width <= 640 or viewport.height <= 480
+  live close_on = if @is_phone { subject } else { none }
+
+  // The subject may have moved when this changes.
+  live framing = @close_on.map(
+    id => (
+      id,
+      viewport.width,
+      drawn.width,
+      drawn.height,
+      drawn.cards.first_where(card => card.node == :lot(id))?.at,
+    )
+  )
+
+  task start_close_up {
+    restart on @framing
+
+    await next_draw()
+    @zoom = if @close_on is some(id) { close_up(id) else Zoom() } else { Zoom() }
+  }
+
   fn is_faded(ends: [Node]) -> Bool { spotlight is some(light) and not light.lights(ends) }
 
   <figure class="chart">
-    <Zoomable label={label} most={max(4.0, F64(max(drawn.width, drawn.height)) / 250.0)}>
+    <Zoomable
+      label={label}
+      zoom={edit @zoom}
+      most={max(4.0, F64(max(drawn.width, drawn.height)) / 250.0)}
+    >
       <svg
         class="picture"
         viewBox="0 0 {drawn.width} {drawn.height}"
@@ -89,6 +124,18 @@ pub view FlowChart(
       <span>"A wider ribbon is more fruit"</span>
     </figcaption>
   </figure>
+}
+
+// Measures the lot's card against the picture, so it doesn't matter how that's zoomed now.
+fn close_up(id: LotId) -> Zoom? {
+  card = try page.rect(".chart a[href='/lots/{id + 1}']")
+  (zoomed, fitted) =
+    (try page.rect(".chart .zoomable-picture"), try page.rect(".chart .zoomable-fit"))
+  Zoom(
+    scale: readable_width / (card.width * fitted.width / zoomed.width),
+    x: (card.x + card.width / 2.0 - zoomed.x) / zoomed.width,
+    y: (card.y + card.height / 2.0 - zoomed.y) / zoomed.height,
+  )
 }
 
 view LotCard(id: LotId, tone: Standing, is_current: Bool) {

@@ -85,6 +85,7 @@ view Recall(found: Report) {
     shipped={found.held}
     standings={found.standings}
     label="What this test reaches"
+    subject={found.inquiry.test.lot}
   />
   <section><h2>"Forward: buyers to tell"</h2><BuyerCards found={found}/></section>
   <div class="columns">

@@ -73,6 +73,29 @@ test "a printed recall has every buyer, carton and path, and no buttons" {
   expect not printed.contains("Mark as told") and not printed.contains("Rule out")
 }
 
+test "a printed recall has no Record or zoom button, and no button to unfold the sample's paths" {
+  tab = open_tab("/tests/2")
+  buttons = ["Record", "Zoom in", "Zoom out", "Show all"]
+  expect buttons.all(button => tab.is_visible(button)) and tab.count(css(".trail button")) == 0
+  tab.set_printing(true)
+  expect not buttons.any(button => tab.is_visible(button))
+}
+
+test "a phone doesn't cut off why a lot is held, or why its cartons are recalled" {
+  set_time_limit(120s)
+  tab = open_tab("/tests/2")
+  tab.resize(390, 800)
+  expect tab.texts(css("#held-stock li:nth-child(3) .lot-tag + div small"))
+    == ["A possible source, or shares one"]
+  for row in 1..=5 {
+    expect not tab.overflows_horizontally(
+      css("#held-stock li:nth-child({row}) .lot-tag + div small")
+    )
+  }
+
+  expect not tab.overflows_horizontally(css(".recalled:last-child .why small"))
+}
+
 fn rule_out(tab: BrowserTab, code: Str) {
   tab.click("Rule out {code}")
   tab.type("Why it can't be the source", "It tested clean")

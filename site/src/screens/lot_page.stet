@@ -31,6 +31,7 @@ view LotPage(id: LotId) {
     shipped={@descendants}
     standings={store.standings}
     label="Ancestors and descendants"
+    subject={id}
     current={id}
   />
   <div class="columns">
