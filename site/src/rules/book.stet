@@ -197,31 +197,61 @@ fn Book.took_held(self) -> List<Bool> {
   // `held` has what each failed test held at the time. Most tests pass, and aren't in it.
   var before = Book(), held = Map<InquiryId, List<Bool>>(), found = List<Bool>()
   for at, entry in @entries {
-    taken = if entry is :late_tip_back(tip) {
-      [tip.source]
-    } else {
-      entry.needs_free().map(portion => portion.lot)
+    invariant before.entries == @entries[..at] and before.reads_back() and before.has_holds(held)
+    invariant found.size == at
+    invariant if @reads_back() {
+      every done in 0..at {
+        found[done] == (is_breach(@entries, done) or is_late_from_held(@entries, done))
+      }
     }
 
-    found.push(taken.any(lot => held.any((_, marks) => marks[lot])))
-    before.apply(entry) catch _ { panic("a book's own entries read back") }
+    found.push(
+      if entry is :late_tip_back(tip) {
+        is_marked(held, tip.source)
+      } else {
+        entry.needs_free().any(portion => is_marked(held, portion.lot))
+      }
+    )
+    spec earlier = before
+    prove every id in 0..before.ledger.lots.size { is_marked(held, id) == before.is_held(id) }
     before.follow(entry, edit held)
+    prove found[at] == (breaks_a_hold(earlier, entry) or tips_back_held(earlier, entry))
   }
 
   found
 }
 
-// Brings what each test holds up to date with the entry that the book has just taken.
-fn Book.follow(self, entry: Entry, edit held: Map<InquiryId, List<Bool>>) {
+fn is_marked(held: Map<InquiryId, List<Bool>>, id: LotId) -> Bool {
+  held.any((_, marks) => marks.get(id) == true)
+}
+
+// Whether `held` has just what each failed test holds.
+spec fn Book.has_holds(self, held: Map<InquiryId, List<Bool>>) -> Bool {
+  (every id, inquiry in @inquiries { held.has(id) or not inquiry.test.has_failed })
+    and every id, marks in held {
+      id < @inquiries.size and holds.marks_held(@ledger.lots, @inquiries[id], marks)
+    }
+}
+
+// Takes an entry that's being read back, and works out again only the holds that it can change.
+fn Book.follow(edit self, entry: Entry, edit held: Map<InquiryId, List<Bool>>) {
+  proved require @has_holds(held)
+  claim applied(old self, entry) == self and @has_holds(held)
+
+  spec earlier = @ledger.lots
+  @apply(entry) catch _ { panic("a book's own entries read back") }
   match entry {
     :lab_test(lab_test) if lab_test.has_failed =>
-      held[@inquiries.size - 1] = holds.held_by(@ledger.lots, @inquiries[@inquiries.size - 1])
+      held[@inquiries.size - 1] = holds.held_by(@ledger.lots, Inquiry { test: lab_test })
     :rule_out(id, _, _) | :suspect_again(id, _, _) | :withdraw(id, _) =>
       held[id] = holds.held_by(@ledger.lots, @inquiries[id])
     :late_tip_back(_) => for id, edit marks in held {
       marks = holds.held_by(@ledger.lots, @inquiries[id])
     }
-    else => for _, edit marks in held { holds.mark_new_lots(@ledger.lots, edit marks) }
+    :delivery(_) | :step(_) => for id, edit marks in held {
+      holds.mark_new_lots(proof_only(earlier), @ledger.lots, @inquiries[id], edit marks)
+    }
+    else => {}
   }
 }
 
@@ -269,6 +299,10 @@ fn Book.apply(edit self, entry: Entry) {
 
   // Only a late tip back changes a lot that's been made, and it takes no ingredient away.
   claim if entry is not :late_tip_back(_) { (old @ledger.lots).is_prefix_of(@ledger.lots) }
+  claim if entry is not :late_tip_back(_) | :delivery(_) | :step(_) {
+    @ledger.lots == old @ledger.lots
+  }
+
   claim lineage.keeps_inputs(old @ledger.lots, @ledger.lots)
 
   // A grower or a buyer keeps their place, and changes only by an amendment of their own.

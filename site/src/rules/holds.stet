@@ -15,9 +15,10 @@ pub spec fn is_held_by(lots: [Lot], inquiry: Inquiry, id: Int) -> Bool {
   }
 }
 
-// A held lot stays held as more lots are made, so long as no suspect is cleared.
+// A held lot stays held as more lots are made or tipped back, so long as no suspect is cleared.
 pub proof fn stays_held(earlier: [Lot], later: [Lot], before: Inquiry, after: Inquiry, id: Int) {
-  require earlier.is_prefix_of(later) and before.test.lot < earlier.size and id < earlier.size
+  require lineage.keeps_inputs(earlier, later) and are_in_order(later)
+  require before.test.lot < earlier.size and id < earlier.size
   require clears_nothing(before, after) and is_held_by(earlier, before, id)
   claim is_held_by(later, after, id)
 
@@ -27,16 +28,17 @@ pub proof fn stays_held(earlier: [Lot], later: [Lot], before: Inquiry, after: In
     }
   } by {
     // The suspect is still an ancestor of the tested lot.
-    lineage.descent_is_settled(earlier, later, before.test.lot, source)
+    lineage.descent_is_kept(earlier, later, before.test.lot, source)
 
     // It's still an ancestor of the held one too.
-    lineage.descent_is_settled(earlier, later, id, source)
+    lineage.descent_is_kept(earlier, later, id, source)
   }
 }
 
 // Making more lots doesn't change whether a test holds an earlier one.
 pub proof fn is_settled(earlier: [Lot], later: [Lot], inquiry: Inquiry, id: Int) {
-  require earlier.is_prefix_of(later) and inquiry.test.lot < earlier.size and 0 <= id < earlier.size
+  require are_in_order(earlier) and earlier.is_prefix_of(later)
+  require inquiry.test.lot < earlier.size and 0 <= id < earlier.size
   claim is_held_by(later, inquiry, id) == is_held_by(earlier, inquiry, id)
 
   prove every source in 0..later.size {
@@ -54,12 +56,22 @@ pub proof fn is_settled(earlier: [Lot], later: [Lot], inquiry: Inquiry, id: Int)
   }
 }
 
-// A lot that's made after the tested one is held only through one of its inputs.
-pub proof fn comes_by_an_input(lots: [Lot], inquiry: Inquiry, id: Int) {
-  require inquiry.test.lot < id < lots.size and is_held_by(lots, inquiry, id)
-  claim any input in lots[id].inputs { is_held_by(lots, inquiry, input.lot) }
+// A lot that has been made since a test is held by it just if one of its inputs is.
+pub proof fn comes_by_an_input(earlier: [Lot], later: [Lot], inquiry: Inquiry, id: Int) {
+  require are_in_order(earlier) and are_in_order(later) and earlier.is_prefix_of(later)
+  require inquiry.test.lot < earlier.size <= id < later.size
+  claim is_held_by(later, inquiry, id)
+    == any input in later[id].inputs { is_held_by(later, inquiry, input.lot) }
 
-  lineage.ancestor_comes_first(lots, inquiry.test.lot, id)
+  // It's no ancestor of the tested lot, so it's no suspect itself.
+  lineage.descent_is_settled(earlier, later, inquiry.test.lot, id)
+  lineage.ancestor_comes_first(earlier, inquiry.test.lot, id)
+}
+
+// Whether just the lots that the test holds are marked.
+pub spec fn marks_held(lots: [Lot], inquiry: Inquiry, marks: [Bool]) -> Bool {
+  marks.size == lots.size
+    and every id in 0..lots.size { marks[id] == is_held_by(lots, inquiry, id) }
 }
 
 pub spec fn clears_nothing(before: Inquiry, after: Inquiry) -> Bool {
@@ -107,9 +119,28 @@ pub fn held_by(lots: [Lot], inquiry: Inquiry) -> List<Bool> {
   descendants(lots, suspects(lots, inquiry))
 }
 
-// Carries what a test held on to the lots that have been made since.
-pub fn mark_new_lots(lots: [Lot], edit held: List<Bool>) {
-  for lot in lots[held.size..] { held.push(lot.inputs.any(input => held[input.lot])) }
+// Carries what a test held among the `earlier` lots on to those that have been made since.
+pub fn mark_new_lots(
+  earlier: ProofOnly<List<Lot>>,
+  lots: [Lot],
+  inquiry: Inquiry,
+  edit held: List<Bool>,
+) {
+  proved require are_in_order(earlier) and are_in_order(lots) and earlier.is_prefix_of(lots)
+  proved require inquiry.test.lot < earlier.size and marks_held(earlier, inquiry, held)
+  claim marks_held(lots, inquiry, held)
+
+  prove every id in 0..held.size { held[id] == is_held_by(lots, inquiry, id) } by {
+    is_settled(earlier, lots, inquiry, id)
+  }
+
+  for id in held.size..lots.size {
+    invariant held.size == id
+      and every done in 0..id { held[done] == is_held_by(lots, inquiry, done) }
+
+    proof comes_by_an_input(earlier, lots, inquiry, id)
+    held.push(lots[id].inputs.any(input => held[input.lot]))
+  }
 }
 
 // Why a lot is held. Both paths begin at the suspect `source`. One goes down to the tested lot, and
@@ -133,8 +164,16 @@ pub fn trail(lots: [Lot], inquiry: Inquiry, id: LotId) -> Trail {
   claim (result.source == inquiry.test.lot) == descends(lots, id, inquiry.test.lot)
 
   (suspected, ancestors) = (suspects(lots, inquiry), ancestors_of(lots, id))
-  for _, source in reverse lineage.in_order(lots) {
+  order = lineage.in_order(lots)
+  for rank in reverse 0..lots.size {
+    invariant every other in 0..lots.size {
+      if lots[other].rank >= rank { not (suspected[other] and ancestors[other]) }
+    }
+
+    source = order[rank]
     if suspected[source] and ancestors[source] {
+      proof lineage.ancestor_comes_first(lots, inquiry.test.lot, source)
+      prove is_suspect(lots, inquiry, inquiry.test.lot)
       to_tested = lineage.path(lots, source, inquiry.test.lot)
       return Trail { source, to_tested, to_held: lineage.path(lots, source, id) }
     }

@@ -8,6 +8,8 @@ import ./postings { as_ingredients, as_made, as_shipped, made_by, on_time, shipp
 import ./records { Delivery, LateTipBack, LotId, Output, Portion, Shipment, Step }
 import ./refusals { Refusal }
 
+part proofs/ledger
+
 // `stock` has the grams that are left of each lot. `steps` are as they were written, and `waste`
 // has the grams that each one lost, with its late tip backs counted.
 pub type Ledger {
@@ -48,7 +50,14 @@ pub type Ledger {
   claim every step in @steps {
     every input in step.inputs { input.lot < @lots.size }
   }
-  claim every tip in @late_tip_backs { tip.source < @lots.size }
+  // No late tip back is ever forgotten by its batch.
+  claim every tip in @late_tip_backs {
+    max(tip.source, tip.batch) < @lots.size and @lots[tip.batch].inputs.has(Ingredient {
+      lot: tip.source,
+      grams: tip.grams else 0,
+      is_late: true,
+    })
+  }
   // Every gram of each lot is still in stock, or was shipped, or went into a step.
   claim every id, lot in @lots {
     lot.grams
@@ -103,6 +112,15 @@ pub proof fn organic_all_the_way_back(ledger: Ledger, id: Int, ancestor: Int) {
 
   if id != ancestor {
     organic_all_the_way_back(ledger, lineage.parent_toward(ledger.lots, id, ancestor), ancestor)
+  }
+}
+
+// No lot is ever its own ancestor: no line of one step or more leads from a lot back to itself.
+pub proof fn has_no_loop(ledger: Ledger, way: [LotId], id: Int) {
+  claim if lineage.is_path(ledger.lots, way, id, id) { way.size == 1 }
+
+  if lineage.is_path(ledger.lots, way, id, id) and way.size > 1 {
+    lineage.path_rises(ledger.lots, way, id, id, way.size - 1)
   }
 }
 
@@ -234,7 +252,9 @@ pub fn Ledger.tip_back_late(edit self, tip: LateTipBack) {
   if reached[tip.source] { fail Refusal.own_ancestor(tip.source, tip.batch) }
   if tip.grams is some(grams) { @check_available([Portion { lot: tip.source, grams }], date) }
 
+  prove every id in 0..@lots.size { reached[id] == is_downstream(@lots, id, tip.batch) }
   mix_in(edit @lots, tip, step, reached)
+  prove every id, before in old @lots { as_made(@lots[id]) == as_made(before) }
   @stock[tip.source] -= tip.weighed_grams()
   @waste[step] += tip.weighed_grams()
   @late_tip_backs.push(tip)
@@ -242,9 +262,23 @@ pub fn Ledger.tip_back_late(edit self, tip: LateTipBack) {
 
 // `reached` marks the step's outputs and their descendants, which now have to follow the source.
 fn mix_in(edit lots: List<Lot>, tip: LateTipBack, step: Size, reached: [Bool]) {
+  proved require lineage.are_in_order(lots) and is_reach_of(lots, step, reached)
+  proved require tip.source < lots.size and not reached[tip.source]
+  claim lineage.are_in_order(lots) and lots.size == old lots.size
+  claim every id, before in old lots {
+    is_mixed(before, lots[id], tip, step, reached[id] and not (old lots)[tip.source].is_organic)
+  }
+
   ranks = lineage.ranks_with_last(lots, reached)
   is_conventional = not lots[tip.source].is_organic
   for id in 0..lots.size {
+    invariant lots.size == old lots.size
+    invariant every later in id..lots.size { lots[later] == (old lots)[later] }
+    invariant every done in 0..id {
+      lots[done].rank == ranks[done]
+        and is_mixed((old lots)[done], lots[done], tip, step, reached[done] and is_conventional)
+    }
+
     edit lot = lots[id]
     lot.rank = ranks[id]
     if lot.is_output_of(step) {

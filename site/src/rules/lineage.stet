@@ -47,15 +47,19 @@ pub fn in_order(lots: [Lot]) -> List<LotId> {
   proved require have_own_ranks(lots)
   claim result.size == lots.size
   claim every id, lot in lots { result[lot.rank] == id }
-  claim every id in result { id < lots.size }
+  claim every rank, id in result { id < lots.size and lots[id].rank == rank }
 
   var order = List<LotId>.filled(lots.size, 0)
   for id, lot in lots { order[lot.rank] = id }
+
+  // There are as many ranks as lots, so none is left over.
+  proof pigeonhole_in_range(lots, lot => lot.rank, 0, lots.size)
   order
 }
 
 // Returns new ranks, which put the marked lots after all the others and keep the order otherwise.
 pub fn ranks_with_last(lots: [Lot], marks: [Bool]) -> List<Size> {
+  proved require have_own_ranks(lots)
   require marks.size == lots.size
   claim result.size == lots.size
   claim every id, rank in result {
@@ -93,7 +97,13 @@ pub fn descendants(lots: [Lot], roots: [Bool]) -> List<Bool> {
   }
 
   var marks: List<Bool> = copy roots
-  for id in in_order(lots) {
+  for rank, id in in_order(lots) {
+    invariant marks.size == lots.size and every other in 0..lots.size {
+      is_reached = any root in 0..lots.size { roots[root] and descends(lots, other, root) }
+      (not roots[other] or marks[other])
+        and if marks[other] { is_reached } else { not is_reached or lots[other].rank >= rank }
+    }
+
     if lots[id].inputs.any(input => marks[input.lot]) { marks[id] = true }
   }
 
@@ -200,7 +210,7 @@ pub proof fn descent_is_transitive(lots: [Lot], id: Int, middle: Int, ancestor: 
   about descends(lots, id, middle), descends(lots, middle, ancestor)
   claim descends(lots, id, ancestor)
 
-  decreases max(id, 0)
+  decreases rank_of(lots, id)
 
   if id != middle {
     descent_is_transitive(lots, parent_toward(lots, id, middle), middle, ancestor)
@@ -209,9 +219,9 @@ pub proof fn descent_is_transitive(lots: [Lot], id: Int, middle: Int, ancestor: 
 
 // Making more lots doesn't change where an earlier one came from.
 pub proof fn descent_is_settled(earlier: [Lot], later: [Lot], id: Int, ancestor: Int) {
-  require earlier.is_prefix_of(later) and id < earlier.size
+  require are_in_order(earlier) and earlier.is_prefix_of(later) and id < earlier.size
   claim descends(later, id, ancestor) == descends(earlier, id, ancestor)
-  decreases max(id, 0)
+  decreases rank_of(earlier, id)
 
   if id != ancestor and descends(earlier, id, ancestor) {
     descent_is_settled(earlier, later, parent_toward(earlier, id, ancestor), ancestor)
@@ -222,9 +232,29 @@ pub proof fn descent_is_settled(earlier: [Lot], later: [Lot], id: Int, ancestor:
   }
 }
 
+// No ancestor is lost when ingredients are added, however the ranks change.
+pub proof fn descent_is_kept(earlier: [Lot], later: [Lot], id: Int, ancestor: Int) {
+  require keeps_inputs(earlier, later) and are_in_order(later)
+  claim if descends(earlier, id, ancestor) { descends(later, id, ancestor) }
+  decreases rank_of(earlier, id)
+
+  if id != ancestor and descends(earlier, id, ancestor) {
+    descent_is_kept(earlier, later, parent_toward(earlier, id, ancestor), ancestor)
+  }
+}
+
+// Ranks rise all along a path, so one that takes a step can't end where it began.
+pub proof fn path_rises(lots: [Lot], way: [LotId], from: Int, to: Int, at: Int) {
+  require are_in_order(lots) and is_path(lots, way, from, to) and 1 <= at < way.size
+  claim is_ranked_below(lots, from, way[at])
+  decreases at
+
+  if at > 1 { path_rises(lots, way, from, to, at - 1) }
+}
+
 pub proof fn ancestor_comes_first(lots: [Lot], id: Int, ancestor: Int) {
-  claim if descends(lots, id, ancestor) { ancestor <= id }
-  decreases max(id, 0)
+  claim if descends(lots, id, ancestor) { ancestor == id or is_ranked_below(lots, ancestor, id) }
+  decreases rank_of(lots, id)
 
   if id != ancestor and descends(lots, id, ancestor) {
     ancestor_comes_first(lots, parent_toward(lots, id, ancestor), ancestor)
@@ -234,8 +264,8 @@ pub proof fn ancestor_comes_first(lots: [Lot], id: Int, ancestor: Int) {
 proof fn marks_reach_every_ancestor(lots: [Lot], marks: [Bool], id: Int, ancestor: Int) {
   require has_parents_marked(lots, marks, 0) and 0 <= id < lots.size and marks[id]
   require descends(lots, id, ancestor)
-  claim 0 <= ancestor <= id and marks[ancestor]
-  decreases id
+  claim 0 <= ancestor < lots.size and marks[ancestor]
+  decreases rank_of(lots, id)
 
   if id != ancestor {
     marks_reach_every_ancestor(lots, marks, parent_toward(lots, id, ancestor), ancestor)
@@ -244,9 +274,10 @@ proof fn marks_reach_every_ancestor(lots: [Lot], marks: [Bool], id: Int, ancesto
 
 pub spec fn parent_toward(lots: [Lot], id: Int, ancestor: Int) -> Int {
   require id != ancestor and descends(lots, id, ancestor)
-  claim 0 <= result < id and descends(lots, result, ancestor)
+  claim is_ranked_below(lots, result, id) and descends(lots, result, ancestor)
   claim any input in lots[id].inputs { input.lot == result }
 
-  lots[id].inputs.first_where(input => input.lot < id and descends(lots, input.lot, ancestor))?.lot
-    else 0
+  lots[id].inputs.first_where(
+    input => is_ranked_below(lots, input.lot, id) and descends(lots, input.lot, ancestor)
+  )?.lot else 0
 }

@@ -56,7 +56,7 @@ proof fn was_held(earlier: Book, entry: Entry, later: Book, number: Int, id: Int
       holds.is_settled(earlier.ledger.lots, lots, inquiry, input.lot)
     }
 
-    holds.comes_by_an_input(lots, inquiry, id)
+    holds.comes_by_an_input(earlier.ledger.lots, lots, inquiry, id)
   }
 
   holds.is_settled(earlier.ledger.lots, lots, inquiry, id)
