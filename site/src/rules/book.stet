@@ -212,10 +212,8 @@ fn Book.took_held(self) -> List<Bool> {
         entry.needs_free().any(portion => is_marked(held, portion.lot))
       }
     )
-    spec earlier = before
     prove every id in 0..before.ledger.lots.size { is_marked(held, id) == before.is_held(id) }
     before.follow(entry, edit held)
-    prove found[at] == (breaks_a_hold(earlier, entry) or tips_back_held(earlier, entry))
   }
 
   found

@@ -166,6 +166,7 @@ pub fn trail(lots: [Lot], inquiry: Inquiry, id: LotId) -> Trail {
   (suspected, ancestors) = (suspects(lots, inquiry), ancestors_of(lots, id))
   order = lineage.in_order(lots)
   for rank in reverse 0..lots.size {
+    // No suspect of a higher rank is an ancestor, and the tested lot has the highest of them all.
     invariant every other in 0..lots.size {
       if lots[other].rank >= rank { not (suspected[other] and ancestors[other]) }
     }

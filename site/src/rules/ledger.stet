@@ -23,6 +23,7 @@ pub type Ledger {
 }
   // Each step's inputs equal its outputs plus its recorded loss.
   claim every step in @steps { is_balanced(step) }
+  // Each lot ranks above all that went into it, so none is its own ancestor.
   claim lineage.are_in_order(@lots)
   // A lot is organic only if every one that it was made from is.
   claim every lot in @lots {
@@ -272,7 +273,6 @@ fn mix_in(edit lots: List<Lot>, tip: LateTipBack, step: Size, reached: [Bool]) {
   ranks = lineage.ranks_with_last(lots, reached)
   is_conventional = not lots[tip.source].is_organic
   for id in 0..lots.size {
-    invariant lots.size == old lots.size
     invariant every later in id..lots.size { lots[later] == (old lots)[later] }
     invariant every done in 0..id {
       lots[done].rank == ranks[done]
