@@ -86,7 +86,6 @@ h2 { font-family: var(--font-heading); font-size: 1.4rem; }
 
 @media print {
   .actions, .button, .recalled button, .list button, .record-menu, .chart button { display: none; }
-  .chart .zoomable > :has(button) { display: none; }
 
   /* However it's zoomed on the screen, the whole chart is printed. */
   .chart .zoomable-picture { scale: none !important; translate: none !important; transition: none !important; }

@@ -67,3 +67,8 @@ test "random clicks and typing from the journal break nothing" {
   set_time_limit(120s)
   open_tab("/journal").run_random_steps(60)
 }
+
+test "random clicks and typing from a late tip back's form break nothing" {
+  set_time_limit(120s)
+  open_tab("/record/late?lot=17").run_random_steps(60)
+}
