@@ -30,12 +30,13 @@ test "cartons that were tipped into a failed batch are recalled as its source" {
   tab = open_tab("/record/test?lot=23")
   tab.click("Failed")
   tab.click("Record the test")
+  tab.click("Show all 9 lots")
   expect tab.texts(css(".why")) == [
     "C-023 This is the lot that failed",
     "C-023 This is the lot that failed",
     "C-023 ← T-022 ← C-016 Some of this lot went into C-023",
     "C-023 ← T-022 ← C-016 Some of this lot went into C-023",
-    "C-023 ← T-022 ← C-016 ← B-015 ← S-009 ← D-003 → S-010 → B-017 → C-018 Shares the possible source D-003 with C-023",
+    "C-023 ← T-022 ← C-016 ← B-015 ← S-009 ← D-003 → S-010 → B-017 → C-018 Fold the path Shares the possible source D-003 with C-023",
   ]
 }
 
