@@ -91,6 +91,10 @@ pub spec fn can_tip_back(account: Ledger, tip: LateTipBack) -> Bool {
     }
 }
 
+pub spec fn can_mark(account: Ledger, id: Int) -> Bool {
+  account.lots.get(id) is some(lot) and lot.origin is :delivered(_, _) and not lot.is_organic
+}
+
 // Whether the lot came out of the step that made the batch, or descends from one that did.
 pub spec fn is_downstream(lots: [Lot], id: Int, batch: Int) -> Bool {
   any output in 0..lots.size {

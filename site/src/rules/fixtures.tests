@@ -3,7 +3,7 @@ import time { Date }
 import ./book { Book }
 import ./lab { LabTest, Reason }
 import ./ledger { Ledger }
-import ./records { Buyer, Delivery, Grower, LateTipBack, LotId, Output, Portion, Shipment, Step }
+import ./records { Buyer, Delivery, Grower, LateTipBack, LotId, Marking, Output, Portion, Shipment, Step }
 import ./weights { Grams }
 
 pub fn august(day: Int) -> Date { Date.of(2026, 8, day) else panic("August has 31 days") }
@@ -36,6 +36,10 @@ pub fn shipment(lot: LotId, grams: Int, buyer: Int = 0) -> Shipment {
 // With no `grams`, it wasn't weighed.
 pub fn late(source: LotId, batch: LotId, grams: Grams? = none) -> LateTipBack {
   LateTipBack { batch, source, grams, reason: Reason { date: august(25), text: "Ali remembered" } }
+}
+
+pub fn marking(lot: LotId, certificate: Str = "ORG-1") -> Marking {
+  Marking { lot, certificate, reason: Reason { date: august(26), text: "It came by post" } }
 }
 
 pub fn ledger_of(deliveries: [Delivery], steps: [Step] = []) -> Ledger {

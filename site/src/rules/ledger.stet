@@ -1,11 +1,13 @@
 // The account of all the fruit: each lot, how it was made, and how much of it is left.
 import time { Date }
-import ./acceptance { can_process, can_ship, can_take, can_tip_back, is_downstream, is_made_with }
+import ./acceptance {
+  can_mark, can_process, can_ship, can_take, can_tip_back, is_downstream, is_made_with,
+}
 import ./cartons { comes_before, has_left, is_next, is_whole }
 import ./lineage
 import ./lots { Consignment, Ingredient, Lot }
 import ./postings { as_ingredients, as_made, as_shipped, made_by, on_time, shipped_by }
-import ./records { Delivery, LateTipBack, LotId, Output, Portion, Shipment, Step }
+import ./records { Delivery, LateTipBack, LotId, Marking, Output, Portion, Shipment, Step }
 import ./refusals { Refusal }
 
 part proofs/ledger
@@ -19,6 +21,7 @@ pub type Ledger {
   pub readonly steps: List<Step> = [],
   pub readonly waste: List<Int> = [],
   pub readonly late_tip_backs: List<LateTipBack> = [],
+  pub readonly markings: List<Marking> = [],
   pub readonly consignments: List<Consignment> = [],
 }
   // Each step's inputs equal its outputs plus its recorded loss.
@@ -99,6 +102,18 @@ pub spec fn is_drawn(before: [Int], after: [Int], portions: [Portion]) -> Bool {
   every portion in portions {
     portion.lot < min(before.size, after.size)
       and after[portion.lot] == before[portion.lot] - portion.grams
+  }
+}
+
+// Whether the lots are the same, with the same weights and ingredients, leaving their labels aside.
+pub spec fn differ_only_in_labels(earlier: [Lot], later: [Lot]) -> Bool {
+  earlier.size == later.size and every id, lot in earlier {
+    later[id] == Lot {
+      ..lot,
+      is_organic: later[id].is_organic,
+      label_lost_to: later[id].label_lost_to,
+      is_labeled_late: later[id].is_labeled_late,
+    }
   }
 }
 
@@ -289,6 +304,63 @@ fn mix_in(edit lots: List<Lot>, tip: LateTipBack, step: Size, reached: [Bool]) {
       (lot.is_organic, lot.label_lost_to) = (false, tip)
     }
   }
+}
+
+pub fn Ledger.mark_organic(edit self, marking: Marking) {
+  claim succeeds == can_mark(old self, marking.lot)
+  claim if fails { identical(self, old self) } else { @markings == old @markings + [marking] }
+
+  // The delivery becomes organic, and so does each descendant whose every ingredient then is. No
+  // other lot does, and none stops being organic.
+  claim @lots.size == old @lots.size
+  claim if succeeds {
+    every id, before in old @lots {
+      is_pure = every input in before.inputs { @lots[input.lot].is_organic }
+      @lots[id].is_organic
+        == (before.is_organic or (lineage.descends(old @lots, id, marking.lot) and is_pure))
+    }
+  }
+
+  // A lot that gets its label back no longer counts as having lost it.
+  claim every id, before in old @lots {
+    @lots[id].label_lost_to == if @lots[id].is_organic { none } else { before.label_lost_to }
+  }
+
+  // Only labels change, and not those of the cartons that have gone.
+  claim differ_only_in_labels(old @lots, @lots)
+  claim @lots.map(as_made) == (old @lots).map(as_made)
+  claim @stock == old @stock and @waste == old @waste and @consignments == old @consignments
+  claim @deliveries == old @deliveries and @steps == old @steps
+  claim @late_tip_backs == old @late_tip_backs
+
+  @check_markable(marking.lot)
+  for id in @labeled_by_marking(marking.lot) {
+    edit lot = @lots[id]
+    if not lot.has_had_label() { lot.is_labeled_late = true }
+    (lot.is_organic, lot.label_lost_to) = (true, none)
+  }
+
+  @markings.push(marking)
+}
+
+// Returns the lots that become organic if this delivery is marked.
+pub fn Ledger.labeled_by_marking(self, delivery: LotId) -> List<LotId> {
+  require delivery < @lots.size
+
+  reached = lineage.descendants_of(@lots, delivery)
+  var gains = List.filled(@lots.size, false)
+  for id in lineage.in_order(@lots) {
+    gains[id] =
+      reached[id] and @lots[id].inputs.all(input => @lots[input.lot].is_organic or gains[input.lot])
+  }
+
+  lineage.marked(gains)
+}
+
+fn Ledger.check_markable(self, id: LotId) {
+  lot = @lots.get(id) else fail Refusal.unknown_lot
+  if lot.origin is not :delivered(_, _) { fail Refusal.not_a_delivery(id) }
+  if lot.is_organic { fail Refusal.already_organic(id) }
 }
 
 pub fn Ledger.ship(edit self, shipment: Shipment) {

@@ -1,4 +1,4 @@
-import ./fixtures { august, blend, boxing, delivery, family, late, ledger_of, shipment }
+import ./fixtures { august, blend, boxing, delivery, family, late, ledger_of, marking, shipment }
 
 test "a step takes its inputs out of stock, and makes a lot of each output" {
   ledger =
@@ -124,4 +124,57 @@ test "a conventional source takes the label from all that it reaches, by any lat
     ..blend([(5, 1)], [1]),
     is_organic: true,
   }) fails Refusal.not_organic(5)
+}
+
+fn organic_lots(ledger: Ledger) -> List<LotId> {
+  lineage.marked(ledger.lots.map(lot => lot.is_organic))
+}
+
+test "a marking stops at a blend until its last conventional ingredient is marked too" {
+  var ledger = family()
+  ledger.mark_organic(marking(1))
+  expect organic_lots(ledger) == [1, 8]
+  expect ledger.labeled_by_marking(0) == [0, 3, 4, 5, 6, 7]
+  ledger.mark_organic(marking(0))
+  expect organic_lots(ledger) == [0, 1, 3, 4, 5, 6, 7, 8]
+}
+
+test "a marking follows a later lot into an earlier one, and stops at a trace of other fruit" {
+  var ledger = family()
+  ledger.tip_back_late(late(9, 8))
+  ledger.mark_organic(marking(1))
+  expect organic_lots(ledger) == [1]
+  ledger.mark_organic(marking(2))
+  expect organic_lots(ledger) == [1, 2, 8, 9]
+}
+
+test "a lot that was left unlabeled gets the label only if the marked delivery is in it" {
+  deliveries = [delivery(100, is_organic: true), delivery(100)]
+  steps = [blend([(0, 10)], [10]), blend([(1, 5), (2, 5)], [10]), blend([(0, 10)], [10])]
+  var ledger = ledger_of(deliveries, steps)
+  ledger.tip_back_late(late(1, 4))
+  ledger.mark_organic(marking(1))
+  expect organic_lots(ledger) == [0, 1, 4]
+}
+
+test "only a delivery that isn't organic can be marked" {
+  var ledger = family()
+  expect ledger.mark_organic(marking(10)) fails Refusal.unknown_lot
+  expect ledger.mark_organic(marking(9)) fails Refusal.not_a_delivery(9)
+  ledger.mark_organic(marking(2))
+  expect ledger.mark_organic(marking(2)) fails Refusal.already_organic(2)
+}
+
+test "cartons keep the label that they left with, as their lot gains it, loses it and gets it back" {
+  var ledger = family()
+  ledger.ship(shipment(9, 100))
+  ledger.mark_organic(marking(2))
+  ledger.ship(shipment(9, 100))
+  ledger.tip_back_late(late(1, 9))
+  expect ledger.lots[9].label_lost_to == late(1, 9)
+  ledger.ship(shipment(9, 100))
+  ledger.mark_organic(marking(1))
+  expect ledger.lots[9].label_lost_to is none
+  ledger.ship(shipment(9, 100))
+  expect ledger.consignments.map(sent => sent.is_organic) == [false, true, false, true]
 }

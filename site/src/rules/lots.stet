@@ -10,7 +10,8 @@ pub data Ingredient { lot: LotId, grams: GramsOrZero, is_late: Bool = false }
 // `inputs` is all that went into the step that made the lot, and is empty for a delivery. Nobody
 // can tell which apricot went where, so each output of a step descends from each of its inputs.
 // `rank` is the lot's place in an order that has each lot after all that went into it.
-// `label_lost_to` is set if the lot was made organic, and no longer is.
+// `label_lost_to` is set if the lot has been organic, and no longer is. `is_labeled_late` says that
+// it was entered without the label, and has had it from a marking.
 pub data Lot {
   rank: Size,
   date: Date,
@@ -19,11 +20,14 @@ pub data Lot {
   grade: Grade,
   is_organic: Bool,
   label_lost_to: LateTipBack? = none,
+  is_labeled_late: Bool = false,
   grams: Grams,
   carton_grams: Grams?,
 }
 
 pub fn Lot.is_output_of(self, step: Size) -> Bool { @origin is :made(_, number) and number == step }
+
+pub fn Lot.has_had_label(self) -> Bool { @is_organic or @label_lost_to is not none }
 
 // Returns how many of the lot's cartons this weight fills, or none for loose fruit.
 pub fn Lot.cartons_in(self, grams: Int) -> Int? { grams / (try @carton_grams) }

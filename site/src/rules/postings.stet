@@ -6,8 +6,8 @@ import ./lab { Inquiry, LabTest, RuledOut }
 import ./lots { Consignment, Ingredient, Lot }
 import ./records { Buyer, BuyerId, Delivery, Grower, GrowerId, LateTipBack, Output, Portion, Step }
 
-// A lot as its own entry has it, which is without any late tip back. Only a delivery has a
-// `grower`.
+// A lot as its own entry has it, which is without any late tip back or marking. Only a delivery has
+// a `grower`.
 pub spec data Made {
   date: Date,
   grower: GrowerId?,
@@ -24,7 +24,7 @@ pub spec fn as_made(lot: Lot) -> Made {
     date: lot.date,
     grower: if lot.origin is :delivered(grower, _) { grower } else { none },
     inputs: on_time(lot.inputs),
-    is_organic: lot.is_organic or lot.label_lost_to is not none,
+    is_organic: (lot.is_organic or lot.label_lost_to is not none) and not lot.is_labeled_late,
     output: Output { grade: lot.grade, grams: lot.grams, carton_grams: lot.carton_grams },
   }
 }

@@ -69,6 +69,10 @@ pub data LateTipBack { batch: LotId, source: LotId, grams: Grams?, reason: Reaso
 
 pub fn LateTipBack.weighed_grams(self) -> GramsOrZero { @grams else 0 }
 
+// A delivery's lot is marked as organic after it was entered. `certificate` is the number that its
+// grower had then.
+pub data Marking { lot: LotId, certificate: Text, reason: Reason }
+
 // Each portion is a whole number of cartons. `reference` is an invoice's or a container's number.
 // `despite_hold` is as for a step.
 pub data Shipment {

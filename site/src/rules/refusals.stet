@@ -19,6 +19,8 @@ pub type Refusal =
   | unknown_party
   | blank_name
   | not_certified
+  | not_a_delivery(LotId)
+  | already_organic(LotId)
   | no_open_inquiry
   | not_a_source
   | blank_reason
