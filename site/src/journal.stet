@@ -146,6 +146,8 @@ fn tell(register: Book, entry: Entry, before: Counts, mark: DecimalMark) -> Text
       "Told {register.buyers[buyer].name} about the recall of {tested(register, inquiry)}."
     :withdraw(inquiry, _) => "Withdrew the failed test on {tested(register, inquiry)}."
     :late_tip_back(tip) => "Tipped back {words.tipped(register, tip, mark)} into {code(register, tip.batch)}, recorded late."
+    :marking(marking) =>
+      "Marked {code(register, marking.lot)} as organic, under certificate {marking.certificate}."
   }
 }
 
@@ -163,6 +165,7 @@ fn date_and_remark(entry: Entry) -> (Date?, Text) {
     :lab_test(lab_test) => (lab_test.date, lab_test.finding)
     :rule_out(_, _, reason) | :withdraw(_, reason) => (reason.date, reason.text)
     :late_tip_back(tip) => (tip.reason.date, tip.reason.text)
+    :marking(marking) => (marking.reason.date, marking.reason.text)
     :suspect_again(_, _, date) | :tell(_, _, date) => (date, "")
   }
 }

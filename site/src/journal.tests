@@ -28,10 +28,10 @@ test "the doubts count each entry that lacked its mark, and each that's dated af
   expect doubts(register, august(9)) == [unmarked, "17 entries are dated after today."]
 }
 
-test "a late tip back changes no earlier line, and adds no doubt" (moves: List<Move>) {
+test "a late tip back or a marking changes no earlier line, and adds no doubt" (moves: List<Move>) {
   register = generated(moves)
   for at, entry in register.entries {
-    if entry is not :late_tip_back(_) { continue }
+    if entry is not :late_tip_back(_) | :marking(_) { continue }
     (before, after) = (Book.replay(register.entries[..at]), Book.replay(register.entries[..=at]))
     expect lines(after, [], :point)[..at] == lines(before, [], :point)
     expect doubts(after, august(31)) == doubts(before, august(31))
@@ -46,4 +46,13 @@ test "a late tip back marks what takes its batch afterwards, and not what took i
   expect told[1].text == "Tipped back C-007 (not weighed) into C-010, recorded late."
   expect told[1].date == august(25) and told[1].remark == "Ali remembered"
   expect doubts(register, august(31)) == ["1 entry moved held fruit without saying so."]
+}
+
+// Lot 1 is held, and the renaming takes the certificate away.
+test "a marking's line keeps its certificate, and isn't marked as under a hold" {
+  register = generated([:mark_organic(1), :rename_grower(7)])
+  expect register.held()[1] and not register.growers[0].is_certified()
+  line = lines(register, [], :point)[register.entries.size - 2]
+  expect line.text == "Marked D-002 as organic, under certificate ORG-1."
+  expect line.date == august(26) and line.remark == "It came by post" and not line.despite_hold
 }

@@ -32,6 +32,7 @@ pub fn explain(register: Book, refusal: Refusal, mark: DecimalMark) -> Text {
     :unknown_party => "That grower or buyer isn't in the book."
     :blank_name => "Give a name."
     :not_certified => "That grower has no organic certificate in the book."
+    :wrong_certificate => "That isn't the number of the grower's certificate."
     :not_a_delivery(id) => "{code(register, id)} isn't a delivery, so it can't be marked."
     :already_organic(id) => "{code(register, id)} is organic already."
     :no_open_inquiry => "That test no longer holds anything."

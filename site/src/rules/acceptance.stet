@@ -38,7 +38,18 @@ pub spec fn fits(register: Book, entry: Entry) -> Bool {
     }
     :withdraw(id, reason) => stands(register, id) and not reason.text.is_blank()
     :late_tip_back(tip) => can_tip_back(account, tip) and not tip.reason.text.is_blank()
+    :marking(marking) =>
+      can_mark(account, marking.lot)
+        and certificate_for(register, marking.lot) == marking.certificate
+        and marking.certificate != ""
+        and not marking.reason.text.is_blank()
   }
+}
+
+// The number that this delivery's grower has in the book, or "" if there's none.
+pub spec fn certificate_for(register: Book, id: Int) -> Text {
+  some(:delivered(grower, _)) = register.ledger.lots.get(id)?.origin else return ""
+  register.growers.get(grower)?.certificate else ""
 }
 
 // Whether the entry would move held fruit, without saying that it has already moved.

@@ -3,14 +3,14 @@ import ./acceptance { breaks_a_hold, fits, frees_nothing, tips_back_held }
 import ./entries { Entry }
 import ./holds { is_held_by, is_suspect }
 import ./lab { Inquiry, InquiryId, LabTest, Reason, RuledOut }
-import ./ledger { Ledger }
+import ./ledger { Ledger, differ_only_in_labels }
 import ./lineage { descends }
 import ./lots { Consignment, Lot }
 import ./postings {
-  as_made, as_shipped, deliveries_in, is_posted_to, late_tip_backs_in, made_by, narrows, shipped_by,
-  steps_in, tests_in,
+  as_made, as_shipped, deliveries_in, is_posted_to, late_tip_backs_in, made_by, markings_in,
+  narrows, shipped_by, steps_in, tests_in,
 }
-import ./records { Buyer, BuyerId, Delivery, Grower, LotId }
+import ./records { Buyer, BuyerId, Delivery, Grower, LotId, Marking }
 import ./refusals { Refusal }
 
 part proofs/book
@@ -23,11 +23,12 @@ pub type Book {
   pub readonly inquiries: List<Inquiry> = [],
 }
   claim every inquiry in @inquiries { inquiry.test.lot < @ledger.lots.size }
-  // The book has every delivery, step, lot, shipment, test and late tip back of its journal, as it
-  // was written and in that order, and has no others.
+  // The book has every delivery, step, lot, shipment, test, late tip back and marking of its
+  // journal, as it was written and in that order, and has no others.
   claim @ledger.deliveries == @entries.flat_map(deliveries_in)
   claim @ledger.steps == @entries.flat_map(steps_in)
   claim @ledger.late_tip_backs == @entries.flat_map(late_tip_backs_in)
+  claim @ledger.markings == @entries.flat_map(markings_in)
   claim @ledger.lots.map(as_made) == @entries.flat_map(made_by)
   claim @ledger.consignments.map(as_shipped) == @entries.flat_map(shipped_by)
   claim @inquiries.map(inquiry => inquiry.test) == @entries.flat_map(tests_in)
@@ -295,11 +296,17 @@ fn Book.apply(edit self, entry: Entry) {
   claim succeeds == fits(old self, entry)
   claim if fails { identical(self, old self) } else { @entries == old @entries + [entry] }
 
-  // Only a late tip back changes a lot that's been made, and it takes no ingredient away.
-  claim if entry is not :late_tip_back(_) { (old @ledger.lots).is_prefix_of(@ledger.lots) }
-  claim if entry is not :late_tip_back(_) | :delivery(_) | :step(_) {
+  // Only a late tip back or a marking changes a lot that's been made. The first takes no ingredient
+  // away, and the second changes only labels.
+  claim if entry is not :late_tip_back(_) | :marking(_) {
+    (old @ledger.lots).is_prefix_of(@ledger.lots)
+  }
+
+  claim if entry is not :late_tip_back(_) | :marking(_) | :delivery(_) | :step(_) {
     @ledger.lots == old @ledger.lots
   }
+
+  claim if entry is :marking(_) { differ_only_in_labels(old @ledger.lots, @ledger.lots) }
 
   claim lineage.keeps_inputs(old @ledger.lots, @ledger.lots)
 
@@ -367,6 +374,10 @@ fn Book.apply(edit self, entry: Entry) {
       if tip.reason.text.is_blank() { fail Refusal.blank_reason }
       @ledger.tip_back_late(tip)
     }
+    :marking(marking) => {
+      @check_marking(marking)
+      @ledger.mark_organic(marking)
+    }
   }
 
   @entries.push(entry)
@@ -383,6 +394,13 @@ fn put<T: Copy + Owned>(edit parties: List<T>, id: Size?, party: T, name: Str) {
 fn Book.check_grower(self, delivery: Delivery) {
   grower = @growers.get(delivery.grower) else fail Refusal.unknown_party
   if delivery.is_organic and not grower.is_certified() { fail Refusal.not_certified }
+}
+
+fn Book.check_marking(self, marking: Marking) {
+  grower = @growers.get(@ledger.grower_to_certify(marking.lot)) else fail Refusal.unknown_party
+  if not grower.is_certified() { fail Refusal.not_certified }
+  if marking.certificate != grower.certificate { fail Refusal.wrong_certificate }
+  if marking.reason.text.is_blank() { fail Refusal.blank_reason }
 }
 
 fn Book.check_tested_lot(self, lab_test: LabTest) {

@@ -1,7 +1,9 @@
-import ./fixtures { august, blend, delivery, failed_test, family_book, late, reason, shipment }
+import ./fixtures {
+  august, blend, delivery, failed_test, family_book, late, marking, reason, shipment,
+}
 import ./lineage { marked }
 import ./records { LateTipBack, Shipment, Step }
-import ./seasons { Move, entry_for, opening }
+import ./seasons { Move, Round, certifying, entry_for, opening, with_markings }
 
 test "held stock can't be shipped or blended, but other stock can" {
   var book = family_book()
@@ -176,4 +178,52 @@ test "holds and refused loops match a plain model, however much is tipped back l
     family.size,
     id => ancestry(family, id).keys().any(source => suspects.has(source)),
   )
+}
+
+test "a marking needs its own grower's certificate, and a reason" {
+  var book = family_book()
+  book.record(:grower(Grower { name: "Zeynep", certificate: "ORG-2" }))
+  for number in ["", "ORG-2"] {
+    expect book.record(:marking(marking(2, certificate: number))) fails Refusal.not_certified
+  }
+
+  book.record(certifying())
+  expect book.record(:marking(marking(2, certificate: "ORG-2"))) fails Refusal.wrong_certificate
+  unexplained = Marking { ..marking(2), reason: Reason { ..reason(), text: "  " } }
+  expect book.record(:marking(unexplained)) fails Refusal.blank_reason
+  expect not book.ledger.lots.any(lot => lot.is_organic)
+  book.record(:marking(marking(2)))
+  expect not book.needs_reason_to_strike()
+  book.record(:amend_grower(0, Grower { name: "Ayşe" }))
+  expect marked(Book.replay(book.entries).ledger.lots.map(lot => lot.is_organic)) == [2, 9]
+}
+
+// The model goes over all the lots, giving or taking labels, as many times as there are lots.
+fn relabel(edit labels: List<Bool>, family: [Kin], entry: Entry) {
+  if entry is :delivery(given) { labels.push(given.is_organic) }
+  if entry is :step(step) { labels.grow_by(step.outputs.size, step.is_organic) }
+  reached = List.filled_by(
+    family.size,
+    id => entry is :marking(given) and ancestry(family, id).has(given.lot),
+  )
+  for _ in family {
+    for id, kin in family {
+      labels[id] = (labels[id] or reached[id]) and kin.parents.all(parent => labels[parent])
+    }
+  }
+}
+
+test "labels match a plain model, however markings and late tip backs are mixed" (
+  rounds: List<Round>,
+) {
+  var book = Book(), family = List<Kin>(), labels = List<Bool>(), ever = Set<LotId>()
+  for entry in with_markings(rounds).entries {
+    book.apply(entry)
+    add_kin(edit family, entry)
+    relabel(edit labels, family, entry)
+    for id in marked(labels) { ever.add(id) }
+    expect book.ledger.lots.map(lot => lot.is_organic) == labels
+    expect book.ledger.lots.map(lot => lot.label_lost_to is not none)
+      == List.filled_by(labels.size, id => ever.has(id) and not labels[id])
+  }
 }

@@ -1,7 +1,7 @@
 import time { Date }
 import ./lab { InquiryId, LabTest, Reason }
 import ./records {
-  Buyer, BuyerId, Delivery, Grower, GrowerId, LateTipBack, LotId, Portion, Shipment, Step,
+  Buyer, BuyerId, Delivery, Grower, GrowerId, LateTipBack, LotId, Marking, Portion, Shipment, Step,
 }
 
 // One line of the book. Only the entries are saved, and all else is worked out from them.
@@ -19,6 +19,7 @@ pub type Entry =
   | tell(inquiry: InquiryId, buyer: BuyerId, date: Date)
   | withdraw(inquiry: InquiryId, reason: Reason)
   | late_tip_back(LateTipBack)
+  | marking(Marking)
 
 // Returns the portions that the entry may only take if they aren't on hold. Held fruit can always
 // be written off, since nothing is made from it.

@@ -7,7 +7,9 @@ import ./cartons { comes_before, has_left, is_next, is_whole }
 import ./lineage
 import ./lots { Consignment, Ingredient, Lot }
 import ./postings { as_ingredients, as_made, as_shipped, made_by, on_time, shipped_by }
-import ./records { Delivery, LateTipBack, LotId, Marking, Output, Portion, Shipment, Step }
+import ./records {
+  Delivery, GrowerId, LateTipBack, LotId, Marking, Output, Portion, Shipment, Step,
+}
 import ./refusals { Refusal }
 
 part proofs/ledger
@@ -333,7 +335,7 @@ pub fn Ledger.mark_organic(edit self, marking: Marking) {
   claim @deliveries == old @deliveries and @steps == old @steps
   claim @late_tip_backs == old @late_tip_backs
 
-  @check_markable(marking.lot)
+  _ = @grower_to_certify(marking.lot)
   for id in @labeled_by_marking(marking.lot) {
     edit lot = @lots[id]
     if not lot.has_had_label() { lot.is_labeled_late = true }
@@ -357,10 +359,12 @@ pub fn Ledger.labeled_by_marking(self, delivery: LotId) -> List<LotId> {
   lineage.marked(gains)
 }
 
-fn Ledger.check_markable(self, id: LotId) {
+// Returns whose certificate it takes to mark this lot. Fails unless it's a delivery with no label.
+pub fn Ledger.grower_to_certify(self, id: LotId) -> GrowerId {
   lot = @lots.get(id) else fail Refusal.unknown_lot
-  if lot.origin is not :delivered(_, _) { fail Refusal.not_a_delivery(id) }
+  :delivered(grower, _) = lot.origin else fail Refusal.not_a_delivery(id)
   if lot.is_organic { fail Refusal.already_organic(id) }
+  grower
 }
 
 pub fn Ledger.ship(edit self, shipment: Shipment) {

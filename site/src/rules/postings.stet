@@ -4,7 +4,7 @@ import time { Date }
 import ./entries { Entry }
 import ./lab { Inquiry, LabTest, RuledOut }
 import ./lots { Consignment, Ingredient, Lot }
-import ./records { Buyer, BuyerId, Delivery, Grower, GrowerId, LateTipBack, Output, Portion, Step }
+import ./records { Buyer, BuyerId, Delivery, Grower, GrowerId, LateTipBack, Marking, Output, Portion, Step }
 
 // A lot as its own entry has it, which is without any late tip back or marking. Only a delivery has
 // a `grower`.
@@ -74,6 +74,10 @@ pub spec fn steps_in(entry: Entry) -> [Step] {
 
 pub spec fn late_tip_backs_in(entry: Entry) -> [LateTipBack] {
   if entry is :late_tip_back(tip) { [tip] } else { [] }
+}
+
+pub spec fn markings_in(entry: Entry) -> [Marking] {
+  if entry is :marking(marking) { [marking] } else { [] }
 }
 
 pub spec fn tests_in(entry: Entry) -> [LabTest] {

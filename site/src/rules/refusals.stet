@@ -19,6 +19,7 @@ pub type Refusal =
   | unknown_party
   | blank_name
   | not_certified
+  | wrong_certificate
   | not_a_delivery(LotId)
   | already_organic(LotId)
   | no_open_inquiry

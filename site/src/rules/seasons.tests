@@ -3,7 +3,7 @@
 import ./book { Book }
 import ./entries { Entry }
 import ./fixtures {
-  august, blend, boxing, delivery, failed_test, family_book, late, reason, shipment,
+  august, blend, boxing, delivery, failed_test, family_book, late, marking, reason, shipment,
 }
 import ./holds
 import ./lab { LabTest }
@@ -27,10 +27,14 @@ pub type Move =
   | tell(inquiry: u8)
   | withdraw(inquiry: u8)
   | tip_back_late(source: u8, batch: u8, is_weighed: Bool)
+  | certify
+  | mark_organic(lot: u8)
 
-// Begins with a failed test that has one of its sources ruled out, so that most moves matter.
+// Begins with a certificate, and a failed test that has one of its sources ruled out, so that most
+// moves matter.
 pub fn opening() -> List<Entry> {
   var register = family_book()
+  register.record(certifying())
   register.record(:lab_test(failed_test(5)))
   register.record(:rule_out(0, 0, reason()))
   register.entries
@@ -44,6 +48,24 @@ pub fn generated(moves: [Move]) -> Book {
   }
 
   register
+}
+
+// A move of any kind, and then perhaps a late tip back, and perhaps a marking.
+pub data Round { move: Move, source_and_batch: (u8, u8)?, marked: u8? }
+
+// In these books, labels are often gained, lost and got back.
+pub fn with_markings(rounds: [Round]) -> Book {
+  var moves = List<Move>()
+  for round in rounds {
+    moves.push(round.move)
+    if round.source_and_batch is some((source, batch)) {
+      moves.push(:tip_back_late(source, batch, false))
+    }
+
+    if round.marked is some(lot) { moves.extend([:certify, :mark_organic(lot)]) }
+  }
+
+  generated(moves)
 }
 
 // The book may refuse what this returns.
@@ -61,8 +83,10 @@ pub fn entry_for(register: Book, move: Move) -> Entry? {
       inputs: List<(Int, Int)> = [(try pick(stocked, first), 100), (try pick(stocked, second), 100)]
       :step(Step { ..blend(inputs, [100, 100]), despite_hold })
     }
-    :box(lot, despite_hold) =>
-      :step(Step { ..boxing(try pick(stocked, lot), 1, 100), despite_hold })
+    :box(lot, despite_hold) => {
+      id = try pick(stocked, lot)
+      :step(Step { ..boxing(id, 1, 100), is_organic: lots[id].is_organic, despite_hold })
+    }
     :write_off(lot) =>
       :step(Step { ..blend([(try pick(stocked, lot), 100)], [], loss: 100), kind: :write_off })
     :ship(lot, despite_hold) =>
@@ -88,8 +112,15 @@ pub fn entry_for(register: Book, move: Move) -> Entry? {
       into = try pick(made, batch)
       :late_tip_back(late(source % lots.size, into, grams: if is_weighed { 100 } else { none }))
     }
+    :certify => certifying()
+    :mark_organic(lot) => {
+      delivered = lineage.marked(lots.map(each => each.origin is :delivered(_, _)))
+      :marking(marking(try pick(delivered, lot)))
+    }
   }
 }
+
+pub fn certifying() -> Entry { :amend_grower(0, Grower { name: "Ayşe", certificate: "ORG-1" }) }
 
 fn pick(among: [Size], number: u8) -> Size? {
   if among.is_empty() { none } else { among[number % among.size] }
