@@ -3,9 +3,9 @@ import ../store
 import ../words
 import ./consignments { ConsignmentTable }
 
-// Says why a lot that was made organic no longer is, and who was sent it as organic.
+// Says why a lot that has been organic no longer is, and who was sent it as organic.
 pub view LostLabel(id: LotId) {
-  tip = store.lots[id].label_lost_to else return
+  tip = store.ledger.why_label_is_lost(id) else return
   (source, batch) = (words.code(store.current, tip.source), words.code(store.current, tip.batch))
 
   <section id="lost-label">

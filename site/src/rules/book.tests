@@ -226,4 +226,11 @@ test "labels match a plain model, however markings and late tip backs are mixed"
     expect book.ledger.lots.map(lot => lot.label_lost_to is not none)
       == List.filled_by(labels.size, id => ever.has(id) and not labels[id])
   }
+
+  // The reason that's given for a lost label is still true.
+  for id in ever.keys().filter(id => not labels[id]) {
+    expect book.ledger.why_label_is_lost(id) is some(tip)
+      and not labels[tip.source]
+      and family[tip.batch].siblings.any(output => ancestry(family, id).has(output))
+  }
 }

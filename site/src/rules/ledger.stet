@@ -426,6 +426,19 @@ pub fn Ledger.left_as_organic(self, id: LotId) -> List<Consignment> {
   @consignments.filter(sent => sent.is_organic and below[sent.lot])
 }
 
+// Returns a late tip back that keeps the label from a lot that has lost it. That's the one that
+// took it, unless a marking has since made that source organic.
+pub fn Ledger.why_label_is_lost(self, id: LotId) -> LateTipBack? {
+  require id < @lots.size
+
+  taker = try @lots[id].label_lost_to
+  above = lineage.marked(lineage.ancestors_of(@lots, id)).map(other => @lots[other].origin)
+  causes = @late_tip_backs.filter(
+    tip => not @lots[tip.source].is_organic and above.has(@lots[tip.batch].origin)
+  )
+  if causes.has(taker) { taker } else { causes.first() }
+}
+
 // Returns the grams that are left of the marked lots.
 pub fn Ledger.stock_of(self, marks: [Bool]) -> Int {
   claim if marks.size == @stock.size {

@@ -178,3 +178,12 @@ test "cartons keep the label that they left with, as their lot gains it, loses i
   ledger.ship(shipment(9, 100))
   expect ledger.consignments.map(sent => sent.is_organic) == [false, true, false, true]
 }
+
+test "a lost label is put down to the tip back that took it, while that source isn't organic" {
+  var ledger = family()
+  for lot in [1, 2] { ledger.mark_organic(marking(lot)) }
+  ledger.tip_back_late(late(9, 8))
+  expect ledger.why_label_is_lost(8) is none
+  ledger.tip_back_late(late(0, 9))
+  expect ledger.why_label_is_lost(8) == late(0, 9)
+}

@@ -1,6 +1,7 @@
 import test_tabs { css, open_tab }
 import ../browsers { open_in }
-import ../rules/fixtures { late }
+import ../rules/fixtures { late, marking }
+import ../rules/records { Grower }
 import ../sample
 
 with test_tabs
@@ -93,4 +94,22 @@ test "a lot that never had the label doesn't say that it lost it, and one that d
     == ["D-001", "D-004", "S-011", "S-012"]
   tab.visit("/record/step?lot=14&kind=tip_back")
   expect not tab.is_checked(css("input[type=checkbox]:disabled"))
+}
+
+// D-002 takes the label from S-005 and all that follows, and then S-009 goes into B-013 too.
+test "a lot that a marking leaves without its label blames a source that still isn't organic" {
+  set_time_limit(120s)
+  lost = sample.season() + [:late_tip_back(late(1, 4)), :late_tip_back(late(8, 12))]
+  tab = open_in("en", "/lots/14", entries: lost)
+  expect tab.texts(css("#lost-label p"))[0]
+    .starts_with("D-002 isn't organic, and went into the step that made S-005.")
+
+  certified = Grower { name: "Mehmet Kaya", certificate: "ORG-1" }
+  marked = lost + [:amend_grower(1, certified), :marking(marking(1))]
+  later = open_in("en-GB", "/lots/14", entries: marked)
+  expect later.texts(css("#lost-label p"))[0]
+    .starts_with("S-009 isn't organic, and went into the step that made B-013.")
+  expect later.texts(css("#lost-label tbody tr:has(a)")).size == 2
+  later.visit("/lots/5")
+  expect later.texts(css("hgroup .badge, #lost-label")) == ["Organic", "On hold"]
 }
