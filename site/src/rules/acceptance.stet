@@ -38,11 +38,10 @@ pub spec fn fits(register: Book, entry: Entry) -> Bool {
     }
     :withdraw(id, reason) => stands(register, id) and not reason.text.is_blank()
     :late_tip_back(tip) => can_tip_back(account, tip) and not tip.reason.text.is_blank()
-    :marking(marking) =>
-      can_mark(account, marking.lot)
-        and certificate_for(register, marking.lot) == marking.certificate
-        and marking.certificate != ""
-        and not marking.reason.text.is_blank()
+    :marking(marking) => can_mark(account, marking.lot)
+      and certificate_for(register, marking.lot) == marking.certificate
+      and marking.certificate != ""
+      and not marking.reason.text.is_blank()
   }
 }
 

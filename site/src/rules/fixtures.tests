@@ -3,7 +3,9 @@ import time { Date }
 import ./book { Book }
 import ./lab { LabTest, Reason }
 import ./ledger { Ledger }
-import ./records { Buyer, Delivery, Grower, LateTipBack, LotId, Marking, Output, Portion, Shipment, Step }
+import ./records {
+  Buyer, Delivery, Grower, LateTipBack, LotId, Marking, Output, Portion, Shipment, Step,
+}
 import ./weights { Grams }
 
 pub fn august(day: Int) -> Date { Date.of(2026, 8, day) else panic("August has 31 days") }

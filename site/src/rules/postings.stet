@@ -4,7 +4,9 @@ import time { Date }
 import ./entries { Entry }
 import ./lab { Inquiry, LabTest, RuledOut }
 import ./lots { Consignment, Ingredient, Lot }
-import ./records { Buyer, BuyerId, Delivery, Grower, GrowerId, LateTipBack, Marking, Output, Portion, Step }
+import ./records {
+  Buyer, BuyerId, Delivery, Grower, GrowerId, LateTipBack, Marking, Output, Portion, Step,
+}
 
 // A lot as its own entry has it, which is without any late tip back or marking. Only a delivery has
 // a `grower`.

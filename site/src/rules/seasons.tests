@@ -120,7 +120,9 @@ pub fn entry_for(register: Book, move: Move) -> Entry? {
   }
 }
 
-pub fn certifying() -> Entry { :amend_grower(0, Grower { name: "Ayşe", certificate: "ORG-1" }) }
+pub fn certifying() -> Entry {
+  :amend_grower(0, Grower { name: "Ayşe", certificate: "ORG-1" })
+}
 
 fn pick(among: [Size], number: u8) -> Size? {
   if among.is_empty() { none } else { among[number % among.size] }

@@ -1,13 +1,14 @@
 // One lot, with its ancestors and its descendants.
 import icons { Icon }
 import ../chart/flow_chart { TraceChart }
+import ../forms/marking_dialog { MarkingDialog }
 import ../parts/consignments { ConsignmentTable }
 import ../parts/lost_label { LostLabel }
 import ../parts/tags { HoldBadge, LotLink, OrganicBadge }
 import ../reader { kg }
 import ../recall/alerts { WhyHeld }
 import ../rules/lineage
-import ../rules/records { LotId }
+import ../rules/records { GrowerId, LotId }
 import ../rules/shares { Share }
 import ../shell { Missing, Shell }
 import ../store
@@ -113,10 +114,22 @@ view LotActions(id: LotId) {
     if store.lots[id].origin is :made(_, _) {
       <a class="button" href="/record/late?lot={@number}">"A late tip back"</a>
     }
+    if store.lots[id].origin is :delivered(grower, _) and not store.lots[id].is_organic {
+      <MarkButton id={id} grower={grower}/>
+    }
     <a class="button" href="/record/test?lot={@number}">
       <Icon name={icons.flask_conical}/>"Record a test"
     </a>
   </div>
+}
+
+view MarkButton(id: LotId, grower: GrowerId) {
+  var is_asking = false
+
+  <button on.click={@is_asking = true}><Icon name={icons.leaf}/>"Mark as organic"</button>
+  if @is_asking {
+    <MarkingDialog lot={id} grower={store.current.growers[grower]} on.close={@is_asking = false}/>
+  }
 }
 
 view LotFigures(id: LotId) {

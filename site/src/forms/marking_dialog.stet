@@ -1,0 +1,50 @@
+import unicode
+import ../rules/lab { Reason }
+import ../rules/lineage
+import ../rules/records { Grower, LotId, Marking }
+import ../store
+import ../words
+import ./dialog_form { DialogFrame }
+import ./entry_form { today }
+
+// `grower` is the one who delivered the lot.
+pub view MarkingDialog(lot: LotId, grower: Grower, on.close) {
+  var reason = ""
+  var problem = ""
+
+  // The entry is made here, so that it has today's date however long the dialog has been open.
+  fn save() {
+    given = Reason { date: today(), text: unicode.trim(@reason) }
+    store.record(:marking(Marking { lot, certificate: grower.certificate, reason: given }))
+    on.close()
+  }
+
+  <DialogFrame
+    title="Mark {words.code(store.current, lot)} as organic"
+    accept="Mark it as organic"
+    problem={edit @problem}
+    on.save={save() catch refused { @problem = refused.message }}
+    on.close={on.close()}
+  >
+    if grower.is_certified() {
+      <Preview lot={lot} certificate={grower.certificate}/>
+    } else {
+      <p>"Enter {grower.name}'s certificate number under Growers first."</p>
+    }
+    <label>"Reason" <input value={edit @reason}/></label>
+  </DialogFrame>
+}
+
+view Preview(lot: LotId, certificate: Str) {
+  live labeled = store.ledger.labeled_by_marking(lot)
+  live others = lineage.marked(lineage.descendants_of(store.ledger.lots, lot)).size - @labeled.size
+
+  <p>
+    "{words.codes(store.current, @labeled)} will become organic, under certificate {certificate}."
+  </p>
+  if @others > 0 {
+    <p class="muted">
+      "{@others.with_noun("lot", "lots")} made from it won't, because of other fruit that isn't organic."
+    </p>
+  }
+}

@@ -1,0 +1,172 @@
+import test_tabs { BrowserTab, css, open_tab, wait }
+import ../browsers { last_saved }
+
+with test_tabs
+
+const reason = "Certificate came by post"
+const packed: List<Text> = ["D-024", "S-025", "S-026", "C-027"]
+
+fn shown(tab: BrowserTab, address: Str, selector: Str) -> List<Text> {
+  tab.visit(address)
+  tab.texts(css(selector))
+}
+
+fn badges(tab: BrowserTab, number: Int) -> List<Text> {
+  shown(tab, "/lots/{number}", "hgroup .badge, #lost-label h2")
+}
+
+fn expect_packed(tab: BrowserTab, expected: [Text]) {
+  for number in 24..=27 { expect badges(tab, number) == expected }
+}
+
+fn totals(tab: BrowserTab) -> List<Text> {
+  shown(tab, "/", ".stats dd").map(total => total.replace(" kg", ""))
+}
+
+fn certify(tab: BrowserTab, number: Str, grower: Str = "Fatma Çelik") {
+  tab.visit("/growers")
+  tab.click("Edit {grower}")
+  tab.type("Organic certificate number, if any", number)
+  tab.click("Save grower")
+}
+
+fn ship(tab: BrowserTab, cartons: Int, buyer: Str) {
+  tab.visit("/record/shipment?lot=27")
+  tab.type("Buyer", buyer)
+  tab.type("Cartons of lot 1", "{cartons}")
+  tab.type("Date", "2026-09-29")
+  tab.click("Record the shipment")
+}
+
+// The ticket's "packing".
+fn after_packing() -> BrowserTab {
+  tab = open_tab("/record/step?lot=24")
+  tab.type("kg of output 1", "400")
+  tab.click("Add an output")
+  tab.type("kg of output 2", "300")
+  tab.type("Waste in kg", "10")
+  tab.type("Date", "2026-09-29")
+  tab.click("Record the step")
+  tab.visit("/record/step?lot=25&kind=box")
+  tab.type("Cartons of output 1", "40")
+  tab.type("kg in each of output 1", "10")
+  tab.type("Date", "2026-09-29")
+  tab.click("Record the step")
+  ship(tab, 10, "Anzu Trading, Kobe")
+  certify(tab, "ORG-4410")
+  tab
+}
+
+fn ask(tab: BrowserTab, number: Int) {
+  tab.visit("/lots/{number}")
+  tab.click("Mark as organic")
+}
+
+// Marks the delivery, and returns what the dialog said first.
+fn mark(tab: BrowserTab, number: Int) -> List<Text> {
+  ask(tab, number)
+  said = tab.texts(css("dialog p"))
+  tab.type("Reason", reason)
+  tab.click("Mark it as organic")
+  expect tab.count(css("dialog")) == 0
+  said
+}
+
+fn refusal(tab: BrowserTab, given: Str) -> List<Text> {
+  stored = tab.stored(:unsent, "trace-book")
+  tab.type("Reason", given)
+  tab.click("Mark it as organic")
+  expect tab.stored(:unsent, "trace-book") == stored
+  tab.texts(css("dialog [role=alert]"))
+}
+
+test "a marking is refused until there's a certificate and a reason, and is offered only once" {
+  set_time_limit(240s)
+  tab = open_tab("/lots")
+  ask(tab, 24)
+  expect tab.is_visible("Enter Fatma Çelik's certificate number under Growers first.")
+  expect refusal(tab, reason) == ["That grower has no organic certificate in the book."]
+  certify(tab, "ORG-4410")
+  expect badges(tab, 24) == []
+  ask(tab, 24)
+  for blank in ["", "   ", " \u{a0} "] {
+    expect refusal(tab, blank) == ["Give the reason. It stays in the book."]
+  }
+
+  expect mark(tab, 24) == ["D-024 will become organic, under certificate ORG-4410."]
+  expect tab.texts(css("hgroup .badge")) == ["Organic"] and not tab.is_visible("Mark as organic")
+  for number in [24, 1, 21] { expect shown(tab, "/lots/{number}", ".actions button") == [] }
+  expect shown(tab, "/lots/19", ".actions button") == ["Mark as organic"]
+}
+
+test "the label carries forward to the lots that were named, and nothing else changes" {
+  set_time_limit(360s)
+  tab = after_packing()
+  (stored, earlier) = (tab.stored(:unsent, "trace-book"), shown(tab, "/journal", "tbody tr"))
+  expect totals(tab) == ["5,870", "2,950", "1,271", "1,511", "138"]
+  ask(tab, 24)
+  tab.type("Reason", reason)
+  tab.click("Cancel")
+  expect tab.count(css("dialog")) == 0 and tab.stored(:unsent, "trace-book") == stored
+  expect tab.texts(css(".node:has(g) .code")) == []
+
+  expect mark(tab, 24)
+    == ["D-024, S-025, S-026 and C-027 will become organic, under certificate ORG-4410."]
+  expect tab.texts(css(".node:has(g) .code")).sorted() == packed.sorted()
+  expect_packed(tab, ["Organic"])
+  for (address, labeled) in [("/lots", "tr:has(.success) .lot-tag"), ("/", ".node:has(g) .code")] {
+    listed = shown(tab, address, labeled)
+    expect packed.all(code => listed.has(code)) and not listed.has("S-021")
+  }
+
+  expect totals(tab) == ["5,870", "2,950", "1,271", "1,511", "138"]
+  rows = shown(tab, "/journal", "tbody tr")
+  expect rows[0] == "44 2027-03-01 Marked D-024 as organic, under certificate ORG-4410. {reason}"
+  expect rows[1..] == earlier[..rows.size - 1]
+
+  tab.visit("/record/step?lot=26&kind=box")
+  tab.type("Cartons of output 1", "24")
+  tab.click("Record the step")
+  expect tab.texts(css("hgroup :is(h1, .badge)")) == ["Lot C-028", "Organic"]
+}
+
+test "a blend gets the label only with the last of its deliveries" {
+  set_time_limit(240s)
+  tab = open_tab("/lots")
+  certify(tab, "ORG-1", grower: "Mehmet Kaya")
+  certify(tab, "ORG-2", grower: "Hüseyin Aydın")
+  expect mark(tab, 2) == [
+    "D-002, S-007 and S-008 will become organic, under certificate ORG-1.",
+    "4 lots made from it won't, because of other fruit that isn't organic.",
+  ]
+  expect not badges(tab, 15).has("Organic")
+  expect mark(tab, 3) == [
+    "D-003, S-009, S-010, B-015, C-016, B-017 and C-018 will become organic, under certificate ORG-2.",
+    "2 lots made from it won't, because of other fruit that isn't organic.",
+  ]
+  expect badges(tab, 15).has("Organic") and not badges(tab, 22).has("Organic")
+}
+
+test "a marking is dated the day of the yes" {
+  set_time_limit(120s)
+  tab = open_tab("/lots")
+  certify(tab, "ORG-4410")
+  ask(tab, 24)
+  tab.type("Reason", reason)
+  wait(24h)
+  tab.click("Mark it as organic")
+  expect last_saved(tab) is some(:marking(marking)) and "{marking.reason.date}" == "2027-03-02"
+}
+
+test "an open dialog follows what another tab does, and closes if that marks the delivery" {
+  set_time_limit(240s)
+  (tab, other) = (open_tab("/lots"), open_tab("/lots"))
+  certify(other, "ORG-4410")
+  ask(tab, 24)
+  certify(other, "")
+  expect refusal(tab, reason) == ["That grower has no organic certificate in the book."]
+  certify(other, "ORG-5000")
+  expect tab.is_visible("D-024 will become organic, under certificate ORG-5000.")
+  _ = mark(other, 24)
+  expect tab.count(css("dialog")) == 0 and tab.texts(css("hgroup .badge")) == ["Organic"]
+}
