@@ -6,6 +6,9 @@ with test_tabs
 const reason = "Certificate came by post"
 const packed: List<Text> = ["D-024", "S-025", "S-026", "C-027"]
 
+// It's said in a badge, and again in a heading.
+const lost: List<Text> = ["No longer organic", "No longer organic"]
+
 fn shown(tab: BrowserTab, address: Str, selector: Str) -> List<Text> {
   tab.visit(address)
   tab.texts(css(selector))
@@ -169,4 +172,120 @@ test "an open dialog follows what another tab does, and closes if that marks the
   expect tab.is_visible("D-024 will become organic, under certificate ORG-5000.")
   _ = mark(other, 24)
   expect tab.count(css("dialog")) == 0 and tab.texts(css("hgroup .badge")) == ["Organic"]
+}
+
+fn strike_with_no_reason(tab: BrowserTab) {
+  tab.visit("/journal")
+  tab.click("Strike out the last entry")
+  expect tab.value("Reason, if any") == ""
+  tab.click("Strike it out")
+}
+
+test "a marking lasts through a reload and a backup, until it's struck out" {
+  set_time_limit(360s)
+  tab = after_packing()
+  _ = mark(tab, 24)
+  tab.reload()
+  tab.click("Journal")
+  tab.click("Download a backup")
+  tab.add_file("backup.json", "application/json", tab.downloads()[0].body)
+  tab.click("Start an empty book")
+  tab.click("Replace the book")
+  tab.click("Journal")
+  tab.type(css("input[type=file]"), "backup.json")
+  expect tab.texts(css("dialog p")) == [
+    "This erases the book that's here now, with its 0 entries. The journal has a button to back it up.",
+  ]
+  tab.click("Replace the book")
+  expect_packed(tab, ["Organic"])
+
+  strike_with_no_reason(tab)
+  expect_packed(tab, [])
+  expect shown(tab, "/journal", "tbody s")
+    == ["Marked D-024 as organic, under certificate ORG-4410."]
+}
+
+test "taking the certificate out later unmarks nothing" {
+  set_time_limit(240s)
+  tab = after_packing()
+  _ = mark(tab, 24)
+  certify(tab, "")
+  tab.reload()
+  expect_packed(tab, ["Organic"])
+  expect shown(tab, "/journal", "tbody tr")[..2] == [
+    "45 Amended the grower Fatma Çelik.",
+    "44 2027-03-01 Marked D-024 as organic, under certificate ORG-4410. {reason}",
+  ]
+}
+
+fn tip_back_late(tab: BrowserTab, kilograms: Str, source: Str, batch: Int) {
+  tab.visit("/record/late?lot={batch}")
+  tab.type("Source lot", source)
+  tab.type("kg", kilograms)
+  tab.type("Reason", "Ali remembered")
+  tab.click("Record the tip back")
+}
+
+fn to_tell(tab: BrowserTab) -> List<Text> { tab.texts(css("#lost-label tbody tr:has(a)")) }
+
+test "only the cartons that were shipped after the marking left as organic" {
+  set_time_limit(240s)
+  tab = after_packing()
+  _ = mark(tab, 24)
+  ship(tab, 5, "Kuzey Gıda, İstanbul")
+  tip_back_late(tab, "1", "S-021", 25)
+  expect badges(tab, 27) == lost
+  expect to_tell(tab) == ["Kuzey Gıda C-027 11–15 5 50 kg 2026-09-29"]
+  expect badges(tab, 24) == ["Organic"]
+}
+
+test "a held delivery can be marked, and its hold and its recall stay as they were" {
+  set_time_limit(240s)
+  tab = after_packing()
+  tab.visit("/record/test?lot=24")
+  tab.click("Failed")
+  tab.click("Record the test")
+  recall = shown(tab, "/tests/3", ".stats dd, .recalled, #held-stock")
+  expect recall[..3] == ["1", "10", "600 kg"]
+  _ = mark(tab, 24)
+  expect_packed(tab, ["Organic", "On hold"])
+  expect shown(tab, "/tests/3", ".stats dd, .recalled, #held-stock") == recall
+  expect shown(tab, "/journal", "tbody tr")[0]
+    == "45 2027-03-01 Marked D-024 as organic, under certificate ORG-4410. {reason}"
+}
+
+test "marking a late tip back's source gives the label back, until the marking is struck out" {
+  set_time_limit(360s)
+  tab = open_tab("/record/delivery")
+  tab.type("Grower", "Fatma Çelik of Kale")
+  tab.type("Net weight in kg", "20")
+  tab.type("Date", "2026-08-15")
+  tab.click("Record the delivery")
+  tip_back_late(tab, "20", "D-025", 13)
+  for number in [13, 14] { expect badges(tab, number) == lost }
+  certify(tab, "ORG-4410")
+  expect mark(tab, 25)
+    == ["D-025, B-013 and C-014 will become organic, under certificate ORG-4410."]
+  for number in [25, 13, 14] {
+    expect badges(tab, number) == ["Organic"] and to_tell(tab) == []
+  }
+
+  expect badges(tab, 24) == []
+
+  strike_with_no_reason(tab)
+  for number in [13, 14] {
+    expect badges(tab, number) == lost
+    expect to_tell(tab) == [
+      "Maison Soleil C-014 1–100 100 500 kg 2026-08-28 INV-102",
+      "Harrow Foods C-014 101–150 50 250 kg 2026-09-09 INV-105",
+    ]
+  }
+}
+
+test "random clicks and typing from the dialog break nothing" {
+  set_time_limit(120s)
+  tab = open_tab("/lots")
+  certify(tab, "ORG-4410")
+  ask(tab, 24)
+  tab.run_random_steps(40)
 }

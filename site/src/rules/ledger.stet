@@ -345,18 +345,19 @@ pub fn Ledger.mark_organic(edit self, marking: Marking) {
   @markings.push(marking)
 }
 
-// Returns the lots that become organic if this delivery is marked.
+// Returns the lots that become organic if this delivery is marked, each after its ingredients.
 pub fn Ledger.labeled_by_marking(self, delivery: LotId) -> List<LotId> {
   require delivery < @lots.size
 
   reached = lineage.descendants_of(@lots, delivery)
+  order = lineage.in_order(@lots)
   var gains = List.filled(@lots.size, false)
-  for id in lineage.in_order(@lots) {
+  for id in order {
     gains[id] =
       reached[id] and @lots[id].inputs.all(input => @lots[input.lot].is_organic or gains[input.lot])
   }
 
-  lineage.marked(gains)
+  order.filter(id => gains[id])
 }
 
 // Returns whose certificate it takes to mark this lot. Fails unless it's a delivery with no label.
