@@ -51,6 +51,21 @@ pub spec fn certificate_for(register: Book, id: Int) -> Text {
   register.growers.get(grower)?.certificate else ""
 }
 
+pub spec fn is_organic_delivery(register: Book, id: Int) -> Bool {
+  register.ledger.lots.get(id) is some(lot) and lot.origin is :delivered(_, _) and lot.is_organic
+}
+
+// Whether the entry delivers or marks this lot, and its grower has a certificate in the book.
+pub spec fn certifies(register: Book, entry: Entry, id: Int) -> Bool {
+  match entry {
+    :delivery(delivery) => id == register.ledger.lots.size
+      and register.growers.get(delivery.grower) is some(grower)
+      and grower.certificate != ""
+    :marking(marking) => id == marking.lot and certificate_for(register, id) != ""
+    else => false
+  }
+}
+
 // Whether the entry would move held fruit, without saying that it has already moved.
 pub spec fn breaks_a_hold(register: Book, entry: Entry) -> Bool {
   match entry {
@@ -80,6 +95,19 @@ pub spec fn frees_nothing(before: Book, after: Book) -> Bool {
         if is_held_by(before.ledger.lots, inquiry, sent.lot) { after.ledger.consignments.has(sent) }
       }
   }
+}
+
+// Whether each test has the same rulings and holds just the same lots, and the same cartons have
+// gone. Then it has the same recall.
+pub spec fn holds_the_same(before: Book, after: Book) -> Bool {
+  after.inquiries == before.inquiries
+    and after.ledger.consignments == before.ledger.consignments
+    and after.ledger.lots.size == before.ledger.lots.size
+    and every inquiry in before.inquiries {
+      every id in 0..before.ledger.lots.size {
+        is_held_by(after.ledger.lots, inquiry, id) == is_held_by(before.ledger.lots, inquiry, id)
+      }
+    }
 }
 
 pub spec fn can_process(account: Ledger, step: Step) -> Bool {

@@ -1,5 +1,8 @@
 // The whole book. It changes only by taking one more entry.
-import ./acceptance { breaks_a_hold, fits, frees_nothing, tips_back_held }
+import ./acceptance {
+  breaks_a_hold, certifies, fits, frees_nothing, holds_the_same, is_organic_delivery,
+  tips_back_held,
+}
 import ./entries { Entry }
 import ./holds { is_held_by, is_suspect }
 import ./lab { Inquiry, InquiryId, LabTest, Reason, RuledOut }
@@ -296,8 +299,8 @@ fn Book.apply(edit self, entry: Entry) {
   claim succeeds == fits(old self, entry)
   claim if fails { identical(self, old self) } else { @entries == old @entries + [entry] }
 
-  // Only a late tip back or a marking changes a lot that's been made. The first takes no ingredient
-  // away, and the second changes only labels.
+  // Only a late tip back or a marking changes a lot that's been made, and neither takes an
+  // ingredient away.
   claim if entry is not :late_tip_back(_) | :marking(_) {
     (old @ledger.lots).is_prefix_of(@ledger.lots)
   }
@@ -306,7 +309,20 @@ fn Book.apply(edit self, entry: Entry) {
     @ledger.lots == old @ledger.lots
   }
 
-  claim if entry is :marking(_) { differ_only_in_labels(old @ledger.lots, @ledger.lots) }
+  // A marking changes no weight, hold, recall or carton number.
+  claim if entry is :marking(_) {
+    differ_only_in_labels(old @ledger.lots, @ledger.lots)
+      and @ledger.stock == old @ledger.stock
+      and @ledger.waste == old @ledger.waste
+      and holds_the_same(old self, self)
+  }
+
+  // A delivery gets the label only by its own entry or marking, while its grower has a certificate.
+  claim every id in 0..@ledger.lots.size {
+    if is_organic_delivery(self, id) and not is_organic_delivery(old self, id) {
+      certifies(old self, entry, id)
+    }
+  }
 
   claim lineage.keeps_inputs(old @ledger.lots, @ledger.lots)
 
@@ -377,6 +393,13 @@ fn Book.apply(edit self, entry: Entry) {
     :marking(marking) => {
       @check_marking(marking)
       @ledger.mark_organic(marking)
+      prove every inquiry in @inquiries {
+        every id in 0..@ledger.lots.size {
+          is_held_by(@ledger.lots, inquiry, id) == is_held_by(old @ledger.lots, inquiry, id)
+        }
+      } by {
+        holds.goes_by_inputs(old @ledger.lots, @ledger.lots, inquiry, id)
+      }
     }
   }
 

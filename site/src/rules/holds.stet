@@ -56,6 +56,17 @@ pub proof fn is_settled(earlier: [Lot], later: [Lot], inquiry: Inquiry, id: Int)
   }
 }
 
+// A test holds the same lots so long as each has the same ingredients, whatever else changes.
+pub proof fn goes_by_inputs(earlier: [Lot], later: [Lot], inquiry: Inquiry, id: Int) {
+  require lineage.keeps_inputs(earlier, later) and lineage.keeps_inputs(later, earlier)
+  require are_in_order(earlier) and are_in_order(later)
+  require inquiry.test.lot < earlier.size and id < earlier.size
+  claim is_held_by(later, inquiry, id) == is_held_by(earlier, inquiry, id)
+
+  if is_held_by(earlier, inquiry, id) { stays_held(earlier, later, inquiry, inquiry, id) }
+  if is_held_by(later, inquiry, id) { stays_held(later, earlier, inquiry, inquiry, id) }
+}
+
 // A lot that has been made since a test is held by it just if one of its inputs is.
 pub proof fn comes_by_an_input(earlier: [Lot], later: [Lot], inquiry: Inquiry, id: Int) {
   require are_in_order(earlier) and are_in_order(later) and earlier.is_prefix_of(later)

@@ -36,6 +36,36 @@ pub type Ledger {
       input.lot < @lots.size and (not lot.is_organic or @lots[input.lot].is_organic)
     }
   }
+  // Nothing went into a delivery.
+  claim every lot in @lots { lot.origin is :made(_, _) or lot.inputs.is_empty() }
+  // A lot has a label that its own entry didn't give it only if a marked delivery is in it.
+  claim every id, lot in @lots {
+    if lot.is_labeled_late {
+      lot.has_had_label() and any marking in @markings { lineage.descends(@lots, id, marking.lot) }
+    }
+  }
+  // A lot has lost its label only for as long as one of its ingredients isn't organic.
+  claim every lot in @lots {
+    if lot.label_lost_to is not none {
+      not lot.is_organic and any input in lot.inputs { not @lots[input.lot].is_organic }
+    }
+  }
+  // If a lot has had the label, so has all that went into it on time.
+  claim every lot in @lots {
+    every input in lot.inputs {
+      if lot.has_had_label() and not input.is_late { @lots[input.lot].has_had_label() }
+    }
+  }
+  // Each late ingredient has its late tip back.
+  claim every id, lot in @lots {
+    every input in lot.inputs {
+      if input.is_late {
+        any tip in @late_tip_backs {
+          tip.source == input.lot and is_made_with(@lots, id, tip.batch)
+        }
+      }
+    }
+  }
   // A lot that wasn't delivered names a step that has its inputs, of which there's at least one.
   // That step still balances with the late ones counted.
   claim @waste.size == @steps.size
@@ -154,6 +184,7 @@ pub fn Ledger.receive(edit self, delivery: Delivery) {
   claim @deliveries == old @deliveries + [delivery]
   claim @steps == old @steps and @consignments == old @consignments
   claim @waste == old @waste and @late_tip_backs == old @late_tip_backs
+  claim @markings == old @markings
 
   @lots.push(Lot {
     rank: @lots.size,
@@ -168,6 +199,7 @@ pub fn Ledger.receive(edit self, delivery: Delivery) {
 
   @stock.push(delivery.grams)
   @deliveries.push(delivery)
+  proof markings_still_reach(old @lots, @lots, @markings)
 }
 
 pub fn Ledger.process(edit self, step: Step) {
@@ -195,7 +227,7 @@ pub fn Ledger.process(edit self, step: Step) {
 
   claim if succeeds { @waste == old @waste + [step.loss] }
   claim @deliveries == old @deliveries and @consignments == old @consignments
-  claim @late_tip_backs == old @late_tip_backs
+  claim @late_tip_backs == old @late_tip_backs and @markings == old @markings
 
   @check_available(step.inputs, step.date)
   if not has_fitting_outputs(step) { fail Refusal.wrong_outputs }
@@ -213,6 +245,15 @@ pub fn Ledger.process(edit self, step: Step) {
   @stock.append(step.outputs.map(output => Int(output.grams)))
   @waste.push(step.loss)
   @steps.push(step)
+
+  // No step, shipment or late tip back has taken from the new lots.
+  prove every id in first..@lots.size {
+    shipped_from(@consignments, id) == 0
+      and tipped_from(@late_tip_backs, id) == 0
+      and @steps.sum(done => taken_from(done.inputs, id)) == 0
+  }
+
+  proof markings_still_reach(old @lots, @lots, @markings)
 }
 
 pub fn Ledger.tip_back_late(edit self, tip: LateTipBack) {
@@ -260,7 +301,7 @@ pub fn Ledger.tip_back_late(edit self, tip: LateTipBack) {
   claim every id, before in old @lots { @lots[id].origin == before.origin }
   claim @lots.map(as_made) == (old @lots).map(as_made)
   claim @deliveries == old @deliveries and @steps == old @steps
-  claim @consignments == old @consignments
+  claim @consignments == old @consignments and @markings == old @markings
 
   if max(tip.batch, tip.source) >= @lots.size { fail Refusal.unknown_lot }
   :made(_, step) = @lots[tip.batch].origin else fail Refusal.not_made(tip.batch)
@@ -276,6 +317,7 @@ pub fn Ledger.tip_back_late(edit self, tip: LateTipBack) {
   @stock[tip.source] -= tip.weighed_grams()
   @waste[step] += tip.weighed_grams()
   @late_tip_backs.push(tip)
+  proof markings_still_reach(old @lots, @lots, @markings)
 }
 
 // `reached` marks the step's outputs and their descendants, which now have to follow the source.
@@ -323,6 +365,14 @@ pub fn Ledger.mark_organic(edit self, marking: Marking) {
     }
   }
 
+  // Those are the lots that the clerk is told of first.
+  claim if succeeds {
+    every id, before in old @lots {
+      (old self).labeled_by_marking(marking.lot).has(id)
+        == (@lots[id].is_organic and not before.is_organic)
+    }
+  }
+
   // A lot that gets its label back no longer counts as having lost it.
   claim every id, before in old @lots {
     @lots[id].label_lost_to == if @lots[id].is_organic { none } else { before.label_lost_to }
@@ -336,23 +386,54 @@ pub fn Ledger.mark_organic(edit self, marking: Marking) {
   claim @late_tip_backs == old @late_tip_backs
 
   _ = @grower_to_certify(marking.lot)
-  for id in @labeled_by_marking(marking.lot) {
-    edit lot = @lots[id]
+  labeled = @labeled_by_marking(marking.lot)
+
+  // Nothing with this delivery in it is organic yet.
+  prove every id in labeled { not @lots[id].is_organic } by {
+    if @lots[id].is_organic { organic_all_the_way_back(self, id, marking.lot) }
+  }
+
+  give_labels(edit @lots, labeled)
+  @markings.push(marking)
+  proof markings_still_reach(old @lots, @lots, @markings)
+}
+
+fn give_labels(edit lots: List<Lot>, ids: [LotId]) {
+  proved require every id in ids { id < lots.size }
+  claim lots.size == old lots.size
+  claim every id, before in old lots {
+    lots[id] == if ids.has(id) { with_label(before) } else { before }
+  }
+
+  for at, id in ids {
+    invariant lots.size == old lots.size and every other, before in old lots {
+      lots[other] == if ids[..at].has(other) { with_label(before) } else { before }
+    }
+
+    edit lot = lots[id]
     if not lot.has_had_label() { lot.is_labeled_late = true }
     (lot.is_organic, lot.label_lost_to) = (true, none)
   }
-
-  @markings.push(marking)
 }
 
 // Returns the lots that become organic if this delivery is marked, each after its ingredients.
 pub fn Ledger.labeled_by_marking(self, delivery: LotId) -> List<LotId> {
   require delivery < @lots.size
+  claim every id in result { id < @lots.size }
+  claim every id, lot in @lots {
+    is_pure = every input in lot.inputs { @lots[input.lot].is_organic or result.has(input.lot) }
+    result.has(id) == (lineage.descends(@lots, id, delivery) and is_pure)
+  }
 
   reached = lineage.descendants_of(@lots, delivery)
   order = lineage.in_order(@lots)
   var gains = List.filled(@lots.size, false)
-  for id in order {
+  for rank, id in order {
+    invariant gains.size == @lots.size and every other, lot in @lots {
+      is_pure = every input in lot.inputs { @lots[input.lot].is_organic or gains[input.lot] }
+      gains[other] == (lot.rank < rank and reached[other] and is_pure)
+    }
+
     gains[id] =
       reached[id] and @lots[id].inputs.all(input => @lots[input.lot].is_organic or gains[input.lot])
   }
@@ -373,6 +454,7 @@ pub fn Ledger.ship(edit self, shipment: Shipment) {
   claim if fails { identical(self, old self) }
   claim @lots == old @lots and @deliveries == old @deliveries and @steps == old @steps
   claim @waste == old @waste and @late_tip_backs == old @late_tip_backs
+  claim @markings == old @markings
 
   claim if succeeds { is_drawn(old @stock, @stock, shipment.portions) }
 
@@ -431,13 +513,25 @@ pub fn Ledger.left_as_organic(self, id: LotId) -> List<Consignment> {
 // took it, unless a marking has since made that source organic.
 pub fn Ledger.why_label_is_lost(self, id: LotId) -> LateTipBack? {
   require id < @lots.size
+  claim (result is none) == (@lots[id].label_lost_to is none)
+  claim if result is some(tip) {
+    @late_tip_backs.has(tip) and keeps_label_from(@lots, tip, id)
+  }
 
   taker = try @lots[id].label_lost_to
-  above = lineage.marked(lineage.ancestors_of(@lots, id)).map(other => @lots[other].origin)
+  above = lineage.marked(lineage.ancestors_of(@lots, id))
   causes = @late_tip_backs.filter(
-    tip => not @lots[tip.source].is_organic and above.has(@lots[tip.batch].origin)
+    tip => not @lots[tip.source].is_organic and @has_output_among(tip.batch, above)
   )
+  prove every tip in @late_tip_backs { causes.has(tip) == keeps_label_from(@lots, tip, id) }
+  proof loss_has_a_cause(self, id)
   if causes.has(taker) { taker } else { causes.first() }
+}
+
+// Whether one of these lots came out of the step that made the batch.
+fn Ledger.has_output_among(self, batch: LotId, ids: [LotId]) -> Bool {
+  :made(_, step) = @lots[batch].origin else return false
+  ids.any(id => @lots[id].is_output_of(step))
 }
 
 // Returns the grams that are left of the marked lots.

@@ -59,5 +59,21 @@ proof fn was_held(earlier: Book, entry: Entry, later: Book, number: Int, id: Int
     holds.comes_by_an_input(earlier.ledger.lots, lots, inquiry, id)
   }
 
-  holds.is_settled(earlier.ledger.lots, lots, inquiry, id)
+  if entry is not :marking(_) { holds.is_settled(earlier.ledger.lots, lots, inquiry, id) }
+}
+
+// A delivery is organic only if its grower had a certificate when it was entered or marked.
+pub proof fn was_certified(saved: [Entry], register: Book, id: Int) {
+  require replayed(saved) == register and is_organic_delivery(register, id)
+  claim any at in 0..saved.size {
+    replayed(saved[..at]) is some(before) and certifies(before, saved[at], id)
+  }
+
+  decreases saved.size
+
+  if saved.size > 0
+      and replayed(saved[..saved.size - 1]) is some(earlier)
+      and is_organic_delivery(earlier, id) {
+    was_certified(saved[..saved.size - 1], earlier, id)
+  }
 }

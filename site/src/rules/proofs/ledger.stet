@@ -1,4 +1,4 @@
-// The words for the proof that a late tip back keeps the ledger's rules.
+// The words for the proof that a late tip back and a marking keep the ledger's rules.
 part of ledger
 
 // Whether the step's outputs are marked, and so is each lot that has a marked input.
@@ -17,9 +17,44 @@ spec fn is_mixed(before: Lot, after: Lot, tip: LateTipBack, step: Size, is_taint
     and after.is_organic == (before.is_organic and not is_tainted)
     and after.label_lost_to
       == (if before.is_organic and is_tainted { some(tip) } else { before.label_lost_to })
+    and after.is_labeled_late == before.is_labeled_late
     and after.date == before.date
     and after.origin == before.origin
     and after.grade == before.grade
     and after.grams == before.grams
     and after.carton_grams == before.carton_grams
+}
+
+// Whether the late tip back put fruit that isn't organic into the lot.
+spec fn keeps_label_from(lots: [Lot], tip: LateTipBack, id: Int) -> Bool {
+  lots.get(tip.source)?.is_organic == false and is_downstream(lots, id, tip.batch)
+}
+
+// Going back by ingredients that have lost their labels too always ends at a late one.
+proof fn loss_has_a_cause(ledger: Ledger, id: Int) {
+  require 0 <= id < ledger.lots.size and ledger.lots[id].label_lost_to is not none
+  claim any tip in ledger.late_tip_backs { keeps_label_from(ledger.lots, tip, id) }
+  decreases ledger.lots[id].rank
+
+  if ledger.lots[id].inputs.first_where(each => not ledger.lots[each.lot].is_organic) is some(input)
+      and not input.is_late {
+    loss_has_a_cause(ledger, input.lot)
+  }
+}
+
+// What a marking makes of a lot that it reaches.
+spec fn with_label(lot: Lot) -> Lot {
+  is_labeled_late = lot.is_labeled_late or not lot.has_had_label()
+  Lot { ..lot, is_organic: true, label_lost_to: none, is_labeled_late }
+}
+
+proof fn markings_still_reach(earlier: [Lot], later: [Lot], markings: [Marking]) {
+  require lineage.keeps_inputs(earlier, later) and lineage.are_in_order(later)
+  claim every id in 0..earlier.size {
+    every marking in markings {
+      if lineage.descends(earlier, id, marking.lot) { lineage.descends(later, id, marking.lot) }
+    }
+  } by {
+    lineage.descent_is_kept(earlier, later, id, marking.lot)
+  }
 }
