@@ -64,6 +64,8 @@ pub proof fn goes_by_inputs(earlier: [Lot], later: [Lot], inquiry: Inquiry, id: 
   claim is_held_by(later, inquiry, id) == is_held_by(earlier, inquiry, id)
 
   if is_held_by(earlier, inquiry, id) { stays_held(earlier, later, inquiry, inquiry, id) }
+
+  // The same argument goes backward too.
   if is_held_by(later, inquiry, id) { stays_held(later, earlier, inquiry, inquiry, id) }
 }
 
