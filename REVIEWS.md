@@ -39,3 +39,37 @@ These follow the tickets or README.md, but each could hurt someone.
 6. **Should renaming a grower change earlier lines of the journal?** After Fatma Çelik is renamed, line 37 says that D-024 came from the new name. The amendment's line doesn't give the old one.
 7. **Should the clerk be able to say which carton was tipped back late?** A carton of C-016 is always taken to be no. 86, the next in stock. If it was another, a recall gives wrong numbers.
 8. **Is it acceptable that two tabs can lose an entry?** With 3,280 lots, two tabs saved 0.05 s apart. Both said that their grower was added, and only one was. At 0.1 s both were kept.
+
+## 2027-01-08, a second look (2eae3cd)
+
+I found one small bug, in searching. I saw no wrong weight, hold or recall in a saved book. The code hasn't changed since the review above, so its bug is still open.
+
+### What I tried
+
+It was in Chromium, with real keys, clicks and taps, and nearly all on the release build.
+
+- **Keeping the book:** a browser killed just after a save, a clock set back 30 days, storage that's blocked, cleared, or full with two tabs open, a frozen tab, coming Back from another page, and a host with no HTTPS.
+- **Forms:** changing a step's kind halfway, removing lines, retyping a lot, a held Enter key, a two-digit year, odd addresses, nine browser languages and three time zones. A double click recorded only once in a book of 3,120 lots, with the processor slowed four times.
+- **Paper and phones:** a recall printed from dark mode, a lot's page printed with up to 1,600 shipments, and 13 screens at 360 pixels wide with long names. The lot's prints had every shipment, and no screen overflowed.
+- The search of each list, and some 2,400 random actions in two tabs, with no panic.
+- **Many failed tests at once.** With 20 of them, and a year of batches that each have some of the day before's, the overview and a lot's page took 12 s and 11 s to load.
+
+### Bug: a search says "No results" for a lot that the list shows
+
+**Input.** In the sample season, open Buyers and type `C-016` into Search.
+
+**The right answer** is Anzu Trading and Elbkai Früchte. Both rows show C-016 under "Lots received", and the same words find it in Lots and in the journal.
+
+**What it did.** It said "No results", and nothing says that the search leaves that column out. So it reads as if nobody got a lot of which 84 cartons are under recall. The lot's page and the recall do list both buyers.
+
+- Growers does the same for `D-002`, which Mehmet Kaya's row shows.
+- The journal does it for `Recorded under a hold`, when a shipment has that mark. So a clerk who looks for held fruit that has moved is told of none.
+- Tests does it for `Test 2`, whose row reads "Test 2, on B-015".
+
+### For the owner to decide
+
+9. **Should a tab that couldn't save go on taking entries?** Open two tabs, fill the storage, and add a grower in the first. Make room, and record a failed test on C-014 in the second. The first still shows C-014 with no hold, and accepts a shipment of it. It says only that it couldn't save and to download a backup, and not that its book lacks the other tab's entries.
+10. **Should a buyer who was told stay on the page once their cartons are freed?** Mark Kuzey Gıda as told in test 2, and rule out D-003. They vanish from the recall, and the dialog names only lots. Withdrawing a result drops every buyer. Only the journal shows who was asked to stop selling, and now needs to hear otherwise.
+11. **Should retyping a lot put its whole stock back in the form?** Choose C-014 for a shipment, and type 3 cartons. Type a stray letter in the Lot field, and delete it. The 3 has become 30, and a clerk who doesn't look again ships all 30.
+12. **Should the recall's downloaded list give each buyer's place?** Two buyers named Metro, in Ankara and İzmir, with no contact, look like one there and on a lot's page. The recall's own page tells them apart.
+13. **Should the journal say which test a line is about?** If B-015 has failed for both aflatoxin and Salmonella, "Withdrew the failed test on B-015" and "Told Kuzey Gıda about the recall of B-015" could mean either.
