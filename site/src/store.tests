@@ -3,7 +3,7 @@ import test_tabs { BrowserTab, css, open_tab }
 import time { Date }
 import ./browsers { last_saved, open_in }
 import ./rules/fixtures { delivery, family_book, reason, shipment }
-import ./rules/records { LotId, Shipment }
+import ./rules/records { Grower, LotId, Shipment }
 
 with test_tabs
 
@@ -62,4 +62,89 @@ test "a shipment isn't given other carton numbers than its form showed" {
   tab.click("Record the shipment")
   expect tab.texts(css("tbody tr:has(a)")).last()
     == "Anzu Trading C-014 152–163 12 60 kg 2027-03-01"
+}
+
+const unsaved = "This browser couldn't save the book. Download a backup before you close it."
+const out_of_date = "This tab's book is out of date. Another tab has saved, and this one has changes that it couldn't save. Download a backup and reload, since nothing can be changed here until then."
+
+fn warnings(tab: BrowserTab) -> List<Text> {
+  tab.texts(css("main > .alert.danger"))
+    .map(text => text.strip_suffix(" Download a backup") else text)
+}
+
+fn add_grower(tab: BrowserTab, name: Str) {
+  tab.click("Growers")
+  tab.click("Add a grower")
+  tab.type("Grower's name", name)
+  tab.click("Save grower")
+}
+
+fn ship_from_c_014(tab: BrowserTab) {
+  tab.click("Record")
+  tab.click("A shipment")
+  tab.type("Buyer", "Anzu Trading, Kobe")
+  tab.type("Lot 1", "C-014")
+  tab.type("Cartons of lot 1", "10")
+  tab.click("Record the shipment")
+}
+
+fn backup_from(tab: BrowserTab) -> Saved {
+  tab.click("Journal")
+  tab.click(css(".actions button", text: "Download a backup"))
+  saved.read(tab.downloads().last()?.text() else "") else panic("a backup reads back")
+}
+
+test "a tab that couldn't save doesn't ship what another tab has put on hold since" {
+  set_time_limit(120s)
+  (tab, other) = (open_tab("/growers"), open_tab("/record/test?lot=14"))
+  tab.set_storage_full(true)
+  add_grower(tab, "Elif Su")
+  tab.set_storage_full(false)
+  other.click("Failed")
+  other.click("Record the test")
+  expect warnings(tab) == [out_of_date]
+
+  ship_from_c_014(tab)
+  expect tab.texts(css("form [role=alert]")) == [out_of_date]
+  tab.click("Journal")
+  tab.click("Discard it")
+  tab.click("Strike out the last entry")
+  tab.click("Strike it out")
+  expect tab.texts(css("dialog [role=alert]")) == [out_of_date]
+  tab.click("Cancel")
+  tab.click("Start an empty book")
+  tab.click("Replace the book")
+  expect tab.count(css("[role=alert], [role=status]"), showing: out_of_date) == 2
+  expect backup_from(tab).entries == sample.season() + [Entry.grower(Grower { name: "Elif Su" })]
+  for screen in ["Overview", "Lots", "Tests", "Growers", "Buyers"] {
+    tab.click(screen)
+    expect warnings(tab) == [out_of_date]
+  }
+
+  tab.reload()
+  tab.click("Lots")
+  expect tab.texts(css("tbody tr", showing: "C-014"))
+    == ["C-014 Size 2, boxed Organic 2026-08-18 900 kg 150 kg On hold"]
+  add_grower(tab, "Ahmet Er")
+  expect warnings(tab) == [] and last_saved(tab) == Entry.grower(Grower { name: "Ahmet Er" })
+}
+
+test "a tab whose book nobody else has changed takes entries, and saves them once there's room" {
+  tab = open_tab("/growers")
+  tab.set_storage_full(true)
+  for name in ["Elif Su", "Ahmet Er"] {
+    add_grower(tab, name)
+    expect warnings(tab) == [unsaved]
+  }
+
+  tab.set_storage_full(false)
+  add_grower(tab, "Deniz Ak")
+  expect warnings(tab) == []
+  tab.reload()
+  tab.click("Journal")
+  expect tab.texts(css("tbody tr"))[..3] == [
+    "42 Added the grower Deniz Ak.",
+    "41 Added the grower Ahmet Er.",
+    "40 Added the grower Elif Su.",
+  ]
 }
