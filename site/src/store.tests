@@ -148,3 +148,93 @@ test "a tab whose book nobody else has changed takes entries, and saves them onc
     "40 Added the grower Elif Su.",
   ]
 }
+
+type Change = write | strike | start_empty
+type Act = change(Change) | change_with_no_room(Change) | reload
+
+fn attempt(tab: BrowserTab, change: Change, name: Str) {
+  match change {
+    :write => add_grower(tab, name)
+    :strike => {
+      tab.click("Strike out the last entry")
+      tab.click("Strike it out")
+    }
+    :start_empty => {
+      tab.click("Start an empty book")
+      tab.click("Replace the book")
+    }
+  }
+
+  if tab.count(css("dialog")) > 0 { tab.click("Cancel") }
+  tab.click("Journal")
+}
+
+// What a tab should have. `lines` counts the journal's lines, struck or not.
+data Model { lines: Int, standing: Int, is_unsaved: Bool = false, is_behind: Bool = false }
+
+fn Model.after(self, change: Change) -> Model {
+  match change {
+    :write => Model { ..self, lines: @lines + 1, standing: @standing + 1 }
+    :strike => Model { ..self, standing: @standing - 1 }
+    :start_empty => Model { ..self, lines: 0, standing: 0 }
+  }
+}
+
+fn hear(edit models: List<Model>, stored: Model) {
+  for edit model in models {
+    if model.is_unsaved { model.is_behind = true } else { model = stored }
+  }
+}
+
+test "a tab changes its book unless it has unsaved changes and another has saved since" (
+  acts: [(Bool, Act); 6],
+) {
+  set_time_limit(240s)
+  tabs = [open_in("en", "/journal", entries: []), open_tab("/journal", browser: "en")]
+  var stored = Model { lines: 0, standing: 0 }
+  var models: List<Model> = [stored, stored]
+  for at, (is_second, act) in acts {
+    number = if is_second { 1 } else { 0 }
+    tab = tabs[number]
+    match act {
+      :change(wanted) | :change_with_no_room(wanted) => {
+        change = if wanted == :strike and models[number].standing == 0 { :write } else { wanted }
+        is_full = act is :change_with_no_room(_)
+        tab.set_storage_full(is_full)
+        attempt(tab, change, "Grower {at}")
+        tab.set_storage_full(false)
+        if not models[number].is_behind {
+          models[number] = Model { ..models[number].after(change), is_unsaved: is_full }
+          if not is_full {
+            stored = models[number]
+            hear(edit models, stored)
+          }
+        }
+      }
+      :reload => {
+        tab.reload()
+        models[number] = stored
+      }
+    }
+
+    for other, model in models {
+      expect warnings(tabs[other])
+        == if model.is_behind { [out_of_date] } else if model.is_unsaved { [unsaved] } else { [] }
+      expect tabs[other].count(css("tbody tr"), showing: "Added the grower") == model.lines
+      expect tabs[other].count(css("tbody s")) == model.lines - model.standing
+    }
+  }
+}
+
+test "a tab that couldn't save changes nothing after a save that it didn't hear of" {
+  set_time_limit(120s)
+  tab = open_in("en", "/journal", entries: [:grower(Grower { name: "Ayşe" })])
+  tab.set_storage_full(true)
+  attempt(tab, :write, "Elif Su")
+  tab.set_storage_full(false)
+  (shown, theirs) = (tab.texts(css("tbody tr")), json.encode(Saved { entries: sample.season() }))
+  tab.store(:unsent, storage_key, theirs, is_heard: false)
+  attempt(tab, each(:write, :strike, :start_empty), "Ahmet Er")
+  expect tab.texts(css("tbody tr")) == shown and tab.stored(:unsent, storage_key) == theirs
+  expect warnings(tab) == [out_of_date]
+}
