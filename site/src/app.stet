@@ -29,6 +29,9 @@ claim never uses Storage.set except [
   store.replace_book,
 ]
 
+// Each of those goes through the one function that refuses when the tab's book is out of date.
+claim never uses Storage.set except [store.change]
+
 view NotFound(error: CallError) at else in Shell {
   <title>"Not found · Trace Book"</title>
   <div class="empty"><h1>{error.message}</h1><a href="/">"Go to the overview"</a></div>

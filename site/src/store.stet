@@ -11,6 +11,7 @@ import ./sample
 import ./saved { Saved }
 
 pub const storage_key = "trace-book"
+pub const why_out_of_date = "This tab's book is out of date. Another tab has saved, and this one has changes that it couldn't save. Download a backup and reload, since nothing can be changed here until then."
 
 // The area `:unsent` is the one that outlasts a crash of the browser.
 live slot = storage.slot(
@@ -20,6 +21,12 @@ live slot = storage.slot(
   area: :unsent,
   shows_notice: false,
 )
+
+// After a failed save, the slot neither takes another tab's book nor tells of it. So we keep the
+// saved text that this tab's unsaved changes were made on, and watch for any other.
+var text_before_unsaved: Text? = none
+pub var is_out_of_date = false
+live other_tabs = storage.watch(storage_key, on.outside_change: _ = check_out_of_date())
 
 pub live kept = @slot.value
 pub live is_damaged = @slot.is_unreadable
@@ -33,10 +40,29 @@ pub live standings = standing.overall(@current)
 
 fn sample_book() -> Saved { Saved { entries: sample.season(), is_sample: true } }
 
+// Once it's true, it stays so until the page is reloaded.
+fn check_out_of_date() -> Bool {
+  if @has_save_failed and Storage.get(:unsent, storage_key) != @text_before_unsaved {
+    @is_out_of_date = true
+  }
+
+  @is_out_of_date
+}
+
+// Every change to the book goes through here.
+fn change(make_change: pure fn(edit Saved) -> Bool fails Problem) -> Bool {
+  // A tab that was frozen may not have heard of the other's save.
+  if check_out_of_date() { fail Problem(why_out_of_date) }
+  text = Storage.get(:unsent, storage_key)
+  is_changed = @slot.change(make_change)
+  @text_before_unsaved = if @has_save_failed { text } else { none }
+  is_changed
+}
+
 // Adds an entry to the book that this tab is showing, unless another tab has just changed it.
 pub fn record(entry: Entry) {
   (seen, mark) = (copy @kept.entries, reader.decimal_mark)
-  is_recorded = @slot.change(stored => stored.record(seen, entry) catch refusal {
+  is_recorded = change(stored => stored.record(seen, entry) catch refusal {
     fail Problem(problems.explain(stored.open(), refusal, mark))
   })
 
@@ -55,7 +81,7 @@ pub fn record_or_warn(entry: Entry) {
 // `seen` is the entries that the clerk was looking at, so that no other tab's entry is struck out.
 pub fn strike_last(seen: [Entry], reason: Reason) {
   mark = reader.decimal_mark
-  is_struck = @slot.change(stored => stored.strike_last(seen, reason) catch refusal {
+  is_struck = change(stored => stored.strike_last(seen, reason) catch refusal {
     fail Problem(problems.explain(stored.open(), refusal, mark))
   })
 
@@ -66,10 +92,13 @@ pub fn strike_last(seen: [Entry], reason: Reason) {
 
 // Returns false, and changes nothing, if the journal is no longer the one that was `seen`.
 pub fn replace_book(seen: Saved, replacement: Saved) -> Bool {
-  @slot.change(stored => stored.replace(seen, replacement))
+  change(stored => stored.replace(seen, replacement))
 }
 
 // Nobody is asked first, so this leaves alone a book that has any line, even a struck one.
 pub fn show_sample() {
-  _ = @slot.change(stored => stored.replace(Saved { entries: [] }, sample_book()))
+  _ = change(stored => stored.replace(Saved { entries: [] }, sample_book())) catch refused {
+    toasts.show(refused.message, kind: :error)
+    return
+  }
 }

@@ -1,4 +1,5 @@
 import json
+import random
 import test_tabs { BrowserTab, css, open_tab }
 import time { Date }
 import ./browsers { last_saved, open_in }
@@ -114,7 +115,7 @@ test "a tab that couldn't save doesn't ship what another tab has put on hold sin
   tab.click("Cancel")
   tab.click("Start an empty book")
   tab.click("Replace the book")
-  expect tab.count(css("[role=alert], [role=status]"), showing: out_of_date) == 2
+  expect tab.has_text(css("[data-kind=error]"), out_of_date)
   expect backup_from(tab).entries == sample.season() + [Entry.grower(Grower { name: "Elif Su" })]
   for screen in ["Overview", "Lots", "Tests", "Growers", "Buyers"] {
     tab.click(screen)
@@ -150,7 +151,6 @@ test "a tab whose book nobody else has changed takes entries, and saves them onc
 }
 
 type Change = write | strike | start_empty
-type Act = change(Change) | change_with_no_room(Change) | reload
 
 fn attempt(tab: BrowserTab, change: Change, name: Str) {
   match change {
@@ -186,34 +186,33 @@ fn hear(edit models: List<Model>, stored: Model) {
   }
 }
 
-test "a tab changes its book unless it has unsaved changes and another has saved since" (
-  acts: [(Bool, Act); 6],
-) {
+// Opening tabs is slow, so this is one long walk and not many short ones.
+test "a tab changes its book unless it has unsaved changes and another has saved since" {
   set_time_limit(240s)
   tabs = [open_in("en", "/journal", entries: []), open_tab("/journal", browser: "en")]
   var stored = Model { lines: 0, standing: 0 }
   var models: List<Model> = [stored, stored]
-  for at, (is_second, act) in acts {
-    number = if is_second { 1 } else { 0 }
+  var dice = random.new(1), refused = Set<Change>()
+  for turn in 0..80 {
+    number = dice.below(2)
     tab = tabs[number]
-    match act {
-      :change(wanted) | :change_with_no_room(wanted) => {
-        change = if wanted == :strike and models[number].standing == 0 { :write } else { wanted }
-        is_full = act is :change_with_no_room(_)
-        tab.set_storage_full(is_full)
-        attempt(tab, change, "Grower {at}")
-        tab.set_storage_full(false)
-        if not models[number].is_behind {
-          models[number] = Model { ..models[number].after(change), is_unsaved: is_full }
-          if not is_full {
-            stored = models[number]
-            hear(edit models, stored)
-          }
+    if dice.below(5) == 0 {
+      tab.reload()
+      models[number] = stored
+    } else {
+      change = if models[number].standing == 0 { Change.write } else { Change.all[dice.below(3)] }
+      is_full = dice.below(3) == 0
+      tab.set_storage_full(is_full)
+      attempt(tab, change, "Grower {turn}")
+      tab.set_storage_full(false)
+      if models[number].is_behind {
+        refused.add(change)
+      } else {
+        models[number] = Model { ..models[number].after(change), is_unsaved: is_full }
+        if not is_full {
+          stored = models[number]
+          hear(edit models, stored)
         }
-      }
-      :reload => {
-        tab.reload()
-        models[number] = stored
       }
     }
 
@@ -224,6 +223,8 @@ test "a tab changes its book unless it has unsaved changes and another has saved
       expect tabs[other].count(css("tbody s")) == model.lines - model.standing
     }
   }
+
+  expect refused.size == Change.all.size
 }
 
 test "a tab that couldn't save changes nothing after a save that it didn't hear of" {
@@ -237,4 +238,16 @@ test "a tab that couldn't save changes nothing after a save that it didn't hear 
   attempt(tab, each(:write, :strike, :start_empty), "Ahmet Er")
   expect tab.texts(css("tbody tr")) == shown and tab.stored(:unsent, storage_key) == theirs
   expect warnings(tab) == [out_of_date]
+}
+
+test "an out-of-date tab doesn't show the sample season, and keeps its own book on the screen" {
+  tab = open_tab("/journal")
+  tab.set_storage_full(true)
+  tab.click("Start an empty book")
+  tab.click("Replace the book")
+  tab.set_storage_full(false)
+  tab.store(:unsent, storage_key, each(`{"entries": []}`, "what a later release saved"))
+  tab.click("Show the sample season")
+  expect tab.has_text(css("[data-kind=error]"), out_of_date)
+  expect warnings(tab) == [out_of_date] and tab.is_visible("The book is open")
 }

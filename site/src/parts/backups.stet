@@ -29,7 +29,11 @@ pub view BookNotice() {
 
   if store.has_save_failed {
     <div class="alert danger row">
-      "This browser couldn't save the book. Download a backup before you close it."
+      if store.is_out_of_date {
+        {store.why_out_of_date}
+      } else {
+        "This browser couldn't save the book. Download a backup before you close it."
+      }
       <DownloadButton/>
     </div>
   } else if store.kept.is_sample {
@@ -117,7 +121,12 @@ fn replace_if_sure(question: Str, replacement: Saved) {
     accept: "Replace the book",
     is_destructive: true,
   ) {
-    if store.replace_book(seen, replacement) {
+    is_replaced = store.replace_book(seen, replacement) catch refused {
+      toasts.show(refused.message, kind: :error)
+      return
+    }
+
+    if is_replaced {
       router.push("/")
     } else {
       toasts.show("The book has changed, so it wasn't replaced.", kind: :warning)
