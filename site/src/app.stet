@@ -1,7 +1,10 @@
 import calls { CallError }
 import widgets/dialog
 import ./forms/delivery_form
+import ./forms/dialog_form
+import ./forms/entry_form
 import ./forms/late_form
+import ./forms/marking_dialog
 import ./forms/shipment_form
 import ./forms/step_form
 import ./forms/test_form
@@ -31,6 +34,15 @@ claim never uses Storage.set except [
 
 // Each of those goes through the one function that refuses when the tab's book is out of date.
 claim never uses Storage.set except [store.change]
+
+// A form with a screen to itself leaves its entry to `EntryForm`, which records it only once. A
+// dialog closes as it records.
+claim never uses store.record except [
+  entry_form.EntryForm,
+  dialog_form.DialogForm,
+  marking_dialog.MarkingDialog,
+  store.record_or_warn,
+]
 
 view NotFound(error: CallError) at else in Shell {
   <title>"Not found · Trace Book"</title>

@@ -12,8 +12,9 @@ import ./store
 
 pub view Shell(children: view()) {
   // A screen starts over when this changes. It may be holding the number of a lot that a new
-  // edition no longer has, and a form takes its first lot and kind from the query.
-  live start = (store.edition, entry_form.discards, router.query("lot"), router.query("kind"))
+  // edition no longer has, and a form takes its first lot and kind from the query. That's the
+  // query of the screen that's showing, or a form would start over while the next one downloads.
+  live start = (store.edition, entry_form.discards, router.with_current_query("/"))
 
   // The clerk is in the other tab, so this stays until it's dismissed.
   task warn_of_lost_form {

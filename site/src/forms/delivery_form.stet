@@ -1,7 +1,7 @@
-import router
 import time { Date }
 import ../problems { Problem }
 import ../reader
+import ../rules/entries { Entry }
 import ../rules/records { Delivery, GrowerId }
 import ../shell { Shell }
 import ../store
@@ -22,16 +22,14 @@ view DeliveryForm() at "/record/delivery" in Shell {
   live is_certified = @grower is some(id) and store.current.growers[id].is_certified()
   live is_organic = @wants_organic and @is_certified
 
-  fn save() {
-    store.record(:delivery(Delivery {
+  fn read_entry(day: Date) -> Entry {
+    :delivery(Delivery {
       grower: @grower else fail Problem("Choose the grower."),
-      date: typed.date(@date, today()),
+      date: typed.date(@date, day),
       grams: typed.weight(@weight, reader.decimal_mark, "the net weight"),
       is_organic: @is_organic,
       note: @note.trim(),
-    }))
-
-    router.replace("/lots/{store.lots.size}")
+    })
   }
 
   <EntryForm
@@ -39,7 +37,7 @@ view DeliveryForm() at "/record/delivery" in Shell {
     hint="Each delivery becomes a lot with a code of its own."
     accept="Record the delivery"
     problem={edit @problem}
-    on.save={save() catch refused { @problem = refused.message }}
+    read={read_entry}
   >
     <div class="fields">
       <label class="grow">

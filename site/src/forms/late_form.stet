@@ -1,14 +1,15 @@
-import router
+import time { Date }
 import unicode
 import ../problems { Problem }
 import ../reader { kg }
+import ../rules/entries { Entry }
 import ../rules/impact { Impact }
 import ../rules/lab { Reason }
 import ../rules/records { LateTipBack, LotId }
 import ../shell { Shell }
 import ../store
 import ../words
-import ./entry_form { EntryForm, today }
+import ./entry_form { EntryForm }
 import ./lot_picker { LotPicker, every_lot }
 import ./portion_fields { stock_note }
 import ./portion_line { PortionLine }
@@ -41,10 +42,8 @@ view LateForm(lot: Int? = none) at "/record/late" in Shell {
     read(Reason { date, text: "To be given" }) catch _ { none }
   }
 
-  fn save() {
-    tip = read(Reason { date: today(), text: unicode.trim(@reason) })
-    store.record(:late_tip_back(tip))
-    router.replace("/lots/{tip.batch + 1}")
+  fn read_entry(day: Date) -> Entry {
+    :late_tip_back(read(Reason { date: day, text: unicode.trim(@reason) }))
   }
 
   <EntryForm
@@ -52,7 +51,7 @@ view LateForm(lot: Int? = none) at "/record/late" in Shell {
     hint="For fruit that went into a batch, and wasn't written down. It joins every output of that step."
     accept="Record the tip back"
     problem={edit @problem}
-    on.save={save() catch refused { @problem = refused.message }}
+    read={read_entry}
   >
     <fieldset class="panel">
       <legend>"The batch that it went into"</legend>

@@ -1,7 +1,7 @@
-import router
 import time { Date }
 import ../problems { Problem }
 import ../reader
+import ../rules/entries { Entry }
 import ../rules/records { BuyerId, LotId, Shipment }
 import ../shell { Shell }
 import ../store
@@ -25,17 +25,14 @@ view ShipmentForm(lot: Int? = none) at "/record/shipment" in Shell {
   var is_adding_buyer = false
   live held = held_among(@lines)
 
-  fn save() {
-    shipment = Shipment {
+  fn read_entry(day: Date) -> Entry {
+    :shipment(Shipment {
       buyer: @buyer else fail Problem("Choose the buyer."),
       portions: @lines.map(line => line.read(store.ledger, reader.decimal_mark)),
-      date: typed.date(@date, today()),
+      date: typed.date(@date, day),
       reference: @reference.trim(),
       despite_hold: @has_happened and not @held.is_empty(),
-    }
-
-    store.record(:shipment(shipment))
-    router.replace("/lots/{shipment.portions[0].lot + 1}")
+    })
   }
 
   <EntryForm
@@ -43,7 +40,7 @@ view ShipmentForm(lot: Int? = none) at "/record/shipment" in Shell {
     hint="A lot's cartons leave in the order of their numbers. Load the ones that are shown."
     accept="Record the shipment"
     problem={edit @problem}
-    on.save={save() catch refused { @problem = refused.message }}
+    read={read_entry}
   >
     <div class="fields">
       <label class="grow">

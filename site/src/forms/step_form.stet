@@ -1,6 +1,6 @@
-import router
 import time { Date }
 import ../reader
+import ../rules/entries { Entry }
 import ../rules/records { Step, StepKind }
 import ../shell { Shell }
 import ../store
@@ -27,18 +27,12 @@ view StepForm(lot: Int? = none, kind: StepKind = :sort) at "/record/step" in She
   var problem = ""
   live held = held_among(@draft.inputs).filter(_ => @draft.kind != :write_off)
 
-  fn save() {
-    step = Step {
-      ..@draft.read(store.ledger, reader.decimal_mark, typed.date(@date, today())),
+  fn read_entry(day: Date) -> Entry {
+    :step(Step {
+      ..@draft.read(store.ledger, reader.decimal_mark, typed.date(@date, day)),
       note: @note.trim(),
       despite_hold: @has_happened and not @held.is_empty(),
-    }
-
-    store.record(:step(step))
-
-    // Only an input's page shows several outputs together.
-    shown = if step.outputs.size == 1 { store.lots.size } else { step.inputs[0].lot + 1 }
-    router.replace("/lots/{shown}")
+    })
   }
 
   <EntryForm
@@ -46,7 +40,7 @@ view StepForm(lot: Int? = none, kind: StepKind = :sort) at "/record/step" in She
     hint={hint(@draft.kind)}
     accept="Record the step"
     problem={edit @problem}
-    on.save={save() catch refused { @problem = refused.message }}
+    read={read_entry}
   >
     <div class="segmented" role="group" aria-label="Kind of step">
       for choice in StepKind.all {

@@ -1,9 +1,9 @@
-import router
 import time { Date }
 import ../problems { Problem }
 import ../reader
 import ../recall/report { Report }
 import ../recall/wording
+import ../rules/entries { Entry }
 import ../rules/lab { Hazard, Inquiry, LabTest }
 import ../rules/records { LotId }
 import ../shell { Shell }
@@ -21,17 +21,15 @@ view TestForm(lot: Int? = none) at "/record/test" in Shell {
   var finding = ""
   var problem = ""
 
-  fn save() {
+  fn read_entry(day: Date) -> Entry {
     id = @tested else fail Problem("Choose the tested lot from the list.")
-    store.record(:lab_test(LabTest {
+    :lab_test(LabTest {
       lot: id,
       hazard: @hazard,
       has_failed: @has_failed else fail Problem("Say whether it passed or failed."),
-      date: typed.test_date(@date, today(), store.lots[id].date),
+      date: typed.test_date(@date, day, store.lots[id].date),
       finding: @finding.trim(),
-    }))
-
-    router.replace("/tests/{store.current.inquiries.size}")
+    })
   }
 
   <EntryForm
@@ -39,7 +37,7 @@ view TestForm(lot: Int? = none) at "/record/test" in Shell {
     hint="A failed test holds its lot, that lot's sources, and all that was made from any of them."
     accept="Record the test"
     problem={edit @problem}
-    on.save={save() catch refused { @problem = refused.message }}
+    read={read_entry}
   >
     <div class="fields">
       <LotPicker
