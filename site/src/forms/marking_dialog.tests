@@ -1,5 +1,8 @@
+import json
 import test_tabs { BrowserTab, css, open_tab, wait }
 import ../browsers { last_saved }
+import ../sample
+import ../saved { Saved }
 
 with test_tabs
 
@@ -288,4 +291,121 @@ test "random clicks and typing from the dialog break nothing" {
   certify(tab, "ORG-4410")
   ask(tab, 24)
   tab.run_random_steps(40)
+}
+
+// The ticket's "sulfuring".
+fn after_sulfuring() -> BrowserTab {
+  tab = open_tab("/record/step?lot=12&kind=blend")
+  tab.type("kg of lot 1", "20")
+  tab.type("kg of output 1", "20")
+  tab.click("Label as organic")
+  tab.type("Date", "2026-09-29")
+  tab.click("Record the step")
+  box(tab, 25, cartons: 2)
+  tab.visit("/record/delivery")
+  tab.type("Grower", "Fatma Çelik of Kale")
+  tab.type("Net weight in kg", "20")
+  tab.type("Date", "2026-08-01")
+  tab.click("Record the delivery")
+  certify(tab, "ORG-4410")
+  tab
+}
+
+fn box(tab: BrowserTab, number: Int, cartons: Int = 1) {
+  tab.visit("/record/step?lot={number}&kind=box")
+  tab.type("kg of lot 1", "{cartons * 10}")
+  tab.type("Cartons of output 1", "{cartons}")
+  tab.type("kg in each of output 1", "10")
+  tab.type("Date", "2026-09-29")
+  tab.click("Record the step")
+}
+
+fn organic_lots(tab: BrowserTab) -> List<Text> {
+  tab.visit("/lots")
+  tab.type("Rows per page", "50")
+  tab.texts(css("tr:has(.success) .lot-tag")).sorted_by(code => code[2..])
+}
+
+const always_organic: List<Text> = ["D-001", "D-004", "S-005", "S-006"]
+const not_sulfured: List<Text> = ["S-011", "S-012", "B-013", "C-014"]
+
+test "a marking doesn't label a blend that was left unlabeled by choice, or its cartons" {
+  set_time_limit(360s)
+  tab = after_sulfuring()
+  tip_back_late(tab, "5", "D-027", 12)
+  box(tab, 12, cartons: 3)
+  expect organic_lots(tab) == always_organic
+  expect mark(tab, 27) == [
+    "D-027, S-011, S-012, B-013, C-014 and C-028 will become organic, under certificate ORG-4410.",
+    "2 lots made from it won't, because B-025 was left unlabeled by choice.",
+  ]
+  labeled = always_organic + not_sulfured + ["D-027", "C-028"]
+  expect organic_lots(tab) == labeled
+
+  tab.visit("/journal")
+  tab.click("Download a backup")
+  tab.add_file("backup.json", "application/json", tab.downloads()[0].body)
+  tab.click("Start an empty book")
+  tab.click("Replace the book")
+  tab.click("Journal")
+  tab.type(css("input[type=file]"), "backup.json")
+  tab.click("Replace the book")
+  expect organic_lots(tab) == labeled
+  for number in [25, 26] { expect badges(tab, number) == [] }
+}
+
+test "nor does it when the delivery was tipped into that blend itself" {
+  set_time_limit(240s)
+  tab = after_sulfuring()
+  tab.visit("/record/late?lot=25")
+  tab.type("Source lot", "D-027")
+  tab.click("Not weighed")
+  tab.type("Reason", "Ali remembered")
+  tab.click("Record the tip back")
+  expect mark(tab, 27) == [
+    "D-027 will become organic, under certificate ORG-4410.",
+    "2 lots made from it won't, because B-025 was left unlabeled by choice.",
+  ]
+  expect organic_lots(tab) == always_organic + not_sulfured + ["D-027"]
+}
+
+// What an earlier release saved after the sample season. Its marking labeled B-025 and C-026, and
+// the last step relies on that.
+const saved_earlier: List<Text> = [
+  `{"step":{"date":"2026-09-29","kind":"blend","inputs":[{"lot":11,"grams":20000}],"outputs":[{"grade":"size_4","grams":20000}],"loss":0,"is_organic":false,"note":"","despite_hold":false}}`,
+  `{"step":{"date":"2026-09-29","kind":"box","inputs":[{"lot":24,"grams":20000}],"outputs":[{"grade":"size_4","grams":20000,"carton_grams":10000}],"loss":0,"is_organic":false,"note":"","despite_hold":false}}`,
+  `{"delivery":{"date":"2026-08-01","grower":5,"grams":20000,"is_organic":false,"note":""}}`,
+  `{"amend_grower":[5,{"name":"Fatma Çelik","village":"Kale","certificate":"ORG-4410"}]}`,
+  `{"late_tip_back":{"batch":11,"source":26,"grams":5000,"reason":{"date":"2027-03-01","text":"Ali remembered"}}}`,
+  `{"step":{"date":"2026-09-29","kind":"box","inputs":[{"lot":11,"grams":30000}],"outputs":[{"grade":"size_4","grams":30000,"carton_grams":10000}],"loss":0,"is_organic":false,"note":"","despite_hold":false}}`,
+  `{"marking":{"lot":26,"certificate":"ORG-4410","reason":{"date":"2027-03-01","text":"Certificate came by post"}}}`,
+  `{"step":{"date":"2027-03-01","kind":"tip_back","inputs":[{"lot":25,"grams":20000}],"outputs":[{"grade":"size_4","grams":20000}],"loss":0,"is_organic":true,"note":"","despite_hold":false}}`,
+]
+
+fn earlier_book() -> Text {
+  text = json.encode(Saved { entries: sample.season() })
+  text.replace(`],"struck"`, "," + saved_earlier.join(",") + `],"struck"`)
+}
+
+test "a marking that's already in a backup or a saved book keeps its effect" {
+  set_time_limit(120s)
+  tab = open_tab("/journal")
+  if each(true, false) {
+    tab.add_file("backup.json", "application/json", earlier_book().bytes)
+    tab.click("Restore a backup")
+    tab.type(css("input[type=file]"), "backup.json")
+    expect tab.texts(css("dialog p")) == [
+      "This erases the book that's here now, with its 39 entries. The journal has a button to back it up.",
+    ]
+    tab.click("Replace the book")
+  } else {
+    tab.store(:unsent, "trace-book", earlier_book())
+  }
+
+  labeled = always_organic + not_sulfured + ["B-025", "C-026", "D-027", "C-028", "T-029"]
+  expect organic_lots(tab) == labeled
+
+  // It still does once this release has saved the book.
+  certify(tab, "ORG-1", grower: "Mehmet Kaya")
+  expect organic_lots(tab) == labeled
 }
