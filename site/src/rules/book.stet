@@ -6,7 +6,7 @@ import ./acceptance {
 import ./entries { Entry }
 import ./holds { is_held_by, is_suspect }
 import ./lab { Inquiry, InquiryId, LabTest, Reason, RuledOut }
-import ./ledger { Ledger, differ_only_in_labels }
+import ./ledger { Ledger, differ_only_in_labels, is_kept_unlabeled }
 import ./lineage { descends }
 import ./lots { Consignment, Lot }
 import ./postings {
@@ -105,6 +105,13 @@ pub fn Book.record(edit self, entry: Entry) {
   // A delivery is organic only if its grower has a certificate.
   claim if succeeds and entry is :delivery(delivery) and delivery.is_organic {
     @growers.get(delivery.grower) is some(grower) and grower.certificate != ""
+  }
+
+  // No new entry labels a batch that was left unlabeled by choice, or anything made from it.
+  claim every id, before in old @ledger.lots {
+    if is_kept_unlabeled(old @ledger.lots, id) and not before.is_organic {
+      not @ledger.lots[id].is_organic
+    }
   }
 
   // Held fruit can only be written off, unless the clerk says that it has already moved.

@@ -36,8 +36,10 @@ pub type Ledger {
       input.lot < @lots.size and (not lot.is_organic or @lots[input.lot].is_organic)
     }
   }
-  // Nothing went into a delivery.
-  claim every lot in @lots { lot.origin is :made(_, _) or lot.inputs.is_empty() }
+  // Nothing went into a delivery, and no step left it unlabeled.
+  claim every lot in @lots {
+    lot.origin is :made(_, _) or (lot.inputs.is_empty() and not lot.is_left_unlabeled)
+  }
   // A lot has a label that its own entry didn't give it only if a marked delivery is in it.
   claim every id, lot in @lots {
     if lot.is_labeled_late {
@@ -149,6 +151,13 @@ pub spec fn differ_only_in_labels(earlier: [Lot], later: [Lot]) -> Bool {
   }
 }
 
+// Whether the lot was left unlabeled by choice, or was made from one that was.
+pub spec fn is_kept_unlabeled(lots: [Lot], id: Int) -> Bool {
+  any batch in 0..lots.size {
+    lots[batch].is_left_unlabeled and lineage.descends(lots, id, batch)
+  }
+}
+
 pub fn Ledger.new() -> Ledger { Ledger {} }
 
 // No organic lot has any conventional fruit in it, however many steps back that went in.
@@ -218,6 +227,9 @@ pub fn Ledger.process(edit self, step: Step) {
       lot.grams == output.grams
         and lot.inputs == as_ingredients(step.inputs)
         and lot.is_organic == step.is_organic
+        and lot.is_left_unlabeled
+          == (not step.is_organic
+            and every input in step.inputs { (old @lots)[input.lot].is_organic })
     }
   }
 
@@ -233,15 +245,17 @@ pub fn Ledger.process(edit self, step: Step) {
   if not has_fitting_outputs(step) { fail Refusal.wrong_outputs }
   accounted = step.grams_out() + step.loss
   if step.grams_in() != accounted { fail Refusal.unbalanced(step.grams_in(), accounted) }
-  for input in step.inputs {
-    if step.is_organic and not @lots[input.lot].is_organic { fail Refusal.not_organic(input.lot) }
-  }
+  conventional = step.inputs.first_where(input => not @lots[input.lot].is_organic)?.lot
+  if step.is_organic and conventional is some(id) { fail Refusal.not_organic(id) }
+  is_left_unlabeled = not step.is_organic and conventional is none
 
   draw(edit @stock, step.inputs)
   (number, first) = (@steps.size, @lots.size)
-  @lots.append(
-    List.filled_by(step.outputs.size, i => lot_from(step, number, step.outputs[i], first + i))
-  )
+  @lots.append(List.filled_by(step.outputs.size, i => Lot {
+    ..lot_from(step, number, step.outputs[i], first + i),
+    is_left_unlabeled,
+  }))
+
   @stock.append(step.outputs.map(output => Int(output.grams)))
   @waste.push(step.loss)
   @steps.push(step)
@@ -299,6 +313,7 @@ pub fn Ledger.tip_back_late(edit self, tip: LateTipBack) {
 
   // No lot's code or weight changes, and nor does any shipped carton's number.
   claim every id, before in old @lots { @lots[id].origin == before.origin }
+  claim every id, before in old @lots { @lots[id].is_left_unlabeled == before.is_left_unlabeled }
   claim @lots.map(as_made) == (old @lots).map(as_made)
   claim @deliveries == old @deliveries and @steps == old @steps
   claim @consignments == old @consignments and @markings == old @markings

@@ -11,7 +11,8 @@ pub data Ingredient { lot: LotId, grams: GramsOrZero, is_late: Bool = false }
 // can tell which apricot went where, so each output of a step descends from each of its inputs.
 // `rank` is the lot's place in an order that has each lot after all that went into it.
 // `label_lost_to` is set if the lot has been organic, and no longer is. `is_labeled_late` says that
-// it was entered without the label, and has had it from a marking.
+// it was entered without the label, and has had it from a marking. `is_left_unlabeled` says that
+// it was entered without the label by choice, since all its step's inputs were organic then.
 pub data Lot {
   rank: Size,
   date: Date,
@@ -21,6 +22,7 @@ pub data Lot {
   is_organic: Bool,
   label_lost_to: LateTipBack? = none,
   is_labeled_late: Bool = false,
+  is_left_unlabeled: Bool = false,
   grams: Grams,
   carton_grams: Grams?,
 }

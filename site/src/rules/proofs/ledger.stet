@@ -18,6 +18,7 @@ spec fn is_mixed(before: Lot, after: Lot, tip: LateTipBack, step: Size, is_taint
     and after.label_lost_to
       == (if before.is_organic and is_tainted { some(tip) } else { before.label_lost_to })
     and after.is_labeled_late == before.is_labeled_late
+    and after.is_left_unlabeled == before.is_left_unlabeled
     and after.date == before.date
     and after.origin == before.origin
     and after.grade == before.grade
