@@ -35,6 +35,7 @@ pub fn explain(register: Book, refusal: Refusal, mark: DecimalMark) -> Text {
     :wrong_certificate => "That isn't the number of the grower's certificate."
     :not_a_delivery(id) => "{code(register, id)} isn't a delivery, so it can't be marked."
     :already_organic(id) => "{code(register, id)} is organic already."
+    :outdated_marking => "A new marking can't label what was left unlabeled by choice."
     :no_open_inquiry => "That test no longer holds anything."
     :not_a_source => "The possible sources have changed. Close this, and look at them again."
     :nothing_to_tell => "That buyer has no more cartons to be told about."

@@ -1,7 +1,7 @@
 // The book as it's kept in the browser, and in a backup file.
 import json { Json }
 import ./journal { StruckLine }
-import ./rules/acceptance { breaks_a_hold, fits, frees_nothing }
+import ./rules/acceptance { breaks_a_hold, fits, frees_nothing, is_outdated }
 import ./rules/book { Book, is_breach, replayed }
 import ./rules/entries { Entry }
 import ./rules/lab { Reason }
@@ -33,7 +33,8 @@ pub fn Saved.record(edit self, seen: [Entry], entry: Entry) -> Bool {
   // It's judged by the saved book and that book's holds, and is added after all that's there.
   claim replayed(old @entries) is some(before)
     and if old @entries == seen {
-      succeeds == (fits(before, entry) and not breaks_a_hold(before, entry))
+      succeeds
+        == (fits(before, entry) and not breaks_a_hold(before, entry) and not is_outdated(entry))
     }
 
   claim if succeeds and result { @entries == seen + [entry] } else { identical(self, old self) }

@@ -15,7 +15,13 @@ pub view MarkingDialog(lot: LotId, grower: Grower, on.close) {
   // The entry is made here, so that it has today's date however long the dialog has been open.
   fn save() {
     given = Reason { date: today(), text: unicode.trim(@reason) }
-    store.record(:marking(Marking { lot, certificate: grower.certificate, reason: given }))
+    store.record(:marking(Marking {
+      lot,
+      certificate: grower.certificate,
+      reason: given,
+      spares_unlabeled: true,
+    }))
+
     on.close()
   }
 
@@ -37,11 +43,21 @@ pub view MarkingDialog(lot: LotId, grower: Grower, on.close) {
 
 view Preview(lot: LotId, certificate: Str) {
   live labeled = store.ledger.labeled_by_marking(lot)
-  live others = lineage.marked(lineage.descendants_of(store.ledger.lots, lot)).size - @labeled.size
+  live below = lineage.descendants_of(store.ledger.lots, lot)
+  live kept = store.ledger.kept_unlabeled()
+  live spared = lineage.marked(@below).count(id => @kept[id])
+  live others = lineage.marked(@below).size - @labeled.size - @spared
+  live batches = store.ledger.left_unlabeled_in(@below)
 
   <p>
     "{words.codes(store.current, @labeled)} will become organic, under certificate {certificate}."
   </p>
+  if @spared > 0 {
+    were = if @batches.size == 1 { "was" } else { "were" }
+    <p class="muted">
+      "{@spared.with_noun("lot", "lots")} made from it won't, because {words.codes(store.current, @batches)} {were} left unlabeled by choice."
+    </p>
+  }
   if @others > 0 {
     <p class="muted">
       "{@others.with_noun("lot", "lots")} made from it won't, because of other fruit that isn't organic."

@@ -409,3 +409,37 @@ test "a marking that's already in a backup or a saved book keeps its effect" {
   certify(tab, "ORG-1", grower: "Mehmet Kaya")
   expect organic_lots(tab) == labeled
 }
+
+test "a new marking doesn't give back the label that an earlier one gave, and the page says why" {
+  set_time_limit(240s)
+  tab = open_tab("/lots")
+  tab.store(:unsent, "trace-book", earlier_book())
+  tip_back_late(tab, "5", "D-024", 25)
+  expect mark(tab, 24) == [
+    "D-024 will become organic, under certificate ORG-4410.",
+    "3 lots made from it won't, because B-025 was left unlabeled by choice.",
+  ]
+  expect badges(tab, 26) == lost
+  expect tab.texts(css("#lost-label p"))[0]
+    == "B-025 was left unlabeled by choice. This lot has fruit from it. A late tip back took the label that an earlier marking gave, and no marking gives it back."
+}
+
+test "the dialog names an unlabeled batch that the delivery was only blended with" {
+  set_time_limit(240s)
+  tab = after_sulfuring()
+  for other in ["C-026", "S-021"] {
+    tab.visit("/record/step?lot=27&kind=tip_back")
+    tab.type("kg of lot 1", "5")
+    tab.click("Add a lot")
+    tab.type("Lot 2", other)
+    if other == "C-026" { tab.type("Cartons of lot 2", "1") } else { tab.type("kg of lot 2", "10") }
+    tab.type("kg of output 1", "15")
+    tab.click("Record the step")
+  }
+
+  expect mark(tab, 27) == [
+    "D-027 will become organic, under certificate ORG-4410.",
+    "1 lot made from it won't, because B-025 was left unlabeled by choice.",
+    "1 lot made from it won't, because of other fruit that isn't organic.",
+  ]
+}

@@ -76,6 +76,11 @@ pub spec fn breaks_a_hold(register: Book, entry: Entry) -> Bool {
   }
 }
 
+// Whether the entry is of a kind that only an earlier release could write.
+pub spec fn is_outdated(entry: Entry) -> Bool {
+  entry is :marking(marking) and not marking.spares_unlabeled
+}
+
 // Whether the entry is a late tip back from a held lot. That has happened, so it breaks no hold.
 pub spec fn tips_back_held(register: Book, entry: Entry) -> Bool {
   entry is :late_tip_back(tip) and register.is_held(tip.source)

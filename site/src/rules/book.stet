@@ -1,6 +1,6 @@
 // The whole book. It changes only by taking one more entry.
 import ./acceptance {
-  breaks_a_hold, certifies, fits, frees_nothing, holds_the_same, is_organic_delivery,
+  breaks_a_hold, certifies, fits, frees_nothing, holds_the_same, is_organic_delivery, is_outdated,
   tips_back_held,
 }
 import ./entries { Entry }
@@ -50,7 +50,8 @@ pub fn Book.new() -> Book {
 }
 
 // Reads saved entries back. Every rule is checked again, but for whether a lot was on hold at the
-// time, since what has been done stays in the book either way.
+// time and whether a marking is of today's kind, since what has been done stays in the book either
+// way.
 pub fn Book.replay(saved: [Entry]) -> Book {
   claim succeeds == (replayed(saved) is not none)
   claim if succeeds { result.entries == saved and result.reads_back() }
@@ -96,7 +97,8 @@ pub proof fn reads_after_striking(saved: [Entry], kept: Int) {
 }
 
 pub fn Book.record(edit self, entry: Entry) {
-  claim succeeds == (fits(old self, entry) and not breaks_a_hold(old self, entry))
+  claim succeeds
+    == (fits(old self, entry) and not breaks_a_hold(old self, entry) and not is_outdated(entry))
   claim if fails { identical(self, old self) } else { @entries == old @entries + [entry] }
 
   // It does all that `apply` claims, and no more.
@@ -150,6 +152,7 @@ pub fn Book.record(edit self, entry: Entry) {
     frees_nothing(old self, self) and @ledger.consignments == old @ledger.consignments
   }
 
+  if entry is :marking(marking) and not marking.spares_unlabeled { fail Refusal.outdated_marking }
   held = @held()
   for portion in entry.needs_free() {
     if (held.get(portion.lot) else fail Refusal.unknown_lot) { fail Refusal.on_hold(portion.lot) }

@@ -1,5 +1,6 @@
 import ./fixtures {
-  august, blend, delivery, failed_test, family_book, late, marking, reason, shipment,
+  august, blend, delivery, failed_test, family_book, late, marking, outdated_marking, reason,
+  shipment,
 }
 import ./lineage { marked }
 import ./records { LateTipBack, Shipment, Step }
@@ -198,14 +199,32 @@ test "a marking needs its own grower's certificate, and a reason" {
   expect marked(Book.replay(book.entries).ledger.lots.map(lot => lot.is_organic)) == [2, 9]
 }
 
+test "an outdated marking is read from a saved book, but can't be recorded" {
+  var book = family_book()
+  book.record(certifying())
+  expect book.record(:marking(outdated_marking(2))) fails Refusal.outdated_marking
+  expect Book.replay(book.entries + [:marking(outdated_marking(2))]).ledger.lots[2].is_organic
+}
+
 // The model goes over all the lots, giving or taking labels, as many times as there are lots.
-fn relabel(edit labels: List<Bool>, family: [Kin], entry: Entry) {
+// `withheld` has the batches that were left unlabeled by choice.
+fn relabel(edit labels: List<Bool>, edit withheld: List<Int>, family: [Kin], entry: Entry) {
   if entry is :delivery(given) { labels.push(given.is_organic) }
-  if entry is :step(step) { labels.grow_by(step.outputs.size, step.is_organic) }
-  reached = List.filled_by(
-    family.size,
-    id => entry is :marking(given) and ancestry(family, id).has(given.lot),
-  )
+  if entry is :step(step) {
+    is_chosen = not step.is_organic and step.inputs.all(input => labels[input.lot])
+    for _ in step.outputs {
+      if is_chosen { withheld.push(labels.size) }
+      labels.push(step.is_organic)
+    }
+  }
+
+  reached = List.filled_by(family.size, id => {
+    :marking(given) = entry else return false
+    within = ancestry(family, id)
+    within.has(given.lot)
+      and not (given.spares_unlabeled and withheld.any(batch => within.has(batch)))
+  })
+
   for _ in family {
     for id, kin in family {
       labels[id] = (labels[id] or reached[id]) and kin.parents.all(parent => labels[parent])
@@ -217,10 +236,11 @@ test "labels match a plain model, however markings and late tip backs are mixed"
   rounds: List<Round>,
 ) {
   var book = Book(), family = List<Kin>(), labels = List<Bool>(), ever = Set<LotId>()
+  var withheld = List<Int>()
   for entry in with_markings(rounds).entries {
     book.apply(entry)
     add_kin(edit family, entry)
-    relabel(edit labels, family, entry)
+    relabel(edit labels, edit withheld, family, entry)
     for id in marked(labels) { ever.add(id) }
     expect book.ledger.lots.map(lot => lot.is_organic) == labels
     expect book.ledger.lots.map(lot => lot.label_lost_to is not none)
@@ -229,8 +249,12 @@ test "labels match a plain model, however markings and late tip backs are mixed"
 
   // The reason that's given for a lost label is still true.
   for id in ever.keys().filter(id => not labels[id]) {
-    expect book.ledger.why_label_is_lost(id) is some(tip)
-      and not labels[tip.source]
-      and family[tip.batch].siblings.any(output => ancestry(family, id).has(output))
+    within = ancestry(family, id)
+    expect match book.ledger.why_label_is_lost(id) {
+      some(:tipped_back(tip)) =>
+        not labels[tip.source] and family[tip.batch].siblings.any(output => within.has(output))
+      some(:left_unlabeled(batch)) => withheld.has(batch) and within.has(batch)
+      none => false
+    }
   }
 }

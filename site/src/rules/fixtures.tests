@@ -41,7 +41,13 @@ pub fn late(source: LotId, batch: LotId, grams: Grams? = none) -> LateTipBack {
 }
 
 pub fn marking(lot: LotId, certificate: Str = "ORG-1") -> Marking {
-  Marking { lot, certificate, reason: Reason { date: august(26), text: "It came by post" } }
+  reason = Reason { date: august(26), text: "It came by post" }
+  Marking { lot, certificate, reason, spares_unlabeled: true }
+}
+
+// A marking as an earlier release saved it.
+pub fn outdated_marking(lot: LotId) -> Marking {
+  Marking { ..marking(lot), spares_unlabeled: false }
 }
 
 pub fn ledger_of(deliveries: [Delivery], steps: [Step] = []) -> Ledger {

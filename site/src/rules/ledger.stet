@@ -46,10 +46,18 @@ pub type Ledger {
       lot.has_had_label() and any marking in @markings { lineage.descends(@lots, id, marking.lot) }
     }
   }
-  // A lot has lost its label only for as long as one of its ingredients isn't organic.
+  // A batch that was left unlabeled has never had the label, unless from an earlier release.
   claim every lot in @lots {
+    if lot.is_left_unlabeled and lot.has_had_label() {
+      any marking in @markings { not marking.spares_unlabeled }
+    }
+  }
+  // A lot has lost its label only for as long as one of its ingredients isn't organic, unless it
+  // should never have had it.
+  claim every id, lot in @lots {
     if lot.label_lost_to is not none {
-      not lot.is_organic and any input in lot.inputs { not @lots[input.lot].is_organic }
+      is_impure = any input in lot.inputs { not @lots[input.lot].is_organic }
+      not lot.is_organic and (is_impure or is_kept_unlabeled(@lots, id))
     }
   }
   // If a lot has had the label, so has all that went into it on time.
@@ -209,6 +217,7 @@ pub fn Ledger.receive(edit self, delivery: Delivery) {
   @stock.push(delivery.grams)
   @deliveries.push(delivery)
   proof markings_still_reach(old @lots, @lots, @markings)
+  proof stay_kept_unlabeled(old @lots, @lots)
 }
 
 pub fn Ledger.process(edit self, step: Step) {
@@ -268,6 +277,7 @@ pub fn Ledger.process(edit self, step: Step) {
   }
 
   proof markings_still_reach(old @lots, @lots, @markings)
+  proof stay_kept_unlabeled(old @lots, @lots)
 }
 
 pub fn Ledger.tip_back_late(edit self, tip: LateTipBack) {
@@ -333,6 +343,7 @@ pub fn Ledger.tip_back_late(edit self, tip: LateTipBack) {
   @waste[step] += tip.weighed_grams()
   @late_tip_backs.push(tip)
   proof markings_still_reach(old @lots, @lots, @markings)
+  proof stay_kept_unlabeled(old @lots, @lots)
 }
 
 // `reached` marks the step's outputs and their descendants, which now have to follow the source.
@@ -369,21 +380,23 @@ pub fn Ledger.mark_organic(edit self, marking: Marking) {
   claim succeeds == can_mark(old self, marking.lot)
   claim if fails { identical(self, old self) } else { @markings == old @markings + [marking] }
 
-  // The delivery becomes organic, and so does each descendant whose every ingredient then is. No
-  // other lot does, and none stops being organic.
+  // The delivery becomes organic, and so does each descendant whose every ingredient then is,
+  // unless it's spared. No other lot does, and none stops being organic.
+  claim if succeeds { @lots[marking.lot].is_organic }
   claim @lots.size == old @lots.size
   claim if succeeds {
     every id, before in old @lots {
       is_pure = every input in before.inputs { @lots[input.lot].is_organic }
-      @lots[id].is_organic
-        == (before.is_organic or (lineage.descends(old @lots, id, marking.lot) and is_pure))
+      is_spared = marking.spares_unlabeled and is_kept_unlabeled(old @lots, id)
+      gains = lineage.descends(old @lots, id, marking.lot) and is_pure and not is_spared
+      @lots[id].is_organic == (before.is_organic or gains)
     }
   }
 
   // Those are the lots that the clerk is told of first.
   claim if succeeds {
     every id, before in old @lots {
-      (old self).labeled_by_marking(marking.lot).has(id)
+      (old self).labeled_by_marking(marking.lot, spares_unlabeled: marking.spares_unlabeled).has(id)
         == (@lots[id].is_organic and not before.is_organic)
     }
   }
@@ -401,7 +414,7 @@ pub fn Ledger.mark_organic(edit self, marking: Marking) {
   claim @late_tip_backs == old @late_tip_backs
 
   _ = @grower_to_certify(marking.lot)
-  labeled = @labeled_by_marking(marking.lot)
+  labeled = @labeled_by_marking(marking.lot, spares_unlabeled: marking.spares_unlabeled)
 
   // Nothing with this delivery in it is organic yet.
   prove every id in labeled { not @lots[id].is_organic } by {
@@ -411,6 +424,7 @@ pub fn Ledger.mark_organic(edit self, marking: Marking) {
   give_labels(edit @lots, labeled)
   @markings.push(marking)
   proof markings_still_reach(old @lots, @lots, @markings)
+  proof stay_kept_unlabeled(old @lots, @lots)
 }
 
 fn give_labels(edit lots: List<Lot>, ids: [LotId]) {
@@ -432,15 +446,21 @@ fn give_labels(edit lots: List<Lot>, ids: [LotId]) {
 }
 
 // Returns the lots that become organic if this delivery is marked, each after its ingredients.
-pub fn Ledger.labeled_by_marking(self, delivery: LotId) -> List<LotId> {
+pub fn Ledger.labeled_by_marking(
+  self,
+  delivery: LotId,
+  spares_unlabeled: Bool = true,
+) -> List<LotId> {
   require delivery < @lots.size
   claim every id in result { id < @lots.size }
   claim every id, lot in @lots {
     is_pure = every input in lot.inputs { @lots[input.lot].is_organic or result.has(input.lot) }
-    result.has(id) == (lineage.descends(@lots, id, delivery) and is_pure)
+    is_spared = spares_unlabeled and is_kept_unlabeled(@lots, id)
+    result.has(id) == (lineage.descends(@lots, id, delivery) and is_pure and not is_spared)
   }
 
-  reached = lineage.descendants_of(@lots, delivery)
+  (below, kept) = (lineage.descendants_of(@lots, delivery), @kept_unlabeled())
+  reached = List.filled_by(@lots.size, id => below[id] and not (spares_unlabeled and kept[id]))
   order = lineage.in_order(@lots)
   var gains = List.filled(@lots.size, false)
   for rank, id in order {
@@ -454,6 +474,26 @@ pub fn Ledger.labeled_by_marking(self, delivery: LotId) -> List<LotId> {
   }
 
   order.filter(id => gains[id])
+}
+
+// Marks each batch that was left unlabeled by choice, and all that was made from one.
+pub fn Ledger.kept_unlabeled(self) -> List<Bool> {
+  claim result.size == @lots.size
+  claim every id in 0..@lots.size { result[id] == is_kept_unlabeled(@lots, id) }
+
+  lineage.descendants(@lots, @lots.map(lot => lot.is_left_unlabeled))
+}
+
+// Returns the batches that were left unlabeled by choice, and are in one of the marked lots.
+pub fn Ledger.left_unlabeled_in(self, marks: [Bool]) -> List<LotId> {
+  require marks.size == @lots.size
+  claim every batch in result { batch < @lots.size }
+  claim every batch, lot in @lots {
+    is_in_one = any id in 0..marks.size { marks[id] and lineage.descends(@lots, id, batch) }
+    result.has(batch) == (lot.is_left_unlabeled and is_in_one)
+  }
+
+  lineage.marked(lineage.ancestors(@lots, marks)).filter(id => @lots[id].is_left_unlabeled)
 }
 
 // Returns whose certificate it takes to mark this lot. Fails unless it's a delivery with no label.
@@ -524,13 +564,21 @@ pub fn Ledger.left_as_organic(self, id: LotId) -> List<Consignment> {
   @consignments.filter(sent => sent.is_organic and below[sent.lot])
 }
 
-// Returns a late tip back that keeps the label from a lot that has lost it. That's the one that
-// took it, unless a marking has since made that source organic.
-pub fn Ledger.why_label_is_lost(self, id: LotId) -> LateTipBack? {
+pub type LabelLoss = tipped_back(LateTipBack) | left_unlabeled(batch: LotId)
+
+// Returns what keeps the label from a lot that has lost it. That's the late tip back that took it,
+// unless a marking has since made that source organic.
+pub fn Ledger.why_label_is_lost(self, id: LotId) -> LabelLoss? {
   require id < @lots.size
   claim (result is none) == (@lots[id].label_lost_to is none)
-  claim if result is some(tip) {
+  claim if result is some(:tipped_back(tip)) {
     @late_tip_backs.has(tip) and keeps_label_from(@lots, tip, id)
+  }
+
+  claim if result is some(:left_unlabeled(batch)) {
+    @lots.get(batch)?.is_left_unlabeled == true
+      and lineage.descends(@lots, id, batch)
+      and every tip in @late_tip_backs { not keeps_label_from(@lots, tip, id) }
   }
 
   taker = try @lots[id].label_lost_to
@@ -540,7 +588,11 @@ pub fn Ledger.why_label_is_lost(self, id: LotId) -> LateTipBack? {
   )
   prove every tip in @late_tip_backs { causes.has(tip) == keeps_label_from(@lots, tip, id) }
   proof loss_has_a_cause(self, id)
-  if causes.has(taker) { taker } else { causes.first() }
+  if causes.has(taker) { return :tipped_back(taker) }
+  if causes.first() is some(other) { return :tipped_back(other) }
+
+  // It had its label from an earlier release's marking, which no new one gives back.
+  :left_unlabeled(try above.first_where(batch => @lots[batch].is_left_unlabeled))
 }
 
 // Whether one of these lots came out of the step that made the batch.

@@ -1,4 +1,6 @@
-import ./fixtures { august, blend, boxing, delivery, family, late, ledger_of, marking, shipment }
+import ./fixtures {
+  august, blend, boxing, delivery, family, late, ledger_of, marking, outdated_marking, shipment,
+}
 
 test "a step takes its inputs out of stock, and makes a lot of each output" {
   ledger =
@@ -148,13 +150,38 @@ test "a marking follows a later lot into an earlier one, and stops at a trace of
   expect organic_lots(ledger) == [1, 2, 8, 9]
 }
 
-test "a lot that was left unlabeled gets the label only if the marked delivery is in it" {
+// Lots 2 and 4 are left unlabeled. Delivery 1 is blended with 2 to make 3, and is tipped into 4.
+fn with_unlabeled() -> Ledger {
   deliveries = [delivery(100, is_organic: true), delivery(100)]
   steps = [blend([(0, 10)], [10]), blend([(1, 5), (2, 5)], [10]), blend([(0, 10)], [10])]
   var ledger = ledger_of(deliveries, steps)
   ledger.tip_back_late(late(1, 4))
+  ledger
+}
+
+test "a lot that was left unlabeled gets the label only by an outdated marking of what's in it" {
+  var ledger = with_unlabeled(), earlier = with_unlabeled()
   ledger.mark_organic(marking(1))
-  expect organic_lots(ledger) == [0, 1, 4]
+  expect organic_lots(ledger) == [0, 1]
+  earlier.mark_organic(outdated_marking(1))
+  expect organic_lots(earlier) == [0, 1, 4]
+}
+
+test "what an outdated marking labeled doesn't pass the label on, or get it back, by a new one" {
+  var ledger = with_unlabeled()
+  ledger.mark_organic(outdated_marking(1))
+  ledger.receive(delivery(100))
+  ledger.process(blend([(4, 5), (5, 5)], [10]))
+  if each(false, true) {
+    ledger.mark_organic(marking(5))
+    expect organic_lots(ledger) == [0, 1, 4, 5]
+  } else {
+    ledger.tip_back_late(late(5, 4))
+    expect ledger.why_label_is_lost(4) == LabelLoss.tipped_back(late(5, 4))
+    ledger.mark_organic(marking(5))
+    expect organic_lots(ledger) == [0, 1, 5]
+    expect ledger.why_label_is_lost(4) == LabelLoss.left_unlabeled(4)
+  }
 }
 
 test "only a delivery that isn't organic can be marked" {
@@ -185,5 +212,5 @@ test "a lost label is put down to the tip back that took it, while that source i
   ledger.tip_back_late(late(9, 8))
   expect ledger.why_label_is_lost(8) is none
   ledger.tip_back_late(late(0, 9))
-  expect ledger.why_label_is_lost(8) == late(0, 9)
+  expect ledger.why_label_is_lost(8) == LabelLoss.tipped_back(late(0, 9))
 }

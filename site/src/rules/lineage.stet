@@ -119,18 +119,21 @@ pub fn descendants_of(lots: [Lot], root: LotId) -> List<Bool> {
   descendants(lots, List.filled_by(lots.size, id => id == root))
 }
 
-// Marks each lot that `leaf` descends from.
-pub fn ancestors_of(lots: [Lot], leaf: LotId) -> List<Bool> {
+// Marks each lot that one of the marked `leaves` descends from.
+pub fn ancestors(lots: [Lot], leaves: [Bool]) -> List<Bool> {
   proved require are_in_order(lots)
-  require leaf < lots.size
+  require leaves.size == lots.size
   claim result.size == lots.size
-  claim every id in 0..lots.size { result[id] == descends(lots, leaf, id) }
+  claim every id in 0..lots.size {
+    result[id] == any leaf in 0..lots.size { leaves[leaf] and descends(lots, leaf, id) }
+  }
 
-  var marks = List.filled_by(lots.size, id => id == leaf)
+  var marks: List<Bool> = copy leaves
   order = in_order(lots)
   for rank in reverse 0..lots.size {
-    invariant every other in 0..lots.size {
-      if marks[other] { descends(lots, leaf, other) }
+    invariant marks.size == lots.size and every other in 0..lots.size {
+      is_reached = any leaf in 0..lots.size { leaves[leaf] and descends(lots, leaf, other) }
+      if marks[other] { is_reached } else { not leaves[other] }
     }
 
     // No ancestor is missed, since each marked lot that the loop has passed has its inputs marked.
@@ -138,20 +141,37 @@ pub fn ancestors_of(lots: [Lot], leaf: LotId) -> List<Bool> {
 
     id = order[rank]
     if not marks[id] { continue }
-    prove every input in lots[id].inputs { descends(lots, leaf, input.lot) } by {
-      descent_is_transitive(lots, leaf, id, input.lot)
+    prove every leaf in 0..lots.size {
+      every input in lots[id].inputs {
+        if descends(lots, leaf, id) { descends(lots, leaf, input.lot) }
+      }
+    } by {
+      if descends(lots, leaf, id) { descent_is_transitive(lots, leaf, id, input.lot) }
     }
 
     mark_inputs(edit marks, lots[id])
   }
 
-  prove every id in 0..lots.size {
-    if descends(lots, leaf, id) { marks[id] }
+  prove every leaf in 0..lots.size {
+    every id in 0..lots.size {
+      if leaves[leaf] and descends(lots, leaf, id) { marks[id] }
+    }
   } by {
-    marks_reach_every_ancestor(lots, marks, leaf, id)
+    if leaves[leaf] and descends(lots, leaf, id) {
+      marks_reach_every_ancestor(lots, marks, leaf, id)
+    }
   }
 
   marks
+}
+
+pub fn ancestors_of(lots: [Lot], leaf: LotId) -> List<Bool> {
+  proved require are_in_order(lots)
+  require leaf < lots.size
+  claim result.size == lots.size
+  claim every id in 0..lots.size { result[id] == descends(lots, leaf, id) }
+
+  ancestors(lots, List.filled_by(lots.size, id => id == leaf))
 }
 
 fn mark_inputs(edit marks: List<Bool>, lot: Lot) {

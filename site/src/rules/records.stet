@@ -70,8 +70,9 @@ pub data LateTipBack { batch: LotId, source: LotId, grams: Grams?, reason: Reaso
 pub fn LateTipBack.weighed_grams(self) -> GramsOrZero { @grams else 0 }
 
 // A delivery's lot is marked as organic after it was entered. `certificate` is the number that its
-// grower had then.
-pub data Marking { lot: LotId, certificate: Text, reason: Reason }
+// grower had then. Earlier releases saved markings with no `spares_unlabeled`, and those go on
+// labeling what was left unlabeled by choice, since later steps and shipments may rely on that.
+pub data Marking { lot: LotId, certificate: Text, reason: Reason, spares_unlabeled: Bool = false }
 
 // Each portion is a whole number of cartons. `reference` is an invoice's or a container's number.
 // `despite_hold` is as for a step.

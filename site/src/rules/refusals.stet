@@ -22,6 +22,7 @@ pub type Refusal =
   | wrong_certificate
   | not_a_delivery(LotId)
   | already_organic(LotId)
+  | outdated_marking
   | no_open_inquiry
   | not_a_source
   | blank_reason

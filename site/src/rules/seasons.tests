@@ -3,7 +3,8 @@
 import ./book { Book }
 import ./entries { Entry }
 import ./fixtures {
-  august, blend, boxing, delivery, failed_test, family_book, late, marking, reason, shipment,
+  august, blend, boxing, delivery, failed_test, family_book, late, marking, outdated_marking,
+  reason, shipment,
 }
 import ./holds
 import ./lab { LabTest }
@@ -29,6 +30,8 @@ pub type Move =
   | tip_back_late(source: u8, batch: u8, is_weighed: Bool)
   | certify
   | mark_organic(lot: u8)
+  | mark_the_old_way(lot: u8)
+  | leave_unlabeled(lot: u8)
 
 // Begins with a certificate, and a failed test that has one of its sources ruled out, so that most
 // moves matter.
@@ -51,7 +54,7 @@ pub fn generated(moves: [Move]) -> Book {
 }
 
 // A move of any kind, and then perhaps a late tip back, and perhaps a marking.
-pub data Round { move: Move, source_and_batch: (u8, u8)?, marked: u8? }
+pub data Round { move: Move, source_and_batch: (u8, u8)?, marked: u8?, is_outdated: Bool }
 
 // In these books, labels are often gained, lost and got back.
 pub fn with_markings(rounds: [Round]) -> Book {
@@ -62,7 +65,10 @@ pub fn with_markings(rounds: [Round]) -> Book {
       moves.push(:tip_back_late(source, batch, false))
     }
 
-    if round.marked is some(lot) { moves.extend([:certify, :mark_organic(lot)]) }
+    if round.marked is some(lot) {
+      moves.push(:certify)
+      moves.push(if round.is_outdated { :mark_the_old_way(lot) } else { :mark_organic(lot) })
+    }
   }
 
   generated(moves)
@@ -113,10 +119,13 @@ pub fn entry_for(register: Book, move: Move) -> Entry? {
       :late_tip_back(late(source % lots.size, into, grams: if is_weighed { 100 } else { none }))
     }
     :certify => certifying()
-    :mark_organic(lot) => {
+    :mark_organic(lot) | :mark_the_old_way(lot) => {
       delivered = lineage.marked(lots.map(each => each.origin is :delivered(_, _)))
-      :marking(marking(try pick(delivered, lot)))
+      id = try pick(delivered, lot)
+      :marking(if move is :mark_organic(_) { marking(id) } else { outdated_marking(id) })
     }
+    :leave_unlabeled(lot) =>
+      :step(blend([(try pick(stocked.filter(id => lots[id].is_organic), lot), 100)], [100]))
   }
 }
 

@@ -31,10 +31,12 @@ spec fn keeps_label_from(lots: [Lot], tip: LateTipBack, id: Int) -> Bool {
   lots.get(tip.source)?.is_organic == false and is_downstream(lots, id, tip.batch)
 }
 
-// Going back by ingredients that have lost their labels too always ends at a late one.
+// Going back by ingredients that have lost their labels too always ends at a late one, or at a
+// batch that was left unlabeled.
 proof fn loss_has_a_cause(ledger: Ledger, id: Int) {
   require 0 <= id < ledger.lots.size and ledger.lots[id].label_lost_to is not none
-  claim any tip in ledger.late_tip_backs { keeps_label_from(ledger.lots, tip, id) }
+  claim is_kept_unlabeled(ledger.lots, id)
+    or any tip in ledger.late_tip_backs { keeps_label_from(ledger.lots, tip, id) }
   decreases ledger.lots[id].rank
 
   if ledger.lots[id].inputs.first_where(each => not ledger.lots[each.lot].is_organic) is some(input)
@@ -57,5 +59,21 @@ proof fn markings_still_reach(earlier: [Lot], later: [Lot], markings: [Marking])
     }
   } by {
     lineage.descent_is_kept(earlier, later, id, marking.lot)
+  }
+}
+
+proof fn stay_kept_unlabeled(earlier: [Lot], later: [Lot]) {
+  require lineage.keeps_inputs(earlier, later) and lineage.are_in_order(later)
+  require every id, lot in earlier { later[id].is_left_unlabeled == lot.is_left_unlabeled }
+  claim every id in 0..earlier.size {
+    if is_kept_unlabeled(earlier, id) { is_kept_unlabeled(later, id) }
+  }
+
+  prove every id in 0..earlier.size {
+    every batch in 0..earlier.size {
+      if lineage.descends(earlier, id, batch) { lineage.descends(later, id, batch) }
+    }
+  } by {
+    lineage.descent_is_kept(earlier, later, id, batch)
   }
 }
