@@ -65,9 +65,7 @@ view LateForm(lot: Int? = none) at "/record/late" in Shell {
 
 view SourceFields(edit source: PortionLine, edit is_unweighed: Bool) {
   // It's seldom the whole lot, so no weight is filled in.
-  fn choose(lot: LotId?) {
-    if lot != @source.lot { @source = PortionLine { id: 0, lot } }
-  }
+  fn choose(lot: LotId?) { @source.choose(PortionLine { id: 0, lot }) }
 
   <fieldset class="panel">
     <legend>"What was tipped in"</legend>
@@ -75,9 +73,13 @@ view SourceFields(edit source: PortionLine, edit is_unweighed: Bool) {
       <LotPicker label="Source lot" first={none} among={every_lot()} on.choose={choose(value)}/>
       if @source.lot is some(lot) and not @is_unweighed {
         if store.lots[lot].carton_grams is none {
-          <label>"kg" <WeightField weight={edit @source.kilograms}/></label>
+          <label on.input={@source.is_typed = true}>
+            "kg" <WeightField weight={edit @source.kilograms}/>
+          </label>
         } else {
-          <label>"Cartons" <input inputmode="numeric" value={edit @source.cartons}/></label>
+          <label on.input={@source.is_typed = true}>
+            "Cartons" <input inputmode="numeric" value={edit @source.cartons}/>
+          </label>
         }
       }
     </div>

@@ -17,7 +17,7 @@ pub view PortionFields(edit lines: List<PortionLine>, among: [LotId]) {
   fn choose(id: Int, lot: LotId?) {
     whole = PortionLine.whole(id, store.ledger, lot)
     for edit line in @lines {
-      if line.id == id and line.lot != lot { line = whole }
+      if line.id == id { line.choose(whole) }
     }
   }
 
@@ -31,7 +31,7 @@ pub view PortionFields(edit lines: List<PortionLine>, among: [LotId]) {
           on.choose={choose(line.id, value)}
         />
         if line.lot is some(lot) and store.lots[lot].carton_grams is not none {
-          <label>
+          <label on.input={@lines[i].is_typed = true}>
             "Cartons"
             <input
               aria-label="Cartons of lot {i + 1}"
@@ -40,7 +40,7 @@ pub view PortionFields(edit lines: List<PortionLine>, among: [LotId]) {
             />
           </label>
         } else if line.lot is not none {
-          <label>
+          <label on.input={@lines[i].is_typed = true}>
             "kg"
             <WeightField label="kg of lot {i + 1}" weight={edit @lines[i].kilograms}/>
           </label>

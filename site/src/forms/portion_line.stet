@@ -6,12 +6,45 @@ import ../rules/weights { DecimalMark }
 import ./typed { TypedWeight }
 
 // A line of a form that takes part of a lot. Loose fruit is taken by weight, and boxed by the
-// carton.
+// carton. `is_typed` says that the clerk has typed its amount since its lot was chosen, and
+// `set_aside` is the amount that was last typed before that.
 pub data PortionLine {
   key id: Int,
   lot: LotId? = none,
   kilograms: TypedWeight = TypedWeight {},
   cartons: Int? = none,
+  is_typed: Bool = false,
+  set_aside: Amount? = none,
+}
+
+pub data Amount { lot: LotId?, kilograms: TypedWeight, cartons: Int? }
+
+fn PortionLine.amount(self) -> Amount {
+  Amount { lot: @lot, kilograms: @kilograms, cartons: @cartons }
+}
+
+fn PortionLine.last_typed(self) -> Amount? {
+  if @is_typed { @amount() } else { @set_aside }
+}
+
+// Changes to the lot of `fresh`, which has the amount that it starts with if none was typed for it.
+pub fn PortionLine.choose(edit self, fresh: PortionLine) {
+  claim @id == old @id and @lot == fresh.lot
+
+  // No choice of a lot makes the line forget what was typed, or puts it against another lot.
+  claim @last_typed() == old @last_typed()
+  claim if fresh.lot == old @lot {
+    self == old self
+  } else if old @last_typed() is some(given) and given.lot == fresh.lot {
+    @amount() == given
+  } else {
+    @amount() == fresh.amount()
+  }
+
+  if fresh.lot == @lot { return }
+  (@set_aside, @is_typed) = (@last_typed(), false)
+  next = if @set_aside is some(given) and given.lot == fresh.lot { given } else { fresh.amount() }
+  (@lot, @kilograms, @cartons) = (next.lot, next.kilograms, next.cartons)
 }
 
 // Returns a line that takes all that's left of the lot.
