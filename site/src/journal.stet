@@ -8,13 +8,15 @@ import ./rules/weights { DecimalMark }
 import ./words { code }
 
 // Entries about growers and buyers have no date. `status` and `striking` are empty unless the line
-// was struck out, and then `striking` says when and why.
+// was struck out, and then `striking` says when and why. `hold_mark` has `despite_hold` in words, for
+// the search to find.
 pub data Line {
   number: Int = 0,
   date: Date?,
   text: Text,
   remark: Text,
   despite_hold: Bool,
+  hold_mark: Text = "",
   status: Text = "",
   striking: Text = "",
 }
@@ -52,7 +54,11 @@ pub fn lines(register: Book, struck: [StruckLine], mark: DecimalMark) -> List<Li
     told.insert(min(line.place, told.size), line.shown(mark))
   }
 
-  List.filled_by(told.size, at => Line { ..told[at], number: at + 1 })
+  List.filled_by(told.size, at => Line {
+    ..told[at],
+    number: at + 1,
+    hold_mark: if told[at].despite_hold { "Recorded under a hold" } else { "" },
+  })
 }
 
 fn standing_lines(register: Book, mark: DecimalMark) -> List<Line> {

@@ -10,6 +10,7 @@ import ../words
 data Row {
   number: Int,
   lot: Text,
+  title: Text,
   hazard: Text,
   outcome: Text,
   is_open: Bool,
@@ -21,9 +22,11 @@ Row is fields.Fields
 
 fn row_for(id: InquiryId) -> Row {
   inquiry = store.current.inquiries[id]
+  lot = words.code(store.current, inquiry.test.lot)
   Row {
     number: id + 1,
-    lot: words.code(store.current, inquiry.test.lot),
+    lot,
+    title: "Test {id + 1}, on {lot}",
     hazard: inquiry.test.hazard.label,
     outcome: outcome_of(inquiry),
     is_open: inquiry.is_open(),
@@ -44,7 +47,7 @@ fn outcome_of(inquiry: Inquiry) -> Text {
 
 view TestList() at "/tests" in Shell {
   live columns = [
-    column("lot", "Test"),
+    column("lot", "Test", also_shows: ["title"]),
     column("hazard", "Tested for"),
     column("outcome", "Result", filter: true),
     column("date", "Date"),
@@ -61,9 +64,7 @@ view TestList() at "/tests" in Shell {
   <DataTable table={@table} label="Lab tests" empty="No lot has been tested yet.">
     view cell(row, field) {
       match field {
-        "lot" => <a class="row-link" href="/tests/{row.number}">
-          "Test {row.number}, on {row.lot}"
-        </a>
+        "lot" => <a class="row-link" href="/tests/{row.number}">{row.title}</a>
         "outcome" => <span class="badge" class.danger={row.is_open}>{row.outcome}</span>
         else => "{@table.cell_text(row, field)}"
       }

@@ -6,6 +6,7 @@ import ../parts/tags { LotLinks }
 import ../rules/records { BuyerId, LotId }
 import ../shell { Shell }
 import ../store
+import ../words
 
 data Row {
   id: BuyerId,
@@ -13,6 +14,7 @@ data Row {
   place: Text,
   contact: Text,
   lots: List<LotId>,
+  codes: Text,
   cartons: Int,
   recalled: Int,
 }
@@ -22,12 +24,14 @@ Row is fields.Fields
 fn row_for(id: BuyerId) -> Row {
   buyer = store.current.buyers[id]
   received = store.ledger.consignments.filter(sent => sent.buyer == id)
+  lots = Set.of(received.map(sent => sent.lot)).keys().sorted()
   Row {
     id,
     name: buyer.name,
     place: buyer.place,
     contact: buyer.contact,
-    lots: Set.of(received.map(sent => sent.lot)).keys().sorted(),
+    lots,
+    codes: lots.map(lot => words.code(store.current, lot)).join(" "),
     cartons: received.sum(sent => sent.cartons),
     recalled: received.filter(sent => store.held[sent.lot]).sum(sent => sent.cartons),
   }
@@ -40,7 +44,7 @@ view Buyers() at "/buyers" in Shell {
     column("name", "Buyer"),
     column("place", "Place"),
     column("contact", "Contact"),
-    column("lots", "Lots received", cell_class: "wrap", has_data: false),
+    column("lots", "Lots received", cell_class: "wrap", also_shows: ["codes"], has_data: false),
     column("cartons", "Cartons"),
     column("recalled", "Under recall"),
     data_table.actions_column("Edit"),

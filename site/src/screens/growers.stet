@@ -8,6 +8,7 @@ import ../rules/lineage
 import ../rules/records { GrowerId, LotId }
 import ../shell { Shell }
 import ../store
+import ../words
 
 data Row {
   id: GrowerId,
@@ -15,6 +16,7 @@ data Row {
   village: Text,
   certificate: Text,
   lots: List<LotId>,
+  codes: Text,
   grams: Int,
 }
 
@@ -30,6 +32,7 @@ fn row_for(id: GrowerId) -> Row {
     village: grower.village,
     certificate: grower.certificate,
     lots,
+    codes: lots.map(lot => words.code(store.current, lot)).join(" "),
     grams,
   }
 }
@@ -41,7 +44,7 @@ view Growers() at "/growers" in Shell {
     column("name", "Grower"),
     column("village", "Village"),
     column("certificate", "Organic certificate"),
-    column("lots", "Deliveries", cell_class: "wrap", has_data: false),
+    column("lots", "Deliveries", cell_class: "wrap", also_shows: ["codes"], has_data: false),
     column("grams", "Delivered", searchable: false),
     data_table.actions_column("Edit"),
   ]

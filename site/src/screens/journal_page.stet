@@ -11,7 +11,7 @@ view JournalPage() at "/journal" in Shell {
   live columns = [
     column("number", "No."),
     column("date", "Date"),
-    column("text", "Entry", cell_class: "wrap", also_shows: ["remark", "status", "striking"]),
+    column("text", "Entry", cell_class: "wrap", also_shows: ["hold_mark", "remark", "status", "striking"]),
   ]
   live table = data_table.table(
     journal.lines(store.current, store.kept.struck, reader.decimal_mark),
@@ -39,7 +39,7 @@ view JournalPage() at "/journal" in Shell {
         <div>
           if line.status.is_empty() { "{line.text}" } else { <s>{line.text}</s> }
           if line.despite_hold {
-            " " <span class="badge warning">"Recorded under a hold"</span>
+            " " <span class="badge warning">{line.hold_mark}</span>
           }
           if not line.remark.is_empty() { <div class="muted">{line.remark}</div> }
           if not line.status.is_empty() {
