@@ -1,5 +1,7 @@
 # Reviews
 
+Both bugs below have since been fixed, and so have questions 1, 9 and 11. The owner has settled the other questions as the page behaves, and README.md has them under Limits.
+
 ## 2027-01-08, after "Mark as organic" (f0ec92d)
 
 I found one bug, which needs a slow or broken connection. I found none in markings.
