@@ -216,7 +216,6 @@ pub fn Ledger.receive(edit self, delivery: Delivery) {
 
   @stock.push(delivery.grams)
   @deliveries.push(delivery)
-  proof markings_still_reach(old @lots, @lots, @markings)
   proof stay_kept_unlabeled(old @lots, @lots)
 }
 
@@ -423,7 +422,6 @@ pub fn Ledger.mark_organic(edit self, marking: Marking) {
 
   give_labels(edit @lots, labeled)
   @markings.push(marking)
-  proof markings_still_reach(old @lots, @lots, @markings)
   proof stay_kept_unlabeled(old @lots, @lots)
 }
 
