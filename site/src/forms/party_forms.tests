@@ -66,3 +66,11 @@ test "a dialog closes if its grower is struck out in another tab" {
   other.click("Strike it out")
   expect not tab.is_visible("Save grower") and tab.count(css("tbody tr")) == 6
 }
+
+test "a double click in a dialog records one entry" {
+  tab = open_tab("/growers")
+  tab.click("Add a grower")
+  tab.type("Grower's name", "Elif Su")
+  tab.double_click("Save grower")
+  expect tab.count(css("tbody tr"), showing: "Elif Su") == 1
+}
