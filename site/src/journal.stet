@@ -8,8 +8,8 @@ import ./rules/weights { DecimalMark }
 import ./words { code }
 
 // Entries about growers and buyers have no date. `status` and `striking` are empty unless the line
-// was struck out, and then `striking` says when and why. `hold_mark` has `despite_hold` in words, for
-// the search to find.
+// was struck out, and then `striking` says when and why. `hold_mark` has `despite_hold` in words,
+// for the search to find.
 pub data Line {
   number: Int = 0,
   date: Date?,

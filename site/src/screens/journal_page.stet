@@ -11,7 +11,9 @@ view JournalPage() at "/journal" in Shell {
   live columns = [
     column("number", "No."),
     column("date", "Date"),
-    column("text", "Entry", cell_class: "wrap", also_shows: ["hold_mark", "remark", "status", "striking"]),
+    column("text", "Entry", cell_class: "wrap", also_shows: [
+      "hold_mark", "remark", "status", "striking",
+    ]),
   ]
   live table = data_table.table(
     journal.lines(store.current, store.kept.struck, reader.decimal_mark),
