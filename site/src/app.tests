@@ -1,6 +1,6 @@
 import json
 import test_tabs { css, open_tab }
-import ./browsers { screens }
+import ./browsers { save_text, screens }
 import ./rules/entries { Entry }
 import ./rules/fixtures { blend, boxing, delivery, failed_test, shipment }
 import ./rules/records { Buyer, Grower }
@@ -21,7 +21,7 @@ test "every screen fits a phone" {
 test "every screen opens on an empty book" {
   set_time_limit(120s)
   tab = open_tab("/lots")
-  tab.store(:unsent, "trace-book", json.encode(Saved { entries: [] }))
+  save_text(tab, json.encode(Saved { entries: [] }))
   for screen in screens {
     tab.visit(screen)
     expect tab.count(css("h1")) == 1
@@ -46,7 +46,7 @@ test "a hold reaches the end of a long season of tipping back" {
     :step(boxing(1000, 10, 100)), :shipment(shipment(1001, 700)), :lab_test(failed_test(0)),
   ])
   tab = open_tab("/lots")
-  tab.store(:unsent, "trace-book", json.encode(Saved { entries: season }))
+  save_text(tab, json.encode(Saved { entries: season }))
   tab.visit("/tests/1")
   expect tab.texts(css(".recalled :is(strong, .why small)"))
     == ["7 cartons of C-1002, no. 1–7", "Contains D-001: under 0.1% of its fruit"]

@@ -1,8 +1,9 @@
-// Opens the page in browsers that are set to different languages.
+// Opens the page in browsers that are set to different languages, and reaches into their storage.
 import json
 import test_tabs { BrowserTab, open_blank_tab }
 import ./rules/entries { Entry }
 import ./saved { Saved }
+import ./store { storage_key }
 
 pub const screens: List<Text> = [
   "/", "/lots", "/lots/23", "/tests", "/tests/2", "/growers", "/buyers", "/journal",
@@ -16,15 +17,22 @@ pub fn open_in(language: Str, address: Str, entries: List<Entry>? = none) -> Bro
   tab.set_language(language)
   if entries is some(given) {
     tab.visit("/lots")
-    tab.store(:unsent, "trace-book", json.encode(Saved { entries: given }))
+    save_text(tab, json.encode(Saved { entries: given }))
   }
 
   tab.visit(address)
   tab
 }
 
+pub fn saved_text(tab: BrowserTab) -> Text? { tab.stored(:unsent, storage_key) }
+
+// Changes the saved book as another tab would. A `text` of none clears it.
+pub fn save_text(tab: BrowserTab, text: Str?, is_heard: Bool = true) {
+  tab.store(:unsent, storage_key, text, is_heard: is_heard)
+}
+
 // Returns the last entry of the book that the tab has saved.
 pub fn last_saved(tab: BrowserTab) -> Entry? {
-  stored = try saved.read(try tab.stored(:unsent, "trace-book"))
+  stored = try saved.read(try saved_text(tab))
   stored.entries.last()
 }

@@ -2,7 +2,8 @@ import json
 import random
 import test_tabs { BrowserTab, css, open_tab }
 import time { Date }
-import ./browsers { last_saved, open_in }
+import ./browsers { last_saved, open_in, save_text, saved_text }
+import ./clerk { add_grower, download_backup, fail_lot, restore, ship, start_empty, strike_out }
 import ./rules/fixtures { delivery, family_book, reason, shipment }
 import ./rules/records { Grower, LotId, Shipment }
 
@@ -15,7 +16,7 @@ test "a result isn't put on another lot that took its number before this tab hea
   var changed = Saved { entries: seen }
   expect changed.strike_last(seen, reason())
   expect changed.record(copy changed.entries, :delivery(delivery(5)))
-  tab.store(:unsent, storage_key, json.encode(changed), is_heard: false)
+  save_text(tab, json.encode(changed), is_heard: false)
   tab.click("Record the test")
   expect last_saved(tab) == changed.entries.last()
 }
@@ -23,11 +24,7 @@ test "a result isn't put on another lot that took its number before this tab hea
 test "a form starts over if another tab restores a backup" {
   (form, other) = (open_tab("/record/test?lot=2"), open_tab("/journal"))
   form.click("Failed")
-  backup = json.encode(Saved { entries: family_book().entries })
-  other.add_file("backup.json", "application/json", backup.bytes)
-  other.click("Restore a backup")
-  other.type(css("input[type=file]"), "backup.json")
-  other.click("Replace the book")
+  restore(other, json.encode(Saved { entries: family_book().entries }))
   expect not form.is_checked("Failed")
 }
 
@@ -36,7 +33,7 @@ fn ship_unheard(tab: BrowserTab, lot: LotId, grams: Int, buyer: Int) -> Entry {
   date = Date.of(2026, 10, 3) else panic("October has 31 days")
   sent = Entry.shipment(Shipment { ..shipment(lot, grams, buyer: buyer), date, despite_hold: true })
   changed = Saved { entries: sample.season() + [sent] }
-  tab.store(:unsent, storage_key, json.encode(changed), is_heard: false)
+  save_text(tab, json.encode(changed), is_heard: false)
   sent
 }
 
@@ -73,50 +70,26 @@ fn warnings(tab: BrowserTab) -> List<Text> {
     .map(text => text.strip_suffix(" Download a backup") else text)
 }
 
-fn add_grower(tab: BrowserTab, name: Str) {
-  tab.click("Growers")
-  tab.click("Add a grower")
-  tab.type("Grower's name", name)
-  tab.click("Save grower")
-}
-
-fn ship_from_c_014(tab: BrowserTab) {
-  tab.click("Record")
-  tab.click("A shipment")
-  tab.type("Buyer", "Anzu Trading, Kobe")
-  tab.type("Lot 1", "C-014")
-  tab.type("Cartons of lot 1", "10")
-  tab.click("Record the shipment")
-}
-
-fn backup_from(tab: BrowserTab) -> Saved {
-  tab.click("Journal")
-  tab.click(css(".actions button", text: "Download a backup"))
-  saved.read(tab.downloads().last()?.text() else "") else panic("a backup reads back")
-}
-
 test "a tab that couldn't save doesn't ship what another tab has put on hold since" {
   set_time_limit(120s)
-  (tab, other) = (open_tab("/growers"), open_tab("/record/test?lot=14"))
+  (tab, other) = (open_tab("/growers"), open_tab("/lots"))
   tab.set_storage_full(true)
   add_grower(tab, "Elif Su")
   tab.set_storage_full(false)
-  other.click("Failed")
-  other.click("Record the test")
+  fail_lot(other, 14)
   expect warnings(tab) == [out_of_date]
 
-  ship_from_c_014(tab)
+  ship(tab, "C-014", "Anzu Trading, Kobe", cartons: 10)
   expect tab.texts(css("form [role=alert]")) == [out_of_date]
   tab.click("Journal")
   tab.click("Discard it")
-  tab.click("Strike out the last entry")
-  tab.click("Strike it out")
+  strike_out(tab)
   expect tab.texts(css("dialog [role=alert]")) == [out_of_date]
   tab.click("Cancel")
-  tab.click("Start an empty book")
-  tab.click("Replace the book")
+  start_empty(tab)
   expect tab.has_text(css("[data-kind=error]"), out_of_date)
-  expect backup_from(tab).entries == sample.season() + [Entry.grower(Grower { name: "Elif Su" })]
+  expect saved.read(download_backup(tab))?.entries
+    == sample.season() + [Entry.grower(Grower { name: "Elif Su" })]
   for screen in ["Overview", "Lots", "Tests", "Growers", "Buyers"] {
     tab.click(screen)
     expect warnings(tab) == [out_of_date]
@@ -155,14 +128,8 @@ type Change = write | strike | start_empty
 fn attempt(tab: BrowserTab, change: Change, name: Str) {
   match change {
     :write => add_grower(tab, name)
-    :strike => {
-      tab.click("Strike out the last entry")
-      tab.click("Strike it out")
-    }
-    :start_empty => {
-      tab.click("Start an empty book")
-      tab.click("Replace the book")
-    }
+    :strike => strike_out(tab)
+    :start_empty => start_empty(tab)
   }
 
   if tab.count(css("dialog")) > 0 { tab.click("Cancel") }
@@ -234,19 +201,18 @@ test "a tab that couldn't save changes nothing after a save that it didn't hear 
   attempt(tab, :write, "Elif Su")
   tab.set_storage_full(false)
   (shown, theirs) = (tab.texts(css("tbody tr")), json.encode(Saved { entries: sample.season() }))
-  tab.store(:unsent, storage_key, theirs, is_heard: false)
+  save_text(tab, theirs, is_heard: false)
   attempt(tab, each(:write, :strike, :start_empty), "Ahmet Er")
-  expect tab.texts(css("tbody tr")) == shown and tab.stored(:unsent, storage_key) == theirs
+  expect tab.texts(css("tbody tr")) == shown and saved_text(tab) == theirs
   expect warnings(tab) == [out_of_date]
 }
 
 test "an out-of-date tab doesn't show the sample season, and keeps its own book on the screen" {
   tab = open_tab("/journal")
   tab.set_storage_full(true)
-  tab.click("Start an empty book")
-  tab.click("Replace the book")
+  start_empty(tab)
   tab.set_storage_full(false)
-  tab.store(:unsent, storage_key, each(`{"entries": []}`, "what a later release saved"))
+  save_text(tab, each(`{"entries": []}`, "what a later release saved"))
   tab.click("Show the sample season")
   expect tab.has_text(css("[data-kind=error]"), out_of_date)
   expect warnings(tab) == [out_of_date] and tab.is_visible("The book is open")

@@ -1,4 +1,5 @@
 import test_tabs { BrowserTab, css, open_tab, wait }
+import ../clerk { strike_out }
 
 with test_tabs
 
@@ -106,9 +107,7 @@ const started_over = "Entries were taken away in another tab, so the form has st
 test "a write-off that goes back to the whole lot says so, however long the clerk is away" {
   (form, other) = (open_tab("/record/step?lot=21&kind=write_off"), open_tab("/journal"))
   form.type("kg of lot 1", "5")
-  other.click("Strike out the last entry")
-  other.type("Reason", "Entered on the wrong lot")
-  other.click("Strike it out")
+  strike_out(other, reason: "Entered on the wrong lot")
   wait(10m)
   expect form.value("kg of lot 1") == "290.000"
   expect form.is_visible(started_over)
@@ -116,17 +115,17 @@ test "a write-off that goes back to the whole lot says so, however long the cler
 
 test "every form says so just when another tab makes it start over" {
   set_time_limit(120s)
-  (buttons, is_lost) = each<(List<Text>, Bool)>(
-    (["Journal", "Strike out the last entry", "Strike it out"], true),
-    (["Start your own book", "Replace the book"], true),
-    (["Tests", "Test 2, on B-015", "Mark Anzu Trading as told"], false),
-  )
+  job = each("strike out", "empty", "tell")
+  is_lost = job != "tell"
   forms = ["delivery", "step", "shipment", "test"].map(kind => open_tab("/record/{kind}"))
   for form in forms { form.type(css("input[type=date]"), "2026-08-12") }
   other = open_tab("/record/delivery")
-  for button in buttons {
-    if button == "Strike it out" { other.type("Reason", "Entered on the wrong lot") }
-    other.click(button)
+  match job {
+    "strike out" => strike_out(other, reason: "Entered on the wrong lot")
+    "empty" => for button in ["Start your own book", "Replace the book"] { other.click(button) }
+    else => for button in ["Tests", "Test 2, on B-015", "Mark Anzu Trading as told"] {
+      other.click(button)
+    }
   }
 
   for form in forms {

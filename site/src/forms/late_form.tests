@@ -1,5 +1,9 @@
 import test_tabs { BrowserTab, css, open_tab }
-import ../browsers { last_saved, open_in }
+import ../browsers { last_saved, open_in, saved_text }
+import ../clerk {
+  deliver, fail_lot, journal_rows, pass_through_backup, rule_out, sample_recall, ship, shown,
+  strike_out, totals,
+}
 
 with test_tabs
 
@@ -38,27 +42,11 @@ fn will(stock: Str, cartons: Str, lots: Str) -> List<Text> {
   ]
 }
 
-fn shown(tab: BrowserTab, address: Str, selector: Str) -> List<Text> {
-  tab.visit(address)
-  tab.texts(css(selector))
-}
-
-// The buyers to tell, the cartons, the stock on hold and the possible sources.
-fn recall(tab: BrowserTab) -> List<Text> { shown(tab, "/tests/2", ".stats dd") }
-
-fn totals(tab: BrowserTab) -> List<Text> {
-  shown(tab, "/", ".stats dd").map(total => total.replace(" kg", ""))
-}
-
-fn journal_rows(tab: BrowserTab) -> List<Text> { shown(tab, "/journal", "tbody tr") }
-
 test "held cartons that went into a shipped batch bring its buyer into the recall" {
   set_time_limit(240s)
   tab = open_tab("/tests/2")
-  tab.click("Rule out D-003")
-  tab.type("Why it can't be the source", "It tested clean")
-  tab.click("Rule it out")
-  expect recall(tab)[..3] == ["3", "136", "1,241 kg"]
+  rule_out(tab, "D-003")
+  expect sample_recall(tab)[..3] == ["3", "136", "1,241 kg"]
   earlier = journal_rows(tab)
   expect earlier.any(row => row.contains("into B-017"))
     and earlier.any(row => row.contains("to Kuzey Gıda"))
@@ -67,14 +55,15 @@ test "held cartons that went into a shipped batch bring its buyer into the recal
   expect tab.texts(css(".stats dd"))[0] == "676 kg"
   expect tab.texts(css("#ancestors p"))[0]
     == "Blended S-010 (381.25 kg), S-006 (296.4 kg) and C-016 (2 cartons, 25 kg, recorded late) into B-017 (676 kg), with 26.65 kg of waste."
-  expect recall(tab)[..3] == ["4", "176", "1,486 kg"] and tab.is_visible("Suspect D-003 again")
+  expect sample_recall(tab)[..3] == ["4", "176", "1,486 kg"]
+    and tab.is_visible("Suspect D-003 again")
   expect tab.texts(css(".recalled :is(h3, strong, .trail, .why small)"))
     .join("; ")
     .contains(
       "Kuzey Gıda, İstanbul; 40 cartons of C-018, no. 1–40; B-015 → C-016 → B-017 → C-018; Contains B-015: 3.6% of its fruit"
     )
   expect tab.texts(css("#held-stock .amount")).has("13 cartons, 162.5 kg no. 88–100")
-  expect totals(tab) == ["5,870", "2,850", "1,381", "1,486", "153"]
+  expect totals(tab) == ["5,870 kg", "2,850 kg", "1,381 kg", "1,486 kg", "153 kg"]
   rows = journal_rows(tab)
   expect rows[0]
     == "41 2027-03-01 Tipped back C-016 (2 cartons, 25 kg) into B-017, recorded late. Recorded under a hold Ali remembered"
@@ -85,14 +74,14 @@ test "a free source that went into the tested lot becomes a possible source" {
   set_time_limit(240s)
   tab = open_tab("/lots")
   expect enter(tab, :in_kg("31"), "S-012", "B-015") == will("350 kg", "150 cartons", "no lot")
-  expect recall(tab) == ["5", "326", "1,861 kg", "6"]
+  expect sample_recall(tab) == ["5", "326", "1,861 kg", "6"]
   sources = tab.texts(css("#sources li"))
   expect sources.has("D-004 Zeynep Şahin 2.4% of B-015 Rule out")
   expect sources.has("S-012 Size 4, sorted 2.4% of B-015 Rule out")
   expect shown(tab, "/lots/14", "hgroup .badge") == ["Organic", "On hold"]
   expect journal_rows(tab)[0]
     == "40 2027-03-01 Tipped back S-012 (31 kg) into B-015, recorded late. Ali remembered"
-  expect totals(tab) == ["5,870", "2,850", "1,000", "1,861", "159"]
+  expect totals(tab) == ["5,870 kg", "2,850 kg", "1,000 kg", "1,861 kg", "159 kg"]
 }
 
 test "what wasn't weighed holds each output of the step, as a trace" {
@@ -101,9 +90,9 @@ test "what wasn't weighed holds each output of the step, as a trace" {
   expect enter(tab, :not_weighed, "B-015", "S-020") == will("290 kg", "0 cartons", "no lot")
   expect shown(tab, "/lots/21", "hgroup .badge") == ["On hold"]
   expect tab.texts(css("#ancestors li")).has("B-015 Size 2, blended a trace of this lot")
-  expect recall(tab)[1..3] == ["176", "1,801 kg"]
+  expect sample_recall(tab)[1..3] == ["176", "1,801 kg"]
   expect tab.texts(css(".why small")).count(why => why == "Contains B-015: 1% of its fruit") == 2
-  expect totals(tab) == ["5,870", "2,850", "1,091", "1,801", "128"]
+  expect totals(tab) == ["5,870 kg", "2,850 kg", "1,091 kg", "1,801 kg", "128 kg"]
 }
 
 fn refusal(
@@ -113,10 +102,10 @@ fn refusal(
   batch: Str,
   reason: Str = "Ali remembered",
 ) -> Text {
-  stored = tab.stored(:unsent, "trace-book")
+  stored = saved_text(tab)
   fill_in(tab, amount, source, batch, reason: reason)
   tab.click("Record the tip back")
-  expect tab.stored(:unsent, "trace-book") == stored
+  expect saved_text(tab) == stored
   said = tab.texts(css("form .alert")).join(" ")
   tab.click("Cancel")
   tab.click("Discard it")
@@ -202,9 +191,9 @@ fn expect_labels_lost(tab: BrowserTab) {
   expect tab.texts(css("#lost-label p"))[0]
     == "S-008 isn't organic, and went into the step that made B-013. This lot has fruit from that step. It was recorded on 2027-03-01: Ali remembered"
   for lot in ["/lots/5", "/lots/11"] { expect shown(tab, lot, "hgroup .badge") == ["Organic"] }
-  expect recall(tab)[..3] == ["5", "326", "1,645.5 kg"]
+  expect sample_recall(tab)[..3] == ["5", "326", "1,645.5 kg"]
     and tab.is_visible("Mark Harrow Foods as told")
-  expect totals(tab) == ["5,870", "2,850", "1,231", "1,645.5", "143.5"]
+  expect totals(tab) == ["5,870 kg", "2,850 kg", "1,231 kg", "1,645.5 kg", "143.5 kg"]
 }
 
 test "a conventional source costs the label, through a reload and a backup, until it's struck out" {
@@ -215,22 +204,10 @@ test "a conventional source costs the label, through a reload and a backup, unti
   expect_labels_lost(tab)
 
   tab.reload()
-  tab.click("Journal")
-  tab.click("Download a backup")
-  tab.add_file("backup.json", "application/json", tab.downloads()[0].body)
-  tab.click("Start an empty book")
-  tab.click("Replace the book")
-  tab.click("Journal")
-  tab.type(css("input[type=file]"), "backup.json")
-  expect tab.texts(css("dialog p")) == [
-    "This erases the book that's here now, with its 0 entries. The journal has a button to back it up.",
-  ]
-  tab.click("Replace the book")
+  pass_through_backup(tab)
   expect_labels_lost(tab)
 
-  tab.click("Journal")
-  tab.click("Strike out the last entry")
-  tab.click("Strike it out")
+  strike_out(tab)
   expect tab.texts(css("dialog [role=alert]")) == ["Give the reason. It stays in the book."]
   tab.type("Reason", "It was another batch")
   tab.click("Strike it out")
@@ -240,31 +217,22 @@ test "a conventional source costs the label, through a reload and a backup, unti
   }
 
   expect shown(tab, "/lots/8", ".stats dd").last() == "515.5 kg"
-  expect recall(tab)[..3] == ["3", "176", "1,511 kg"]
+  expect sample_recall(tab)[..3] == ["3", "176", "1,511 kg"]
 }
 
 test "a delivery that was entered later is traced forward, and later cartons don't leave as organic" {
   set_time_limit(240s)
-  tab = open_tab("/record/delivery")
-  tab.type("Grower", "Fatma Çelik of Kale")
-  tab.type("Net weight in kg", "20")
-  tab.type("Date", "2026-08-15")
-  tab.click("Record the delivery")
+  tab = open_tab("/lots")
+  deliver(tab, "20", grower: "Fatma Çelik of Kale", date: "2026-08-15")
   expect enter(tab, :in_kg("20"), "D-025", "B-013") == will("0 kg", "0 cartons", "2 lots")
-  tab.visit("/record/test?lot=25")
-  tab.click("Failed")
-  tab.click("Record the test")
+  fail_lot(tab, 25)
   expect tab.texts(css(".stats dd"))[..3] == ["2", "150", "150 kg"]
   expect tab.texts(css(".recalled :is(.trail, .why small)"))
       .chunks(2)
       .all(line => line == ["D-025 → B-013 → C-014", "Contains D-025: 2.2% of its fruit"])
     and tab.count(css(".trail")) == 2
 
-  tab.visit("/record/shipment?lot=14")
-  tab.type("Buyer", "Anzu Trading, Kobe")
-  tab.type("Cartons of lot 1", "1")
-  tab.click("This has already happened")
-  tab.click("Record the shipment")
+  ship(tab, "C-014", "Anzu Trading, Kobe", cartons: 1, has_happened: true)
   expect tab.texts(css("tbody tr:has(a)")).last() == "Anzu Trading C-014 151 1 5 kg 2027-03-01"
   expect tab.texts(css("#lost-label tbody tr:has(a)")) == left_as_organic
 }

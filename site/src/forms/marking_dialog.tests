@@ -1,6 +1,10 @@
 import json
 import test_tabs { BrowserTab, css, open_tab, wait }
-import ../browsers { last_saved }
+import ../browsers { last_saved, save_text, saved_text }
+import ../clerk {
+  ask_to_strike, certify, deliver, erases, fail_lot, journal_rows, pass_through_backup, restore,
+  ship, shown, totals,
+}
 import ../sample
 import ../saved { Saved }
 
@@ -12,11 +16,6 @@ const packed: List<Text> = ["D-024", "S-025", "S-026", "C-027"]
 // It's said in a badge, and again in a heading.
 const lost: List<Text> = ["No longer organic", "No longer organic"]
 
-fn shown(tab: BrowserTab, address: Str, selector: Str) -> List<Text> {
-  tab.visit(address)
-  tab.texts(css(selector))
-}
-
 fn badges(tab: BrowserTab, number: Int) -> List<Text> {
   shown(tab, "/lots/{number}", "hgroup .badge, #lost-label h2")
 }
@@ -25,26 +24,8 @@ fn expect_packed(tab: BrowserTab, expected: [Text]) {
   for number in 24..=27 { expect badges(tab, number) == expected }
 }
 
-fn totals(tab: BrowserTab) -> List<Text> {
-  shown(tab, "/", ".stats dd").map(total => total.replace(" kg", ""))
-}
-
-fn certify(tab: BrowserTab, number: Str, grower: Str = "Fatma Çelik") {
-  tab.visit("/growers")
-  tab.click("Edit {grower}")
-  tab.type("Organic certificate number, if any", number)
-  tab.click("Save grower")
-}
-
-fn ship(tab: BrowserTab, cartons: Int, buyer: Str) {
-  tab.visit("/record/shipment?lot=27")
-  tab.type("Buyer", buyer)
-  tab.type("Cartons of lot 1", "{cartons}")
-  tab.type("Date", "2026-09-29")
-  tab.click("Record the shipment")
-}
-
-// The ticket's "packing".
+// D-024 is sorted into S-025 and S-026. S-025 is boxed as C-027, of which ten cartons are shipped.
+// Then its grower gets a certificate.
 fn after_packing() -> BrowserTab {
   tab = open_tab("/record/step?lot=24")
   tab.type("kg of output 1", "400")
@@ -58,7 +39,7 @@ fn after_packing() -> BrowserTab {
   tab.type("kg in each of output 1", "10")
   tab.type("Date", "2026-09-29")
   tab.click("Record the step")
-  ship(tab, 10, "Anzu Trading, Kobe")
+  ship(tab, "C-027", "Anzu Trading, Kobe", cartons: 10, date: "2026-09-29")
   certify(tab, "ORG-4410")
   tab
 }
@@ -79,10 +60,10 @@ fn mark(tab: BrowserTab, number: Int) -> List<Text> {
 }
 
 fn refusal(tab: BrowserTab, given: Str) -> List<Text> {
-  stored = tab.stored(:unsent, "trace-book")
+  stored = saved_text(tab)
   tab.type("Reason", given)
   tab.click("Mark it as organic")
-  expect tab.stored(:unsent, "trace-book") == stored
+  expect saved_text(tab) == stored
   tab.texts(css("dialog [role=alert]"))
 }
 
@@ -108,12 +89,12 @@ test "a marking is refused until there's a certificate and a reason, and is offe
 test "the label carries forward to the lots that were named, and nothing else changes" {
   set_time_limit(360s)
   tab = after_packing()
-  (stored, earlier) = (tab.stored(:unsent, "trace-book"), shown(tab, "/journal", "tbody tr"))
-  expect totals(tab) == ["5,870", "2,950", "1,271", "1,511", "138"]
+  (stored, earlier) = (saved_text(tab), journal_rows(tab))
+  expect totals(tab) == ["5,870 kg", "2,950 kg", "1,271 kg", "1,511 kg", "138 kg"]
   ask(tab, 24)
   tab.type("Reason", reason)
   tab.click("Cancel")
-  expect tab.count(css("dialog")) == 0 and tab.stored(:unsent, "trace-book") == stored
+  expect tab.count(css("dialog")) == 0 and saved_text(tab) == stored
   expect tab.texts(css(".node:has(g) .code")) == []
 
   expect mark(tab, 24)
@@ -125,8 +106,8 @@ test "the label carries forward to the lots that were named, and nothing else ch
     expect packed.all(code => listed.has(code)) and not listed.has("S-021")
   }
 
-  expect totals(tab) == ["5,870", "2,950", "1,271", "1,511", "138"]
-  rows = shown(tab, "/journal", "tbody tr")
+  expect totals(tab) == ["5,870 kg", "2,950 kg", "1,271 kg", "1,511 kg", "138 kg"]
+  rows = journal_rows(tab)
   expect rows[0] == "44 2027-03-01 Marked D-024 as organic, under certificate ORG-4410. {reason}"
   expect rows[1..] == earlier[..rows.size - 1]
 
@@ -178,8 +159,7 @@ test "an open dialog follows what another tab does, and closes if that marks the
 }
 
 fn strike_with_no_reason(tab: BrowserTab) {
-  tab.visit("/journal")
-  tab.click("Strike out the last entry")
+  ask_to_strike(tab)
   expect tab.value("Reason, if any") == ""
   tab.click("Strike it out")
 }
@@ -189,17 +169,7 @@ test "a marking lasts through a reload and a backup, until it's struck out" {
   tab = after_packing()
   _ = mark(tab, 24)
   tab.reload()
-  tab.click("Journal")
-  tab.click("Download a backup")
-  tab.add_file("backup.json", "application/json", tab.downloads()[0].body)
-  tab.click("Start an empty book")
-  tab.click("Replace the book")
-  tab.click("Journal")
-  tab.type(css("input[type=file]"), "backup.json")
-  expect tab.texts(css("dialog p")) == [
-    "This erases the book that's here now, with its 0 entries. The journal has a button to back it up.",
-  ]
-  tab.click("Replace the book")
+  pass_through_backup(tab)
   expect_packed(tab, ["Organic"])
 
   strike_with_no_reason(tab)
@@ -215,7 +185,7 @@ test "taking the certificate out later unmarks nothing" {
   certify(tab, "")
   tab.reload()
   expect_packed(tab, ["Organic"])
-  expect shown(tab, "/journal", "tbody tr")[..2] == [
+  expect journal_rows(tab)[..2] == [
     "45 Amended the grower Fatma Çelik.",
     "44 2027-03-01 Marked D-024 as organic, under certificate ORG-4410. {reason}",
   ]
@@ -235,7 +205,7 @@ test "only the cartons that were shipped after the marking left as organic" {
   set_time_limit(240s)
   tab = after_packing()
   _ = mark(tab, 24)
-  ship(tab, 5, "Kuzey Gıda, İstanbul")
+  ship(tab, "C-027", "Kuzey Gıda, İstanbul", cartons: 5, date: "2026-09-29")
   tip_back_late(tab, "1", "S-021", 25)
   expect badges(tab, 27) == lost
   expect to_tell(tab) == ["Kuzey Gıda C-027 11–15 5 50 kg 2026-09-29"]
@@ -245,25 +215,20 @@ test "only the cartons that were shipped after the marking left as organic" {
 test "a held delivery can be marked, and its hold and its recall stay as they were" {
   set_time_limit(240s)
   tab = after_packing()
-  tab.visit("/record/test?lot=24")
-  tab.click("Failed")
-  tab.click("Record the test")
+  fail_lot(tab, 24)
   recall = shown(tab, "/tests/3", ".stats dd, .recalled, #held-stock")
   expect recall[..3] == ["1", "10", "600 kg"]
   _ = mark(tab, 24)
   expect_packed(tab, ["Organic", "On hold"])
   expect shown(tab, "/tests/3", ".stats dd, .recalled, #held-stock") == recall
-  expect shown(tab, "/journal", "tbody tr")[0]
+  expect journal_rows(tab)[0]
     == "45 2027-03-01 Marked D-024 as organic, under certificate ORG-4410. {reason}"
 }
 
 test "marking a late tip back's source gives the label back, until the marking is struck out" {
   set_time_limit(360s)
-  tab = open_tab("/record/delivery")
-  tab.type("Grower", "Fatma Çelik of Kale")
-  tab.type("Net weight in kg", "20")
-  tab.type("Date", "2026-08-15")
-  tab.click("Record the delivery")
+  tab = open_tab("/lots")
+  deliver(tab, "20", grower: "Fatma Çelik of Kale", date: "2026-08-15")
   tip_back_late(tab, "20", "D-025", 13)
   for number in [13, 14] { expect badges(tab, number) == lost }
   certify(tab, "ORG-4410")
@@ -293,7 +258,8 @@ test "random clicks and typing from the dialog break nothing" {
   tab.run_random_steps(40)
 }
 
-// The ticket's "sulfuring".
+// Organic fruit of S-012 is blended as B-025 and left unlabeled, as it would be if it were
+// sulfured, and is boxed as C-026. Then D-027 is delivered, and its grower gets a certificate.
 fn after_sulfuring() -> BrowserTab {
   tab = open_tab("/record/step?lot=12&kind=blend")
   tab.type("kg of lot 1", "20")
@@ -302,11 +268,7 @@ fn after_sulfuring() -> BrowserTab {
   tab.type("Date", "2026-09-29")
   tab.click("Record the step")
   box(tab, 25, cartons: 2)
-  tab.visit("/record/delivery")
-  tab.type("Grower", "Fatma Çelik of Kale")
-  tab.type("Net weight in kg", "20")
-  tab.type("Date", "2026-08-01")
-  tab.click("Record the delivery")
+  deliver(tab, "20", grower: "Fatma Çelik of Kale", date: "2026-08-01")
   certify(tab, "ORG-4410")
   tab
 }
@@ -342,14 +304,7 @@ test "a marking doesn't label a blend that was left unlabeled by choice, or its 
   labeled = always_organic + not_sulfured + ["D-027", "C-028"]
   expect organic_lots(tab) == labeled
 
-  tab.visit("/journal")
-  tab.click("Download a backup")
-  tab.add_file("backup.json", "application/json", tab.downloads()[0].body)
-  tab.click("Start an empty book")
-  tab.click("Replace the book")
-  tab.click("Journal")
-  tab.type(css("input[type=file]"), "backup.json")
-  tab.click("Replace the book")
+  pass_through_backup(tab)
   expect organic_lots(tab) == labeled
   for number in [25, 26] { expect badges(tab, number) == [] }
 }
@@ -391,15 +346,9 @@ test "a marking that's already in a backup or a saved book keeps its effect" {
   set_time_limit(120s)
   tab = open_tab("/journal")
   if each(true, false) {
-    tab.add_file("backup.json", "application/json", earlier_book().bytes)
-    tab.click("Restore a backup")
-    tab.type(css("input[type=file]"), "backup.json")
-    expect tab.texts(css("dialog p")) == [
-      "This erases the book that's here now, with its 39 entries. The journal has a button to back it up.",
-    ]
-    tab.click("Replace the book")
+    expect restore(tab, earlier_book()) == [erases("39 entries")]
   } else {
-    tab.store(:unsent, "trace-book", earlier_book())
+    save_text(tab, earlier_book())
   }
 
   labeled = always_organic + not_sulfured + ["B-025", "C-026", "D-027", "C-028", "T-029"]
@@ -413,7 +362,7 @@ test "a marking that's already in a backup or a saved book keeps its effect" {
 test "a new marking doesn't give back the label that an earlier one gave, and the page says why" {
   set_time_limit(240s)
   tab = open_tab("/lots")
-  tab.store(:unsent, "trace-book", earlier_book())
+  save_text(tab, earlier_book())
   tip_back_late(tab, "5", "D-024", 25)
   expect mark(tab, 24) == [
     "D-024 will become organic, under certificate ORG-4410.",

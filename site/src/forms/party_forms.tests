@@ -1,14 +1,13 @@
 import test_tabs { css, open_tab }
 import ../browsers { last_saved }
+import ../clerk { add_grower, certify, strike_out }
 
 with test_tabs
 
 test "amending a village doesn't bring back a certificate that another tab has taken away" {
   (tab, other) = (open_tab("/growers"), open_tab("/growers"))
   tab.click("Edit Ayşe Demir")
-  other.click("Edit Ayşe Demir")
-  other.type("Organic certificate number, if any", "")
-  other.click("Save grower")
+  certify(other, "", grower: "Ayşe Demir")
   tab.type("Village or district", "Arguvan")
   tab.click("Save grower")
   expect tab.texts(css("tbody tr"))[1] == "Ayşe Demir Arguvan D-001 820 kg"
@@ -57,13 +56,10 @@ fn details_in(entry: Entry?) -> List<Text> {
 
 test "a dialog closes if its grower is struck out in another tab" {
   (tab, other) = (open_tab("/growers"), open_tab("/journal"))
-  tab.click("Add a grower")
-  tab.type("Grower's name", "Elif Su")
-  tab.click("Save grower")
+  add_grower(tab, "Elif Su")
   tab.click("Edit Elif Su")
   expect tab.is_visible("Save grower")
-  other.click("Strike out the last entry")
-  other.click("Strike it out")
+  strike_out(other)
   expect not tab.is_visible("Save grower") and tab.count(css("tbody tr")) == 6
 }
 

@@ -1,5 +1,6 @@
 import test_tabs { css, open_tab }
 import ../browsers { last_saved, open_in }
+import ../clerk { deliver, fail_lot }
 import ../rules/entries { Entry }
 import ../rules/fixtures { august, delivery, family_book }
 import ../rules/records { Delivery, Grower }
@@ -27,9 +28,8 @@ test "a failed delivery holds what was made from it, as the form said it would" 
 }
 
 test "cartons that were tipped into a failed batch are recalled as its source" {
-  tab = open_tab("/record/test?lot=23")
-  tab.click("Failed")
-  tab.click("Record the test")
+  tab = open_tab("/lots")
+  fail_lot(tab, 23)
   tab.click("Show all 9 lots")
   expect tab.texts(css(".why")) == [
     "C-023 This is the lot that failed",
@@ -41,10 +41,9 @@ test "cartons that were tipped into a failed batch are recalled as its source" {
 }
 
 test "a test that fails in another tab stops a shipment that's half written" {
-  (shipping, testing) = (open_tab("/record/shipment?lot=14"), open_tab("/record/test?lot=1"))
+  (shipping, testing) = (open_tab("/record/shipment?lot=14"), open_tab("/lots"))
   shipping.type("Buyer", "Anzu Trading, Kobe")
-  testing.click("Failed")
-  testing.click("Record the test")
+  fail_lot(testing, 1)
   shipping.click("Record the shipment")
   expect shipping.is_visible("C-014 is on hold, so it can't be used or shipped.")
 }
@@ -87,11 +86,7 @@ test "a lot that's dated in the future can fail a test on its own date" {
   tab.click("Record the test")
   expect tab.texts(css(".stats div"))[2] == "Stock on hold 50 kg"
 
-  tab.visit("/record/delivery")
-  tab.type("Grower", "Ayşe")
-  tab.type("Net weight in kg", "5")
-  tab.type("Date", "2099-08-01")
-  tab.click("Record the delivery")
+  deliver(tab, "5", grower: "Ayşe", date: "2099-08-01")
   expect tab.texts(css("form [role=alert]")) == ["2099-08-01 hasn't come yet."]
 }
 

@@ -1,6 +1,7 @@
 import random
 import test_tabs { BrowserTab, css }
-import ../browsers { open_in }
+import ../browsers { open_in, saved_text }
+import ../clerk { deliver, download_backup, figures, restore }
 import ../rules/entries { Entry }
 import ../rules/fixtures { delivery }
 import ../rules/records { Grower }
@@ -8,16 +9,6 @@ import ../rules/weights { Grams, max_grams }
 import ../saved
 
 with test_tabs
-
-fn deliver(tab: BrowserTab, weight: Str) {
-  tab.visit("/record/delivery")
-  tab.type("Grower", "Mehmet Kaya of Darende")
-  tab.type("Net weight in kg", weight)
-  tab.click("Record the delivery")
-}
-
-// A lot's weight, what was used, what was shipped and what's left.
-fn figures(tab: BrowserTab) -> List<Text> { tab.texts(css(".stats dd:first-of-type")) }
 
 fn refusals(tab: BrowserTab) -> List<Text> { tab.texts(css("form [role=alert]")) }
 
@@ -28,16 +19,11 @@ test "a Turkish delivery is recorded to the gram, and weighs the same in English
   tab = open_in("tr-TR", "/lots")
   deliver(tab, "412,345")
   expect tab.texts(css("h1")) == ["Lot D-025"] and figures(tab)[0] == "412,345 kg"
-  tab.click("Journal")
-  tab.click("Download a backup")
-  backup = tab.downloads()[0]
-  expect backup.text().contains(`"grams":412345,`)
+  backup = download_backup(tab)
+  expect backup.contains(`"grams":412345,`)
 
   english = open_in("en-US", "/journal")
-  english.add_file("backup.json", "application/json", backup.body)
-  english.click("Restore a backup")
-  english.type(css("input[type=file]"), "backup.json")
-  english.click("Replace the book")
+  restore(english, backup)
   english.visit("/lots/25")
   expect figures(english)[0] == "412.345 kg"
 }
@@ -151,7 +137,7 @@ test "any weight can be delivered to the gram, in either language" {
   tab = open_in(language, "/lots", entries: deliveries([]))
   for grams in some_weights() {
     deliver(tab, to_the_gram(grams, mark))
-    kept = saved.read(tab.stored(:unsent, "trace-book") else "") else panic("the book is saved")
+    kept = saved.read(saved_text(tab) else "") else panic("the book is saved")
     expect kept.entries.last() is some(:delivery(recorded)) and recorded.grams == grams
   }
 }

@@ -1,6 +1,7 @@
 import test_tabs { BrowserTab, css, open_tab }
 import time { Date }
-import ../browsers { screens }
+import ../browsers { save_text, screens }
+import ../clerk { add_grower, download_backup, erases, fail_lot, offer_backup, restore, strike_out }
 import ../rules/entries { Entry }
 import ../rules/fixtures { boxing, delivery, failed_test, shipment }
 import ../rules/records { Buyer, Delivery, Grower }
@@ -9,28 +10,24 @@ with test_tabs
 
 test "a backup brings the book back after it's been emptied" {
   tab = open_tab("/journal")
-  tab.click("Download a backup")
-  tab.add_file("backup.json", "application/json", tab.downloads()[0].body)
+  backup = download_backup(tab)
   tab.click("Start your own book")
   tab.click("Replace the book")
   expect tab.is_visible("The book is open") and not tab.is_visible("Start your own book")
-  tab.click("Journal")
-  tab.type(css("input[type=file]"), "backup.json")
-  tab.click("Replace the book")
+  restore(tab, backup)
   expect tab.texts(css(".stats dd"))[0] == "5,870 kg"
 }
 
 test "a file that isn't a book changes nothing" {
   tab = open_tab("/journal")
-  tab.add_file("other.json", "application/json", `{"name": "jam"}`.bytes)
-  tab.type(css("input[type=file]"), "other.json")
+  offer_backup(tab, `{"name": "jam"}`)
   expect tab.is_visible("That isn't a trace book that keeps the rules. Nothing has changed.")
   expect tab.texts(css("tbody tr"))[0].starts_with("39 ")
 }
 
 test "a damaged book is offered for download, and isn't passed off as the sample" {
   tab = open_tab("/lots")
-  tab.store(:unsent, "trace-book", `{"entries": [`)
+  save_text(tab, `{"entries": [`)
   tab.reload()
   expect tab.count(css("tbody tr")) == 0
   tab.click("Download what's there")
@@ -40,25 +37,20 @@ test "a damaged book is offered for download, and isn't passed off as the sample
 test "an entry that couldn't be saved is still in a backup" {
   tab = open_tab("/growers")
   tab.set_storage_full(true)
-  tab.click("Add a grower")
-  tab.type("Grower's name", "Elif Su")
-  tab.click("Save grower")
+  add_grower(tab, "Elif Su")
   tab.click("Download a backup")
   expect tab.downloads()[0].text().contains("Elif Su")
 }
 
 test "replacing the book doesn't erase what another tab added while the question was open" {
-  (tab, other) = (open_tab("/journal"), open_tab("/record/test?lot=14"))
+  (tab, other) = (open_tab("/journal"), open_tab("/lots"))
   if each(false, true) {
     tab.click("Start an empty book")
   } else {
-    tab.add_file("backup.json", "application/json", `{"entries": []}`.bytes)
-    tab.click("Restore a backup")
-    tab.type(css("input[type=file]"), "backup.json")
+    offer_backup(tab, `{"entries": []}`)
   }
 
-  other.click("Failed")
-  other.click("Record the test")
+  fail_lot(other, 14)
   tab.click("Replace the book")
   expect other.texts(css("h1")) == ["C-014 failed a test for aflatoxin"]
   expect tab.is_visible("The book has changed, so it wasn't replaced.")
@@ -67,9 +59,7 @@ test "replacing the book doesn't erase what another tab added while the question
 test "the browser asks before it drops an entry that couldn't be saved" {
   tab = open_tab("/growers")
   tab.set_storage_full(true)
-  tab.click("Add a grower")
-  tab.type("Grower's name", "Elif Su")
-  tab.click("Save grower")
+  add_grower(tab, "Elif Su")
   tab.reload()
   expect tab.browser_messages() == ["Leave site?"]
 }
@@ -79,22 +69,16 @@ test "after any change, the browser asks before a reload just if that would lose
   tab = open_tab("/tests/2")
   is_full = each(true, false)
   tab.set_storage_full(is_full)
-  for button in each<List<Text>>(
-    ["Mark Anzu Trading as told"],
-    ["Journal", "Strike out the last entry", "Strike it out"],
-    ["Start your own book", "Replace the book"],
-  ) {
-    if button == "Strike it out" { tab.type("Reason", "Entered on the wrong lot") }
-    tab.click(button)
+  match each("tell", "strike out", "empty") {
+    "tell" => tab.click("Mark Anzu Trading as told")
+    "strike out" => strike_out(tab, reason: "Entered on the wrong lot")
+    else => for button in ["Start your own book", "Replace the book"] { tab.click(button) }
   }
 
   // A later save that works has the earlier changes too.
   if is_full and each(false, true) {
     tab.set_storage_full(false)
-    tab.click("Growers")
-    tab.click("Add a grower")
-    tab.type("Grower's name", "Elif Su")
-    tab.click("Save grower")
+    add_grower(tab, "Elif Su")
   }
 
   tab.click("Journal")
@@ -108,7 +92,7 @@ const erases_damaged = "This erases the book that can't be read. Download what's
 
 test "emptying a damaged book doesn't give the sample's size as its own" {
   tab = open_tab("/lots")
-  tab.store(:unsent, "trace-book", `{"entries": [`)
+  save_text(tab, `{"entries": [`)
   tab.click("Start an empty book")
   expect tab.texts(css("dialog p")) == [erases_damaged]
 }
@@ -116,18 +100,21 @@ test "emptying a damaged book doesn't give the sample's size as its own" {
 test "nothing of the sample shows in place of a damaged book, on any screen or in any question" {
   set_time_limit(240s)
   tab = open_tab("/lots")
-  tab.store(:unsent, "trace-book", `{"entries": [`)
+  save_text(tab, `{"entries": [`)
   damaged = tab.texts(css("main"))
   for screen in screens {
     tab.visit(screen)
     expect tab.texts(css("main")) == damaged
   }
 
-  tab.add_file("backup.json", "application/json", `{"entries": []}`.bytes)
-  for button in ["Start an empty book", "Restore a backup"] {
-    tab.store(:unsent, "trace-book", `{"entries": [`)
-    tab.click(button)
-    if button == "Restore a backup" { tab.type(css("input[type=file]"), "backup.json") }
+  for is_restored in [false, true] {
+    save_text(tab, `{"entries": [`)
+    if is_restored {
+      offer_backup(tab, `{"entries": []}`)
+    } else {
+      tab.click("Start an empty book")
+    }
+
     expect tab.texts(css("dialog p")) == [erases_damaged]
     tab.click("Replace the book")
     expect tab.is_visible("The book is open")
@@ -137,13 +124,11 @@ test "nothing of the sample shows in place of a damaged book, on any screen or i
 // Chooses a backup of these entries in the journal, and leaves the question open.
 fn offer(entries: List<Entry>) -> BrowserTab {
   tab = open_tab("/journal")
-  tab.add_file("backup.json", "application/json", json.encode(Saved { entries }).bytes)
-  tab.click("Restore a backup")
-  tab.type(css("input[type=file]"), "backup.json")
+  offer_backup(tab, json.encode(Saved { entries }))
   tab
 }
 
-const erases_sample = "This erases the book that's here now, with its 39 entries. The journal has a button to back it up."
+const erases_sample = erases("39 entries")
 
 fn boxed_delivery() -> List<Entry> {
   [

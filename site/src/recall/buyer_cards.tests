@@ -1,4 +1,5 @@
 import test_tabs { css, open_tab }
+import ../clerk { ship }
 
 with test_tabs
 
@@ -7,10 +8,7 @@ test "a buyer has to be told again if more of their cartons come to light" {
   tab.click("Mark Anzu Trading as told")
   expect tab.texts(css(".recalled:has(.badge) h3")) == ["Anzu Trading, Kobe"]
   expect tab.texts(css(".stats dd"))[..2] == ["3", "176"]
-  tab.visit("/record/shipment?lot=23")
-  tab.type("Buyer", "Anzu Trading, Kobe")
-  tab.click("This has already happened")
-  tab.click("Record the shipment")
+  ship(tab, "C-023", "Anzu Trading, Kobe", has_happened: true)
   tab.click("Open the recall")
   expect tab.texts(css(".stats dd"))[..2] == ["4", "204"]
 }

@@ -1,4 +1,5 @@
 import test_tabs { css, open_tab }
+import ../clerk { fail_lot }
 
 with test_tabs
 
@@ -34,9 +35,8 @@ test "a withdrawn result frees its stock" {
 }
 
 test "a boxed source that's been cleared stays on the chart, without its buyers" {
-  tab = open_tab("/record/test?lot=22")
-  tab.click("Failed")
-  tab.click("Record the test")
+  tab = open_tab("/lots")
+  fail_lot(tab, 22)
   for code in ["D-002", "D-003", "S-007", "S-009", "B-015", "C-016"] {
     tab.click("Rule out {code}")
     tab.type("Why it can't be the source", "It tested clean")

@@ -1,6 +1,7 @@
 import test_tabs { BrowserTab, css, open_tab }
 import time { Date }
 import ../browsers { last_saved, open_in }
+import ../clerk { fail_lot, figures, rule_out, withdraw }
 import ../rules/entries { Entry }
 import ../rules/fixtures { failed_test, family_book, shipment }
 import ../rules/lab { Reason }
@@ -96,34 +97,18 @@ test "a phone doesn't cut off why a lot is held, or why its cartons are recalled
   expect not tab.overflows_horizontally(css(".recalled:last-child .why small"))
 }
 
-fn rule_out(tab: BrowserTab, code: Str) {
-  tab.click("Rule out {code}")
-  tab.type("Why it can't be the source", "It tested clean")
-  tab.click("Rule it out")
-}
-
-fn withdraw(tab: BrowserTab) {
-  tab.click("Withdraw the result")
-  tab.type("Why the result doesn't stand", "It tested clean")
-  tab.click("Withdraw it")
-}
-
-// The buyers to tell, the cartons to recall and the stock on hold.
-fn figures(tab: BrowserTab) -> List<Text> { tab.texts(css(".stats dd"))[..3] }
-
 test "with two recalls open, working on the earlier one leaves the later alone" {
   set_time_limit(120s)
-  later = open_tab("/record/test?lot=4")
-  later.click("Failed")
-  later.click("Record the test")
-  untouched: List<Text> = ["2", "150", "381 kg"]
+  later = open_tab("/lots")
+  fail_lot(later, 4)
+  untouched: List<Text> = ["2", "150", "381 kg", "0"]
   tab = open_tab("/tests/2")
   tab.click("Mark Harrow Foods as told")
   expect figures(tab)[0] == "3" and figures(later) == untouched
   for code in ["D-003", "D-002"] { rule_out(tab, code) }
   expect figures(tab)[2] == "725.5 kg" and figures(later) == untouched
   tab.click("Suspect D-002 again")
-  expect figures(tab)[1..] == ["136", "1,241 kg"] and figures(later) == untouched
+  expect figures(tab)[1..3] == ["136", "1,241 kg"] and figures(later) == untouched
   withdraw(tab)
   tab.click("Overview")
   expect tab.texts(css(".stats div"))[3] == "On hold 381 kg" and figures(later) == untouched

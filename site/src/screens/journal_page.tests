@@ -1,6 +1,10 @@
 import json
 import test_tabs { BrowserTab, css, open_tab }
-import ../browsers { open_in }
+import ../browsers { open_in, save_text, saved_text }
+import ../clerk {
+  ask_to_strike, deliver, download_backup, journal_rows, restore, rule_out, sample_recall, ship,
+  start_empty, strike_out, totals,
+}
 import ../rules/fixtures { failed_test, family_book, reason, shipment }
 import ../rules/records { Grower }
 import ../saved { Saved }
@@ -20,8 +24,8 @@ test "the journal tells the latest entries first" {
 
 test "two tabs that strike out the same entry remove just that one" {
   (first, second) = (open_tab("/journal"), open_tab("/journal"))
-  first.click("Strike out the last entry")
-  second.click("Strike out the last entry")
+  ask_to_strike(first)
+  ask_to_strike(second)
   first.type("Reason", "Entered on the wrong lot")
   second.type("Reason", "Entered twice")
   first.click("Strike it out")
@@ -34,53 +38,33 @@ test "two tabs that strike out the same entry remove just that one" {
 test "a form starts over if its lot is struck out in another tab" {
   (form, other) = (open_tab("/record/step?lot=24"), open_tab("/journal"))
   expect form.value("Lot 1") == "D-024 · Fatma Çelik"
-  for _ in 0..3 { strike(other, reason: "Entered by mistake") }
+  for _ in 0..3 { strike_out(other, reason: "Entered by mistake") }
   expect form.value("Lot 1") == ""
-}
-
-fn strike(tab: BrowserTab, reason: Str? = none) {
-  tab.click("Journal")
-  tab.click("Strike out the last entry")
-  if reason is some(given) { tab.type(css("dialog input"), given) }
-  tab.click("Strike it out")
 }
 
 // Tries with no reason, and then with one of only spaces.
 fn expect_reason_needed(tab: BrowserTab) {
-  stored = tab.stored(:unsent, "trace-book")
-  strike(tab)
+  stored = saved_text(tab)
+  strike_out(tab)
   expect tab.texts(css("dialog [role=alert]")) == ["Give the reason. It stays in the book."]
   tab.type(css("dialog input"), " \u{a0} ")
   tab.click("Strike it out")
   expect tab.texts(css("dialog [role=alert]")) == ["Give the reason. It stays in the book."]
   tab.click("Cancel")
-  expect tab.stored(:unsent, "trace-book") == stored
-}
-
-fn figures(tab: BrowserTab, address: Str) -> List<Text> {
-  tab.visit(address)
-  tab.texts(css(".stats dd"))
-}
-
-fn latest_rows(tab: BrowserTab, count: Size) -> List<Text> {
-  tab.visit("/journal")
-  tab.texts(css("tbody tr"))[..count]
+  expect saved_text(tab) == stored
 }
 
 test "a failed test is struck out only for a reason, and struck lines stay in the journal" {
   set_time_limit(120s)
   tab = open_tab("/journal")
   expect_reason_needed(tab)
-  expect figures(tab, "/")[2..4] == ["1,381 kg", "1,511 kg"]
-  strike(tab, reason: "Entered on the wrong lot")
-  expect figures(tab, "/")[2..4] == ["2,892 kg", "0 kg"]
-  for _ in 0..2 { strike(tab) }
-  expect figures(tab, "/")[0] == "5,160 kg"
+  expect totals(tab)[2..4] == ["1,381 kg", "1,511 kg"]
+  strike_out(tab, reason: "Entered on the wrong lot")
+  expect totals(tab)[2..4] == ["2,892 kg", "0 kg"]
+  for _ in 0..2 { strike_out(tab) }
+  expect totals(tab)[0] == "5,160 kg"
 
-  tab.visit("/record/delivery")
-  tab.type("Grower", "Mehmet Kaya of Darende")
-  tab.type("Net weight in kg", "100")
-  tab.click("Record the delivery")
+  deliver(tab, "100")
   rows: List<Text> = [
     "40 2027-03-01 Received 100 kg from Mehmet Kaya as D-024.",
     "39 2026-10-02 B-015 failed a test for aflatoxin. B1 at 9.4 µg/kg in the kept sample Struck out on 2027-03-01: Entered on the wrong lot",
@@ -88,58 +72,49 @@ test "a failed test is struck out only for a reason, and struck lines stay in th
     "37 2026-09-28 Received 710 kg from Fatma Çelik as D-024. Struck out on 2027-03-01",
     "36 2026-09-25 Shipped C-023 (20 cartons, 250 kg) to Elbkai Früchte. INV-107",
   ]
-  expect latest_rows(tab, 5) == rows
+  expect journal_rows(tab)[..5] == rows
   tab.reload()
   expect tab.texts(css("tbody tr"))[..5] == rows
 
-  tab.click("Download a backup")
-  tab.add_file("backup.json", "application/json", tab.downloads()[0].body)
-  tab.click("Start an empty book")
-  tab.click("Replace the book")
+  backup = download_backup(tab)
+  start_empty(tab)
   tab.click("Journal")
   expect tab.is_visible("Nothing has been written yet.")
-  tab.type(css("input[type=file]"), "backup.json")
-  tab.click("Replace the book")
-  expect latest_rows(tab, 5) == rows
+  restore(tab, backup)
+  expect journal_rows(tab)[..5] == rows
 }
 
 test "striking out that a source is suspected again needs a reason" {
   set_time_limit(120s)
   tab = open_tab("/tests/2")
-  tab.click("Rule out D-003")
-  tab.type("Why it can't be the source", "It tested clean")
-  tab.click("Rule it out")
+  rule_out(tab, "D-003")
   tab.click("Suspect D-003 again")
   expect_reason_needed(tab)
-  strike(tab, reason: "Pressed by mistake")
-  expect figures(tab, "/tests/2")[1..3] == ["136", "1,241 kg"]
+  strike_out(tab, reason: "Pressed by mistake")
+  expect sample_recall(tab)[1..3] == ["136", "1,241 kg"]
 }
 
 test "striking out a shipment that was recorded under a hold needs a reason" {
   set_time_limit(120s)
-  tab = open_tab("/record/shipment?lot=16")
-  tab.type("Buyer", "Anzu Trading, Kobe")
-  tab.type("Cartons of lot 1", "1")
-  tab.click("This has already happened")
-  tab.click("Record the shipment")
-  expect figures(tab, "/tests/2")[1] == "177"
+  tab = open_tab("/lots")
+  ship(tab, "C-016", "Anzu Trading, Kobe", cartons: 1, has_happened: true)
+  expect sample_recall(tab)[1] == "177"
   expect_reason_needed(tab)
-  strike(tab, reason: "It never left")
-  expect figures(tab, "/tests/2")[1] == "176"
+  strike_out(tab, reason: "It never left")
+  expect sample_recall(tab)[1] == "176"
 }
 
 test "so does striking out one that a backup didn't mark, which keeps its mark" {
   entries = family_book().entries + [:lab_test(failed_test(6)), :shipment(shipment(6, 100))]
   tab = open_in("en", "/journal", entries: entries)
   expect_reason_needed(tab)
-  strike(tab, reason: "It never left")
+  strike_out(tab, reason: "It never left")
   expect tab.texts(css("tbody .badge")) == ["Recorded under a hold", "Struck out"]
 }
 
 test "nothing is struck out if the question is dismissed or left" {
   tab = open_tab("/lots")
-  tab.click("Journal")
-  tab.click("Strike out the last entry")
+  ask_to_strike(tab)
   tab.type("Reason", "Entered on the wrong lot")
   match each("Cancel", "escape", "back") {
     "Cancel" => tab.click("Cancel")
@@ -147,18 +122,17 @@ test "nothing is struck out if the question is dismissed or left" {
     else => tab.back()
   }
 
-  expect tab.count(css("dialog")) == 0 and tab.stored(:unsent, "trace-book") is none
-  tab.click("Journal")
-  tab.click("Strike out the last entry")
+  expect tab.count(css("dialog")) == 0 and saved_text(tab) is none
+  ask_to_strike(tab)
   expect tab.value("Reason") == ""
 }
 
 test "a stray Enter strikes nothing out" {
   tab = open_in("en", "/journal", entries: family_book().entries)
-  tab.click("Strike out the last entry")
+  ask_to_strike(tab)
   tab.press("enter")
   expect tab.count(css("dialog")) == 0 and tab.count(css("tbody s")) == 0
-  strike(tab)
+  strike_out(tab)
   expect tab.count(css("tbody s")) == 1
 }
 
@@ -170,7 +144,7 @@ test "a book of only struck lines isn't replaced without a yes that counts them"
   // Another tab writes a line and strikes it out, and this one hasn't heard yet.
   var changed = Saved { entries: [:grower(Grower { name: "Ayşe" })] }
   expect changed.strike_last(copy changed.entries, reason())
-  tab.store(:unsent, "trace-book", json.encode(changed), is_heard: false)
+  save_text(tab, json.encode(changed), is_heard: false)
   tab.click("Show the sample season")
   expect tab.is_visible("The book is open") and not tab.is_visible("Show the sample season")
   tab.click("Journal")
@@ -182,9 +156,9 @@ test "a book of only struck lines isn't replaced without a yes that counts them"
 
 test "a struck line has the weights of the browser that shows it, and can be searched for" {
   tab = open_in("tr-TR", "/journal", entries: family_book().entries)
-  strike(tab, reason: "Entered twice")
+  strike_out(tab, reason: "Entered twice")
   english = open_in("en-US", "/journal")
-  english.store(:unsent, "trace-book", tab.stored(:unsent, "trace-book"))
+  save_text(english, saved_text(tab))
   expect tab.texts(css("tbody s"))
     == ["Boxed D-003 (0,4 kg) into C-010 (4 cartons, 0,4 kg), with no waste."]
   expect english.texts(css("tbody s"))

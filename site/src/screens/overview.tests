@@ -1,5 +1,7 @@
 import json
 import test_tabs { css, open_tab }
+import ../browsers { save_text }
+import ../clerk { fail_lot }
 import ../rules/fixtures { family_book }
 import ../saved { Saved }
 
@@ -55,12 +57,12 @@ test "an open recall is announced, with what it reaches" {
 
 test "the sample season fills an empty book, but not one that another tab has just written in" {
   tab = open_tab("/lots")
-  tab.store(:unsent, store.storage_key, json.encode(Saved { entries: [] }))
+  save_text(tab, json.encode(Saved { entries: [] }))
   tab.visit("/")
   is_written_in = each(false, true)
   if is_written_in {
     written = json.encode(Saved { entries: family_book().entries })
-    tab.store(:unsent, store.storage_key, written, is_heard: false)
+    save_text(tab, written, is_heard: false)
   }
 
   tab.click("Show the sample season")
@@ -69,10 +71,8 @@ test "the sample season fills an empty book, but not one that another tab has ju
 }
 
 test "a second recall is announced beside the first, and both say why a lot is held" {
-  tab = open_tab("/record/test?lot=23")
-  tab.type("Tested for", "Salmonella")
-  tab.click("Failed")
-  tab.click("Record the test")
+  tab = open_tab("/lots")
+  fail_lot(tab, 23, hazard: "Salmonella")
   for screen in ["/", "/lots/23"] {
     tab.visit(screen)
     expect tab.texts(css(".recall-alert strong"))

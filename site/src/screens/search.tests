@@ -1,5 +1,6 @@
 import test_tabs { BrowserTab, css, open_tab, wait }
 import ../browsers { open_in, screens }
+import ../clerk { ship, strike_out }
 import ../rules/entries { Entry }
 import ../rules/fixtures { boxing, delivery, failed_test, late, marking, reason, shipment }
 import ../rules/records { Grower, Shipment }
@@ -27,11 +28,8 @@ test "a search finds a test by its number" {
 }
 
 test "a search finds what was recorded under a hold" {
-  tab = open_tab("/record/shipment?lot=16")
-  tab.type("Buyer", "Kuzey Gıda, İstanbul")
-  tab.type("Cartons of lot 1", "1")
-  tab.click("This has already happened")
-  tab.click("Record the shipment")
+  tab = open_tab("/lots")
+  ship(tab, "C-016", "Kuzey Gıda, İstanbul", cartons: 1, has_happened: true)
   tab.click("Journal")
   expect search(tab, "Recorded under a hold") == ["40"]
 }
@@ -65,9 +63,7 @@ fn without_weights(row: Str) -> Text {
 test "every search finds each row by all that it shows, weights aside" {
   set_time_limit(240s)
   tab = open_in("en", "/journal", entries: full_season())
-  tab.click("Strike out the last entry")
-  tab.type("Reason", "Never left")
-  tab.click("Strike it out")
+  strike_out(tab, reason: "Never left")
   var searched = 0
   for screen in screens {
     tab.visit(screen)
