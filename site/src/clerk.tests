@@ -73,6 +73,23 @@ pub fn fail_lot(tab: BrowserTab, number: Int, hazard: Str? = none) {
   tab.click("Record the test")
 }
 
+// Writes off all that's left of the lot.
+pub fn write_off(tab: BrowserTab, number: Int) {
+  tab.visit("/record/step?lot={number}&kind=write_off")
+  tab.click("Record the step")
+}
+
+// Returns what the dialog said first.
+pub fn mark_as_organic(tab: BrowserTab, number: Int, reason: Str) -> ignorable List<Text> {
+  tab.visit("/lots/{number}")
+  tab.click("Mark as organic")
+  said = tab.texts(css("dialog p"))
+  tab.type("Reason", reason)
+  tab.click("Mark it as organic")
+  expect tab.count(css("dialog")) == 0
+  said
+}
+
 // These two begin on a recall's page.
 pub fn rule_out(tab: BrowserTab, code: Str) {
   tab.click("Rule out {code}")

@@ -62,6 +62,34 @@ test "a shipment isn't given other carton numbers than its form showed" {
     == "Anzu Trading C-014 152–163 12 60 kg 2027-03-01"
 }
 
+test "each change that another tab gets ahead of is refused in its own words and place" {
+  set_time_limit(120s)
+  tab = open_tab("/tests/2")
+  sent = ship_unheard(tab, 22, 12_500, 4)
+  try_again = "The book has just been changed in another tab. Check this, and try again."
+  (place, words) = match each("form", "button", "strike out", "replace") {
+    "form" => {
+      add_grower(tab, "Elif Su")
+      ("dialog [role=alert]", try_again)
+    }
+    "button" => {
+      tab.click("Mark Anzu Trading as told")
+      ("[data-kind=error]", try_again)
+    }
+    "strike out" => {
+      strike_out(tab, reason: "A slip")
+      ("[data-kind=warning]", "The book has changed, so nothing was struck out.")
+    }
+    else => {
+      start_empty(tab)
+      ("[data-kind=warning]", "The book has changed, so it wasn't replaced.")
+    }
+  }
+
+  expect tab.has_text(css(place), words) and tab.count(css("[data-kind], dialog")) == 1
+  expect last_saved(tab) == sent and tab.address() != "/"
+}
+
 const unsaved = "This browser couldn't save the book. Download a backup before you close it."
 const out_of_date = "This tab's book is out of date. Another tab has saved, and this one has changes that it couldn't save. Download a backup and reload, since nothing can be changed here until then."
 
@@ -121,6 +149,18 @@ test "a tab whose book nobody else has changed takes entries, and saves them onc
     "41 Added the grower Ahmet Er.",
     "40 Added the grower Elif Su.",
   ]
+}
+
+test "a tab with unsaved changes is out of date once the saved book is cleared" {
+  tab = open_tab("/growers")
+  add_grower(tab, "Elif Su")
+  tab.set_storage_full(true)
+  add_grower(tab, "Ahmet Er")
+  tab.set_storage_full(false)
+  save_text(tab, none)
+  expect warnings(tab) == [out_of_date]
+  add_grower(tab, "Deniz Ak")
+  expect tab.texts(css("dialog [role=alert]")) == [out_of_date] and saved_text(tab) is none
 }
 
 type Change = write | strike | start_empty

@@ -2,8 +2,8 @@ import json
 import test_tabs { BrowserTab, css, open_tab, wait }
 import ../browsers { last_saved, save_text, saved_text }
 import ../clerk {
-  ask_to_strike, certify, deliver, erases, fail_lot, journal_rows, pass_through_backup, restore,
-  ship, shown, totals,
+  ask_to_strike, certify, deliver, erases, fail_lot, journal_rows, mark_as_organic,
+  pass_through_backup, restore, ship, shown, totals,
 }
 import ../sample
 import ../saved { Saved }
@@ -49,16 +49,6 @@ fn ask(tab: BrowserTab, number: Int) {
   tab.click("Mark as organic")
 }
 
-// Marks the delivery, and returns what the dialog said first.
-fn mark(tab: BrowserTab, number: Int) -> List<Text> {
-  ask(tab, number)
-  said = tab.texts(css("dialog p"))
-  tab.type("Reason", reason)
-  tab.click("Mark it as organic")
-  expect tab.count(css("dialog")) == 0
-  said
-}
-
 fn refusal(tab: BrowserTab, given: Str) -> List<Text> {
   stored = saved_text(tab)
   tab.type("Reason", given)
@@ -80,7 +70,8 @@ test "a marking is refused until there's a certificate and a reason, and is offe
     expect refusal(tab, blank) == ["Give the reason. It stays in the book."]
   }
 
-  expect mark(tab, 24) == ["D-024 will become organic, under certificate ORG-4410."]
+  expect mark_as_organic(tab, 24, reason)
+    == ["D-024 will become organic, under certificate ORG-4410."]
   expect tab.texts(css("hgroup .badge")) == ["Organic"] and not tab.is_visible("Mark as organic")
   for number in [24, 1, 21] { expect shown(tab, "/lots/{number}", ".actions button") == [] }
   expect shown(tab, "/lots/19", ".actions button") == ["Mark as organic"]
@@ -97,7 +88,7 @@ test "the label carries forward to the lots that were named, and nothing else ch
   expect tab.count(css("dialog")) == 0 and saved_text(tab) == stored
   expect tab.texts(css(".node:has(g) .code")) == []
 
-  expect mark(tab, 24)
+  expect mark_as_organic(tab, 24, reason)
     == ["D-024, S-025, S-026 and C-027 will become organic, under certificate ORG-4410."]
   expect tab.texts(css(".node:has(g) .code")).sorted() == packed.sorted()
   expect_packed(tab, ["Organic"])
@@ -122,12 +113,12 @@ test "a blend gets the label only with the last of its deliveries" {
   tab = open_tab("/lots")
   certify(tab, "ORG-1", grower: "Mehmet Kaya")
   certify(tab, "ORG-2", grower: "Hüseyin Aydın")
-  expect mark(tab, 2) == [
+  expect mark_as_organic(tab, 2, reason) == [
     "D-002, S-007 and S-008 will become organic, under certificate ORG-1.",
     "4 lots made from it won't, because of other fruit that isn't organic.",
   ]
   expect not badges(tab, 15).has("Organic")
-  expect mark(tab, 3) == [
+  expect mark_as_organic(tab, 3, reason) == [
     "D-003, S-009, S-010, B-015, C-016, B-017 and C-018 will become organic, under certificate ORG-2.",
     "2 lots made from it won't, because of other fruit that isn't organic.",
   ]
@@ -154,7 +145,7 @@ test "an open dialog follows what another tab does, and closes if that marks the
   expect refusal(tab, reason) == ["That grower has no organic certificate in the book."]
   certify(other, "ORG-5000")
   expect tab.is_visible("D-024 will become organic, under certificate ORG-5000.")
-  _ = mark(other, 24)
+  mark_as_organic(other, 24, reason)
   expect tab.count(css("dialog")) == 0 and tab.texts(css("hgroup .badge")) == ["Organic"]
 }
 
@@ -167,7 +158,7 @@ fn strike_with_no_reason(tab: BrowserTab) {
 test "a marking lasts through a reload and a backup, until it's struck out" {
   set_time_limit(360s)
   tab = after_packing()
-  _ = mark(tab, 24)
+  mark_as_organic(tab, 24, reason)
   tab.reload()
   pass_through_backup(tab)
   expect_packed(tab, ["Organic"])
@@ -181,7 +172,7 @@ test "a marking lasts through a reload and a backup, until it's struck out" {
 test "taking the certificate out later unmarks nothing" {
   set_time_limit(240s)
   tab = after_packing()
-  _ = mark(tab, 24)
+  mark_as_organic(tab, 24, reason)
   certify(tab, "")
   tab.reload()
   expect_packed(tab, ["Organic"])
@@ -204,7 +195,7 @@ fn to_tell(tab: BrowserTab) -> List<Text> { tab.texts(css("#lost-label tbody tr:
 test "only the cartons that were shipped after the marking left as organic" {
   set_time_limit(240s)
   tab = after_packing()
-  _ = mark(tab, 24)
+  mark_as_organic(tab, 24, reason)
   ship(tab, "C-027", "Kuzey Gıda, İstanbul", cartons: 5, date: "2026-09-29")
   tip_back_late(tab, "1", "S-021", 25)
   expect badges(tab, 27) == lost
@@ -218,7 +209,7 @@ test "a held delivery can be marked, and its hold and its recall stay as they we
   fail_lot(tab, 24)
   recall = shown(tab, "/tests/3", ".stats dd, .recalled, #held-stock")
   expect recall[..3] == ["1", "10", "600 kg"]
-  _ = mark(tab, 24)
+  mark_as_organic(tab, 24, reason)
   expect_packed(tab, ["Organic", "On hold"])
   expect shown(tab, "/tests/3", ".stats dd, .recalled, #held-stock") == recall
   expect journal_rows(tab)[0]
@@ -232,7 +223,7 @@ test "marking a late tip back's source gives the label back, until the marking i
   tip_back_late(tab, "20", "D-025", 13)
   for number in [13, 14] { expect badges(tab, number) == lost }
   certify(tab, "ORG-4410")
-  expect mark(tab, 25)
+  expect mark_as_organic(tab, 25, reason)
     == ["D-025, B-013 and C-014 will become organic, under certificate ORG-4410."]
   for number in [25, 13, 14] {
     expect badges(tab, number) == ["Organic"] and to_tell(tab) == []
@@ -297,7 +288,7 @@ test "a marking doesn't label a blend that was left unlabeled by choice, or its 
   tip_back_late(tab, "5", "D-027", 12)
   box(tab, 12, cartons: 3)
   expect organic_lots(tab) == always_organic
-  expect mark(tab, 27) == [
+  expect mark_as_organic(tab, 27, reason) == [
     "D-027, S-011, S-012, B-013, C-014 and C-028 will become organic, under certificate ORG-4410.",
     "2 lots made from it won't, because B-025 was left unlabeled by choice.",
   ]
@@ -317,7 +308,7 @@ test "nor does it when the delivery was tipped into that blend itself" {
   tab.click("Not weighed")
   tab.type("Reason", "Ali remembered")
   tab.click("Record the tip back")
-  expect mark(tab, 27) == [
+  expect mark_as_organic(tab, 27, reason) == [
     "D-027 will become organic, under certificate ORG-4410.",
     "2 lots made from it won't, because B-025 was left unlabeled by choice.",
   ]
@@ -364,7 +355,7 @@ test "a new marking doesn't give back the label that an earlier one gave, and th
   tab = open_tab("/lots")
   save_text(tab, earlier_book())
   tip_back_late(tab, "5", "D-024", 25)
-  expect mark(tab, 24) == [
+  expect mark_as_organic(tab, 24, reason) == [
     "D-024 will become organic, under certificate ORG-4410.",
     "3 lots made from it won't, because B-025 was left unlabeled by choice.",
   ]
@@ -386,7 +377,7 @@ test "the dialog names an unlabeled batch that the delivery was only blended wit
     tab.click("Record the step")
   }
 
-  expect mark(tab, 27) == [
+  expect mark_as_organic(tab, 27, reason) == [
     "D-027 will become organic, under certificate ORG-4410.",
     "1 lot made from it won't, because B-025 was left unlabeled by choice.",
     "1 lot made from it won't, because of other fruit that isn't organic.",

@@ -1,5 +1,6 @@
 import test_tabs { css, open_tab }
 import ../browsers { last_saved, open_in }
+import ../clerk { sample_recall, start_empty }
 import ../rules/fixtures { august, family_book }
 import ../rules/records { Portion }
 
@@ -70,4 +71,29 @@ test "a shipment of two lots is saved as it was typed" {
   portions: List<Portion> = [Portion { lot: 6, grams: 300 }, Portion { lot: 9, grams: 100 }]
   expected = Shipment { date: august(12), buyer: 0, portions, reference: "INV-1" }
   expect last_saved(tab) == some(:shipment(expected))
+}
+
+test "a buyer who's added from the form is chosen, and the cartons stay as they were typed" {
+  set_time_limit(120s)
+  tab = open_tab("/record/shipment")
+  tab.type("Lot 1", "C-016")
+  tab.type("Cartons of lot 1", "2")
+  tab.click("New buyer")
+  tab.type("Buyer's name", "Nord Frukt")
+  tab.type("City or country", "Oslo")
+  tab.click("Save buyer")
+  chosen = css("option[value='{tab.value("Buyer")}']")
+  expect tab.texts(chosen) == ["Nord Frukt, Oslo"] and tab.value("Cartons of lot 1") == "2"
+  tab.click("This has already happened")
+  tab.click("Record the shipment")
+  expect sample_recall(tab)[..3] == ["5", "178", "1,486 kg"]
+  expect tab.texts(css(".recalled:nth-of-type(4) :is(h3, p, strong)"))
+    == ["Nord Frukt, Oslo", "The book has no contact.", "2 cartons of C-016, no. 86–87"]
+}
+
+test "with no cartons in stock, the form says to box a lot" {
+  tab = open_tab("/lots")
+  start_empty(tab)
+  tab.visit("/record/shipment")
+  expect tab.is_visible("There are no cartons in stock. Box a lot first.")
 }

@@ -1,5 +1,6 @@
 import test_tabs { css, open_tab }
 import ../browsers { last_saved, open_in }
+import ../clerk { start_empty, write_off }
 import ../rules/fixtures { august, blend, family_book }
 
 with test_tabs
@@ -71,8 +72,8 @@ test "a held carton that was tipped back puts its new batch on hold" {
 }
 
 test "held stock can be written off, and then counts as waste" {
-  tab = open_tab("/record/step?lot=16&kind=write_off")
-  tab.click("Record the step")
+  tab = open_tab("/lots")
+  write_off(tab, 16)
   tab.click("Overview")
   expect tab.texts(css(".stats dd"))[3..] == ["1,323.5 kg", "315.5 kg"]
 }
@@ -114,4 +115,11 @@ test "a blend is saved as it was typed, with a lot that gave it one gram" {
   tab.click("Record the step")
   blended = blend([(1, 500), (2, 1)], [499], loss: 2)
   expect last_saved(tab) == some(:step(Step { ..blended, date: august(12), note: "Line 2" }))
+}
+
+test "with nothing in stock, the form says to record a delivery" {
+  tab = open_tab("/lots")
+  start_empty(tab)
+  tab.visit("/record/step")
+  expect tab.is_visible("Nothing is in stock. Record a delivery first.")
 }

@@ -1,7 +1,10 @@
-import test_tabs { BrowserTab, css, open_tab }
+import test_tabs { BrowserTab, css, open_tab, wait }
 import time { Date }
-import ../browsers { save_text, screens }
-import ../clerk { add_grower, download_backup, erases, fail_lot, offer_backup, restore, strike_out }
+import ../browsers { save_text, saved_text, screens }
+import ../clerk {
+  add_grower, certify, download_backup, erases, fail_lot, journal_rows, mark_as_organic,
+  offer_backup, restore, ship, shown, strike_out,
+}
 import ../rules/entries { Entry }
 import ../rules/fixtures { boxing, delivery, failed_test, shipment }
 import ../rules/records { Buyer, Delivery, Grower }
@@ -165,4 +168,32 @@ test "a backup with a date in the future says so, and is still restored" {
   expect tab.texts(css("dialog p")) == ["1 entry is dated after today. {erases_sample}"]
   tab.click("Replace the book")
   expect tab.texts(css(".stats dd"))[0] == "50 kg"
+}
+
+// An earlier release wrote this. The form of a backup mustn't change, so never write it afresh.
+const earlier_backup: Str = embed "earlier_backup.json"
+
+test "a backup has the very text that an earlier release gave it" {
+  set_time_limit(120s)
+  tab = open_tab("/lots")
+  ship(tab, "C-016", "Kuzey Gıda, İstanbul", cartons: 1, has_happened: true)
+  strike_out(tab, reason: "A slip")
+  certify(tab, "ORG-4410")
+  mark_as_organic(tab, 24, "Came")
+  expect download_backup(tab) == earlier_backup and saved_text(tab) == earlier_backup
+  expect tab.downloads()[0].name == "trace-book-2027-03-01.json"
+}
+
+test "that backup is restored with no warning, and with its marks and labels" {
+  set_time_limit(120s)
+  tab = open_tab("/lots")
+  expect restore(tab, earlier_backup) == [erases_sample]
+  expect shown(tab, "/lots/24", "hgroup .badge") == ["Organic"]
+  struck = "40 2027-03-01 Shipped C-016 (1 carton, 12.5 kg) to Kuzey Gıda. Recorded under a hold Struck out on 2027-03-01: A slip"
+  expect journal_rows(tab)[2] == struck
+  for words in ["Recorded under a hold", "Struck out", "Struck out on 2027-03-01: A slip"] {
+    tab.type("Search", words)
+    wait(1s)
+    expect tab.texts(css("tbody tr")) == [struck]
+  }
 }

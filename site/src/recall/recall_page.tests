@@ -1,7 +1,7 @@
 import test_tabs { BrowserTab, css, open_tab }
 import time { Date }
 import ../browsers { last_saved, open_in }
-import ../clerk { fail_lot, figures, rule_out, withdraw }
+import ../clerk { fail_lot, figures, rule_out, shown, withdraw, write_off }
 import ../rules/entries { Entry }
 import ../rules/fixtures { failed_test, family_book, shipment }
 import ../rules/lab { Reason }
@@ -63,6 +63,28 @@ test "a test that passed has no recall" {
   tab = open_tab("/tests/1")
   expect tab.is_visible("C-014 passed a test for pesticide residue")
   expect tab.count(css(".stats dd")) == 0
+}
+
+test "an address with no test says so" {
+  expect open_tab("/tests/3").is_visible("The book has no such lab test")
+}
+
+test "a failed delivery that went nowhere is announced until it's written off" {
+  set_time_limit(120s)
+  tab = open_tab("/lots")
+  fail_lot(tab, 24, hazard: "Another hazard")
+  verdict = "D-024 failed a test for an unlisted hazard"
+  expect tab.texts(css("h1")) == [verdict] and figures(tab) == ["0", "0", "710 kg", "0"]
+  expect tab.is_visible("None of the held fruit has been shipped.")
+  expect tab.is_visible(
+    "D-024 came straight from Fatma Çelik, so there's no earlier lot to suspect."
+  )
+  expect shown(tab, "/", ".recall-alert strong")
+    == ["B-015 failed a test for aflatoxin.", "{verdict}."]
+
+  write_off(tab, 24)
+  expect shown(tab, "/tests/3", "#held-stock p") == ["None of the held fruit is still in stock."]
+  expect shown(tab, "/", ".recall-alert strong") == ["B-015 failed a test for aflatoxin."]
 }
 
 test "a printed recall has every buyer, carton and path, and no buttons" {

@@ -3,7 +3,7 @@ import test_tabs { BrowserTab, css, open_tab }
 import ../browsers { open_in, save_text, saved_text }
 import ../clerk {
   ask_to_strike, deliver, download_backup, journal_rows, restore, rule_out, sample_recall, ship,
-  start_empty, strike_out, totals,
+  start_empty, strike_out, totals, withdraw, write_off,
 }
 import ../rules/fixtures { failed_test, family_book, reason, shipment }
 import ../rules/records { Grower }
@@ -20,6 +20,25 @@ test "the journal tells the latest entries first" {
     "35 2026-09-23 Shipped C-023 (32 cartons, 400 kg) to Harrow Foods. INV-106",
     "34 2026-09-18 Boxed T-022 (1,002 kg) into C-023 (80 cartons, 1,000 kg), with 2 kg of waste.",
   ]
+}
+
+test "the journal tells each thing that's done about a recall" {
+  set_time_limit(120s)
+  tab = open_tab("/tests/2")
+  tab.click("Mark Kuzey Gıda as told")
+  rule_out(tab, "D-003")
+  tab.click("Suspect D-003 again")
+  write_off(tab, 22)
+  tab.visit("/tests/2")
+  withdraw(tab)
+  expect journal_rows(tab)[..5].reversed() == [
+    "40 2027-03-01 Told Kuzey Gıda about the recall of B-015.",
+    "41 2027-03-01 Ruled out D-003 as the source of the fault in B-015. It tested clean",
+    "42 2027-03-01 D-003 is again a possible source of the fault in B-015.",
+    "43 2027-03-01 Wrote off T-022 (188 kg).",
+    "44 2027-03-01 Withdrew the failed test on B-015. It tested clean",
+  ]
+  expect totals(tab)[2..] == ["2,704 kg", "0 kg", "316 kg"]
 }
 
 test "two tabs that strike out the same entry remove just that one" {

@@ -1,7 +1,7 @@
 import json
-import test_tabs { css, open_tab }
+import test_tabs { BrowserTab, css, open_tab }
 import ../browsers { save_text }
-import ../clerk { fail_lot }
+import ../clerk { deliver, fail_lot, figures, shown }
 import ../rules/fixtures { family_book }
 import ../saved { Saved }
 
@@ -66,6 +66,7 @@ test "the sample season fills an empty book, but not one that another tab has ju
   }
 
   tab.click("Show the sample season")
+  expect tab.count(css("[data-kind]")) == 0
   tab.reload()
   expect tab.texts(css(".stats dd"))[0] == if is_written_in { "4 kg" } else { "5,870 kg" }
 }
@@ -78,4 +79,21 @@ test "a second recall is announced beside the first, and both say why a lot is h
     expect tab.texts(css(".recall-alert strong"))
       == ["B-015 failed a test for aflatoxin.", "C-023 failed a test for Salmonella."]
   }
+}
+
+// The numbers in the codes of the lots that are drawn.
+fn drawn_lots(tab: BrowserTab) -> List<Int> {
+  shown(tab, "/", ".node .code").filter_map(code => code[2..].to_int()).sorted()
+}
+
+test "the chart has the latest 40 lots, and the totals count them all" {
+  set_time_limit(240s)
+  tab = open_tab("/lots")
+  for _ in 0..16 { deliver(tab, "10") }
+  expect drawn_lots(tab) == List.filled_by(40, at => at + 1)
+  expect tab.texts(css("main > p.muted")) == []
+  deliver(tab, "10")
+  expect drawn_lots(tab) == List.filled_by(40, at => at + 2)
+  expect tab.texts(css("main > p.muted")) == ["These are the latest 40 of 41 lots."]
+  expect figures(tab)[0] == "6,040 kg"
 }
