@@ -153,7 +153,7 @@ view LotCard(id: LotId, tone: Standing, is_current: Bool) {
       <text class="code" x="10" y="19">{name(:lot(id))}</text>
       <text x="10" y="35">{shorten(words.lot_title(store.current, id))}</text>
       <text class="figure" x="10" y="50">{kg(lot.grams)}</text>
-      if lot.is_organic { <g transform="translate({card_width - 21} 8)"><Leaf/></g> }
+      if lot.is_organic() { <g transform="translate({card_width - 21} 8)"><Leaf/></g> }
     </a>
   </g>
 }

@@ -49,7 +49,7 @@ pub view LotPicker(label: Str, first: LotId?, among: [LotId], on.choose: LotId?)
           <small class="muted">
             "{words.amount(store.lots[id], store.ledger.stock[id], reader.decimal_mark)} left"
           </small>
-          if store.lots[id].is_organic { <OrganicBadge/> }
+          if store.lots[id].is_organic() { <OrganicBadge/> }
           if store.held[id] { <HoldBadge/> }
         </span>
       }

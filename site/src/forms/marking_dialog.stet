@@ -44,18 +44,18 @@ pub view MarkingDialog(lot: LotId, grower: Grower, on.close) {
 view Preview(lot: LotId, certificate: Str) {
   live labeled = store.ledger.labeled_by_marking(lot)
   live below = lineage.descendants_of(store.ledger.lots, lot)
-  live kept = store.ledger.kept_unlabeled()
-  live spared = lineage.marked(@below).count(id => @kept[id])
-  live others = lineage.marked(@below).size - @labeled.size - @spared
+  live has_unlabeled = store.ledger.containing_left_unlabeled()
+  live unlabeled = lineage.marked(@below).count(id => @has_unlabeled[id])
+  live others = lineage.marked(@below).size - @labeled.size - @unlabeled
   live batches = store.ledger.left_unlabeled_in(@below)
 
   <p>
     "{words.codes(store.current, @labeled)} will become organic, under certificate {certificate}."
   </p>
-  if @spared > 0 {
+  if @unlabeled > 0 {
     were = if @batches.size == 1 { "was" } else { "were" }
     <p class="muted">
-      "{@spared.with_noun("lot", "lots")} made from it won't, because {words.codes(store.current, @batches)} {were} left unlabeled by choice."
+      "{@unlabeled.with_noun("lot", "lots")} made from it won't, because {words.codes(store.current, @batches)} {were} left unlabeled by choice."
     </p>
   }
   if @others > 0 {

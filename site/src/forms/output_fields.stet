@@ -60,7 +60,7 @@ view Amount(edit line: OutputLine, number: Int, is_boxed: Bool) {
 }
 
 view OrganicChoice(edit draft: StepDraft) {
-  live conventional = @draft.input_lots().filter(lot => not store.lots[lot].is_organic)
+  live conventional = @draft.input_lots().filter(lot => not store.lots[lot].is_organic())
 
   <div>
     <label>

@@ -63,7 +63,7 @@ pub fn StepDraft.balance(self, account: Ledger, mark: DecimalMark) -> Balance {
 pub fn StepDraft.input_lots(self) -> List<LotId> { @inputs.filter_map(line => line.lot) }
 
 pub fn StepDraft.can_be_organic(self, account: Ledger) -> Bool {
-  not @input_lots().is_empty() and @input_lots().all(lot => account.lots[lot].is_organic)
+  not @input_lots().is_empty() and @input_lots().all(lot => account.lots[lot].is_organic())
 }
 
 pub fn StepDraft.is_organic(self, account: Ledger) -> Bool {

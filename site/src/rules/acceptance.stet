@@ -52,7 +52,7 @@ pub spec fn certificate_for(register: Book, id: Int) -> Text {
 }
 
 pub spec fn is_organic_delivery(register: Book, id: Int) -> Bool {
-  register.ledger.lots.get(id) is some(lot) and lot.origin is :delivered(_, _) and lot.is_organic
+  register.ledger.lots.get(id) is some(lot) and lot.origin is :delivered(_, _) and lot.is_organic()
 }
 
 // Whether the entry delivers or marks this lot, and its grower has a certificate in the book.
@@ -120,7 +120,7 @@ pub spec fn can_process(account: Ledger, step: Step) -> Bool {
     and is_balanced(step)
     and step.outputs.is_empty() == (step.kind == :write_off)
     and (every output in step.outputs { can_make(step.kind, output) })
-    and every input in step.inputs { account.lots[input.lot].is_organic or not step.is_organic }
+    and every input in step.inputs { account.lots[input.lot].is_organic() or not step.is_organic }
 }
 
 pub spec fn can_tip_back(account: Ledger, tip: LateTipBack) -> Bool {
@@ -135,7 +135,7 @@ pub spec fn can_tip_back(account: Ledger, tip: LateTipBack) -> Bool {
 }
 
 pub spec fn can_mark(account: Ledger, id: Int) -> Bool {
-  account.lots.get(id) is some(lot) and lot.origin is :delivered(_, _) and not lot.is_organic
+  account.lots.get(id) is some(lot) and lot.origin is :delivered(_, _) and not lot.is_organic()
 }
 
 // Whether the lot came out of the step that made the batch, or descends from one that did.

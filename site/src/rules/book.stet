@@ -6,7 +6,7 @@ import ./acceptance {
 import ./entries { Entry }
 import ./holds { is_held_by, is_suspect }
 import ./lab { Inquiry, InquiryId, LabTest, Reason, RuledOut }
-import ./ledger { Ledger, differ_only_in_labels, is_kept_unlabeled }
+import ./ledger { Ledger, differ_only_in_labels, contains_left_unlabeled }
 import ./lineage { descends }
 import ./lots { Consignment, Lot }
 import ./postings {
@@ -111,8 +111,8 @@ pub fn Book.record(edit self, entry: Entry) {
 
   // No new entry labels a batch that was left unlabeled by choice, or anything made from it.
   claim every id, before in old @ledger.lots {
-    if is_kept_unlabeled(old @ledger.lots, id) and not before.is_organic {
-      not @ledger.lots[id].is_organic
+    if contains_left_unlabeled(old @ledger.lots, id) and not before.is_organic() {
+      not @ledger.lots[id].is_organic()
     }
   }
 
@@ -152,7 +152,7 @@ pub fn Book.record(edit self, entry: Entry) {
     frees_nothing(old self, self) and @ledger.consignments == old @ledger.consignments
   }
 
-  if entry is :marking(marking) and not marking.spares_unlabeled { fail Refusal.outdated_marking }
+  if entry is :marking(marking) and marking.is_outdated() { fail Refusal.outdated_marking }
   held = @held()
   for portion in entry.needs_free() {
     if (held.get(portion.lot) else fail Refusal.unknown_lot) { fail Refusal.on_hold(portion.lot) }

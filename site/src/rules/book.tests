@@ -192,28 +192,28 @@ test "a marking needs its own grower's certificate, and a reason" {
   expect book.record(:marking(marking(2, certificate: "ORG-2"))) fails Refusal.wrong_certificate
   unexplained = Marking { ..marking(2), reason: Reason { ..reason(), text: "  " } }
   expect book.record(:marking(unexplained)) fails Refusal.blank_reason
-  expect not book.ledger.lots.any(lot => lot.is_organic)
+  expect not book.ledger.lots.any(lot => lot.is_organic())
   book.record(:marking(marking(2)))
   expect not book.needs_reason_to_strike()
   book.record(:amend_grower(0, Grower { name: "Ayşe" }))
-  expect marked(Book.replay(book.entries).ledger.lots.map(lot => lot.is_organic)) == [2, 9]
+  expect marked(Book.replay(book.entries).ledger.lots.map(lot => lot.is_organic())) == [2, 9]
 }
 
 test "an outdated marking is read from a saved book, but can't be recorded" {
   var book = family_book()
   book.record(certifying())
   expect book.record(:marking(outdated_marking(2))) fails Refusal.outdated_marking
-  expect Book.replay(book.entries + [:marking(outdated_marking(2))]).ledger.lots[2].is_organic
+  expect Book.replay(book.entries + [:marking(outdated_marking(2))]).ledger.lots[2].is_organic()
 }
 
 // The model goes over all the lots, giving or taking labels, as many times as there are lots.
-// `withheld` has the batches that were left unlabeled by choice.
-fn relabel(edit labels: List<Bool>, edit withheld: List<Int>, family: [Kin], entry: Entry) {
+// `left_unlabeled` has the batches that were left unlabeled by choice.
+fn relabel(edit labels: List<Bool>, edit left_unlabeled: List<Int>, family: [Kin], entry: Entry) {
   if entry is :delivery(given) { labels.push(given.is_organic) }
   if entry is :step(step) {
     is_chosen = not step.is_organic and step.inputs.all(input => labels[input.lot])
     for _ in step.outputs {
-      if is_chosen { withheld.push(labels.size) }
+      if is_chosen { left_unlabeled.push(labels.size) }
       labels.push(step.is_organic)
     }
   }
@@ -222,7 +222,7 @@ fn relabel(edit labels: List<Bool>, edit withheld: List<Int>, family: [Kin], ent
     :marking(given) = entry else return false
     within = ancestry(family, id)
     within.has(given.lot)
-      and not (given.spares_unlabeled and withheld.any(batch => within.has(batch)))
+      and not (given.spares_unlabeled and left_unlabeled.any(batch => within.has(batch)))
   })
 
   for _ in family {
@@ -236,14 +236,14 @@ test "labels match a plain model, however markings and late tip backs are mixed"
   rounds: List<Round>,
 ) {
   var book = Book(), family = List<Kin>(), labels = List<Bool>(), ever = Set<LotId>()
-  var withheld = List<Int>()
+  var left_unlabeled = List<Int>()
   for entry in with_markings(rounds).entries {
     book.apply(entry)
     add_kin(edit family, entry)
-    relabel(edit labels, edit withheld, family, entry)
+    relabel(edit labels, edit left_unlabeled, family, entry)
     for id in marked(labels) { ever.add(id) }
-    expect book.ledger.lots.map(lot => lot.is_organic) == labels
-    expect book.ledger.lots.map(lot => lot.label_lost_to is not none)
+    expect book.ledger.lots.map(lot => lot.is_organic()) == labels
+    expect book.ledger.lots.map(lot => lot.label.is_lost())
       == List.filled_by(labels.size, id => ever.has(id) and not labels[id])
   }
 
@@ -253,7 +253,7 @@ test "labels match a plain model, however markings and late tip backs are mixed"
     expect match book.ledger.why_label_is_lost(id) {
       some(:tipped_back(tip)) =>
         not labels[tip.source] and family[tip.batch].siblings.any(output => within.has(output))
-      some(:left_unlabeled(batch)) => withheld.has(batch) and within.has(batch)
+      some(:left_unlabeled(batch)) => left_unlabeled.has(batch) and within.has(batch)
       none => false
     }
   }

@@ -17,17 +17,17 @@ pub fn Impact.between(before: Book, after: Book) -> Impact {
       .filter(sent => after.is_held(sent.lot) and not before.is_held(sent.lot))
       .sum(sent => sent.cartons)
   claim result.labels_lost == ids
-    .filter(id => before.ledger.lots[id].is_organic)
-    .count(id => not after.ledger.lots[id].is_organic)
+    .filter(id => before.ledger.lots[id].is_organic())
+    .count(id => not after.ledger.lots[id].is_organic())
 
   (was_held, is_held) = (before.held(), after.held())
   newly_held = List.filled_by(is_held.size, id => is_held[id] and not was_held[id])
-  were_organic = marked(before.ledger.lots.map(lot => lot.is_organic))
+  were_organic = marked(before.ledger.lots.map(lot => lot.is_organic()))
   Impact {
     grams_held: after.ledger.stock_of(newly_held),
     cartons_recalled: after.ledger.consignments
       .filter(sent => newly_held[sent.lot])
       .sum(sent => sent.cartons),
-    labels_lost: were_organic.count(id => not after.ledger.lots[id].is_organic),
+    labels_lost: were_organic.count(id => not after.ledger.lots[id].is_organic()),
   }
 }

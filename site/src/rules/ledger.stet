@@ -1,5 +1,6 @@
 // The account of all the fruit: each lot, how it was made, and how much of it is left.
 import time { Date }
+import ./labels { Label }
 import ./acceptance {
   can_mark, can_process, can_ship, can_take, can_tip_back, is_downstream, is_made_with,
 }
@@ -33,37 +34,39 @@ pub type Ledger {
   // A lot is organic only if every one that it was made from is.
   claim every lot in @lots {
     every input in lot.inputs {
-      input.lot < @lots.size and (not lot.is_organic or @lots[input.lot].is_organic)
+      input.lot < @lots.size and (not lot.is_organic() or @lots[input.lot].is_organic())
     }
   }
   // Nothing went into a delivery, and no step left it unlabeled.
   claim every lot in @lots {
-    lot.origin is :made(_, _) or (lot.inputs.is_empty() and not lot.is_left_unlabeled)
+    lot.origin is :made(_, _) or (lot.inputs.is_empty() and lot.label.entered != :left_unlabeled)
   }
   // A lot has a label that its own entry didn't give it only if a marked delivery is in it.
   claim every id, lot in @lots {
-    if lot.is_labeled_late {
-      lot.has_had_label() and any marking in @markings { lineage.descends(@lots, id, marking.lot) }
+    if lot.label.entered != :organic and lot.label.has_been_organic() {
+      any marking in @markings { lineage.descends(@lots, id, marking.lot) }
     }
   }
   // A batch that was left unlabeled has never had the label, unless from an earlier release.
   claim every lot in @lots {
-    if lot.is_left_unlabeled and lot.has_had_label() {
+    if lot.label.entered == :left_unlabeled and lot.label.has_been_organic() {
       any marking in @markings { not marking.spares_unlabeled }
     }
   }
   // A lot has lost its label only for as long as one of its ingredients isn't organic, unless it
   // should never have had it.
   claim every id, lot in @lots {
-    if lot.label_lost_to is not none {
-      is_impure = any input in lot.inputs { not @lots[input.lot].is_organic }
-      not lot.is_organic and (is_impure or is_kept_unlabeled(@lots, id))
+    if lot.label.is_lost() {
+      is_impure = any input in lot.inputs { not @lots[input.lot].is_organic() }
+      not lot.is_organic() and (is_impure or contains_left_unlabeled(@lots, id))
     }
   }
   // If a lot has had the label, so has all that went into it on time.
   claim every lot in @lots {
     every input in lot.inputs {
-      if lot.has_had_label() and not input.is_late { @lots[input.lot].has_had_label() }
+      if lot.label.has_been_organic() and not input.is_late {
+        @lots[input.lot].label.has_been_organic()
+      }
     }
   }
   // Each late ingredient has its late tip back.
@@ -147,22 +150,19 @@ pub spec fn is_drawn(before: [Int], after: [Int], portions: [Portion]) -> Bool {
   }
 }
 
-// Whether the lots are the same, with the same weights and ingredients, leaving their labels aside.
+// Whether the lots are the same, leaving aside what has happened to their labels since their
+// entries.
 pub spec fn differ_only_in_labels(earlier: [Lot], later: [Lot]) -> Bool {
   earlier.size == later.size and every id, lot in earlier {
-    later[id] == Lot {
-      ..lot,
-      is_organic: later[id].is_organic,
-      label_lost_to: later[id].label_lost_to,
-      is_labeled_late: later[id].is_labeled_late,
-    }
+    later[id] == Lot { ..lot, label: later[id].label }
+      and later[id].label.entered == lot.label.entered
   }
 }
 
 // Whether the lot was left unlabeled by choice, or was made from one that was.
-pub spec fn is_kept_unlabeled(lots: [Lot], id: Int) -> Bool {
+pub spec fn contains_left_unlabeled(lots: [Lot], id: Int) -> Bool {
   any batch in 0..lots.size {
-    lots[batch].is_left_unlabeled and lineage.descends(lots, id, batch)
+    lots[batch].label.entered == :left_unlabeled and lineage.descends(lots, id, batch)
   }
 }
 
@@ -170,9 +170,9 @@ pub fn Ledger.new() -> Ledger { Ledger {} }
 
 // No organic lot has any conventional fruit in it, however many steps back that went in.
 pub proof fn organic_all_the_way_back(ledger: Ledger, id: Int, ancestor: Int) {
-  require 0 <= id < ledger.lots.size and ledger.lots[id].is_organic
+  require 0 <= id < ledger.lots.size and ledger.lots[id].is_organic()
   require lineage.descends(ledger.lots, id, ancestor)
-  claim 0 <= ancestor < ledger.lots.size and ledger.lots[ancestor].is_organic
+  claim 0 <= ancestor < ledger.lots.size and ledger.lots[ancestor].is_organic()
   decreases ledger.lots[id].rank
 
   if id != ancestor {
@@ -194,7 +194,7 @@ pub fn Ledger.receive(edit self, delivery: Delivery) {
   claim @lots.size == old @lots.size + 1 and @lots[..old @lots.size] == old @lots
   claim @lots.last() is some(lot)
     and lot.origin == :delivered(delivery.grower, delivery.note)
-    and lot.is_organic == delivery.is_organic
+    and lot.is_organic() == delivery.is_organic
     and lot.grams == delivery.grams
   claim @stock == old @stock + [delivery.grams]
   claim @lots.map(as_made) == (old @lots).map(as_made) + made_by(:delivery(delivery))
@@ -209,14 +209,14 @@ pub fn Ledger.receive(edit self, delivery: Delivery) {
     origin: :delivered(delivery.grower, delivery.note),
     inputs: [],
     grade: :unsorted,
-    is_organic: delivery.is_organic,
+    label: Label.of_delivery(delivery.is_organic),
     grams: delivery.grams,
     carton_grams: none,
   })
 
   @stock.push(delivery.grams)
   @deliveries.push(delivery)
-  proof stay_kept_unlabeled(old @lots, @lots)
+  proof still_contain_left_unlabeled(old @lots, @lots)
 }
 
 pub fn Ledger.process(edit self, step: Step) {
@@ -234,10 +234,10 @@ pub fn Ledger.process(edit self, step: Step) {
       lot = @lots[old @lots.size + i]
       lot.grams == output.grams
         and lot.inputs == as_ingredients(step.inputs)
-        and lot.is_organic == step.is_organic
-        and lot.is_left_unlabeled
+        and lot.is_organic() == step.is_organic
+        and (lot.label.entered == :left_unlabeled)
           == (not step.is_organic
-            and every input in step.inputs { (old @lots)[input.lot].is_organic })
+            and every input in step.inputs { (old @lots)[input.lot].is_organic() })
     }
   }
 
@@ -253,17 +253,18 @@ pub fn Ledger.process(edit self, step: Step) {
   if not has_fitting_outputs(step) { fail Refusal.wrong_outputs }
   accounted = step.grams_out() + step.loss
   if step.grams_in() != accounted { fail Refusal.unbalanced(step.grams_in(), accounted) }
-  conventional = step.inputs.first_where(input => not @lots[input.lot].is_organic)?.lot
+  conventional = step.inputs.first_where(input => not @lots[input.lot].is_organic())?.lot
   if step.is_organic and conventional is some(id) { fail Refusal.not_organic(id) }
-  is_left_unlabeled = not step.is_organic and conventional is none
+  label = Label.of_output(step.is_organic, conventional is none)
 
   draw(edit @stock, step.inputs)
   (number, first) = (@steps.size, @lots.size)
-  @lots.append(List.filled_by(step.outputs.size, i => Lot {
-    ..lot_from(step, number, step.outputs[i], first + i),
-    is_left_unlabeled,
-  }))
-
+  @lots.append(
+    List.filled_by(
+      step.outputs.size,
+      i => lot_from(step, number, step.outputs[i], label, first + i),
+    )
+  )
   @stock.append(step.outputs.map(output => Int(output.grams)))
   @waste.push(step.loss)
   @steps.push(step)
@@ -276,7 +277,7 @@ pub fn Ledger.process(edit self, step: Step) {
   }
 
   proof markings_still_reach(old @lots, @lots, @markings)
-  proof stay_kept_unlabeled(old @lots, @lots)
+  proof still_contain_left_unlabeled(old @lots, @lots)
 }
 
 pub fn Ledger.tip_back_late(edit self, tip: LateTipBack) {
@@ -304,11 +305,12 @@ pub fn Ledger.tip_back_late(edit self, tip: LateTipBack) {
   // A source that isn't organic takes the label from all that it reaches, and from nothing else.
   claim if succeeds {
     every id, before in old @lots {
-      is_lost = before.is_organic
-        and not (old @lots)[tip.source].is_organic
+      is_lost = before.is_organic()
+        and not (old @lots)[tip.source].is_organic()
         and is_downstream(old @lots, id, tip.batch)
-      @lots[id].is_organic == (before.is_organic and not is_lost)
-        and @lots[id].label_lost_to == if is_lost { some(tip) } else { before.label_lost_to }
+      @lots[id].is_organic() == (before.is_organic() and not is_lost)
+        and @lots[id].label.last_change
+          == if is_lost { some(:taken_by(tip)) } else { before.label.last_change }
     }
   }
 
@@ -322,7 +324,7 @@ pub fn Ledger.tip_back_late(edit self, tip: LateTipBack) {
 
   // No lot's code or weight changes, and nor does any shipped carton's number.
   claim every id, before in old @lots { @lots[id].origin == before.origin }
-  claim every id, before in old @lots { @lots[id].is_left_unlabeled == before.is_left_unlabeled }
+  claim every id, before in old @lots { @lots[id].label.entered == before.label.entered }
   claim @lots.map(as_made) == (old @lots).map(as_made)
   claim @deliveries == old @deliveries and @steps == old @steps
   claim @consignments == old @consignments and @markings == old @markings
@@ -342,7 +344,7 @@ pub fn Ledger.tip_back_late(edit self, tip: LateTipBack) {
   @waste[step] += tip.weighed_grams()
   @late_tip_backs.push(tip)
   proof markings_still_reach(old @lots, @lots, @markings)
-  proof stay_kept_unlabeled(old @lots, @lots)
+  proof still_contain_left_unlabeled(old @lots, @lots)
 }
 
 // `reached` marks the step's outputs and their descendants, which now have to follow the source.
@@ -351,11 +353,11 @@ fn mix_in(edit lots: List<Lot>, tip: LateTipBack, step: Size, reached: [Bool]) {
   proved require tip.source < lots.size and not reached[tip.source]
   claim lineage.are_in_order(lots) and lots.size == old lots.size
   claim every id, before in old lots {
-    is_mixed(before, lots[id], tip, step, reached[id] and not (old lots)[tip.source].is_organic)
+    is_mixed(before, lots[id], tip, step, reached[id] and not (old lots)[tip.source].is_organic())
   }
 
   ranks = lineage.ranks_with_last(lots, reached)
-  is_conventional = not lots[tip.source].is_organic
+  is_conventional = not lots[tip.source].is_organic()
   for id in 0..lots.size {
     invariant every later in id..lots.size { lots[later] == (old lots)[later] }
     invariant every done in 0..id {
@@ -369,9 +371,7 @@ fn mix_in(edit lots: List<Lot>, tip: LateTipBack, step: Size, reached: [Bool]) {
       lot.inputs.push(Ingredient { lot: tip.source, grams: tip.weighed_grams(), is_late: true })
     }
 
-    if reached[id] and is_conventional and lot.is_organic {
-      (lot.is_organic, lot.label_lost_to) = (false, tip)
-    }
+    if reached[id] and is_conventional { lot.label.lose_to(tip) }
   }
 }
 
@@ -380,29 +380,35 @@ pub fn Ledger.mark_organic(edit self, marking: Marking) {
   claim if fails { identical(self, old self) } else { @markings == old @markings + [marking] }
 
   // The delivery becomes organic, and so does each descendant whose every ingredient then is,
-  // unless it's spared. No other lot does, and none stops being organic.
-  claim if succeeds { @lots[marking.lot].is_organic }
+  // unless it contains a batch that was left unlabeled. An outdated marking doesn't stop at those.
+  // No other lot becomes organic, and none stops being so.
+  claim if succeeds { @lots[marking.lot].is_organic() }
   claim @lots.size == old @lots.size
   claim if succeeds {
     every id, before in old @lots {
-      is_pure = every input in before.inputs { @lots[input.lot].is_organic }
-      is_spared = marking.spares_unlabeled and is_kept_unlabeled(old @lots, id)
-      gains = lineage.descends(old @lots, id, marking.lot) and is_pure and not is_spared
-      @lots[id].is_organic == (before.is_organic or gains)
+      is_pure = every input in before.inputs { @lots[input.lot].is_organic() }
+      may_gain = not (marking.spares_unlabeled and contains_left_unlabeled(old @lots, id))
+      gains = lineage.descends(old @lots, id, marking.lot) and is_pure and may_gain
+      @lots[id].is_organic() == (before.is_organic() or gains)
     }
   }
 
   // Those are the lots that the clerk is told of first.
   claim if succeeds {
     every id, before in old @lots {
-      (old self).labeled_by_marking(marking.lot, spares_unlabeled: marking.spares_unlabeled).has(id)
-        == (@lots[id].is_organic and not before.is_organic)
+      (old self).labeled_by_marking(marking.lot, is_outdated: not marking.spares_unlabeled).has(id)
+        == (@lots[id].is_organic() and not before.is_organic())
     }
   }
 
-  // A lot that gets its label back no longer counts as having lost it.
+  // A lot that gets its label back no longer counts as having lost it, and the others stay as they
+  // were.
   claim every id, before in old @lots {
-    @lots[id].label_lost_to == if @lots[id].is_organic { none } else { before.label_lost_to }
+    if @lots[id].is_organic() {
+      not @lots[id].label.is_lost()
+    } else {
+      @lots[id].label == before.label
+    }
   }
 
   // Only labels change, and not those of the cartons that have gone.
@@ -413,73 +419,67 @@ pub fn Ledger.mark_organic(edit self, marking: Marking) {
   claim @late_tip_backs == old @late_tip_backs
 
   _ = @grower_to_certify(marking.lot)
-  labeled = @labeled_by_marking(marking.lot, spares_unlabeled: marking.spares_unlabeled)
+  labeled = @labeled_by_marking(marking.lot, is_outdated: marking.is_outdated())
 
   // Nothing with this delivery in it is organic yet.
-  prove every id in labeled { not @lots[id].is_organic } by {
-    if @lots[id].is_organic { organic_all_the_way_back(self, id, marking.lot) }
+  prove every id in labeled { not @lots[id].is_organic() } by {
+    if @lots[id].is_organic() { organic_all_the_way_back(self, id, marking.lot) }
   }
 
   give_labels(edit @lots, labeled)
   @markings.push(marking)
-  proof stay_kept_unlabeled(old @lots, @lots)
+  proof still_contain_left_unlabeled(old @lots, @lots)
 }
 
 fn give_labels(edit lots: List<Lot>, ids: [LotId]) {
   proved require every id in ids { id < lots.size }
   claim lots.size == old lots.size
   claim every id, before in old lots {
-    lots[id] == if ids.has(id) { with_label(before) } else { before }
+    if ids.has(id) { is_given_label(before, lots[id]) } else { lots[id] == before }
   }
 
   for at, id in ids {
     invariant lots.size == old lots.size and every other, before in old lots {
-      lots[other] == if ids[..at].has(other) { with_label(before) } else { before }
+      if ids[..at].has(other) { is_given_label(before, lots[other]) } else { lots[other] == before }
     }
 
-    edit lot = lots[id]
-    if not lot.has_had_label() { lot.is_labeled_late = true }
-    (lot.is_organic, lot.label_lost_to) = (true, none)
+    lots[id].label.give()
   }
 }
 
 // Returns the lots that become organic if this delivery is marked, each after its ingredients.
-pub fn Ledger.labeled_by_marking(
-  self,
-  delivery: LotId,
-  spares_unlabeled: Bool = true,
-) -> List<LotId> {
+pub fn Ledger.labeled_by_marking(self, delivery: LotId, is_outdated: Bool = false) -> List<LotId> {
   require delivery < @lots.size
   claim every id in result { id < @lots.size }
   claim every id, lot in @lots {
-    is_pure = every input in lot.inputs { @lots[input.lot].is_organic or result.has(input.lot) }
-    is_spared = spares_unlabeled and is_kept_unlabeled(@lots, id)
-    result.has(id) == (lineage.descends(@lots, id, delivery) and is_pure and not is_spared)
+    is_pure = every input in lot.inputs { @lots[input.lot].is_organic() or result.has(input.lot) }
+    may_gain = is_outdated or not contains_left_unlabeled(@lots, id)
+    result.has(id) == (lineage.descends(@lots, id, delivery) and is_pure and may_gain)
   }
 
-  (below, kept) = (lineage.descendants_of(@lots, delivery), @kept_unlabeled())
-  reached = List.filled_by(@lots.size, id => below[id] and not (spares_unlabeled and kept[id]))
+  (below, unlabeled) = (lineage.descendants_of(@lots, delivery), @containing_left_unlabeled())
+  reached = List.filled_by(@lots.size, id => below[id] and (is_outdated or not unlabeled[id]))
   order = lineage.in_order(@lots)
   var gains = List.filled(@lots.size, false)
   for rank, id in order {
     invariant gains.size == @lots.size and every other, lot in @lots {
-      is_pure = every input in lot.inputs { @lots[input.lot].is_organic or gains[input.lot] }
+      is_pure = every input in lot.inputs { @lots[input.lot].is_organic() or gains[input.lot] }
       gains[other] == (lot.rank < rank and reached[other] and is_pure)
     }
 
-    gains[id] =
-      reached[id] and @lots[id].inputs.all(input => @lots[input.lot].is_organic or gains[input.lot])
+    gains[id] = reached[id]
+      and @lots[id].inputs.all(input => @lots[input.lot].is_organic() or gains[input.lot])
   }
 
   order.filter(id => gains[id])
 }
 
 // Marks each batch that was left unlabeled by choice, and all that was made from one.
-pub fn Ledger.kept_unlabeled(self) -> List<Bool> {
+pub fn Ledger.containing_left_unlabeled(self) -> List<Bool> {
   claim result.size == @lots.size
-  claim every id in 0..@lots.size { result[id] == is_kept_unlabeled(@lots, id) }
+  claim every id in 0..@lots.size { result[id] == contains_left_unlabeled(@lots, id) }
 
-  lineage.descendants(@lots, @lots.map(lot => lot.is_left_unlabeled))
+  lineage.descendants(@lots, @lots.map(lot => lot.label.was_left_unlabeled()))
 }
 
 // Returns the batches that were left unlabeled by choice, and are in one of the marked lots.
@@ -488,17 +488,17 @@ pub fn Ledger.left_unlabeled_in(self, marks: [Bool]) -> List<LotId> {
   claim every batch in result { batch < @lots.size }
   claim every batch, lot in @lots {
     is_in_one = any id in 0..marks.size { marks[id] and lineage.descends(@lots, id, batch) }
-    result.has(batch) == (lot.is_left_unlabeled and is_in_one)
+    result.has(batch) == (lot.label.entered == :left_unlabeled and is_in_one)
   }
 
-  lineage.marked(lineage.ancestors(@lots, marks)).filter(id => @lots[id].is_left_unlabeled)
+  lineage.marked(lineage.ancestors(@lots, marks)).filter(id => @lots[id].label.was_left_unlabeled())
 }
 
 // Returns whose certificate it takes to mark this lot. Fails unless it's a delivery with no label.
 pub fn Ledger.grower_to_certify(self, id: LotId) -> GrowerId {
   lot = @lots.get(id) else fail Refusal.unknown_lot
   :delivered(grower, _) = lot.origin else fail Refusal.not_a_delivery(id)
-  if lot.is_organic { fail Refusal.already_organic(id) }
+  if lot.is_organic() { fail Refusal.already_organic(id) }
   grower
 }
 
@@ -528,7 +528,7 @@ pub fn Ledger.ship(edit self, shipment: Shipment) {
 
   // It leaves with the label that its lot has now.
   claim every sent in @consignments[old @consignments.size..] {
-    sent.is_organic == @lots[sent.lot].is_organic
+    sent.is_organic == @lots[sent.lot].is_organic()
   }
 
   // Its carton numbers run on from the last that left the lot, whether to a buyer or into a step.
@@ -568,21 +568,22 @@ pub type LabelLoss = tipped_back(LateTipBack) | left_unlabeled(batch: LotId)
 // unless a marking has since made that source organic.
 pub fn Ledger.why_label_is_lost(self, id: LotId) -> LabelLoss? {
   require id < @lots.size
-  claim (result is none) == (@lots[id].label_lost_to is none)
+  claim (result is not none) == @lots[id].label.is_lost()
   claim if result is some(:tipped_back(tip)) {
     @late_tip_backs.has(tip) and keeps_label_from(@lots, tip, id)
   }
 
   claim if result is some(:left_unlabeled(batch)) {
-    @lots.get(batch)?.is_left_unlabeled == true
+    @lots.get(batch) is some(lot)
+      and lot.label.entered == :left_unlabeled
       and lineage.descends(@lots, id, batch)
       and every tip in @late_tip_backs { not keeps_label_from(@lots, tip, id) }
   }
 
-  taker = try @lots[id].label_lost_to
+  some(:taken_by(taker)) = @lots[id].label.last_change else return none
   above = lineage.marked(lineage.ancestors_of(@lots, id))
   causes = @late_tip_backs.filter(
-    tip => not @lots[tip.source].is_organic and @has_output_among(tip.batch, above)
+    tip => not @lots[tip.source].is_organic() and @has_output_among(tip.batch, above)
   )
   prove every tip in @late_tip_backs { causes.has(tip) == keeps_label_from(@lots, tip, id) }
   proof loss_has_a_cause(self, id)
@@ -590,7 +591,7 @@ pub fn Ledger.why_label_is_lost(self, id: LotId) -> LabelLoss? {
   if causes.first() is some(other) { return :tipped_back(other) }
 
   // It had its label from an earlier release's marking, which no new one gives back.
-  :left_unlabeled(try above.first_where(batch => @lots[batch].is_left_unlabeled))
+  :left_unlabeled(try above.first_where(batch => @lots[batch].label.was_left_unlabeled()))
 }
 
 // Whether one of these lots came out of the step that made the batch.
@@ -627,7 +628,7 @@ fn Ledger.consignment_of(self, shipment: Shipment, portion: Portion) -> Consignm
     grams: portion.grams,
     first_carton: @next_carton(portion.lot) else fail Refusal.not_boxed(portion.lot),
     cartons: @lots[portion.lot].cartons_in(portion.grams) else fail Refusal.not_boxed(portion.lot),
-    is_organic: @lots[portion.lot].is_organic,
+    is_organic: @lots[portion.lot].is_organic(),
   }
 }
 
@@ -691,14 +692,14 @@ fn has_fitting_outputs(step: Step) -> Bool {
   }
 }
 
-fn lot_from(step: Step, number: Size, output: Output, rank: Size) -> Lot {
+fn lot_from(step: Step, number: Size, output: Output, label: Label, rank: Size) -> Lot {
   Lot {
     rank,
     date: step.date,
     origin: :made(step.kind, number),
     inputs: step.inputs.map(input => Ingredient { lot: input.lot, grams: input.grams }),
     grade: output.grade,
-    is_organic: step.is_organic,
+    label,
     grams: output.grams,
     carton_grams: output.carton_grams,
   }

@@ -20,7 +20,7 @@ test "one conventional gram costs a blend its organic label" {
   mixed = Step { ..blend([(0, 999), (1, 1)], [1000]), is_organic: true }
   expect ledger.process(mixed) fails Refusal.not_organic(1)
   ledger.process(Step { ..blend([(0, 999)], [999]), is_organic: true })
-  expect ledger.lots[2].is_organic
+  expect ledger.lots[2].is_organic()
 }
 
 test "a step can only take fruit that's there" {
@@ -115,12 +115,14 @@ test "a conventional source takes the label from all that it reaches, by any lat
   }))
 
   ledger.tip_back_late(late(3, 5))
-  expect ledger.lots[2..].all(lot => lot.is_organic)
+  expect ledger.lots[2..].all(lot => lot.is_organic())
   ledger.ship(shipment(4, 1))
   ledger.tip_back_late(late(1, 2))
   ledger.ship(shipment(4, 1))
-  expect lineage.marked(ledger.lots.map(lot => lot.is_organic)) == [0, 6]
-  expect lineage.marked(ledger.lots.map(lot => lot.label_lost_to == late(1, 2))) == [2, 3, 4, 5]
+  expect lineage.marked(ledger.lots.map(lot => lot.is_organic())) == [0, 6]
+  expect lineage.marked(
+    ledger.lots.map(lot => lot.label.last_change == some(:taken_by(late(1, 2))))
+  ) == [2, 3, 4, 5]
   expect ledger.consignments.map(sent => sent.is_organic) == [true, false]
   expect ledger.process(Step {
     ..blend([(5, 1)], [1]),
@@ -129,7 +131,7 @@ test "a conventional source takes the label from all that it reaches, by any lat
 }
 
 fn organic_lots(ledger: Ledger) -> List<LotId> {
-  lineage.marked(ledger.lots.map(lot => lot.is_organic))
+  lineage.marked(ledger.lots.map(lot => lot.is_organic()))
 }
 
 test "a marking stops at a blend until its last conventional ingredient is marked too" {
@@ -198,10 +200,10 @@ test "cartons keep the label that they left with, as their lot gains it, loses i
   ledger.mark_organic(marking(2))
   ledger.ship(shipment(9, 100))
   ledger.tip_back_late(late(1, 9))
-  expect ledger.lots[9].label_lost_to == late(1, 9)
+  expect ledger.lots[9].label.last_change == some(:taken_by(late(1, 9)))
   ledger.ship(shipment(9, 100))
   ledger.mark_organic(marking(1))
-  expect ledger.lots[9].label_lost_to is none
+  expect not ledger.lots[9].label.is_lost()
   ledger.ship(shipment(9, 100))
   expect ledger.consignments.map(sent => sent.is_organic) == [false, true, false, true]
 }

@@ -1,5 +1,6 @@
 import time { Date }
-import ./records { BuyerId, Grade, GrowerId, LateTipBack, LotId, StepKind }
+import ./labels { Label }
+import ./records { BuyerId, Grade, GrowerId, LotId, StepKind }
 import ./weights { Grams, GramsOrZero }
 
 pub type Origin = delivered(grower: GrowerId, note: Text) | made(kind: StepKind, step: Size)
@@ -10,26 +11,20 @@ pub data Ingredient { lot: LotId, grams: GramsOrZero, is_late: Bool = false }
 // `inputs` is all that went into the step that made the lot, and is empty for a delivery. Nobody
 // can tell which apricot went where, so each output of a step descends from each of its inputs.
 // `rank` is the lot's place in an order that has each lot after all that went into it.
-// `label_lost_to` is set if the lot has been organic, and no longer is. `is_labeled_late` says that
-// it was entered without the label, and has had it from a marking. `is_left_unlabeled` says that
-// it was entered without the label by choice, since all its step's inputs were organic then.
 pub data Lot {
   rank: Size,
   date: Date,
   origin: Origin,
   inputs: List<Ingredient>,
   grade: Grade,
-  is_organic: Bool,
-  label_lost_to: LateTipBack? = none,
-  is_labeled_late: Bool = false,
-  is_left_unlabeled: Bool = false,
+  label: Label,
   grams: Grams,
   carton_grams: Grams?,
 }
 
 pub fn Lot.is_output_of(self, step: Size) -> Bool { @origin is :made(_, number) and number == step }
 
-pub fn Lot.has_had_label(self) -> Bool { @is_organic or @label_lost_to is not none }
+pub fn Lot.is_organic(self) -> Bool { @label.is_organic() }
 
 // Returns how many of the lot's cartons this weight fills, or none for loose fruit.
 pub fn Lot.cartons_in(self, grams: Int) -> Int? { grams / (try @carton_grams) }

@@ -26,7 +26,7 @@ pub spec fn as_made(lot: Lot) -> Made {
     date: lot.date,
     grower: if lot.origin is :delivered(grower, _) { grower } else { none },
     inputs: on_time(lot.inputs),
-    is_organic: (lot.is_organic or lot.label_lost_to is not none) and not lot.is_labeled_late,
+    is_organic: lot.label.entered == :organic,
     output: Output { grade: lot.grade, grams: lot.grams, carton_grams: lot.carton_grams },
   }
 }

@@ -70,9 +70,12 @@ pub data LateTipBack { batch: LotId, source: LotId, grams: Grams?, reason: Reaso
 pub fn LateTipBack.weighed_grams(self) -> GramsOrZero { @grams else 0 }
 
 // A delivery's lot is marked as organic after it was entered. `certificate` is the number that its
-// grower had then. Earlier releases saved markings with no `spares_unlabeled`, and those go on
-// labeling what was left unlabeled by choice, since later steps and shipments may rely on that.
+// grower had then. `spares_unlabeled` is true of every new marking.
 pub data Marking { lot: LotId, certificate: Text, reason: Reason, spares_unlabeled: Bool = false }
+
+// Whether an earlier release saved it. Such a marking goes on labeling what was left unlabeled by
+// choice, since later steps and shipments may rely on that.
+pub fn Marking.is_outdated(self) -> Bool { not @spares_unlabeled }
 
 // Each portion is a whole number of cartons. `reference` is an invoice's or a container's number.
 // `despite_hold` is as for a step.

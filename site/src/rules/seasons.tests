@@ -91,7 +91,7 @@ pub fn entry_for(register: Book, move: Move) -> Entry? {
     }
     :box(lot, despite_hold) => {
       id = try pick(stocked, lot)
-      :step(Step { ..boxing(id, 1, 100), is_organic: lots[id].is_organic, despite_hold })
+      :step(Step { ..boxing(id, 1, 100), is_organic: lots[id].is_organic(), despite_hold })
     }
     :write_off(lot) =>
       :step(Step { ..blend([(try pick(stocked, lot), 100)], [], loss: 100), kind: :write_off })
@@ -125,7 +125,7 @@ pub fn entry_for(register: Book, move: Move) -> Entry? {
       :marking(if move is :mark_organic(_) { marking(id) } else { outdated_marking(id) })
     }
     :leave_unlabeled(lot) =>
-      :step(blend([(try pick(stocked.filter(id => lots[id].is_organic), lot), 100)], [100]))
+      :step(blend([(try pick(stocked.filter(id => lots[id].is_organic()), lot), 100)], [100]))
   }
 }
 

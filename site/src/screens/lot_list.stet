@@ -27,7 +27,7 @@ fn row_for(id: LotId) -> Row {
     id,
     code: words.code(store.current, id),
     title: words.lot_title(store.current, id),
-    label: if lot.is_organic { "Organic" } else { "Conventional" },
+    label: if lot.is_organic() { "Organic" } else { "Conventional" },
     date: lot.date,
     grams: lot.grams,
     stock,
@@ -58,7 +58,7 @@ view LotList() at "/lots" in Shell {
     view cell(row, field) {
       match field {
         "code" => <LotLink id={row.id}/>
-        "label" if store.lots[row.id].is_organic => <OrganicBadge/>
+        "label" if store.lots[row.id].is_organic() => <OrganicBadge/>
         "grams" => "{kg(row.grams)}"
         "stock" => "{kg(row.stock)}"
         "status" if row.stock > 0 and store.held[row.id] => <HoldBadge/>

@@ -86,8 +86,8 @@ view LotHeader(id: LotId) {
       <h1>"Lot {@code}"</h1>
       <p class="row">
         "{words.lot_title(store.current, id)} · {@lot.date}"
-        if @lot.is_organic { <OrganicBadge/> }
-        if @lot.label_lost_to is not none { <span class="badge warning">"No longer organic"</span> }
+        if @lot.is_organic() { <OrganicBadge/> }
+        if @lot.label.is_lost() { <span class="badge warning">"No longer organic"</span> }
         if store.held[id] { <HoldBadge/> }
       </p>
     </hgroup>
@@ -114,7 +114,7 @@ view LotActions(id: LotId) {
     if store.lots[id].origin is :made(_, _) {
       <a class="button" href="/record/late?lot={@number}">"A late tip back"</a>
     }
-    if store.lots[id].origin is :delivered(grower, _) and not store.lots[id].is_organic {
+    if store.lots[id].origin is :delivered(grower, _) and not store.lots[id].is_organic() {
       <MarkButton id={id} grower={grower}/>
     }
     <a class="button" href="/record/test?lot={@number}">

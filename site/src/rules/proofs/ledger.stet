@@ -14,41 +14,43 @@ spec fn is_reach_of(lots: [Lot], step: Size, marks: [Bool]) -> Bool {
 spec fn is_mixed(before: Lot, after: Lot, tip: LateTipBack, step: Size, is_tainted: Bool) -> Bool {
   added = Ingredient { lot: tip.source, grams: tip.grams else 0, is_late: true }
   after.inputs == (if before.is_output_of(step) { before.inputs + [added] } else { before.inputs })
-    and after.is_organic == (before.is_organic and not is_tainted)
-    and after.label_lost_to
-      == (if before.is_organic and is_tainted { some(tip) } else { before.label_lost_to })
-    and after.is_labeled_late == before.is_labeled_late
-    and after.is_left_unlabeled == before.is_left_unlabeled
-    and after.date == before.date
-    and after.origin == before.origin
-    and after.grade == before.grade
-    and after.grams == before.grams
-    and after.carton_grams == before.carton_grams
+    and after.label.entered == before.label.entered
+    and after.label.last_change
+      == (if before.is_organic() and is_tainted {
+        some(:taken_by(tip))
+      } else {
+        before.label.last_change
+      })
+    and after == Lot { ..before, rank: after.rank, inputs: after.inputs, label: after.label }
 }
 
 // Whether the late tip back put fruit that isn't organic into the lot.
 spec fn keeps_label_from(lots: [Lot], tip: LateTipBack, id: Int) -> Bool {
-  lots.get(tip.source)?.is_organic == false and is_downstream(lots, id, tip.batch)
+  lots.get(tip.source) is some(source)
+    and not source.is_organic()
+    and is_downstream(lots, id, tip.batch)
 }
 
 // Going back by ingredients that have lost their labels too always ends at a late one, or at a
 // batch that was left unlabeled.
 proof fn loss_has_a_cause(ledger: Ledger, id: Int) {
-  require 0 <= id < ledger.lots.size and ledger.lots[id].label_lost_to is not none
-  claim is_kept_unlabeled(ledger.lots, id)
+  require 0 <= id < ledger.lots.size and ledger.lots[id].label.is_lost()
+  claim contains_left_unlabeled(ledger.lots, id)
     or any tip in ledger.late_tip_backs { keeps_label_from(ledger.lots, tip, id) }
   decreases ledger.lots[id].rank
 
-  if ledger.lots[id].inputs.first_where(each => not ledger.lots[each.lot].is_organic) is some(input)
+  if ledger.lots[id].inputs.first_where(each => not ledger.lots[each.lot].is_organic())
+        is some(input)
       and not input.is_late {
     loss_has_a_cause(ledger, input.lot)
   }
 }
 
-// What a marking makes of a lot that it reaches.
-spec fn with_label(lot: Lot) -> Lot {
-  is_labeled_late = lot.is_labeled_late or not lot.has_had_label()
-  Lot { ..lot, is_organic: true, label_lost_to: none, is_labeled_late }
+// Whether this is what a marking makes of a lot that it reaches.
+spec fn is_given_label(before: Lot, after: Lot) -> Bool {
+  after.label.entered == before.label.entered
+    and after.label.last_change == some(:given)
+    and after == Lot { ..before, label: after.label }
 }
 
 proof fn markings_still_reach(earlier: [Lot], later: [Lot], markings: [Marking]) {
@@ -62,11 +64,11 @@ proof fn markings_still_reach(earlier: [Lot], later: [Lot], markings: [Marking])
   }
 }
 
-proof fn stay_kept_unlabeled(earlier: [Lot], later: [Lot]) {
+proof fn still_contain_left_unlabeled(earlier: [Lot], later: [Lot]) {
   require lineage.keeps_inputs(earlier, later) and lineage.are_in_order(later)
-  require every id, lot in earlier { later[id].is_left_unlabeled == lot.is_left_unlabeled }
+  require every id, lot in earlier { later[id].label.entered == lot.label.entered }
   claim every id in 0..earlier.size {
-    if is_kept_unlabeled(earlier, id) { is_kept_unlabeled(later, id) }
+    if contains_left_unlabeled(earlier, id) { contains_left_unlabeled(later, id) }
   }
 
   prove every id in 0..earlier.size {
