@@ -16,6 +16,7 @@ import ./postings {
 import ./records { Buyer, BuyerId, Delivery, Grower, LotId, Marking }
 import ./refusals { Refusal }
 
+part book/past_holds
 part proofs/book
 
 pub type Book {
@@ -159,150 +160,6 @@ pub fn Book.record(edit self, entry: Entry) {
   }
 
   @apply(entry)
-}
-
-pub spec fn Book.is_held(self, id: Int) -> Bool {
-  any inquiry in @inquiries { is_held_by(@ledger.lots, inquiry, id) }
-}
-
-// Marks each lot that's on hold. Holds aren't stored, so they reach lots that are made later too.
-pub fn Book.held(self) -> List<Bool> {
-  claim result.size == @ledger.lots.size
-  claim every id in 0..result.size { result[id] == @is_held(id) }
-
-  // A hold reaches every descendant, however small the share that went into it.
-  claim every id in 0..result.size {
-    every ancestor in 0..result.size {
-      if result[ancestor] and descends(@ledger.lots, id, ancestor) { result[id] }
-    }
-  }
-
-  var held = List.filled(@ledger.lots.size, false)
-  for inquiry in @inquiries {
-    if not inquiry.is_open() { continue }
-    more = holds.held_by(@ledger.lots, inquiry)
-    held = List.filled_by(held.size, id => held[id] or more[id])
-  }
-
-  held
-}
-
-// Marks each entry that moved held fruit without saying so. `record` refuses those, but a backup
-// may have them.
-pub fn Book.breaches(self) -> List<Bool> {
-  claim result.size == @entries.size
-  claim if @reads_back() {
-    every at in 0..@entries.size { result[at] == is_breach(@entries, at) }
-  }
-
-  took_held = @took_held()
-  List.filled_by(@entries.size, at => took_held[at] and @entries[at] is not :late_tip_back(_))
-}
-
-// Marks each breach, and each late tip back from a lot that was held at the time.
-fn Book.took_held(self) -> List<Bool> {
-  claim result.size == @entries.size
-  claim if @reads_back() {
-    every at in 0..@entries.size {
-      result[at] == (is_breach(@entries, at) or is_late_from_held(@entries, at))
-    }
-  }
-
-  // `held` has what each failed test held at the time. Most tests pass, and aren't in it.
-  var before = Book(), held = Map<InquiryId, List<Bool>>(), found = List<Bool>()
-  for at, entry in @entries {
-    invariant before.entries == @entries[..at] and before.reads_back() and before.has_holds(held)
-    invariant found.size == at
-    invariant if @reads_back() {
-      every done in 0..at {
-        found[done] == (is_breach(@entries, done) or is_late_from_held(@entries, done))
-      }
-    }
-
-    found.push(
-      if entry is :late_tip_back(tip) {
-        is_marked(held, tip.source)
-      } else {
-        entry.needs_free().any(portion => is_marked(held, portion.lot))
-      }
-    )
-    prove every id in 0..before.ledger.lots.size { is_marked(held, id) == before.is_held(id) }
-    before.follow(entry, edit held)
-  }
-
-  found
-}
-
-fn is_marked(held: Map<InquiryId, List<Bool>>, id: LotId) -> Bool {
-  held.any((_, marks) => marks.get(id) == true)
-}
-
-// Whether `held` has just what each failed test holds.
-spec fn Book.has_holds(self, held: Map<InquiryId, List<Bool>>) -> Bool {
-  (every id, inquiry in @inquiries { held.has(id) or not inquiry.test.has_failed })
-    and every id, marks in held {
-      id < @inquiries.size and holds.marks_held(@ledger.lots, @inquiries[id], marks)
-    }
-}
-
-// Takes an entry that's being read back, and works out again only the holds that it can change.
-fn Book.follow(edit self, entry: Entry, edit held: Map<InquiryId, List<Bool>>) {
-  proved require @has_holds(held)
-  claim applied(old self, entry) == self and @has_holds(held)
-
-  spec earlier = @ledger.lots
-  @apply(entry) catch _ { panic("a book's own entries read back") }
-  match entry {
-    :lab_test(lab_test) if lab_test.has_failed =>
-      held[@inquiries.size - 1] = holds.held_by(@ledger.lots, Inquiry { test: lab_test })
-    :rule_out(id, _, _) | :suspect_again(id, _, _) | :withdraw(id, _) =>
-      held[id] = holds.held_by(@ledger.lots, @inquiries[id])
-    :late_tip_back(_) => for id, edit marks in held {
-      marks = holds.held_by(@ledger.lots, @inquiries[id])
-    }
-    :delivery(_) | :step(_) => for id, edit marks in held {
-      holds.mark_new_lots(proof_only(earlier), @ledger.lots, @inquiries[id], edit marks)
-    }
-    else => {}
-  }
-}
-
-// Whether striking out the last entry could free stock, or take cartons out of a recall.
-pub fn Book.needs_reason_to_strike(self) -> Bool {
-  last = @entries.last() else return false
-  match last {
-    :lab_test(lab_test) => lab_test.has_failed
-    :suspect_again(_, _, _) | :late_tip_back(_) => true
-    else => @under_hold().last() == true
-  }
-}
-
-// Marks each entry that was recorded under a hold, whether or not it says so.
-pub fn Book.under_hold(self) -> List<Bool> {
-  claim result.size == @entries.size
-  claim if @reads_back() {
-    every at, entry in @entries {
-      result[at]
-        == (entry.is_despite_hold() or is_breach(@entries, at) or is_late_from_held(@entries, at))
-    }
-  }
-
-  took_held = @took_held()
-  List.filled_by(@entries.size, at => @entries[at].is_despite_hold() or took_held[at])
-}
-
-// Whether this entry would have been refused for a hold, by the book as it then stood.
-pub spec fn is_breach(saved: [Entry], at: Int) -> Bool {
-  require 0 <= at < saved.size
-
-  replayed(saved[..at]) is some(before) and breaks_a_hold(before, saved[at])
-}
-
-// Whether this entry is a late tip back whose source was held, by the book as it then stood.
-pub spec fn is_late_from_held(saved: [Entry], at: Int) -> Bool {
-  require 0 <= at < saved.size
-
-  replayed(saved[..at]) is some(before) and tips_back_held(before, saved[at])
 }
 
 fn Book.apply(edit self, entry: Entry) {
@@ -472,4 +329,30 @@ fn Book.withdraw(edit self, id: InquiryId, reason: Reason) {
 
 fn Book.check_open(self, id: InquiryId) {
   if id >= @inquiries.size or not @inquiries[id].is_open() { fail Refusal.no_open_inquiry }
+}
+
+pub spec fn Book.is_held(self, id: Int) -> Bool {
+  any inquiry in @inquiries { is_held_by(@ledger.lots, inquiry, id) }
+}
+
+// Marks each lot that's on hold. Holds aren't stored, so they reach lots that are made later too.
+pub fn Book.held(self) -> List<Bool> {
+  claim result.size == @ledger.lots.size
+  claim every id in 0..result.size { result[id] == @is_held(id) }
+
+  // A hold reaches every descendant, however small the share that went into it.
+  claim every id in 0..result.size {
+    every ancestor in 0..result.size {
+      if result[ancestor] and descends(@ledger.lots, id, ancestor) { result[id] }
+    }
+  }
+
+  var held = List.filled(@ledger.lots.size, false)
+  for inquiry in @inquiries {
+    if not inquiry.is_open() { continue }
+    more = holds.held_by(@ledger.lots, inquiry)
+    held = List.filled_by(held.size, id => held[id] or more[id])
+  }
+
+  held
 }
