@@ -115,11 +115,11 @@ pub fn latest(register: Book, mark: DecimalMark) -> Text {
 
 // Warns of the entries that only an edit by hand or a wrong clock could have put in a book.
 pub fn doubts(register: Book, today: Date) -> List<Text> {
-  unmarked = register.breaches().count(is_breach => is_breach)
+  breaches = register.breaches().count(is_breach => is_breach)
   to_come = register.entries.count(entry => date_and_remark(entry).0 is some(date) and date > today)
   var warnings = List<Text>()
-  if unmarked > 0 {
-    warnings.push("{unmarked.with_noun("entry", "entries")} moved held fruit without saying so.")
+  if breaches > 0 {
+    warnings.push("{breaches.with_noun("entry", "entries")} moved held fruit without saying so.")
   }
 
   if to_come > 0 {

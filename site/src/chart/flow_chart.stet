@@ -16,7 +16,7 @@ const most_lots_drawn = 400
 // A card that's drawn this many pixels wide can be read.
 const readable_width = 120.0
 
-// The chart for a screen that also lists its lots. The marks are as for `graph.draw`.
+// The chart for a screen that also lists its lots. The flags are as for `graph.draw`.
 pub view TraceChart(
   shown: [Bool],
   shipped: [Bool],

@@ -16,7 +16,7 @@ pub data Graph { cards: List<Card>, ribbons: List<Ribbon>, width: Int, height: I
 const thinnest = 2.5
 const thickest = 20.0
 
-// Draws the lots that are `shown`, and the buyers of those that are also marked in `shipped`.
+// Draws the lots that are `shown`, and the buyers of those that are also flagged in `shipped`.
 pub fn draw(ledger: Ledger, shown: [Bool], shipped: [Bool]) -> Graph {
   var places = Map<Node, Size>(), flows = Map<(Node, Node), Int>(), cartons = Map<Node, Int>()
   for id in lineage.in_order(ledger.lots) {
@@ -121,6 +121,6 @@ pub fn Spotlight.lights(self, ends: [Node]) -> Bool {
   ends.all(end => @upstream.has(end)) or ends.all(end => @downstream.has(end))
 }
 
-fn add_lots(edit nodes: Set<Node>, marks: [Bool]) {
-  for id in lineage.marked(marks) { nodes.add(:lot(id)) }
+fn add_lots(edit nodes: Set<Node>, flags: [Bool]) {
+  for id in lineage.flagged(flags) { nodes.add(:lot(id)) }
 }

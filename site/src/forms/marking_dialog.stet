@@ -45,8 +45,8 @@ view Preview(lot: LotId, certificate: Str) {
   live labeled = store.ledger.labeled_by_marking(lot)
   live below = lineage.descendants_of(store.ledger.lots, lot)
   live has_unlabeled = store.ledger.containing_left_unlabeled()
-  live unlabeled = lineage.marked(@below).count(id => @has_unlabeled[id])
-  live others = lineage.marked(@below).size - @labeled.size - @unlabeled
+  live unlabeled = lineage.flagged(@below).count(id => @has_unlabeled[id])
+  live others = lineage.flagged(@below).size - @labeled.size - @unlabeled
   live batches = store.ledger.left_unlabeled_in(@below)
 
   <p>

@@ -3,7 +3,7 @@ import ../rules/book { Book }
 import ../rules/holds { RecallLine, Trail, explains, is_held_by, is_suspect }
 import ../rules/lab { Inquiry, InquiryId, Reason, RuledOut }
 import ../rules/ledger { Ledger }
-import ../rules/lineage { descends, marked }
+import ../rules/lineage { descends, flagged }
 import ../rules/records { BuyerId, LotId }
 import ../rules/shares { Share }
 import ../rules/standing { Standing }
@@ -49,7 +49,7 @@ pub fn all_open(register: Book) -> List<Report> {
     }
   }
 
-  marked(register.inquiries.map(inquiry => inquiry.is_open())).map(id => Report(register, id))
+  flagged(register.inquiries.map(inquiry => inquiry.is_open())).map(id => Report(register, id))
 }
 
 pub fn Report.of(account: Ledger, id: InquiryId, inquiry: Inquiry) -> Report {
@@ -62,7 +62,7 @@ pub fn Report.of(account: Ledger, id: InquiryId, inquiry: Inquiry) -> Report {
     held: holds.held_by(lots, inquiry),
     standings: standing.in_inquiry(lots, inquiry),
     shares: shares.of_source(lots, tested),
-    sources: marked(lineage.ancestors_of(lots, tested)).filter(lot => lot != tested),
+    sources: flagged(lineage.ancestors_of(lots, tested)).filter(lot => lot != tested),
     lines: holds.recall(lots, account.consignments, inquiry),
   }
 }
@@ -109,7 +109,7 @@ pub fn Report.freed_by(self, account: Ledger, source: LotId, reason: Reason) -> 
   }
 
   still_held = holds.held_by(account.lots, narrowed)
-  marked(@held).filter(lot => not still_held[lot])
+  flagged(@held).filter(lot => not still_held[lot])
 }
 
 pub fn Report.has_told(self, lines: [RecallLine]) -> Bool {

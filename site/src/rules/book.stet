@@ -335,7 +335,7 @@ pub spec fn Book.is_held(self, id: Int) -> Bool {
   any inquiry in @inquiries { is_held_by(@ledger.lots, inquiry, id) }
 }
 
-// Marks each lot that's on hold. Holds aren't stored, so they reach lots that are made later too.
+// Flags each lot that's on hold. Holds aren't stored, so they reach lots that are made later too.
 pub fn Book.held(self) -> List<Bool> {
   claim result.size == @ledger.lots.size
   claim every id in 0..result.size { result[id] == @is_held(id) }

@@ -2,7 +2,7 @@ import ./fixtures {
   august, blend, delivery, failed_test, family_book, late, marking, outdated_marking, reason,
   shipment,
 }
-import ./lineage { marked }
+import ./lineage { flagged }
 import ./records { LateTipBack, Shipment, Step }
 import ./seasons { Move, Round, certifying, entry_for, opening, with_markings }
 
@@ -27,7 +27,7 @@ test "a step that's written down after the test carries the hold to its outputs"
   var book = family_book()
   book.record(:lab_test(failed_test(0)))
   book.record(:step(Step { ..blend([(2, 9), (3, 1)], [10]), despite_hold: true }))
-  expect marked(book.held()) == [0, 3, 4, 5, 6, 7, 10]
+  expect flagged(book.held()) == [0, 3, 4, 5, 6, 7, 10]
 }
 
 test "a lot that two tests hold stays held when one is withdrawn" {
@@ -35,7 +35,7 @@ test "a lot that two tests hold stays held when one is withdrawn" {
   book.record(:lab_test(failed_test(0)))
   book.record(:lab_test(failed_test(1)))
   book.record(:withdraw(0, reason()))
-  expect marked(book.held()) == [1, 5, 6, 8]
+  expect flagged(book.held()) == [1, 5, 6, 8]
   expect book.record(:withdraw(0, reason())) fails Refusal.no_open_inquiry
 }
 
@@ -43,7 +43,7 @@ test "a later pass doesn't lift a hold" {
   var book = family_book()
   book.record(:lab_test(failed_test(2)))
   book.record(:lab_test(LabTest { ..failed_test(2), has_failed: false }))
-  expect marked(book.held()) == [2, 9]
+  expect flagged(book.held()) == [2, 9]
 }
 
 test "only a possible source can be ruled out, for a reason, and it can be suspected again" {
@@ -53,9 +53,9 @@ test "only a possible source can be ruled out, for a reason, and it can be suspe
   expect book.record(:rule_out(0, 1, reason())) fails Refusal.not_a_source
   expect book.record(:rule_out(0, 2, Reason { ..reason(), text: " " })) fails Refusal.blank_reason
   book.record(:rule_out(0, 2, reason()))
-  expect marked(book.held()) == [9]
+  expect flagged(book.held()) == [9]
   book.record(:suspect_again(0, 2, august(22)))
-  expect marked(book.held()) == [2, 9]
+  expect flagged(book.held()) == [2, 9]
 }
 
 test "an entry has to fit what's in the book already" {
@@ -98,11 +98,11 @@ test "a late tip back widens a hold forward and back, and leaves what was ruled 
   var book = family_book()
   book.record(:lab_test(failed_test(7)))
   book.record(:rule_out(0, 0, reason()))
-  expect marked(book.held()) == [4, 7]
+  expect flagged(book.held()) == [4, 7]
   book.record(:late_tip_back(late(7, 8, grams: 100)))
-  expect marked(book.held()) == [4, 7, 8]
+  expect flagged(book.held()) == [4, 7, 8]
   book.record(:late_tip_back(late(9, 7)))
-  expect marked(book.held()) == [2, 4, 7, 8, 9]
+  expect flagged(book.held()) == [2, 4, 7, 8, 9]
 }
 
 test "a late tip back needs a reason, and so does striking it out" {
@@ -196,7 +196,7 @@ test "a marking needs its own grower's certificate, and a reason" {
   book.record(:marking(marking(2)))
   expect not book.needs_reason_to_strike()
   book.record(:amend_grower(0, Grower { name: "Ayşe" }))
-  expect marked(Book.replay(book.entries).ledger.lots.map(lot => lot.is_organic())) == [2, 9]
+  expect flagged(Book.replay(book.entries).ledger.lots.map(lot => lot.is_organic())) == [2, 9]
 }
 
 test "an outdated marking is read from a saved book, but can't be recorded" {
@@ -241,7 +241,7 @@ test "labels match a plain model, however markings and late tip backs are mixed"
     book.apply(entry)
     add_kin(edit family, entry)
     relabel(edit labels, edit left_unlabeled, family, entry)
-    for id in marked(labels) { ever.add(id) }
+    for id in flagged(labels) { ever.add(id) }
     expect book.ledger.lots.map(lot => lot.is_organic()) == labels
     expect book.ledger.lots.map(lot => lot.label.is_lost())
       == List.filled_by(labels.size, id => ever.has(id) and not labels[id])

@@ -81,10 +81,10 @@ pub proof fn comes_by_an_input(earlier: [Lot], later: [Lot], inquiry: Inquiry, i
   lineage.ancestor_comes_first(earlier, inquiry.test.lot, id)
 }
 
-// Whether just the lots that the test holds are marked.
-pub spec fn marks_held(lots: [Lot], inquiry: Inquiry, marks: [Bool]) -> Bool {
-  marks.size == lots.size
-    and every id in 0..lots.size { marks[id] == is_held_by(lots, inquiry, id) }
+// Whether just the lots that the test holds are flagged.
+pub spec fn flags_just_held(lots: [Lot], inquiry: Inquiry, flags: [Bool]) -> Bool {
+  flags.size == lots.size
+    and every id in 0..lots.size { flags[id] == is_held_by(lots, inquiry, id) }
 }
 
 pub spec fn clears_nothing(before: Inquiry, after: Inquiry) -> Bool {
@@ -133,15 +133,15 @@ pub fn held_by(lots: [Lot], inquiry: Inquiry) -> List<Bool> {
 }
 
 // Carries what a test held among the `earlier` lots on to those that have been made since.
-pub fn mark_new_lots(
+pub fn flag_new_lots(
   earlier: ProofOnly<List<Lot>>,
   lots: [Lot],
   inquiry: Inquiry,
   edit held: List<Bool>,
 ) {
   proved require are_in_order(earlier) and are_in_order(lots) and earlier.is_prefix_of(lots)
-  proved require inquiry.test.lot < earlier.size and marks_held(earlier, inquiry, held)
-  claim marks_held(lots, inquiry, held)
+  proved require inquiry.test.lot < earlier.size and flags_just_held(earlier, inquiry, held)
+  claim flags_just_held(lots, inquiry, held)
 
   prove every id in 0..held.size { held[id] == is_held_by(lots, inquiry, id) } by {
     is_settled(earlier, lots, inquiry, id)

@@ -1,6 +1,6 @@
 import ./fixtures { failed_test, family, late, reason, shipment }
 import ./lab { LabTest, RuledOut }
-import ./lineage { marked }
+import ./lineage { flagged }
 
 fn inquiry_into(lot: LotId, ruled_out: [Int] = []) -> Inquiry {
   Inquiry {
@@ -9,7 +9,7 @@ fn inquiry_into(lot: LotId, ruled_out: [Int] = []) -> Inquiry {
   }
 }
 
-fn held_lots(inquiry: Inquiry) -> List<Int> { marked(held_by(family().lots, inquiry)) }
+fn held_lots(inquiry: Inquiry) -> List<Int> { flagged(held_by(family().lots, inquiry)) }
 
 test "a failed blend holds its descendants, its sources and theirs" {
   expect held_lots(inquiry_into(5)) == [0, 1, 3, 4, 5, 6, 7, 8]

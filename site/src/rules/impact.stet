@@ -1,6 +1,6 @@
 // What a late tip back changes, so that its form can say so first.
 import ./book { Book }
-import ./lineage { marked }
+import ./lineage { flagged }
 
 // Stock and cartons count only if no test held them before.
 pub data Impact { grams_held: Int, cartons_recalled: Int, labels_lost: Int }
@@ -22,7 +22,7 @@ pub fn Impact.between(before: Book, after: Book) -> Impact {
 
   (was_held, is_held) = (before.held(), after.held())
   newly_held = List.filled_by(is_held.size, id => is_held[id] and not was_held[id])
-  were_organic = marked(before.ledger.lots.map(lot => lot.is_organic()))
+  were_organic = flagged(before.ledger.lots.map(lot => lot.is_organic()))
   Impact {
     grams_held: after.ledger.stock_of(newly_held),
     cartons_recalled: after.ledger.consignments

@@ -1,4 +1,5 @@
 // Which lots went into which. Nothing here looks at a weight, so a gram counts as much as a tonne.
+// A set of lots is a list of flags, with one for each lot.
 import ./lots { Lot }
 import ./records { LotId }
 
@@ -57,10 +58,10 @@ pub fn in_order(lots: [Lot]) -> List<LotId> {
   order
 }
 
-// Returns new ranks, which put the marked lots after all the others and keep the order otherwise.
-pub fn ranks_with_last(lots: [Lot], marks: [Bool]) -> List<Size> {
+// Returns new ranks, which put the flagged lots after all the others and keep the order otherwise.
+pub fn ranks_with_last(lots: [Lot], flags: [Bool]) -> List<Size> {
   proved require have_own_ranks(lots)
-  require marks.size == lots.size
+  require flags.size == lots.size
   claim result.size == lots.size
   claim every id, rank in result {
     rank < lots.size and every other in 0..id { result[other] != rank }
@@ -68,13 +69,13 @@ pub fn ranks_with_last(lots: [Lot], marks: [Bool]) -> List<Size> {
 
   claim every lower in 0..lots.size {
     every higher in 0..lots.size {
-      is_kept_below = marks[lower] == marks[higher] and lots[lower].rank < lots[higher].rank
-      if is_kept_below or (marks[higher] and not marks[lower]) { result[lower] < result[higher] }
+      is_kept_below = flags[lower] == flags[higher] and lots[lower].rank < lots[higher].rank
+      if is_kept_below or (flags[higher] and not flags[lower]) { result[lower] < result[higher] }
     }
   }
 
   var order: List<LotId> = List.filled_by(lots.size, id => id)
-  order.sort_by(id => lots[id].rank + if marks[id] { lots.size } else { 0 })
+  order.sort_by(id => lots[id].rank + if flags[id] { lots.size } else { 0 })
   var ranks = List<Size>.filled(lots.size, 0)
   for rank, id in order { ranks[id] = rank }
   ranks
@@ -87,7 +88,7 @@ pub spec fn is_path(lots: [Lot], path: [LotId], from: Int, to: Int) -> Bool {
   }
 }
 
-// Marks each lot that descends from one of the marked `roots`.
+// Flags each lot that descends from one of the flagged `roots`.
 pub fn descendants(lots: [Lot], roots: [Bool]) -> List<Bool> {
   proved require are_in_order(lots)
   require roots.size == lots.size
@@ -96,18 +97,18 @@ pub fn descendants(lots: [Lot], roots: [Bool]) -> List<Bool> {
     result[id] == any root in 0..lots.size { roots[root] and descends(lots, id, root) }
   }
 
-  var marks: List<Bool> = copy roots
+  var flags: List<Bool> = copy roots
   for rank, id in in_order(lots) {
-    invariant marks.size == lots.size and every other in 0..lots.size {
+    invariant flags.size == lots.size and every other in 0..lots.size {
       is_reached = any root in 0..lots.size { roots[root] and descends(lots, other, root) }
-      (not roots[other] or marks[other])
-        and if marks[other] { is_reached } else { not is_reached or lots[other].rank >= rank }
+      (not roots[other] or flags[other])
+        and if flags[other] { is_reached } else { not is_reached or lots[other].rank >= rank }
     }
 
-    if lots[id].inputs.any(input => marks[input.lot]) { marks[id] = true }
+    if lots[id].inputs.any(input => flags[input.lot]) { flags[id] = true }
   }
 
-  marks
+  flags
 }
 
 pub fn descendants_of(lots: [Lot], root: LotId) -> List<Bool> {
@@ -119,7 +120,7 @@ pub fn descendants_of(lots: [Lot], root: LotId) -> List<Bool> {
   descendants(lots, List.filled_by(lots.size, id => id == root))
 }
 
-// Marks each lot that one of the marked `leaves` descends from.
+// Flags each lot that one of the flagged `leaves` descends from.
 pub fn ancestors(lots: [Lot], leaves: [Bool]) -> List<Bool> {
   proved require are_in_order(lots)
   require leaves.size == lots.size
@@ -128,19 +129,20 @@ pub fn ancestors(lots: [Lot], leaves: [Bool]) -> List<Bool> {
     result[id] == any leaf in 0..lots.size { leaves[leaf] and descends(lots, leaf, id) }
   }
 
-  var marks: List<Bool> = copy leaves
+  var flags: List<Bool> = copy leaves
   order = in_order(lots)
   for rank in reverse 0..lots.size {
-    invariant marks.size == lots.size and every other in 0..lots.size {
+    invariant flags.size == lots.size and every other in 0..lots.size {
       is_reached = any leaf in 0..lots.size { leaves[leaf] and descends(lots, leaf, other) }
-      if marks[other] { is_reached } else { not leaves[other] }
+      if flags[other] { is_reached } else { not leaves[other] }
     }
 
-    // No ancestor is missed, since each marked lot that the loop has passed has its inputs marked.
-    invariant has_parents_marked(lots, marks, rank)
+    // No ancestor is missed, since each flagged lot that the loop has passed has its inputs
+    // flagged.
+    invariant has_parents_flagged(lots, flags, rank)
 
     id = order[rank]
-    if not marks[id] { continue }
+    if not flags[id] { continue }
     prove every leaf in 0..lots.size {
       every input in lots[id].inputs {
         if descends(lots, leaf, id) { descends(lots, leaf, input.lot) }
@@ -149,20 +151,20 @@ pub fn ancestors(lots: [Lot], leaves: [Bool]) -> List<Bool> {
       if descends(lots, leaf, id) { descent_is_transitive(lots, leaf, id, input.lot) }
     }
 
-    mark_inputs(edit marks, lots[id])
+    flag_inputs(edit flags, lots[id])
   }
 
   prove every leaf in 0..lots.size {
     every id in 0..lots.size {
-      if leaves[leaf] and descends(lots, leaf, id) { marks[id] }
+      if leaves[leaf] and descends(lots, leaf, id) { flags[id] }
     }
   } by {
     if leaves[leaf] and descends(lots, leaf, id) {
-      marks_reach_every_ancestor(lots, marks, leaf, id)
+      flags_reach_every_ancestor(lots, flags, leaf, id)
     }
   }
 
-  marks
+  flags
 }
 
 pub fn ancestors_of(lots: [Lot], leaf: LotId) -> List<Bool> {
@@ -174,23 +176,23 @@ pub fn ancestors_of(lots: [Lot], leaf: LotId) -> List<Bool> {
   ancestors(lots, List.filled_by(lots.size, id => id == leaf))
 }
 
-fn mark_inputs(edit marks: List<Bool>, lot: Lot) {
-  claim marks.size == old marks.size
-  claim every id in 0..marks.size {
-    marks[id] == ((old marks)[id] or any input in lot.inputs { input.lot == id })
+fn flag_inputs(edit flags: List<Bool>, lot: Lot) {
+  claim flags.size == old flags.size
+  claim every id in 0..flags.size {
+    flags[id] == ((old flags)[id] or any input in lot.inputs { input.lot == id })
   }
 
-  for input in lot.inputs { marks[input.lot] = true }
+  for input in lot.inputs { flags[input.lot] = true }
 }
 
-pub fn marked(marks: [Bool]) -> List<LotId> {
-  // It has each marked lot, once and in order, and no other.
-  claim every id: LotId { result.has(id) == (id < marks.size and marks[id]) }
-  claim result == range_list(0, marks.size).filter(id => marks[id])
+pub fn flagged(flags: [Bool]) -> List<LotId> {
+  // It has each flagged lot, once and in order, and no other.
+  claim every id: LotId { result.has(id) == (id < flags.size and flags[id]) }
+  claim result == range_list(0, flags.size).filter(id => flags[id])
 
   var ids = List<LotId>()
-  for id, is_marked in marks {
-    if is_marked { ids.push(id) }
+  for id, is_flagged in flags {
+    if is_flagged { ids.push(id) }
   }
 
   ids
@@ -216,10 +218,10 @@ pub fn path(lots: [Lot], from: LotId, to: LotId) -> List<LotId> {
 
 // The rest of this file is only for the proofs.
 
-spec fn has_parents_marked(lots: [Lot], marks: [Bool], from: Int) -> Bool {
-  marks.size == lots.size and every id in 0..lots.size {
-    if lots[id].rank >= from and marks[id] {
-      every input in lots[id].inputs { input.lot < lots.size and marks[input.lot] }
+spec fn has_parents_flagged(lots: [Lot], flags: [Bool], from: Int) -> Bool {
+  flags.size == lots.size and every id in 0..lots.size {
+    if lots[id].rank >= from and flags[id] {
+      every input in lots[id].inputs { input.lot < lots.size and flags[input.lot] }
     }
   }
 }
@@ -281,14 +283,14 @@ pub proof fn ancestor_comes_first(lots: [Lot], id: Int, ancestor: Int) {
   }
 }
 
-proof fn marks_reach_every_ancestor(lots: [Lot], marks: [Bool], id: Int, ancestor: Int) {
-  require has_parents_marked(lots, marks, 0) and 0 <= id < lots.size and marks[id]
+proof fn flags_reach_every_ancestor(lots: [Lot], flags: [Bool], id: Int, ancestor: Int) {
+  require has_parents_flagged(lots, flags, 0) and 0 <= id < lots.size and flags[id]
   require descends(lots, id, ancestor)
-  claim 0 <= ancestor < lots.size and marks[ancestor]
+  claim 0 <= ancestor < lots.size and flags[ancestor]
   decreases rank_of(lots, id)
 
   if id != ancestor {
-    marks_reach_every_ancestor(lots, marks, parent_toward(lots, id, ancestor), ancestor)
+    flags_reach_every_ancestor(lots, flags, parent_toward(lots, id, ancestor), ancestor)
   }
 }
 

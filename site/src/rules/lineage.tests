@@ -2,13 +2,13 @@ import ./fixtures { family }
 import ./lots { Ingredient }
 
 test "descendants include a lot that got a single gram" {
-  expect marked(descendants_of(family().lots, 0)) == [0, 3, 4, 5, 6, 7]
-  expect marked(descendants_of(family().lots, 9)) == [9]
+  expect flagged(descendants_of(family().lots, 0)) == [0, 3, 4, 5, 6, 7]
+  expect flagged(descendants_of(family().lots, 9)) == [9]
 }
 
 test "ancestors leave out a lot's siblings and cousins" {
-  expect marked(ancestors_of(family().lots, 6)) == [0, 1, 3, 5, 6]
-  expect marked(ancestors_of(family().lots, 2)) == [2]
+  expect flagged(ancestors_of(family().lots, 6)) == [0, 1, 3, 5, 6]
+  expect flagged(ancestors_of(family().lots, 2)) == [2]
 }
 
 test "a path follows the input that leads to the ancestor" {
@@ -25,7 +25,7 @@ test "lines are followed by rank, even where that's against the order of the cod
   })
 
   expect in_order(lots) == [9, 8, 7, 6, 5, 4, 3, 2, 1, 0]
-  expect marked(descendants_of(lots, 9)) == [2, 3, 4, 5, 6, 9]
-  expect marked(ancestors_of(lots, 3)) == [3, 4, 6, 8, 9]
+  expect flagged(descendants_of(lots, 9)) == [2, 3, 4, 5, 6, 9]
+  expect flagged(ancestors_of(lots, 3)) == [3, 4, 6, 8, 9]
   expect path(lots, 9, 3) == [9, 6, 4, 3]
 }

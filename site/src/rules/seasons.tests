@@ -54,7 +54,7 @@ pub fn generated(moves: [Move]) -> Book {
 }
 
 // A move of any kind, and then perhaps a late tip back, and perhaps a marking.
-pub data Round { move: Move, source_and_batch: (u8, u8)?, marked: u8?, is_outdated: Bool }
+pub data Round { move: Move, source_and_batch: (u8, u8)?, delivery_to_mark: u8?, is_outdated: Bool }
 
 // In these books, labels are often gained, lost and got back.
 pub fn with_markings(rounds: [Round]) -> Book {
@@ -65,7 +65,7 @@ pub fn with_markings(rounds: [Round]) -> Book {
       moves.push(:tip_back_late(source, batch, false))
     }
 
-    if round.marked is some(lot) {
+    if round.delivery_to_mark is some(lot) {
       moves.push(:certify)
       moves.push(if round.is_outdated { :mark_the_old_way(lot) } else { :mark_organic(lot) })
     }
@@ -103,7 +103,7 @@ pub fn entry_for(register: Book, move: Move) -> Entry? {
     }
     :rule_out(inquiry, lot) => {
       id = try pick(inquiries, inquiry)
-      sources = lineage.marked(holds.suspects(lots, register.inquiries[id]))
+      sources = lineage.flagged(holds.suspects(lots, register.inquiries[id]))
       :rule_out(id, try pick(sources, lot), reason())
     }
     :suspect_again(inquiry, lot) => {
@@ -114,13 +114,13 @@ pub fn entry_for(register: Book, move: Move) -> Entry? {
     :tell(inquiry) => :tell(try pick(inquiries, inquiry), 0, august(23))
     :withdraw(inquiry) => :withdraw(try pick(inquiries, inquiry), reason())
     :tip_back_late(source, batch, is_weighed) => {
-      made = lineage.marked(lots.map(lot => lot.origin is :made(_, _)))
+      made = lineage.flagged(lots.map(lot => lot.origin is :made(_, _)))
       into = try pick(made, batch)
       :late_tip_back(late(source % lots.size, into, grams: if is_weighed { 100 } else { none }))
     }
     :certify => certifying()
     :mark_organic(lot) | :mark_the_old_way(lot) => {
-      delivered = lineage.marked(lots.map(each => each.origin is :delivered(_, _)))
+      delivered = lineage.flagged(lots.map(each => each.origin is :delivered(_, _)))
       id = try pick(delivered, lot)
       :marking(if move is :mark_organic(_) { marking(id) } else { outdated_marking(id) })
     }

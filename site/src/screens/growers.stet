@@ -24,7 +24,7 @@ Row is fields.Fields
 
 fn row_for(id: GrowerId) -> Row {
   grower = store.current.growers[id]
-  lots = lineage.marked(store.lots.map(lot => lot.origin is :delivered(from, _) and from == id))
+  lots = lineage.flagged(store.lots.map(lot => lot.origin is :delivered(from, _) and from == id))
   grams = lots.sum(lot => store.lots[lot].grams)
   Row {
     id,

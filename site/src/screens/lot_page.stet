@@ -72,8 +72,8 @@ view LotPage(id: LotId) {
   </section>
 }
 
-fn others(marks: [Bool], id: LotId) -> List<LotId> {
-  lineage.marked(marks).filter(other => other != id)
+fn others(flags: [Bool], id: LotId) -> List<LotId> {
+  lineage.flagged(flags).filter(other => other != id)
 }
 
 view LotHeader(id: LotId) {

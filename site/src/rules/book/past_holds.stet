@@ -5,7 +5,7 @@ part of book
 // `declared` if it says so, and otherwise a `breach`. A write-off is always `clear`.
 type HoldUse = clear | declared | breach | late_tip_back
 
-// Marks each entry that was recorded under a hold, whether or not it says so.
+// Flags each entry that was recorded under a hold, whether or not it says so.
 pub fn Book.under_hold(self) -> List<Bool> {
   claim result.size == @entries.size
   claim if @reads_back() {
@@ -18,7 +18,7 @@ pub fn Book.under_hold(self) -> List<Bool> {
   @hold_uses().map(found => found != :clear)
 }
 
-// Marks each entry that moved held fruit without saying so. `record` refuses those, but a backup
+// Flags each entry that moved held fruit without saying so. `record` refuses those, but a backup
 // may have them.
 pub fn Book.breaches(self) -> List<Bool> {
   claim result.size == @entries.size
@@ -56,7 +56,7 @@ fn Book.hold_uses(self) -> List<HoldUse> {
     }
 
     found.push(hold_use_of(entry, held))
-    prove every id in 0..before.ledger.lots.size { is_marked(held, id) == before.is_held(id) }
+    prove every id in 0..before.ledger.lots.size { is_held_in(held, id) == before.is_held(id) }
     before.follow(entry, edit held)
   }
 
@@ -65,12 +65,12 @@ fn Book.hold_uses(self) -> List<HoldUse> {
 
 fn hold_use_of(entry: Entry, held: Map<InquiryId, List<Bool>>) -> HoldUse {
   if entry.is_despite_hold() { return :declared }
-  if entry is :late_tip_back(tip) and is_marked(held, tip.source) { return :late_tip_back }
-  if entry.needs_free().any(portion => is_marked(held, portion.lot)) { :breach } else { :clear }
+  if entry is :late_tip_back(tip) and is_held_in(held, tip.source) { return :late_tip_back }
+  if entry.needs_free().any(portion => is_held_in(held, portion.lot)) { :breach } else { :clear }
 }
 
-fn is_marked(held: Map<InquiryId, List<Bool>>, id: LotId) -> Bool {
-  held.any((_, marks) => marks.get(id) == true)
+fn is_held_in(held: Map<InquiryId, List<Bool>>, id: LotId) -> Bool {
+  held.any((_, flags) => flags.get(id) == true)
 }
 
 // Takes an entry that's being read back, and works out again only the holds that it can change.
@@ -85,11 +85,11 @@ fn Book.follow(edit self, entry: Entry, edit held: Map<InquiryId, List<Bool>>) {
       held[@inquiries.size - 1] = holds.held_by(@ledger.lots, Inquiry { test: lab_test })
     :rule_out(id, _, _) | :suspect_again(id, _, _) | :withdraw(id, _) =>
       held[id] = holds.held_by(@ledger.lots, @inquiries[id])
-    :late_tip_back(_) => for id, edit marks in held {
-      marks = holds.held_by(@ledger.lots, @inquiries[id])
+    :late_tip_back(_) => for id, edit flags in held {
+      flags = holds.held_by(@ledger.lots, @inquiries[id])
     }
-    :delivery(_) | :step(_) => for id, edit marks in held {
-      holds.mark_new_lots(proof_only(earlier), @ledger.lots, @inquiries[id], edit marks)
+    :delivery(_) | :step(_) => for id, edit flags in held {
+      holds.flag_new_lots(proof_only(earlier), @ledger.lots, @inquiries[id], edit flags)
     }
     else => {}
   }
@@ -122,7 +122,7 @@ spec fn is_hold_use(saved: [Entry], at: Int, found: HoldUse) -> Bool {
 // Whether `held` has just what each failed test holds.
 spec fn Book.has_holds(self, held: Map<InquiryId, List<Bool>>) -> Bool {
   (every id, inquiry in @inquiries { held.has(id) or not inquiry.test.has_failed })
-    and every id, marks in held {
-      id < @inquiries.size and holds.marks_held(@ledger.lots, @inquiries[id], marks)
+    and every id, flags in held {
+      id < @inquiries.size and holds.flags_just_held(@ledger.lots, @inquiries[id], flags)
     }
 }

@@ -129,7 +129,7 @@ pub fn Ledger.labeled_by_marking(self, delivery: LotId, is_outdated: Bool = fals
   order.filter(id => gains[id])
 }
 
-// Marks each batch that was left unlabeled by choice, and all that was made from one.
+// Flags each batch that was left unlabeled by choice, and all that was made from one.
 pub fn Ledger.containing_left_unlabeled(self) -> List<Bool> {
   claim result.size == @lots.size
   claim every id in 0..@lots.size { result[id] == contains_left_unlabeled(@lots, id) }
@@ -137,16 +137,17 @@ pub fn Ledger.containing_left_unlabeled(self) -> List<Bool> {
   lineage.descendants(@lots, @lots.map(lot => lot.label.was_left_unlabeled()))
 }
 
-// Returns the batches that were left unlabeled by choice, and are in one of the marked lots.
-pub fn Ledger.left_unlabeled_in(self, marks: [Bool]) -> List<LotId> {
-  require marks.size == @lots.size
+// Returns the batches that were left unlabeled by choice, and are in one of the flagged lots.
+pub fn Ledger.left_unlabeled_in(self, flags: [Bool]) -> List<LotId> {
+  require flags.size == @lots.size
   claim every batch in result { batch < @lots.size }
   claim every batch, lot in @lots {
-    is_in_one = any id in 0..marks.size { marks[id] and lineage.descends(@lots, id, batch) }
+    is_in_one = any id in 0..flags.size { flags[id] and lineage.descends(@lots, id, batch) }
     result.has(batch) == (lot.label.entered == :left_unlabeled and is_in_one)
   }
 
-  lineage.marked(lineage.ancestors(@lots, marks)).filter(id => @lots[id].label.was_left_unlabeled())
+  lineage.flagged(lineage.ancestors(@lots, flags))
+    .filter(id => @lots[id].label.was_left_unlabeled())
 }
 
 // Returns whose certificate it takes to mark this lot. Fails unless it's a delivery with no label.
@@ -186,7 +187,7 @@ pub fn Ledger.why_label_is_lost(self, id: LotId) -> LabelLoss? {
   }
 
   some(:taken_by(taker)) = @lots[id].label.last_change else return none
-  above = lineage.marked(lineage.ancestors_of(@lots, id))
+  above = lineage.flagged(lineage.ancestors_of(@lots, id))
   causes = @late_tip_backs.filter(
     tip => not @lots[tip.source].is_organic() and @has_output_among(tip.batch, above)
   )

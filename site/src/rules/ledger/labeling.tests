@@ -1,7 +1,7 @@
 import ../fixtures { blend, delivery, family, late, ledger_of, marking, outdated_marking, shipment }
 
 fn organic_lots(ledger: Ledger) -> List<LotId> {
-  lineage.marked(ledger.lots.map(lot => lot.is_organic()))
+  lineage.flagged(ledger.lots.map(lot => lot.is_organic()))
 }
 
 test "a marking stops at a blend until its last conventional ingredient is marked too" {

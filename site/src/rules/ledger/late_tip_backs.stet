@@ -72,7 +72,7 @@ pub fn Ledger.tip_back_late(edit self, tip: LateTipBack) {
   proof still_contain_left_unlabeled(old @lots, @lots)
 }
 
-// `reached` marks the step's outputs and their descendants, which now have to follow the source.
+// `reached` flags the step's outputs and their descendants, which now have to follow the source.
 fn mix_in(edit lots: List<Lot>, tip: LateTipBack, step: Size, reached: [Bool]) {
   proved require lineage.are_in_order(lots) and is_reach_of(lots, step, reached)
   proved require tip.source < lots.size and not reached[tip.source]

@@ -3,7 +3,7 @@ import ../fixtures { august, blend, boxing, delivery, family, late, ledger_of, s
 test "a late tip back goes into each of the step's outputs, and its weight into that step's waste" {
   var ledger = family()
   ledger.tip_back_late(late(2, 4, grams: 50))
-  expect lineage.marked(lineage.descendants_of(ledger.lots, 2)) == [2, 3, 4, 5, 6, 7, 9]
+  expect lineage.flagged(lineage.descendants_of(ledger.lots, 2)) == [2, 3, 4, 5, 6, 7, 9]
   expect ledger.stock[2] == 550 and ledger.waste == [50, 0, 0, 0, 0, 0]
   expect ledger.lots.map(lot => lot.grams) == family().lots.map(lot => lot.grams)
 }
@@ -47,8 +47,8 @@ test "a conventional source takes the label from all that it reaches, by any lat
   ledger.ship(shipment(4, 1))
   ledger.tip_back_late(late(1, 2))
   ledger.ship(shipment(4, 1))
-  expect lineage.marked(ledger.lots.map(lot => lot.is_organic())) == [0, 6]
-  expect lineage.marked(
+  expect lineage.flagged(ledger.lots.map(lot => lot.is_organic())) == [0, 6]
+  expect lineage.flagged(
     ledger.lots.map(lot => lot.label.last_change == some(:taken_by(late(1, 2))))
   ) == [2, 3, 4, 5]
   expect ledger.consignments.map(sent => sent.is_organic) == [true, false]

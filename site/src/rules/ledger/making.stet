@@ -106,7 +106,7 @@ pub fn Ledger.process(edit self, step: Step) {
 }
 
 pub fn Ledger.outputs_of(self, step: Size) -> List<LotId> {
-  lineage.marked(@lots.map(lot => lot.is_output_of(step)))
+  lineage.flagged(@lots.map(lot => lot.is_output_of(step)))
 }
 
 // Only boxing fills cartons, and it fills whole ones. Only a write-off makes nothing.

@@ -16,16 +16,16 @@ pub spec fn is_drawn(before: [Int], after: [Int], portions: [Portion]) -> Bool {
 pub fn Ledger.in_stock(self) -> List<LotId> {
   claim every id: LotId { result.has(id) == (id < @stock.size and @stock[id] > 0) }
 
-  lineage.marked(@stock.map(grams => grams > 0))
+  lineage.flagged(@stock.map(grams => grams > 0))
 }
 
-// Returns the grams that are left of the marked lots.
-pub fn Ledger.stock_of(self, marks: [Bool]) -> Int {
-  claim if marks.size == @stock.size {
-    result == range_list(0, marks.size).filter(id => marks[id]).sum(id => @stock[id])
+// Returns the grams that are left of the flagged lots.
+pub fn Ledger.stock_of(self, flags: [Bool]) -> Int {
+  claim if flags.size == @stock.size {
+    result == range_list(0, flags.size).filter(id => flags[id]).sum(id => @stock[id])
   }
 
-  lineage.marked(marks).sum(id => @stock[id])
+  lineage.flagged(flags).sum(id => @stock[id])
 }
 
 // Cartons leave a lot in order, whether they're shipped or tipped back. Returns the number of the

@@ -1,11 +1,11 @@
 // The words for the proof that a late tip back and a marking keep the ledger's rules.
 part of ledger
 
-// Whether the step's outputs are marked, and so is each lot that has a marked input.
-spec fn is_reach_of(lots: [Lot], step: Size, marks: [Bool]) -> Bool {
-  marks.size == lots.size and every id, lot in lots {
-    (marks[id] or not lot.is_output_of(step)) and every input in lot.inputs {
-      input.lot < lots.size and (marks[id] or not marks[input.lot])
+// Whether the step's outputs are flagged, and so is each lot that has a flagged input.
+spec fn is_reach_of(lots: [Lot], step: Size, flags: [Bool]) -> Bool {
+  flags.size == lots.size and every id, lot in lots {
+    (flags[id] or not lot.is_output_of(step)) and every input in lot.inputs {
+      input.lot < lots.size and (flags[id] or not flags[input.lot])
     }
   }
 }
