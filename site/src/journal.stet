@@ -46,8 +46,8 @@ fn Counts.add(edit self, entry: Entry) {
 }
 
 // Gives every line in the order that it was written, so a line's number never changes.
-pub fn lines(register: Book, struck: [StruckLine], mark: DecimalMark) -> List<Line> {
-  var told = standing_lines(register, mark)
+pub fn lines(book: Book, struck: [StruckLine], mark: DecimalMark) -> List<Line> {
+  var told = standing_lines(book, mark)
 
   // A backup that was edited may have any places, and its lines still have to be shown.
   for line in struck.sorted_by(line => line.place) {
@@ -61,12 +61,12 @@ pub fn lines(register: Book, struck: [StruckLine], mark: DecimalMark) -> List<Li
   })
 }
 
-fn standing_lines(register: Book, mark: DecimalMark) -> List<Line> {
-  under_hold = register.under_hold()
+fn standing_lines(book: Book, mark: DecimalMark) -> List<Line> {
+  under_hold = book.under_hold()
   var told = List<Line>(), before = Counts {}
-  for at, entry in register.entries {
+  for at, entry in book.entries {
     (date, remark) = date_and_remark(entry)
-    text = tell(register, entry, before, mark)
+    text = tell(book, entry, before, mark)
     told.push(Line { date, text, remark, despite_hold: under_hold[at] })
     before.add(entry)
   }
@@ -75,21 +75,21 @@ fn standing_lines(register: Book, mark: DecimalMark) -> List<Line> {
 }
 
 // Returns the line that the book's last entry leaves if it's struck out. `struck` has the others.
-pub fn StruckLine.of_last(register: Book, struck: [StruckLine], reason: Reason) -> StruckLine {
-  require not register.entries.is_empty()
-  claim result.entry == register.entries.last() and result.reason == reason
+pub fn StruckLine.of_last(book: Book, struck: [StruckLine], reason: Reason) -> StruckLine {
+  require not book.entries.is_empty()
+  claim result.entry == book.entries.last() and result.reason == reason
 
-  var place = register.entries.size - 1
+  var place = book.entries.size - 1
   for line in struck.sorted_by(line => line.place) {
     if line.place <= place { place += 1 }
   }
 
   StruckLine {
     place,
-    entry: register.entries[register.entries.size - 1],
-    with_point: latest(register, :point),
-    with_comma: latest(register, :comma),
-    despite_hold: register.under_hold().last() == true,
+    entry: book.entries[book.entries.size - 1],
+    with_point: latest(book, :point),
+    with_comma: latest(book, :comma),
+    despite_hold: book.under_hold().last() == true,
     reason,
   }
 }
@@ -106,17 +106,17 @@ fn StruckLine.shown(self, mark: DecimalMark) -> Line {
   }
 }
 
-pub fn latest(register: Book, mark: DecimalMark) -> Text {
-  last = register.entries.last() else return ""
+pub fn latest(book: Book, mark: DecimalMark) -> Text {
+  last = book.entries.last() else return ""
   var before = Counts {}
-  for entry in register.entries[..register.entries.size - 1] { before.add(entry) }
-  tell(register, last, before, mark)
+  for entry in book.entries[..book.entries.size - 1] { before.add(entry) }
+  tell(book, last, before, mark)
 }
 
 // Warns of the entries that only an edit by hand or a wrong clock could have put in a book.
-pub fn doubts(register: Book, today: Date) -> List<Text> {
-  breaches = register.breaches().count(is_breach => is_breach)
-  to_come = register.entries.count(entry => date_and_remark(entry).0 is some(date) and date > today)
+pub fn doubts(book: Book, today: Date) -> List<Text> {
+  breaches = book.breaches().count(is_breach => is_breach)
+  to_come = book.entries.count(entry => date_and_remark(entry).0 is some(date) and date > today)
   var warnings = List<Text>()
   if breaches > 0 {
     warnings.push("{breaches.with_noun("entry", "entries")} moved held fruit without saying so.")
@@ -129,37 +129,37 @@ pub fn doubts(register: Book, today: Date) -> List<Text> {
   warnings
 }
 
-fn tell(register: Book, entry: Entry, before: Counts, mark: DecimalMark) -> Text {
+fn tell(book: Book, entry: Entry, before: Counts, mark: DecimalMark) -> Text {
   match entry {
     :grower(grower) => "Added the grower {grower.name}."
     :amend_grower(_, grower) => "Amended the grower {grower.name}."
     :buyer(buyer) => "Added the buyer {buyer.name}."
     :amend_buyer(_, buyer) => "Amended the buyer {buyer.name}."
     :delivery(delivery) => {
-      grower = register.growers[delivery.grower].name
-      "Received {mark.kg(delivery.grams)} from {grower} as {code(register, before.lots)}."
+      grower = book.growers[delivery.grower].name
+      "Received {mark.kg(delivery.grams)} from {grower} as {code(book, before.lots)}."
     }
-    :step(_) => words.step(register, before.steps, mark)
+    :step(_) => words.step(book, before.steps, mark)
     :shipment(shipment) => {
-      buyer = register.buyers[shipment.buyer].name
-      "Shipped {words.portions(register, shipment.portions, mark)} to {buyer}."
+      buyer = book.buyers[shipment.buyer].name
+      "Shipped {words.portions(book, shipment.portions, mark)} to {buyer}."
     }
-    :lab_test(lab_test) => "{words.verdict(register, lab_test)}."
+    :lab_test(lab_test) => "{words.verdict(book, lab_test)}."
     :rule_out(inquiry, lot, _) =>
-      "Ruled out {code(register, lot)} as the source of the fault in {tested(register, inquiry)}."
-    :suspect_again(inquiry, lot, _) => "{code(register, lot)} is again a possible source of the fault in {tested(register, inquiry)}."
+      "Ruled out {code(book, lot)} as the source of the fault in {tested(book, inquiry)}."
+    :suspect_again(inquiry, lot, _) =>
+      "{code(book, lot)} is again a possible source of the fault in {tested(book, inquiry)}."
     :tell(inquiry, buyer, _) =>
-      "Told {register.buyers[buyer].name} about the recall of {tested(register, inquiry)}."
-    :withdraw(inquiry, _) => "Withdrew the failed test on {tested(register, inquiry)}."
-    :late_tip_back(tip) => "Tipped back {words.tipped(register, tip, mark)} into {code(register, tip.batch)}, recorded late."
+      "Told {book.buyers[buyer].name} about the recall of {tested(book, inquiry)}."
+    :withdraw(inquiry, _) => "Withdrew the failed test on {tested(book, inquiry)}."
+    :late_tip_back(tip) =>
+      "Tipped back {words.tipped(book, tip, mark)} into {code(book, tip.batch)}, recorded late."
     :marking(marking) =>
-      "Marked {code(register, marking.lot)} as organic, under certificate {marking.certificate}."
+      "Marked {code(book, marking.lot)} as organic, under certificate {marking.certificate}."
   }
 }
 
-fn tested(register: Book, inquiry: InquiryId) -> Text {
-  code(register, register.inquiries[inquiry].test.lot)
-}
+fn tested(book: Book, inquiry: InquiryId) -> Text { code(book, book.inquiries[inquiry].test.lot) }
 
 fn date_and_remark(entry: Entry) -> (Date?, Text) {
   match entry {

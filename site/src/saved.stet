@@ -2,7 +2,7 @@
 import json { Json }
 import ./journal { StruckLine }
 import ./rules/acceptance { breaks_a_hold, fits, frees_nothing, is_outdated }
-import ./rules/book { Book, is_breach, replayed }
+import ./rules/book { Book, is_breach, replayed, striking_is_safe }
 import ./rules/entries { Entry }
 import ./rules/lab { Reason }
 import ./rules/refusals { Refusal }
@@ -84,14 +84,14 @@ pub fn Saved.strike_last(edit self, seen: [Entry], reason: Reason) -> Bool {
         and reason.text.is_blank()
         and replayed(old @entries) is some(later)
         and replayed(@entries) is some(earlier) {
-      book.striking_is_safe(old @entries, earlier, later)
+      striking_is_safe(old @entries, earlier, later)
     }
   }
 
   if @entries != seen or seen.is_empty() { return false }
-  register = @open()
-  if reason.text.is_blank() and register.needs_reason_to_strike() { fail Refusal.blank_reason }
-  @struck.push(StruckLine.of_last(register, @struck, reason))
+  book = @open()
+  if reason.text.is_blank() and book.needs_reason_to_strike() { fail Refusal.blank_reason }
+  @struck.push(StruckLine.of_last(book, @struck, reason))
   _ = @entries.pop()
   @edition += 1
   true

@@ -5,15 +5,15 @@ import ./rules/lots { Ingredient, Lot }
 import ./rules/records { Buyer, Grower, LateTipBack, LotId, Portion }
 import ./rules/weights { DecimalMark }
 
-pub fn code(register: Book, id: LotId) -> Text { lots.code(register.ledger.lots, id) }
+pub fn code(book: Book, id: LotId) -> Text { lots.code(book.ledger.lots, id) }
 
-pub fn codes(register: Book, ids: [LotId]) -> Text { series(ids.map(id => code(register, id))) }
+pub fn codes(book: Book, ids: [LotId]) -> Text { series(ids.map(id => code(book, id))) }
 
 // Says in a few words what a lot is, such as "Size 2, blended". A delivery goes by its grower.
-pub fn lot_title(register: Book, id: LotId) -> Text {
-  lot = register.ledger.lots[id]
+pub fn lot_title(book: Book, id: LotId) -> Text {
+  lot = book.ledger.lots[id]
   match lot.origin {
-    :delivered(from, _) => register.growers[from].name
+    :delivered(from, _) => book.growers[from].name
     :made(kind, _) => "{lot.grade.label}, {kind.done.lower_ascii()}"
   }
 }
@@ -39,24 +39,23 @@ pub fn buyer(named: Buyer) -> Text {
 }
 
 // Tells the step at this place in the ledger as a sentence, as it was written.
-pub fn step(register: Book, number: Size, mark: DecimalMark) -> Text {
-  done = register.ledger.steps[number]
-  inputs = portions(register, done.inputs, mark)
+pub fn step(book: Book, number: Size, mark: DecimalMark) -> Text {
+  done = book.ledger.steps[number]
+  inputs = portions(book, done.inputs, mark)
   if done.kind == :write_off { return "Wrote off {inputs}." }
-  making(register, number, inputs, done.loss, mark)
+  making(book, number, inputs, done.loss, mark)
 }
 
 // Tells the step that made a lot as it now stands, with its late ingredients marked.
-pub fn step_now(register: Book, number: Size, inputs: [Ingredient], mark: DecimalMark) -> Text {
-  listed =
-    inputs.group_by(input => input.lot).map((id, parts) => ingredient(register, id, parts, mark))
-  making(register, number, series(listed), register.ledger.waste[number], mark)
+pub fn step_now(book: Book, number: Size, inputs: [Ingredient], mark: DecimalMark) -> Text {
+  listed = inputs.group_by(input => input.lot).map((id, parts) => ingredient(book, id, parts, mark))
+  making(book, number, series(listed), book.ledger.waste[number], mark)
 }
 
 // `parts` is each time that this lot went into the step.
-fn ingredient(register: Book, id: LotId, parts: [Ingredient], mark: DecimalMark) -> Text {
+fn ingredient(book: Book, id: LotId, parts: [Ingredient], mark: DecimalMark) -> Text {
   grams = parts.sum(part => part.grams)
-  weight = if grams == 0 { "not weighed" } else { amount(register.ledger.lots[id], grams, mark) }
+  weight = if grams == 0 { "not weighed" } else { amount(book.ledger.lots[id], grams, mark) }
   more = if grams > 0 and parts.any(part => part.grams == 0) { " and a trace" } else { "" }
   lateness = match parts.count(part => part.is_late) {
     0 => ""
@@ -64,38 +63,33 @@ fn ingredient(register: Book, id: LotId, parts: [Ingredient], mark: DecimalMark)
     else => ", partly recorded late"
   }
 
-  "{code(register, id)} ({weight}{more}{lateness})"
+  "{code(book, id)} ({weight}{more}{lateness})"
 }
 
-fn making(register: Book, number: Size, inputs: Str, loss: Int, mark: DecimalMark) -> Text {
-  made = register.ledger.outputs_of(number)
-  outputs = portions(
-    register,
-    made.map(lot => Portion { lot, grams: register.ledger.lots[lot].grams }),
-    mark,
-  )
+fn making(book: Book, number: Size, inputs: Str, loss: Int, mark: DecimalMark) -> Text {
+  made = book.ledger.outputs_of(number)
+  outputs =
+    portions(book, made.map(lot => Portion { lot, grams: book.ledger.lots[lot].grams }), mark)
   waste = if loss == 0 { "no waste" } else { "{mark.kg(loss)} of waste" }
-  "{register.ledger.steps[number].kind.done} {inputs} into {outputs}, with {waste}."
+  "{book.ledger.steps[number].kind.done} {inputs} into {outputs}, with {waste}."
 }
 
-pub fn verdict(register: Book, tested: LabTest) -> Text {
+pub fn verdict(book: Book, tested: LabTest) -> Text {
   outcome = if tested.has_failed { "failed" } else { "passed" }
-  "{code(register, tested.lot)} {outcome} a test for {tested.hazard.noun}"
+  "{code(book, tested.lot)} {outcome} a test for {tested.hazard.noun}"
 }
 
-pub fn portions(register: Book, listed: [Portion], mark: DecimalMark) -> Text {
-  all_lots = register.ledger.lots
+pub fn portions(book: Book, listed: [Portion], mark: DecimalMark) -> Text {
+  all_lots = book.ledger.lots
   series(
-    listed.map(
-      each => "{code(register, each.lot)} ({amount(all_lots[each.lot], each.grams, mark)})"
-    )
+    listed.map(each => "{code(book, each.lot)} ({amount(all_lots[each.lot], each.grams, mark)})")
   )
 }
 
 // Gives a late tip back's source, and how much of it went in.
-pub fn tipped(register: Book, tip: LateTipBack, mark: DecimalMark) -> Text {
-  grams = tip.grams else return "{code(register, tip.source)} (not weighed)"
-  portions(register, [Portion { lot: tip.source, grams }], mark)
+pub fn tipped(book: Book, tip: LateTipBack, mark: DecimalMark) -> Text {
+  grams = tip.grams else return "{code(book, tip.source)} (not weighed)"
+  portions(book, [Portion { lot: tip.source, grams }], mark)
 }
 
 pub fn series(items: [Text]) -> Text {

@@ -1,14 +1,14 @@
 import ../sample
 
 test "no part of a lot's caption names any lot, but for its code and the whole of it" {
-  register = Book.replay(sample.season())
-  ids: List<LotId> = List.filled_by(register.ledger.lots.size, id => id)
+  book = Book.replay(sample.season())
+  ids: List<LotId> = List.filled_by(book.ledger.lots.size, id => id)
   id = each(0..24)
-  (whole, code) = (caption(register, id), words.code(register, id))
+  (whole, code) = (caption(book, id), words.code(book, id))
   for start in 0..whole.size {
     for end in start..=whole.size {
       part = whole.slice(start, end) else continue
-      named = ids.filter(other => is_named(register, other, part))
+      named = ids.filter(other => is_named(book, other, part))
       expect named == if part == code or part == whole { [id] } else { [] }
     }
   }

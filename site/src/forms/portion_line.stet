@@ -48,21 +48,21 @@ pub fn PortionLine.choose(edit self, fresh: PortionLine) {
 }
 
 // Returns a line that takes all that's left of the lot.
-pub fn PortionLine.whole(id: Int, account: Ledger, lot: LotId?) -> PortionLine {
+pub fn PortionLine.whole(id: Int, ledger: Ledger, lot: LotId?) -> PortionLine {
   chosen = lot else return PortionLine { id }
-  left = account.stock[chosen]
+  left = ledger.stock[chosen]
   PortionLine {
     id,
     lot,
     kilograms: TypedWeight.filled_in(left),
-    cartons: account.lots[chosen].cartons_in(left),
+    cartons: ledger.lots[chosen].cartons_in(left),
   }
 }
 
-pub fn PortionLine.read(self, account: Ledger, mark: DecimalMark) -> Portion {
+pub fn PortionLine.read(self, ledger: Ledger, mark: DecimalMark) -> Portion {
   lot = @lot else fail Problem("Choose a lot from the list on each line.")
-  code = lots.code(account.lots, lot)
-  grams = match account.lots[lot].carton_grams {
+  code = lots.code(ledger.lots, lot)
+  grams = match ledger.lots[lot].carton_grams {
     some(each) => typed.cartons_weight(@cartons, each, "the number of cartons of {code}")
     none => typed.weight(@kilograms, mark, "the weight taken from {code}")
   }
@@ -71,14 +71,14 @@ pub fn PortionLine.read(self, account: Ledger, mark: DecimalMark) -> Portion {
 }
 
 // Whether what's typed on the line couldn't be taken from its lot. A blank is only missing.
-pub fn PortionLine.is_refused(self, account: Ledger, mark: DecimalMark) -> Bool {
+pub fn PortionLine.is_refused(self, ledger: Ledger, mark: DecimalMark) -> Bool {
   lot = @lot else return false
-  is_blank = if account.lots[lot].carton_grams is none {
+  is_blank = if ledger.lots[lot].carton_grams is none {
     @kilograms.is_blank(mark)
   } else {
     @cartons is none
   }
 
-  portion = @read(account, mark) catch _ { return not is_blank }
-  portion.grams > account.stock[lot]
+  portion = @read(ledger, mark) catch _ { return not is_blank }
+  portion.grams > ledger.stock[lot]
 }

@@ -35,45 +35,45 @@ pub data Balance {
 // This is negative if more has come out than went in.
 pub fn Balance.missing(self) -> Int { @grams_in - @grams_out - @waste }
 
-pub fn StepDraft.read(self, account: Ledger, mark: DecimalMark, date: Date) -> Step {
+pub fn StepDraft.read(self, ledger: Ledger, mark: DecimalMark, date: Date) -> Step {
   Step {
     date,
     kind: @kind,
-    inputs: @inputs.map(line => line.read(account, mark)),
-    outputs: @output_lines().map(line => @read_output(account, mark, line)),
-    loss: @read_waste(account, mark),
-    is_organic: @is_organic(account),
+    inputs: @inputs.map(line => line.read(ledger, mark)),
+    outputs: @output_lines().map(line => @read_output(ledger, mark, line)),
+    loss: @read_waste(ledger, mark),
+    is_organic: @is_organic(ledger),
   }
 }
 
 // Adds up the lines that are complete so far. `read` is what reports the others.
-pub fn StepDraft.balance(self, account: Ledger, mark: DecimalMark) -> Balance {
-  waste: Int? = some(Int(@read_waste(account, mark))) catch _ { none }
+pub fn StepDraft.balance(self, ledger: Ledger, mark: DecimalMark) -> Balance {
+  waste: Int? = some(Int(@read_waste(ledger, mark))) catch _ { none }
   Balance {
-    grams_in: @inputs.sum(line => Int(line.read(account, mark).grams) catch _ { 0 }),
+    grams_in: @inputs.sum(line => Int(line.read(ledger, mark).grams) catch _ { 0 }),
     grams_out: @output_lines()
-      .sum(line => Int(@read_output(account, mark, line).grams) catch _ { 0 }),
+      .sum(line => Int(@read_output(ledger, mark, line).grams) catch _ { 0 }),
     waste: waste else 0,
-    is_line_refused: @inputs.any(line => line.is_refused(account, mark))
-      or @output_lines().any(line => @is_output_refused(account, mark, line)),
+    is_line_refused: @inputs.any(line => line.is_refused(ledger, mark))
+      or @output_lines().any(line => @is_output_refused(ledger, mark, line)),
     is_waste_refused: waste is none,
   }
 }
 
 pub fn StepDraft.input_lots(self) -> List<LotId> { @inputs.filter_map(line => line.lot) }
 
-pub fn StepDraft.can_be_organic(self, account: Ledger) -> Bool {
-  not @input_lots().is_empty() and @input_lots().all(lot => account.lots[lot].is_organic())
+pub fn StepDraft.can_be_organic(self, ledger: Ledger) -> Bool {
+  not @input_lots().is_empty() and @input_lots().all(lot => ledger.lots[lot].is_organic())
 }
 
-pub fn StepDraft.is_organic(self, account: Ledger) -> Bool {
-  @wants_organic and @can_be_organic(account)
+pub fn StepDraft.is_organic(self, ledger: Ledger) -> Bool {
+  @wants_organic and @can_be_organic(ledger)
 }
 
 // Until the clerk chooses a size, an output has the one that all the inputs share.
-pub fn StepDraft.grade_of(self, account: Ledger, line: OutputLine) -> Grade {
+pub fn StepDraft.grade_of(self, ledger: Ledger, line: OutputLine) -> Grade {
   if line.grade is some(chosen) { return chosen }
-  grades = @input_lots().map(lot => account.lots[lot].grade)
+  grades = @input_lots().map(lot => ledger.lots[lot].grade)
   first = grades.first() else return :mixed
   if grades.all(grade => grade == first) and first != :unsorted { first } else { :mixed }
 }
@@ -82,8 +82,8 @@ fn StepDraft.output_lines(self) -> List<OutputLine> {
   if @kind == :write_off { [] } else { @outputs }
 }
 
-fn StepDraft.read_output(self, account: Ledger, mark: DecimalMark, line: OutputLine) -> Output {
-  grade = @grade_of(account, line)
+fn StepDraft.read_output(self, ledger: Ledger, mark: DecimalMark, line: OutputLine) -> Output {
+  grade = @grade_of(ledger, line)
   if @kind != :box {
     return Output { grade, grams: typed.weight(line.kilograms, mark, "each output's weight") }
   }
@@ -93,16 +93,16 @@ fn StepDraft.read_output(self, account: Ledger, mark: DecimalMark, line: OutputL
   Output { grade, grams, carton_grams }
 }
 
-fn StepDraft.is_output_refused(self, account: Ledger, mark: DecimalMark, line: OutputLine) -> Bool {
+fn StepDraft.is_output_refused(self, ledger: Ledger, mark: DecimalMark, line: OutputLine) -> Bool {
   if @kind != :box { return line.kilograms.is_refused(mark) }
   if line.cartons is none { return line.carton_kilograms.is_refused(mark) }
-  _ = @read_output(account, mark, line) catch _ { return not line.carton_kilograms.is_blank(mark) }
+  _ = @read_output(ledger, mark, line) catch _ { return not line.carton_kilograms.is_blank(mark) }
   false
 }
 
-fn StepDraft.read_waste(self, account: Ledger, mark: DecimalMark) -> GramsOrZero {
+fn StepDraft.read_waste(self, ledger: Ledger, mark: DecimalMark) -> GramsOrZero {
   if @kind == :write_off {
-    everything = @inputs.sum(line => line.read(account, mark).grams)
+    everything = @inputs.sum(line => line.read(ledger, mark).grams)
     return typed.allowed_weight(everything, mark, "the weight that's written off")
   }
 

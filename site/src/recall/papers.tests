@@ -43,14 +43,14 @@ test "in any language, a spreadsheet that's set to it finds each cell as it was 
     ("en-ZA", ';'),
   )
   names: List<Text> = ["Kaya; Oğulları, Ltd", "Kaya; Ltd", "Kaya, Ltd", `"Kaya";"Ltd"`, "Kaya\nLtd"]
-  var register = family_book()
+  var book = family_book()
   for id, name in names {
-    register.record(:buyer(Buyer { name, contact: name }))
-    register.record(:shipment(Shipment { ..shipment(6, 100, buyer: id + 1), reference: name }))
+    book.record(:buyer(Buyer { name, contact: name }))
+    book.record(:shipment(Shipment { ..shipment(6, 100, buyer: id + 1), reference: name }))
   }
 
-  register.record(:lab_test(failed_test(6)))
-  sheet = download_list(open_in(language, "/tests/1", entries: register.entries))
+  book.record(:lab_test(failed_test(6)))
+  sheet = download_list(open_in(language, "/tests/1", entries: book.entries))
   rows = csv.rows(sheet, separator)
   expect rows.all(cells => cells.size == 11)
   for column in [0, 1, 8] { expect rows[1..].map(cells => cells[column]) == names }
@@ -86,22 +86,22 @@ test "a phone number or a reference that's all digits isn't left to be read as a
     ("12/2026", "'12/2026"),
     ("INV-101", "INV-101"),
   )
-  var register = family_book()
-  register.record(:amend_buyer(0, Buyer { name: written, contact: written }))
-  register.record(:shipment(Shipment { ..shipment(9, 400), reference: written }))
-  register.record(:lab_test(failed_test(9)))
-  expect csv.rows(spreadsheet(register, Report(register, 0), :point), ',')[1][..9]
+  var book = family_book()
+  book.record(:amend_buyer(0, Buyer { name: written, contact: written }))
+  book.record(:shipment(Shipment { ..shipment(9, 400), reference: written }))
+  book.record(:lab_test(failed_test(9)))
+  expect csv.rows(spreadsheet(book, Report(book, 0), :point), ',')[1][..9]
     == [cell, cell, "C-010", "1", "4", "4", "400", "2026-08-10", cell]
 }
 
 test "whatever the clerk typed, the decimal mark changes no cell" (typed: Text) {
-  var register = family_book()
-  register.record(:amend_buyer(0, Buyer { name: "{typed}.", contact: typed }))
-  register.record(:shipment(Shipment { ..shipment(9, 400), reference: typed }))
-  register.record(:lab_test(failed_test(9)))
-  found = Report(register, 0)
-  expect csv.rows(spreadsheet(register, found, :comma), ';')
-    == csv.rows(spreadsheet(register, found, :point), ',')
+  var book = family_book()
+  book.record(:amend_buyer(0, Buyer { name: "{typed}.", contact: typed }))
+  book.record(:shipment(Shipment { ..shipment(9, 400), reference: typed }))
+  book.record(:lab_test(failed_test(9)))
+  found = Report(book, 0)
+  expect csv.rows(spreadsheet(book, found, :comma), ';')
+    == csv.rows(spreadsheet(book, found, :point), ',')
 }
 
 // Each number picks a lot or a buyer, by wrapping round.
@@ -113,30 +113,30 @@ data Crate { within: List<Int>, cartons_gone: Int = 0 }
 data Carton { buyer: Int, lot: Int, number: Int }
 
 test "the downloaded list matches a model that follows each carton" (moves: List<Move>, pick: u8) {
-  var register = Book.replay([:grower(Grower { name: "Ayşe" })])
+  var book = Book.replay([:grower(Grower { name: "Ayşe" })])
   var crates = List<Crate>(), shipped = List<Carton>(), boxed = List<Int>()
   for id in 0..3 {
-    register.record(:buyer(Buyer { name: "Buyer {id}" }))
-    register.record(:delivery(delivery(10_000)))
+    book.record(:buyer(Buyer { name: "Buyer {id}" }))
+    book.record(:delivery(delivery(10_000)))
     crates.push(Crate { within: [id] })
   }
 
   // A carton holds 10 g. Mixing a boxed lot tips two of its cartons back.
   for move in moves {
-    ready = register.ledger.in_stock().filter(id => register.ledger.stock[id] >= 20)
+    ready = book.ledger.in_stock().filter(id => book.ledger.stock[id] >= 20)
     next = Int(crates.size)
     match move {
       :mix(first, second) => {
         (a, b) = (ready[first % ready.size], ready[second % ready.size])
         if a == b { continue }
-        register.record(:step(blend([(a, 20), (b, 20)], [40])))
+        book.record(:step(blend([(a, 20), (b, 20)], [40])))
         for used in [a, b] { crates[used].cartons_gone += 2 }
         crates.push(Crate { within: Set.of(crates[a].within + crates[b].within + [next]).keys() })
       }
       :box(lot) => {
         from = ready[lot % ready.size]
-        grams = min(register.ledger.stock[from], 60)
-        register.record(:step(boxing(from, grams / 10, 10)))
+        grams = min(book.ledger.stock[from], 60)
+        book.record(:step(boxing(from, grams / 10, 10)))
         crates[from].cartons_gone += grams / 10
         crates.push(Crate { within: crates[from].within + [next] })
         boxed.push(next)
@@ -145,7 +145,7 @@ test "the downloaded list matches a model that follows each carton" (moves: List
         left = boxed.filter(id => ready.has(id))
         if left.is_empty() { continue }
         from = left[lot % left.size]
-        register.record(:shipment(shipment(from, 20, buyer: buyer % 3)))
+        book.record(:shipment(shipment(from, 20, buyer: buyer % 3)))
         for _ in 0..2 {
           crates[from].cartons_gone += 1
           shipped.push(Carton { buyer: buyer % 3, lot: from, number: crates[from].cartons_gone })
@@ -155,7 +155,7 @@ test "the downloaded list matches a model that follows each carton" (moves: List
   }
 
   tested = pick % crates.size
-  register.record(:lab_test(failed_test(tested)))
+  book.record(:lab_test(failed_test(tested)))
   expected = shipped
     .filter(carton => crates[carton.lot].within.any(id => crates[tested].within.has(id)))
     .map(
@@ -166,8 +166,7 @@ test "the downloaded list matches a model that follows each carton" (moves: List
         crates[carton.lot].within.has(tested),
       )
     )
-  expect cartons_in(spreadsheet(register, Report(register, 0), :point)).sorted()
-    == expected.sorted()
+  expect cartons_in(spreadsheet(book, Report(book, 0), :point)).sorted() == expected.sorted()
 }
 
 // Gives each carton's buyer, lot and number, and whether it's said to have the failed lot in it.

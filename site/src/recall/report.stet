@@ -21,8 +21,8 @@ pub data Report {
 }
 
 // Whether the report has all that the test holds, each possible source and each carton to recall.
-pub spec fn is_report_of(found: Report, account: Ledger, inquiry: Inquiry) -> Bool {
-  (lots, tested) = (account.lots, inquiry.test.lot)
+pub spec fn is_report_of(found: Report, ledger: Ledger, inquiry: Inquiry) -> Bool {
+  (lots, tested) = (ledger.lots, inquiry.test.lot)
   found.inquiry == inquiry
     and found.held.size == lots.size
     and (every id in 0..lots.size { found.held[id] == is_held_by(lots, inquiry, id) })
@@ -30,32 +30,31 @@ pub spec fn is_report_of(found: Report, account: Ledger, inquiry: Inquiry) -> Bo
       found.sources.has(id) == (id != tested and descends(lots, tested, id))
     })
     and found.lines.map(line => line.sent)
-      == account.consignments.filter(sent => is_held_by(lots, inquiry, sent.lot))
+      == ledger.consignments.filter(sent => is_held_by(lots, inquiry, sent.lot))
     and every line in found.lines { explains(lots, inquiry, line.trail, line.sent.lot) }
 }
 
-pub fn Report.new(register: Book, id: InquiryId) -> Report {
-  claim id < register.inquiries.size and result.id == id
-  claim is_report_of(result, register.ledger, register.inquiries[id])
+pub fn Report.new(book: Book, id: InquiryId) -> Report {
+  claim id < book.inquiries.size and result.id == id
+  claim is_report_of(result, book.ledger, book.inquiries[id])
 
-  Report.of(register.ledger, id, register.inquiries[id])
+  Report.of(book.ledger, id, book.inquiries[id])
 }
 
-pub fn all_open(register: Book) -> List<Report> {
+pub fn all_open(book: Book) -> List<Report> {
   // No failed test that still stands is left out.
-  claim every id, inquiry in register.inquiries {
-    inquiry.is_open() == any found in result {
-      found.id == id and is_report_of(found, register.ledger, inquiry)
-    }
+  claim every id, inquiry in book.inquiries {
+    inquiry.is_open()
+      == any found in result { found.id == id and is_report_of(found, book.ledger, inquiry) }
   }
 
-  flagged(register.inquiries.map(inquiry => inquiry.is_open())).map(id => Report(register, id))
+  flagged(book.inquiries.map(inquiry => inquiry.is_open())).map(id => Report(book, id))
 }
 
-pub fn Report.of(account: Ledger, id: InquiryId, inquiry: Inquiry) -> Report {
-  claim result.id == id and is_report_of(result, account, inquiry)
+pub fn Report.of(ledger: Ledger, id: InquiryId, inquiry: Inquiry) -> Report {
+  claim result.id == id and is_report_of(result, ledger, inquiry)
 
-  (lots, tested) = (account.lots, inquiry.test.lot)
+  (lots, tested) = (ledger.lots, inquiry.test.lot)
   Report {
     id,
     inquiry,
@@ -63,7 +62,7 @@ pub fn Report.of(account: Ledger, id: InquiryId, inquiry: Inquiry) -> Report {
     standings: standing.in_inquiry(lots, inquiry),
     shares: shares.of_source(lots, tested),
     sources: flagged(lineage.ancestors_of(lots, tested)).filter(lot => lot != tested),
-    lines: holds.recall(lots, account.consignments, inquiry),
+    lines: holds.recall(lots, ledger.consignments, inquiry),
   }
 }
 
@@ -81,19 +80,19 @@ pub fn Report.by_buyer(self) -> Map<BuyerId, List<RecallLine>> {
 pub fn Report.cartons(self) -> Int { @lines.sum(line => line.sent.cartons) }
 
 // Returns none if this test doesn't hold the lot.
-pub fn Report.trail_to(self, account: Ledger, lot: LotId) -> Trail? {
-  claim (result is not none) == is_held_by(account.lots, @inquiry, lot)
-  claim if result is some(trail) { explains(account.lots, @inquiry, trail, lot) }
+pub fn Report.trail_to(self, ledger: Ledger, lot: LotId) -> Trail? {
+  claim (result is not none) == is_held_by(ledger.lots, @inquiry, lot)
+  claim if result is some(trail) { explains(ledger.lots, @inquiry, trail, lot) }
 
-  if not holds.held_by(account.lots, @inquiry)[lot] { return none }
-  holds.trail(account.lots, @inquiry, lot)
+  if not holds.held_by(ledger.lots, @inquiry)[lot] { return none }
+  holds.trail(ledger.lots, @inquiry, lot)
 }
 
 // Returns the lots that this test would stop holding if `source` were ruled out.
-pub fn Report.freed_by(self, account: Ledger, source: LotId, reason: Reason) -> List<LotId> {
+pub fn Report.freed_by(self, ledger: Ledger, source: LotId, reason: Reason) -> List<LotId> {
   // Those are the held lots that no other suspect reaches.
-  claim if is_report_of(self, account, @inquiry) and source != @inquiry.test.lot {
-    lots = account.lots
+  claim if is_report_of(self, ledger, @inquiry) and source != @inquiry.test.lot {
+    lots = ledger.lots
     every id in 0..lots.size {
       is_reached = any other in 0..lots.size {
         other != source and is_suspect(lots, @inquiry, other) and descends(lots, id, other)
@@ -108,7 +107,7 @@ pub fn Report.freed_by(self, account: Ledger, source: LotId, reason: Reason) -> 
     ruled_out: @inquiry.ruled_out + [RuledOut { lot: source, reason }],
   }
 
-  still_held = holds.held_by(account.lots, narrowed)
+  still_held = holds.held_by(ledger.lots, narrowed)
   flagged(@held).filter(lot => not still_held[lot])
 }
 
@@ -118,12 +117,12 @@ pub fn Report.has_told(self, lines: [RecallLine]) -> Bool {
 
 // The hold stands for good, but there's nothing more to do once its stock is gone and its buyers
 // have been told.
-pub fn Report.needs_attention(self, account: Ledger) -> Bool {
-  claim if is_report_of(self, account, @inquiry) {
-    has_stock = any id in 0..account.lots.size { @held[id] and account.stock[id] > 0 }
+pub fn Report.needs_attention(self, ledger: Ledger) -> Bool {
+  claim if is_report_of(self, ledger, @inquiry) {
+    has_stock = any id in 0..ledger.lots.size { @held[id] and ledger.stock[id] > 0 }
     has_untold = any line in @lines { not @inquiry.told.has(line.sent) }
     result == (has_stock or has_untold)
   }
 
-  account.stock_of(@held) > 0 or not @has_told(@lines)
+  ledger.stock_of(@held) > 0 or not @has_told(@lines)
 }

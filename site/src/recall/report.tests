@@ -2,14 +2,14 @@ import ../rules/fixtures { august, blend, failed_test, family_book, shipment }
 import ../rules/records { Step }
 
 test "a recall needs attention until its stock is gone and its buyers are told" {
-  var register = family_book()
-  register.record(:shipment(shipment(9, 400)))
-  register.record(:lab_test(failed_test(9)))
+  var book = family_book()
+  book.record(:shipment(shipment(9, 400)))
+  book.record(:lab_test(failed_test(9)))
   (is_told, is_destroyed) = (each(false, true), each(false, true))
-  if is_told { register.record(:tell(0, 0, august(21))) }
+  if is_told { book.record(:tell(0, 0, august(21))) }
   if is_destroyed {
-    register.record(:step(Step { ..blend([(2, 600)], [], loss: 600), kind: :write_off }))
+    book.record(:step(Step { ..blend([(2, 600)], [], loss: 600), kind: :write_off }))
   }
 
-  expect Report(register, 0).needs_attention(register.ledger) != (is_told and is_destroyed)
+  expect Report(book, 0).needs_attention(book.ledger) != (is_told and is_destroyed)
 }

@@ -6,16 +6,16 @@ import ../rules/weights { DecimalMark }
 import ../words { code }
 import ./report { Report }
 
-pub fn reach(register: Book, found: Report, mark: DecimalMark) -> Text {
-  stock = "{mark.kg(register.ledger.stock_of(found.held))} of stock"
+pub fn reach(book: Book, found: Report, mark: DecimalMark) -> Text {
+  stock = "{mark.kg(book.ledger.stock_of(found.held))} of stock"
   if found.lines.is_empty() { return "{stock} and no buyers" }
   "{stock} and {words.cartons(found.cartons())} with {found.by_buyer().size.with_noun("buyer", "buyers")}"
 }
 
-pub fn which_cartons(register: Book, line: RecallLine) -> Text {
+pub fn which_cartons(book: Book, line: RecallLine) -> Text {
   sent = line.sent
   numbers = words.carton_numbers(sent.first_carton, sent.cartons)
-  "{words.cartons(sent.cartons)} of {code(register, sent.lot)}, no. {numbers}"
+  "{words.cartons(sent.cartons)} of {code(book, sent.lot)}, no. {numbers}"
 }
 
 pub fn when_shipped(line: RecallLine) -> Text {
@@ -27,8 +27,8 @@ pub fn when_shipped(line: RecallLine) -> Text {
   }
 }
 
-pub fn why(register: Book, found: Report, line: RecallLine) -> Text {
-  (tested, source) = (code(register, found.inquiry.test.lot), code(register, line.trail.source))
+pub fn why(book: Book, found: Report, line: RecallLine) -> Text {
+  (tested, source) = (code(book, found.inquiry.test.lot), code(book, line.trail.source))
   if line.sent.lot == found.inquiry.test.lot { return "This is the lot that failed" }
   if line.is_direct() {
     return "Contains {tested}: {percent(found.shares[line.sent.lot])} of its fruit"

@@ -11,67 +11,66 @@ import ./lots { Lot }
 import ./records { LateTipBack, Output, Portion, Shipment, Step, StepKind }
 
 // Whether the entry keeps every rule, leaving holds aside.
-pub spec fn fits(register: Book, entry: Entry) -> Bool {
-  (account, inquiries) = (register.ledger, register.inquiries)
+pub spec fn fits(book: Book, entry: Entry) -> Bool {
+  (ledger, inquiries) = (book.ledger, book.inquiries)
   match entry {
     :grower(grower) => not grower.name.is_blank()
-    :amend_grower(id, grower) => id < register.growers.size and not grower.name.is_blank()
+    :amend_grower(id, grower) => id < book.growers.size and not grower.name.is_blank()
     :buyer(buyer) => not buyer.name.is_blank()
-    :amend_buyer(id, buyer) => id < register.buyers.size and not buyer.name.is_blank()
+    :amend_buyer(id, buyer) => id < book.buyers.size and not buyer.name.is_blank()
     :delivery(delivery) => {
-      grower = register.growers.get(delivery.grower) else return false
+      grower = book.growers.get(delivery.grower) else return false
       grower.certificate != "" or not delivery.is_organic
     }
-    :step(step) => can_process(account, step)
-    :shipment(shipment) => shipment.buyer < register.buyers.size and can_ship(account, shipment)
-    :lab_test(lab_test) => account.lots.get(lab_test.lot) is some(lot) and lot.date <= lab_test.date
+    :step(step) => can_process(ledger, step)
+    :shipment(shipment) => shipment.buyer < book.buyers.size and can_ship(ledger, shipment)
+    :lab_test(lab_test) => ledger.lots.get(lab_test.lot) is some(lot) and lot.date <= lab_test.date
     :rule_out(id, lot, reason) => {
       inquiry = inquiries.get(id) else return false
-      is_source = lot < account.lots.size and is_suspect(account.lots, inquiry, lot)
+      is_source = lot < ledger.lots.size and is_suspect(ledger.lots, inquiry, lot)
       is_source and lot != inquiry.test.lot and not reason.text.is_blank()
     }
-    :suspect_again(id, lot, _) => stands(register, id) and inquiries[id].has_ruled_out(lot)
-    :tell(id, buyer, _) => stands(register, id) and any sent in account.consignments {
+    :suspect_again(id, lot, _) => stands(book, id) and inquiries[id].has_ruled_out(lot)
+    :tell(id, buyer, _) => stands(book, id) and any sent in ledger.consignments {
       sent.buyer == buyer
-        and is_held_by(account.lots, inquiries[id], sent.lot)
+        and is_held_by(ledger.lots, inquiries[id], sent.lot)
         and not inquiries[id].told.has(sent)
     }
-    :withdraw(id, reason) => stands(register, id) and not reason.text.is_blank()
-    :late_tip_back(tip) => can_tip_back(account, tip) and not tip.reason.text.is_blank()
-    :marking(marking) => can_mark(account, marking.lot)
-      and certificate_for(register, marking.lot) == marking.certificate
+    :withdraw(id, reason) => stands(book, id) and not reason.text.is_blank()
+    :late_tip_back(tip) => can_tip_back(ledger, tip) and not tip.reason.text.is_blank()
+    :marking(marking) => can_mark(ledger, marking.lot)
+      and certificate_for(book, marking.lot) == marking.certificate
       and marking.certificate != ""
       and not marking.reason.text.is_blank()
   }
 }
 
 // The number that this delivery's grower has in the book, or "" if there's none.
-pub spec fn certificate_for(register: Book, id: Int) -> Text {
-  some(:delivered(grower, _)) = register.ledger.lots.get(id)?.origin else return ""
-  register.growers.get(grower)?.certificate else ""
+pub spec fn certificate_for(book: Book, id: Int) -> Text {
+  some(:delivered(grower, _)) = book.ledger.lots.get(id)?.origin else return ""
+  book.growers.get(grower)?.certificate else ""
 }
 
-pub spec fn is_organic_delivery(register: Book, id: Int) -> Bool {
-  register.ledger.lots.get(id) is some(lot) and lot.origin is :delivered(_, _) and lot.is_organic()
+pub spec fn is_organic_delivery(book: Book, id: Int) -> Bool {
+  book.ledger.lots.get(id) is some(lot) and lot.origin is :delivered(_, _) and lot.is_organic()
 }
 
 // Whether the entry delivers or marks this lot, and its grower has a certificate in the book.
-pub spec fn certifies(register: Book, entry: Entry, id: Int) -> Bool {
+pub spec fn certifies(book: Book, entry: Entry, id: Int) -> Bool {
   match entry {
-    :delivery(delivery) => id == register.ledger.lots.size
-      and register.growers.get(delivery.grower) is some(grower)
+    :delivery(delivery) => id == book.ledger.lots.size
+      and book.growers.get(delivery.grower) is some(grower)
       and grower.certificate != ""
-    :marking(marking) => id == marking.lot and certificate_for(register, id) != ""
+    :marking(marking) => id == marking.lot and certificate_for(book, id) != ""
     else => false
   }
 }
 
 // Whether the entry would move held fruit, without saying that it has already moved.
-pub spec fn breaks_a_hold(register: Book, entry: Entry) -> Bool {
+pub spec fn breaks_a_hold(book: Book, entry: Entry) -> Bool {
   match entry {
-    :step(step) =>
-      not step.despite_hold and step.kind != :write_off and has_held(register, step.inputs)
-    :shipment(shipment) => not shipment.despite_hold and has_held(register, shipment.portions)
+    :step(step) => not step.despite_hold and step.kind != :write_off and has_held(book, step.inputs)
+    :shipment(shipment) => not shipment.despite_hold and has_held(book, shipment.portions)
     else => false
   }
 }
@@ -82,8 +81,8 @@ pub spec fn is_outdated(entry: Entry) -> Bool {
 }
 
 // Whether the entry is a late tip back from a held lot. That has happened, so it breaks no hold.
-pub spec fn tips_back_held(register: Book, entry: Entry) -> Bool {
-  entry is :late_tip_back(tip) and register.is_held(tip.source)
+pub spec fn tips_back_held(book: Book, entry: Entry) -> Bool {
+  entry is :late_tip_back(tip) and book.is_held(tip.source)
 }
 
 // Whether each test still holds every lot that it held, and so recalls every carton that it did.
@@ -115,27 +114,27 @@ pub spec fn holds_the_same(before: Book, after: Book) -> Bool {
     }
 }
 
-pub spec fn can_process(account: Ledger, step: Step) -> Bool {
-  can_take(account, step.inputs, step.date)
+pub spec fn can_process(ledger: Ledger, step: Step) -> Bool {
+  can_take(ledger, step.inputs, step.date)
     and is_balanced(step)
     and step.outputs.is_empty() == (step.kind == :write_off)
     and (every output in step.outputs { can_make(step.kind, output) })
-    and every input in step.inputs { account.lots[input.lot].is_organic() or not step.is_organic }
+    and every input in step.inputs { ledger.lots[input.lot].is_organic() or not step.is_organic }
 }
 
-pub spec fn can_tip_back(account: Ledger, tip: LateTipBack) -> Bool {
-  batch = account.lots.get(tip.batch) else return false
-  source = account.lots.get(tip.source) else return false
+pub spec fn can_tip_back(ledger: Ledger, tip: LateTipBack) -> Bool {
+  batch = ledger.lots.get(tip.batch) else return false
+  source = ledger.lots.get(tip.source) else return false
   batch.origin is not :delivered(_, _)
     and source.date <= batch.date
-    and not is_downstream(account.lots, tip.source, tip.batch)
+    and not is_downstream(ledger.lots, tip.source, tip.batch)
     and if tip.grams is some(grams) {
-      grams <= account.stock[tip.source] and is_whole(source, grams)
+      grams <= ledger.stock[tip.source] and is_whole(source, grams)
     }
 }
 
-pub spec fn can_mark(account: Ledger, id: Int) -> Bool {
-  account.lots.get(id) is some(lot) and lot.origin is :delivered(_, _) and not lot.is_organic()
+pub spec fn can_mark(ledger: Ledger, id: Int) -> Bool {
+  ledger.lots.get(id) is some(lot) and lot.origin is :delivered(_, _) and not lot.is_organic()
 }
 
 // Whether the lot came out of the step that made the batch, or descends from one that did.
@@ -151,17 +150,17 @@ pub spec fn is_made_with(lots: [Lot], id: Int, batch: Int) -> Bool {
     and step == batch_step
 }
 
-pub spec fn can_ship(account: Ledger, shipment: Shipment) -> Bool {
-  can_take(account, shipment.portions, shipment.date)
-    and every portion in shipment.portions { account.lots[portion.lot].carton_grams is not none }
+pub spec fn can_ship(ledger: Ledger, shipment: Shipment) -> Bool {
+  can_take(ledger, shipment.portions, shipment.date)
+    and every portion in shipment.portions { ledger.lots[portion.lot].carton_grams is not none }
 }
 
 // Whether each portion is of a different lot, which was made by then and has that much left.
-pub spec fn can_take(account: Ledger, portions: [Portion], date: Date) -> Bool {
+pub spec fn can_take(ledger: Ledger, portions: [Portion], date: Date) -> Bool {
   portions.size > 0 and every at, portion in portions {
-    account.lots.get(portion.lot) is some(lot)
+    ledger.lots.get(portion.lot) is some(lot)
       and lot.date <= date
-      and portion.grams <= account.stock[portion.lot]
+      and portion.grams <= ledger.stock[portion.lot]
       and is_whole(lot, portion.grams)
       and every earlier in 0..at { portions[earlier].lot != portion.lot }
   }
@@ -172,12 +171,10 @@ spec fn can_make(kind: StepKind, output: Output) -> Bool {
   kind == :box and output.grams % each == 0
 }
 
-spec fn stands(register: Book, id: Int) -> Bool {
-  register.inquiries.get(id) is some(inquiry)
-    and inquiry.test.has_failed
-    and inquiry.withdrawal is none
+spec fn stands(book: Book, id: Int) -> Bool {
+  book.inquiries.get(id) is some(inquiry) and inquiry.test.has_failed and inquiry.withdrawal is none
 }
 
-spec fn has_held(register: Book, portions: [Portion]) -> Bool {
-  any portion in portions { register.is_held(portion.lot) }
+spec fn has_held(book: Book, portions: [Portion]) -> Bool {
+  any portion in portions { book.is_held(portion.lot) }
 }

@@ -36,21 +36,21 @@ pub type Move =
 // Begins with a certificate, and a failed test that has one of its sources ruled out, so that most
 // moves matter.
 pub fn opening() -> List<Entry> {
-  var register = family_book()
-  register.record(certifying())
-  register.record(:lab_test(failed_test(5)))
-  register.record(:rule_out(0, 0, reason()))
-  register.entries
+  var book = family_book()
+  book.record(certifying())
+  book.record(:lab_test(failed_test(5)))
+  book.record(:rule_out(0, 0, reason()))
+  book.entries
 }
 
 pub fn generated(moves: [Move]) -> Book {
-  var register = Book.replay(opening())
+  var book = Book.replay(opening())
   for move in moves {
-    entry = entry_for(register, move) else continue
-    register = Book.replay(register.entries + [entry]) catch _ { continue }
+    entry = entry_for(book, move) else continue
+    book = Book.replay(book.entries + [entry]) catch _ { continue }
   }
 
-  register
+  book
 }
 
 // A move of any kind, and then perhaps a late tip back, and perhaps a marking.
@@ -75,10 +75,10 @@ pub fn with_markings(rounds: [Round]) -> Book {
 }
 
 // The book may refuse what this returns.
-pub fn entry_for(register: Book, move: Move) -> Entry? {
-  (lots, stocked) = (register.ledger.lots, register.ledger.in_stock())
+pub fn entry_for(book: Book, move: Move) -> Entry? {
+  (lots, stocked) = (book.ledger.lots, book.ledger.in_stock())
   boxed = stocked.filter(id => lots[id].carton_grams is not none)
-  inquiries: List<Size> = List.filled_by(register.inquiries.size, id => id)
+  inquiries: List<Size> = List.filled_by(book.inquiries.size, id => id)
   match move {
     :add_grower => :grower(Grower { name: "Mehmet" })
     :rename_grower(name) => :amend_grower(0, Grower { name: "Grower {name}" })
@@ -103,12 +103,12 @@ pub fn entry_for(register: Book, move: Move) -> Entry? {
     }
     :rule_out(inquiry, lot) => {
       id = try pick(inquiries, inquiry)
-      sources = lineage.flagged(holds.suspects(lots, register.inquiries[id]))
+      sources = lineage.flagged(holds.suspects(lots, book.inquiries[id]))
       :rule_out(id, try pick(sources, lot), reason())
     }
     :suspect_again(inquiry, lot) => {
       id = try pick(inquiries, inquiry)
-      cleared = register.inquiries[id].ruled_out.map(ruled => ruled.lot)
+      cleared = book.inquiries[id].ruled_out.map(ruled => ruled.lot)
       :suspect_again(id, try pick(cleared, lot), august(22))
     }
     :tell(inquiry) => :tell(try pick(inquiries, inquiry), 0, august(23))

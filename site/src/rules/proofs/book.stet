@@ -63,8 +63,8 @@ proof fn was_held(earlier: Book, entry: Entry, later: Book, number: Int, id: Int
 }
 
 // A delivery is organic only if its grower had a certificate when it was entered or marked.
-pub proof fn was_certified(saved: [Entry], register: Book, id: Int) {
-  require replayed(saved) == register and is_organic_delivery(register, id)
+pub proof fn was_certified(saved: [Entry], book: Book, id: Int) {
+  require replayed(saved) == book and is_organic_delivery(book, id)
   claim any at in 0..saved.size {
     replayed(saved[..at]) is some(before) and certifies(before, saved[at], id)
   }
