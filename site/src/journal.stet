@@ -1,5 +1,4 @@
 // Tells the book's entries as sentences.
-import fields
 import time { Date }
 import ./rules/book { Book }
 import ./rules/entries { Entry }
@@ -7,24 +6,20 @@ import ./rules/lab { InquiryId, Reason }
 import ./rules/weights { DecimalMark }
 import ./words { code }
 
-// Entries about growers and buyers have no date. `status` and `striking` are empty unless the line
-// was struck out, and then `striking` says when and why. `hold_mark` has `despite_hold` in words,
-// for the search to find.
+// Entries about growers and buyers have no date. A line `is_under_hold` if its entry took fruit
+// that was held then, or said that it did. `struck_out` says when and why it was, if it was.
 pub data Line {
   number: Int = 0,
   date: Date?,
   text: Text,
   remark: Text,
-  despite_hold: Bool,
-  hold_mark: Text = "",
-  status: Text = "",
-  striking: Text = "",
+  is_under_hold: Bool,
+  struck_out: Reason? = none,
 }
-
-pub Line is fields.Fields
 
 // An entry that was struck out. Its lots' numbers may since have gone to other lots, so its words
 // are kept as they read then, with each decimal mark. `place` is how many lines come before it.
+// `despite_hold` is the name under which the line's `is_under_hold` is saved.
 pub data StruckLine {
   place: Size,
   entry: Entry,
@@ -54,11 +49,8 @@ pub fn lines(book: Book, struck: [StruckLine], mark: DecimalMark) -> List<Line> 
     told.insert(min(line.place, told.size), line.shown(mark))
   }
 
-  List.filled_by(told.size, at => Line {
-    ..told[at],
-    number: at + 1,
-    hold_mark: if told[at].despite_hold { "Recorded under a hold" } else { "" },
-  })
+  for at, edit line in told { line.number = at + 1 }
+  told
 }
 
 fn standing_lines(book: Book, mark: DecimalMark) -> List<Line> {
@@ -67,7 +59,7 @@ fn standing_lines(book: Book, mark: DecimalMark) -> List<Line> {
   for at, entry in book.entries {
     (date, remark) = date_and_remark(entry)
     text = tell(book, entry, before, mark)
-    told.push(Line { date, text, remark, despite_hold: under_hold[at] })
+    told.push(Line { date, text, remark, is_under_hold: under_hold[at] })
     before.add(entry)
   }
 
@@ -100,9 +92,8 @@ fn StruckLine.shown(self, mark: DecimalMark) -> Line {
     date,
     text: if mark == :comma { @with_comma } else { @with_point },
     remark,
-    despite_hold: @despite_hold,
-    status: "Struck out",
-    striking: "on {@reason.date}" + if @reason.text.is_blank() { "" } else { ": {@reason.text}" },
+    is_under_hold: @despite_hold,
+    struck_out: @reason,
   }
 }
 

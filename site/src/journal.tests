@@ -7,7 +7,7 @@ test "an entry is marked just if it says that it moved held fruit, or did" (move
   told = lines(book, [], :point)
   for at, entry in book.entries {
     held = Book.replay(book.entries[..at]).held()
-    expect told[at].despite_hold == match entry {
+    expect told[at].is_under_hold == match entry {
       :step(step) if step.kind != :write_off =>
         step.despite_hold or step.inputs.any(input => held[input.lot])
       :shipment(sent) => sent.despite_hold or sent.portions.any(portion => held[portion.lot])
@@ -42,7 +42,7 @@ test "a late tip back or a marking changes no earlier line, and adds no doubt" (
 test "a late tip back marks what takes its batch afterwards, and not what took it before" {
   book = generated([:ship(3, false), :tip_back_late(6, 6, false), :ship(3, false)])
   told = lines(book, [], :point)[book.entries.size - 3..]
-  expect told.map(line => line.despite_hold) == [false, true, true]
+  expect told.map(line => line.is_under_hold) == [false, true, true]
   expect told[1].text == "Tipped back C-007 (not weighed) into C-010, recorded late."
   expect told[1].date == august(25) and told[1].remark == "Ali remembered"
   expect doubts(book, august(31)) == ["1 entry moved held fruit without saying so."]
@@ -54,5 +54,5 @@ test "a marking's line keeps its certificate, and isn't marked as under a hold" 
   expect book.held()[1] and not book.growers[0].is_certified()
   line = lines(book, [], :point)[book.entries.size - 2]
   expect line.text == "Marked D-002 as organic, under certificate ORG-1."
-  expect line.date == august(26) and line.remark == "It came by post" and not line.despite_hold
+  expect line.date == august(26) and line.remark == "It came by post" and not line.is_under_hold
 }

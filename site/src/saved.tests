@@ -28,7 +28,7 @@ test "struck lines are all shown, whatever places an edited backup gives them" (
   expect kept.strike_last(copy kept.entries, reason())
   shown = journal.lines(kept.open(), kept.struck, :point)
   expect shown.map(line => line.number) == List.filled_by(opening().size, at => at + 1)
-  expect shown.count(line => line.status == "Struck out") == 3
+  expect shown.count(line => line.struck_out is not none) == 3
 }
 
 type Change = write(Move) | strike(has_reason: Bool)
@@ -57,8 +57,7 @@ test "the journal matches a model, however entries are written and struck out" (
         if not is_struck { continue }
         at = standing.pop() else panic("an entry stood")
         page[at].text = journal.latest(before, :point)
-        page[at].status = "Struck out"
-        page[at].striking = if has_reason { "on 2026-08-30: A slip" } else { "on 2026-08-30" }
+        page[at].struck_out = given
         after = kept.open()
         expect has_reason
           or after.ledger.stock_of(after.held()) >= before.ledger.stock_of(before.held())
