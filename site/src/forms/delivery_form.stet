@@ -1,4 +1,5 @@
 import time { Date }
+import ../calendar { today }
 import ../problems { Problem }
 import ../reader
 import ../rules/entries { Entry }
@@ -6,7 +7,7 @@ import ../rules/records { Delivery, GrowerId }
 import ../shell { Shell }
 import ../store
 import ../words
-import ./entry_form { EntryForm, today }
+import ./entry_form { EntryForm }
 import ./party_forms { GrowerDialog }
 import ./typed { TypedWeight }
 import ./weight_field { WeightField }

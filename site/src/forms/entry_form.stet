@@ -1,7 +1,7 @@
-import locale
 import router
 import time { Date }
 import widgets/dialog
+import ../calendar { today }
 import ../journal
 import ../problems { Problem }
 import ../reader
@@ -11,10 +11,6 @@ import ../store
 // How many forms have been discarded or used up. A screen doesn't start over by itself if its path
 // stays the same.
 pub var discards = 0
-
-pub fn today() -> Date {
-  locale.local_date(Clock.now()) else panic("the clock is on the calendar")
-}
 
 // The frame of a form that has a screen to itself. It records the entry that `read` makes of the
 // fields and today's date, at most once. It shows `problem` until something is changed.

@@ -1,11 +1,11 @@
 import unicode
+import ../calendar { today }
 import ../rules/lab { Reason }
 import ../rules/lineage
 import ../rules/records { Grower, LotId, Marking }
 import ../store
 import ../words
 import ./dialog_form { DialogFrame }
-import ./entry_form { today }
 
 // `grower` is the one who delivered the lot.
 pub view MarkingDialog(lot: LotId, grower: Grower, on.close) {

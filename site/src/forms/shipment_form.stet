@@ -1,4 +1,5 @@
 import time { Date }
+import ../calendar { today }
 import ../problems { Problem }
 import ../reader
 import ../rules/entries { Entry }
@@ -6,7 +7,7 @@ import ../rules/records { BuyerId, LotId, Shipment }
 import ../shell { Shell }
 import ../store
 import ../words
-import ./entry_form { EntryForm, today }
+import ./entry_form { EntryForm }
 import ./party_forms { BuyerDialog }
 import ./portion_fields { HoldWarning, PortionFields, first_lines, held_among }
 import ./typed

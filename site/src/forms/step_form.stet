@@ -1,11 +1,12 @@
 import time { Date }
+import ../calendar { today }
 import ../reader
 import ../rules/entries { Entry }
 import ../rules/records { Step, StepKind }
 import ../shell { Shell }
 import ../store
 import ./balance_bar { BalanceBar }
-import ./entry_form { EntryForm, today }
+import ./entry_form { EntryForm }
 import ./output_fields { OutputFields }
 import ./portion_fields { HoldWarning, PortionFields, first_lines, held_among }
 import ./step_draft { StepDraft }

@@ -1,4 +1,5 @@
 import time { Date }
+import ../calendar { today }
 import ../problems { Problem }
 import ../reader
 import ../recall/report { Report }
@@ -8,7 +9,7 @@ import ../rules/lab { Hazard, Inquiry, LabTest }
 import ../rules/records { LotId }
 import ../shell { Shell }
 import ../store
-import ./entry_form { EntryForm, today }
+import ./entry_form { EntryForm }
 import ./lot_picker { LotPicker, every_lot }
 import ./typed
 

@@ -6,7 +6,7 @@ import router
 import uploads
 import widgets/dialog
 import widgets/toasts
-import ../forms/entry_form { today }
+import ../calendar { today }
 import ../journal
 import ../saved { Saved }
 import ../store

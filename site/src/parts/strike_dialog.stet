@@ -2,7 +2,7 @@
 import router
 import unicode
 import widgets/dialog
-import ../forms/entry_form { today }
+import ../calendar { today }
 import ../journal
 import ../reader
 import ../rules/lab { Reason }

@@ -1,6 +1,6 @@
 import icons { Icon }
 import widgets/toasts
-import ../forms/entry_form { today }
+import ../calendar { today }
 import ../rules/holds { RecallLine }
 import ../rules/records { BuyerId }
 import ../store

@@ -1,6 +1,6 @@
 // The two decisions that free held fruit. Each says what it would free, and needs a reason.
+import ../calendar { today }
 import ../forms/dialog_form { DialogForm }
-import ../forms/entry_form { today }
 import ../reader
 import ../rules/lab { Reason }
 import ../rules/records { LotId }

@@ -1,4 +1,4 @@
-import ../forms/entry_form { today }
+import ../calendar { today }
 import ../parts/tags { LotLink }
 import ../rules/records { LotId }
 import ../rules/shares
