@@ -11,9 +11,8 @@ import ../store
 import ../words
 import ./entry_form { EntryForm }
 import ./lot_picker { LotPicker, every_lot }
-import ./portion_fields { stock_note }
-import ./portion_line { PortionLine }
-import ./weight_field { WeightField }
+import ./portion_fields { AmountField, stock_note }
+import ./portion_line { Amount, PortionLine }
 
 // Every lot is offered, so that one which can't be taken is refused with the reason.
 view LateForm(lot: Int? = none) at "/record/late" in Shell {
@@ -26,11 +25,11 @@ view LateForm(lot: Int? = none) at "/record/late" in Shell {
   fn read(given: Reason) -> LateTipBack {
     LateTipBack {
       batch: @batch else fail Problem("Choose the batch from the list."),
-      source: @source.lot else fail Problem("Choose the source lot from the list."),
+      source: @source.amount.lot else fail Problem("Choose the source lot from the list."),
       grams: if @is_unweighed {
         none
       } else {
-        @source.read(store.ledger, reader.decimal_mark).grams
+        @source.amount.read(store.ledger, reader.decimal_mark).grams
       },
       reason: given,
     }
@@ -65,27 +64,17 @@ view LateForm(lot: Int? = none) at "/record/late" in Shell {
 
 view SourceFields(edit source: PortionLine, edit is_unweighed: Bool) {
   // It's seldom the whole lot, so no weight is filled in.
-  fn choose(lot: LotId?) { @source.choose(PortionLine { id: 0, lot }) }
+  fn choose(lot: LotId?) { @source.choose(Amount { lot }) }
 
   <fieldset class="panel">
     <legend>"What was tipped in"</legend>
     <div class="fields">
       <LotPicker label="Source lot" first={none} among={every_lot()} on.choose={choose(value)}/>
-      if @source.lot is some(lot) and not @is_unweighed {
-        if store.lots[lot].carton_grams is none {
-          <label on.input={@source.is_typed = true}>
-            "kg" <WeightField weight={edit @source.kilograms}/>
-          </label>
-        } else {
-          <label on.input={@source.is_typed = true}>
-            "Cartons" <input inputmode="numeric" value={edit @source.cartons}/>
-          </label>
-        }
-      }
+      if not @is_unweighed { <AmountField line={edit @source}/> }
     </div>
-    if @source.lot is some(lot) {
+    if @source.amount.lot is some(lot) {
       <small class="muted">
-        {stock_note(lot, if @is_unweighed { 0 } else { @source.cartons else 0 })}
+        {stock_note(lot, if @is_unweighed { 0 } else { @source.amount.cartons else 0 })}
       </small>
     }
     <label><input type="checkbox" checked={edit @is_unweighed}/>"Not weighed"</label>

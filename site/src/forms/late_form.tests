@@ -7,11 +7,11 @@ import ../clerk {
 
 with test_tabs
 
-type Amount = in_kg(Text) | in_cartons(Int) | not_weighed
+type HowMuch = in_kg(Text) | in_cartons(Int) | not_weighed
 
 fn fill_in(
   tab: BrowserTab,
-  amount: Amount,
+  amount: HowMuch,
   source: Str,
   batch: Str,
   reason: Str = "Ali remembered",
@@ -28,7 +28,7 @@ fn fill_in(
 }
 
 // Records the late tip back, and returns what the form said of it first.
-fn enter(tab: BrowserTab, amount: Amount, source: Str, batch: Str) -> List<Text> {
+fn enter(tab: BrowserTab, amount: HowMuch, source: Str, batch: Str) -> List<Text> {
   fill_in(tab, amount, source, batch)
   said = tab.texts(css("form .alert"))
   tab.click("Record the tip back")
@@ -97,7 +97,7 @@ test "what wasn't weighed holds each output of the step, as a trace" {
 
 fn refusal(
   tab: BrowserTab,
-  amount: Amount,
+  amount: HowMuch,
   source: Str,
   batch: Str,
   reason: Str = "Ali remembered",
@@ -143,7 +143,7 @@ test "a source of the same day that was entered later is taken, and then can't b
 
   expect enter(tab, :in_kg("1"), "S-026", "S-025") == will("0 kg", "0 cartons", "no lot")
   expect tab.texts(css(".node .code")) == ["D-024", "S-026", "S-025"]
-  for amount in [Amount.in_kg("1"), Amount.not_weighed] {
+  for amount in [HowMuch.in_kg("1"), HowMuch.not_weighed] {
     expect refusal(tab, amount, "S-025", "S-026")
       == "S-025 has fruit from the step that made S-026, so it can't have gone into that step."
   }

@@ -1,21 +1,22 @@
-// The fields for taking fruit out of stock, which steps and shipments share.
+// The fields for taking fruit out of stock, which steps, shipments and late tip backs share.
 import icons { Icon }
 import ../reader
 import ../rules/records { LotId }
 import ../store
 import ../words
 import ./lot_picker { LotPicker }
-import ./portion_line { PortionLine }
+import ./portion_line { Amount, PortionLine }
 import ./weight_field { WeightField }
 
 // `number` is the lot that a link asked for, which may since have run out.
 pub fn first_lines(number: Int?, among: [LotId]) -> List<PortionLine> {
-  [PortionLine.whole(0, store.ledger, among.first_where(id => number == id + 1))]
+  lot = among.first_where(id => number == id + 1)
+  [PortionLine { id: 0, amount: Amount.whole(store.ledger, lot) }]
 }
 
 pub view PortionFields(edit lines: List<PortionLine>, among: [LotId]) {
   fn choose(id: Int, lot: LotId?) {
-    whole = PortionLine.whole(id, store.ledger, lot)
+    whole = Amount.whole(store.ledger, lot)
     for edit line in @lines {
       if line.id == id { line.choose(whole) }
     }
@@ -26,33 +27,19 @@ pub view PortionFields(edit lines: List<PortionLine>, among: [LotId]) {
       <div class="fields">
         <LotPicker
           label="Lot {i + 1}"
-          first={line.lot}
+          first={line.amount.lot}
           among={among}
           on.choose={choose(line.id, value)}
         />
-        if line.lot is some(lot) and store.lots[lot].carton_grams is not none {
-          <label on.input={@lines[i].is_typed = true}>
-            "Cartons"
-            <input
-              aria-label="Cartons of lot {i + 1}"
-              inputmode="numeric"
-              value={edit @lines[i].cartons}
-            />
-          </label>
-        } else if line.lot is not none {
-          <label on.input={@lines[i].is_typed = true}>
-            "kg"
-            <WeightField label="kg of lot {i + 1}" weight={edit @lines[i].kilograms}/>
-          </label>
-        }
+        <AmountField line={edit @lines[i]} number={i + 1}/>
         <RemoveButton
           label="Remove lot {i + 1}"
           disabled={@lines.size == 1}
           on.click={@lines.retain(other => other.id != line.id)}
         />
       </div>
-      if line.lot is some(lot) {
-        <small class="muted">{stock_note(lot, line.cartons else 0)}</small>
+      if line.amount.lot is some(lot) {
+        <small class="muted">{stock_note(lot, line.amount.cartons else 0)}</small>
       }
     </div>
   }
@@ -63,6 +50,27 @@ pub view PortionFields(edit lines: List<PortionLine>, among: [LotId]) {
   >
     "Add a lot"
   </button>
+}
+
+// `number` tells the line from the others, in a form that has several.
+pub view AmountField(edit line: PortionLine, number: Int? = none) {
+  fn label_for(unit: Str) -> Text? { "{unit} of lot {try number}" }
+
+  lot = @line.amount.lot else return
+
+  <label on.input={@line.is_typed = true}>
+    if store.lots[lot].carton_grams is none {
+      "kg"
+      <WeightField label={label_for("kg")} weight={edit @line.amount.kilograms}/>
+    } else {
+      "Cartons"
+      <input
+        aria-label={label_for("Cartons")}
+        inputmode="numeric"
+        value={edit @line.amount.cartons}
+      />
+    }
+  </label>
 }
 
 pub view RemoveButton(label: Str, ...button) {
@@ -78,7 +86,7 @@ pub fn stock_note(id: LotId, cartons: Int) -> Text {
 }
 
 pub fn held_among(lines: [PortionLine]) -> List<LotId> {
-  lines.filter_map(line => line.lot).filter(lot => store.held[lot])
+  lines.filter_map(line => line.amount.lot).filter(lot => store.held[lot])
 }
 
 // If the book refused what has really happened, a recall would miss that fruit.

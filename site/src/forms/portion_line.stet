@@ -5,61 +5,58 @@ import ../rules/records { LotId, Portion }
 import ../rules/weights { DecimalMark }
 import ./typed { TypedWeight }
 
-// A line of a form that takes part of a lot. Loose fruit is taken by weight, and boxed by the
-// carton. `is_typed` says that the clerk has typed its amount since its lot was chosen, and
-// `set_aside` is the amount that was last typed before that.
-pub data PortionLine {
-  key id: Int,
+// How much of which lot, as a form's fields have it. Loose fruit is taken by weight, and boxed by
+// the carton.
+pub data Amount {
   lot: LotId? = none,
   kilograms: TypedWeight = TypedWeight {},
   cartons: Int? = none,
+}
+
+// A line of a form that takes part of a lot. `is_typed` says that the clerk has typed its amount
+// since its lot was chosen, and `set_aside` is the amount that was last typed before that.
+pub data PortionLine {
+  key id: Int,
+  amount: Amount = Amount {},
   is_typed: Bool = false,
   set_aside: Amount? = none,
 }
 
-pub data Amount { lot: LotId?, kilograms: TypedWeight, cartons: Int? }
-
-fn PortionLine.amount(self) -> Amount {
-  Amount { lot: @lot, kilograms: @kilograms, cartons: @cartons }
-}
-
 fn PortionLine.last_typed(self) -> Amount? {
-  if @is_typed { @amount() } else { @set_aside }
+  if @is_typed { @amount } else { @set_aside }
 }
 
-// Changes to the lot of `fresh`, which has the amount that it starts with if none was typed for it.
-pub fn PortionLine.choose(edit self, fresh: PortionLine) {
-  claim @id == old @id and @lot == fresh.lot
+// Changes to the lot of `fresh`, which is the amount that it starts with if none was typed for it.
+pub fn PortionLine.choose(edit self, fresh: Amount) {
+  claim @id == old @id and @amount.lot == fresh.lot
 
   // No choice of a lot makes the line forget what was typed, or puts it against another lot.
   claim @last_typed() == old @last_typed()
-  claim if fresh.lot == old @lot {
+  claim if fresh.lot == old @amount.lot {
     self == old self
   } else if old @last_typed() is some(given) and given.lot == fresh.lot {
-    @amount() == given
+    @amount == given
   } else {
-    @amount() == fresh.amount()
+    @amount == fresh
   }
 
-  if fresh.lot == @lot { return }
+  if fresh.lot == @amount.lot { return }
   (@set_aside, @is_typed) = (@last_typed(), false)
-  next = if @set_aside is some(given) and given.lot == fresh.lot { given } else { fresh.amount() }
-  (@lot, @kilograms, @cartons) = (next.lot, next.kilograms, next.cartons)
+  @amount = if @set_aside is some(given) and given.lot == fresh.lot { given } else { fresh }
 }
 
-// Returns a line that takes all that's left of the lot.
-pub fn PortionLine.whole(id: Int, ledger: Ledger, lot: LotId?) -> PortionLine {
-  chosen = lot else return PortionLine { id }
+// Returns all that's left of the lot.
+pub fn Amount.whole(ledger: Ledger, lot: LotId?) -> Amount {
+  chosen = lot else return Amount {}
   left = ledger.stock[chosen]
-  PortionLine {
-    id,
+  Amount {
     lot,
     kilograms: TypedWeight.filled_in(left),
     cartons: ledger.lots[chosen].cartons_in(left),
   }
 }
 
-pub fn PortionLine.read(self, ledger: Ledger, mark: DecimalMark) -> Portion {
+pub fn Amount.read(self, ledger: Ledger, mark: DecimalMark) -> Portion {
   lot = @lot else fail Problem("Choose a lot from the list on each line.")
   code = lots.code(ledger.lots, lot)
   grams = match ledger.lots[lot].carton_grams {
@@ -70,8 +67,8 @@ pub fn PortionLine.read(self, ledger: Ledger, mark: DecimalMark) -> Portion {
   Portion { lot, grams }
 }
 
-// Whether what's typed on the line couldn't be taken from its lot. A blank is only missing.
-pub fn PortionLine.is_refused(self, ledger: Ledger, mark: DecimalMark) -> Bool {
+// Whether what's typed couldn't be taken from its lot. A blank is only missing.
+pub fn Amount.is_refused(self, ledger: Ledger, mark: DecimalMark) -> Bool {
   lot = @lot else return false
   is_blank = if ledger.lots[lot].carton_grams is none {
     @kilograms.is_blank(mark)

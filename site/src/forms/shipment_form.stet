@@ -29,7 +29,7 @@ view ShipmentForm(lot: Int? = none) at "/record/shipment" in Shell {
   fn read_entry(day: Date) -> Entry {
     :shipment(Shipment {
       buyer: @buyer else fail Problem("Choose the buyer."),
-      portions: @lines.map(line => line.read(store.ledger, reader.decimal_mark)),
+      portions: @lines.map(line => line.amount.read(store.ledger, reader.decimal_mark)),
       date: typed.date(@date, day),
       reference: @reference.trim(),
       despite_hold: @has_happened and not @held.is_empty(),

@@ -39,7 +39,7 @@ pub fn StepDraft.read(self, ledger: Ledger, mark: DecimalMark, date: Date) -> St
   Step {
     date,
     kind: @kind,
-    inputs: @inputs.map(line => line.read(ledger, mark)),
+    inputs: @inputs.map(line => line.amount.read(ledger, mark)),
     outputs: @output_lines().map(line => @read_output(ledger, mark, line)),
     loss: @read_waste(ledger, mark),
     is_organic: @is_organic(ledger),
@@ -50,17 +50,17 @@ pub fn StepDraft.read(self, ledger: Ledger, mark: DecimalMark, date: Date) -> St
 pub fn StepDraft.balance(self, ledger: Ledger, mark: DecimalMark) -> Balance {
   waste: Int? = some(Int(@read_waste(ledger, mark))) catch _ { none }
   Balance {
-    grams_in: @inputs.sum(line => Int(line.read(ledger, mark).grams) catch _ { 0 }),
+    grams_in: @inputs.sum(line => Int(line.amount.read(ledger, mark).grams) catch _ { 0 }),
     grams_out: @output_lines()
       .sum(line => Int(@read_output(ledger, mark, line).grams) catch _ { 0 }),
     waste: waste else 0,
-    is_line_refused: @inputs.any(line => line.is_refused(ledger, mark))
+    is_line_refused: @inputs.any(line => line.amount.is_refused(ledger, mark))
       or @output_lines().any(line => @is_output_refused(ledger, mark, line)),
     is_waste_refused: waste is none,
   }
 }
 
-pub fn StepDraft.input_lots(self) -> List<LotId> { @inputs.filter_map(line => line.lot) }
+pub fn StepDraft.input_lots(self) -> List<LotId> { @inputs.filter_map(line => line.amount.lot) }
 
 pub fn StepDraft.can_be_organic(self, ledger: Ledger) -> Bool {
   not @input_lots().is_empty() and @input_lots().all(lot => ledger.lots[lot].is_organic())
@@ -102,7 +102,7 @@ fn StepDraft.is_output_refused(self, ledger: Ledger, mark: DecimalMark, line: Ou
 
 fn StepDraft.read_waste(self, ledger: Ledger, mark: DecimalMark) -> GramsOrZero {
   if @kind == :write_off {
-    everything = @inputs.sum(line => line.read(ledger, mark).grams)
+    everything = @inputs.sum(line => line.amount.read(ledger, mark).grams)
     return typed.allowed_weight(everything, mark, "the weight that's written off")
   }
 

@@ -1,13 +1,20 @@
 import ../problems { Problem }
 import ../rules/fixtures { august, family }
+import ./portion_line { Amount }
 
 // Lot 2 is loose, and lot 6 is in cartons of 100 g. Each line also has a field that it doesn't use.
 fn two_lots(kind: StepKind) -> StepDraft {
   StepDraft {
     kind,
     inputs: [
-      PortionLine { id: 0, lot: 2, kilograms: TypedWeight.filled_in(250), cartons: 9 },
-      PortionLine { id: 1, lot: 6, kilograms: TypedWeight.filled_in(9000), cartons: 2 },
+      PortionLine {
+        id: 0,
+        amount: Amount { lot: 2, kilograms: TypedWeight.filled_in(250), cartons: 9 },
+      },
+      PortionLine {
+        id: 1,
+        amount: Amount { lot: 6, kilograms: TypedWeight.filled_in(9000), cartons: 2 },
+      },
     ],
     outputs: [
       OutputLine {
