@@ -4,7 +4,9 @@ import ./rules/refusals { Refusal }
 import ./rules/weights { DecimalMark }
 import ./words { amount, code }
 
-pub data Problem { message: Text }
+// A change `is_overtaken` if nothing's wrong with it, but the book is no longer the one that the
+// clerk saw.
+pub data Problem { message: Text, is_overtaken: Bool = false }
 
 pub fn Problem.new(message: Str) -> Problem { Problem { message } }
 

@@ -44,7 +44,7 @@ pub view Shell(children: view()) {
       <div class="record-menu"><RecordMenu/></div>
     </header>
     <main class="flow" class.decimal-comma={reader.decimal_mark == :comma} key={@start}>
-      if store.is_damaged and not store.is_out_of_date {
+      if store.is_damaged and store.saving is not :out_of_date {
         <DamagedBook/>
       } else {
         <BookNotice/>

@@ -43,6 +43,7 @@ test "an empty line weighs nothing, but isn't passed over" {
   expect draft.balance(family(), :point).missing() == 0
   expect draft.read(family(), :point, august(20)) fails Problem {
     message: "Give each output's weight.",
+    ..,
   }
 }
 

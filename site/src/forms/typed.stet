@@ -113,6 +113,10 @@ expect weight(TypedWeight { with_point: 12.345 }, :point, "it") == 12_345
 
 expect weight(TypedWeight { with_point: -1 }, :point, "it") fails Problem {
   message: "Give it, from 0.001 kg to 1,000,000 kg.",
+  ..,
 }
 
-expect weight(TypedWeight { with_comma: " " }, :comma, "it") fails Problem { message: "Give it." }
+expect weight(TypedWeight { with_comma: " " }, :comma, "it") fails Problem {
+  message: "Give it.",
+  ..,
+}

@@ -21,15 +21,15 @@ pub view BackupButtons() {
 pub view BookNotice() {
   // `router.ask_before_leaving` would ask at the page's own links too, which lose nothing.
   task ask_before_closing {
-    run while store.has_save_failed
+    run while store.saving is not :saved
 
     window.on_beforeunload(leaving => leaving.prevent_default())
     await until false
   }
 
-  if store.has_save_failed {
+  if store.saving is not :saved {
     <div class="alert danger row">
-      if store.is_out_of_date {
+      if store.saving is :out_of_date {
         {store.why_out_of_date}
       } else {
         "This browser couldn't save the book. Download a backup before you close it."
@@ -121,15 +121,7 @@ fn replace_if_sure(question: Str, replacement: Saved) {
     accept: "Replace the book",
     is_destructive: true,
   ) {
-    is_replaced = store.replace_book(seen, replacement) catch refused {
-      toasts.show(refused.message, kind: :error)
-      return
-    }
-
-    if is_replaced {
-      router.push("/")
-    } else {
-      toasts.show("The book has changed, so it wasn't replaced.", kind: :warning)
-    }
+    store.replace_book(seen, replacement) catch refused { return store.warn(refused) }
+    router.push("/")
   }
 }

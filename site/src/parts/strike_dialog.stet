@@ -24,8 +24,13 @@ pub action strike_out() {
   (@reason, @problem) = ("", "")
   while await confirm() {
     store.strike_last(seen, Reason { date: today(), text: unicode.trim(@reason) }) catch refused {
-      @problem = refused.message
-      continue
+      if not refused.is_overtaken {
+        @problem = refused.message
+        continue
+      }
+
+      // The question is about an entry that's no longer the last, so it can't stay open.
+      store.warn(refused)
     }
 
     break

@@ -14,6 +14,13 @@ view Overview() at "/" in Shell {
 }
 
 view FirstSteps() {
+  // If another tab has written first, the screen shows its book, which says enough.
+  fn show_sample() {
+    store.show_sample() catch refused {
+      if not refused.is_overtaken { store.warn(refused) }
+    }
+  }
+
   <div class="empty">
     <img src="/apricot.svg" alt="" width="88" height="88"/>
     <h1>"The book is open"</h1>
@@ -23,7 +30,7 @@ view FirstSteps() {
     <div class="row">
       <a class="button primary" href="/record/delivery">"Record the first delivery"</a>
       if store.kept.entries.is_empty() and store.kept.struck.is_empty() {
-        <button on.click={store.show_sample()}>"Show the sample season"</button>
+        <button on.click={show_sample()}>"Show the sample season"</button>
       }
     </div>
   </div>
