@@ -1,12 +1,46 @@
 import json
 import test_tabs { css, open_tab }
 import ./browsers { save_text, screens }
+import ./clerk { figures, rule_out }
 import ./rules/entries { Entry }
 import ./rules/fixtures { blend, boxing, delivery, failed_test, shipment }
 import ./rules/records { Buyer, Grower }
 import ./saved { Saved }
 
 with test_tabs
+
+test "README.md's example runs as it's shown" {
+  tab = open_tab("/")
+  expect tab.texts(css(".recall-alert p")) == [
+    "B-015 failed a test for aflatoxin. It reaches 1,511 kg of stock and 176 cartons with 4 buyers.",
+  ]
+  tab.click("Open the recall")
+  expect tab.texts(css("#sources .lot-tag")) == ["D-002", "D-003", "S-007", "S-009"]
+  expect tab.is_visible("Forward: buyers to tell")
+  expect tab.texts(css(".recalled :is(h3, strong, .trail)")) == [
+    "Elbkai Früchte, Hamburg",
+    "60 cartons of C-016, no. 1–60",
+    "B-015 → C-016",
+    "20 cartons of C-023, no. 33–52",
+    "B-015 → C-016 → T-022 → C-023",
+    "Anzu Trading, Kobe",
+    "24 cartons of C-016, no. 61–84",
+    "B-015 → C-016",
+    "Harrow Foods, Bristol",
+    "32 cartons of C-023, no. 1–32",
+    "B-015 → C-016 → T-022 → C-023",
+    "Kuzey Gıda, İstanbul",
+    "40 cartons of C-018, no. 1–40",
+    "B-015 ← S-009 ← D-003 → S-010 → B-017 → C-018",
+  ]
+  rule_out(tab, "D-003")
+  expect figures(tab)[..3] == ["3", "136", "1,241 kg"]
+    and not tab.is_visible("Kuzey Gıda, İstanbul")
+  tab.click("Copy a notice for Harrow Foods")
+  expect (tab.copied() else "").starts_with("To Harrow Foods:")
+  tab.click("Mark Harrow Foods as told")
+  expect figures(tab)[0] == "2"
+}
 
 test "every screen fits a phone" {
   set_time_limit(120s)
